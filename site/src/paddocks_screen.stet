@@ -1,0 +1,107 @@
+// The paddocks, which a manager adds and edits.
+import editing { Draft }
+import icons { Icon }
+import widgets/dialog
+import ../../share/yard { Paddock }
+import ../../src/account
+import ../../src/paddocks { ListedPaddock }
+import ./layout { Field, Layout }
+
+view PaddocksScreen() at "/" in Layout {
+  live listed = await Server.paddocks.list()
+  live is_manager = await Server.account.is_staff()
+  var is_adding = false
+
+  <title>"Paddocks"</title>
+  <header>
+    <h1>"Paddocks"</h1>
+    if @is_manager {
+      <button class="primary" on.click={@is_adding = true}>
+        <Icon name={icons.plus}/>
+        "Add a paddock"
+      </button>
+    }
+    <button on.click={Server.sign_out("/")}>"Sign out"</button>
+  </header>
+  if @listed.is_empty() { <p class="empty">"No paddocks have been listed yet."</p> }
+  <ul class="list">
+    for row in @listed { <PaddockRow row={row} may_edit={@is_manager}/> }
+  </ul>
+  if @is_adding { <NewPaddockDialog on.close={@is_adding = false}/> }
+}
+
+view PaddockRow(row: ListedPaddock, may_edit: Bool) {
+  var is_editing = false
+
+  paddock = row.paddock
+
+  <li>
+    <div>
+      <strong>{paddock.name}</strong>
+      <small>
+        "Holds {paddock.capacity.with_noun("horse", "horses")}"
+        if not paddock.note.is_blank() { " · {paddock.note}" }
+      </small>
+    </div>
+    if paddock.is_closed { <span class="badge warning">"Closed"</span> }
+    if may_edit {
+      <button aria-label="Edit {paddock.name}" on.click={@is_editing = true}>"Edit"</button>
+    }
+    if @is_editing {
+      <PaddockEditor row={row} on.close={@is_editing = false}/>
+    }
+  </li>
+}
+
+view NewPaddockDialog(on.close) {
+  var draft = Draft<Paddock>.blank()
+
+  <dialog.Dialog aria-label="Add a paddock" on.close={on.close()}>
+    <h2>"Add a paddock"</h2>
+    <form
+      edits={edit @draft}
+      key={1}
+      on.submit={
+        _ = await Server.paddocks.add(form)
+        on.close()
+      }
+    >
+      <PaddockFields paddock={edit @draft}/>
+      <footer>
+        <button type="button" on.click={on.close()}>"Cancel"</button>
+        <button class="primary">"Add"</button>
+      </footer>
+    </form>
+  </dialog.Dialog>
+}
+
+view PaddockEditor(row: ListedPaddock, on.close) {
+  var draft = Draft.of(row.paddock)
+
+  <dialog.Dialog aria-label="Edit a paddock" on.close={on.close()}>
+    <h2>"Edit {row.paddock.name}"</h2>
+    <form
+      edits={edit @draft}
+      key={row.id}
+      on.submit={
+        await Server.paddocks.update(row.id, form)
+        on.close()
+      }
+    >
+      <PaddockFields paddock={edit @draft}/>
+      <label>
+        <input type="checkbox" checked={edit @draft.is_closed}/>"Closed until further notice"
+      </label>
+      <footer>
+        <button type="button" on.click={on.close()}>"Cancel"</button>
+        <button class="primary">"Save"</button>
+      </footer>
+    </form>
+  </dialog.Dialog>
+}
+
+view PaddockFields(edit paddock: Draft<Paddock>) {
+  <Field label="Name" value={edit @paddock.name} required autofocus autocomplete="off"/>
+  <Field label="Most horses at once" type="number" value={edit @paddock.capacity} required/>
+  <Field label="Note" value={edit @paddock.note} placeholder="Shelter, grazing, footing…"/>
+}

@@ -1,0 +1,43 @@
+// The manager's list of paddocks.
+import calls { Edit }
+import unicode
+import server/backend { Staff, User }
+import ../share/yard { Paddock, PaddockId }
+import ./state { State }
+
+pub data ListedPaddock { key id: PaddockId, paddock: Paddock }
+
+export query list(_user: User, db: State) -> List<ListedPaddock> {
+  db.paddocks.all().map(row => ListedPaddock { id: row.key(), paddock: row.value() })
+}
+
+// allow(mass-assignment): a manager sets every field.
+export mutation add(_manager: Staff, edit db: State, paddock: Paddock) -> PaddockId {
+  id = PaddockId(db.paddocks.size() + 1)
+  check_name_is_free(db, id, paddock.name)
+  db.paddocks.insert(id, paddock)
+  id
+}
+
+// allow(mass-assignment): a manager sets every field.
+export mutation update(
+  _manager: Staff,
+  edit db: State,
+  id: PaddockId,
+  change: Edit<Paddock>,
+) -> Paddock {
+  saved = db.paddocks.get(id) else fail calls.not_found("There's no such paddock.")
+  paddock = change.over(saved)
+  check_name_is_free(db, id, paddock.name)
+  db.paddocks.put(id, paddock)
+  paddock
+}
+
+// Warnings and suggestions call a paddock by its name alone.
+fn check_name_is_free(db: State, id: PaddockId, name: Str) {
+  for row in db.paddocks.all() {
+    if row.key() != id and unicode.name_key(row.value().name) == unicode.name_key(name) {
+      fail calls.invalid("Another paddock has that name.", field: "name")
+    }
+  }
+}
