@@ -1,13 +1,14 @@
 import test_tabs { css }
 import server/scenarios
-import ./account { joined, signed_in }
+import ./account { signed_in }
 import ./main { play }
+import ./people { invited }
 
 with scenarios
 
 test "a manager adds a paddock, and then closes it" with test_tabs {
   play(() => {
-    tab = signed_in("admin").open_tab("/")
+    tab = signed_in("manager").open_tab("/paddocks")
     expect tab.is_visible("No paddocks have been listed yet.")
     tab.click("Add a paddock")
     tab.type("Name", "Orchard")
@@ -25,9 +26,9 @@ test "a manager adds a paddock, and then closes it" with test_tabs {
 
 test "two paddocks can't share a name" with test_tabs {
   play(() => {
-    manager = signed_in("admin")
+    manager = signed_in("manager")
     _ = manager.send(Server.paddocks.add(Paddock { name: "Orchard" }))
-    tab = manager.open_tab("/")
+    tab = manager.open_tab("/paddocks")
     tab.click("Add a paddock")
     tab.type("Name", " orchard")
     tab.click("Add")
@@ -37,9 +38,9 @@ test "two paddocks can't share a name" with test_tabs {
 
 test "an owner sees the paddocks, but can't change them" with test_tabs {
   play(() => {
-    (ann, orchard) = (joined("ann"), Paddock { name: "Orchard" })
-    id = signed_in("admin").send(Server.paddocks.add(orchard))
-    tab = ann.open_tab("/")
+    (ann, orchard) = (invited("ann").0, Paddock { name: "Orchard" })
+    id = signed_in("manager").send(Server.paddocks.add(orchard))
+    tab = ann.open_tab("/paddocks")
     expect tab.is_visible("Orchard")
     expect not tab.is_visible("Edit Orchard") and not tab.is_visible("Add a paddock")
 

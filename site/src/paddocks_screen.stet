@@ -5,27 +5,26 @@ import widgets/dialog
 import ../../share/yard { Paddock }
 import ../../src/account
 import ../../src/paddocks { ListedPaddock }
-import ./layout { Field, Layout }
+import ./layout { Field, Shell }
 
-view PaddocksScreen() at "/" in Layout {
+view PaddocksScreen() at "/paddocks" in Shell {
   live listed = await Server.paddocks.list()
-  live is_manager = await Server.account.is_staff()
+  live me = await Server.account.me()
   var is_adding = false
 
   <title>"Paddocks"</title>
   <header>
     <h1>"Paddocks"</h1>
-    if @is_manager {
+    if @me.is_manager {
       <button class="primary" on.click={@is_adding = true}>
         <Icon name={icons.plus}/>
         "Add a paddock"
       </button>
     }
-    <button on.click={Server.sign_out("/")}>"Sign out"</button>
   </header>
   if @listed.is_empty() { <p class="empty">"No paddocks have been listed yet."</p> }
   <ul class="list">
-    for row in @listed { <PaddockRow row={row} may_edit={@is_manager}/> }
+    for row in @listed { <PaddockRow row={row} may_edit={@me.is_manager}/> }
   </ul>
   if @is_adding { <NewPaddockDialog on.close={@is_adding = false}/> }
 }

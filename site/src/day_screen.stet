@@ -1,0 +1,6 @@
+// The first screen.
+import ./layout { Shell }
+
+view DayScreen() at "/" in Shell {
+  <h1>"Today"</h1>
+}
