@@ -20,8 +20,8 @@
   min-height: 100dvh;
   padding: 1.5rem;
   background:
-    radial-gradient(90% 26% at 18% 100%, light-dark(#b9d3a0, #24381f) 99%, transparent 100%),
-    radial-gradient(80% 34% at 88% 100%, light-dark(#d5e4bf, #1c2a19) 99%, transparent 100%);
+    radial-gradient(90% 26% at 18% 100%, color-mix(in srgb, var(--success-mark) 30%, var(--background)) 99%, transparent 100%),
+    radial-gradient(80% 34% at 88% 100%, var(--success-soft) 99%, transparent 100%);
 }
 .welcome h1 { font-size: 2.6rem; line-height: 1.1 }
 .welcome .brand { display: flex; align-items: center; gap: 0.5rem; color: var(--primary-text) }
@@ -32,3 +32,29 @@
 .sign-in-again[open] { display: grid; gap: 1rem }
 .sign-in-again > .row { order: -1 }
 .sign-in-again::backdrop { background: var(--background) }
+
+.field { display: grid; gap: 0.375rem }
+.field-pair { display: grid; grid-template-columns: 1fr 1fr; gap: 1rem; align-items: start }
+
+/* A coat gives a color for a horse's bars, and one for the text on them. */
+.coat-bay { --coat: #7d4628; --on-coat: #fff }
+.coat-chestnut { --coat: #b0521f; --on-coat: #fff }
+.coat-black { --coat: #45403b; --on-coat: #fff }
+.coat-gray { --coat: #b9bcc0; --on-coat: #1d1d1f }
+.coat-palomino { --coat: #e5bd68; --on-coat: #33250a }
+.coat-dun { --coat: #c2a47a; --on-coat: #2b2112 }
+.coat-roan { --coat: #87606a; --on-coat: #fff }
+.coat-pinto { --coat: #ecdcc8; --on-coat: #4a2a14 }
+
+.horse-mark { display: inline-flex; align-items: center; gap: 0.4em; min-width: 0; max-width: 100% }
+.horse-name { overflow: hidden; text-overflow: ellipsis; white-space: nowrap; font-weight: 550 }
+.swatch {
+  flex: none;
+  width: 0.8em;
+  height: 0.8em;
+  border-radius: 50%;
+  background: var(--coat);
+  box-shadow: inset 0 0 0 1px #0003;
+}
+.needs-company { display: inline-flex; color: var(--warning-mark) }
+.needs-company svg { width: 0.85em; height: 0.85em; fill: currentColor }

@@ -13,6 +13,7 @@ test "each route keeps users apart" with scenarios {
   access_test.run(play, set_up_users, [
     :shared("/_calls/reset/*"),
     :shared("/_calls/paddocks/list"),
+    :shared("/_calls/horses/list"),
   ])
 }
 
@@ -41,7 +42,10 @@ fn set_up_users(name: Str) -> Customer {
   Customer {
     people: [user],
     staff: [copy manager],  // They may see every user's data.
-    staff_only: ["/_calls/people/*", "/_calls/paddocks/add", "/_calls/paddocks/update"],
+    staff_only: [
+      "/_calls/people/*", "/_calls/paddocks/add", "/_calls/paddocks/update", "/_calls/horses/add",
+      "/_calls/horses/update",
+    ],
     refused: [(signed_out, "/_calls/account/me")],
     leavers: [(leaver, manager.new_call(Server.people.set_disabled(leaver_id, true)))],
   }

@@ -3,7 +3,7 @@
 import server/members
 import server/saved_state
 import server/store
-import ../share/yard { Paddock, PaddockId }
+import ../share/yard { Horse, HorseId, Paddock, PaddockId, Yard }
 import ./roles { Role }
 
 // A form shows the message that follows each `where`.
@@ -14,9 +14,14 @@ pub type State {
   // By user id. Show these to others, and not email addresses.
   pub names: store.Table<Text, UserName> = store.Table(),
   pub paddocks: store.Table<PaddockId, Paddock> = store.Table(),
+  pub horses: store.Table<HorseId, Horse> = store.Table(),
 }
 
 pub State is store.Tables
+
+pub fn State.yard(self) -> Yard {
+  Yard { paddocks: @paddocks.all().to_map(), horses: @horses.all().to_map() }
+}
 
 pub const database = saved_state.Database<State>.new()
 
@@ -39,7 +44,7 @@ pub State is saved_state.Stored {
   // nothing is saved. To add a rule, copy one of these, and test it in state.tests.
   fn rules(before: State, after: State, edit tx: saved_state.Tx) {
     // A new table won't compile until it's listed here. Give it a rule, or write `name: _`.
-    State { names, paddocks } = after
+    State { names, paddocks, horses } = after
 
     only_own_name = names.all_changes(before.names, (member_id, _, _) => member_id == tx.user_id)
     tx.guard_rule(
@@ -48,6 +53,7 @@ pub State is saved_state.Stored {
     )
 
     is_same_yard = paddocks.all_changes(before.paddocks, (_, _, _) => false)
+      and horses.all_changes(before.horses, (_, _, _) => false)
     tx.guard_rule(
       "only a manager can change the yard",
       is_same_yard or tx.role >= Role.manager.rank,

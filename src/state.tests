@@ -19,6 +19,9 @@ test "only a manager can set someone else's name" {
 }
 
 test "only a manager can change the yard" {
+  duke = Horse { name: "Duke", owner_id: "ann" }
+  expect not is_allowed("ann", current => current.horses.put(HorseId(1), duke))
+
   meadow = Paddock { name: "Meadow" }
   expect not is_allowed("ann", current => current.paddocks.put(PaddockId(each(1, 2)), meadow))
   expect is_allowed("ann", Role.manager.rank, current => current.paddocks.put(PaddockId(2), meadow))

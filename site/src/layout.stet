@@ -31,6 +31,7 @@ pub view Shell(children: view()) in Layout {
     <header>
       <a class="brand" href="/"><Icon name={icons.fence}/>"Turnout"</a>
       <nav>
+        <Section href="/horses" path="horses" icon={icons.chess_knight}>"Horses"</Section>
         <Section href="/paddocks" path="paddocks" icon={icons.trees}>"Paddocks"</Section>
         if @me.is_manager {
           <Section href="/people" path="people" icon={icons.users}>"People"</Section>
