@@ -1,0 +1,45 @@
+// Times of day, as the clock on the stable's wall shows them.
+import time
+
+pub const minutes_in_day = 1440
+
+// Minutes since midnight. The last one is the midnight that ends the day.
+pub type Minute = Int where 0 <= it <= minutes_in_day
+
+// A span includes its first minute and not its last, so one can begin just as another ends.
+pub data Span { from: Minute, to: Minute } where from < to
+
+pub fn Span.between(from: Int, to: Int) -> Span? {
+  if 0 <= from < to <= minutes_in_day { Span { from, to } } else { none }
+}
+
+pub fn Span.covers(self, minute: Int) -> Bool { @from <= minute < @to }
+pub fn Span.overlaps(self, other: Span) -> Bool { @from < other.to and other.from < @to }
+pub fn Span.length(self) -> Int { @to - @from }
+
+// Returns what's left on each side once `hole` has been cut out.
+pub fn Span.without(self, hole: Span) -> List<Span> {
+  sides = [Span.between(@from, min(@to, hole.from)), Span.between(max(@from, hole.to), @to)]
+  sides.filter_map(side => side)
+}
+
+pub fn Span.text(self) -> Text { "{clock_text(@from)}–{clock_text(@to)}" }
+
+pub fn clock_text(minute: Minute) -> Text {
+  hour = minute / 60
+  minutes = if minute % 60 == 0 { "" } else { ":{(minute % 60).zero_pad(2)}" }
+  "{(hour + 11) % 12 + 1}{minutes}{if 12 <= hour < 24 { "pm" } else { "am" }}"
+}
+
+pub fn minute_of(clock: time.TimeOfDay) -> Minute { clock.hour * 60 + clock.minute }
+
+expect [0, 5, 540, 719, 720, 810, 1440].map(minute => clock_text(minute))
+  == ["12am", "12:05am", "9am", "11:59am", "12pm", "1:30pm", "12am"]
+
+test "cutting a hole leaves exactly the minutes outside it" (span: Span, hole: Span) {
+  left = span.without(hole)
+  for minute in 0..minutes_in_day {
+    expect left.any(side => side.covers(minute))
+      == (span.covers(minute) and not hole.covers(minute))
+  }
+}

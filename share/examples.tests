@@ -1,0 +1,64 @@
+// A small stable for the tests of share/.
+import ./booking { Booking }
+import ./clock { Span }
+import ./yard { Horse, HorseId, Paddock, PaddockId, Yard }
+
+pub const orchard = PaddockId(1)  // It holds three.
+pub const meadow = PaddockId(2)  // It holds two.
+
+pub const willow = HorseId(1)  // She needs company.
+pub const juniper = HorseId(2)
+pub const duke = HorseId(3)  // He fights with Juniper, which is noted only on him.
+pub const biscuit = HorseId(4)
+pub const pepper = HorseId(5)  // She needs company.
+
+pub fn small_yard() -> Yard {
+  var yard = Yard { paddocks: Map(), horses: Map() }
+  yard.paddocks[orchard] = Paddock { name: "Orchard", capacity: 3 }
+  yard.paddocks[meadow] = Paddock { name: "Meadow", capacity: 2 }
+  yard.horses[willow] = Horse { name: "Willow", owner_id: "ann", needs_company: true }
+  yard.horses[juniper] = Horse { name: "Juniper", owner_id: "bo" }
+  yard.horses[duke] = Horse { name: "Duke", owner_id: "cy", enemies: [juniper] }
+  yard.horses[biscuit] = Horse { name: "Biscuit", owner_id: "cy" }
+  yard.horses[pepper] = Horse { name: "Pepper", owner_id: "ann", needs_company: true }
+  yard
+}
+
+// Times are written as on a 24-hour clock, so 1330 is half past one.
+pub fn at(clock: Int) -> Int { clock / 100 * 60 + clock % 100 }
+pub fn during(from: Int, to: Int) -> Span { Span { from: at(from), to: at(to) } }
+
+pub fn turnout(horse: HorseId, paddock: PaddockId, from: Int, to: Int) -> Booking {
+  Booking { horse, activity: :turnout(paddock), span: during(from, to) }
+}
+
+pub fn ride(horse: HorseId, from: Int, to: Int) -> Booking {
+  Booking { horse, activity: :ride, span: during(from, to) }
+}
+
+// A generated booking in that stable. Its times are within a few minutes of noon, so that bookings
+// often meet, touch or miss by a minute.
+pub data Drawn { horse: u8, place: u8, from: u8, length: u8 }
+
+pub fn Drawn.booking(self) -> Booking {
+  from = at(1200) + @from % 8
+  Booking {
+    horse: HorseId(@horse % 5 + 1),
+    activity: match @place % 4 {
+      0 => :ride
+      1 => :turnout(meadow)
+      else => :turnout(orchard)
+    },
+    span: Span { from, to: from + @length % 8 + 1 },
+  }
+}
+
+// Leaves out those that would book a horse twice.
+pub fn drawn_day(drawn: [Drawn]) -> List<Booking> {
+  var day = List<Booking>()
+  for booking in drawn.map(it => it.booking()) {
+    if not day.any(other => other.clashes_with(booking)) { day.push(booking) }
+  }
+
+  day
+}
