@@ -1,4 +1,5 @@
 // A day's bookings, and where they put each horse.
+import json { Json }
 import ./clock { Span }
 import ./promises
 import ./yard { HorseId, PaddockId }
@@ -11,6 +12,8 @@ pub type BookingNote = Text where it.char_count() <= 60, "Keep the note to 60 ch
 // A booking has no id. A horse can't have two of a kind at once, so its value tells it from the
 // rest, and a change that names an old value finds nothing.
 pub data Booking { horse: HorseId, activity: Activity, span: Span, note: BookingNote = "" }
+
+pub Booking is Json
 
 pub fn Booking.is_ride(self) -> Bool { @activity is :ride }
 

@@ -33,6 +33,14 @@ pub fn clock_text(minute: Minute) -> Text {
 
 pub fn minute_of(clock: time.TimeOfDay) -> Minute { clock.hour * 60 + clock.minute }
 
+// The date and the time at the stable.
+pub data StableTime { date: time.Date, minute: Minute }
+
+// The first minute of `date` that hasn't passed.
+pub fn StableTime.start_on(self, date: time.Date) -> Minute {
+  if date < @date { minutes_in_day } else if date == @date { @minute } else { 0 }
+}
+
 expect [0, 5, 540, 719, 720, 810, 1440].map(minute => clock_text(minute))
   == ["12am", "12:05am", "9am", "11:59am", "12pm", "1:30pm", "12am"]
 

@@ -4,7 +4,7 @@ import ./clock { Span }
 import ./yard { Horse, HorseId, Paddock, PaddockId, Yard }
 
 pub const orchard = PaddockId(1)  // It holds three.
-pub const meadow = PaddockId(2)  // It holds two.
+pub const meadow = PaddockId(2)   // It holds two.
 
 pub const willow = HorseId(1)  // She needs company.
 pub const juniper = HorseId(2)

@@ -46,7 +46,13 @@ pub spec fn all_hold(yard: Yard, bookings: [Booking], minute: Int) -> Bool {
   }
 }
 
-pub spec fn is_well(yard: Yard, bookings: [Booking], horse: HorseId, paddock: PaddockId, minute: Int) -> Bool {
+pub spec fn is_well(
+  yard: Yard,
+  bookings: [Booking],
+  horse: HorseId,
+  paddock: PaddockId,
+  minute: Int,
+) -> Bool {
   has_the_company_it_needs(yard, bookings, horse, paddock, minute)
     and meets_no_enemy(yard, bookings, horse, paddock, minute)
     and is_open_with_room(yard, bookings, paddock, minute)

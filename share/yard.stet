@@ -58,3 +58,9 @@ pub fn Yard.horse_name(self, horse: HorseId) -> Text { @horses.get(horse)?.name 
 pub fn Yard.paddock_name(self, paddock: PaddockId) -> Text {
   @paddocks.get(paddock)?.name else "That paddock"
 }
+
+// The horses that haven't left, by name.
+pub fn Yard.stabled_horses(self) -> List<HorseId> {
+  here = @horses.keys().filter(id => @horses.get(id)?.has_left == false)
+  here.sorted_by(id => @horse_name(id).lower_ascii())
+}

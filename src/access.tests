@@ -1,9 +1,13 @@
 import server/access_test { Customer }
 import server/scenarios { anonymous }
 import server/two_worlds
+import ../share/examples { ride }
+import ../share/yard { Horse }
 import ./account { signed_in }
 import ./main { play }
 import ./people { invited }
+import ./stable { book, replacing, try_plan }
+import ./horses
 
 // This fails if a user can see or change what's another's, or use what's only for staff. It finds
 // each export by itself, so keep it when you replace the example. If the app is meant to share
@@ -14,6 +18,11 @@ test "each route keeps users apart" with scenarios {
     :shared("/_calls/reset/*"),
     :shared("/_calls/paddocks/list"),
     :shared("/_calls/horses/list"),
+    :shared("/_calls/bookings/on"),
+    // A refusal names the horses that it's about, whoever owns them.
+    :shared_reply("/_calls/bookings/save"),
+    // A day's row has everyone's bookings. state.tests covers whose may change.
+    :shared_table("days"),
   ])
 }
 
@@ -23,22 +32,28 @@ test "each route keeps users apart" with scenarios {
 test "only a manager can tell what a member's email address is" with scenarios {
   set_time_limit(5m)
   two_worlds.run(play, worlds => {
-    (manager, (bo, _)) = (signed_in("manager"), invited("bo"))
+    (manager, (bo, bo_id)) = (signed_in("manager"), invited("bo"))
+    juniper = manager.send(Server.horses.add(Horse { name: "Juniper", owner_id: bo_id }))
     _ = worlds.secretly_either(
       owner: manager,
       outsiders: [bo, anonymous()],
       () => manager.post_call(Server.people.invite("Ann", "ann@example.com", :owner)),
       () => manager.post_call(Server.people.invite("Ann", "amy@example.com", :owner)),
     )
+    book(bo, ride(juniper, 900, 1000))
   })
 }
 
 // This is called for each of two users, on one server. If the test can't make an export work, it
 // prints a line to add here, and a release waits for that.
 fn set_up_users(name: Str) -> Customer {
-  ((user, _), (signed_out, _)) = (invited(name), invited("old-{name}"))
+  ((user, user_id), (signed_out, _)) = (invited(name), invited("old-{name}"))
   expect signed_out.post("/_calls/sign_out", "").status() == 204
   (manager, (leaver, leaver_id)) = (signed_in("manager"), invited("left-{name}", :manager))
+  horse = manager.send(Server.horses.add(Horse { name: "{name}'s horse", owner_id: user_id }))
+  trot = ride(horse, 900, 1000)
+  book(user, trot)
+  expect try_plan(user, replacing(trot, trot)) == "saved"
   Customer {
     people: [user],
     staff: [copy manager],  // They may see every user's data.

@@ -1,26 +1,46 @@
 // What the server saves, and the rules that it follows. Rows are held in memory, and each change is
 // synced to a log on disk before the reply is sent.
+import time
 import server/members
 import server/saved_state
 import server/store
+import ../share/booking { Booking }
+import ../share/clock { StableTime }
+import ../share/safety
 import ../share/yard { Horse, HorseId, Paddock, PaddockId, Yard }
 import ./roles { Role }
+import ./rules
+import ./stable_clock
 
 // A form shows the message that follows each `where`.
 pub type UserName = Text
   where not it.is_blank() and it.char_count() <= 100, "Enter a name of up to 100 characters."
 
+pub data Day { bookings: List<Booking> }
+
 pub type State {
+  // The name of the stable's time zone. Until a manager chooses one, the clock shows UTC.
+  pub zone: Text? = none,
+
   // By user id. Show these to others, and not email addresses.
   pub names: store.Table<Text, UserName> = store.Table(),
   pub paddocks: store.Table<PaddockId, Paddock> = store.Table(),
   pub horses: store.Table<HorseId, Horse> = store.Table(),
+
+  // A row has the whole of one day, since a booking is only safe or unsafe among the others.
+  pub days: store.Table<time.Date, Day> = store.Table(),
 }
 
 pub State is store.Tables
 
 pub fn State.yard(self) -> Yard {
   Yard { paddocks: @paddocks.all().to_map(), horses: @horses.all().to_map() }
+}
+
+pub fn State.clock(self, now: Moment) -> StableTime { stable_clock.read(@zone else "UTC", now) }
+
+pub fn State.bookings_on(self, date: time.Date) -> List<Booking> {
+  @days.get(date)?.bookings else []
 }
 
 pub const database = saved_state.Database<State>.new()
@@ -44,7 +64,7 @@ pub State is saved_state.Stored {
   // nothing is saved. To add a rule, copy one of these, and test it in state.tests.
   fn rules(before: State, after: State, edit tx: saved_state.Tx) {
     // A new table won't compile until it's listed here. Give it a rule, or write `name: _`.
-    State { names, paddocks, horses } = after
+    State { zone, names, paddocks, horses, days } = after
 
     only_own_name = names.all_changes(before.names, (member_id, _, _) => member_id == tx.user_id)
     tx.guard_rule(
@@ -54,9 +74,43 @@ pub State is saved_state.Stored {
 
     is_same_yard = paddocks.all_changes(before.paddocks, (_, _, _) => false)
       and horses.all_changes(before.horses, (_, _, _) => false)
+      and zone == before.zone
     tx.guard_rule(
       "only a manager can change the yard",
       is_same_yard or tx.role >= Role.manager.rank,
     )
+
+    (yard, now) = (after.yard(), after.clock(tx.now))
+    changed_days_are_safe = days.all_changes(before.days, (date, _, day) => {
+      day is not some(Day { bookings }) or safety.is_safe(yard, bookings, now.start_on(date))
+    })
+
+    tx.guard_rule("a day that changes is left safe", changed_days_are_safe)
+
+    tx.guard_rule(
+      "a change to the yard leaves every day to come safe",
+      is_same_yard or rules.all_are_safe(days, yard, now),
+      message: "That would make some bookings unsafe. Change those first.",
+    )
+
+    only_own_horses = days.all_changes(before.days, (date, _, _) => {
+      rules.changes_only_horses_of(
+        tx.user_id,
+        yard,
+        before.bookings_on(date),
+        after.bookings_on(date),
+      )
+    })
+
+    tx.guard_rule(
+      "only its owner or a manager can change a horse's bookings",
+      only_own_horses or tx.role >= Role.manager.rank,
+    )
+
+    keeps_the_past = days.all_changes(before.days, (date, _, _) => {
+      rules.agree_until(now.start_on(date), before.bookings_on(date), after.bookings_on(date))
+    })
+
+    tx.guard_rule("nobody can change what has already happened", keeps_the_past)
   }
 }

@@ -1,28 +1,87 @@
 // These tests break each rule in `State.rules` on purpose. The mutations never do, so nothing else
-// would notice if a rule were weakened or removed. The same works for a rule that you add.
+// would notice if a rule were weakened or removed.
+import ../share/examples {
+  biscuit, duke, juniper, meadow, orchard, ride, small_yard, turnout, willow,
+}
+import ./stable { today, tomorrow }
 
-// Returns whether the rules let `user_id` make this edit, starting from a State with one
-// paddock.
-fn is_allowed(user_id: Str, role: Int = 0, make_edit: fn(edit State)) -> Bool {
-  var before = State {}
-  before.paddocks.insert(PaddockId(1), Paddock { name: "Orchard" })
-  var after = copy before, tx = saved_state.fake_tx(user_id, Moment.epoch(), role)
+const pair: List<Booking> = [
+  turnout(willow, orchard, 900, 1500),
+  turnout(juniper, orchard, 900, 1500),
+]
+
+// It's noon, and Willow and Juniper are out together today and tomorrow.
+fn example_state() -> State {
+  var state = State {}
+  yard = small_yard()
+  for id, paddock in yard.paddocks { state.paddocks.insert(id, paddock) }
+  for id, horse in yard.horses { state.horses.insert(id, horse) }
+  for date in [today, tomorrow] { state.days.insert(date, Day { bookings: pair }) }
+  state
+}
+
+// Returns the name of the rule that stops `user_id` from making this edit, or else "allowed".
+fn verdict(user_id: Str, make_edit: fn(edit State)) -> Text {
+  role = if user_id == "manager" { Role.manager } else { Role.owner }
+  before = example_state()
+  var after = copy before, tx = saved_state.fake_tx(user_id, today.start_of_day() + 12h, role.rank)
   make_edit(edit after)
   saved_state.run_rules(before, after, edit tx)
-  tx.broken_rule is none  // It's an Error, whose text() is the rule's message, or else its name.
+  if tx.broken_rule is some(broken) { "{broken.text()}" } else { "allowed" }
+}
+
+fn verdict_on_day(user_id: Str, bookings: List<Booking>, date: time.Date = tomorrow) -> Text {
+  verdict(user_id, state => state.days.put(date, Day { bookings }))
 }
 
 test "only a manager can set someone else's name" {
-  expect is_allowed("ann", current => current.names.put("ann", "Ann"))
-  expect not is_allowed("bo", current => current.names.put("ann", "Ann"))
-  expect is_allowed("bo", Role.manager.rank, current => current.names.put("ann", "Ann"))
+  expect verdict(each("ann", "manager"), state => state.names.put("ann", "Ann")) == "allowed"
+  expect verdict("bo", state => state.names.put("ann", "Ann")).contains("someone else's name")
 }
 
 test "only a manager can change the yard" {
-  duke = Horse { name: "Duke", owner_id: "ann" }
-  expect not is_allowed("ann", current => current.horses.put(HorseId(1), duke))
+  part = each("paddock", "horse", "zone")
+  for (user_id, expected) in [("cy", "change the yard"), ("manager", "allowed")] {
+    outcome = verdict(user_id, state => match part {
+      "paddock" => state.paddocks.put(meadow, Paddock { name: "Lawn" })
+      "horse" => state.horses.put(duke, Horse { name: "Duke", owner_id: "cy" })
+      else => state.zone = "Europe/Berlin"
+    })
 
-  meadow = Paddock { name: "Meadow" }
-  expect not is_allowed("ann", current => current.paddocks.put(PaddockId(each(1, 2)), meadow))
-  expect is_allowed("ann", Role.manager.rank, current => current.paddocks.put(PaddockId(2), meadow))
+    expect outcome.contains(expected)
+  }
+}
+
+test "a day that changes is left safe" {
+  unsafe_booking = each(ride(juniper, 1000, 1001), turnout(duke, orchard, 1459, 1600))
+  expect verdict_on_day("manager", pair + [unsafe_booking]).contains("left safe")
+  expect verdict_on_day("manager", pair + [ride(willow, 1000, 1100)]) == "allowed"
+}
+
+test "a change to the yard leaves every day to come safe" {
+  feuding = Horse { name: "Willow", owner_id: "ann", enemies: [juniper] }
+  small = Paddock { name: "Orchard", capacity: 1 }
+  expect verdict("manager", state => state.horses.put(willow, feuding)) != "allowed"
+  expect verdict("manager", state => state.paddocks.put(orchard, small)) != "allowed"
+
+  // With tomorrow put right, there's still this afternoon.
+  expect verdict("manager", state => {
+    state.horses.put(willow, feuding)
+    state.days.remove(tomorrow)
+  }) != "allowed"
+}
+
+test "only its owner or a manager can change a horse's bookings" {
+  changed: List<Booking> =
+    each(pair + [ride(willow, 1000, 1100)], pair.filter(it => it.horse != willow))
+  expect verdict_on_day(each("ann", "manager"), changed) == "allowed"
+  expect verdict_on_day(each("bo", ""), changed).contains("only its owner")
+  expect verdict("bo", state => state.days.remove(tomorrow)).contains("only its owner")
+}
+
+test "nobody can change what has already happened" {
+  expect verdict_on_day("manager", pair + [ride(biscuit, 1200, 1300)], date: today) == "allowed"
+  rewritten: List<Booking> =
+    each(pair + [ride(biscuit, 1159, 1300)], pair.filter(it => it.horse != willow))
+  expect verdict_on_day("manager", rewritten, date: today).contains("already happened")
 }

@@ -1,0 +1,42 @@
+// Reading a day, and booking, changing and canceling in it.
+import time
+import server/backend { Now, Tx, User }
+import ../share/booking { Booking }
+import ../share/clock { StableTime }
+import ../share/plan { Plan }
+import ../share/yard { HorseId, Yard }
+import ./access
+import ./planning
+import ./state { Day, State }
+
+pub data DaySheet {
+  date: time.Date,
+  now: StableTime,
+  yard: Yard,
+  bookings: List<Booking>,
+  my_horses: List<HorseId>,
+  bookable: List<HorseId>,
+}
+
+// With no date, this gives the stable's today.
+export query on(user: User, db: State, now: Now, date: time.Date?) -> DaySheet {
+  (yard, clock) = (db.yard(), db.clock(now))
+  shown = date else clock.date
+  stabled = yard.stabled_horses()
+  DaySheet {
+    date: shown,
+    now: clock,
+    bookings: db.bookings_on(shown),
+    my_horses: stabled.filter(horse => access.owns(user, yard, horse)),
+    bookable: stabled.filter(horse => access.may_book(user, yard, horse)),
+    yard,
+  }
+}
+
+// allow(mass-assignment): `access` checks whose horse it is, and the rest is the caller's to choose.
+export mutation save(user: User, edit db: State, edit tx: Tx, plan: Plan) {
+  yard = db.yard()
+  access.check_may_book(user, yard, plan.change.horse)
+  bookings = planning.safe_outcome(yard, db.bookings_on(plan.date), plan, db.clock(tx.now))
+  db.days.put(plan.date, Day { bookings })
+}

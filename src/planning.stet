@@ -1,0 +1,89 @@
+// Works out what a plan would make of a day, and refuses one that makes no sense or isn't safe.
+import calls
+import time
+import ../share/booking { Booking }
+import ../share/clock { Minute, Span, StableTime }
+import ../share/plan { Change, Plan }
+import ../share/safety
+import ../share/wording
+import ../share/yard { Yard }
+
+// These keep one person from slowing down the checks that everyone's bookings wait for.
+const most_days_ahead = 365
+const most_bookings_for_a_horse = 24
+
+// Returns the day's bookings once the plan has been carried out.
+pub fn safe_outcome(yard: Yard, bookings: [Booking], plan: Plan, now: StableTime) -> List<Booking> {
+  start = now.start_on(plan.date)
+  after = outcome(yard, bookings, plan, now)
+  if not safety.is_safe(yard, after, start) {
+    problems = safety.problems(yard, after, start)
+    fail calls.invalid(problems.map(problem => wording.problem_text(yard, problem)).join(" "))
+  }
+
+  after
+}
+
+// The same, whether or not it's safe.
+pub fn outcome(yard: Yard, bookings: [Booking], plan: Plan, now: StableTime) -> List<Booking> {
+  if plan.date < now.date { fail calls.invalid("That day has passed.") }
+  if time.days_between(now.date, plan.date) > most_days_ahead {
+    fail calls.invalid("You can book up to a year ahead.")
+  }
+
+  start = now.start_on(plan.date)
+  var day: List<Booking> = copy bookings
+  if plan.change.removed is some(booking) { remove(edit day, booking, start) }
+  if plan.change.added is some(booking) { add(edit day, yard, booking, start) }
+  day
+}
+
+// A booking that's under way keeps the part that has happened.
+fn remove(edit day: List<Booking>, booking: Booking, start: Minute) {
+  if not day.has(booking) {
+    fail calls.invalid("That booking has been changed or canceled since you opened it.")
+  }
+
+  if booking.span.to <= start { fail calls.invalid("That booking is already over.") }
+  day.retain(other => other != booking)
+  if Span.between(booking.span.from, start) is some(span) { day.push(Booking { ..booking, span }) }
+}
+
+// A booking that should already have begun starts now.
+fn add(edit day: List<Booking>, yard: Yard, wanted: Booking, start: Minute) {
+  span = Span.between(max(wanted.span.from, start), wanted.span.to)
+    else fail calls.invalid("That time has already passed.")
+  var booking = Booking { ..wanted, span }
+  check_can_add(day, yard, booking)
+
+  // If it carries on from one that was under way, the two stay one booking.
+  stump = day.first_where(it => {
+    it.horse == booking.horse and it.activity == booking.activity and it.span.to == start
+  })
+
+  if span.from == start and stump is some(earlier) {
+    booking.span = Span { from: earlier.span.from, to: span.to }
+    day.retain(other => other != earlier)
+  }
+
+  day.push(booking)
+}
+
+fn check_can_add(day: [Booking], yard: Yard, booking: Booking) {
+  horse = yard.horses.get(booking.horse) else fail calls.not_found("There's no such horse.")
+  if horse.has_left { fail calls.invalid("{horse.name} has left the stable.") }
+
+  if booking.paddock() is some(id) {
+    paddock = yard.paddocks.get(id) else fail calls.not_found("There's no such paddock.")
+    if paddock.is_closed { fail calls.invalid("{paddock.name} is closed.") }
+  }
+
+  if day.first_where(other => other.clashes_with(booking)) is some(other) {
+    what = if other.paddock() is some(id) { "in {yard.paddock_name(id)}" } else { "for a ride" }
+    fail calls.invalid("{horse.name} is already booked {what}, {other.span.text()}.")
+  }
+
+  if day.count(other => other.horse == booking.horse) >= most_bookings_for_a_horse {
+    fail calls.invalid("{horse.name} has too many bookings that day.")
+  }
+}
