@@ -17,6 +17,10 @@ pub fn Span.covers(self, minute: Int) -> Bool { @from <= minute < @to }
 pub fn Span.overlaps(self, other: Span) -> Bool { @from < other.to and other.from < @to }
 pub fn Span.length(self) -> Int { @to - @from }
 
+pub fn Span.within(self, other: Span) -> Span? {
+  Span.between(max(@from, other.from), min(@to, other.to))
+}
+
 // Returns what's left on each side once `hole` has been cut out.
 pub fn Span.without(self, hole: Span) -> List<Span> {
   sides = [Span.between(@from, min(@to, hole.from)), Span.between(max(@from, hole.to), @to)]

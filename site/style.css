@@ -1,4 +1,5 @@
 @import "stet/look";
+@import "./calendar.css";
 
 /* Pasture green on warm grays. `stet doc PAGE-PARTS.look` has the other settings, and the classes. */
 @palette { color: #3d6b35; gray: warm }

@@ -1,6 +1,8 @@
 // Scenes run the real main on a simulated network, disk and clock.
+import test_tabs
 import server/scenarios
 import ./account { signed_in }  // so that stet eval has it
+import ./busy_stable { busy_stable }
 
 // Starts the server and runs a scene. Put any settings that the server needs here, as in "LIMIT=5".
 pub fn play(scene: fn()) {
@@ -13,4 +15,13 @@ pub fn play(scene: fn()) {
   ]
 
   scenarios.run(main, settings: settings, scene)
+}
+
+test "the calendar fits a phone on a busy day" with scenarios, test_tabs {
+  play(() => {
+    tab = busy_stable().bo.open_tab("/")
+    tab.resize(360, 740)
+    expect tab.is_visible("7 horses turned out · 3 rides")
+    expect not tab.overflows_horizontally(test_tabs.css("html"))
+  })
 }

@@ -3,6 +3,7 @@ import avatar { Avatar }
 import icons { Icon }
 import router
 import widgets/toasts
+import widgets/tooltips
 import ../../src/account
 import ./sign_in { SignInAgain }
 
@@ -31,6 +32,7 @@ pub view Shell(children: view()) in Layout {
     <header>
       <a class="brand" href="/"><Icon name={icons.fence}/>"Turnout"</a>
       <nav>
+        <Section href="/" path="" icon={icons.calendar_days}>"Calendar"</Section>
         <Section href="/horses" path="horses" icon={icons.chess_knight}>"Horses"</Section>
         <Section href="/paddocks" path="paddocks" icon={icons.trees}>"Paddocks"</Section>
         if @me.is_manager {
@@ -45,6 +47,7 @@ pub view Shell(children: view()) in Layout {
     <main class="flow">children()</main>
   </div>
   <toasts.ToastList/>
+  <tooltips.Tooltips/>
 }
 
 // A link in the bar, which is the current one while the address begins with `path`.

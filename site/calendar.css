@@ -1,0 +1,112 @@
+/* The day's board, and the timelines in it. */
+
+.day-picker { display: flex; flex-wrap: wrap; align-items: center; gap: 0.75rem }
+.day-picker > input { width: auto; margin-inline-start: auto }
+.week { display: flex; flex: 0 1 34rem; gap: 0.25rem }
+.week a {
+  display: grid;
+  flex: 1;
+  place-content: center;
+  padding-block: 0.35rem;
+  border-radius: var(--radius);
+  color: inherit;
+  font-size: 1.05rem;
+  font-weight: 600;
+  line-height: 1.25;
+  text-align: center;
+  text-decoration: none;
+}
+.week a.step { flex: 0 0 1.75rem; color: var(--muted-foreground) }
+.week a:hover { background: var(--secondary) }
+.week small { color: var(--muted-foreground); font-size: 0.72rem; font-weight: 500 }
+.week .is-today, .week .is-today small { color: var(--primary-text) }
+.week a[aria-current] { background: var(--primary); color: var(--primary-foreground) }
+.week a[aria-current] small { color: inherit }
+
+.board, .paddock, .timeline { grid-template-columns: minmax(0, 1fr) }
+.board { display: grid; gap: 0.875rem; align-content: start; min-width: 0 }
+.paddock {
+  --field: color-mix(in srgb, #6fa03c 15%, var(--card));
+  display: grid;
+  gap: 0.4rem;
+  padding: 0.75rem 1rem 0.875rem;
+}
+.paddock.rides { --field: var(--muted) }
+.paddock > header { display: flex; flex-wrap: nowrap; align-items: center; gap: 0.75rem; margin: 0 }
+.paddock > header h2 { flex: none; font-family: var(--font-heading); font-size: 1.15rem }
+.paddock > header p { flex: 1; max-width: none; font-size: 0.85rem }
+.vacant { max-width: none; padding: 0.5rem 0.75rem; border-radius: 0.4rem; background: var(--field) }
+
+.timeline { --label: 7.5rem; position: relative; display: grid; gap: 2px }
+.axis { display: flex; margin-left: var(--label); color: var(--muted-foreground); font-size: 0.7rem }
+.axis span { flex: 1 1 0; min-width: 0; white-space: nowrap }
+.lane { display: grid; grid-template-columns: var(--label) 1fr; align-items: center }
+.lane > .horse-mark { align-self: start; height: 2.125rem; padding-right: 0.5rem }
+.lane.is-relied-on .track { height: 3.1rem }
+.track {
+  position: relative;
+  height: 2.125rem;
+  border-radius: 0.3rem;
+  background: linear-gradient(to right, var(--card) 1px, transparent 1px) 0 0 / calc(100% / var(--hours)) 100%, var(--field);
+}
+
+.bar { position: absolute; z-index: 1; top: 0.25rem; height: 1.625rem; min-width: 3px; padding-inline: 0.5px }
+.bar > * {
+  display: flex;
+  flex-wrap: wrap;
+  align-content: start;
+  justify-content: start;
+  gap: 0;
+  width: 100%;
+  height: 100%;
+  min-height: 0;
+  padding: 0;
+  overflow: hidden;
+  border-radius: 0.35rem;
+  background: var(--coat);
+  box-shadow: inset 0 0 0 1px #0002;
+  color: var(--on-coat);
+  font-size: 0.75rem;
+  font-weight: 550;
+}
+/* A piece of text that doesn't fit wraps to a second line, which is out of sight. */
+.bar > ::before { content: ""; height: 100% }
+.bar span { display: flex; flex: none; align-items: center; height: 100%; padding-left: 0.45rem; white-space: nowrap }
+.bar .bar-note { font-weight: 400 }
+.bar > button:hover { filter: brightness(1.1); box-shadow: 0 0 0 2px var(--ring) }
+.bar.ride > *, .sample.ride {
+  background: repeating-linear-gradient(135deg, var(--card) 0 4px, var(--accent) 4px 6px);
+  box-shadow: inset 0 0 0 1.5px var(--coat, var(--input));
+  color: var(--foreground);
+}
+
+.reliance {
+  position: absolute;
+  z-index: 1;
+  top: 2rem;
+  overflow: hidden;
+  padding-inline: 0.45rem;
+  border-top: 2px solid var(--warning-mark);
+  border-radius: 0 0 0.3rem 0.3rem;
+  background: var(--warning-soft);
+  color: var(--warning);
+  font-size: 0.68rem;
+  line-height: 1.25;
+  text-overflow: ellipsis;
+  white-space: nowrap;
+}
+
+.backdrop { position: absolute; inset: 1.1rem 0 0 var(--label); pointer-events: none }
+.passed { position: absolute; inset-block: 0; background: color-mix(in srgb, var(--card) 65%, transparent) }
+.passed.is-now { border-right: 2px solid var(--primary-text) }
+
+.legend { display: flex; flex-wrap: wrap; gap: 0.25rem 1.5rem; padding: 0 0.25rem; font-size: 0.8rem; list-style: none }
+.legend li { display: flex; align-items: center; gap: 0.4rem }
+.sample.ride { width: 1.5rem; height: 0.9rem; border-radius: 0.25rem }
+
+@media (max-width: 44rem) {
+  .paddock { padding-inline: 0.625rem }
+  .timeline { --label: 5.5rem; font-size: 0.8rem }
+  .axis span:not(:nth-child(3n + 1)) { visibility: hidden }
+  .week { gap: 0 }
+}

@@ -1,0 +1,100 @@
+// Draws lanes of bars against the hours of a day.
+import ../../share/booking { Booking }
+import ../../share/clock { Minute, Span, clock_text }
+import ../../share/wording
+import ../../share/yard { HorseId, Yard }
+import ./horse_mark { HorseMark }
+import ./lanes { Bar, Lane }
+
+// `passed` is how much of the day is over, which is shaded.
+pub view Timeline(hours: Span, passed: Minute, children: view()) {
+  <div class="timeline" style.--hours="{hours.length() / 60}">
+    <div class="axis" aria-hidden="true">
+      for minute in hours.from..hours.to by 60 { <span>{clock_text(minute)}</span> }
+    </div>
+    children()
+    if Span.between(hours.from, min(passed, hours.to)) is some(over) {
+      <div class="backdrop">
+        <Placed class="passed" class.is-now={passed < hours.to} span={over} hours={hours}/>
+      </div>
+    }
+  </div>
+}
+
+// The bars of the horses in `changeable` can be pressed, until they're over.
+pub view HorseLane(
+  yard: Yard,
+  lane: Lane,
+  hours: Span,
+  passed: Minute,
+  changeable: List<HorseId>,
+  on.open: Booking,
+) {
+  horse = yard.horses.get(lane.horse) else return
+
+  <div class="lane coat-{horse.coat.name}" class.is-relied-on={not lane.reliances.is_empty()}>
+    <HorseMark horse={horse}/>
+    <div class="track">
+      for bar in lane.bars key bar.span.from {
+        may_open = changeable.has(lane.horse) and bar.booking.span.to > passed
+        <BookingBar
+          yard={yard}
+          bar={bar}
+          hours={hours}
+          may_open={may_open}
+          on.open={on.open(bar.booking)}
+        />
+      }
+      for reliance in lane.reliances key reliance.span.from {
+        role = "{yard.horse_name(reliance.horse)}'s only company"
+        <Placed
+          class="reliance"
+          span={reliance.span}
+          hours={hours}
+          data-tip="{horse.name} is {role}, {reliance.span.text()}"
+        >
+          {role}
+          <span class="sr-only">" {reliance.span.text()}"</span>
+        </Placed>
+      }
+    </div>
+  </div>
+}
+
+view BookingBar(yard: Yard, bar: Bar, hours: Span, may_open: Bool, on.open) {
+  booking = bar.booking
+  label = "{yard.horse_name(booking.horse)}, {wording.place_text(yard, booking)}, {bar.span.text()}"
+  tip = if booking.note.is_blank() { label } else { "{label}. {booking.note}" }
+
+  <Placed class="bar" class.ride={booking.is_ride()} span={bar.span} hours={hours}>
+    if may_open {
+      <button type="button" class="plain" aria-label={label} data-tip={tip} on.click={on.open()}>
+        <BarText bar={bar}/>
+      </button>
+    } else {
+      <div role="img" aria-label={label} data-tip={tip}><BarText bar={bar}/></div>
+    }
+  </Placed>
+}
+
+// The styles hide each piece that doesn't fit.
+view BarText(bar: Bar) {
+  if bar.booking.is_ride() { <span>"Ride"</span> }
+  <span>{bar.span.text()}</span>
+  if not bar.booking.note.is_blank() { <span class="bar-note">{bar.booking.note}</span> }
+}
+
+// Something that stretches over `span`, inside an element that's as wide as `hours`.
+pub view Placed(span: Span, hours: Span, children: view(), ...div) {
+  <div
+    style.left="{percent(span.from - hours.from, hours)}%"
+    style.width="{percent(span.length(), hours)}%"
+    ...
+  >
+    children()
+  </div>
+}
+
+fn percent(minutes: Int, hours: Span) -> F64 {
+  (F64(minutes) * 10_000.0 / F64(hours.length())).round() / 100.0
+}

@@ -1,0 +1,74 @@
+// Scenes that read the calendar back.
+import test_tabs { BrowserTab, css }
+import server/scenarios { becomes_true, wait }
+import ../share/examples { biscuit, duke, juniper, meadow, orchard, ride, turnout, willow }
+import ./main { play }
+import ./stable { Stable, book, open_stable, stable_with_pair, today }
+
+with scenarios, test_tabs
+
+// The text of each row in a paddock's card, or in the card of rides.
+pub fn lanes_in(tab: BrowserTab, card: Str) -> List<Text> {
+  tab.texts(css("section[aria-label='{card}'] .lane"))
+}
+
+fn style_of(tab: BrowserTab, selector: Str) -> Text {
+  (tab.attribute(css(selector), "style") else "").replace(" ", "")
+}
+
+test "each paddock's day shows who is there, their rides, and who is relied on" {
+  play(() => {
+    Stable { ann, bo, cy, .. } = stable_with_pair()
+    book(cy, turnout(biscuit, orchard, 1000, 1200))
+    book(bo, ride(juniper, 1030, 1130))
+    book(cy, turnout(duke, meadow, 800, 1000))
+    book(cy, ride(duke, 930, 1100))
+
+    tab = ann.open_tab("/?day=2027-03-02")
+    expect tab.is_visible("Tuesday, Mar 2") and tab.is_visible("4 horses turned out · 2 rides")
+    expect lanes_in(tab, "Orchard") == [
+      "Juniper 9am–10:30am Ride 10:30am–11:30am 11:30am–3pm Willow's only company 9am–10am Willow's only company 12pm–3pm",
+      "Willow 9am–3pm",
+      "Biscuit 10am–12pm Willow's only company 10:30am–11:30am",
+    ]
+    expect lanes_in(tab, "Meadow") == ["Duke 8am–9:30am Ride 9:30am–10am"]
+    expect lanes_in(tab, "Rides") == ["Duke Ride 9:30am–11am", "Juniper Ride 10:30am–11:30am"]
+    expect tab.count(css(".lane .needs-company")) == 1
+  })
+}
+
+test "a bar is drawn at its time, and the hours widen to fit an early or a late one" {
+  play(() => {
+    cy = open_stable().cy
+    book(cy, turnout(duke, meadow, 1000, 1600))
+    tab = cy.open_tab("/?day=2027-03-02")
+    dukes_bar = "section[aria-label='Meadow'] .bar"
+    expect style_of(tab, dukes_bar) == "left:25%;width:50%;"  // from 7am to 7pm
+
+    book(cy, ride(biscuit, 430, 2340))
+
+    // from 4am to midnight
+    expect becomes_true(5s, () => style_of(tab, dukes_bar) == "left:30%;width:30%;")
+    hours = tab.texts(css("section[aria-label='Meadow'] .axis span"))
+    expect hours.size == 20 and hours[0] == "4am" and hours[19] == "11pm"
+  })
+}
+
+test "today's line moves with the clock, and the other days are a press away" {
+  play(() => {
+    bo = open_stable().bo
+    book(bo, turnout(juniper, meadow, 1000, 1600), date: today)
+    wait(1h)
+    tab = bo.open_tab("/")
+    expect tab.is_visible("Monday, Mar 1") and style_of(tab, ".is-now") == "left:0%;width:25%;"
+    wait(1m)
+    expect becomes_true(5s, () => style_of(tab, ".is-now") == "left:0%;width:25.14%;")
+
+    tab.click("Sunday, March 7, 2027")
+    expect tab.is_visible("0 horses turned out · 0 rides") and tab.count(css(".vacant")) == 2
+    tab.click("A week later")
+    expect tab.is_visible("Sunday, Mar 14")
+    tab.click("Back to today")
+    expect lanes_in(tab, "Meadow") == ["Juniper 10am–4pm"]
+  })
+}
