@@ -15,4 +15,6 @@ pub fn Change.canceling(booking: Booking) -> Change {
   Change { horse: booking.horse, removed: booking }
 }
 
+pub fn Change.bookings(self) -> List<Booking> { [@removed, @added].filter_map(it => it) }
+
 pub data Plan { date: time.Date, change: Change }

@@ -64,3 +64,7 @@ pub fn Yard.stabled_horses(self) -> List<HorseId> {
   here = @horses.keys().filter(id => @horses.get(id)?.has_left == false)
   here.sorted_by(id => @horse_name(id).lower_ascii())
 }
+
+pub fn Yard.first_open_paddock(self) -> PaddockId? {
+  @paddocks.keys().first_where(id => @paddocks.get(id)?.is_closed == false)
+}

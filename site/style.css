@@ -1,5 +1,6 @@
 @import "stet/look";
 @import "./calendar.css";
+@import "./booking.css";
 
 /* Pasture green on warm grays. `stet doc PAGE-PARTS.look` has the other settings, and the classes. */
 @palette { color: #3d6b35; gray: warm }

@@ -8,6 +8,7 @@ import ./main { play }
 import ./people { invited }
 import ./stable { book, replacing, try_plan }
 import ./horses
+import ./previews
 
 // This fails if a user can see or change what's another's, or use what's only for staff. It finds
 // each export by itself, so keep it when you replace the example. If the app is meant to share
@@ -21,6 +22,7 @@ test "each route keeps users apart" with scenarios {
     :shared("/_calls/bookings/on"),
     // A refusal names the horses that it's about, whoever owns them.
     :shared_reply("/_calls/bookings/save"),
+    :shared_reply("/_calls/previews/of"),
     // A day's row has everyone's bookings. state.tests covers whose may change.
     :shared_table("days"),
   ])
@@ -53,6 +55,7 @@ fn set_up_users(name: Str) -> Customer {
   horse = manager.send(Server.horses.add(Horse { name: "{name}'s horse", owner_id: user_id }))
   trot = ride(horse, 900, 1000)
   book(user, trot)
+  _ = user.send(Server.previews.of(replacing(trot, trot)))
   expect try_plan(user, replacing(trot, trot)) == "saved"
   Customer {
     people: [user],

@@ -7,6 +7,7 @@ import ./bookings
 import ./horses
 import ./paddocks
 import ./people
+import ./previews
 import ./reset
 import ./state { database }
 
@@ -24,6 +25,7 @@ pub fn add(edit router: backend.Router) {
   horses.add_routes(edit router)
   paddocks.add_routes(edit router)
   people.add_routes(edit router)
+  previews.add_routes(edit router)
   reset.add_routes(edit router)
   backend.add_sign_out(edit router, database)
   router.background(() => account_mail.send_links(database))

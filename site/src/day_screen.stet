@@ -2,33 +2,56 @@
 import icons { Icon }
 import locale
 import time
-import ../../share/yard { Paddock, PaddockId }
+import ../../share/yard { HorseId, Paddock, PaddockId }
 import ../../src/bookings { DaySheet }
+import ./booking_dialog { BookingDialog, Opening }
+import ./booking_entry { Entry }
 import ./day_picker { DayPicker }
 import ./lanes { Lane }
 import ./layout { Shell }
+import ./my_horses { MyHorses }
 import ./timeline { HorseLane, Timeline }
 
 view DayScreen(day: time.Date? = none) at "/" in Shell {
   live sheet = await Server.bookings.on(day)
+  var opened: Opening? = none
 
-  title = locale.date(@sheet.date, :full)
-
-  <title>{title}</title>
+  <title>{locale.date(@sheet.date, :full)}</title>
   <header>
     <hgroup>
       <h1>"{locale.date(@sheet.date, :weekday)}, {locale.date(@sheet.date, :month_and_day)}"</h1>
       <p>{summary(@sheet)}</p>
     </hgroup>
+    if first_horse(@sheet) is some(horse) {
+      <button
+        class="primary"
+        on.click={@opened = Opening { entry: Entry.suggested(@sheet, horse, none) }}
+      >
+        <Icon name={icons.plus}/>
+        "Book a ride"
+      </button>
+    }
   </header>
   <DayPicker shown={@sheet.date} today={@sheet.now.date}/>
-  <div class="board">
-    for id, paddock in @sheet.yard.paddocks key id {
-      <PaddockCard sheet={@sheet} id={id} paddock={paddock}/>
-    }
-    <RidesCard sheet={@sheet}/>
-    <Legend/>
+  <div class="day" class.has-horses={not @sheet.my_horses.is_empty()}>
+    if not @sheet.my_horses.is_empty() { <MyHorses sheet={@sheet} on.open={@opened = value}/> }
+    <div class="board">
+      for id, paddock in @sheet.yard.paddocks key id {
+        <PaddockCard sheet={@sheet} id={id} paddock={paddock} on.open={@opened = value}/>
+      }
+      <RidesCard sheet={@sheet} on.open={@opened = value}/>
+      <Legend/>
+    </div>
   </div>
+  if @opened is some(opening) {
+    <BookingDialog sheet={@sheet} opening={opening} on.close={@opened = none}/>
+  }
+}
+
+// The horse that a new booking starts out for, or none if this person can't book on this day.
+fn first_horse(sheet: DaySheet) -> HorseId? {
+  if sheet.date < sheet.now.date { return none }
+  (sheet.my_horses + sheet.bookable).first()
 }
 
 fn summary(sheet: DaySheet) -> Text {
@@ -37,7 +60,7 @@ fn summary(sheet: DaySheet) -> Text {
   "{turned_out.with_noun("horse", "horses")} turned out · {rides.with_noun("ride", "rides")}"
 }
 
-view PaddockCard(sheet: DaySheet, id: PaddockId, paddock: Paddock) {
+view PaddockCard(sheet: DaySheet, id: PaddockId, paddock: Paddock, on.open: Opening) {
   live rows = lanes.paddock_lanes(sheet.yard, sheet.bookings, id)
 
   if paddock.is_closed and @rows.is_empty() { return }
@@ -48,31 +71,48 @@ view PaddockCard(sheet: DaySheet, id: PaddockId, paddock: Paddock) {
         if paddock.is_closed { "Closed" } else { "Holds {paddock.capacity}" }
         if not paddock.note.is_blank() { " · {paddock.note}" }
       </p>
+      if not paddock.is_closed and first_horse(sheet) is some(horse) {
+        <button
+          class="ghost small"
+          aria-label="Book time in {paddock.name}"
+          on.click={on.open(Opening { entry: Entry.suggested(sheet, horse, id) })}
+        >
+          <Icon name={icons.plus}/>
+          "Book"
+        </button>
+      }
     </header>
     if @rows.is_empty() {
       <p class="muted vacant">"Empty all day."</p>
     } else {
-      <Lanes sheet={sheet} rows={@rows}/>
+      <Lanes sheet={sheet} rows={@rows} on.open={on.open(value)}/>
     }
   </section>
 }
 
-view RidesCard(sheet: DaySheet) {
+view RidesCard(sheet: DaySheet, on.open: Opening) {
   live rows = lanes.ride_lanes(sheet.yard, sheet.bookings)
 
   if @rows.is_empty() { return }
   <section class="card paddock rides" aria-label="Rides">
     <header><h2>"Rides"</h2></header>
-    <Lanes sheet={sheet} rows={@rows}/>
+    <Lanes sheet={sheet} rows={@rows} on.open={on.open(value)}/>
   </section>
 }
 
-view Lanes(sheet: DaySheet, rows: List<Lane>) {
+view Lanes(sheet: DaySheet, rows: List<Lane>, on.open: Opening) {
   (hours, passed) = (lanes.drawn_hours(sheet.bookings), sheet.now.start_on(sheet.date))
 
   <Timeline hours={hours} passed={passed}>
     for lane in rows {
-      <HorseLane yard={sheet.yard} lane={lane} hours={hours} passed={passed} changeable={[]}/>
+      <HorseLane
+        yard={sheet.yard}
+        lane={lane}
+        hours={hours}
+        passed={passed}
+        changeable={sheet.bookable}
+        on.open={on.open(Opening.changing(value, sheet.date))}
+      />
     }
   </Timeline>
 }

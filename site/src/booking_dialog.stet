@@ -1,0 +1,92 @@
+// The dialog in which a booking is made, changed or canceled.
+import locale
+import time
+import widgets/dialog
+import ../../share/booking { Booking }
+import ../../share/plan { Change, Plan }
+import ../../share/wording
+import ../../src/bookings { DaySheet }
+import ./booking_entry { Entry }
+import ./plan_form { PlanForm }
+
+// `saved` is the booking that's being changed, or none for a new one.
+pub data Opening { entry: Entry, saved: Booking? = none }
+
+pub fn Opening.changing(booking: Booking, date: time.Date) -> Opening {
+  Opening { entry: Entry.of(booking, date), saved: booking }
+}
+
+pub view BookingDialog(sheet: DaySheet, opening: Opening, on.close) {
+  var entry = opening.entry
+  var is_canceling = false
+  live plan = plan_for(@entry, opening.saved, @is_canceling)
+
+  horse = sheet.yard.horse_name(@entry.horse)
+  what = if @entry.is_ride { "ride" } else { "paddock time" }
+  (title, verb) = match opening.saved {
+    none => (if @entry.is_ride { "Book a ride" } else { "Book paddock time" }, "Book it")
+    some(_) if @is_canceling => ("Cancel {horse}'s {what}", "Yes, cancel it")
+    some(_) => ("Change {horse}'s {what}", "Save")
+  }
+
+  <dialog.Dialog class="booking" aria-label={title} on.close={on.close()}>
+    <h2>{title}</h2>
+    <PlanForm yard={sheet.yard} plan={@plan} verb={verb} on.close={on.close()}>
+      view fields() {
+        if @is_canceling and opening.saved is some(saved) {
+          <p>
+            "{wording.place_text(sheet.yard, saved)}, {saved.span.text()}, on {locale.date(sheet.date, :full)}."
+          </p>
+        } else {
+          <EntryFields sheet={sheet} entry={edit @entry} is_new={opening.saved is none}/>
+        }
+      }
+      view buttons() {
+        if opening.saved is not none and not @is_canceling {
+          <button type="button" class="ghost danger" on.click={@is_canceling = true}>
+            "Cancel this booking"
+          </button>
+        }
+      }
+    </PlanForm>
+  </dialog.Dialog>
+}
+
+fn plan_for(entry: Entry, saved: Booking?, is_canceling: Bool) -> Plan? {
+  added = if is_canceling { none } else { some(try entry.booking()) }
+  Plan { date: try entry.date, change: Change { horse: entry.horse, removed: saved, added } }
+}
+
+view EntryFields(sheet: DaySheet, edit entry: Entry, is_new: Bool) {
+  <div class="entry-fields">
+    if is_new {
+      <label>
+        "Horse"
+        <select name="horse" value={edit @entry.horse}>
+          for horse in sheet.bookable key horse {
+            <option value="{Int(horse)}">{sheet.yard.horse_name(horse)}</option>
+          }
+        </select>
+      </label>
+      <label>"Date" <input type="date" value={edit @entry.date} required/></label>
+    }
+    <label>"From" <input type="time" value={edit @entry.from} required/></label>
+    <label>"Until" <input type="time" value={edit @entry.to} required/></label>
+    if not @entry.is_ride {
+      <label>
+        "Paddock"
+        <select value={edit @entry.paddock}>
+          for id, paddock in sheet.yard.paddocks if not paddock.is_closed key id {
+            <option value="{Int(id)}">{paddock.name}</option>
+          }
+        </select>
+      </label>
+    }
+    <label class="note">
+      "Note" <input value={edit @entry.note} maxlength="60" placeholder="Optional"/>
+    </label>
+  </div>
+  if @entry.from is not none and @entry.to is not none and @entry.span() is none {
+    <p class="alert warning" role="status">"It has to end after it starts, and on the same day."</p>
+  }
+}

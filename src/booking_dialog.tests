@@ -1,0 +1,131 @@
+// Scenes in the dialog that makes, changes and cancels a booking.
+import test_tabs { BrowserTab, css }
+import server/scenarios { TestClient, becomes_true, wait }
+import ../share/examples { biscuit, juniper, meadow, orchard, ride, turnout, willow }
+import ./calendar { lanes_in }
+import ./main { play }
+import ./stable { Stable, book, diary, open_stable, stable_with_pair, today }
+
+with scenarios, test_tabs
+
+pub fn open_tomorrow(person: TestClient) -> BrowserTab { person.open_tab("/?day=2027-03-02") }
+
+pub fn enter_times(tab: BrowserTab, from: Str, to: Str) {
+  tab.type("From", from)
+  tab.type("Until", to)
+}
+
+pub fn verdict(tab: BrowserTab) -> Text { tab.texts(css(".verdict")).join(" ") }
+
+test "an owner books paddock time, changes it, and cancels it" {
+  play(() => {
+    tab = open_tomorrow(open_stable().cy)
+    tab.click("Book time in Meadow")
+    tab.type("Horse", "Duke")
+    enter_times(tab, "08:15", "11:00")
+    tab.type("Note", "Rug on")
+    expect verdict(tab) == "Nobody is left alone, and no enemies meet."
+    tab.click("Book it")
+    expect lanes_in(tab, "Meadow") == ["Duke 8:15am–11am Rug on"]
+    expect tab.texts(css(".my-horses .card")) == [
+      "Biscuit In the barn all day. Ride Paddock time",
+      "Duke Meadow 8:15am–11am Ride Paddock time",
+    ]
+
+    tab.click("Duke, Meadow, 8:15am–11am")
+    tab.type("Paddock", "Orchard")
+    tab.type("Until", "00:00")
+    tab.click("Save")
+    expect lanes_in(tab, "Meadow") == [] and lanes_in(tab, "Orchard") == ["Duke 8:15am–12am Rug on"]
+
+    tab.click("Change Duke, Orchard, 8:15am–12am")
+    tab.click("Cancel this booking")
+    tab.click("Yes, cancel it")
+    expect lanes_in(tab, "Orchard") == []
+  })
+}
+
+test "a ride that would leave a horse alone names it, draws when, and can't be booked" {
+  play(() => {
+    tab = open_tomorrow(stable_with_pair().bo)
+    tab.click("Book a ride for Juniper")
+    enter_times(tab, "13:00", "16:00")
+    expect verdict(tab) == "Willow would be alone in Orchard, 1pm–3pm."
+    expect tab.attribute(css(".trouble"), "style")?.replace(" ", "") == "left:50%;width:16.67%;"
+    expect tab.is_disabled("Book it")
+
+    enter_times(tab, "16:00", "15:00")
+    expect tab.is_visible("It has to end after it starts, and on the same day.")
+    expect tab.is_disabled("Book it")
+
+    enter_times(tab, "15:00", "16:00")
+    tab.click("Book it")
+    expect lanes_in(tab, "Rides") == ["Juniper Ride 3pm–4pm"]
+  })
+}
+
+test "an owner is offered only their own horses, and a manager all of them" {
+  play(() => {
+    Stable { manager, ann, .. } = stable_with_pair()
+    (home, office) = (open_tomorrow(ann), open_tomorrow(manager))
+    expect home.texts(css(".bar button")) == ["9am–3pm"] and office.count(css(".bar button")) == 2
+    for tab in [copy home, copy office] { tab.click("Book a ride") }
+    expect home.texts(css("select[name=horse] option")) == ["Pepper", "Willow"]
+    expect office.count(css("select[name=horse] option")) == 5
+  })
+}
+
+test "what's over can't be opened, and a day that has passed offers no booking" {
+  play(() => {
+    bo = open_stable().bo
+    book(bo, turnout(juniper, meadow, 900, 1000), date: today)
+    wait(2h)
+    tab = bo.open_tab("/")
+    expect tab.count(css(".bar button")) == 0
+      and tab.is_disabled("Change Juniper, Meadow, 9am–10am")
+    tab.visit("/?day=2027-02-28")
+    expect not tab.is_visible("Book a ride") and not tab.is_visible("Book time in Meadow")
+  })
+}
+
+test "a ride that looked safe is refused if another owner's has got there first" {
+  play(() => {
+    Stable { bo, cy, .. } = stable_with_pair()
+    book(cy, turnout(biscuit, orchard, 900, 1500))
+    tab = open_tomorrow(bo)
+    tab.click("Book a ride for Juniper")
+    expect verdict(tab) == "Nobody is left alone, and no enemies meet."
+
+    tab.set_network(:late_request(2s))
+    tab.click("Book it")
+    book(cy, ride(biscuit, 1030, 1130))
+    wait(10s)
+    expect tab.texts(css(".form-error")) == ["Willow would be alone in Orchard, 10:30am–11am."]
+    expect diary(bo, juniper) == ["Orchard 9am–3pm"]
+  })
+}
+
+test "an open dialog says so when the manager has changed its booking" {
+  play(() => {
+    Stable { manager, ann, .. } = stable_with_pair()
+    tab = open_tomorrow(ann)
+    tab.click("Willow, Orchard, 9am–3pm")
+    shorter =
+      stable.replacing(turnout(willow, orchard, 900, 1500), turnout(willow, orchard, 900, 1200))
+    expect stable.try_plan(manager, shorter) == "saved"
+    expect becomes_true(5s, () => tab.is_disabled("Save"))
+    expect verdict(tab) == "That booking has been changed or canceled since you opened it."
+  })
+}
+
+test "a ride is booked once, whatever the network does" {
+  play(() => {
+    bo = open_stable().bo
+    tab = open_tomorrow(bo)
+    tab.click("Book a ride")
+    tab.set_network(each(:lost_request(1), :lost_reply(1), :repeat(5s)))
+    tab.click("Book it")
+    wait(45s)
+    expect diary(bo, juniper) == ["Ride 10am–11am"] and tab.count(css("dialog")) == 0
+  })
+}
