@@ -26,6 +26,14 @@ pub fn Booking.clashes_with(self, other: Booking) -> Bool {
   @horse == other.horse and @is_ride() == other.is_ride() and @span.overlaps(other.span)
 }
 
+// Takes `span` out of a horse's paddock time, and leaves its rides as they are.
+pub fn bring_in(edit day: List<Booking>, horse: HorseId, span: Span) {
+  day = day.flat_map(booking => {
+    if booking.horse != horse or booking.is_ride() { return [copy booking] }
+    booking.span.without(span).map(side => Booking { ..booking, span: side })
+  })
+}
+
 // A horse that's standing in a paddock.
 pub data Grazer { horse: HorseId, paddock: PaddockId }
 

@@ -27,6 +27,20 @@ pub fn Span.without(self, hole: Span) -> List<Span> {
   sides.filter_map(side => side)
 }
 
+// The same minutes as `spans`, in order and in as few pieces as possible.
+pub fn joined(spans: [Span]) -> List<Span> {
+  var pieces = List<Span>()
+  for span in spans.sorted_by(it => it.from) {
+    if edit pieces.last() is some(last) and span.from <= last.to {
+      last.to = max(last.to, span.to)
+    } else {
+      pieces.push(span)
+    }
+  }
+
+  pieces
+}
+
 pub fn Span.text(self) -> Text { "{clock_text(@from)}–{clock_text(@to)}" }
 
 pub fn clock_text(minute: Minute) -> Text {
@@ -53,5 +67,13 @@ test "cutting a hole leaves exactly the minutes outside it" (span: Span, hole: S
   for minute in 0..minutes_in_day {
     expect left.any(side => side.covers(minute))
       == (span.covers(minute) and not hole.covers(minute))
+  }
+}
+
+test "joining spans keeps their minutes, and leaves gaps between the pieces" (spans: List<Span>) {
+  pieces = joined(spans)
+  for i in 1..pieces.size { expect pieces[i - 1].to < pieces[i].from }
+  for minute in 0..minutes_in_day {
+    expect pieces.any(it => it.covers(minute)) == spans.any(it => it.covers(minute))
   }
 }

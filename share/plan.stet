@@ -1,7 +1,8 @@
 // What someone wants to do to a day's bookings.
 import time
 import ./booking { Booking }
-import ./yard { HorseId }
+import ./clock { Span }
+import ./yard { HorseId, PaddockId }
 
 // A new booking has only `added`, a cancellation only `removed`, and an edit both.
 pub data Change { horse: HorseId, removed: Booking? = none, added: Booking? = none }
@@ -17,4 +18,16 @@ pub fn Change.canceling(booking: Booking) -> Change {
 
 pub fn Change.bookings(self) -> List<Booking> { [@removed, @added].filter_map(it => it) }
 
-pub data Plan { date: time.Date, change: Change }
+// Makes a change safe by having a horse spend some time in a paddock, or in the barn if `paddock`
+// is none. That takes the place of any paddock time that it had then.
+pub data Favor { horse: HorseId, paddock: PaddockId?, spans: List<Span> }
+  where 1 <= spans.size <= most_spans
+
+const most_spans = 12
+
+pub fn Favor.over(spans: [Span], horse: HorseId, paddock: PaddockId?) -> Favor? {
+  if 1 <= spans.size <= most_spans { Favor { horse, paddock, spans } } else { none }
+}
+
+// The change and the favor are saved together, or not at all.
+pub data Plan { date: time.Date, change: Change, favor: Favor? = none }

@@ -1,5 +1,6 @@
 // How bookings and their problems are put to people.
 import ./booking { Booking }
+import ./plan { Change, Favor, Plan }
 import ./safety { Problem }
 import ./yard { Yard }
 
@@ -16,4 +17,33 @@ pub fn problem_text(yard: Yard, problem: Problem) -> Text {
     :crowded => "{paddock} would have too many horses, {when}."
     :closed => "{paddock} is closed."
   }
+}
+
+pub fn favor_text(yard: Yard, favor: Favor) -> Text {
+  (horse, when) = (yard.horse_name(favor.horse), favor.spans.map(span => span.text()).join(" and "))
+  match favor.paddock {
+    some(paddock) => "{horse} goes into {yard.paddock_name(paddock)} for company, {when}"
+    none => "{horse} waits in the barn, {when}"
+  }
+}
+
+pub fn change_text(yard: Yard, change: Change) -> Text {
+  horse = yard.horse_name(change.horse)
+  match (change.removed, change.added) {
+    (some(was), some(now)) =>
+      "{horse} has {booking_text(yard, now)}, in place of {booking_text(yard, was)}"
+    (some(was), none) => "{horse} no longer has {booking_text(yard, was)}"
+    (none, some(now)) => "{horse} has {booking_text(yard, now)}"
+    (none, none) => panic("a change removes or adds something")
+  }
+}
+
+fn booking_text(yard: Yard, booking: Booking) -> Text {
+  what = if booking.paddock() is some(id) { "time in {yard.paddock_name(id)}" } else { "a ride" }
+  "{what}, {booking.span.text()}"
+}
+
+pub fn plan_text(yard: Yard, plan: Plan) -> Text {
+  favor = if plan.favor is some(asked) { " {favor_text(yard, asked)}." } else { "" }
+  "{change_text(yard, plan.change)}.{favor}"
 }

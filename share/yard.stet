@@ -68,3 +68,5 @@ pub fn Yard.stabled_horses(self) -> List<HorseId> {
 pub fn Yard.first_open_paddock(self) -> PaddockId? {
   @paddocks.keys().first_where(id => @paddocks.get(id)?.is_closed == false)
 }
+
+pub fn Yard.owner_of(self, horse: HorseId) -> Text? { @horses.get(horse)?.owner_id }

@@ -1,14 +1,17 @@
 import server/access_test { Customer }
-import server/scenarios { anonymous }
+import server/scenarios { Reply, TestClient, anonymous }
 import server/two_worlds
-import ../share/examples { ride }
-import ../share/yard { Horse }
+import ../share/examples { biscuit, during, juniper, ride, willow }
+import ../share/plan { Change, Favor, Plan }
+import ../share/yard { Horse, HorseId, Note, Paddock }
 import ./account { signed_in }
 import ./main { play }
 import ./people { invited }
-import ./stable { book, replacing, try_plan }
+import ./requests { ask_for, ride_covered_by }
+import ./stable { Stable, book, replacing, stable_with_pair, try_plan }
 import ./horses
 import ./previews
+import ./paddocks
 
 // This fails if a user can see or change what's another's, or use what's only for staff. It finds
 // each export by itself, so keep it when you replace the example. If the app is meant to share
@@ -19,10 +22,16 @@ test "each route keeps users apart" with scenarios {
     :shared("/_calls/reset/*"),
     :shared("/_calls/paddocks/list"),
     :shared("/_calls/horses/list"),
+    :shared("/_calls/horses/in_yard"),
     :shared("/_calls/bookings/on"),
+    :shared("/_calls/previews/of"),
     // A refusal names the horses that it's about, whoever owns them.
     :shared_reply("/_calls/bookings/save"),
-    :shared_reply("/_calls/previews/of"),
+    :shared_reply("/_calls/previews/suggestions"),
+    // An owner may ask for any other's horse.
+    :shared("/_calls/requests/ask"),
+    // Anyone may use any paddock.
+    :shared_input("/*", "paddock"),
     // A day's row has everyone's bookings. state.tests covers whose may change.
     :shared_table("days"),
   ])
@@ -34,16 +43,41 @@ test "each route keeps users apart" with scenarios {
 test "only a manager can tell what a member's email address is" with scenarios {
   set_time_limit(5m)
   two_worlds.run(play, worlds => {
-    (manager, (bo, bo_id)) = (signed_in("manager"), invited("bo"))
-    juniper = manager.send(Server.horses.add(Horse { name: "Juniper", owner_id: bo_id }))
+    Stable { manager, bo, .. } = stable_with_pair()
     _ = worlds.secretly_either(
       owner: manager,
       outsiders: [bo, anonymous()],
-      () => manager.post_call(Server.people.invite("Ann", "ann@example.com", :owner)),
-      () => manager.post_call(Server.people.invite("Ann", "amy@example.com", :owner)),
+      () => manager.post_call(Server.people.invite("Di", "di@example.com", :owner)),
+      () => manager.post_call(Server.people.invite("Di", "diana@example.com", :owner)),
     )
-    book(bo, ride(juniper, 900, 1000))
+    try_to_book_and_ask(bo, juniper)
   })
+}
+
+test "another owner can't tell what a request says" with scenarios {
+  set_time_limit(5m)
+  two_worlds.run(play, worlds => {
+    Stable { ann, bo, cy, .. } = stable_with_pair()
+    _ = worlds.secretly_either(
+      owner: bo,
+      outsiders: [ann, anonymous()],
+      () => ask_again_after_a_no(bo, cy, "I'll do your mucking out"),
+      () => ask_again_after_a_no(bo, cy, "Ann never helps"),
+    )
+    try_to_book_and_ask(ann, willow)
+  })
+}
+
+fn ask_again_after_a_no(bo: TestClient, cy: TestClient, message: Note) -> Reply {
+  cy.send(Server.requests.decline(ask_for(biscuit, bo)))
+  bo.post_call(Server.requests.ask(ride_covered_by(biscuit), message))
+}
+
+// two_worlds can't make up a plan that works, so the outsider sends these in the scene.
+fn try_to_book_and_ask(outsider: TestClient, horse: HorseId) {
+  book(outsider, ride(horse, 1600, 1700))
+  plan = Plan { ..ride_covered_by(biscuit), change: Change.adding(ride(horse, 1000, 1100)) }
+  outsider.send(Server.requests.ask(plan, ""))
 }
 
 // This is called for each of two users, on one server. If the test can't make an export work, it
@@ -53,12 +87,30 @@ fn set_up_users(name: Str) -> Customer {
   expect signed_out.post("/_calls/sign_out", "").status() == 204
   (manager, (leaver, leaver_id)) = (signed_in("manager"), invited("left-{name}", :manager))
   horse = manager.send(Server.horses.add(Horse { name: "{name}'s horse", owner_id: user_id }))
+  paddock = manager.send(Server.paddocks.add(Paddock { name: "{name}'s field" }))
   trot = ride(horse, 900, 1000)
   book(user, trot)
-  _ = user.send(Server.previews.of(replacing(trot, trot)))
-  expect try_plan(user, replacing(trot, trot)) == "saved"
+
+  // This plan has every optional part, and works however often it's sent.
+  plan = Plan {
+    ..replacing(trot, trot),
+    favor: Favor { horse, paddock, spans: [during(1300, 1400)] },
+  }
+
+  _ = user.send(Server.previews.of(plan))
+  _ = user.send(Server.previews.suggestions(plan))
+  expect try_plan(user, plan) == "saved"
+
+  (friend, friend_id) = invited("friend-{name}")
+  pony = manager.send(Server.horses.add(Horse { name: "{name}'s pony", owner_id: friend_id }))
+  book(manager, ride(horse, 1600, 1700))
+  for from in [1100, 1200, 1500] {
+    favor = Favor { horse: pony, paddock, spans: [during(from, from + 30)] }
+    user.send(Server.requests.ask(Plan { ..plan, favor }, "Please, from {name}"))
+  }
+
   Customer {
-    people: [user],
+    people: [user, friend],
     staff: [copy manager],  // They may see every user's data.
     staff_only: [
       "/_calls/people/*", "/_calls/paddocks/add", "/_calls/paddocks/update", "/_calls/horses/add",

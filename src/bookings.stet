@@ -4,8 +4,11 @@ import server/backend { Now, Tx, User }
 import ../share/booking { Booking }
 import ../share/clock { StableTime }
 import ../share/plan { Plan }
+import ../share/wording
 import ../share/yard { HorseId, Yard }
 import ./access
+import ./account
+import ./news
 import ./planning
 import ./state { Day, State }
 
@@ -36,7 +39,13 @@ export query on(user: User, db: State, now: Now, date: time.Date?) -> DaySheet {
 // allow(mass-assignment): `access` checks whose horse it is, and the rest is the caller's to choose.
 export mutation save(user: User, edit db: State, edit tx: Tx, plan: Plan) {
   yard = db.yard()
-  access.check_may_book(user, yard, plan.change.horse)
+  access.check_may_carry_out(user, yard, plan)
   bookings = planning.safe_outcome(yard, db.bookings_on(plan.date), plan, db.clock(tx.now))
   db.days.put(plan.date, Day { bookings })
+
+  text = "{account.name_of(db, user.id)} made a change. {wording.plan_text(yard, plan)}"
+  news.tell_owner(edit db.news, edit tx, yard, plan.change.horse, plan.date, text)
+  if plan.favor is some(favor) and yard.owner_of(favor.horse) != yard.owner_of(plan.change.horse) {
+    news.tell_owner(edit db.news, edit tx, yard, favor.horse, plan.date, text)
+  }
 }

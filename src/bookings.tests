@@ -1,6 +1,7 @@
 import tasks
 import server/scenarios { anonymous, kill, start, wait }
-import ../share/examples { biscuit, duke, juniper, meadow, orchard, ride, turnout, willow }
+import ../share/examples { biscuit, duke, during, juniper, meadow, orchard, ride, turnout, willow }
+import ../share/plan { Favor, Plan }
 import ../share/yard { PaddockId }
 import ./main { play }
 import ./stable {
@@ -52,6 +53,25 @@ test "only its owner or a manager can change a horse's bookings" {
     expect anonymous().send(Server.bookings.save(plan)) fails e and e.kind is :signed_out
     expect anonymous().send(Server.bookings.on(tomorrow)) fails e and e.kind is :signed_out
     expect try_plan(bo, plan) == "saved"
+  })
+}
+
+test "a favor is saved with its change, but only by someone who may book both horses" {
+  play(() => {
+    Stable { manager, bo, cy, .. } = stable_with_pair()
+    book(cy, turnout(biscuit, meadow, 900, 1200))
+    favor = Favor { horse: biscuit, paddock: orchard, spans: [during(1000, 1100)] }
+    plan = Plan { ..adding(ride(juniper, 1000, 1100)), favor }
+    expect try_plan(bo, plan).starts_with("Only Biscuit's owner")
+    expect try_plan(cy, plan).starts_with("Only Juniper's owner")
+
+    // If the favor isn't enough, it isn't saved either.
+    longer = Plan { ..adding(ride(juniper, 1000, 1101)), favor }
+    expect try_plan(manager, longer) == "Willow would be alone in Orchard, 11am–11:01am."
+    expect diary(cy, biscuit) == ["Meadow 9am–12pm"]
+
+    expect try_plan(manager, plan) == "saved"
+    expect diary(cy, biscuit) == ["Meadow 9am–10am", "Orchard 10am–11am", "Meadow 11am–12pm"]
   })
 }
 

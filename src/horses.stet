@@ -2,7 +2,7 @@
 import calls { Edit }
 import unicode
 import server/backend { Staff, User }
-import ../share/yard { Horse, HorseId }
+import ../share/yard { Horse, HorseId, Yard }
 import ./account
 import ./state { State }
 
@@ -20,6 +20,9 @@ export query list(_user: User, db: State) -> List<ListedHorse> {
   listed.sort_by(row => unicode.name_key(row.horse.name))
   listed
 }
+
+// The horses and the paddocks, for a screen that has to name or draw them.
+export query in_yard(_user: User, db: State) -> Yard { db.yard() }
 
 // allow(mass-assignment): a manager sets every field.
 export mutation add(_manager: Staff, edit db: State, horse: Horse) -> HorseId {

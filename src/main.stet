@@ -10,10 +10,17 @@ import server/compression
 import server/config
 import server/earlier_pages
 import server/http
+import server/private_rows
 import server/saved_state
+import ./access
 import ./people
 import ./routes
+import ./rules
 import ./state { database }
+
+// Only these can look inside a request or someone's news. The last gives only a yes or a no, to
+// `State.rules`.
+claim never uses private_rows.read_as except [access.own, access.request, rules.is_granted]
 
 fn main() {
   system.private_file_modes()  // so that this machine's other users can't read what it saves

@@ -80,16 +80,20 @@ export mutation set_role(staff: Staff, edit _db: State, edit tx: Tx, id: Text, r
   members.set_role(edit tx, id, role.rank, members.as_staff(staff), database)
 }
 
-// For someone who has left. They're signed out and can't sign in, and their rows stay.
+// For someone who has left. They're signed out and can't sign in, and their horses' bookings
+// stay. What they've asked for can no longer be agreed to.
 export mutation set_disabled(
   staff: Staff,
-  edit _db: State,
+  edit db: State,
   edit tx: Tx,
   id: Text,
   is_disabled: Bool,
 ) {
   if is_disabled {
     members.disable(edit tx, id, members.as_staff(staff), database)
+    for request_id in db.requests.all().keys() {
+      if db.requests.get(request_id)?.owner == id { db.requests.remove(request_id) }
+    }
   } else {
     members.enable(edit tx, id, members.as_staff(staff), database)
   }

@@ -1,12 +1,12 @@
 // Works out what a plan would make of a day, and refuses one that makes no sense or isn't safe.
 import calls
 import time
-import ../share/booking { Booking }
+import ../share/booking { Booking, bring_in }
 import ../share/clock { Minute, Span, StableTime }
-import ../share/plan { Change, Plan }
+import ../share/plan { Favor, Plan }
 import ../share/safety
 import ../share/wording
-import ../share/yard { Yard }
+import ../share/yard { HorseId, Yard }
 
 // These keep one person from slowing down the checks that everyone's bookings wait for.
 const most_days_ahead = 365
@@ -35,7 +35,24 @@ pub fn outcome(yard: Yard, bookings: [Booking], plan: Plan, now: StableTime) -> 
   var day: List<Booking> = copy bookings
   if plan.change.removed is some(booking) { remove(edit day, booking, start) }
   if plan.change.added is some(booking) { add(edit day, yard, booking, start) }
+  if plan.favor is some(favor) { grant(edit day, yard, favor, start) }
   day
+}
+
+fn grant(edit day: List<Booking>, yard: Yard, favor: Favor, start: Minute) {
+  horse = favor.horse
+  check_has_room(day, yard, horse)
+  for wanted in favor.spans {
+    span = Span.between(max(wanted.from, start), wanted.to) else continue
+    bring_in(edit day, horse, span)
+    paddock = favor.paddock else continue
+    add(
+      edit day,
+      yard,
+      Booking { horse, activity: :turnout(paddock), span, note: "For company" },
+      start,
+    )
+  }
 }
 
 // A booking that's under way keeps the part that has happened.
@@ -83,7 +100,11 @@ fn check_can_add(day: [Booking], yard: Yard, booking: Booking) {
     fail calls.invalid("{horse.name} is already booked {what}, {other.span.text()}.")
   }
 
-  if day.count(other => other.horse == booking.horse) >= most_bookings_for_a_horse {
-    fail calls.invalid("{horse.name} has too many bookings that day.")
+  check_has_room(day, yard, booking.horse)
+}
+
+fn check_has_room(day: [Booking], yard: Yard, horse: HorseId) {
+  if day.count(booking => booking.horse == horse) >= most_bookings_for_a_horse {
+    fail calls.invalid("{yard.horse_name(horse)} has too many bookings that day.")
   }
 }

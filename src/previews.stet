@@ -5,7 +5,9 @@ import ../share/clock { Minute }
 import ../share/plan { Plan }
 import ../share/safety { Problem }
 import ./access
+import ./account
 import ./planning
+import ./remedies { Situation }
 import ./state { State }
 
 pub type Preview = unfinished | refused(Text) | possible(Outcome)
@@ -13,15 +15,35 @@ pub type Preview = unfinished | refused(Text) | possible(Outcome)
 // `passed` is how much of the plan's day is over.
 pub data Outcome { bookings: List<Booking>, passed: Minute, problems: List<Problem> }
 
+// This shows nothing that the calendar doesn't, so anyone may try any plan, as whoever is asked for
+// a favor has to.
 // allow(mass-assignment): nothing is saved.
-export query of(user: User, db: State, now: Now, entered: Plan?) -> Preview {
+export query of(_user: User, db: State, now: Now, entered: Plan?) -> Preview {
   plan = entered else return :unfinished
   (yard, clock) = (db.yard(), db.clock(now))
-  access.check_may_book(user, yard, plan.change.horse)
   bookings = planning.outcome(yard, db.bookings_on(plan.date), plan, clock) catch refusal {
     return :refused(refusal.message)
   }
 
   passed = clock.start_on(plan.date)
   :possible(Outcome { problems: safety.problems(yard, bookings, passed), bookings, passed })
+}
+
+// `owner_to_ask` is the name of whoever has to agree, if that isn't the user.
+pub data Suggestion { plan: Plan, owner_to_ask: Text? }
+
+// allow(mass-assignment): nothing is saved.
+export query suggestions(user: User, db: State, now: Now, entered: Plan?) -> List<Suggestion> {
+  wanted = entered else return []
+  yard = db.yard()
+  access.check_may_carry_out(user, yard, wanted)
+  at_hand = yard.horses.keys().filter(horse => access.may_book(user, yard, horse))
+  situation = Situation { yard, bookings: db.bookings_on(wanted.date), now: db.clock(now), at_hand }
+  remedies.find(situation, wanted).map(plan => {
+    if plan.favor is not some(favor) or at_hand.has(favor.horse) {
+      return Suggestion { plan, owner_to_ask: none }
+    }
+
+    Suggestion { plan, owner_to_ask: account.name_of(db, yard.owner_of(favor.horse) else "") }
+  })
 }

@@ -5,9 +5,11 @@ import ./account
 import ./account_mail
 import ./bookings
 import ./horses
+import ./news
 import ./paddocks
 import ./people
 import ./previews
+import ./requests
 import ./reset
 import ./state { database }
 
@@ -23,9 +25,11 @@ pub fn add(edit router: backend.Router) {
   account.add_routes(edit router)
   bookings.add_routes(edit router)
   horses.add_routes(edit router)
+  news.add_routes(edit router)
   paddocks.add_routes(edit router)
   people.add_routes(edit router)
   previews.add_routes(edit router)
+  requests.add_routes(edit router)
   reset.add_routes(edit router)
   backend.add_sign_out(edit router, database)
   router.background(() => account_mail.send_links(database))

@@ -1,12 +1,14 @@
 // The tests that `State.rules` makes. Mutations don't decide by these, so that one slip can't get
 // past both.
 import time
+import server/private_rows { Private }
 import server/store
 import ../share/booking { Activity, Booking }
 import ../share/clock { Minute, StableTime }
 import ../share/safety
 import ../share/yard { HorseId, Yard }
-import ./state { Day }
+import ./planning
+import ./state { Day, Request }
 
 pub fn all_are_safe(days: store.Table<time.Date, Day>, yard: Yard, now: StableTime) -> Bool {
   for row in days.all().from(now.date) {
@@ -16,14 +18,28 @@ pub fn all_are_safe(days: store.Table<time.Date, Day>, yard: Yard, now: StableTi
   true
 }
 
-pub fn changes_only_horses_of(
-  owner_id: Str,
+pub data DayEdit { date: time.Date, before: List<Booking>, after: List<Booking> }
+
+pub fn DayEdit.changes_only_horses_of(self, owner_id: Str, yard: Yard) -> Bool {
+  @before.all(it => @after.has(it) or yard.horses.get(it.horse)?.owner_id == owner_id)
+    and @after.all(it => @before.has(it) or yard.horses.get(it.horse)?.owner_id == owner_id)
+}
+
+// Returns whether a day has changed in just the way that one horse's owner asked, at the word of
+// the other's.
+pub fn is_granted(
+  stored: Private<Request>,
+  helper_id: Str,
   yard: Yard,
-  before: [Booking],
-  after: [Booking],
+  now: StableTime,
+  day: DayEdit,
 ) -> Bool {
-  before.all(it => after.has(it) or yard.horses.get(it.horse)?.owner_id == owner_id)
-    and after.all(it => before.has(it) or yard.horses.get(it.horse)?.owner_id == owner_id)
+  request = stored.read(private_rows.read_as(stored.owner)) else return false
+  asked_for = planning.outcome(yard, day.before, request.plan(), now) catch _ { return false }
+  request.date == day.date
+    and day.after == asked_for
+    and yard.horses.get(request.change.horse)?.owner_id == stored.owner
+    and yard.horses.get(request.favor.horse)?.owner_id == helper_id
 }
 
 // Returns whether two versions of a day have every horse doing the same until `minute`.

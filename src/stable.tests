@@ -1,5 +1,6 @@
 // The stable that most scenes begin in, which is the one in share/examples.tests. A scene starts on
 // Monday 2027-03-01, just after 9am.
+import calls
 import time
 import server/scenarios { TestClient }
 import ../share/booking { Booking }
@@ -72,4 +73,11 @@ pub fn diary(person: TestClient, horse: HorseId, date: time.Date = tomorrow) -> 
   theirs =
     sheet.bookings.filter(it => it.horse == horse).sorted_by(it => (it.span.from, it.is_ride()))
   theirs.map(it => "{wording.place_text(sheet.yard, it)} {it.span.text()}")
+}
+
+pub fn edit_horse(manager: TestClient, id: HorseId, make_edit: fn(edit Horse)) {
+  saved = manager.send(Server.horses.in_yard()).horses.get(id) else panic("no such horse")
+  var edited = copy saved
+  make_edit(edit edited)
+  _ = manager.send(Server.horses.update(id, calls.Edit.of(saved, edited)))
 }

@@ -2,12 +2,14 @@
 // synced to a log on disk before the reply is sent.
 import time
 import server/members
+import server/private_rows { Private }
 import server/saved_state
 import server/store
 import ../share/booking { Booking }
 import ../share/clock { StableTime }
+import ../share/plan { Change, Favor, Plan }
 import ../share/safety
-import ../share/yard { Horse, HorseId, Paddock, PaddockId, Yard }
+import ../share/yard { Horse, HorseId, Note, Paddock, PaddockId, Yard }
 import ./roles { Role }
 import ./rules
 import ./stable_clock
@@ -17,6 +19,16 @@ pub type UserName = Text
   where not it.is_blank() and it.char_count() <= 100, "Enter a name of up to 100 characters."
 
 pub data Day { bookings: List<Booking> }
+
+// An owner's change, which waits for another owner to grant the favor that makes it safe.
+pub data Request { date: time.Date, change: Change, favor: Favor, message: Note }
+
+pub fn Request.plan(self) -> Plan { Plan { date: @date, change: @change, favor: @favor } }
+
+pub data News { text: Text, date: time.Date, sent: Moment }
+
+// By whom it's for, and then its id.
+pub type NewsTable = store.Table<(Text, Text), Private<News>>
 
 pub type State {
   // The name of the stable's time zone. Until a manager chooses one, the clock shows UTC.
@@ -29,6 +41,10 @@ pub type State {
 
   // A row has the whole of one day, since a booking is only safe or unsafe among the others.
   pub days: store.Table<time.Date, Day> = store.Table(),
+
+  // By id. Each is owned by whoever asked, and goes when it's answered.
+  pub requests: store.Table<Text, Private<Request>> = store.Table(),
+  pub news: NewsTable = store.Table(),
 }
 
 pub State is store.Tables
@@ -64,7 +80,7 @@ pub State is saved_state.Stored {
   // nothing is saved. To add a rule, copy one of these, and test it in state.tests.
   fn rules(before: State, after: State, edit tx: saved_state.Tx) {
     // A new table won't compile until it's listed here. Give it a rule, or write `name: _`.
-    State { zone, names, paddocks, horses, days } = after
+    State { zone, names, paddocks, horses, days, requests, news: _ } = after
 
     only_own_name = names.all_changes(before.names, (member_id, _, _) => member_id == tx.user_id)
     tx.guard_rule(
@@ -94,18 +110,23 @@ pub State is saved_state.Stored {
     )
 
     only_own_horses = days.all_changes(before.days, (date, _, _) => {
-      rules.changes_only_horses_of(
-        tx.user_id,
-        yard,
-        before.bookings_on(date),
-        after.bookings_on(date),
-      )
+      day = rules.DayEdit { date, before: before.bookings_on(date), after: after.bookings_on(date) }
+      day.changes_only_horses_of(tx.user_id, yard)
+        or not requests.all_old_rows(before.requests, answered => {
+          not rules.is_granted(answered, tx.user_id, yard, now, day)
+        })
     })
 
     tx.guard_rule(
       "only its owner or a manager can change a horse's bookings",
       only_own_horses or tx.role >= Role.manager.rank,
     )
+
+    in_own_name = requests.all_changes(before.requests, (_, old_row, new_row) => {
+      new_row is not some(stored) or (old_row is none and stored.owner == tx.user_id)
+    })
+
+    tx.guard_rule("a request is made in one's own name, and never edited", in_own_name)
 
     keeps_the_past = days.all_changes(before.days, (date, _, _) => {
       rules.agree_until(now.start_on(date), before.bookings_on(date), after.bookings_on(date))

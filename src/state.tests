@@ -1,7 +1,7 @@
 // These tests break each rule in `State.rules` on purpose. The mutations never do, so nothing else
 // would notice if a rule were weakened or removed.
 import ../share/examples {
-  biscuit, duke, juniper, meadow, orchard, ride, small_yard, turnout, willow,
+  biscuit, duke, during, juniper, meadow, orchard, ride, small_yard, turnout, willow,
 }
 import ./stable { today, tomorrow }
 
@@ -10,13 +10,22 @@ const pair: List<Booking> = [
   turnout(juniper, orchard, 900, 1500),
 ]
 
-// It's noon, and Willow and Juniper are out together today and tomorrow.
+const bos_request = Request {
+  date: tomorrow,
+  change: Change.adding(ride(juniper, 1000, 1100)),
+  favor: Favor { horse: biscuit, paddock: orchard, spans: [during(1000, 1100)] },
+  message: "",
+}
+
+// It's noon, and Willow and Juniper are out together today and tomorrow. Bo has asked Cy for a
+// favor.
 fn example_state() -> State {
   var state = State {}
   yard = small_yard()
   for id, paddock in yard.paddocks { state.paddocks.insert(id, paddock) }
   for id, horse in yard.horses { state.horses.insert(id, horse) }
   for date in [today, tomorrow] { state.days.insert(date, Day { bookings: pair }) }
+  state.requests.insert("1", Private("bo", bos_request))
   state
 }
 
@@ -84,4 +93,29 @@ test "nobody can change what has already happened" {
   rewritten: List<Booking> =
     each(pair + [ride(biscuit, 1159, 1300)], pair.filter(it => it.horse != willow))
   expect verdict_on_day("manager", rewritten, date: today).contains("already happened")
+}
+
+// Returns the verdict on answering Bo's request by booking a ride for Juniper, and Biscuit's cover.
+fn verdict_on_answer(user_id: Str, ride_ends: Int = 1100, date: time.Date = tomorrow) -> Text {
+  cover = Booking { ..turnout(biscuit, orchard, 1000, 1100), note: "For company" }
+  verdict(user_id, state => {
+    state.requests.remove("1")
+    state.days.put(date, Day { bookings: pair + [ride(juniper, 1000, ride_ends), cover] })
+  })
+}
+
+test "another owner can save a horse's booking only just as its owner asked" {
+  expect verdict_on_answer("cy") == "allowed"
+  expect verdict_on_answer(each("ann", "bo")).contains("only its owner")
+  expect verdict_on_answer("cy", ride_ends: 1030).contains("only its owner")
+  expect verdict_on_answer("cy", date: today).contains("only its owner")
+}
+
+test "a request is made in one's own name, and never edited" {
+  expect verdict("bo", state => state.requests.put("2", Private("bo", bos_request))) == "allowed"
+  expect verdict("cy", state => state.requests.put("2", Private("bo", bos_request)))
+    .contains("own name")
+  edited = Request { ..bos_request, date: today }
+  expect verdict("bo", state => state.requests.put("1", Private("bo", edited)))
+    .contains("never edited")
 }

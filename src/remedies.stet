@@ -1,0 +1,111 @@
+// Looks for other plans that would be safe, when the one that someone wants isn't.
+import ../share/booking { Booking }
+import ../share/clock { Span, StableTime, joined }
+import ../share/plan { Change, Favor, Plan }
+import ../share/safety { Problem }
+import ../share/yard { HorseId, Yard }
+import ./planning
+
+// The day as it's booked now. `at_hand` are the horses that can be moved without asking anyone.
+pub data Situation { yard: Yard, bookings: List<Booking>, now: StableTime, at_hand: List<HorseId> }
+
+const daylight = Span { from: 6 * 60, to: 21 * 60 }
+const quarter_hour = 15
+
+// The functions below only propose. Nothing is offered unless the check that a save makes passes
+// it.
+pub fn find(situation: Situation, wanted: Plan) -> List<Plan> {
+  claim every remedy in result { works(situation, remedy) }
+
+  Situation { yard, bookings, now, .. } = situation
+  after = planning.outcome(yard, bookings, wanted, now) catch _ { return [] }
+  problems = safety.problems(yard, after, now.start_on(wanted.date))
+  if problems.is_empty() { return [] }
+
+  (earlier, later) = other_times(wanted, now)
+  first_that_work(3, situation, stand_ins(situation, wanted, problems))
+    + first_that_work(1, situation, earlier)
+    + first_that_work(1, situation, later)
+    + first_that_work(2, situation, other_paddocks(yard, wanted))
+    + first_that_work(2, situation, stays_in_the_barn(wanted, problems))
+}
+
+fn first_that_work(most: Int, situation: Situation, proposals: [Plan]) -> List<Plan> {
+  claim every remedy in result { works(situation, remedy) }
+
+  var found = List<Plan>()
+  for plan in proposals {
+    if found.size == most { break }
+    if works(situation, plan) { found.push(plan) }
+  }
+
+  found
+}
+
+fn works(situation: Situation, plan: Plan) -> Bool {
+  Situation { yard, bookings, now, .. } = situation
+  after = planning.outcome(yard, bookings, plan, now) catch _ { return false }
+  safety.is_safe(yard, after, now.start_on(plan.date))
+}
+
+// Horses that could keep the lonely one company, with those that are least trouble first.
+fn stand_ins(situation: Situation, wanted: Plan, problems: [Problem]) -> List<Plan> {
+  Situation { yard, bookings, at_hand, .. } = situation
+  paddock = problems.first()?.paddock else return []
+  spans = joined(problems.map(problem => problem.span))
+
+  // An enemy of the horse that it replaces would meet that one at the gate.
+  own = wanted.change.horse
+  candidates =
+    yard.stabled_horses().filter(horse => horse != own and not yard.are_enemies(horse, own))
+  ranked = candidates.sorted_by(horse => {
+    is_out = bookings.any(it => it.horse == horse and spans.any(span => span.overlaps(it.span)))
+    (not at_hand.has(horse), is_out, yard.needs_company(horse))
+  })
+
+  ranked.filter_map(horse => Plan { ..wanted, favor: try Favor.over(spans, horse, paddock) })
+}
+
+// The same booking on the quarter hours before and after, with the nearest first.
+fn other_times(wanted: Plan, now: StableTime) -> (List<Plan>, List<Plan>) {
+  var earlier = List<Plan>(), later = List<Plan>()
+  booking = wanted.change.added else return (earlier, later)
+  for from in daylight.from..=daylight.to - booking.span.length() by quarter_hour {
+    if from < now.start_on(wanted.date) { continue }
+    span = Span { from, to: from + booking.span.length() }
+    plan = instead(wanted, Booking { ..booking, span }) else continue
+    if from < booking.span.from { earlier.push(plan) } else { later.push(plan) }
+  }
+
+  (earlier.reversed(), later)
+}
+
+fn other_paddocks(yard: Yard, wanted: Plan) -> List<Plan> {
+  booking = wanted.change.added else return []
+  if booking.is_ride() { return [] }
+  yard.paddocks.keys()
+    .filter_map(id => instead(wanted, Booking { ..booking, activity: :turnout(id) }))
+}
+
+// This is none if it would only put back the booking that's being changed.
+fn instead(wanted: Plan, added: Booking) -> Plan? {
+  removed = wanted.change.removed
+  if removed?.span == added.span and removed?.activity == added.activity { return none }
+  Plan { ..wanted, change: Change { horse: added.horse, removed, added } }
+}
+
+// Keeps one horse in while the trouble lasts: the plan's own, or one that would be left alone.
+fn stays_in_the_barn(wanted: Plan, problems: [Problem]) -> List<Plan> {
+  spans = joined(problems.map(problem => problem.span))
+  var horses = List<HorseId>()
+  leaves_nothing =
+    wanted.change.added is some(added) and spans.any(it => it.within(added.span) == added.span)
+  if not leaves_nothing { horses.push(wanted.change.horse) }
+  for problem in problems {
+    if problem.hazard is :alone(horse) and horse != wanted.change.horse and not horses.has(horse) {
+      horses.push(horse)
+    }
+  }
+
+  horses.filter_map(horse => Plan { ..wanted, favor: try Favor.over(spans, horse, none) })
+}

@@ -1,0 +1,103 @@
+import ../share/examples {
+  Drawn, at, biscuit, drawn_day, duke, juniper, meadow, orchard, pepper, ride, small_yard, turnout,
+  willow,
+}
+import ../share/wording
+import ./stable { adding, canceling, today, tomorrow }
+
+const pair: List<Booking> = [
+  turnout(willow, orchard, 900, 1500),
+  turnout(juniper, orchard, 900, 1500),
+]
+
+fn situation_of(bookings: [Booking], at_hand: [HorseId] = [], clock: Int = 900) -> Situation {
+  now = StableTime { date: today, minute: at(clock) }
+  Situation { yard: small_yard(), bookings, now, at_hand }
+}
+
+fn offers(situation: Situation, wanted: Plan) -> List<Text> {
+  find(situation, wanted).map(plan => {
+    if plan.favor is some(favor) { return wording.favor_text(situation.yard, favor) }
+    added = plan.change.added else panic("a cancellation can't be moved")
+    "{wording.place_text(situation.yard, added)} {added.span.text()}"
+  })
+}
+
+test "a ride that takes the only companion is offered substitutes, the nearest times, and the barn" {
+  // Duke is free too, but he fights with Juniper.
+  expect offers(situation_of(pair), adding(ride(juniper, 1000, 1130))) == [
+    "Biscuit goes into Orchard for company, 10am–11:30am",
+    "Pepper goes into Orchard for company, 10am–11:30am",
+    "Ride 7:30am–9am",
+    "Ride 3pm–4:30pm",
+    "Willow waits in the barn, 10am–11:30am",
+  ]
+}
+
+test "a substitute that needs no asking comes first, and then one that's in the barn" {
+  trot = adding(ride(juniper, 1000, 1100))
+  expect offers(situation_of(pair, at_hand: [pepper]), trot)[0].starts_with("Pepper")
+  expect offers(situation_of(pair + [turnout(biscuit, meadow, 800, 1200)]), trot)[0]
+    .starts_with("Pepper")
+}
+
+test "a horse that's being ridden, or that another relies on, is no substitute" {
+  busy: List<Booking> = each(
+    pair + [ride(biscuit, 1059, 1200)],
+    pair + [turnout(biscuit, meadow, 900, 1200), turnout(pepper, meadow, 900, 1200)],
+  )
+  expect not offers(situation_of(busy), adding(ride(juniper, 1000, 1100)))
+    .any(it => it.starts_with("Biscuit"))
+}
+
+test "a substitute is only asked for the minutes that are uncovered" {
+  partly = situation_of(pair + [turnout(biscuit, orchard, 1030, 1100)])
+  expect offers(partly, adding(ride(juniper, 1000, 1600)))
+    .has("Pepper goes into Orchard for company, 10am–10:30am and 11am–3pm")
+}
+
+test "no time that has passed is offered" {
+  offered = offers(situation_of(pair, clock: 830), adding(ride(juniper, 1000, 1100), date: today))
+  expect offered.filter(it => it.starts_with("Ride")) == ["Ride 3pm–4pm"]
+}
+
+test "an enemy is offered another time, another paddock, or the part that's free" {
+  expect offers(situation_of(pair), adding(turnout(duke, orchard, 1400, 1600)))
+    == ["Orchard 7am–9am", "Orchard 3pm–5pm", "Meadow 2pm–4pm", "Duke waits in the barn, 2pm–3pm"]
+}
+
+test "canceling the only companion is offered a substitute, or bringing the other in too" {
+  expect offers(situation_of(pair), canceling(turnout(juniper, orchard, 900, 1500))) == [
+    "Biscuit goes into Orchard for company, 9am–3pm",
+    "Pepper goes into Orchard for company, 9am–3pm",
+    "Willow waits in the barn, 9am–3pm",
+  ]
+}
+
+test "a plan that's safe is offered nothing" {
+  expect offers(situation_of(pair), adding(ride(willow, 1000, 1100))) == []
+}
+
+test "whatever is offered can be saved, and an unsafe ride always has a way out" (
+  drawn: List<Drawn>,
+  last: Drawn,
+) {
+  var situation = situation_of([])
+  for booking in drawn_day(drawn) {
+    situation.bookings = planning.safe_outcome(
+      situation.yard,
+      situation.bookings,
+      adding(booking),
+      situation.now,
+    ) catch _ {
+      continue
+    }
+  }
+
+  Situation { yard, bookings, now, .. } = situation
+  wanted = adding(last.booking())
+  offered = find(situation, wanted)
+  for plan in offered { _ = planning.safe_outcome(yard, bookings, plan, now) }
+  after = planning.outcome(yard, bookings, wanted, now) catch _ { return }
+  if last.booking().is_ride() { expect offered.is_empty() == safety.is_safe(yard, after, 0) }
+}

@@ -1,0 +1,96 @@
+// Asking another owner for a favor. Nothing is booked or held until they agree, and then both
+// halves are saved together, if that's still safe.
+import calls
+import server/backend { Now, Tx, User }
+import server/private_rows { Private }
+import ../share/plan { Plan }
+import ../share/wording
+import ../share/yard { Note }
+import ./access
+import ./account
+import ./news
+import ./planning
+import ./state { Day, Request, State }
+
+const most_open_requests = 10
+
+// How the user comes into a request. Only a manager is ever an onlooker.
+pub type Part = asker | helper | onlooker
+
+pub data Listed { key id: Text, part: Part, asker: Text, helper: Text, plan: Plan, message: Text }
+
+// The requests that the user may see, soonest first.
+export query list(user: User, db: State, now: Now) -> List<Listed> {
+  (yard, clock) = (db.yard(), db.clock(now))
+  var requests = List<Listed>()
+  for row in db.requests.all() {
+    stored = row.value()
+    request = access.request(user, yard, stored) else continue
+    if request.date < clock.date { continue }
+    requests.push(Listed {
+      id: row.key(),
+      part: access.part_in(user, yard, stored.owner, request),
+      asker: account.name_of(db, stored.owner),
+      helper: account.name_of(db, yard.owner_of(request.favor.horse) else ""),
+      plan: request.plan(),
+      message: request.message,
+    })
+  }
+
+  requests.sort_by(listed => listed.plan.date.day_number())
+  requests
+}
+
+// allow(mass-assignment): `access` checks whose horse it is, and the rest is the caller's to choose.
+export mutation ask(user: User, edit db: State, edit tx: Tx, plan: Plan, message: Note) {
+  (yard, clock) = (db.yard(), db.clock(tx.now))
+  favor = plan.favor else fail calls.invalid("Choose what to ask for.")
+  access.check_may_ask(user, yard, plan.change.horse, favor.horse)
+  _ = planning.safe_outcome(yard, db.bookings_on(plan.date), plan, clock)
+
+  drop_own(edit db, user, earlier => earlier.date < clock.date or earlier.plan() == plan)
+  if db.requests.all().values().count(stored => stored.owner == user.id) >= most_open_requests {
+    fail calls.invalid("You have {most_open_requests} requests waiting. Withdraw one first.")
+  }
+
+  request = Request { date: plan.date, change: plan.change, favor, message }
+  db.requests.insert(tx.new_id(), Private(user.id, request))
+}
+
+fn drop_own(edit db: State, user: User, is_unwanted: fn(Request) -> Bool) {
+  for id in db.requests.all().keys() {
+    stored = db.requests.get(id) else continue
+    if access.own(user, stored) is some(request) and is_unwanted(request) { db.requests.remove(id) }
+  }
+}
+
+export mutation withdraw(user: User, edit db: State, id: Text) {
+  access.check_asked(user, db, id)
+  db.requests.remove(id)
+}
+
+// A request is never edited, so its id is enough to say what's being agreed to.
+export mutation agree(user: User, edit db: State, edit tx: Tx, id: Text) {
+  yard = db.yard()
+  (asker_id, request) = access.request_to_answer(user, db, yard, id)
+  access.check_still_theirs(asker_id, yard, request.change.horse)
+  plan = request.plan()
+  bookings = planning.safe_outcome(yard, db.bookings_on(plan.date), plan, db.clock(tx.now))
+  db.days.put(plan.date, Day { bookings })
+  db.requests.remove(id)
+
+  text = "{account.name_of(db, user.id)} said yes. {wording.plan_text(yard, plan)}"
+  news.tell(edit db.news, edit tx, asker_id, plan.date, text)
+  news.tell_owner(edit db.news, edit tx, yard, request.favor.horse, plan.date, text)
+}
+
+export mutation decline(user: User, edit db: State, edit tx: Tx, id: Text) {
+  yard = db.yard()
+  (asker_id, request) = access.request_to_answer(user, db, yard, id)
+  db.requests.remove(id)
+
+  (helper, horse) = (yard.horse_name(request.favor.horse), yard.horse_name(request.change.horse))
+  text =
+    "{account.name_of(db, user.id)} can't spare {helper}, so {horse}'s bookings haven't changed."
+  news.tell(edit db.news, edit tx, asker_id, request.date, text)
+}

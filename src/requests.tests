@@ -1,0 +1,156 @@
+import tasks
+import server/scenarios { TestClient, kill, start, wait }
+import ../share/examples {
+  biscuit, during, juniper, meadow, orchard, pepper, ride, turnout, willow,
+}
+import ../share/plan { Favor }
+import ../share/yard { HorseId }
+import ./horses
+import ./main { play }
+import ./people
+import ./stable { Stable, adding, book, diary, edit_horse, stable_with_pair, try_plan }
+
+with scenarios
+
+// Juniper is ridden tomorrow from 10 to 11, while another horse stays with Willow.
+pub fn ride_covered_by(horse: HorseId) -> Plan {
+  favor = Favor { horse, paddock: orchard, spans: [during(1000, 1100)] }
+  Plan { ..adding(ride(juniper, 1000, 1100)), favor }
+}
+
+// Returns the request's id.
+pub fn ask_for(horse: HorseId, bo: TestClient, message: Note = "") -> Text {
+  bo.send(Server.requests.ask(ride_covered_by(horse), message))
+  copy (seen_by(bo).last() else panic("it's just been asked")).id
+}
+
+fn seen_by(person: TestClient) -> List<Listed> { person.send(Server.requests.list()) }
+
+pub fn news_for(person: TestClient) -> List<Text> {
+  person.send(Server.news.mine()).map(item => item.text)
+}
+
+fn try_to_agree(person: TestClient, id: Str) -> Text {
+  _ = person.send(Server.requests.agree(id)) catch refusal { return refusal.message }
+  "saved"
+}
+
+const gone = "That request has been answered or withdrawn."
+
+test "a request books nothing until it's agreed to, and lasts through a restart" {
+  play(() => {
+    Stable { bo, cy, .. } = stable_with_pair()
+    id = ask_for(biscuit, bo)
+    expect diary(bo, juniper) == ["Orchard 9am–3pm"] and diary(bo, biscuit) == []
+    kill()
+    start([])
+
+    expect try_to_agree(cy, id) == "saved"
+    expect diary(bo, juniper) == ["Orchard 9am–3pm", "Ride 10am–11am"]
+    expect diary(bo, biscuit) == ["Orchard 10am–11am"]
+    expect news_for(bo) == [
+      "cy said yes. Juniper has a ride, 10am–11am. Biscuit goes into Orchard for company, 10am–11am.",
+    ]
+    expect news_for(cy) == [] and try_to_agree(cy, id) == gone
+  })
+}
+
+test "only the other owner or a manager can answer, and only the asker can withdraw" {
+  play(() => {
+    Stable { manager, ann, bo, cy } = stable_with_pair()
+    id = ask_for(biscuit, bo)
+    expect [copy manager, copy ann, copy bo, copy cy].map(
+      it => seen_by(it).map(listed => listed.part.name).join("")
+    ) == ["onlooker", "", "asker", "helper"]
+    expect try_to_agree(ann, id) == gone
+      and try_to_agree(bo, id).starts_with("Only Biscuit's owner")
+    expect ann.send(Server.requests.decline(id)) fails e and e.message == gone
+    expect cy.send(Server.requests.withdraw(id)) fails e and e.message == gone
+
+    expect try_to_agree(manager, id) == "saved"
+    expect news_for(bo).size == 1 and news_for(cy) == news_for(bo)
+  })
+}
+
+test "nobody can ask for another's horse, for something unsafe, or without end" {
+  play(() => {
+    Stable { ann, bo, .. } = stable_with_pair()
+    expect ann.send(Server.requests.ask(ride_covered_by(biscuit), "")) fails e
+      and e.kind is :forbidden
+    too_long = Plan { ..ride_covered_by(biscuit), change: adding(ride(juniper, 1000, 1200)).change }
+    expect bo.send(Server.requests.ask(too_long, "")) fails e
+      and e.message.starts_with("Willow would be alone")
+
+    for _ in 0..2 { _ = ask_for(biscuit, bo) }
+    expect seen_by(bo).size == 1
+    for minutes in 1..=10 {
+      shorter = Plan { ..too_long, change: adding(ride(juniper, 1000, 1000 + minutes)).change }
+      expect (bo.send(Server.requests.ask(shorter, "")) fails _) == (minutes == 10)
+    }
+  })
+}
+
+test "a yes is refused if the request has gone stale" {
+  play(() => {
+    Stable { manager, bo, cy, .. } = stable_with_pair()
+    id = ask_for(biscuit, bo)
+    yard = manager.send(Server.horses.in_yard())
+    expected = match each("withdrawn", "unsafe", "late", "sold", "disabled") {
+      "withdrawn" => {
+        bo.send(Server.requests.withdraw(id))
+        gone
+      }
+      "unsafe" => {
+        book(cy, ride(biscuit, 1045, 1200))
+        "Willow would be alone in Orchard, 10:45am–11am."
+      }
+      "late" => {
+        wait(26h)
+        "That time has already passed."
+      }
+      "sold" => {
+        edit_horse(manager, juniper, (edit horse) => {
+          horse.owner_id = yard.owner_of(willow) else never
+        })
+
+        "Juniper has a new owner, who hasn't asked for this."
+      }
+      else => {
+        manager.send(Server.people.set_disabled(yard.owner_of(juniper) else never, true))
+        gone
+      }
+    }
+
+    expect try_to_agree(cy, id) == expected
+    expect diary(cy, juniper) == ["Orchard 9am–3pm"]
+  })
+}
+
+test "if two owners who were both asked say yes at once, the ride is booked once" {
+  play(() => {
+    simulate(only: [], () => {
+      Stable { ann, bo, cy, .. } = stable_with_pair()
+      answers = [(cy, ask_for(biscuit, bo)), (ann, ask_for(pepper, bo))]
+      replies = tasks.map_index(2, i => try_to_agree(answers[i].0, answers[i].1))
+      expect replies.sorted() == ["Juniper is already booked for a ride, 10am–11am.", "saved"]
+      expect diary(bo, biscuit).size + diary(bo, pepper).size == 1
+    })
+  })
+}
+
+test "an owner hears of a no, and of what a manager has done, and only they can dismiss it" {
+  play(() => {
+    Stable { manager, bo, cy, .. } = stable_with_pair()
+    cy.send(Server.requests.decline(ask_for(biscuit, bo)))
+    book(manager, turnout(juniper, meadow, 1600, 1700))
+    expect news_for(bo) == [
+      "Manager made a change. Juniper has time in Meadow, 4pm–5pm.",
+      "cy can't spare Biscuit, so Juniper's bookings haven't changed.",
+    ]
+
+    ids = bo.send(Server.news.mine()).map(item => item.id)
+    cy.send(Server.news.dismiss(ids))
+    bo.send(Server.news.dismiss([ids[0]]))
+    expect news_for(bo).size == 1 and news_for(bo)[0].starts_with("cy can't")
+  })
+}
