@@ -1,5 +1,6 @@
 // How bookings and their problems are put to people.
 import ./booking { Booking }
+import ./clock { Span }
 import ./plan { Change, Favor, Plan }
 import ./safety { Problem }
 import ./yard { Yard }
@@ -19,8 +20,10 @@ pub fn problem_text(yard: Yard, problem: Problem) -> Text {
   }
 }
 
+pub fn spans_text(spans: [Span]) -> Text { spans.map(span => span.text()).join(" and ") }
+
 pub fn favor_text(yard: Yard, favor: Favor) -> Text {
-  (horse, when) = (yard.horse_name(favor.horse), favor.spans.map(span => span.text()).join(" and "))
+  (horse, when) = (yard.horse_name(favor.horse), spans_text(favor.spans))
   match favor.paddock {
     some(paddock) => "{horse} goes into {yard.paddock_name(paddock)} for company, {when}"
     none => "{horse} waits in the barn, {when}"

@@ -8,9 +8,30 @@ dialog.booking form { max-width: none; grid-template-columns: minmax(0, 1fr) }
 .preview { --gap: 0.75rem; transition: opacity 0.15s 0.2s }
 .preview.is-stale { opacity: 0.5 }
 .preview .paddock { padding: 0 }
-.preview h3 { color: var(--muted-foreground); font-size: 0.8rem; font-weight: 550 }
+.preview h3, .suggestions h3 { color: var(--muted-foreground); font-size: 0.8rem; font-weight: 550 }
 .verdict { max-width: none }
 .verdict p:first-child { font-weight: 600 }
+
+.suggestions { display: grid; grid-template-columns: repeat(auto-fill, minmax(min(17rem, 100%), 1fr)); gap: 0.5rem }
+.suggestions h3 { grid-column: 1 / -1 }
+.choice {
+  display: flex;
+  align-items: center;
+  justify-content: start;
+  gap: 0.75rem;
+  padding: 0.55rem 0.75rem;
+  border: 1px solid var(--border);
+  border-radius: var(--radius);
+  text-align: start;
+  white-space: normal;
+}
+.choice svg { flex: none; width: 1.25rem; height: 1.25rem; color: var(--primary-text) }
+.choice span { display: grid }
+.choice small { color: var(--muted-foreground) }
+.choice:hover { background: var(--muted) }
+.choice[aria-pressed="true"] { border-color: var(--ring); background: var(--selected); box-shadow: 0 0 0 1px var(--ring) }
+
+dialog.booking footer > .danger { margin-inline-end: auto }
 
 .trouble {
   position: absolute;

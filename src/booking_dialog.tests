@@ -1,7 +1,7 @@
 // Scenes in the dialog that makes, changes and cancels a booking.
 import test_tabs { BrowserTab, css }
 import server/scenarios { TestClient, becomes_true, wait }
-import ../share/examples { biscuit, juniper, meadow, orchard, ride, turnout, willow }
+import ../share/examples { biscuit, duke, juniper, meadow, orchard, ride, turnout, willow }
 import ./calendar { lanes_in }
 import ./main { play }
 import ./stable { Stable, book, diary, open_stable, stable_with_pair, today }
@@ -127,5 +127,69 @@ test "a ride is booked once, whatever the network does" {
     tab.click("Book it")
     wait(45s)
     expect diary(bo, juniper) == ["Ride 10am–11am"] and tab.count(css("dialog")) == 0
+  })
+}
+
+// ## Suggestions
+
+test "a ride is moved to the time that's suggested" {
+  play(() => {
+    bo = stable_with_pair().bo
+    tab = open_tomorrow(bo)
+    tab.click("Book a ride for Juniper")
+    expect tab.texts(css(".choice")) == [
+      "Biscuit comes for company 10am–11am · if cy agrees",
+      "Pepper comes for company 10am–11am · if ann agrees",
+      "Make it 8am–9am Another time, with no help needed",
+      "Make it 3pm–4pm Another time, with no help needed",
+      "Willow waits in the barn 10am–11am · if ann agrees",
+    ]
+
+    tab.click("Make it 3pm–4pm")
+    expect tab.value("From") == "15:00" and tab.count(css(".choice")) == 0
+    tab.click("Book it")
+    expect diary(bo, juniper) == ["Orchard 9am–3pm", "Ride 3pm–4pm"]
+  })
+}
+
+test "an owner's other horse stands in, and is booked with the ride" {
+  play(() => {
+    Stable { ann, cy, .. } = open_stable()
+    book(cy, turnout(biscuit, orchard, 900, 1500))
+    book(cy, turnout(duke, meadow, 800, 1200))
+    book(ann, turnout(willow, orchard, 900, 1500))
+    tab = open_tomorrow(cy)
+    tab.click("Book a ride for Biscuit")
+    expect tab.texts(css(".choice"))[0] == "Duke comes for company 10am–11am · booked at once"
+
+    tab.click("Duke comes for company")
+    expect verdict(tab) == "Nobody is left alone, and no enemies meet."
+    expect lanes_in(tab, "Meadow afterward") == ["Duke 8am–10am 11am–12pm"]
+    tab.click("Book it")
+    expect diary(cy, biscuit) == ["Orchard 9am–3pm", "Ride 10am–11am"]
+    expect diary(cy, duke) == ["Meadow 8am–10am", "Orchard 10am–11am", "Meadow 11am–12pm"]
+  })
+}
+
+test "a substitute that was picked drops out once it's no longer needed" {
+  play(() => {
+    Stable { bo, cy, .. } = stable_with_pair()
+    tab = open_tomorrow(bo)
+    tab.click("Book a ride for Juniper")
+    tab.click("Pepper comes for company")
+    expect tab.is_enabled("Ask ann")
+    book(cy, turnout(biscuit, orchard, 900, 1200))
+    expect becomes_true(5s, () => tab.is_visible("Book it"))
+  })
+}
+
+test "an enemy is sent to the paddock that's suggested" {
+  play(() => {
+    tab = open_tomorrow(stable_with_pair().cy)
+    tab.click("Book paddock time for Duke")
+    expect verdict(tab) == "Juniper and Duke fight, and would share Orchard, 9am–3pm."
+    tab.click("Use Meadow")
+    tab.click("Book it")
+    expect lanes_in(tab, "Meadow") == ["Duke 9am–3pm"]
   })
 }

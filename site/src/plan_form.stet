@@ -1,46 +1,84 @@
-// A form that shows what its plan would do while it's being filled in, and then saves it.
+// A form that shows what its plan would do while it's being filled in, offers ways round any
+// trouble, and then saves it or asks for help with it.
 import calls
 import router
 import widgets/toasts
-import ../../share/plan { Plan }
-import ../../share/yard { Yard }
+import ../../share/booking { Booking }
+import ../../share/plan { Favor, Plan }
+import ../../share/yard { Note, Yard }
 import ../../src/bookings
-import ../../src/previews { Preview }
-import ./plan_preview { PlanPreview }
+import ../../src/previews { Suggestion }
+import ../../src/requests
+import ./plan_preview { PlanPreview, is_safe }
+import ./suggestion_list { SuggestionList }
 
-// `plan` is none until the fields make sense.
-pub view PlanForm(yard: Yard, plan: Plan?, verb: Str, fields: view(), buttons: view(), on.close) {
-  live latest = Server.previews.of(plan)
-  live kept = calls.keep_previous(@latest)
+// `wanted` is none until the fields make sense.
+pub view PlanForm(yard: Yard, wanted: Plan?, verb: Str, fields: view(), buttons: view(), on.move: Booking, on.close) {
+  var favor: Favor? = none
+  var message = ""
+  live offered = Server.previews.suggestions(wanted)
+  live suggestions = calls.keep_previous(@offered)
+
+  // A favor only counts while it's on offer, so it drops out if it's no longer needed or possible.
+  live chosen = (@suggestions.value else []).first_where(it => is_same_help(it.plan.favor, @favor))
+  live plan = wanted.map(base => Plan { ..base, favor: @chosen?.plan.favor })
+  live latest = Server.previews.of(@plan)
+  live preview = calls.keep_previous(@latest)
 
   // While a preview is on its way the button stays on, since the server checks again anyway.
-  live is_blocked = plan is none or (@latest is some(preview) and not is_safe(preview))
+  live is_blocked = @plan is none or (@latest is some(outcome) and not is_safe(outcome))
 
-  fn save() {
-    ready = plan else return
-    await Server.bookings.save(ready)
-    toasts.show(done_text(ready), kind: :success)
+  fn send() {
+    ready = copy (@plan else return)
+    if copy @chosen?.owner_to_ask is some(owner) {
+      await Server.requests.ask(ready, Note.of(@message.trim()) else fail calls.invalid("Keep the message short."))
+      toasts.show("{owner} has been asked. Nothing changes until they agree.")
+    } else {
+      await Server.bookings.save(ready)
+      toasts.show(done_text(ready), kind: :success)
+    }
+
     router.replace("/?day={ready.date}")
     on.close()
   }
 
-  <form on.submit={await save()}>
+  <form on.submit={await send()}>
     fields()
-    if plan is some(ready) and @kept.value is some(preview) {
-      <div class="stack preview" class.is-stale={@kept.is_stale}>
-        <PlanPreview yard={yard} plan={ready} preview={preview}/>
+    if @plan is some(shown) and @preview.value is some(outcome) {
+      <div class="stack preview" class.is-stale={@preview.is_stale}>
+        <PlanPreview yard={yard} plan={shown} preview={outcome}/>
       </div>
+    }
+    if wanted is some(unsafe_plan) and @suggestions.value is some(listed) and not listed.is_empty() {
+      <SuggestionList
+        yard={yard}
+        wanted={unsafe_plan}
+        suggestions={listed}
+        chosen={@chosen?.plan.favor}
+        on.favor={@favor = if is_same_help(value, @favor) { none } else { value }}
+        on.move={on.move(value)}
+      />
+    }
+    if @chosen?.owner_to_ask is some(owner) {
+      <label>
+        "A word to {owner}"
+        <input value={edit @message} maxlength="300" placeholder="Optional"/>
+        <small>"Nothing is booked until {owner} agrees. Then both are, together."</small>
+      </label>
     }
     <footer>
       buttons()
-      <button type="button" class="end" on.click={on.close()}>"Close"</button>
-      <button class="primary" disabled={@is_blocked}>{verb}</button>
+      <button type="button" on.click={on.close()}>"Close"</button>
+      <button class="primary" disabled={@is_blocked}>
+        if @chosen?.owner_to_ask is some(owner) { "Ask {owner}" } else { {verb} }
+      </button>
     </footer>
   </form>
 }
 
-fn is_safe(preview: Preview) -> Bool {
-  preview is :possible(outcome) and outcome.problems.is_empty()
+// The times are left out, since they follow the fields and the clock.
+fn is_same_help(a: Favor?, b: Favor?) -> Bool {
+  a is some(one) and b is some(other) and one.horse == other.horse and one.paddock == other.paddock
 }
 
 fn done_text(plan: Plan) -> Text {

@@ -8,6 +8,8 @@ import ../../src/previews { Outcome, Preview }
 import ./lanes
 import ./timeline { HorseLane, Placed, Timeline }
 
+pub fn is_safe(preview: Preview) -> Bool { preview is :possible(outcome) and outcome.problems.is_empty() }
+
 pub view PlanPreview(yard: Yard, plan: Plan, preview: Preview) {
   match preview {
     :unfinished => {}
@@ -22,14 +24,14 @@ pub view PlanPreview(yard: Yard, plan: Plan, preview: Preview) {
 }
 
 view Verdict(yard: Yard, plan: Plan, outcome: Outcome) {
-  is_safe = outcome.problems.is_empty()
+  is_fine = outcome.problems.is_empty()
 
-  <div class="alert verdict" class.success={is_safe} class.danger={not is_safe} role="status">
-    <Icon name={if is_safe { icons.circle_check } else { icons.triangle_alert }}/>
+  <div class="alert verdict" class.success={is_fine} class.danger={not is_fine} role="status">
+    <Icon name={if is_fine { icons.circle_check } else { icons.triangle_alert }}/>
     <div>
-      if is_safe { <p>"Nobody is left alone, and no enemies meet."</p> }
+      if is_fine { <p>"Nobody is left alone, and no enemies meet."</p> }
       for i, problem in outcome.problems key i { <p>{wording.problem_text(yard, problem)}</p> }
-      if is_safe and has_begun(plan, outcome) {
+      if is_fine and has_begun(plan, outcome) {
         <p>"It's already {clock_text(outcome.passed)}, so this counts from now on."</p>
       }
     </div>
@@ -47,14 +49,24 @@ fn touched_paddocks(plan: Plan, outcome: Outcome) -> List<PaddockId> {
     changed.any(it => it.horse == booking.horse and it.span.overlaps(booking.span))
   })
 
-  paddocks =
-    outcome.problems.map(it => it.paddock) + (changed + beside).filter_map(it => it.paddock())
+  paddocks = outcome.problems.map(it => it.paddock) + (changed + beside).filter_map(it => it.paddock())
+    + favor_paddocks(plan, outcome)
   var distinct = List<PaddockId>()
   for paddock in paddocks {
     if not distinct.has(paddock) { distinct.push(paddock) }
   }
 
   distinct
+}
+
+// Where the favor's horse goes, and any paddock that it steps out of to do so.
+fn favor_paddocks(plan: Plan, outcome: Outcome) -> List<PaddockId> {
+  favor = plan.favor else return []
+  adjoining = outcome.bookings.filter(it => {
+    it.horse == favor.horse and favor.spans.any(span => span.from <= it.span.to and it.span.from <= span.to)
+  })
+
+  adjoining.filter_map(it => it.paddock())
 }
 
 view PaddockPreview(yard: Yard, paddock: PaddockId, outcome: Outcome) {
