@@ -60,3 +60,29 @@
 }
 .needs-company { display: inline-flex; color: var(--warning-mark) }
 .needs-company svg { width: 0.85em; height: 0.85em; fill: currentColor }
+
+.count {
+  min-width: 1.15rem;
+  padding-inline: 0.3rem;
+  border-radius: 1rem;
+  background: var(--destructive-fill);
+  color: var(--destructive-foreground);
+  font-size: 0.7rem;
+  font-weight: 650;
+  line-height: 1.15rem;
+  text-align: center;
+}
+
+.request { --gap: 0.75rem; max-width: 48rem; grid-template-columns: minmax(0, 1fr) }
+.request > header { display: flex; flex-wrap: nowrap; justify-content: start; align-items: center; gap: 0.75rem; margin: 0 }
+.request > header a { font-size: 0.85rem }
+.terms { display: grid; gap: 0.15rem; padding-inline-start: 1.1rem; list-style: disc }
+.terms > :first-child { font-weight: 600 }
+.news-text { white-space: normal }
+.pending { max-width: none; align-items: center }
+.pending a { margin-inline-start: auto; white-space: nowrap }
+
+@media (max-width: 44rem) {
+  nav a:has(.count) { position: relative }
+  .count { position: absolute; top: 0.15rem; left: calc(50% + 0.4rem) }
+}

@@ -6,6 +6,7 @@ import ./layout { Layout }
 import ./account_screen
 import ./day_screen
 import ./horses_screen
+import ./inbox_screen
 import ./paddocks_screen
 import ./people_screen
 import ./reset_screens

@@ -31,7 +31,13 @@ pub view BookingDialog(sheet: DaySheet, opening: Opening, on.close) {
 
   <dialog.Dialog class="booking" aria-label={title} on.close={on.close()}>
     <h2>{title}</h2>
-    <PlanForm yard={sheet.yard} wanted={@plan} verb={verb} on.move={@entry = Entry.of(value, @entry.date else sheet.date)} on.close={on.close()}>
+    <PlanForm
+      yard={sheet.yard}
+      wanted={@plan}
+      verb={verb}
+      on.move={@entry = Entry.of(value, @entry.date else sheet.date)}
+      on.close={on.close()}
+    >
       view fields() {
         if @is_canceling and opening.saved is some(saved) {
           <p>

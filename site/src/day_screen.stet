@@ -4,16 +4,19 @@ import locale
 import time
 import ../../share/yard { HorseId, Paddock, PaddockId }
 import ../../src/bookings { DaySheet }
+import ../../src/requests
 import ./booking_dialog { BookingDialog, Opening }
 import ./booking_entry { Entry }
 import ./day_picker { DayPicker }
 import ./lanes { Lane }
 import ./layout { Shell }
 import ./my_horses { MyHorses }
+import ./request_card
 import ./timeline { HorseLane, Timeline }
 
 view DayScreen(day: time.Date? = none) at "/" in Shell {
   live sheet = await Server.bookings.on(day)
+  live open_requests = await Server.requests.list()
   var opened: Opening? = none
 
   <title>{locale.date(@sheet.date, :full)}</title>
@@ -33,6 +36,14 @@ view DayScreen(day: time.Date? = none) at "/" in Shell {
     }
   </header>
   <DayPicker shown={@sheet.date} today={@sheet.now.date}/>
+  for request in @open_requests
+      if request.plan.date == @sheet.date and request.part is not :onlooker {
+    <p class="alert warning pending">
+      <Icon name={icons.heart_handshake}/>
+      <span>"{request_card.headline(@sheet.yard, request)}."</span>
+      <a href="/inbox">"See the request"</a>
+    </p>
+  }
   <div class="day" class.has-horses={not @sheet.my_horses.is_empty()}>
     if not @sheet.my_horses.is_empty() { <MyHorses sheet={@sheet} on.open={@opened = value}/> }
     <div class="board">

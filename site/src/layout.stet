@@ -5,6 +5,8 @@ import router
 import widgets/toasts
 import widgets/tooltips
 import ../../src/account
+import ../../src/news
+import ../../src/requests
 import ./sign_in { SignInAgain }
 
 // Goes around every screen, including those for visitors.
@@ -24,6 +26,9 @@ pub view NarrowPage(children: view()) in Layout { <main class="flow narrow">chil
 // Goes around the screens that need an account.
 pub view Shell(children: view()) in Layout {
   live me = await Server.account.me()
+  live open = await Server.requests.list()
+  live items = await Server.news.mine()
+  live waiting = @open.count(request => request.part is :helper) + @items.size
 
   // Shows what everyone else has booked meanwhile.
   task live { await Server.follow_changes() }
@@ -33,6 +38,10 @@ pub view Shell(children: view()) in Layout {
       <a class="brand" href="/"><Icon name={icons.fence}/>"Turnout"</a>
       <nav>
         <Section href="/" path="" icon={icons.calendar_days}>"Calendar"</Section>
+        <Section href="/inbox" path="inbox" icon={icons.inbox}>
+          "Inbox"
+          if @waiting > 0 { <span class="count">"{@waiting}"</span> }
+        </Section>
         <Section href="/horses" path="horses" icon={icons.chess_knight}>"Horses"</Section>
         <Section href="/paddocks" path="paddocks" icon={icons.trees}>"Paddocks"</Section>
         if @me.is_manager {

@@ -13,7 +13,15 @@ import ./plan_preview { PlanPreview, is_safe }
 import ./suggestion_list { SuggestionList }
 
 // `wanted` is none until the fields make sense.
-pub view PlanForm(yard: Yard, wanted: Plan?, verb: Str, fields: view(), buttons: view(), on.move: Booking, on.close) {
+pub view PlanForm(
+  yard: Yard,
+  wanted: Plan?,
+  verb: Str,
+  fields: view(),
+  buttons: view(),
+  on.move: Booking,
+  on.close,
+) {
   var favor: Favor? = none
   var message = ""
   live offered = Server.previews.suggestions(wanted)
@@ -31,7 +39,10 @@ pub view PlanForm(yard: Yard, wanted: Plan?, verb: Str, fields: view(), buttons:
   fn send() {
     ready = copy (@plan else return)
     if copy @chosen?.owner_to_ask is some(owner) {
-      await Server.requests.ask(ready, Note.of(@message.trim()) else fail calls.invalid("Keep the message short."))
+      await Server.requests.ask(
+        ready,
+        Note.of(@message.trim()) else fail calls.invalid("Keep the message short."),
+      )
       toasts.show("{owner} has been asked. Nothing changes until they agree.")
     } else {
       await Server.bookings.save(ready)
@@ -49,7 +60,9 @@ pub view PlanForm(yard: Yard, wanted: Plan?, verb: Str, fields: view(), buttons:
         <PlanPreview yard={yard} plan={shown} preview={outcome}/>
       </div>
     }
-    if wanted is some(unsafe_plan) and @suggestions.value is some(listed) and not listed.is_empty() {
+    if wanted is some(unsafe_plan)
+        and @suggestions.value is some(listed)
+        and not listed.is_empty() {
       <SuggestionList
         yard={yard}
         wanted={unsafe_plan}
@@ -63,8 +76,10 @@ pub view PlanForm(yard: Yard, wanted: Plan?, verb: Str, fields: view(), buttons:
       <label>
         "A word to {owner}"
         <input value={edit @message} maxlength="300" placeholder="Optional"/>
-        <small>"Nothing is booked until {owner} agrees. Then both are, together."</small>
       </label>
+      <small class="muted">
+        "Nothing changes until {owner} agrees, and then it's all saved together."
+      </small>
     }
     <footer>
       buttons()

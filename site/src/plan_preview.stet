@@ -8,7 +8,9 @@ import ../../src/previews { Outcome, Preview }
 import ./lanes
 import ./timeline { HorseLane, Placed, Timeline }
 
-pub fn is_safe(preview: Preview) -> Bool { preview is :possible(outcome) and outcome.problems.is_empty() }
+pub fn is_safe(preview: Preview) -> Bool {
+  preview is :possible(outcome) and outcome.problems.is_empty()
+}
 
 pub view PlanPreview(yard: Yard, plan: Plan, preview: Preview) {
   match preview {
@@ -49,7 +51,8 @@ fn touched_paddocks(plan: Plan, outcome: Outcome) -> List<PaddockId> {
     changed.any(it => it.horse == booking.horse and it.span.overlaps(booking.span))
   })
 
-  paddocks = outcome.problems.map(it => it.paddock) + (changed + beside).filter_map(it => it.paddock())
+  paddocks = outcome.problems.map(it => it.paddock)
+    + (changed + beside).filter_map(it => it.paddock())
     + favor_paddocks(plan, outcome)
   var distinct = List<PaddockId>()
   for paddock in paddocks {
@@ -63,7 +66,8 @@ fn touched_paddocks(plan: Plan, outcome: Outcome) -> List<PaddockId> {
 fn favor_paddocks(plan: Plan, outcome: Outcome) -> List<PaddockId> {
   favor = plan.favor else return []
   adjoining = outcome.bookings.filter(it => {
-    it.horse == favor.horse and favor.spans.any(span => span.from <= it.span.to and it.span.from <= span.to)
+    it.horse == favor.horse
+      and favor.spans.any(span => span.from <= it.span.to and it.span.from <= span.to)
   })
 
   adjoining.filter_map(it => it.paddock())

@@ -30,8 +30,20 @@ pub view SuggestionList(
         is_same_time = wanted.change.added?.span == booking.span
         <Choice
           icon={if is_same_time { icons.trees } else { icons.clock }}
-          heading={if is_same_time { "Use {wording.place_text(yard, booking)}" } else { "Make it {booking.span.text()}" }}
-          detail={if is_same_time { "Another paddock, at the same time" } else { "Another time, with no help needed" }}
+          heading={
+            if is_same_time {
+              "Use {wording.place_text(yard, booking)}"
+            } else {
+              "Make it {booking.span.text()}"
+            }
+          }
+          detail={
+            if is_same_time {
+              "Another paddock, at the same time"
+            } else {
+              "Another time, with no help needed"
+            }
+          }
           on.click={on.move(booking)}
         />
       }
@@ -55,6 +67,11 @@ fn favor_heading(yard: Yard, favor: Favor) -> Text {
 }
 
 fn favor_detail(favor: Favor, suggestion: Suggestion) -> Text {
-  consent = if suggestion.owner_to_ask is some(owner) { "if {owner} agrees" } else { "booked at once" }
+  consent = if suggestion.owner_to_ask is some(owner) {
+    "if {owner} agrees"
+  } else {
+    "booked at once"
+  }
+
   "{wording.spans_text(favor.spans)} · {consent}"
 }

@@ -1,0 +1,86 @@
+// Scenes in which owners ask each other for favors, through the page.
+import test_tabs { css }
+import server/scenarios { becomes_true, wait }
+import ../share/examples { biscuit, juniper, meadow, orchard, pepper, ride, turnout, willow }
+import ./booking_dialog { open_tomorrow, verdict }
+import ./calendar { lanes_in }
+import ./main { play }
+import ./requests { ask_for }
+import ./stable { Stable, book, diary, open_stable, stable_with_pair }
+
+with scenarios, test_tabs
+
+test "Bo asks for Biscuit, Cy says yes, and Bo's ride appears" {
+  play(() => {
+    Stable { ann, bo, cy, .. } = stable_with_pair()
+    (asker, helper, neighbor) = (open_tomorrow(bo), open_tomorrow(cy), open_tomorrow(ann))
+    asker.click("Book a ride for Juniper")
+    asker.click("Biscuit comes for company")
+    asker.type("A word to cy", "It's my only free hour")
+    asker.click("Ask cy")
+    expect asker.is_visible("You're waiting to hear from cy about Biscuit.")
+    expect lanes_in(asker, "Rides") == [] and asker.count(css(".count")) == 0
+
+    expect becomes_true(5s, () => helper.texts(css(".count")) == ["1"])
+    expect neighbor.count(css(".count, .pending")) == 0
+    helper.click("See the request")
+    expect helper.texts(css(".request :is(h3, blockquote, .terms li)")) == [
+      "bo is asking you about Biscuit",
+      "It's my only free hour",
+      "Biscuit goes into Orchard for company, 10am–11am.",
+      "Juniper has a ride, 10am–11am.",
+      "Orchard, afterward",
+    ]
+    helper.click("Yes, go ahead")
+    expect helper.is_visible("Nothing is waiting for you.")
+
+    expect becomes_true(5s, () => lanes_in(asker, "Rides") == ["Juniper Ride 10am–11am"])
+    expect asker.texts(css(".count")) == ["1"]
+    asker.visit("/inbox")
+    expect asker.has_text(css(".news-text"), "cy said yes.")
+    asker.click("Dismiss all")
+    expect asker.count(css(".count")) == 0
+  })
+}
+
+test "a request that's no longer safe says why, and can only be turned down" {
+  play(() => {
+    Stable { bo, cy, .. } = stable_with_pair()
+    _ = ask_for(biscuit, bo)
+    book(cy, ride(biscuit, 1030, 1200))
+    tab = cy.open_tab("/inbox")
+    expect verdict(tab) == "Willow would be alone in Orchard, 10:30am–11am."
+    expect tab.is_disabled("Yes, go ahead")
+    tab.click("Not this time")
+    expect bo.open_tab("/inbox").has_text(css(".news-text"), "cy can't spare Biscuit")
+  })
+}
+
+test "a yes that comes just after the request was withdrawn books nothing" {
+  play(() => {
+    Stable { bo, cy, .. } = stable_with_pair()
+    _ = ask_for(biscuit, bo)
+    (asker, helper) = (bo.open_tab("/inbox"), cy.open_tab("/inbox"))
+    helper.set_network(:late_request(2s))
+    helper.click("Yes, go ahead")
+    asker.click("Withdraw")
+    wait(10s)
+    expect helper.is_visible("That request has been answered or withdrawn.")
+    expect diary(bo, biscuit) == []
+  })
+}
+
+test "a companion's time is canceled once the lonely horse's owner agrees to keep her in" {
+  play(() => {
+    Stable { ann, bo, .. } = stable_with_pair()
+    asker = open_tomorrow(bo)
+    asker.click("Change Juniper, Orchard, 9am–3pm")
+    asker.click("Cancel this booking")
+    expect verdict(asker) == "Willow would be alone in Orchard, 9am–3pm."
+    asker.click("Willow waits in the barn")
+    asker.click("Ask ann")
+
+    ann.open_tab("/inbox").click("Yes, go ahead")
+    expect diary(bo, juniper) == [] and diary(bo, willow) == []
+  })
+}
