@@ -86,3 +86,4 @@
   nav a:has(.count) { position: relative }
   .count { position: absolute; top: 0.15rem; left: calc(50% + 0.4rem) }
 }
+.recalls { max-height: 9rem; margin-top: 0.35rem; padding: 0; overflow-y: auto; list-style: none }

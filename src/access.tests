@@ -114,7 +114,7 @@ fn set_up_users(name: Str) -> Customer {
     staff: [copy manager],  // They may see every user's data.
     staff_only: [
       "/_calls/people/*", "/_calls/paddocks/add", "/_calls/paddocks/update", "/_calls/horses/add",
-      "/_calls/horses/update",
+      "/_calls/horses/update", "/_calls/recalls/*",
     ],
     refused: [(signed_out, "/_calls/account/me")],
     leavers: [(leaver, manager.new_call(Server.people.set_disabled(leaver_id, true)))],

@@ -1,9 +1,10 @@
 // The manager's list of horses, with which of them fight and which need company.
 import calls { Edit }
 import unicode
-import server/backend { Staff, User }
+import server/backend { Staff, Tx, User }
 import ../share/yard { Horse, HorseId, Yard }
 import ./account
+import ./recalls { Recall }
 import ./state { State }
 
 pub data ListedHorse { key id: HorseId, horse: Horse, owner: Text, enemy_names: List<Text> }
@@ -32,10 +33,22 @@ export mutation add(_manager: Staff, edit db: State, horse: Horse) -> HorseId {
 }
 
 // allow(mass-assignment): a manager sets every field.
-export mutation update(_manager: Staff, edit db: State, id: HorseId, change: Edit<Horse>) -> Horse {
+export mutation update(
+  _manager: Staff,
+  edit db: State,
+  edit tx: Tx,
+  id: HorseId,
+  shown: List<Recall>,
+  change: Edit<Horse>,
+) -> Horse {
   saved = db.horses.get(id) else fail calls.not_found("There's no such horse.")
   horse = change.over(saved)
   save(edit db, id, horse)
+
+  yard = db.yard()
+  taken = recalls.settle_days(edit db.days, yard, db.clock(tx.now), id)
+  recalls.check_were_shown(taken, shown)
+  recalls.tell_owners(edit db.news, edit tx, yard, taken, "a change to {horse.name}'s details")
   horse
 }
 

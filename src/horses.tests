@@ -61,7 +61,7 @@ test "an owner can't add a horse, or edit even their own" with test_tabs {
     expect not tab.is_visible("Edit Willow") and not tab.is_visible("Add a horse")
 
     calm = Horse { ..willow, needs_company: false }
-    expect ann.send(Server.horses.update(id, Edit.of(willow, calm))) fails e
+    expect ann.send(Server.horses.update(id, [], Edit.of(willow, calm))) fails e
       and e.kind is :forbidden
     expect ann.send(Server.horses.add(calm)) fails e and e.kind is :forbidden
   })

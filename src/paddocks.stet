@@ -1,8 +1,9 @@
 // The manager's list of paddocks.
 import calls { Edit }
 import unicode
-import server/backend { Staff, User }
+import server/backend { Staff, Tx, User }
 import ../share/yard { Paddock, PaddockId }
+import ./recalls { Recall }
 import ./state { State }
 
 pub data ListedPaddock { key id: PaddockId, paddock: Paddock }
@@ -23,13 +24,20 @@ export mutation add(_manager: Staff, edit db: State, paddock: Paddock) -> Paddoc
 export mutation update(
   _manager: Staff,
   edit db: State,
+  edit tx: Tx,
   id: PaddockId,
+  shown: List<Recall>,
   change: Edit<Paddock>,
 ) -> Paddock {
   saved = db.paddocks.get(id) else fail calls.not_found("There's no such paddock.")
   paddock = change.over(saved)
   check_name_is_free(db, id, paddock.name)
   db.paddocks.put(id, paddock)
+
+  yard = db.yard()
+  taken = recalls.settle_days(edit db.days, yard, db.clock(tx.now), none)
+  recalls.check_were_shown(taken, shown)
+  recalls.tell_owners(edit db.news, edit tx, yard, taken, "a change to {paddock.name}")
   paddock
 }
 

@@ -46,7 +46,7 @@ test "an owner sees the paddocks, but can't change them" with test_tabs {
 
     meadow = Paddock { name: "Meadow" }
     expect ann.send(Server.paddocks.add(meadow)) fails e and e.kind is :forbidden
-    expect ann.send(Server.paddocks.update(id, Edit.of(orchard, meadow))) fails e
+    expect ann.send(Server.paddocks.update(id, [], Edit.of(orchard, meadow))) fails e
       and e.kind is :forbidden
   })
 }

@@ -9,6 +9,7 @@ import ./news
 import ./paddocks
 import ./people
 import ./previews
+import ./recalls
 import ./requests
 import ./reset
 import ./state { database }
@@ -29,6 +30,7 @@ pub fn add(edit router: backend.Router) {
   paddocks.add_routes(edit router)
   people.add_routes(edit router)
   previews.add_routes(edit router)
+  recalls.add_routes(edit router)
   requests.add_routes(edit router)
   reset.add_routes(edit router)
   backend.add_sign_out(edit router, database)

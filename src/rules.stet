@@ -2,15 +2,14 @@
 // past both.
 import time
 import server/private_rows { Private }
-import server/store
 import ../share/booking { Activity, Booking }
 import ../share/clock { Minute, StableTime }
 import ../share/safety
 import ../share/yard { HorseId, Yard }
 import ./planning
-import ./state { Day, Request }
+import ./state { DayTable, Request }
 
-pub fn all_are_safe(days: store.Table<time.Date, Day>, yard: Yard, now: StableTime) -> Bool {
+pub fn all_are_safe(days: DayTable, yard: Yard, now: StableTime) -> Bool {
   for row in days.all().from(now.date) {
     if not safety.is_safe(yard, row.value().bookings, now.start_on(row.key())) { return false }
   }

@@ -79,5 +79,5 @@ pub fn edit_horse(manager: TestClient, id: HorseId, make_edit: fn(edit Horse)) {
   saved = manager.send(Server.horses.in_yard()).horses.get(id) else panic("no such horse")
   var edited = copy saved
   make_edit(edit edited)
-  _ = manager.send(Server.horses.update(id, calls.Edit.of(saved, edited)))
+  _ = manager.send(Server.horses.update(id, [], calls.Edit.of(saved, edited)))
 }

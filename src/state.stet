@@ -20,6 +20,8 @@ pub type UserName = Text
 
 pub data Day { bookings: List<Booking> }
 
+pub type DayTable = store.Table<time.Date, Day>
+
 // An owner's change, which waits for another owner to grant the favor that makes it safe.
 pub data Request { date: time.Date, change: Change, favor: Favor, message: Note }
 
@@ -40,7 +42,7 @@ pub type State {
   pub horses: store.Table<HorseId, Horse> = store.Table(),
 
   // A row has the whole of one day, since a booking is only safe or unsafe among the others.
-  pub days: store.Table<time.Date, Day> = store.Table(),
+  pub days: DayTable = store.Table(),
 
   // By id. Each is owned by whoever asked, and goes when it's answered.
   pub requests: store.Table<Text, Private<Request>> = store.Table(),
@@ -106,7 +108,6 @@ pub State is saved_state.Stored {
     tx.guard_rule(
       "a change to the yard leaves every day to come safe",
       is_same_yard or rules.all_are_safe(days, yard, now),
-      message: "That would make some bookings unsafe. Change those first.",
     )
 
     only_own_horses = days.all_changes(before.days, (date, _, _) => {

@@ -70,14 +70,16 @@ test "a day that changes is left safe" {
 test "a change to the yard leaves every day to come safe" {
   feuding = Horse { name: "Willow", owner_id: "ann", enemies: [juniper] }
   small = Paddock { name: "Orchard", capacity: 1 }
-  expect verdict("manager", state => state.horses.put(willow, feuding)) != "allowed"
-  expect verdict("manager", state => state.paddocks.put(orchard, small)) != "allowed"
+  expect verdict("manager", state => state.horses.put(willow, feuding))
+    .contains("every day to come")
+  expect verdict("manager", state => state.paddocks.put(orchard, small))
+    .contains("every day to come")
 
   // With tomorrow put right, there's still this afternoon.
   expect verdict("manager", state => {
     state.horses.put(willow, feuding)
     state.days.remove(tomorrow)
-  }) != "allowed"
+  }).contains("every day to come")
 }
 
 test "only its owner or a manager can change a horse's bookings" {

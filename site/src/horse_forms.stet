@@ -1,4 +1,5 @@
 // The dialogs in which a manager adds and edits a horse.
+import calls
 import editing { Draft }
 import text_search
 import widgets/combobox
@@ -6,7 +7,9 @@ import widgets/dialog
 import ../../share/yard { Coat, Horse, HorseId }
 import ../../src/horses { ListedHorse }
 import ../../src/people
+import ../../src/recalls
 import ./layout { Field }
+import ./recall_list { RecallList, save_label }
 
 pub view NewHorseDialog(herd: List<ListedHorse>, on.close) {
   var draft = Draft<Horse>.blank()
@@ -32,6 +35,9 @@ pub view NewHorseDialog(herd: List<ListedHorse>, on.close) {
 
 pub view HorseEditor(listed: ListedHorse, herd: List<ListedHorse>, on.close) {
   var draft = Draft.of(listed.horse)
+  live foreseen = Server.recalls.for_horse(listed.id, @draft.value())
+  live kept = calls.keep_previous(@foreseen)
+  live shown = @kept.value else []
 
   <dialog.Dialog aria-label="Edit a horse" on.close={on.close()}>
     <h2>"Edit {listed.horse.name}"</h2>
@@ -39,15 +45,16 @@ pub view HorseEditor(listed: ListedHorse, herd: List<ListedHorse>, on.close) {
       edits={edit @draft}
       key={listed.id}
       on.submit={
-        await Server.horses.update(listed.id, form)
+        await Server.horses.update(listed.id, @shown, form)
         on.close()
       }
     >
       <HorseFields horse={edit @draft} others={herd.filter(other => other.id != listed.id)}/>
       <label><input type="checkbox" checked={edit @draft.has_left}/>"Has left the stable"</label>
+      <RecallList recalls={@shown}/>
       <footer>
         <button type="button" on.click={on.close()}>"Cancel"</button>
-        <button class="primary">"Save"</button>
+        <button class="primary">{save_label(@shown)}</button>
       </footer>
     </form>
   </dialog.Dialog>

@@ -1,11 +1,14 @@
 // The paddocks, which a manager adds and edits.
+import calls
 import editing { Draft }
 import icons { Icon }
 import widgets/dialog
 import ../../share/yard { Paddock }
 import ../../src/account
 import ../../src/paddocks { ListedPaddock }
+import ../../src/recalls
 import ./layout { Field, Shell }
+import ./recall_list { RecallList, save_label }
 
 view PaddocksScreen() at "/paddocks" in Shell {
   live listed = await Server.paddocks.list()
@@ -76,6 +79,9 @@ view NewPaddockDialog(on.close) {
 
 view PaddockEditor(row: ListedPaddock, on.close) {
   var draft = Draft.of(row.paddock)
+  live foreseen = Server.recalls.for_paddock(row.id, @draft.value())
+  live kept = calls.keep_previous(@foreseen)
+  live shown = @kept.value else []
 
   <dialog.Dialog aria-label="Edit a paddock" on.close={on.close()}>
     <h2>"Edit {row.paddock.name}"</h2>
@@ -83,7 +89,7 @@ view PaddockEditor(row: ListedPaddock, on.close) {
       edits={edit @draft}
       key={row.id}
       on.submit={
-        await Server.paddocks.update(row.id, form)
+        await Server.paddocks.update(row.id, @shown, form)
         on.close()
       }
     >
@@ -91,9 +97,10 @@ view PaddockEditor(row: ListedPaddock, on.close) {
       <label>
         <input type="checkbox" checked={edit @draft.is_closed}/>"Closed until further notice"
       </label>
+      <RecallList recalls={@shown}/>
       <footer>
         <button type="button" on.click={on.close()}>"Cancel"</button>
-        <button class="primary">"Save"</button>
+        <button class="primary">{save_label(@shown)}</button>
       </footer>
     </form>
   </dialog.Dialog>

@@ -1,0 +1,32 @@
+// Warns a manager of the booked time that their edit would take away.
+import icons { Icon }
+import locale
+import ../../share/wording
+import ../../src/horses
+import ../../src/recalls { Recall }
+
+pub view RecallList(recalls: List<Recall>) {
+  live yard = Server.horses.in_yard()
+
+  names = @yard else return
+
+  if recalls.is_empty() { return }
+  <div class="alert warning" role="status">
+    <Icon name={icons.triangle_alert}/>
+    <div>
+      <p>"To keep every horse safe, saving will cancel this time and tell the owners."</p>
+      <ul class="recalls">
+        for recall in recalls key (recall.date, recall.horse) {
+          <li>
+            <strong>{names.horse_name(recall.horse)}</strong>
+            " {locale.date(recall.date, :short_weekday)} {locale.date(recall.date, :month_and_day)}, {wording.spans_text(recall.spans)}"
+          </li>
+        }
+      </ul>
+    </div>
+  </div>
+}
+
+pub fn save_label(recalls: List<Recall>) -> Str {
+  if recalls.is_empty() { "Save" } else { "Save and cancel that time" }
+}

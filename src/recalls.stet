@@ -1,0 +1,105 @@
+// The booked time that a change to the yard takes away. The manager sees it before they save, and
+// the owners are told after.
+import calls
+import time
+import server/backend { Now, Staff, Tx }
+import ../share/clock { Span, StableTime, joined }
+import ../share/wording
+import ../share/yard { Horse, HorseId, Paddock, PaddockId, Yard }
+import ./news
+import ./settling { Loss }
+import ./state { Day, State }
+
+pub data Recall { horse: HorseId, date: time.Date, spans: List<Span> }
+
+// allow(mass-assignment): nothing is saved.
+export query for_horse(
+  _manager: Staff,
+  db: State,
+  now: Now,
+  id: HorseId,
+  edited: Horse?,
+) -> List<Recall> {
+  var yard = db.yard()
+  yard.horses[id] = edited else return []
+  foresee(db, yard, db.clock(now), id)
+}
+
+// allow(mass-assignment): nothing is saved.
+export query for_paddock(
+  _manager: Staff,
+  db: State,
+  now: Now,
+  id: PaddockId,
+  edited: Paddock?,
+) -> List<Recall> {
+  var yard = db.yard()
+  yard.paddocks[id] = edited else return []
+  foresee(db, yard, db.clock(now), none)
+}
+
+fn foresee(db: State, yard: Yard, now: StableTime, edited: HorseId?) -> List<Recall> {
+  db.days.all().from(now.date).keys().flat_map(date => {
+    by_horse(date, settling.settle(yard, db.bookings_on(date), now.start_on(date), edited).losses)
+  })
+}
+
+// Makes every day to come safe in the yard as it now is, and returns what that took.
+pub fn settle_days(
+  edit days: state.DayTable,
+  yard: Yard,
+  now: StableTime,
+  edited: HorseId?,
+) -> List<Recall> {
+  var recalls = List<Recall>()
+  for date in days.all().from(now.date).keys() {
+    day = days.get(date) else continue
+    settled = settling.settle(yard, day.bookings, now.start_on(date), edited)
+    days.put(date, Day { bookings: settled.bookings })
+    recalls += by_horse(date, settled.losses)
+  }
+
+  recalls
+}
+
+fn by_horse(date: time.Date, losses: [Loss]) -> List<Recall> {
+  var spans = Map<HorseId, List<Span>>()
+  for loss in losses { spans.get_or_insert(loss.horse, []).push(loss.span) }
+  spans.map((horse, theirs) => Recall { horse, date, spans: joined(theirs) })
+}
+
+// Someone may have booked since the manager looked. Less than was shown is fine, as when time
+// passes.
+pub fn check_were_shown(recalls: [Recall], shown: [Recall]) {
+  for recall in recalls {
+    seen =
+      shown.first_where(it => it.horse == recall.horse and it.date == recall.date)?.spans else []
+    if not recall.spans.all(span => seen.any(it => it.within(span) == span)) {
+      fail calls.invalid(
+        "This would take away booked time that you haven't been shown. Check the list, and save again."
+      )
+    }
+  }
+}
+
+// Each owner hears once about each of their horses. `cause` completes "Because of".
+pub fn tell_owners(
+  edit inbox: state.NewsTable,
+  edit tx: Tx,
+  yard: Yard,
+  recalls: [Recall],
+  cause: Str,
+) {
+  for i, first in recalls {
+    if recalls[..i].any(earlier => earlier.horse == first.horse) { continue }
+    later_days = recalls.count(it => it.horse == first.horse) - 1
+    more = if later_days == 0 {
+      ""
+    } else {
+      ", and loses time on {later_days.with_noun("later day", "later days")}"
+    }
+
+    text = "Because of {cause}, {yard.horse_name(first.horse)} is no longer booked {wording.spans_text(first.spans)}{more}."
+    news.tell_owner(edit inbox, edit tx, yard, first.horse, first.date, text)
+  }
+}

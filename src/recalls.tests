@@ -1,0 +1,74 @@
+import tasks
+import test_tabs { css, role }
+import server/scenarios
+import ../share/examples { biscuit, juniper, meadow, orchard, turnout, willow }
+import ./horses
+import ./main { play }
+import ./requests { news_for }
+import ./stable { Stable, adding, book, diary, open_stable, stable_with_pair, today, try_plan }
+import ./bookings
+
+with scenarios
+
+test "a manager who notes a feud sees what it cancels, and the owners are told" with test_tabs {
+  play(() => {
+    Stable { manager, ann, bo, cy } = stable_with_pair()
+    book(cy, turnout(biscuit, orchard, 900, 1200))
+    tab = manager.open_tab("/horses")
+    tab.click("Edit Juniper")
+    tab.type("Fights with", "wil")
+    tab.click(role(:option, "Willow"))
+    expect tab.texts(css(".recalls li"))
+      == ["Juniper Tue Mar 2, 9am–3pm", "Willow Tue Mar 2, 12pm–3pm"]
+    expect diary(bo, juniper) == ["Orchard 9am–3pm"]
+
+    tab.click("Save and cancel that time")
+    expect diary(bo, juniper) == [] and diary(bo, willow) == ["Orchard 9am–12pm"]
+    expect news_for(ann)
+      == ["Because of a change to Juniper's details, Willow is no longer booked 12pm–3pm."]
+    expect news_for(bo).size == 1 and news_for(cy) == []
+  })
+}
+
+test "closing a paddock cancels its time from now on" with test_tabs {
+  play(() => {
+    Stable { manager, bo, .. } = stable_with_pair()
+    book(bo, turnout(juniper, orchard, 900, 1200), date: today)
+    scenarios.wait(1h)
+    tab = manager.open_tab("/paddocks")
+    tab.click("Edit Orchard")
+    tab.click("Closed until further notice")
+    expect tab.count(css(".recalls li")) == 3
+    scenarios.wait(5m)
+    tab.click("Save and cancel that time")
+
+    expect diary(bo, juniper, date: today) == ["Orchard 9am–10:05am"]
+    expect news_for(bo) == [
+      "Because of a change to Orchard, Juniper is no longer booked 10:05am–12pm, and loses time on 1 later day.",
+    ]
+    expect try_plan(bo, adding(turnout(juniper, orchard, 1600, 1700))) == "Orchard is closed."
+  })
+}
+
+test "if a horse is booked alone just as it's marked nervous, just one of the two is saved" {
+  play(() => {
+    simulate(only: [], () => {
+      Stable { manager, cy, .. } = open_stable()
+      calm = manager.send(Server.horses.in_yard()).horses.get(biscuit) else never
+      marking = Server.horses.update(biscuit, [], calls.Edit.of(calm, Horse {
+        ..calm,
+        needs_company: true,
+      }))
+
+      booking = Server.bookings.save(adding(turnout(biscuit, meadow, 900, 1000)))
+      replies = tasks.map_index(2, i => if i == 0 {
+        manager.post_call(marking)
+      } else {
+        cy.post_call(booking)
+      })
+
+      expect replies.map(reply => reply.status()).sorted() == [200, 400]
+      expect replies[0].contains("haven't been shown") or replies[1].contains("would be alone")
+    })
+  })
+}

@@ -1,0 +1,68 @@
+import ../share/examples {
+  Drawn, at, biscuit, drawn_day, duke, juniper, meadow, orchard, pepper, ride, small_yard, turnout,
+  willow,
+}
+import ./rules
+
+const pair: List<Booking> = [
+  turnout(willow, orchard, 900, 1500),
+  turnout(juniper, orchard, 900, 1500),
+]
+
+fn lost(yard: Yard, bookings: [Booking], edited: HorseId? = none, start: Int = 0) -> List<Text> {
+  losses = settle(yard, bookings, at(start), edited).losses
+  losses.map(loss => "{yard.horse_name(loss.horse)} {loss.span.text()}")
+}
+
+fn yard_where(id: HorseId, make_edit: fn(edit yard.Horse)) -> Yard {
+  var yard = small_yard()
+  if edit yard.horses.get(id) is some(horse) { make_edit(edit horse) }
+  yard
+}
+
+test "a horse that turns out to need company loses just its time alone" {
+  yard = yard_where(biscuit, (edit horse) => { horse.needs_company = true })
+  expect lost(yard, pair + [turnout(biscuit, orchard, 800, 1600)])
+    == ["Biscuit 8am–9am", "Biscuit 3pm–4pm"]
+}
+
+test "of two new enemies, the one that was edited stays in, and so does any horse that it leaves alone" {
+  yard = yard_where(juniper, (edit horse) => { horse.enemies = [willow] })
+  day = pair + [turnout(biscuit, orchard, 900, 1200)]
+  expect lost(yard, day, edited: willow) == ["Willow 9am–3pm"]
+  expect lost(yard, day, edited: juniper) == ["Juniper 9am–3pm", "Willow 12pm–3pm"]
+}
+
+test "a horse that leaves loses its rides too, but keeps its past" {
+  yard = yard_where(juniper, (edit horse) => { horse.has_left = true })
+  expect lost(yard, pair + [ride(juniper, 1600, 1700)], start: 1200)
+    == ["Juniper 12pm–3pm", "Juniper 4pm–5pm", "Willow 12pm–3pm"]
+}
+
+test "in a paddock that has shrunk, the last horse in makes room" {
+  var yard = small_yard()
+  yard.paddocks[orchard] = yard.Paddock { name: "Orchard", capacity: 2 }
+  relay = [
+    turnout(biscuit, orchard, 1000, 1100),
+    turnout(pepper, orchard, 1100, 1600),
+    turnout(biscuit, meadow, 1100, 1200),
+  ]
+  expect lost(yard, pair + relay) == ["Biscuit 10am–11am", "Pepper 11am–3pm", "Pepper 3pm–4pm"]
+}
+
+test "settling keeps the past, adds nothing, and reports all that it takes" (
+  drawn: List<Drawn>,
+  offset: u8,
+) {
+  (before, start) = (drawn_day(drawn), at(1200) + offset % 8)
+  Settled { bookings, losses } = settle(small_yard(), before, start, none)
+  expect rules.agree_until(start, before, bookings)
+  expect losses.is_empty() == safety.is_safe(small_yard(), before, start)
+  for minute in at(1200)..at(1220) {
+    kept = grazers_at(before, minute).filter(grazer => {
+      not losses.any(loss => loss.horse == grazer.horse and loss.span.covers(minute))
+    })
+
+    expect grazers_at(bookings, minute) == kept
+  }
+}
