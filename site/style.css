@@ -87,3 +87,11 @@
   .count { position: absolute; top: 0.15rem; left: calc(50% + 0.4rem) }
 }
 .recalls { max-height: 9rem; margin-top: 0.35rem; padding: 0; overflow-y: auto; list-style: none }
+
+.zone-form { gap: 0.4rem; margin-top: 0.5rem }
+.zone-form input { width: 16rem }
+.first-steps ol { display: grid; gap: 0.75rem; padding: 0; list-style: none }
+.first-steps li { display: flex; gap: 0.6rem; margin: 0 }
+.first-steps li > svg { flex: none; margin-top: 0.15rem; color: var(--muted-foreground) }
+.first-steps .is-done { color: var(--muted-foreground) }
+.first-steps .is-done > svg { color: var(--success) }

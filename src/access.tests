@@ -24,6 +24,7 @@ test "each route keeps users apart" with scenarios {
     :shared("/_calls/horses/list"),
     :shared("/_calls/horses/in_yard"),
     :shared("/_calls/bookings/on"),
+    :shared("/_calls/time_zone/current"),
     :shared("/_calls/previews/of"),
     // A refusal names the horses that it's about, whoever owns them.
     :shared_reply("/_calls/bookings/save"),
@@ -114,7 +115,8 @@ fn set_up_users(name: Str) -> Customer {
     staff: [copy manager],  // They may see every user's data.
     staff_only: [
       "/_calls/people/*", "/_calls/paddocks/add", "/_calls/paddocks/update", "/_calls/horses/add",
-      "/_calls/horses/update", "/_calls/recalls/*",
+      "/_calls/horses/update", "/_calls/recalls/*", "/_calls/time_zone/matching",
+      "/_calls/time_zone/choose",
     ],
     refused: [(signed_out, "/_calls/account/me")],
     leavers: [(leaver, manager.new_call(Server.people.set_disabled(leaver_id, true)))],

@@ -13,6 +13,7 @@ import ./recalls
 import ./requests
 import ./reset
 import ./state { database }
+import ./time_zone
 
 // To keep one user from filling the server, add `calls_per_tenant` (`stet doc OVERLOAD`).
 pub fn config() -> http.Config {
@@ -33,6 +34,7 @@ pub fn add(edit router: backend.Router) {
   recalls.add_routes(edit router)
   requests.add_routes(edit router)
   reset.add_routes(edit router)
+  time_zone.add_routes(edit router)
   backend.add_sign_out(edit router, database)
   router.background(() => account_mail.send_links(database))
 }

@@ -3,11 +3,14 @@ import icons { Icon }
 import locale
 import time
 import ../../share/yard { HorseId, Paddock, PaddockId }
+import ../../src/account
 import ../../src/bookings { DaySheet }
 import ../../src/requests
+import ../../src/time_zone
 import ./booking_dialog { BookingDialog, Opening }
 import ./booking_entry { Entry }
 import ./day_picker { DayPicker }
+import ./first_steps { FirstSteps }
 import ./lanes { Lane }
 import ./layout { Shell }
 import ./my_horses { MyHorses }
@@ -17,6 +20,8 @@ import ./timeline { HorseLane, Timeline }
 view DayScreen(day: time.Date? = none) at "/" in Shell {
   live sheet = await Server.bookings.on(day)
   live open_requests = await Server.requests.list()
+  live me = await Server.account.me()
+  live zone = await Server.time_zone.current()
   var opened: Opening? = none
 
   <title>{locale.date(@sheet.date, :full)}</title>
@@ -35,6 +40,11 @@ view DayScreen(day: time.Date? = none) at "/" in Shell {
       </button>
     }
   </header>
+  if @me.is_manager {
+    <FirstSteps yard={@sheet.yard} setting={@zone}/>
+  } else if @sheet.my_horses.is_empty() {
+    <p class="alert pending">"Once the manager has listed your horse, you can book for it here."</p>
+  }
   <DayPicker shown={@sheet.date} today={@sheet.now.date}/>
   for request in @open_requests
       if request.plan.date == @sheet.date and request.part is not :onlooker {
@@ -51,7 +61,11 @@ view DayScreen(day: time.Date? = none) at "/" in Shell {
         <PaddockCard sheet={@sheet} id={id} paddock={paddock} on.open={@opened = value}/>
       }
       <RidesCard sheet={@sheet} on.open={@opened = value}/>
-      <Legend/>
+      if @sheet.yard.paddocks.size == 0 {
+        <p class="empty">"Each paddock's day will be drawn here."</p>
+      } else {
+        <Legend/>
+      }
     </div>
   </div>
   if @opened is some(opening) {

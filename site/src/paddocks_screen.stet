@@ -7,12 +7,15 @@ import ../../share/yard { Paddock }
 import ../../src/account
 import ../../src/paddocks { ListedPaddock }
 import ../../src/recalls
+import ../../src/time_zone
 import ./layout { Field, Shell }
 import ./recall_list { RecallList, save_label }
+import ./time_zone_form { TimeZoneForm }
 
 view PaddocksScreen() at "/paddocks" in Shell {
   live listed = await Server.paddocks.list()
   live me = await Server.account.me()
+  live zone = await Server.time_zone.current()
   var is_adding = false
 
   <title>"Paddocks"</title>
@@ -29,6 +32,12 @@ view PaddocksScreen() at "/paddocks" in Shell {
   <ul class="list">
     for row in @listed { <PaddockRow row={row} may_edit={@me.is_manager}/> }
   </ul>
+  if @me.is_manager {
+    <section>
+      <h2>"The stable's clock"</h2>
+      <TimeZoneForm setting={@zone}/>
+    </section>
+  }
   if @is_adding { <NewPaddockDialog on.close={@is_adding = false}/> }
 }
 
