@@ -29,5 +29,21 @@ pub fn Favor.over(spans: [Span], horse: HorseId, paddock: PaddockId?) -> Favor? 
   if 1 <= spans.size <= most_spans { Favor { horse, paddock, spans } } else { none }
 }
 
-// The change and the favor are saved together, or not at all.
-pub data Plan { date: time.Date, change: Change, favor: Favor? = none }
+pub table Repeat | label: Str            | days_apart: Int | times: Int {
+  once           | "Just this day"       | 1               | 1
+  week           | "Daily for a week"    | 1               | 7
+  month          | "Daily for 4 weeks"   | 1               | 28
+  weekly         | "Weekly for 12 weeks" | 7               | 12
+}
+
+// On each day, the change and the favor are saved together or not at all.
+pub data Plan { date: time.Date, change: Change, favor: Favor? = none, repeat: Repeat = :once }
+
+pub fn Plan.later_dates(self) -> List<time.Date> {
+  var dates = List<time.Date>()
+  for i in 1..@repeat.times {
+    dates.push(@date.plus_days(i * @repeat.days_apart) else break)
+  }
+
+  dates
+}

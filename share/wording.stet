@@ -1,4 +1,5 @@
 // How bookings and their problems are put to people.
+import time
 import ./booking { Booking }
 import ./clock { Span }
 import ./plan { Change, Favor, Plan }
@@ -46,7 +47,18 @@ fn booking_text(yard: Yard, booking: Booking) -> Text {
   "{what}, {booking.span.text()}"
 }
 
-pub fn plan_text(yard: Yard, plan: Plan) -> Text {
-  favor = if plan.favor is some(asked) { " {favor_text(yard, asked)}." } else { "" }
-  "{change_text(yard, plan.change)}.{favor}"
+// `skipped` are the later days on which it couldn't be done.
+pub fn plan_text(yard: Yard, plan: Plan, skipped: [time.Date]) -> Text {
+  var text = "{change_text(yard, plan.change)}."
+  if plan.favor is some(favor) { text.add(" {favor_text(yard, favor)}.") }
+  if plan.repeat is not :once {
+    except = if skipped.is_empty() { "" } else { ", except on {skipped.map(date_text).join(", ")}" }
+    text.add(" That repeats {plan.repeat.label.lower_ascii()}{except}.")
+  }
+
+  text
+}
+
+pub fn date_text(date: time.Date) -> Text {
+  "{time.month_names[date.month - 1].first_bytes(3)} {date.day}"
 }

@@ -86,7 +86,7 @@
   nav a:has(.count) { position: relative }
   .count { position: absolute; top: 0.15rem; left: calc(50% + 0.4rem) }
 }
-.recalls { max-height: 9rem; margin-top: 0.35rem; padding: 0; overflow-y: auto; list-style: none }
+.day-list { max-height: 9rem; margin-top: 0.35rem; padding: 0; overflow-y: auto; list-style: none }
 
 .zone-form { gap: 0.4rem; margin-top: 0.5rem }
 .zone-form input { width: 16rem }

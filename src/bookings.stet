@@ -10,7 +10,7 @@ import ./access
 import ./account
 import ./news
 import ./planning
-import ./state { Day, State }
+import ./state { State }
 
 pub data DaySheet {
   date: time.Date,
@@ -36,16 +36,18 @@ export query on(user: User, db: State, now: Now, date: time.Date?) -> DaySheet {
   }
 }
 
+// Returns the days on which a repeat had to be skipped.
 // allow(mass-assignment): `access` checks whose horse it is, and the rest is the caller's to choose.
-export mutation save(user: User, edit db: State, edit tx: Tx, plan: Plan) {
+export mutation save(user: User, edit db: State, edit tx: Tx, plan: Plan) -> List<time.Date> {
   yard = db.yard()
   access.check_may_carry_out(user, yard, plan)
-  bookings = planning.safe_outcome(yard, db.bookings_on(plan.date), plan, db.clock(tx.now))
-  db.days.put(plan.date, Day { bookings })
+  skipped = planning.carry_out(edit db.days, yard, plan, db.clock(tx.now))
 
-  text = "{account.name_of(db, user.id)} made a change. {wording.plan_text(yard, plan)}"
+  text = "{account.name_of(db, user.id)} made a change. {wording.plan_text(yard, plan, skipped)}"
   news.tell_owner(edit db.news, edit tx, yard, plan.change.horse, plan.date, text)
   if plan.favor is some(favor) and yard.owner_of(favor.horse) != yard.owner_of(plan.change.horse) {
     news.tell_owner(edit db.news, edit tx, yard, favor.horse, plan.date, text)
   }
+
+  skipped
 }

@@ -7,12 +7,36 @@ import ../share/plan { Favor, Plan }
 import ../share/safety
 import ../share/wording
 import ../share/yard { HorseId, Yard }
+import ./state { Day, DayTable }
 
 // These keep one person from slowing down the checks that everyone's bookings wait for.
 const most_days_ahead = 365
 const most_bookings_for_a_horse = 24
 
-// Returns the day's bookings once the plan has been carried out.
+// Saves the plan, or fails if its first day won't do. Returns the later days that had to be
+// skipped.
+pub fn carry_out(edit days: DayTable, yard: Yard, plan: Plan, now: StableTime) -> List<time.Date> {
+  var skipped = List<time.Date>()
+  for date in [plan.date] + plan.later_dates() {
+    bookings = safe_outcome_on(
+      date,
+      yard,
+      days.get(date)?.bookings else [],
+      plan,
+      now,
+    ) catch refusal {
+      if date == plan.date { fail refusal }
+      skipped.push(date)
+      continue
+    }
+
+    days.put(date, Day { bookings })
+  }
+
+  skipped
+}
+
+// Returns the first day's bookings once the plan has been carried out.
 pub fn safe_outcome(yard: Yard, bookings: [Booking], plan: Plan, now: StableTime) -> List<Booking> {
   start = now.start_on(plan.date)
   after = outcome(yard, bookings, plan, now)
@@ -24,7 +48,26 @@ pub fn safe_outcome(yard: Yard, bookings: [Booking], plan: Plan, now: StableTime
   after
 }
 
-// The same, whether or not it's safe.
+// The same for any of the plan's days. After the first, a favor is only called on where it's
+// needed.
+pub fn safe_outcome_on(
+  date: time.Date,
+  yard: Yard,
+  bookings: [Booking],
+  plan: Plan,
+  now: StableTime,
+) -> List<Booking> {
+  if date == plan.date { return safe_outcome(yard, bookings, plan, now) }
+  if plan.change.removed is some(booking) and not bookings.has(booking) {
+    fail calls.invalid("It doesn't have the same booking.")
+  }
+
+  safe_outcome(yard, bookings, Plan { date, change: plan.change }, now) catch _ {
+    safe_outcome(yard, bookings, Plan { ..plan, date }, now)
+  }
+}
+
+// Returns what the plan would make of its first day, whether or not that's safe.
 pub fn outcome(yard: Yard, bookings: [Booking], plan: Plan, now: StableTime) -> List<Booking> {
   if plan.date < now.date { fail calls.invalid("That day has passed.") }
   if time.days_between(now.date, plan.date) > most_days_ahead {

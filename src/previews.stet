@@ -1,4 +1,5 @@
 // What a plan would do, which the booking form shows before anything is saved.
+import time
 import server/backend { Now, User }
 import ../share/booking { Booking }
 import ../share/clock { Minute }
@@ -13,7 +14,15 @@ import ./state { State }
 pub type Preview = unfinished | refused(Text) | possible(Outcome)
 
 // `passed` is how much of the plan's day is over.
-pub data Outcome { bookings: List<Booking>, passed: Minute, problems: List<Problem> }
+pub data Outcome {
+  bookings: List<Booking>,
+  passed: Minute,
+  problems: List<Problem>,
+  skips: List<Skip>,
+}
+
+// A later day on which a repeat can't be done.
+pub data Skip { key date: time.Date, reason: Text }
 
 // This shows nothing that the calendar doesn't, so anyone may try any plan, as whoever is asked for
 // a favor has to.
@@ -26,7 +35,15 @@ export query of(_user: User, db: State, now: Now, entered: Plan?) -> Preview {
   }
 
   passed = clock.start_on(plan.date)
-  :possible(Outcome { problems: safety.problems(yard, bookings, passed), bookings, passed })
+  skips = plan.later_dates().filter_map(date => {
+    _ = planning.safe_outcome_on(date, yard, db.bookings_on(date), plan, clock) catch refusal {
+      return Skip { date, reason: refusal.message }
+    }
+
+    none
+  })
+
+  :possible(Outcome { problems: safety.problems(yard, bookings, passed), bookings, passed, skips })
 }
 
 // `owner_to_ask` is the name of whoever has to agree, if that isn't the user.

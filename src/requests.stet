@@ -10,7 +10,7 @@ import ./access
 import ./account
 import ./news
 import ./planning
-import ./state { Day, Request, State }
+import ./state { Request, State }
 
 const most_open_requests = 10
 
@@ -53,7 +53,7 @@ export mutation ask(user: User, edit db: State, edit tx: Tx, plan: Plan, message
     fail calls.invalid("You have {most_open_requests} requests waiting. Withdraw one first.")
   }
 
-  request = Request { date: plan.date, change: plan.change, favor, message }
+  request = Request { date: plan.date, change: plan.change, favor, repeat: plan.repeat, message }
   db.requests.insert(tx.new_id(), Private(user.id, request))
 }
 
@@ -75,11 +75,10 @@ export mutation agree(user: User, edit db: State, edit tx: Tx, id: Text) {
   (asker_id, request) = access.request_to_answer(user, db, yard, id)
   access.check_still_theirs(asker_id, yard, request.change.horse)
   plan = request.plan()
-  bookings = planning.safe_outcome(yard, db.bookings_on(plan.date), plan, db.clock(tx.now))
-  db.days.put(plan.date, Day { bookings })
+  skipped = planning.carry_out(edit db.days, yard, plan, db.clock(tx.now))
   db.requests.remove(id)
 
-  text = "{account.name_of(db, user.id)} said yes. {wording.plan_text(yard, plan)}"
+  text = "{account.name_of(db, user.id)} said yes. {wording.plan_text(yard, plan, skipped)}"
   news.tell(edit db.news, edit tx, asker_id, plan.date, text)
   news.tell_owner(edit db.news, edit tx, yard, request.favor.horse, plan.date, text)
 }

@@ -34,8 +34,12 @@ pub fn is_granted(
   day: DayEdit,
 ) -> Bool {
   request = stored.read(private_rows.read_as(stored.owner)) else return false
-  asked_for = planning.outcome(yard, day.before, request.plan(), now) catch _ { return false }
-  request.date == day.date
+  plan = request.plan()
+  asked_for = planning.safe_outcome_on(day.date, yard, day.before, plan, now) catch _ {
+    return false
+  }
+
+  (day.date == plan.date or plan.later_dates().has(day.date))
     and day.after == asked_for
     and yard.horses.get(request.change.horse)?.owner_id == stored.owner
     and yard.horses.get(request.favor.horse)?.owner_id == helper_id

@@ -7,7 +7,7 @@ import server/saved_state
 import server/store
 import ../share/booking { Booking }
 import ../share/clock { StableTime }
-import ../share/plan { Change, Favor, Plan }
+import ../share/plan { Change, Favor, Plan, Repeat }
 import ../share/safety
 import ../share/yard { Horse, HorseId, Note, Paddock, PaddockId, Yard }
 import ./roles { Role }
@@ -23,9 +23,17 @@ pub data Day { bookings: List<Booking> }
 pub type DayTable = store.Table<time.Date, Day>
 
 // An owner's change, which waits for another owner to grant the favor that makes it safe.
-pub data Request { date: time.Date, change: Change, favor: Favor, message: Note }
+pub data Request {
+  date: time.Date,
+  change: Change,
+  favor: Favor,
+  repeat: Repeat = :once,
+  message: Note,
+}
 
-pub fn Request.plan(self) -> Plan { Plan { date: @date, change: @change, favor: @favor } }
+pub fn Request.plan(self) -> Plan {
+  Plan { date: @date, change: @change, favor: @favor, repeat: @repeat }
+}
 
 pub data News { text: Text, date: time.Date, sent: Moment }
 

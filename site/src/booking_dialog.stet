@@ -3,7 +3,7 @@ import locale
 import time
 import widgets/dialog
 import ../../share/booking { Booking }
-import ../../share/plan { Change, Plan }
+import ../../share/plan { Change, Plan, Repeat }
 import ../../share/wording
 import ../../src/bookings { DaySheet }
 import ./booking_entry { Entry }
@@ -19,7 +19,8 @@ pub fn Opening.changing(booking: Booking, date: time.Date) -> Opening {
 pub view BookingDialog(sheet: DaySheet, opening: Opening, on.close) {
   var entry = opening.entry
   var is_canceling = false
-  live plan = plan_for(@entry, opening.saved, @is_canceling)
+  var repeat = Repeat.once
+  live plan = plan_for(@entry, opening.saved, @is_canceling, @repeat)
 
   horse = sheet.yard.horse_name(@entry.horse)
   what = if @entry.is_ride { "ride" } else { "paddock time" }
@@ -43,8 +44,14 @@ pub view BookingDialog(sheet: DaySheet, opening: Opening, on.close) {
           <p>
             "{wording.place_text(sheet.yard, saved)}, {saved.span.text()}, on {locale.date(sheet.date, :full)}."
           </p>
+          <div class="entry-fields"><RepeatField repeat={edit @repeat}/></div>
         } else {
-          <EntryFields sheet={sheet} entry={edit @entry} is_new={opening.saved is none}/>
+          <EntryFields
+            sheet={sheet}
+            entry={edit @entry}
+            repeat={edit @repeat}
+            is_new={opening.saved is none}
+          />
         }
       }
       view buttons() {
@@ -58,12 +65,16 @@ pub view BookingDialog(sheet: DaySheet, opening: Opening, on.close) {
   </dialog.Dialog>
 }
 
-fn plan_for(entry: Entry, saved: Booking?, is_canceling: Bool) -> Plan? {
+fn plan_for(entry: Entry, saved: Booking?, is_canceling: Bool, repeat: Repeat) -> Plan? {
   added = if is_canceling { none } else { some(try entry.booking()) }
-  Plan { date: try entry.date, change: Change { horse: entry.horse, removed: saved, added } }
+  Plan {
+    date: try entry.date,
+    change: Change { horse: entry.horse, removed: saved, added },
+    repeat,
+  }
 }
 
-view EntryFields(sheet: DaySheet, edit entry: Entry, is_new: Bool) {
+view EntryFields(sheet: DaySheet, edit entry: Entry, edit repeat: Repeat, is_new: Bool) {
   <div class="entry-fields">
     if is_new {
       <label>
@@ -88,6 +99,7 @@ view EntryFields(sheet: DaySheet, edit entry: Entry, is_new: Bool) {
         </select>
       </label>
     }
+    <RepeatField repeat={edit @repeat}/>
     <label class="note">
       "Note" <input value={edit @entry.note} maxlength="60" placeholder="Optional"/>
     </label>
@@ -95,4 +107,13 @@ view EntryFields(sheet: DaySheet, edit entry: Entry, is_new: Bool) {
   if @entry.from is not none and @entry.to is not none and @entry.span() is none {
     <p class="alert warning" role="status">"It has to end after it starts, and on the same day."</p>
   }
+}
+
+view RepeatField(edit repeat: Repeat) {
+  <label>
+    "Repeat"
+    <select value={edit @repeat}>
+      for choice in Repeat.all { <option value={choice.name}>{choice.label}</option> }
+    </select>
+  </label>
 }

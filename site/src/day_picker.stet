@@ -45,3 +45,7 @@ pub view DayPicker(shown: time.Date, today: time.Date) {
 fn week_of(date: time.Date) -> List<time.Date> {
   [0, 1, 2, 3, 4, 5, 6].filter_map(days => date.plus_days(days + 1 - date.weekday()))
 }
+
+pub fn short_date(date: time.Date) -> Text {
+  "{locale.date(date, :short_weekday)} {locale.date(date, :month_and_day)}"
+}

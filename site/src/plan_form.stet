@@ -4,7 +4,7 @@ import calls
 import router
 import widgets/toasts
 import ../../share/booking { Booking }
-import ../../share/plan { Favor, Plan }
+import ../../share/plan { Change, Favor, Plan }
 import ../../share/yard { Note, Yard }
 import ../../src/bookings
 import ../../src/previews { Suggestion }
@@ -45,8 +45,8 @@ pub view PlanForm(
       )
       toasts.show("{owner} has been asked. Nothing changes until they agree.")
     } else {
-      await Server.bookings.save(ready)
-      toasts.show(done_text(ready), kind: :success)
+      skipped = await Server.bookings.save(ready)
+      toasts.show(done_text(ready, skipped.size), kind: :success)
     }
 
     router.replace("/?day={ready.date}")
@@ -96,7 +96,9 @@ fn is_same_help(a: Favor?, b: Favor?) -> Bool {
   a is some(one) and b is some(other) and one.horse == other.horse and one.paddock == other.paddock
 }
 
-fn done_text(plan: Plan) -> Text {
-  if plan.change.added is none { return "Canceled." }
-  if plan.change.removed is none { "Booked." } else { "Changed." }
+fn done_text(plan: Plan, skipped: Int) -> Text {
+  Change { removed, added, .. } = plan.change
+  done = if added is none { "Canceled" } else if removed is none { "Booked" } else { "Changed" }
+  if plan.repeat is :once { return "{done}." }
+  "{done} on {plan.repeat.times - skipped} of {plan.repeat.times} days."
 }

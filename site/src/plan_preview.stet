@@ -4,7 +4,8 @@ import ../../share/clock { clock_text }
 import ../../share/plan { Plan }
 import ../../share/wording
 import ../../share/yard { PaddockId, Yard }
-import ../../src/previews { Outcome, Preview }
+import ../../src/previews { Outcome, Preview, Skip }
+import ./day_picker { short_date }
 import ./lanes
 import ./timeline { HorseLane, Placed, Timeline }
 
@@ -18,6 +19,9 @@ pub view PlanPreview(yard: Yard, plan: Plan, preview: Preview) {
     :refused(reason) => <p class="alert warning verdict" role="status">{reason}</p>
     :possible(outcome) => {
       <Verdict yard={yard} plan={plan} outcome={outcome}/>
+      if outcome.problems.is_empty() and not outcome.skips.is_empty() {
+        <Skips plan={plan} skips={outcome.skips}/>
+      }
       for paddock in touched_paddocks(plan, outcome) key paddock {
         <PaddockPreview yard={yard} paddock={paddock} outcome={outcome}/>
       }
@@ -36,6 +40,20 @@ view Verdict(yard: Yard, plan: Plan, outcome: Outcome) {
       if is_fine and has_begun(plan, outcome) {
         <p>"It's already {clock_text(outcome.passed)}, so this counts from now on."</p>
       }
+    </div>
+  </div>
+}
+
+view Skips(plan: Plan, skips: List<Skip>) {
+  <div class="alert warning">
+    <Icon name={icons.calendar_x}/>
+    <div>
+      <p>"{skips.size} of the {plan.repeat.times} days will be left unchanged."</p>
+      <ul class="day-list skips">
+        for skip in skips {
+          <li><strong>{short_date(skip.date)}</strong>" {skip.reason}"</li>
+        }
+      </ul>
     </div>
   </div>
 }

@@ -1,9 +1,9 @@
 // Warns a manager of the booked time that their edit would take away.
 import icons { Icon }
-import locale
 import ../../share/wording
 import ../../src/horses
 import ../../src/recalls { Recall }
+import ./day_picker { short_date }
 
 pub view RecallList(recalls: List<Recall>) {
   live yard = Server.horses.in_yard()
@@ -15,11 +15,11 @@ pub view RecallList(recalls: List<Recall>) {
     <Icon name={icons.triangle_alert}/>
     <div>
       <p>"To keep every horse safe, saving will cancel this time and tell the owners."</p>
-      <ul class="recalls">
+      <ul class="day-list recalls">
         for recall in recalls key (recall.date, recall.horse) {
           <li>
             <strong>{names.horse_name(recall.horse)}</strong>
-            " {locale.date(recall.date, :short_weekday)} {locale.date(recall.date, :month_and_day)}, {wording.spans_text(recall.spans)}"
+            " {short_date(recall.date)}, {wording.spans_text(recall.spans)}"
           </li>
         }
       </ul>

@@ -30,6 +30,12 @@ pub view RequestCard(yard: Yard, request: Listed) {
     <ul class="terms">
       if plan.favor is some(favor) { <li>"{wording.favor_text(yard, favor)}."</li> }
       <li>"{wording.change_text(yard, plan.change)}."</li>
+      if plan.repeat is not :once {
+        <li>
+          <strong>"This repeats {plan.repeat.label.lower_ascii()}"</strong>
+          ", with the favor on any day that needs it."
+        </li>
+      }
     </ul>
     if @preview is some(outcome) {
       <div class="stack preview"><PlanPreview yard={yard} plan={plan} preview={outcome}/></div>
