@@ -28,6 +28,10 @@ pub fn Booking.clashes_with(self, other: Booking) -> Bool {
 
 // Takes `span` out of a horse's paddock time, and leaves its rides as they are.
 pub fn bring_in(edit day: List<Booking>, horse: HorseId, span: Span) {
+  claim every booking: Booking {
+    booking.horse == horse or day.has(booking) == (old day).has(booking)
+  }
+
   day = day.flat_map(booking => {
     if booking.horse != horse or booking.is_ride() { return [copy booking] }
     booking.span.without(span).map(side => Booking { ..booking, span: side })

@@ -56,6 +56,9 @@ pub data StableTime { date: time.Date, minute: Minute }
 
 // The first minute of `date` that hasn't passed.
 pub fn StableTime.start_on(self, date: time.Date) -> Minute {
+  // The proofs of safety begin at this minute, so no minute to come may be before it.
+  claim if date > @date { result == 0 } else if date == @date { result == @minute }
+
   if date < @date { minutes_in_day } else if date == @date { @minute } else { 0 }
 }
 

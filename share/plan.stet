@@ -39,9 +39,13 @@ pub table Repeat | label: Str            | days_apart: Int | times: Int {
 // On each day, the change and the favor are saved together or not at all.
 pub data Plan { date: time.Date, change: Change, favor: Favor? = none, repeat: Repeat = :once }
 
-pub fn Plan.later_dates(self) -> List<time.Date> {
+pub fn Plan.is_about(self, horse: HorseId) -> Bool {
+  horse == @change.horse or horse == @favor?.horse
+}
+
+pub fn Plan.dates(self) -> List<time.Date> {
   var dates = List<time.Date>()
-  for i in 1..@repeat.times {
+  for i in 0..@repeat.times {
     dates.push(@date.plus_days(i * @repeat.days_apart) else break)
   }
 

@@ -53,6 +53,8 @@ pub fn request(user: User, yard: Yard, stored: Private<Request>) -> Request? {
       or yard.horses.get(shown.favor.horse)?.owner_id == user.id
   }
 
+  claim result is none or result == stored.read(private_rows.read_as(stored.owner))
+
   inside = try stored.read(private_rows.read_as(stored.owner))
   if stored.owner == user.id or may_book(user, yard, inside.favor.horse) { inside } else { none }
 }

@@ -26,9 +26,10 @@ export query list(_user: User, db: State) -> List<ListedHorse> {
 export query in_yard(_user: User, db: State) -> Yard { db.yard() }
 
 // allow(mass-assignment): a manager sets every field.
-export mutation add(_manager: Staff, edit db: State, horse: Horse) -> HorseId {
+export mutation add(_manager: Staff, edit db: State, edit tx: Tx, horse: Horse) -> HorseId {
   id = HorseId(db.horses.size() + 1)
   save(edit db, id, horse)
+  recalls.follow_up(edit db, edit tx, "{horse.name}'s arrival")
   id
 }
 
@@ -44,11 +45,13 @@ export mutation update(
   saved = db.horses.get(id) else fail calls.not_found("There's no such horse.")
   horse = change.over(saved)
   save(edit db, id, horse)
-
-  yard = db.yard()
-  taken = recalls.settle_days(edit db.days, yard, db.clock(tx.now), id)
-  recalls.check_were_shown(taken, shown)
-  recalls.tell_owners(edit db.news, edit tx, yard, taken, "a change to {horse.name}'s details")
+  recalls.follow_up(
+    edit db,
+    edit tx,
+    "a change to {horse.name}'s details",
+    shown: shown,
+    edited: id,
+  )
   horse
 }
 

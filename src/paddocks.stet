@@ -13,10 +13,11 @@ export query list(_user: User, db: State) -> List<ListedPaddock> {
 }
 
 // allow(mass-assignment): a manager sets every field.
-export mutation add(_manager: Staff, edit db: State, paddock: Paddock) -> PaddockId {
+export mutation add(_manager: Staff, edit db: State, edit tx: Tx, paddock: Paddock) -> PaddockId {
   id = PaddockId(db.paddocks.size() + 1)
   check_name_is_free(db, id, paddock.name)
   db.paddocks.insert(id, paddock)
+  recalls.follow_up(edit db, edit tx, "the new {paddock.name}")
   id
 }
 
@@ -33,11 +34,7 @@ export mutation update(
   paddock = change.over(saved)
   check_name_is_free(db, id, paddock.name)
   db.paddocks.put(id, paddock)
-
-  yard = db.yard()
-  taken = recalls.settle_days(edit db.days, yard, db.clock(tx.now), none)
-  recalls.check_were_shown(taken, shown)
-  recalls.tell_owners(edit db.news, edit tx, yard, taken, "a change to {paddock.name}")
+  recalls.follow_up(edit db, edit tx, "a change to {paddock.name}", shown: shown)
   paddock
 }
 

@@ -7,7 +7,7 @@ import ../share/plan { Favor, Plan }
 import ../share/safety
 import ../share/wording
 import ../share/yard { HorseId, Yard }
-import ./state { Day, DayTable }
+import ./state { Day, DayTable, bookings_in }
 
 // These keep one person from slowing down the checks that everyone's bookings wait for.
 const most_days_ahead = 365
@@ -16,24 +16,66 @@ const most_bookings_for_a_horse = 24
 // Saves the plan, or fails if its first day won't do. Returns the later days that had to be
 // skipped.
 pub fn carry_out(edit days: DayTable, yard: Yard, plan: Plan, now: StableTime) -> List<time.Date> {
-  var skipped = List<time.Date>()
-  for date in [plan.date] + plan.later_dates() {
-    bookings = safe_outcome_on(
-      date,
-      yard,
-      days.get(date)?.bookings else [],
-      plan,
-      now,
-    ) catch refusal {
-      if date == plan.date { fail refusal }
-      skipped.push(date)
-      continue
-    }
+  claim if succeeds {
+    every date: time.Date { is_carried_out(date, old days, days, yard, plan, now) }
+  }
 
-    days.put(date, Day { bookings })
+  _ = safe_outcome(yard, bookings_in(days, plan.date), plan, now)
+  before = copy days
+  var skipped = List<time.Date>()
+  for date in plan.dates() {
+    invariant every day: time.Date { is_carried_out(day, before, days, yard, plan, now) }
+
+    match possible_on(date, yard, bookings_in(before, date), plan, now) {
+      some(bookings) => days.put(date, Day { bookings })
+      none => skipped.push(date)
+    }
   }
 
   skipped
+}
+
+spec fn is_carried_out(
+  date: time.Date,
+  before: DayTable,
+  after: DayTable,
+  yard: Yard,
+  plan: Plan,
+  now: StableTime,
+) -> Bool {
+  identical(after.row(date), before.row(date))
+    or (after.row(date) is some(day)
+      and plan.dates().has(date)
+      and possible_on(date, yard, bookings_in(before, date), plan, now) == day.bookings
+      and safety.is_safe(yard, day.bookings, now.start_on(date))
+      and keeps_others(plan, bookings_in(before, date), day.bookings))
+}
+
+// No horse's bookings differ but those that the plan names.
+spec fn keeps_others(plan: Plan, before: [Booking], after: [Booking]) -> Bool {
+  every booking: Booking {
+    plan.is_about(booking.horse) or after.has(booking) == before.has(booking)
+  }
+}
+
+spec fn changes_only(horse: HorseId, before: [Booking], after: [Booking]) -> Bool {
+  every booking: Booking {
+    booking.horse == horse or after.has(booking) == before.has(booking)
+  }
+}
+
+pub fn possible_on(
+  date: time.Date,
+  yard: Yard,
+  bookings: [Booking],
+  plan: Plan,
+  now: StableTime,
+) -> List<Booking>? {
+  claim if result is some(after) {
+    safety.is_safe(yard, after, now.start_on(date)) and keeps_others(plan, bookings, after)
+  }
+
+  safe_outcome_on(date, yard, bookings, plan, now) catch _ { return none }
 }
 
 // Returns the first day's bookings once the plan has been carried out.
@@ -69,6 +111,8 @@ pub fn safe_outcome_on(
 
 // Returns what the plan would make of its first day, whether or not that's safe.
 pub fn outcome(yard: Yard, bookings: [Booking], plan: Plan, now: StableTime) -> List<Booking> {
+  claim if succeeds { keeps_others(plan, bookings, result) }
+
   if plan.date < now.date { fail calls.invalid("That day has passed.") }
   if time.days_between(now.date, plan.date) > most_days_ahead {
     fail calls.invalid("You can book up to a year ahead.")
@@ -83,6 +127,8 @@ pub fn outcome(yard: Yard, bookings: [Booking], plan: Plan, now: StableTime) -> 
 }
 
 fn grant(edit day: List<Booking>, yard: Yard, favor: Favor, start: Minute) {
+  claim if succeeds { changes_only(favor.horse, old day, day) }
+
   horse = favor.horse
   check_has_room(day, yard, horse)
   for wanted in favor.spans {
@@ -100,6 +146,8 @@ fn grant(edit day: List<Booking>, yard: Yard, favor: Favor, start: Minute) {
 
 // A booking that's under way keeps the part that has happened.
 fn remove(edit day: List<Booking>, booking: Booking, start: Minute) {
+  claim if succeeds { changes_only(booking.horse, old day, day) }
+
   if not day.has(booking) {
     fail calls.invalid("That booking has been changed or canceled since you opened it.")
   }
@@ -111,6 +159,8 @@ fn remove(edit day: List<Booking>, booking: Booking, start: Minute) {
 
 // A booking that should already have begun starts now.
 fn add(edit day: List<Booking>, yard: Yard, wanted: Booking, start: Minute) {
+  claim if succeeds { changes_only(wanted.horse, old day, day) }
+
   span = Span.between(max(wanted.span.from, start), wanted.span.to)
     else fail calls.invalid("That time has already passed.")
   var booking = Booking { ..wanted, span }

@@ -35,7 +35,7 @@ export query of(_user: User, db: State, now: Now, entered: Plan?) -> Preview {
   }
 
   passed = clock.start_on(plan.date)
-  skips = plan.later_dates().filter_map(date => {
+  skips = plan.dates()[1..].filter_map(date => {
     _ = planning.safe_outcome_on(date, yard, db.bookings_on(date), plan, clock) catch refusal {
       return Skip { date, reason: refusal.message }
     }

@@ -4,6 +4,7 @@ import calls
 import time
 import server/backend { Now, Staff, Tx }
 import ../share/clock { Span, StableTime, joined }
+import ../share/safety
 import ../share/wording
 import ../share/yard { Horse, HorseId, Paddock, PaddockId, Yard }
 import ./news
@@ -44,15 +45,46 @@ fn foresee(db: State, yard: Yard, now: StableTime, edited: HorseId?) -> List<Rec
   })
 }
 
-// Makes every day to come safe in the yard as it now is, and returns what that took.
-pub fn settle_days(
+// Every change to the yard ends with this. `shown` is the time that the manager was told it would
+// take, and `cause` completes "Because of".
+pub fn follow_up(
+  edit db: State,
+  edit tx: Tx,
+  cause: Str,
+  shown: [Recall]? = none,
+  edited: HorseId? = none,
+) {
+  yard = db.yard()
+  taken = settle_days(edit db.days, yard, db.clock(tx.now), edited)
+  if shown is some(expected) { check_were_shown(taken, expected) }
+  tell_owners(edit db.news, edit tx, yard, taken, cause)
+}
+
+fn settle_days(
   edit days: state.DayTable,
   yard: Yard,
   now: StableTime,
   edited: HorseId?,
 ) -> List<Recall> {
+  claim every date: time.Date {
+    if date < now.date {
+      identical(days.row(date), (old days).row(date))
+    } else if days.row(date) is some(day) {
+      safety.is_safe(yard, day.bookings, now.start_on(date))
+    }
+  }
+
   var recalls = List<Recall>()
-  for date in days.all().from(now.date).keys() {
+  dates = days.all().keys().filter(date => date >= now.date)
+  for done, date in dates {
+    invariant every other: time.Date {
+      if not dates[..done].has(other) {
+        identical(days.row(other), (old days).row(other))
+      } else if days.row(other) is some(day) {
+        safety.is_safe(yard, day.bookings, now.start_on(other))
+      }
+    }
+
     day = days.get(date) else continue
     settled = settling.settle(yard, day.bookings, now.start_on(date), edited)
     days.put(date, Day { bookings: settled.bookings })
@@ -70,7 +102,7 @@ fn by_horse(date: time.Date, losses: [Loss]) -> List<Recall> {
 
 // Someone may have booked since the manager looked. Less than was shown is fine, as when time
 // passes.
-pub fn check_were_shown(recalls: [Recall], shown: [Recall]) {
+fn check_were_shown(recalls: [Recall], shown: [Recall]) {
   for recall in recalls {
     seen =
       shown.first_where(it => it.horse == recall.horse and it.date == recall.date)?.spans else []
@@ -82,8 +114,8 @@ pub fn check_were_shown(recalls: [Recall], shown: [Recall]) {
   }
 }
 
-// Each owner hears once about each of their horses. `cause` completes "Because of".
-pub fn tell_owners(
+// Each owner hears once about each of their horses.
+fn tell_owners(
   edit inbox: state.NewsTable,
   edit tx: Tx,
   yard: Yard,

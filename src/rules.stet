@@ -7,14 +7,18 @@ import ../share/clock { Minute, StableTime }
 import ../share/safety
 import ../share/yard { HorseId, Yard }
 import ./planning
-import ./state { DayTable, Request }
+import ./state { DayTable, Request, bookings_in }
 
 pub fn all_are_safe(days: DayTable, yard: Yard, now: StableTime) -> Bool {
-  for row in days.all().from(now.date) {
-    if not safety.is_safe(yard, row.value().bookings, now.start_on(row.key())) { return false }
+  claim result == every date: time.Date {
+    if date >= now.date and days.row(date) is some(day) {
+      safety.is_safe(yard, day.bookings, now.start_on(date))
+    }
   }
 
-  true
+  days.all().keys().all(date => {
+    date < now.date or safety.is_safe(yard, bookings_in(days, date), now.start_on(date))
+  })
 }
 
 pub data DayEdit { date: time.Date, before: List<Booking>, after: List<Booking> }
@@ -35,12 +39,8 @@ pub fn is_granted(
 ) -> Bool {
   request = stored.read(private_rows.read_as(stored.owner)) else return false
   plan = request.plan()
-  asked_for = planning.safe_outcome_on(day.date, yard, day.before, plan, now) catch _ {
-    return false
-  }
-
-  (day.date == plan.date or plan.later_dates().has(day.date))
-    and day.after == asked_for
+  plan.dates().has(day.date)
+    and planning.possible_on(day.date, yard, day.before, plan, now) == day.after
     and yard.horses.get(request.change.horse)?.owner_id == stored.owner
     and yard.horses.get(request.favor.horse)?.owner_id == helper_id
 }

@@ -59,14 +59,22 @@ pub type State {
 
 pub State is store.Tables
 
-pub fn State.yard(self) -> Yard {
-  Yard { paddocks: @paddocks.all().to_map(), horses: @horses.all().to_map() }
+pub fn State.yard(self) -> Yard { yard_of(@paddocks, @horses) }
+
+// This takes just the two tables, so a proof knows that changing a day leaves the yard as it was.
+fn yard_of(paddocks: store.Table<PaddockId, Paddock>, horses: store.Table<HorseId, Horse>) -> Yard {
+  claim every id: HorseId { identical(result.horses.get(id), horses.row(id)) }
+  claim every id: PaddockId { identical(result.paddocks.get(id), paddocks.row(id)) }
+
+  Yard { paddocks: paddocks.all().to_map(), horses: horses.all().to_map() }
 }
 
 pub fn State.clock(self, now: Moment) -> StableTime { stable_clock.read(@zone else "UTC", now) }
 
-pub fn State.bookings_on(self, date: time.Date) -> List<Booking> {
-  @days.get(date)?.bookings else []
+pub fn State.bookings_on(self, date: time.Date) -> List<Booking> { bookings_in(@days, date) }
+
+pub fn bookings_in(days: DayTable, date: time.Date) -> List<Booking> {
+  days.get(date)?.bookings else []
 }
 
 pub const database = saved_state.Database<State>.new()
@@ -86,50 +94,52 @@ pub State is saved_state.Stored {
   keeps_jobs = true
   staff_role = Role.manager.rank  // The lowest rank for an export that takes `Staff`.
 
-  // This runs after every change, whichever mutation, job or sign-up made it. If a rule is broken,
-  // nothing is saved. To add a rule, copy one of these, and test it in state.tests.
+  // This runs after every change, whichever mutation or job made it, and nothing is saved if a rule
+  // is broken. For those that say `keeps_rule`, it's also proved that no change can break them.
   fn rules(before: State, after: State, edit tx: saved_state.Tx) {
     // A new table won't compile until it's listed here. Give it a rule, or write `name: _`.
     State { zone, names, paddocks, horses, days, requests, news: _ } = after
+    (yard, now) = (after.yard(), after.clock(tx.now))
+    is_manager = tx.role >= Role.manager.rank
 
     only_own_name = names.all_changes(before.names, (member_id, _, _) => member_id == tx.user_id)
-    tx.guard_rule(
-      "only a manager can set someone else's name",
-      only_own_name or tx.role >= Role.manager.rank,
-    )
+    kept_names =
+      tx.keeps_rule("only a manager can set someone else's name", only_own_name or is_manager)
+    proved require kept_names
 
     is_same_yard = paddocks.all_changes(before.paddocks, (_, _, _) => false)
       and horses.all_changes(before.horses, (_, _, _) => false)
       and zone == before.zone
-    tx.guard_rule(
-      "only a manager can change the yard",
-      is_same_yard or tx.role >= Role.manager.rank,
-    )
+    kept_yard = tx.keeps_rule("only a manager can change the yard", is_same_yard or is_manager)
+    proved require kept_yard
 
-    (yard, now) = (after.yard(), after.clock(tx.now))
     changed_days_are_safe = days.all_changes(before.days, (date, _, day) => {
       day is not some(Day { bookings }) or safety.is_safe(yard, bookings, now.start_on(date))
     })
 
-    tx.guard_rule("a day that changes is left safe", changed_days_are_safe)
+    kept_changed_days = tx.keeps_rule("a day that changes is left safe", changed_days_are_safe)
+    proved require kept_changed_days
 
-    tx.guard_rule(
+    kept_other_days = tx.keeps_rule(
       "a change to the yard leaves every day to come safe",
       is_same_yard or rules.all_are_safe(days, yard, now),
     )
+    proved require kept_other_days
 
     only_own_horses = days.all_changes(before.days, (date, _, _) => {
       day = rules.DayEdit { date, before: before.bookings_on(date), after: after.bookings_on(date) }
-      day.changes_only_horses_of(tx.user_id, yard)
-        or not requests.all_old_rows(before.requests, answered => {
-          not rules.is_granted(answered, tx.user_id, yard, now, day)
-        })
+      day.changes_only_horses_of(tx.user_id, yard) or before.requests.all().keys().any(id => {
+        before.requests.get(id) is some(asked)
+          and not requests.has(id)
+          and rules.is_granted(asked, tx.user_id, yard, now, day)
+      })
     })
 
-    tx.guard_rule(
+    kept_owners = tx.keeps_rule(
       "only its owner or a manager can change a horse's bookings",
-      only_own_horses or tx.role >= Role.manager.rank,
+      is_manager or only_own_horses,
     )
+    proved require kept_owners
 
     in_own_name = requests.all_changes(before.requests, (_, old_row, new_row) => {
       new_row is not some(stored) or (old_row is none and stored.owner == tx.user_id)

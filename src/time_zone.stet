@@ -28,7 +28,5 @@ export mutation choose(_manager: Staff, edit db: State, edit tx: Tx, name: Text)
   db.zone = name
 
   // A clock that's put back brings round minutes that had passed, and have to be safe again.
-  yard = db.yard()
-  taken = recalls.settle_days(edit db.days, yard, db.clock(tx.now), none)
-  recalls.tell_owners(edit db.news, edit tx, yard, taken, "a change to the stable's clock")
+  recalls.follow_up(edit db, edit tx, "a change to the stable's clock")
 }
