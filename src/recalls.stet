@@ -7,6 +7,7 @@ import ../share/clock { Span, StableTime, joined }
 import ../share/safety
 import ../share/wording
 import ../share/yard { Horse, HorseId, Paddock, PaddockId, Yard }
+import ./alerts
 import ./news
 import ./settling { Loss }
 import ./state { Day, State }
@@ -133,5 +134,7 @@ fn tell_owners(
 
     text = "Because of {cause}, {yard.horse_name(first.horse)} is no longer booked {wording.spans_text(first.spans)}{more}."
     news.tell_owner(edit inbox, edit tx, yard, first.horse, first.date, text)
+    subject = "Canceled time on {wording.date_text(first.date)}"
+    alerts.send(edit tx, yard.owner_of(first.horse) else "", subject, text)
   }
 }

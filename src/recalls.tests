@@ -2,6 +2,7 @@ import tasks
 import test_tabs { css, role }
 import server/scenarios
 import ../share/examples { biscuit, juniper, meadow, orchard, turnout, willow }
+import ./alerts { mail_to }
 import ./horses
 import ./main { play }
 import ./requests { news_for }
@@ -22,11 +23,13 @@ test "a manager who notes a feud sees what it cancels, and the owners are told" 
       == ["Juniper Tue Mar 2, 9am–3pm", "Willow Tue Mar 2, 12pm–3pm"]
     expect diary(bo, juniper) == ["Orchard 9am–3pm"]
 
+    since = scenarios.checkpoint()
     tab.click("Save and cancel that time")
     expect diary(bo, juniper) == [] and diary(bo, willow) == ["Orchard 9am–12pm"]
     expect news_for(ann)
       == ["Because of a change to Juniper's details, Willow is no longer booked 12pm–3pm."]
     expect news_for(bo).size == 1 and news_for(cy) == []
+    expect mail_to("ann", since)[0] == news_for(ann)[0]
   })
 }
 

@@ -8,6 +8,7 @@ import ../share/wording
 import ../share/yard { Note }
 import ./access
 import ./account
+import ./alerts
 import ./news
 import ./planning
 import ./state { Request, State }
@@ -55,6 +56,10 @@ export mutation ask(user: User, edit db: State, edit tx: Tx, plan: Plan, message
 
   request = Request { date: plan.date, change: plan.change, favor, repeat: plan.repeat, message }
   db.requests.insert(tx.new_id(), Private(user.id, request))
+
+  (asker, day) = (account.name_of(db, user.id), wording.date_text(plan.date))
+  text = "{asker} asks whether you'd agree to this for {day}. {wording.plan_text(yard, plan, [])}"
+  alerts.send(edit tx, yard.owner_of(favor.horse) else "", "A favor for {day}", text)
 }
 
 fn drop_own(edit db: State, user: User, is_unwanted: fn(Request) -> Bool) {
@@ -80,6 +85,7 @@ export mutation agree(user: User, edit db: State, edit tx: Tx, id: Text) {
 
   text = "{account.name_of(db, user.id)} said yes. {wording.plan_text(yard, plan, skipped)}"
   news.tell(edit db.news, edit tx, asker_id, plan.date, text)
+  alerts.send(edit tx, asker_id, "Yes for {wording.date_text(plan.date)}", text)
   news.tell_owner(edit db.news, edit tx, yard, request.favor.horse, plan.date, text)
 }
 
@@ -92,4 +98,5 @@ export mutation decline(user: User, edit db: State, edit tx: Tx, id: Text) {
   text =
     "{account.name_of(db, user.id)} can't spare {helper}, so {horse}'s bookings haven't changed."
   news.tell(edit db.news, edit tx, asker_id, request.date, text)
+  alerts.send(edit tx, asker_id, "No for {wording.date_text(request.date)}", text)
 }

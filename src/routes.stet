@@ -3,6 +3,7 @@ import server/backend
 import server/http
 import ./account
 import ./account_mail
+import ./alerts
 import ./bookings
 import ./horses
 import ./news
@@ -37,6 +38,7 @@ pub fn add(edit router: backend.Router) {
   time_zone.add_routes(edit router)
   backend.add_sign_out(edit router, database)
   router.background(() => account_mail.send_links(database))
+  router.background(() => alerts.deliver_all())
 }
 
 // Says who sent each request.

@@ -1,0 +1,36 @@
+import server/scenarios { Checkpoint, checkpoint, last_as_reply, wait }
+import ../share/examples { biscuit, juniper }
+import ./main { play }
+import ./requests { ask_for }
+import ./stable { Stable, stable_with_pair }
+
+with scenarios
+
+// The lines of the latest mail to someone.
+pub fn mail_to(name: Str, since: Checkpoint) -> List<Text> {
+  wait(20s)
+  calls = since.outgoing_calls("MAIL {name}@example.com")
+  if calls.is_empty() {
+    []
+  } else {
+    last_as_reply(calls).body.lines().filter(line => not line.is_blank()).map(line => Text(line))
+  }
+}
+
+test "a request is mailed to whoever is asked, and the answer to whoever asked" {
+  play(() => {
+    Stable { bo, cy, .. } = stable_with_pair()
+    since = checkpoint()
+    id = ask_for(biscuit, bo)
+    expect mail_to("cy", since) == [
+      "bo asks whether you'd agree to this for Mar 2. Juniper has a ride, 10am–11am. Biscuit goes into Orchard for company, 10am–11am.",
+      "https://app.example/inbox",
+    ]
+    expect mail_to("bo", since) == []
+
+    cy.send(Server.requests.decline(id))
+    expect mail_to("bo", since)[0]
+      == "cy can't spare Biscuit, so Juniper's bookings haven't changed."
+    expect mail_to("ann", since) == []
+  })
+}
