@@ -49,6 +49,8 @@
 .coat-pinto { --coat: #ecdcc8; --on-coat: #4a2a14 }
 
 .horse-mark { display: inline-flex; align-items: center; gap: 0.4em; min-width: 0; max-width: 100% }
+.horse-link { color: inherit; text-decoration: none }
+.horse-link:hover .horse-name { text-decoration: underline }
 .horse-name { overflow: hidden; text-overflow: ellipsis; white-space: nowrap; font-weight: 550 }
 .swatch {
   flex: none;

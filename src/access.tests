@@ -24,6 +24,7 @@ test "each route keeps users apart" with scenarios {
     :shared("/_calls/horses/list"),
     :shared("/_calls/horses/in_yard"),
     :shared("/_calls/bookings/on"),
+    :shared("/_calls/bookings/ahead"),
     :shared("/_calls/time_zone/current"),
     :shared("/_calls/previews/of"),
     // A refusal names the horses that it's about, whoever owns them.

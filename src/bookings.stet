@@ -1,4 +1,5 @@
 // Reading a day, and booking, changing and canceling in it.
+import calls
 import time
 import server/backend { Now, Tx, User }
 import ../share/booking { Booking }
@@ -34,6 +35,17 @@ export query on(user: User, db: State, now: Now, date: time.Date?) -> DaySheet {
     bookable: stabled.filter(horse => access.may_book(user, yard, horse)),
     yard,
   }
+}
+
+pub data HorseDay { key date: time.Date, bookings: List<Booking> }
+
+// A horse's bookings for two weeks, starting today.
+export query ahead(_user: User, db: State, now: Now, horse: HorseId) -> List<HorseDay> {
+  if not db.horses.has(horse) { fail calls.not_found("There's no such horse.") }
+  today = db.clock(now).date
+  today.through(today.plus_days(13) else today).map(date => {
+    HorseDay { date, bookings: db.bookings_on(date).filter(booking => booking.horse == horse) }
+  })
 }
 
 // Returns the days on which a repeat had to be skipped.

@@ -72,3 +72,19 @@ test "today's line moves with the clock, and the other days are a press away" {
     expect lanes_in(tab, "Meadow") == ["Juniper 10am–4pm"]
   })
 }
+
+test "a horse's own screen has its next two weeks, and nobody else's" {
+  play(() => {
+    Stable { ann, bo, .. } = stable_with_pair()
+    book(bo, ride(juniper, 1500, 1600))
+    book(bo, turnout(juniper, meadow, 1530, 1700))
+    tab = ann.open_tab("/horses/2")
+    expect tab.is_visible("Bay · Owned by bo") and tab.is_visible("Fights with Duke")
+    days = lanes_in(tab, "The next two weeks")
+    expect days.size == 14 and days[0] == "Mon Mar 1" and days[13] == "Sun Mar 14"
+    expect days[1] == "Tue Mar 2 Orchard 9am–3pm Ride 3pm–4pm Meadow 4pm–5pm"
+
+    tab.visit("/horses/9")
+    expect tab.is_visible("There's no such horse.")
+  })
+}

@@ -5,6 +5,7 @@ import site
 import ./layout { Layout }
 import ./account_screen
 import ./day_screen
+import ./horse_screen
 import ./horses_screen
 import ./inbox_screen
 import ./paddocks_screen

@@ -21,7 +21,7 @@ view MyHorse(sheet: DaySheet, id: HorseId, on.open: Opening) {
   theirs = sheet.bookings.filter(it => it.horse == id).sorted_by(it => (it.span.from, it.is_ride()))
 
   <section class="card" aria-label="{horse.name}'s day">
-    <h2><HorseMark horse={horse}/></h2>
+    <h2><a class="horse-link" href="/horses/{Int(id)}"><HorseMark horse={horse}/></a></h2>
     if theirs.is_empty() { <p class="muted">"In the barn all day."</p> }
     for booking in theirs key (booking.span.from, booking.is_ride()) {
       <BookingRow

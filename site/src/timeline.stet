@@ -61,25 +61,26 @@ pub view HorseLane(
   </div>
 }
 
-view BookingBar(yard: Yard, bar: Bar, hours: Span, may_open: Bool, on.open) {
+pub view BookingBar(yard: Yard, bar: Bar, hours: Span, may_open: Bool = false, names_paddock: Bool = false, on.open) {
   booking = bar.booking
   label = "{yard.horse_name(booking.horse)}, {wording.place_text(yard, booking)}, {bar.span.text()}"
+  heading = if booking.is_ride() or names_paddock { some(wording.place_text(yard, booking)) } else { none }
   tip = if booking.note.is_blank() { label } else { "{label}. {booking.note}" }
 
   <Placed class="bar" class.ride={booking.is_ride()} span={bar.span} hours={hours}>
     if may_open {
       <button type="button" class="plain" aria-label={label} data-tip={tip} on.click={on.open()}>
-        <BarText bar={bar}/>
+        <BarText bar={bar} heading={heading}/>
       </button>
     } else {
-      <div role="img" aria-label={label} data-tip={tip}><BarText bar={bar}/></div>
+      <div role="img" aria-label={label} data-tip={tip}><BarText bar={bar} heading={heading}/></div>
     }
   </Placed>
 }
 
 // The styles hide each piece that doesn't fit.
-view BarText(bar: Bar) {
-  if bar.booking.is_ride() { <span>"Ride"</span> }
+view BarText(bar: Bar, heading: Text?) {
+  if heading is some(place) { <span>{place}</span> }
   <span>{bar.span.text()}</span>
   if not bar.booking.note.is_blank() { <span class="bar-note">{bar.booking.note}</span> }
 }
