@@ -27,7 +27,8 @@
 .my-horses { display: grid; grid-template-columns: repeat(auto-fill, minmax(14rem, 1fr)); gap: 0.875rem }
 .my-horses .card { display: grid; grid-template-columns: minmax(0, 1fr); gap: 0.25rem; align-content: start; padding: 0.75rem 1rem }
 .my-horses h2 { font-size: 1rem }
-.my-horses .row { --gap: 0.4rem; margin-top: 0.35rem }
+.my-horses .card > * { margin: 0 }
+.my-horses .card > .row { --gap: 0.4rem; margin-top: 0.35rem }
 .booking-row { display: flex; align-items: center; gap: 0.5rem; padding-block: 0.2rem; font-size: 0.875rem }
 .booking-row > :first-child { flex: 1; overflow: hidden; text-align: start; text-overflow: ellipsis; white-space: nowrap }
 .booking-row svg { width: 0.85rem; color: var(--muted-foreground) }
@@ -42,15 +43,15 @@
 .board, .paddock, .timeline { grid-template-columns: minmax(0, 1fr) }
 .board { display: grid; gap: 0.875rem; align-content: start; min-width: 0 }
 .paddock {
-  --field: color-mix(in srgb, #6fa03c 15%, var(--card));
+  --field: color-mix(in srgb, var(--grass) 15%, var(--card));
   display: grid;
   gap: 0.4rem;
   padding: 0.75rem 1rem 0.875rem;
 }
 .paddock.rides { --field: var(--muted) }
 .paddock > header { display: flex; flex-wrap: nowrap; align-items: center; gap: 0.75rem; margin: 0 }
-.paddock > header h2 { flex: none; font-family: var(--font-heading); font-size: 1.15rem }
-.paddock > header p { flex: 1; align-self: center; max-width: none; font-size: 0.85rem }
+.paddock > header h2 { flex: 0 1 auto; margin: 0; font-family: var(--font-heading); font-size: 1.15rem }
+.paddock > header p { flex: 1; margin: 0; max-width: none; font-size: 0.85rem }
 .vacant { max-width: none; padding: 0.5rem 0.75rem; border-radius: 0.4rem; background: var(--field) }
 
 .timeline { --label: 7.5rem; position: relative; display: grid; gap: 2px }

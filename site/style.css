@@ -6,6 +6,7 @@
 @palette { color: #3d6b35; gray: warm }
 
 :root {
+  --grass: #6fa03c;
   --radius: 0.625rem;
   --font-heading: "Iowan Old Style", "Palatino Linotype", Palatino, Georgia, serif;
 }
@@ -22,8 +23,8 @@
   min-height: 100dvh;
   padding: 1.5rem;
   background:
-    radial-gradient(90% 26% at 18% 100%, color-mix(in srgb, var(--success-mark) 30%, var(--background)) 99%, transparent 100%),
-    radial-gradient(80% 34% at 88% 100%, var(--success-soft) 99%, transparent 100%);
+    radial-gradient(90% 26% at 18% 100%, color-mix(in srgb, var(--grass) 50%, var(--background)) 99%, transparent 100%),
+    radial-gradient(80% 34% at 88% 100%, color-mix(in srgb, var(--grass) 24%, var(--background)) 99%, transparent 100%);
 }
 .welcome h1 { font-size: 2.6rem; line-height: 1.1 }
 .welcome .brand { display: flex; align-items: center; gap: 0.5rem; color: var(--primary-text) }
@@ -34,6 +35,8 @@
 .sign-in-again[open] { display: grid; gap: 1rem }
 .sign-in-again > .row { order: -1 }
 .sign-in-again::backdrop { background: var(--background) }
+
+.people > li { column-gap: 0.75rem }
 
 .field { display: grid; gap: 0.375rem }
 .field-pair { display: grid; grid-template-columns: 1fr 1fr; gap: 1rem; align-items: start }
@@ -75,9 +78,14 @@
   text-align: center;
 }
 
-.request { --gap: 0.75rem; max-width: 48rem; grid-template-columns: minmax(0, 1fr) }
+.inbox { display: grid; gap: 2rem; max-width: 50rem; grid-template-columns: minmax(0, 1fr) }
+.inbox > section { display: grid; gap: 0.75rem; grid-template-columns: minmax(0, 1fr) }
+.inbox > section > :is(h2, header) { margin: 0 }
+.request { --gap: 0.75rem; grid-template-columns: minmax(0, 1fr) }
 .request > header { display: flex; flex-wrap: nowrap; justify-content: start; align-items: center; gap: 0.75rem; margin: 0 }
 .request > header a { font-size: 0.85rem }
+.request h3 { margin: 0 }
+.request blockquote { margin: 0; padding: 0.1rem 0 0.1rem 0.75rem; border-inline-start: 3px solid var(--border); font-style: italic }
 .terms { display: grid; gap: 0.15rem; padding-inline-start: 1.1rem; list-style: disc }
 .terms > :first-child { font-weight: 600 }
 .news-text { white-space: normal }

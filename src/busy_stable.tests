@@ -8,9 +8,11 @@ import ./horses
 import ./paddocks
 import ./people { invited }
 import ./stable { Stable, book, today, tomorrow }
+import ./time_zone
 
 pub fn busy_stable() -> Stable {
   manager = signed_in("manager")
+  manager.send(Server.time_zone.choose("Europe/London"))
   ((ann, ann_id), (bo, bo_id), (cy, cy_id)) =
     (invited("Annika"), invited("Bonnie"), invited("Cyrus"))
   orchard = manager.send(Server.paddocks.add(Paddock {

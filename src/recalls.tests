@@ -24,7 +24,7 @@ test "a manager who notes a feud sees what it cancels, and the owners are told" 
     expect diary(bo, juniper) == ["Orchard 9am–3pm"]
 
     since = scenarios.checkpoint()
-    tab.click("Save and cancel that time")
+    tab.click("Save and tell the owners")
     expect diary(bo, juniper) == [] and diary(bo, willow) == ["Orchard 9am–12pm"]
     expect news_for(ann)
       == ["Because of a change to Juniper's details, Willow is no longer booked 12pm–3pm."]
@@ -43,7 +43,7 @@ test "closing a paddock cancels its time from now on" with test_tabs {
     tab.click("Closed until further notice")
     expect tab.count(css(".recalls li")) == 3
     scenarios.wait(5m)
-    tab.click("Save and cancel that time")
+    tab.click("Save and tell the owners")
 
     expect diary(bo, juniper, date: today) == ["Orchard 9am–10:05am"]
     expect news_for(bo) == [

@@ -15,6 +15,7 @@ view HorseScreen(number: Int) at "/horses/{number}" in Shell {
 
   listed = @herd.first_where(it => it.id == HorseId(number)) else return
   horse = listed.horse
+
   <title>{horse.name}</title>
   <header>
     <hgroup>
@@ -36,6 +37,7 @@ view HorseScreen(number: Int) at "/horses/{number}" in Shell {
 
 view Fortnight(yard: Yard, days: List<HorseDay>) {
   hours = lanes.drawn_hours(days.flat_map(day => day.bookings))
+
   <Timeline hours={hours} passed={0}>
     for day in days {
       <div class="lane">

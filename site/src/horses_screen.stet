@@ -71,7 +71,9 @@ view HorseTable(herd: List<ListedHorse>, may_edit: Bool) {
     view cell(row, field) {
       listed = herd.first_where(it => Int(it.id) == row.id) else return
       match field {
-        "name" => <a class="horse-link" href="/horses/{row.id}"><HorseMark horse={listed.horse}/></a>
+        "name" => <a class="horse-link" href="/horses/{row.id}">
+          <HorseMark horse={listed.horse}/>
+        </a>
         "company" => <span
           class={if listed.horse.needs_company { "badge warning" } else { "muted" }}
         >

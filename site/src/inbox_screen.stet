@@ -24,18 +24,20 @@ view InboxScreen() at "/inbox" in Shell {
   if @open.is_empty() and @items.is_empty() {
     <p class="empty"><Icon name={icons.inbox}/>"Nothing is waiting for you."</p>
   }
-  <Requests
-    heading="Waiting for your answer"
-    yard={@yard}
-    listed={@open.filter(it => it.part is :helper)}
-  />
-  if not @items.is_empty() { <NewsList items={@items}/> }
-  <Requests heading="You've asked" yard={@yard} listed={@open.filter(it => it.part is :asker)}/>
-  <Requests
-    heading="Between other owners"
-    yard={@yard}
-    listed={@open.filter(it => it.part is :onlooker)}
-  />
+  <div class="inbox">
+    <Requests
+      heading="Waiting for your answer"
+      yard={@yard}
+      listed={@open.filter(it => it.part is :helper)}
+    />
+    if not @items.is_empty() { <NewsList items={@items}/> }
+    <Requests heading="You've asked" yard={@yard} listed={@open.filter(it => it.part is :asker)}/>
+    <Requests
+      heading="Between other owners"
+      yard={@yard}
+      listed={@open.filter(it => it.part is :onlooker)}
+    />
+  </div>
 }
 
 view Requests(heading: Str, yard: Yard, listed: List<Listed>) {

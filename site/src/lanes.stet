@@ -41,8 +41,11 @@ pub fn ride_lanes(yard: Yard, bookings: [Booking]) -> List<Lane> {
 // One horse's day in a single row.
 pub fn whereabouts(bookings: [Booking]) -> List<Bar> {
   rides = bookings.filter(booking => booking.is_ride())
-  grazing = bookings.filter(booking => not booking.is_ride()).flat_map(turnout => split_by_rides(turnout, rides))
-  bars = grazing.filter(bar => not bar.booking.is_ride()) + rides.map(ride => Bar { span: ride.span, booking: ride })
+  grazing = bookings
+    .filter(booking => not booking.is_ride())
+    .flat_map(turnout => split_by_rides(turnout, rides))
+  bars = grazing.filter(bar => not bar.booking.is_ride())
+    + rides.map(ride => Bar { span: ride.span, booking: ride })
   bars.sorted_by(bar => bar.span.from)
 }
 

@@ -23,7 +23,7 @@ view PeopleScreen() at "/people" in Shell {
       "Invite someone"
     </button>
   </header>
-  <ul class="list">
+  <ul class="list people">
     for person in @everyone { <PersonRow person={person}/> }
   </ul>
   if @is_inviting { <InviteDialog on.close={@is_inviting = false}/> }

@@ -14,7 +14,7 @@ pub view RecallList(recalls: List<Recall>) {
   <div class="alert warning" role="status">
     <Icon name={icons.triangle_alert}/>
     <div>
-      <p>"To keep every horse safe, saving will cancel this time and tell the owners."</p>
+      <p>"To keep every horse safe, saving will cancel this time."</p>
       <ul class="day-list recalls">
         for recall in recalls key (recall.date, recall.horse) {
           <li>
@@ -28,5 +28,5 @@ pub view RecallList(recalls: List<Recall>) {
 }
 
 pub fn save_label(recalls: List<Recall>) -> Str {
-  if recalls.is_empty() { "Save" } else { "Save and cancel that time" }
+  if recalls.is_empty() { "Save" } else { "Save and tell the owners" }
 }

@@ -61,10 +61,22 @@ pub view HorseLane(
   </div>
 }
 
-pub view BookingBar(yard: Yard, bar: Bar, hours: Span, may_open: Bool = false, names_paddock: Bool = false, on.open) {
+pub view BookingBar(
+  yard: Yard,
+  bar: Bar,
+  hours: Span,
+  may_open: Bool = false,
+  names_paddock: Bool = false,
+  on.open,
+) {
   booking = bar.booking
   label = "{yard.horse_name(booking.horse)}, {wording.place_text(yard, booking)}, {bar.span.text()}"
-  heading = if booking.is_ride() or names_paddock { some(wording.place_text(yard, booking)) } else { none }
+  heading = if booking.is_ride() or names_paddock {
+    some(wording.place_text(yard, booking))
+  } else {
+    none
+  }
+
   tip = if booking.note.is_blank() { label } else { "{label}. {booking.note}" }
 
   <Placed class="bar" class.ride={booking.is_ride()} span={bar.span} hours={hours}>
