@@ -45,4 +45,5 @@ dialog.booking footer > .danger { margin-inline-end: auto }
 
 @media (max-width: 44rem) {
   .entry-fields { grid-template-columns: repeat(2, minmax(0, 1fr)) }
+  .entry-fields .note { grid-column: auto }
 }

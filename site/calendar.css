@@ -24,11 +24,15 @@
 .week a[aria-current] small { color: inherit }
 
 .day { display: grid; grid-template-columns: minmax(0, 1fr); gap: 0.875rem; align-items: start }
-.my-horses { display: grid; grid-template-columns: repeat(auto-fill, minmax(14rem, 1fr)); gap: 0.875rem }
-.my-horses .card { display: grid; grid-template-columns: minmax(0, 1fr); gap: 0.25rem; align-content: start; padding: 0.75rem 1rem }
-.my-horses h2 { font-size: 1rem }
-.my-horses .card > * { margin: 0 }
-.my-horses .card > .row { --gap: 0.4rem; margin-top: 0.35rem }
+.side-cards { display: grid; grid-template-columns: repeat(auto-fill, minmax(14rem, 1fr)); gap: 0.875rem }
+.side-cards .card { display: grid; grid-template-columns: minmax(0, 1fr); gap: 0.25rem; align-content: start; padding: 0.75rem 1rem }
+.side-cards h2 { font-size: 1rem }
+.side-cards .card > * { margin: 0 }
+.side-cards .card > .row { --gap: 0.4rem; margin-top: 0.35rem }
+.side-cards:not(:has(*)) { display: none }
+.gate-list { display: grid; gap: 0.35rem; padding: 0; font-size: 0.85rem; list-style: none }
+.gate-list li { display: grid; grid-template-columns: 4.25rem 1fr; margin: 0 }
+.gate-list p { margin: 0 }
 .booking-row { display: flex; align-items: center; gap: 0.5rem; padding-block: 0.2rem; font-size: 0.875rem }
 .booking-row > :first-child { flex: 1; overflow: hidden; text-align: start; text-overflow: ellipsis; white-space: nowrap }
 .booking-row svg { width: 0.85rem; color: var(--muted-foreground) }
@@ -36,8 +40,8 @@
 .booking-row:enabled:hover { color: var(--primary-text) }
 
 @media (min-width: 64rem) {
-  .day.has-horses { grid-template-columns: minmax(0, 1fr) 16rem }
-  .my-horses { order: 1 }
+  .day:has(.side-cards > *) { grid-template-columns: minmax(0, 1fr) 16rem }
+  .side-cards { order: 1 }
 }
 
 .board, .paddock, .timeline { grid-template-columns: minmax(0, 1fr) }
@@ -126,4 +130,8 @@
   .timeline { --label: 5.5rem; font-size: 0.8rem }
   .axis span:not(:nth-child(3n + 1)) { visibility: hidden }
   .week { gap: 0 }
+
+  /* The list of moves is long, so on a phone it follows the paddocks. */
+  .side-cards { display: contents }
+  .gates { order: 1 }
 }

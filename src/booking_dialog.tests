@@ -27,7 +27,7 @@ test "an owner books paddock time, changes it, and cancels it" {
     expect verdict(tab) == "Nobody is left alone, and no enemies meet."
     tab.click("Book it")
     expect lanes_in(tab, "Meadow") == ["Duke 8:15am–11am Rug on"]
-    expect tab.texts(css(".my-horses .card")) == [
+    expect tab.texts(css(".side-cards .card")) == [
       "Biscuit In the barn all day. Ride Paddock time",
       "Duke Meadow 8:15am–11am Ride Paddock time",
     ]

@@ -88,3 +88,20 @@ test "a horse's own screen has its next two weeks, and nobody else's" {
     expect tab.is_visible("There's no such horse.")
   })
 }
+
+test "a manager gets the day as a list of moves" {
+  play(() => {
+    Stable { manager, ann, cy, .. } = stable_with_pair()
+    book(cy, turnout(duke, meadow, 800, 1030))
+    book(cy, ride(duke, 1000, 1100))
+    book(ann, ride(willow, 1000, 1200))
+    expect manager.open_tab("/?day=2027-03-02").texts(css(".gate-list li")) == [
+      "8am Duke to Meadow",
+      "9am Juniper to Orchard Willow to Orchard",
+      "10am Duke out on a ride Willow out on a ride",
+      "11am Duke to the barn",
+      "12pm Willow to Orchard",
+      "3pm Juniper to the barn Willow to the barn",
+    ]
+  })
+}

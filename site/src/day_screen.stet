@@ -11,9 +11,10 @@ import ./booking_dialog { BookingDialog, Opening }
 import ./booking_entry { Entry }
 import ./day_picker { DayPicker }
 import ./first_steps { FirstSteps }
+import ./gate_list { GateList }
 import ./lanes { Lane }
 import ./layout { Shell }
-import ./my_horses { MyHorses }
+import ./my_horse { MyHorse }
 import ./request_card
 import ./timeline { HorseLane, Timeline }
 
@@ -54,8 +55,11 @@ view DayScreen(day: time.Date? = none) at "/" in Shell {
       <a href="/inbox">"See the request"</a>
     </p>
   }
-  <div class="day" class.has-horses={not @sheet.my_horses.is_empty()}>
-    if not @sheet.my_horses.is_empty() { <MyHorses sheet={@sheet} on.open={@opened = value}/> }
+  <div class="day">
+    <aside class="side-cards" aria-label="Your day">
+      for id in @sheet.my_horses key id { <MyHorse sheet={@sheet} id={id} on.open={@opened = value}/> }
+      if @me.is_manager { <GateList sheet={@sheet}/> }
+    </aside>
     <div class="board">
       for id, paddock in @sheet.yard.paddocks key id {
         <PaddockCard sheet={@sheet} id={id} paddock={paddock} on.open={@opened = value}/>

@@ -1,4 +1,4 @@
-// An owner's own horses and their day, beside the calendar.
+// One of an owner's own horses and its day, beside the calendar.
 import icons { Icon }
 import ../../share/booking { Booking }
 import ../../share/wording
@@ -8,15 +8,7 @@ import ./booking_dialog { Opening }
 import ./booking_entry { Entry }
 import ./horse_mark { HorseMark }
 
-pub view MyHorses(sheet: DaySheet, on.open: Opening) {
-  <aside class="my-horses" aria-label="Your horses">
-    for id in sheet.my_horses key id {
-      <MyHorse sheet={sheet} id={id} on.open={on.open(value)}/>
-    }
-  </aside>
-}
-
-view MyHorse(sheet: DaySheet, id: HorseId, on.open: Opening) {
+pub view MyHorse(sheet: DaySheet, id: HorseId, on.open: Opening) {
   horse = sheet.yard.horses.get(id) else return
   theirs = sheet.bookings.filter(it => it.horse == id).sorted_by(it => (it.span.from, it.is_ride()))
 

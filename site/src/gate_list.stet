@@ -1,0 +1,54 @@
+// The day as a list of moves, for whoever leads the horses in and out.
+import ../../share/booking { Activity, Booking, gate_times }
+import ../../share/clock { Minute, clock_text }
+import ../../share/yard { HorseId, Yard }
+import ../../src/bookings { DaySheet }
+
+data Round { key minute: Minute, moves: List<Text> }
+
+pub view GateList(sheet: DaySheet) {
+  live listed = rounds(sheet.yard, sheet.bookings)
+
+  if @listed.is_empty() { return }
+  <section class="card gates" aria-label="At the gates">
+    <h2>"At the gates"</h2>
+    <ol class="gate-list">
+      for round in @listed {
+        <li class.muted={round.minute < sheet.now.start_on(sheet.date)}>
+          <strong>{clock_text(round.minute)}</strong>
+          <div>
+            for move in round.moves { <p>{move}</p> }
+          </div>
+        </li>
+      }
+    </ol>
+  </section>
+}
+
+fn rounds(yard: Yard, bookings: [Booking]) -> List<Round> {
+  var found = List<Round>()
+  for time in gate_times(bookings) {
+    minute = Minute.of(time) else panic("a booking's times are within its day")
+    moves = yard.horses.keys().filter_map(horse => move_at(yard, bookings, horse, minute)).sorted()
+    if not moves.is_empty() { found.push(Round { minute, moves }) }
+  }
+
+  found.sorted_by(round => round.minute)
+}
+
+fn move_at(yard: Yard, bookings: [Booking], horse: HorseId, minute: Int) -> Text? {
+  next = activity_at(bookings, horse, minute)
+  if next == activity_at(bookings, horse, minute - 1) { return none }
+  name = yard.horse_name(horse)
+  match next {
+    some(:turnout(paddock)) => "{name} to {yard.paddock_name(paddock)}"
+    some(:ride) => "{name} out on a ride"
+    none => "{name} to the barn"
+  }
+}
+
+// This is none while the horse is in the barn.
+fn activity_at(bookings: [Booking], horse: HorseId, minute: Int) -> Activity? {
+  current = bookings.filter(booking => booking.horse == horse and booking.span.covers(minute))
+  if current.any(booking => booking.is_ride()) { :ride } else { current.first()?.activity }
+}
