@@ -53,6 +53,26 @@ test "closing a paddock cancels its time from now on" with test_tabs {
   })
 }
 
+test "a horse that has left loses its bookings, and can't be booked again" {
+  play(() => {
+    Stable { manager, bo, .. } = stable_with_pair()
+    here = manager.send(Server.horses.in_yard()).horses.get(juniper) else never
+    gone = Horse { ..here, has_left: true }
+    shown = manager.send(Server.recalls.for_horse(juniper, gone))
+    expect bo.send(Server.recalls.for_horse(juniper, gone)) fails e and e.kind is :forbidden
+    expect manager.send(
+      Server.horses.update(juniper, [shown[0]], calls.Edit.of(here, gone))
+    ) fails _
+    expect diary(bo, juniper) == ["Orchard 9am–3pm"]
+
+    _ = manager.send(Server.horses.update(juniper, shown, calls.Edit.of(here, gone)))
+    expect diary(bo, juniper) == [] and diary(bo, willow) == []
+    expect bo.send(Server.bookings.on(none)).bookable == []
+    expect try_plan(bo, adding(turnout(juniper, meadow, 900, 1000)))
+      == "Juniper has left the stable."
+  })
+}
+
 test "if a horse is booked alone just as it's marked nervous, just one of the two is saved" {
   play(() => {
     simulate(only: [], () => {

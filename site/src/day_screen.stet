@@ -57,7 +57,9 @@ view DayScreen(day: time.Date? = none) at "/" in Shell {
   }
   <div class="day">
     <aside class="side-cards" aria-label="Your day">
-      for id in @sheet.my_horses key id { <MyHorse sheet={@sheet} id={id} on.open={@opened = value}/> }
+      for id in @sheet.my_horses key id {
+        <MyHorse sheet={@sheet} id={id} on.open={@opened = value}/>
+      }
       if @me.is_manager { <GateList sheet={@sheet}/> }
     </aside>
     <div class="board">

@@ -1,0 +1,71 @@
+import ../share/booking { Activity }
+import ../share/examples { Drawn, at, drawn_day, juniper, ride, small_yard }
+import ../share/plan { Change }
+import ./rules
+import ./stable { adding, today }
+
+// What the bookings say for one minute, with a ride listed beside the paddock time that it
+// overrides.
+fn layer(bookings: [Booking], minute: Int) -> Set<(HorseId, Activity)> {
+  Set.of(bookings.filter(it => it.span.covers(minute)).map(it => (it.horse, it.activity)))
+}
+
+// The plan's meaning, worked out for one minute that's still to come.
+fn expected_layer(before: [Booking], plan: Plan, minute: Int) -> Set<(HorseId, Activity)> {
+  var bookings = before.filter(it => it != plan.change.removed)
+  if plan.change.added is some(added) { bookings.push(added) }
+  if plan.favor is some(favor) and favor.spans.any(span => span.covers(minute)) {
+    bookings.retain(it => it.horse != favor.horse or it.is_ride())
+    if favor.paddock is some(paddock) {
+      bookings.push(Booking {
+        horse: favor.horse,
+        activity: :turnout(paddock),
+        span: Span { from: 0, to: 1440 },
+      })
+    }
+  }
+
+  layer(bookings, minute)
+}
+
+fn drawn_plan(before: [Booking], removes: u8, added: Drawn?, favors: List<Drawn>) -> Plan? {
+  removed = before.get(Int(removes) % (before.size + 1))
+  horse = removed?.horse else (try added).booking().horse
+  change = Change { horse, removed, added: added.map(it => Booking { ..it.booking(), horse }) }
+  helper = favors.first()?.booking() else return Plan { date: today, change }
+  favor = Favor.over(favors.map(it => it.booking().span), helper.horse, helper.paddock())
+  Plan { date: today, change, favor }
+}
+
+test "a plan leaves the past alone, and does just what it says to each minute to come" (
+  drawn: List<Drawn>,
+  removes: u8,
+  added: Drawn?,
+  favors: List<Drawn>,
+  offset: u8,
+) {
+  (before, now) = (drawn_day(drawn), StableTime { date: today, minute: at(1200) + offset % 8 })
+  plan = drawn_plan(before, removes, added, favors) else return
+  after = outcome(small_yard(), before, plan, now) catch _ { return }
+  expect rules.agree_until(now.minute, before, after)
+  for minute in at(1159)..at(1220) {
+    expected = if minute < now.minute {
+      layer(before, minute)
+    } else {
+      expected_layer(before, plan, minute)
+    }
+
+    expect layer(after, minute) == expected
+  }
+}
+
+test "a horse has at most 24 bookings added to a day" {
+  (now, yard) = (StableTime { date: today, minute: 0 }, small_yard())
+  var day = List<Booking>()
+  for minute in 0..24 {
+    day = outcome(yard, day, adding(ride(juniper, minute, minute + 1)), now)
+  }
+
+  expect outcome(yard, day, adding(ride(juniper, 900, 1000)), now) fails e
+    and e.message == "Juniper has too many bookings that day."
+}
