@@ -49,7 +49,7 @@ pub fn own<T>(user: User, stored: Private<T>) -> read T? {
 pub fn request(user: User, yard: Yard, stored: Private<Request>) -> Request? {
   claim if result is some(shown) {
     stored.owner == user.id
-      or user.role >= 5
+      or user.role >= Role.manager.rank
       or yard.horses.get(shown.favor.horse)?.owner_id == user.id
   }
 

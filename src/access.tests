@@ -8,10 +8,11 @@ import ./account { signed_in }
 import ./main { play }
 import ./people { invited }
 import ./requests { ask_for, ride_covered_by }
-import ./stable { Stable, book, replacing, stable_with_pair, try_plan }
+import ./stable { Stable, adding, book, canceling, replacing, stable_with_pair, try_plan }
 import ./horses
 import ./previews
 import ./paddocks
+import ./time_zone
 
 // This fails if a user can see or change what's another's, or use what's only for staff. It finds
 // each export by itself, so keep it when you replace the example. If the app is meant to share
@@ -52,7 +53,7 @@ test "only a manager can tell what a member's email address is" with scenarios {
       () => manager.post_call(Server.people.invite("Di", "di@example.com", :owner)),
       () => manager.post_call(Server.people.invite("Di", "diana@example.com", :owner)),
     )
-    try_to_book_and_ask(bo, juniper)
+    try_each_write(bo, juniper)
   })
 }
 
@@ -66,7 +67,7 @@ test "another owner can't tell what a request says" with scenarios {
       () => ask_again_after_a_no(bo, cy, "I'll do your mucking out"),
       () => ask_again_after_a_no(bo, cy, "Ann never helps"),
     )
-    try_to_book_and_ask(ann, willow)
+    try_each_write(ann, willow)
   })
 }
 
@@ -75,11 +76,12 @@ fn ask_again_after_a_no(bo: TestClient, cy: TestClient, message: Note) -> Reply 
   bo.post_call(Server.requests.ask(ride_covered_by(biscuit), message))
 }
 
-// two_worlds can't make up a plan that works, so the outsider sends these in the scene.
-fn try_to_book_and_ask(outsider: TestClient, horse: HorseId) {
+// two_worlds can't make up the arguments for these, so the outsider sends them in the scene.
+fn try_each_write(outsider: TestClient, horse: HorseId) {
   book(outsider, ride(horse, 1600, 1700))
   plan = Plan { ..ride_covered_by(biscuit), change: Change.adding(ride(horse, 1000, 1100)) }
   outsider.send(Server.requests.ask(plan, ""))
+  expect outsider.send(Server.time_zone.choose("UTC")) fails e and e.kind is :forbidden
 }
 
 // This is called for each of two users, on one server. If the test can't make an export work, it
@@ -106,9 +108,15 @@ fn set_up_users(name: Str) -> Customer {
   (friend, friend_id) = invited("friend-{name}")
   pony = manager.send(Server.horses.add(Horse { name: "{name}'s pony", owner_id: friend_id }))
   book(manager, ride(horse, 1600, 1700))
+  expect try_plan(user, canceling(ride(horse, 1600, 1700))) == "saved"
   for from in [1100, 1200, 1500] {
     favor = Favor { horse: pony, paddock, spans: [during(from, from + 30)] }
-    user.send(Server.requests.ask(Plan { ..plan, favor }, "Please, from {name}"))
+    user.send(
+      Server.requests.ask(
+        Plan { ..adding(ride(horse, from, from + 30)), favor },
+        "Please, from {name}",
+      )
+    )
   }
 
   Customer {
