@@ -3,7 +3,7 @@
 ## Open questions
 The brief is silent on these. Each says what the app does today.
 - **Is a horse in its stall "alone"?** No. Only paddock time counts, since the barn has other horses and people in it. Nor is a horse alone on a ride.
-- **May one owner's yes save another owner's booking?** Yes, but only a booking that its owner asked for. A ride and its stand-in have to be saved together, or a horse would be alone or a paddock too full in between.
+- **May one owner's yes save another owner's booking?** Yes, but only a booking that its owner asked for. A ride and its substitute have to be saved together, or a horse would be alone or a paddock too full in between.
 - **What if the manager learns that two horses fight, and they're already booked together?** The manager is shown which paddock time has to go, and saving takes it away and tells the owners. Refusing would leave the horses together.
 - **May enemies follow each other with no gap?** Yes. One may leave at 10:00 and the other arrive at 10:00.
 
@@ -13,7 +13,7 @@ The brief is silent on these. Each says what the app does today.
 3. No paddock has more horses than it holds, and no horse is booked in two paddocks, or on two rides, at once.
 4. Those hold whatever changes: a booking, a cancellation, a horse's temperament or a paddock's size. They hold for a manager too, and when several people act at once.
 5. Only its owner or a manager can change a horse's bookings. An owner who asks for a favor has signed their own half of it, which is saved just as they asked when the other owner agrees.
-6. Only a manager can change the horses, the paddocks or the stable's settings.
+6. Only a manager can change the horses, the paddocks or the time zone.
 7. Nobody can change what has already happened.
 8. A request is seen only by the two owners and the managers, and someone's news only by them.
 
@@ -28,3 +28,18 @@ The brief is silent on these. Each says what the app does today.
 | Invite people, see their addresses, and disable them | no | no | yes |
 
 Nobody joins without an invitation, since the calendar shows when horses are out and their owners are away.
+
+## Other rules that people will notice
+- Times are those on the stable's clock, which shows UTC until a manager sets its zone. Changing the zone keeps each booking's time on the clock. In the hour that's repeated when clocks go back, the stable's clock stands still.
+- A booking is within one day, and up to 365 days ahead. An end at 12am is that day's last midnight. Nothing more can be booked for a horse that has 24 bookings in a day.
+- A ride takes a horse out of its paddock, and it goes back afterward if it has time left there. So canceling a ride can be refused too.
+- A booking that should already have begun starts now. Changing or canceling one that's under way keeps the part that has happened. That goes for a request that's agreed to late, too.
+- A repeat is refused if its first day won't do. A later day that won't do is skipped, and the form lists those beforehand. Its favor is only used on the later days that need it.
+- Suggestions are up to three substitutes, the nearest earlier and later quarter hours between 6am and 9pm, up to two other paddocks, and keeping a horse in the barn. Substitutes that need no asking come first, and then those that are in the barn. An enemy of the horse that's leaving is never suggested.
+- A request holds nothing, and is checked again when it's agreed to. It lapses after its first day, if the asker is disabled, or if their horse gets a new owner. An owner can have ten waiting.
+- When an edit makes booked time unsafe, only that time is canceled. Of two new enemies the one that was edited stays in, and in a paddock that has shrunk, the last to arrive. Any horse that's then alone stays in too. The edit is refused if it would cancel more than the manager was shown.
+- Horses and paddocks are never deleted. A horse that has left, or a paddock that's closed, loses its bookings from then on, and they don't come back if that's undone.
+- No two paddocks share a name, and nor do two horses that are still at the stable.
+- Everyone at the stable sees the notes on horses, paddocks and bookings.
+- An owner gets news when someone else changes their horse's bookings, and keeps their latest 100 items. Requests, their answers, and time that an edit cancels are also mailed.
+- An invitation can't be withdrawn while that person owns a horse. A disabled owner's horses keep their bookings.
