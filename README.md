@@ -26,7 +26,7 @@ Open http://127.0.0.1:8081 and sign in as that manager. The first screen lists w
 | A request can only be read for the two owners or a manager, and news only for its owner | **Proved** of the two functions that open those rows. That no reply or mail passes them on is only tested |
 | The rules hold when people act at once | The store makes changes one at a time, and tests race owners against each other and a manager |
 
-share/promises.stet says what "safe" means, and `State.rules` in src/state.stet applies it to each change. Nothing about the page is proved. Its tests read back the lanes, the warnings and the suggestions. The general access test can't finish with three routes, since each call only works once: saving a booking, dismissing news and changing a password. Each has scenes of its own.
+share/promises.stet says what "safe" means, and `State.rules` in src/state.stet applies it to each change. Nothing about the page is proved. Its tests read back the lanes, the warnings and the suggestions. The general access test can't get three routes to work repeatedly, so it doesn't cover them: saving a booking, dismissing news and changing a password. Each has scenes of its own.
 
 ## Finding your way
 - share/ has what both sides use: the yard, bookings, plans, the safety check and the wording.

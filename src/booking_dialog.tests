@@ -193,3 +193,32 @@ test "an enemy is sent to the paddock that's suggested" {
     expect lanes_in(tab, "Meadow") == ["Duke 9am–3pm"]
   })
 }
+
+// ## Dates and the clock
+
+test "a booking for another date takes the calendar there" {
+  play(() => {
+    tab = open_tomorrow(open_stable().bo)
+    tab.click("Book a ride")
+    tab.type("Date", "2027-03-20")
+    tab.click("Book it")
+    expect tab.is_visible("Saturday, Mar 20")
+      and lanes_in(tab, "Rides") == ["Juniper Ride 10am–11am"]
+  })
+}
+
+test "today's booking starts out at the next quarter hour, and one that has begun starts now" {
+  play(() => {
+    bo = open_stable().bo
+    wait(2h + 20m)
+    tab = bo.open_tab("/")
+    tab.click("Book a ride")
+    expect tab.value("From") == "11:30" and tab.value("Until") == "12:30"
+    expect not verdict(tab).contains("already")
+
+    tab.type("From", "11:00")
+    expect verdict(tab).ends_with("It's already 11:20am, so this counts from now on.")
+    tab.click("Book it")
+    expect lanes_in(tab, "Rides") == ["Juniper Ride 11:20am–12:30pm"]
+  })
+}

@@ -84,3 +84,17 @@ test "a companion's time is canceled once the lonely horse's owner agrees to kee
     expect diary(bo, juniper) == [] and diary(bo, willow) == []
   })
 }
+
+test "a request is flagged on its own day, isn't counted for a manager, and lapses with the day" {
+  play(() => {
+    Stable { manager, bo, cy, .. } = stable_with_pair()
+    _ = ask_for(biscuit, bo)
+    (helper, office) = (cy.open_tab("/"), manager.open_tab("/inbox"))
+    expect helper.count(css(".pending")) == 0 and helper.texts(css(".count")) == ["1"]
+    expect office.is_visible("bo is asking cy about Biscuit") and office.count(css(".count")) == 0
+
+    for tab in [helper, office] { tab.close() }
+    wait(40h)
+    expect cy.open_tab("/inbox").is_visible("Nothing is waiting for you.")
+  })
+}

@@ -154,3 +154,11 @@ test "an owner hears of a no, and of what a manager has done, and only they can 
     expect news_for(bo).size == 1 and news_for(bo)[0].starts_with("cy can't")
   })
 }
+
+test "a manager who books a ride with a substitute tells both owners" {
+  play(() => {
+    Stable { manager, ann, bo, cy } = stable_with_pair()
+    expect try_plan(manager, ride_covered_by(biscuit)) == "saved"
+    expect news_for(bo).size == 1 and news_for(cy) == news_for(bo) and news_for(ann) == []
+  })
+}
