@@ -30,7 +30,7 @@ share/promises.stet says what "safe" means, and `State.rules` in src/state.stet 
 
 ## Finding your way
 - share/ has what both sides use: the yard, bookings, plans, the safety check and the wording.
-- src/ is the server. planning.stet applies a plan, remedies.stet looks for suggestions, settling.stet mends days after a manager's edit, and access.stet says who may do what.
+- src/ is the server. day_edits.stet applies a plan to a day, planning.stet saves it if it's safe, remedies.stet looks for suggestions, settling.stet mends days after a manager's edit, and access.stet says who may do what.
 - site/ is the page, which starts in site/src/app.stet.
 - To see a realistic day, run this and open tmp/screenshots/day.png:
 

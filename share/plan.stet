@@ -39,10 +39,6 @@ pub table Repeat | label: Str            | days_apart: Int | times: Int {
 // On each day, the change and the favor are saved together or not at all.
 pub data Plan { date: time.Date, change: Change, favor: Favor? = none, repeat: Repeat = :once }
 
-pub fn Plan.is_about(self, horse: HorseId) -> Bool {
-  horse == @change.horse or horse == @favor?.horse
-}
-
 pub fn Plan.dates(self) -> List<time.Date> {
   var dates = List<time.Date>()
   for i in 0..@repeat.times {

@@ -53,6 +53,7 @@ pub fn request(user: User, yard: Yard, stored: Private<Request>) -> Request? {
       or yard.horses.get(shown.favor.horse)?.owner_id == user.id
   }
 
+  // The proof that a yes saves just what was asked for needs this.
   claim result is none or result == stored.read(private_rows.read_as(stored.owner))
 
   inside = try stored.read(private_rows.read_as(stored.owner))

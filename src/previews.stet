@@ -7,6 +7,7 @@ import ../share/plan { Plan }
 import ../share/safety { Problem }
 import ./access
 import ./account
+import ./day_edits
 import ./planning
 import ./remedies { Situation }
 import ./state { State }
@@ -30,7 +31,7 @@ pub data Skip { key date: time.Date, reason: Text }
 export query of(_user: User, db: State, now: Now, entered: Plan?) -> Preview {
   plan = entered else return :unfinished
   (yard, clock) = (db.yard(), db.clock(now))
-  bookings = planning.outcome(yard, db.bookings_on(plan.date), plan, clock) catch refusal {
+  bookings = day_edits.outcome(yard, db.bookings_on(plan.date), plan, clock) catch refusal {
     return :refused(refusal.message)
   }
 

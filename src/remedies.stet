@@ -4,7 +4,7 @@ import ../share/clock { Span, StableTime, joined }
 import ../share/plan { Change, Favor, Plan }
 import ../share/safety { Problem }
 import ../share/yard { HorseId, Yard }
-import ./planning
+import ./day_edits
 
 // The day as it's booked now. `at_hand` are the horses that can be moved without asking anyone.
 pub data Situation { yard: Yard, bookings: List<Booking>, now: StableTime, at_hand: List<HorseId> }
@@ -18,7 +18,7 @@ pub fn find(situation: Situation, wanted: Plan) -> List<Plan> {
   claim every remedy in result { works(situation, remedy) }
 
   Situation { yard, bookings, now, .. } = situation
-  after = planning.outcome(yard, bookings, wanted, now) catch _ { return [] }
+  after = day_edits.outcome(yard, bookings, wanted, now) catch _ { return [] }
   problems = safety.problems(yard, after, now.start_on(wanted.date))
   if problems.is_empty() { return [] }
 
@@ -44,7 +44,7 @@ fn first_that_work(most: Int, situation: Situation, proposals: [Plan]) -> List<P
 
 fn works(situation: Situation, plan: Plan) -> Bool {
   Situation { yard, bookings, now, .. } = situation
-  after = planning.outcome(yard, bookings, plan, now) catch _ { return false }
+  after = day_edits.outcome(yard, bookings, plan, now) catch _ { return false }
   safety.is_safe(yard, after, now.start_on(plan.date))
 }
 

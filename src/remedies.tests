@@ -3,6 +3,7 @@ import ../share/examples {
   willow,
 }
 import ../share/wording
+import ./planning
 import ./stable { adding, canceling, today, tomorrow }
 
 const pair: List<Booking> = [
@@ -98,6 +99,6 @@ test "whatever is offered can be saved, and an unsafe ride always has a way out"
   wanted = adding(last.booking())
   offered = find(situation, wanted)
   for plan in offered { _ = planning.safe_outcome(yard, bookings, plan, now) }
-  after = planning.outcome(yard, bookings, wanted, now) catch _ { return }
+  after = day_edits.outcome(yard, bookings, wanted, now) catch _ { return }
   if last.booking().is_ride() { expect offered.is_empty() == safety.is_safe(yard, after, 0) }
 }

@@ -1,5 +1,4 @@
-// The tests that `State.rules` makes. Mutations don't decide by these, so that one slip can't get
-// past both.
+// The longer tests that `State.rules` makes.
 import time
 import server/private_rows { Private }
 import ../share/booking { Activity, Booking }
