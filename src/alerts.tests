@@ -1,6 +1,8 @@
 import server/scenarios { Checkpoint, checkpoint, last_as_reply, wait }
 import ../share/examples { biscuit, juniper }
+import ./horses
 import ./main { play }
+import ./people
 import ./requests { ask_for }
 import ./stable { Stable, stable_with_pair }
 
@@ -32,5 +34,34 @@ test "a request is mailed to whoever is asked, and the answer to whoever asked" 
     expect mail_to("bo", since)[0]
       == "cy can't spare Biscuit, so Juniper's bookings haven't changed."
     expect mail_to("ann", since) == []
+  })
+}
+
+test "someone who has been disabled gets no mail until they're enabled again" {
+  play(() => {
+    Stable { manager, bo, .. } = stable_with_pair()
+    cy_id = manager.send(Server.horses.in_yard()).owner_of(biscuit) else never
+    manager.send(Server.people.set_disabled(cy_id, true))
+    since = checkpoint()
+    _ = ask_for(biscuit, bo)
+    expect mail_to("cy", since) == []
+
+    manager.send(Server.people.set_disabled(cy_id, false))
+    _ = ask_for(biscuit, bo)
+    expect mail_to("cy", since)[0].starts_with("bo asks")
+    expect since.outgoing_calls("MAIL cy@example.com").size == 1
+  })
+}
+
+test "a yes is mailed to whoever asked, and to nobody else" {
+  play(() => {
+    Stable { bo, cy, .. } = stable_with_pair()
+    id = ask_for(biscuit, bo)
+    wait(20s)
+    since = checkpoint()
+    cy.send(Server.requests.agree(id))
+    expect mail_to("bo", since)[0]
+      == "cy said yes. Juniper has a ride, 10am–11am. Biscuit goes into Orchard for company, 10am–11am."
+    expect since.outgoing_calls("MAIL").size == 1
   })
 }

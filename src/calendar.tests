@@ -105,3 +105,19 @@ test "a manager gets the day as a list of moves" {
     ]
   })
 }
+
+test "a ride is among the moves, whether it was booked before or after the paddock time" {
+  play(() => {
+    Stable { manager, cy, .. } = open_stable()
+    bookings = [ride(duke, 1000, 1100), turnout(duke, meadow, 800, 1200)]
+    first = each(0, 1)
+    book(cy, bookings[first])
+    book(cy, bookings[1 - first])
+    expect manager.open_tab("/?day=2027-03-02").texts(css(".gate-list li")) == [
+      "8am Duke to Meadow",
+      "10am Duke out on a ride",
+      "11am Duke to Meadow",
+      "12pm Duke to the barn",
+    ]
+  })
+}

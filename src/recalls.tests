@@ -1,12 +1,15 @@
 import tasks
 import test_tabs { css, role }
 import server/scenarios
-import ../share/examples { biscuit, juniper, meadow, orchard, turnout, willow }
+import ../share/examples { biscuit, duke, juniper, meadow, orchard, small_yard, turnout, willow }
 import ./alerts { mail_to }
 import ./horses
 import ./main { play }
+import ./paddocks
 import ./requests { news_for }
-import ./stable { Stable, adding, book, diary, open_stable, stable_with_pair, today, try_plan }
+import ./stable {
+  Stable, adding, book, diary, open_stable, replacing, stable_with_pair, today, tomorrow, try_plan,
+}
 import ./bookings
 
 with scenarios
@@ -70,6 +73,34 @@ test "a horse that has left loses its bookings, and can't be booked again" {
     expect bo.send(Server.bookings.on(none)).bookable == []
     expect try_plan(bo, adding(turnout(juniper, meadow, 900, 1000)))
       == "Juniper has left the stable."
+  })
+}
+
+test "an edit is refused if it would now cancel more of a horse's time than the manager was shown" {
+  play(() => {
+    Stable { manager, cy, .. } = open_stable()
+    out = turnout(biscuit, meadow, 900, 1200)
+    book(cy, out)
+    open = small_yard().paddocks.get(meadow) else never
+    closed = Paddock { ..open, is_closed: true }
+    shown = manager.send(Server.recalls.for_paddock(meadow, closed))
+
+    meanwhile = each(
+      replacing(out, turnout(biscuit, meadow, 900, 1201)),
+      replacing(out, turnout(biscuit, meadow, 859, 1200)),
+      adding(turnout(biscuit, meadow, 1400, 1500)),
+      adding(turnout(duke, meadow, 900, 1200)),
+      adding(out, date: tomorrow.plus_days(1) else never),
+    )
+    expect try_plan(cy, meanwhile) == "saved"
+    booked = cy.send(Server.bookings.on(meanwhile.date)).bookings
+    expect manager.send(Server.paddocks.update(meadow, shown, calls.Edit.of(open, closed))) fails e
+      and e.message.contains("haven't been shown")
+    expect cy.send(Server.bookings.on(meanwhile.date)).bookings == booked and news_for(cy) == []
+
+    shown_again = manager.send(Server.recalls.for_paddock(meadow, closed))
+    _ = manager.send(Server.paddocks.update(meadow, shown_again, calls.Edit.of(open, closed)))
+    expect cy.send(Server.bookings.on(meanwhile.date)).bookings == []
   })
 }
 

@@ -3,6 +3,7 @@ import ../share/examples {
   willow,
 }
 import ../share/wording
+import ../share/yard { Horse, Paddock, PaddockId }
 import ./planning
 import ./stable { adding, canceling, today, tomorrow }
 
@@ -60,6 +61,31 @@ test "a substitute is only asked for the minutes that are uncovered" {
 test "no time that has passed is offered" {
   offered = offers(situation_of(pair, clock: 830), adding(ride(juniper, 1000, 1100), date: today))
   expect offered.filter(it => it.starts_with("Ride")) == ["Ride 3pm–4pm"]
+}
+
+// The times offered for an hour's ride, when Willow relies on Juniper between those two.
+fn other_times_offered(from: Int, to: Int) -> List<Text> {
+  day = [turnout(willow, orchard, from, to), turnout(juniper, orchard, from, to)]
+  offers(situation_of(day), adding(ride(juniper, 1200, 1300))).filter(it => it.starts_with("Ride"))
+}
+
+test "other times are on the quarter hour, and between 6am and 9pm" {
+  expect other_times_offered(700, 2000) == ["Ride 6am–7am", "Ride 8pm–9pm"]
+  expect other_times_offered(659, 2001) == []
+  expect other_times_offered(929, 1501) == ["Ride 8:15am–9:15am", "Ride 3:15pm–4:15pm"]
+}
+
+test "at most three substitutes and two other paddocks are offered" {
+  var roomy = situation_of(pair)
+  for number in 6..=9 {
+    roomy.yard.horses[HorseId(number)] = Horse { name: "Cob {number}", owner_id: "cy" }
+    roomy.yard.paddocks[PaddockId(number)] = Paddock { name: "Field {number}" }
+  }
+
+  expect offers(roomy, adding(ride(juniper, 1000, 1100))).count(it => it.contains("goes into")) == 3
+  expect offers(roomy, adding(turnout(duke, orchard, 1000, 1100)))
+      .filter(it => not it.starts_with("Orchard"))
+    == ["Meadow 10am–11am", "Field 6 10am–11am"]
 }
 
 test "an enemy is offered another time, another paddock, or the part that's free" {
