@@ -6,6 +6,7 @@ The brief is silent on these. Each says what the app does today.
 - **May one owner's yes save another owner's booking?** Yes, but only a booking that its owner asked for. A ride and its substitute have to be saved together, or a horse would be alone or a paddock too full in between.
 - **What if the manager learns that two horses fight, and they're already booked together?** The manager is shown which paddock time has to go, and saving takes it away and tells the owners. Refusing would leave the horses together.
 - **May enemies follow each other with no gap?** Yes. One may leave at 10:00 and the other arrive at 10:00.
+- **What if the time zone is changed once there are bookings?** It's refused while anything is booked between the old time on the clock and the new, since that would change what has happened. So a stable that has set the wrong zone puts it right in the evening, and one with horses out all night first has to leave a gap as long as the difference.
 
 ## Rules that always hold
 1. A horse that needs company is never scheduled alone in a paddock, even for a minute.
@@ -14,7 +15,7 @@ The brief is silent on these. Each says what the app does today.
 4. Those hold whatever changes: a booking, a cancellation, a horse's temperament or a paddock's size. They hold for a manager too, and when several people act at once.
 5. Only its owner or a manager can change a horse's bookings. An owner who asks for a favor has signed their own half of it, which is saved just as they asked when the other owner agrees.
 6. Only a manager can change the horses, the paddocks or the time zone.
-7. Nobody can change what has already happened.
+7. Nobody can change what has already happened, even by changing the time zone.
 8. A request is seen only by the two owners and the managers, and someone's news only by them.
 
 ## Who may do what

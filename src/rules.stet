@@ -50,6 +50,16 @@ pub fn agree_until(minute: Minute, before: [Booking], after: [Booking]) -> Bool 
   was.all(it => now.has(it)) and now.all(it => was.has(it))
 }
 
+// Returns whether just as much of each booking has happened by one clock as by the other.
+pub fn clocks_agree(days: DayTable, a: StableTime, b: StableTime) -> Bool {
+  days.all().keys().all(date => {
+    bookings_in(days, date).all(it => {
+      a.start_on(date).clamp(it.span.from, it.span.to)
+        == b.start_on(date).clamp(it.span.from, it.span.to)
+    })
+  })
+}
+
 fn history(bookings: [Booking], until: Minute) -> List<(HorseId, Activity, Minute, Minute)> {
   begun = bookings.filter(it => it.span.from < until)
   begun.map(it => (it.horse, it.activity, it.span.from, min(it.span.to, until)))

@@ -152,5 +152,10 @@ pub State is saved_state.Stored {
     })
 
     tx.guard_rule("nobody can change what has already happened", keeps_the_past)
+
+    // Otherwise a manager could get round that rule by moving the clock.
+    crosses_nothing =
+      zone == before.zone or rules.clocks_agree(before.days, before.clock(tx.now), now)
+    tx.guard_rule("the clock isn't moved across booked time", crosses_nothing)
   }
 }

@@ -54,7 +54,7 @@ test "only a manager can change the yard" {
     outcome = verdict(user_id, state => match part {
       "paddock" => state.paddocks.put(meadow, Paddock { name: "Lawn" })
       "horse" => state.horses.put(duke, Horse { name: "Duke", owner_id: "cy" })
-      else => state.zone = "Europe/Berlin"
+      else => state.zone = "Europe/London"
     })
 
     expect outcome.contains(expected)
@@ -95,6 +95,18 @@ test "nobody can change what has already happened" {
   rewritten: List<Booking> =
     each(pair + [ride(biscuit, 1159, 1300)], pair.filter(it => it.horse != willow))
   expect verdict_on_day("manager", rewritten, date: today).contains("already happened")
+}
+
+test "a change of time zone can't make booked time pass, or bring it round again" {
+  crossing = each("Europe/Berlin", "Atlantic/Azores", "Pacific/Kiritimati")
+  expect verdict("manager", state => state.zone = crossing).contains("across booked time")
+  expect verdict("manager", state => state.zone = "Europe/London") == "allowed"
+
+  // It's no better to remove what it crosses in the same change.
+  expect verdict("manager", state => {
+    state.zone = "America/New_York"
+    state.days.remove(today)
+  }).contains("across booked time")
 }
 
 // Returns the verdict on answering Bo's request by booking a ride for Juniper, and Biscuit's cover.

@@ -3,9 +3,11 @@ import calls
 import text_search
 import tzdata
 import server/backend { Now, Staff, Tx, User }
-import ../share/clock { StableTime }
+import ../share/clock { Span, StableTime }
+import ../share/wording
+import ../share/yard { Yard }
 import ./recalls
-import ./state { State }
+import ./state { DayTable, State, bookings_in }
 
 pub data Setting { name: Text?, now: StableTime }
 
@@ -25,8 +27,23 @@ export mutation choose(_manager: Staff, edit db: State, edit tx: Tx, name: Text)
     fail calls.invalid("Pick a zone from the list, such as America/Chicago.")
   }
 
+  was = db.clock(tx.now)
   db.zone = name
-
-  // A clock that's put back brings round minutes that had passed, and have to be safe again.
+  check_crosses_nothing(db.days, db.yard(), was, db.clock(tx.now))
   recalls.follow_up(edit db, edit tx, "a change to the stable's clock")
+}
+
+// Putting the clock back across a booking would let it be changed after it has happened. Putting it
+// forward would record one that hasn't, and couldn't be undone.
+fn check_crosses_nothing(days: DayTable, yard: Yard, was: StableTime, now: StableTime) {
+  for date in days.all().keys() {
+    (a, b) = (was.start_on(date), now.start_on(date))
+    crossed = Span.between(min(a, b), max(a, b)) else continue
+    if bookings_in(days, date).first_where(it => it.span.overlaps(crossed)) is some(booking) {
+      (horse, day) = (yard.horse_name(booking.horse), wording.date_text(date))
+      fail calls.invalid(
+        "That would move the clock across {horse}'s booking on {day}, {booking.span.text()}. Set it when nothing is booked between the old time and the new."
+      )
+    }
+  }
 }

@@ -1,10 +1,12 @@
 import test_tabs { css }
-import server/scenarios { wait }
+import server/scenarios { TestClient, wait }
 import ../share/examples { biscuit, juniper, meadow, ride, turnout }
 import ./account { signed_in }
 import ./main { play }
 import ./people { invited }
-import ./stable { Stable, adding, book, diary, edit_horse, open_stable, today, try_plan }
+import ./stable {
+  Stable, adding, book, canceling, diary, edit_horse, open_stable, today, tomorrow, try_plan,
+}
 
 with scenarios
 
@@ -45,7 +47,60 @@ test "putting the clock back can't bring round a time when a horse is alone" {
     book(cy, turnout(biscuit, meadow, 900, 1100), date: today)
     wait(2h)
     edit_horse(manager, biscuit, (edit horse) => { horse.needs_company = true })
-    manager.send(Server.time_zone.choose("Atlantic/Azores"))
-    expect diary(cy, biscuit, date: today) == ["Meadow 9am–10am"]
+    expect try_zone(manager, "Atlantic/Azores").contains("Biscuit's booking")
+    expect diary(cy, biscuit, date: today) == ["Meadow 9am–11am"]
+  })
+}
+
+// Returns "set", or else what the manager is told.
+fn try_zone(manager: TestClient, name: Str) -> Text {
+  manager.send(Server.time_zone.choose(name)) catch refusal { return refusal.message }
+  "set"
+}
+
+test "a ride that's over can't be canceled by putting the clock back" {
+  play(() => {
+    Stable { manager, bo, .. } = open_stable()
+    trot = ride(juniper, 1000, 1100)
+    book(bo, trot, date: today)
+    wait(4h)
+    expect try_zone(manager, "America/New_York")
+      == "That would move the clock across Juniper's booking on Mar 1, 10am–11am. Set it when nothing is booked between the old time and the new."
+    expect try_plan(bo, canceling(trot, date: today)) == "That booking is already over."
+
+    // At 4pm in UTC it's 11am in New York, where the ride has just ended too.
+    wait(179m)
+    expect try_zone(manager, "America/New_York") != "set"
+    wait(1m)
+    expect try_zone(manager, "America/New_York") == "set"
+    expect try_plan(bo, canceling(trot, date: today)) == "That booking is already over."
+    expect try_zone(manager, "UTC") == "set"
+    expect diary(bo, juniper, date: today) == ["Ride 10am–11am"]
+  })
+}
+
+test "a booking can't be put into the past by moving the clock forward" {
+  play(() => {
+    Stable { manager, bo, .. } = open_stable()
+    book(bo, ride(juniper, 1000, 1100), date: today)
+    expect try_zone(manager, "Europe/Athens").contains("Juniper's booking")
+
+    // A wrong choice that crosses no booking can be undone at once.
+    expect try_zone(manager, "Europe/Berlin") == "set" and try_zone(manager, "UTC") == "set"
+    expect diary(bo, juniper, date: today) == ["Ride 10am–11am"]
+  })
+}
+
+test "the clock can't be moved across a booking on the other side of midnight" {
+  play(() => {
+    Stable { manager, bo, .. } = open_stable()
+    book(bo, ride(juniper, 2300, 2330), date: today)
+    book(bo, ride(juniper, 200, 230))
+    wait(16h)
+    expect try_zone(manager, "America/Sao_Paulo").contains("Mar 1, 11pm–11:30pm")
+    expect try_zone(manager, "Atlantic/Azores") == "set"
+    wait(22h)
+    book(bo, ride(juniper, 0, 30), date: tomorrow.plus_days(1) else never)
+    expect try_zone(manager, "Europe/Athens").contains("Mar 3, 12am–12:30am")
   })
 }
