@@ -17,6 +17,7 @@ The brief is silent on these. Each says what the app does today.
 6. Only a manager can change the horses, the paddocks or the time zone.
 7. Nobody can change what has already happened, even by changing the time zone.
 8. A request is seen only by the two owners and the managers, and someone's news only by them.
+9. A horse that has left has no bookings to come, and nor has a paddock that's closed.
 
 ## Who may do what
 | | Visitor | Owner | Manager |

@@ -1,5 +1,5 @@
-// What the app promises about any one minute, in the plainest terms. None of this runs. The claims
-// in safety.stet tie the code to it, so it mustn't call that code.
+// What the app promises about a day's bookings, in the plainest terms. None of this runs. The
+// claims in safety.stet tie the code to it, so it mustn't call that code.
 import ./booking { Booking, Grazer }
 import ./yard { HorseId, PaddockId, Yard }
 
@@ -108,6 +108,18 @@ pub spec fn has_no_double_bookings(bookings: [Booking]) -> Bool {
         or (bookings[i].activity is :ride) != (bookings[j].activity is :ride)
         or bookings[i].span.to <= bookings[j].span.from
         or bookings[j].span.to <= bookings[i].span.from
+    }
+  }
+}
+
+// No time from `start` on is booked for a horse that has left, or in a paddock that's closed.
+pub spec fn has_no_void_bookings(yard: Yard, bookings: [Booking], start: Int) -> Bool {
+  every booking in bookings {
+    if booking.span.to > start {
+      not (yard.horses.get(booking.horse) is some(horse) and horse.has_left)
+        and not (booking.activity is :turnout(id)
+          and yard.paddocks.get(id) is some(paddock)
+          and paddock.is_closed)
     }
   }
 }

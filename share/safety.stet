@@ -14,9 +14,10 @@ pub data Problem { hazard: Hazard, paddock: PaddockId, span: Span }
 pub fn is_safe(yard: Yard, bookings: [Booking], start: Minute) -> Bool {
   claim result
     == (promises.has_no_double_bookings(bookings)
+      and promises.has_no_void_bookings(yard, bookings, start)
       and every minute in start..minutes_in_day { promises.all_hold(yard, bookings, minute) })
 
-  if has_clash(bookings) { return false }
+  if has_clash(bookings) or has_void(yard, bookings, start) { return false }
 
   // Nothing changes between two gate times, so the minutes in between needn't be looked at.
   times = gate_times(bookings)
@@ -41,6 +42,18 @@ fn has_clash(bookings: [Booking]) -> Bool {
   }
 
   false
+}
+
+fn has_void(yard: Yard, bookings: [Booking], start: Minute) -> Bool {
+  claim result == not promises.has_no_void_bookings(yard, bookings, start)
+
+  bookings.any(booking => booking.span.to > start and is_void(yard, booking))
+}
+
+// Whether its horse has left, or its paddock is closed.
+pub fn is_void(yard: Yard, booking: Booking) -> Bool {
+  yard.horses.get(booking.horse)?.has_left == true
+    or (booking.paddock() is some(id) and yard.paddocks.get(id)?.is_closed == true)
 }
 
 fn is_safe_at(yard: Yard, bookings: [Booking], minute: Int) -> Bool {

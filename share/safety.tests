@@ -2,6 +2,7 @@ import ./examples {
   Drawn, at, biscuit, drawn_day, duke, during, juniper, meadow, orchard, pepper, ride, small_yard,
   turnout, willow,
 }
+import ./yard { Horse, Paddock }
 
 const together: List<Booking> = [
   turnout(willow, orchard, 900, 1500),
@@ -62,6 +63,18 @@ test "only what's still to come counts" {
   alone = [turnout(willow, orchard, 900, 1000)]
   expect found(alone, start: 930) == [(:alone(willow), during(930, 1000))]
   expect found(alone, start: 1000) == []
+}
+
+test "a horse that has left has no booking to come, and nor has a closed paddock" {
+  var yard = small_yard()
+  yard.horses[duke] = Horse { name: "Duke", owner_id: "cy", has_left: true }
+  yard.paddocks[meadow] = Paddock { name: "Meadow", is_closed: true }
+  day: List<Booking> = each(
+    [ride(duke, 900, 1000)],
+    [turnout(duke, orchard, 900, 1000)],
+    [turnout(biscuit, meadow, 900, 1000), ride(biscuit, 900, 1000)],
+  )
+  expect not is_safe(yard, day, at(959)) and is_safe(yard, day, at(1000))
 }
 
 test "a day is unsafe exactly when there's a problem to show" (drawn: List<Drawn>, start: u8) {

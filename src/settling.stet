@@ -30,9 +30,8 @@ pub fn settle(yard: Yard, bookings: [Booking], start: Minute, edited: HorseId?) 
 fn without_void_bookings(yard: Yard, bookings: [Booking], start: Minute) -> Settled {
   var day = Settled { bookings: [] }
   for booking in bookings {
-    is_void = yard.horses.get(booking.horse)?.has_left == true
-      or (booking.paddock() is some(id) and yard.paddocks.get(id)?.is_closed == true)
-    if is_void and Span.between(max(booking.span.from, start), booking.span.to) is some(lost) {
+    if safety.is_void(yard, booking)
+        and Span.between(max(booking.span.from, start), booking.span.to) is some(lost) {
       day.losses.push(Loss { horse: booking.horse, span: lost })
       for span in booking.span.without(lost) { day.bookings.push(Booking { ..booking, span }) }
     } else {

@@ -82,6 +82,19 @@ test "a change to the yard leaves every day to come safe" {
   }).contains("every day to come")
 }
 
+test "a horse that has left can't keep its bookings, or be given new ones" {
+  expect verdict("manager", state => {
+    state.horses.put(willow, Horse { name: "Willow", owner_id: "ann", has_left: true })
+  }).contains("every day to come")
+
+  for (booked, expected) in [(biscuit, "left safe"), (duke, "allowed")] {
+    expect verdict("manager", state => {
+      state.horses.put(biscuit, Horse { name: "Biscuit", owner_id: "cy", has_left: true })
+      state.days.put(tomorrow, Day { bookings: pair + [ride(booked, 1000, 1100)] })
+    }).contains(expected)
+  }
+}
+
 test "only its owner or a manager can change a horse's bookings" {
   changed: List<Booking> =
     each(pair + [ride(willow, 1000, 1100)], pair.filter(it => it.horse != willow))
