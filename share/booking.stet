@@ -1,6 +1,7 @@
 // A day's bookings, and where they put each horse.
 import json { Json }
 import ./clock { Span }
+import ./meanings { Slot, is_booked }
 import ./promises
 import ./yard { HorseId, PaddockId }
 
@@ -30,6 +31,12 @@ pub fn Booking.clashes_with(self, other: Booking) -> Bool {
 pub fn bring_in(edit day: List<Booking>, horse: HorseId, span: Span) {
   claim every booking: Booking {
     booking.horse == horse or day.has(booking) == (old day).has(booking)
+  }
+
+  claim every slot: Slot {
+    is_booked(day, slot)
+      == (is_booked(old day, slot)
+        and not (slot.horse == horse and slot.activity is not :ride and span.covers(slot.minute)))
   }
 
   day = day.flat_map(booking => {

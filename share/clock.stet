@@ -23,6 +23,10 @@ pub fn Span.within(self, other: Span) -> Span? {
 
 // Returns what's left on each side once `hole` has been cut out.
 pub fn Span.without(self, hole: Span) -> List<Span> {
+  claim every minute: Int {
+    result.any(side => side.covers(minute)) == (@covers(minute) and not hole.covers(minute))
+  }
+
   sides = [Span.between(@from, min(@to, hole.from)), Span.between(max(@from, hole.to), @to)]
   sides.filter_map(side => side)
 }

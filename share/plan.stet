@@ -2,6 +2,7 @@
 import time
 import ./booking { Booking }
 import ./clock { Span }
+import ./meanings
 import ./yard { HorseId, PaddockId }
 
 // A new booking has only `added`, a cancellation only `removed`, and an edit both.
@@ -40,8 +41,16 @@ pub table Repeat | label: Str            | days_apart: Int | times: Int {
 pub data Plan { date: time.Date, change: Change, favor: Favor? = none, repeat: Repeat = :once }
 
 pub fn Plan.dates(self) -> List<time.Date> {
+  claim every date: time.Date { result.has(date) == meanings.is_day_of(self, date) }
+
   var dates = List<time.Date>()
   for i in 0..@repeat.times {
+    invariant every date: time.Date {
+      dates.has(date)
+        == (meanings.is_day_of(self, date)
+          and time.days_between(@date, date) < i * @repeat.days_apart)
+    }
+
     dates.push(@date.plus_days(i * @repeat.days_apart) else break)
   }
 

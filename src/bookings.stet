@@ -51,6 +51,10 @@ export query ahead(_user: User, db: State, now: Now, horse: HorseId) -> List<Hor
 // Returns the days on which a repeat had to be skipped.
 // allow(mass-assignment): `access` checks whose horse it is, and the rest is the caller's to choose.
 export mutation save(user: User, edit db: State, edit tx: Tx, plan: Plan) -> List<time.Date> {
+  claim if succeeds {
+    planning.is_saved(plan, result, db.clock(tx.now), old db.days, db.days)
+  }
+
   yard = db.yard()
   access.check_may_carry_out(user, yard, plan)
   skipped = planning.carry_out(edit db.days, yard, plan, db.clock(tx.now))

@@ -4,6 +4,7 @@ import calls
 import time
 import ../share/booking { Booking, bring_in }
 import ../share/clock { Minute, Span, StableTime }
+import ../share/meanings { Slot, books, is_as_asked, is_booked, is_lent }
 import ../share/plan { Favor, Plan }
 import ../share/yard { HorseId, Yard }
 
@@ -14,6 +15,9 @@ const most_bookings_for_a_horse = 24
 // Returns what the plan would make of its first day.
 pub fn outcome(yard: Yard, bookings: [Booking], plan: Plan, now: StableTime) -> List<Booking> {
   claim if succeeds { keeps_others(plan, bookings, result) }
+  claim if succeeds {
+    is_as_asked(plan.change, plan.favor, now.start_on(plan.date), bookings, result)
+  }
 
   if plan.date < now.date { fail calls.invalid("That day has passed.") }
   if time.days_between(now.date, plan.date) > most_days_ahead {
@@ -30,10 +34,13 @@ pub fn outcome(yard: Yard, bookings: [Booking], plan: Plan, now: StableTime) -> 
 
 fn grant(edit day: List<Booking>, yard: Yard, favor: Favor, start: Minute) {
   claim if succeeds { changes_only(favor.horse, old day, day) }
+  claim if succeeds { is_granted(favor, favor.spans, start, old day, day) }
 
   horse = favor.horse
   check_has_room(day, yard, horse)
-  for wanted in favor.spans {
+  for done, wanted in favor.spans {
+    invariant is_granted(favor, favor.spans[..done], start, old day, day)
+
     span = Span.between(max(wanted.from, start), wanted.to) else continue
     bring_in(edit day, horse, span)
     paddock = favor.paddock else continue
@@ -49,6 +56,12 @@ fn grant(edit day: List<Booking>, yard: Yard, favor: Favor, start: Minute) {
 // A booking that's under way keeps the part that has happened.
 fn remove(edit day: List<Booking>, booking: Booking, start: Minute) {
   claim if succeeds { changes_only(booking.horse, old day, day) }
+  claim if succeeds {
+    every slot: Slot {
+      is_booked(day, slot)
+        == any it in old day { books(it, slot) and (it != booking or slot.minute < start) }
+    }
+  }
 
   if not day.has(booking) {
     fail calls.invalid("That booking has been changed or canceled since you opened it.")
@@ -62,6 +75,12 @@ fn remove(edit day: List<Booking>, booking: Booking, start: Minute) {
 // A booking that should already have begun starts now.
 fn add(edit day: List<Booking>, yard: Yard, wanted: Booking, start: Minute) {
   claim if succeeds { changes_only(wanted.horse, old day, day) }
+  claim if succeeds {
+    every slot: Slot {
+      is_booked(day, slot)
+        == (is_booked(old day, slot) or (books(wanted, slot) and slot.minute >= start))
+    }
+  }
 
   span = Span.between(max(wanted.span.from, start), wanted.span.to)
     else fail calls.invalid("That time has already passed.")
@@ -116,5 +135,22 @@ pub spec fn keeps_others(plan: Plan, before: [Booking], after: [Booking]) -> Boo
 spec fn changes_only(horse: HorseId, before: [Booking], after: [Booking]) -> Bool {
   every booking: Booking {
     booking.horse == horse or after.has(booking) == before.has(booking)
+  }
+}
+
+spec fn is_granted(
+  favor: Favor,
+  spans: [Span],
+  start: Int,
+  before: [Booking],
+  after: [Booking],
+) -> Bool {
+  every slot: Slot {
+    is_booked(after, slot)
+      == if slot.minute >= start and is_lent(favor.horse, spans, slot) {
+        slot.activity is :turnout(paddock) and favor.paddock == paddock
+      } else {
+        is_booked(before, slot)
+      }
   }
 }

@@ -3,6 +3,7 @@ import calls
 import time
 import ../share/booking { Booking }
 import ../share/clock { StableTime }
+import ../share/meanings { is_as_planned, is_day_of }
 import ../share/plan { Plan }
 import ../share/safety
 import ../share/wording
@@ -17,11 +18,20 @@ pub fn carry_out(edit days: DayTable, yard: Yard, plan: Plan, now: StableTime) -
     every date: time.Date { is_carried_out(date, old days, days, yard, plan, now) }
   }
 
+  claim if succeeds { is_saved(plan, result, now, old days, days) }
+
   _ = safe_outcome(yard, bookings_in(days, plan.date), plan, now)
   before = copy days
   var skipped = List<time.Date>()
-  for date in plan.dates() {
+  dates = plan.dates()
+  for done, date in dates {
     invariant every day: time.Date { is_carried_out(day, before, days, yard, plan, now) }
+    invariant every day: time.Date {
+      (was, made) =
+        (bookings_in(before, day), possible_on(day, yard, bookings_in(before, day), plan, now))
+      skipped.has(day) == (dates[..done].has(day) and made is none)
+        and bookings_in(days, day) == if dates[..done].has(day) { made else was } else { was }
+    }
 
     match possible_on(date, yard, bookings_in(before, date), plan, now) {
       some(bookings) => days.put(date, Day { bookings })
@@ -30,6 +40,32 @@ pub fn carry_out(edit days: DayTable, yard: Yard, plan: Plan, now: StableTime) -
   }
 
   skipped
+}
+
+// The plan's first day has become what it asks for, and so has each later one that wasn't skipped.
+// No other day has changed.
+pub spec fn is_saved(
+  plan: Plan,
+  skipped: [time.Date],
+  now: StableTime,
+  before: DayTable,
+  after: DayTable,
+) -> Bool {
+  opaque
+
+  not skipped.has(plan.date) and every date: time.Date {
+    if is_day_of(plan, date) and not skipped.has(date) {
+      is_as_planned(
+        plan,
+        date,
+        now.start_on(date),
+        bookings_in(before, date),
+        bookings_in(after, date),
+      )
+    } else {
+      bookings_in(after, date) == bookings_in(before, date)
+    }
+  }
 }
 
 // Each day is either as it was, or is one of the plan's and has safely become what that asks for.
@@ -59,6 +95,10 @@ pub fn possible_on(
 ) -> List<Booking>? {
   claim if result is some(after) {
     safety.is_safe(yard, after, now.start_on(date)) and keeps_others(plan, bookings, after)
+  }
+
+  claim if result is some(after) {
+    is_as_planned(plan, date, now.start_on(date), bookings, after)
   }
 
   safe_outcome_on(date, yard, bookings, plan, now) catch _ { return none }

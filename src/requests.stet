@@ -1,6 +1,7 @@
 // Asking another owner for a favor. Nothing is booked or held until they agree, and then both
 // halves are saved together, if that's still safe.
 import calls
+import time
 import server/backend { Now, Tx, User }
 import server/private_rows { Private }
 import ../share/plan { Plan }
@@ -44,6 +45,14 @@ export query list(user: User, db: State, now: Now) -> List<Listed> {
 
 // allow(mass-assignment): `access` checks whose horse it is, and the rest is the caller's to choose.
 export mutation ask(user: User, edit db: State, edit tx: Tx, plan: Plan, message: Note) {
+  claim if succeeds {
+    every id: Text {
+      if db.requests.row(id) is some(stored) and (old db).requests.row(id) is none {
+        plan_in(stored) == plan
+      }
+    }
+  }
+
   (yard, clock) = (db.yard(), db.clock(tx.now))
   favor = plan.favor else fail calls.invalid("Choose what to ask for.")
   access.check_may_ask(user, yard, plan.change.horse, favor.horse)
@@ -76,6 +85,14 @@ export mutation withdraw(user: User, edit db: State, id: Text) {
 
 // A request is never edited, so its id is enough to say what's being agreed to.
 export mutation agree(user: User, edit db: State, edit tx: Tx, id: Text) {
+  claim if succeeds {
+    (old db).requests.row(id) is some(stored)
+      and plan_in(stored) is some(asked)
+      and any skipped: List<time.Date> {
+        planning.is_saved(asked, skipped, (old db).clock(tx.now), old db.days, db.days)
+      }
+  }
+
   yard = db.yard()
   (asker_id, request) = access.request_to_answer(user, db, yard, id)
   access.check_still_theirs(asker_id, yard, request.change.horse)
@@ -99,4 +116,8 @@ export mutation decline(user: User, edit db: State, edit tx: Tx, id: Text) {
     "{account.name_of(db, user.id)} can't spare {helper}, so {horse}'s bookings haven't changed."
   news.tell(edit db.news, edit tx, asker_id, request.date, text)
   alerts.send(edit tx, asker_id, "No for {wording.date_text(request.date)}", text)
+}
+
+spec fn plan_in(stored: Private<Request>) -> Plan? {
+  stored.read(private_rows.read_as(stored.owner)).map(request => request.plan())
 }

@@ -3,6 +3,7 @@ import time
 import server/private_rows { Private }
 import ../share/booking { Activity, Booking }
 import ../share/clock { Minute, StableTime }
+import ../share/meanings { is_as_planned, is_day_of }
 import ../share/safety
 import ../share/yard { HorseId, Yard }
 import ./planning
@@ -42,6 +43,21 @@ pub fn is_granted(
     and planning.possible_on(day.date, yard, day.before, plan, now) == day.after
     and yard.horses.get(request.change.horse)?.owner_id == stored.owner
     and yard.horses.get(request.favor.horse)?.owner_id == helper_id
+}
+
+// `possible_on` is also what saves a yes, so a slip in it would get past `is_granted`. This rules
+// that out.
+pub proof fn what_is_granted_was_asked_for(
+  stored: Private<Request>,
+  helper_id: Str,
+  yard: Yard,
+  now: StableTime,
+  day: DayEdit,
+) {
+  require is_granted(stored, helper_id, yard, now, day)
+  claim stored.read(private_rows.read_as(stored.owner)) is some(asked)
+    and is_day_of(asked.plan(), day.date)
+    and is_as_planned(asked.plan(), day.date, now.start_on(day.date), day.before, day.after)
 }
 
 // Returns whether two versions of a day have every horse doing the same until `minute`.

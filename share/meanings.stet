@@ -1,0 +1,76 @@
+// What a change to the bookings means, minute by minute. None of this runs. The code that edits a
+// day is proved against it, so it mustn't call that code.
+import time
+import ./booking { Activity, Booking }
+import ./clock { Span }
+import ./plan { Change, Favor, Plan }
+import ./yard { HorseId }
+
+// One minute of one horse's ride, or of its time in one paddock.
+pub data Slot { horse: HorseId, activity: Activity, minute: Int }
+
+pub spec fn includes(span: Span, minute: Int) -> Bool { span.from <= minute < span.to }
+
+pub spec fn books(booking: Booking, slot: Slot) -> Bool {
+  booking.horse == slot.horse
+    and booking.activity == slot.activity
+    and includes(booking.span, slot.minute)
+}
+
+pub spec fn is_booked(day: [Booking], slot: Slot) -> Bool {
+  any it in day { books(it, slot) }
+}
+
+// ## Plans
+
+pub spec fn is_day_of(plan: Plan, date: time.Date) -> Bool {
+  later = time.days_between(plan.date, date)
+  match plan.repeat {
+    :once => later == 0
+    :week => 0 <= later < 7
+    :month => 0 <= later < 28
+    :weekly => 0 <= later < 12 * 7 and later % 7 == 0
+  }
+}
+
+// One of a plan's days has become what it asks for. A later day may go without the favor.
+pub spec fn is_as_planned(
+  plan: Plan,
+  date: time.Date,
+  start: Int,
+  before: [Booking],
+  after: [Booking],
+) -> Bool {
+  opaque
+
+  is_as_asked(plan.change, plan.favor, start, before, after)
+    or (date != plan.date and is_as_asked(plan.change, none, start, before, after))
+}
+
+// Each minute before `start` is as it was, and each from then on is as the change and favor say.
+pub spec fn is_as_asked(
+  change: Change,
+  favor: Favor?,
+  start: Int,
+  before: [Booking],
+  after: [Booking],
+) -> Bool {
+  every slot: Slot {
+    is_booked(after, slot)
+      == if slot.minute < start {
+        is_booked(before, slot)
+      } else if favor is some(asked) and is_lent(asked.horse, asked.spans, slot) {
+        slot.activity is :turnout(paddock) and asked.paddock == paddock
+      } else {
+        (change.added is some(added) and books(added, slot))
+          or any it in before { it != change.removed and books(it, slot) }
+      }
+  }
+}
+
+// A favor decides its horse's paddock time during its spans, and leaves its rides alone.
+pub spec fn is_lent(horse: HorseId, spans: [Span], slot: Slot) -> Bool {
+  slot.horse == horse
+    and slot.activity is not :ride
+    and any span in spans { includes(span, slot.minute) }
+}
