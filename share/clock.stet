@@ -63,6 +63,9 @@ pub fn StableTime.start_on(self, date: time.Date) -> Minute {
   // The proofs of safety begin at this minute, so no minute to come may be before it.
   claim if date > @date { result == 0 } else if date == @date { result == @minute }
 
+  // The proof that the past is kept ends at it, so no minute that has passed may be after it.
+  claim if date < @date { result == minutes_in_day }
+
   if date < @date { minutes_in_day } else if date == @date { @minute } else { 0 }
 }
 

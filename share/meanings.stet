@@ -74,3 +74,22 @@ pub spec fn is_lent(horse: HorseId, spans: [Span], slot: Slot) -> Bool {
     and slot.activity is not :ride
     and any span in spans { includes(span, slot.minute) }
 }
+
+// ## The past
+
+// The same booked minutes have happened after a change as before it. Each version of the day comes
+// with its own first minute to come, since the change may be to the clock.
+pub spec fn has_same_past(before: [Booking], was_start: Int, after: [Booking], start: Int) -> Bool {
+  every slot: Slot {
+    (slot.minute < was_start and is_booked(before, slot))
+      == (slot.minute < start and is_booked(after, slot))
+  }
+}
+
+// Nothing has been added, and whatever has gone was still to come.
+pub spec fn only_loses_from(start: Int, before: [Booking], after: [Booking]) -> Bool {
+  every slot: Slot {
+    is_booked(after, slot) == is_booked(before, slot)
+      or (is_booked(before, slot) and slot.minute >= start)
+  }
+}

@@ -89,6 +89,8 @@ fn hazard_to(yard: Yard, grazers: [Grazer], grazer: Grazer) -> Hazard? {
 // Says what's wrong in the paddocks from `start` on, earliest first. `is_safe` decides, and this
 // explains.
 pub fn problems(yard: Yard, bookings: [Booking], start: Minute) -> List<Problem> {
+  claim every problem in result { problem.span.from >= start }
+
   var found = List<Problem>()
   for span in steady_spans(bookings, start) {
     grazers = grazers_at(bookings, span.from)
@@ -103,6 +105,8 @@ pub fn problems(yard: Yard, bookings: [Booking], start: Minute) -> List<Problem>
 
 // Cuts the day from `start` on into spans during which no horse comes or goes.
 pub fn steady_spans(bookings: [Booking], start: Minute) -> List<Span> {
+  claim every span in result { span.from >= start }
+
   var spans = List<Span>(), from: Int = start
   times = gate_times(bookings)
   for minute in start + 1..=minutes_in_day {

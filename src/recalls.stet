@@ -4,13 +4,14 @@ import calls
 import time
 import server/backend { Now, Staff, Tx }
 import ../share/clock { Span, StableTime, joined }
+import ../share/meanings { only_loses_from }
 import ../share/safety
 import ../share/wording
 import ../share/yard { Horse, HorseId, Paddock, PaddockId, Yard }
 import ./alerts
 import ./news
 import ./settling { Loss }
-import ./state { Day, State }
+import ./state { Day, State, bookings_in }
 
 pub data Recall { horse: HorseId, date: time.Date, spans: List<Span> }
 
@@ -75,6 +76,10 @@ fn settle_days(
     }
   }
 
+  claim every date: time.Date {
+    only_loses_from(now.start_on(date), bookings_in(old days, date), bookings_in(days, date))
+  }
+
   var recalls = List<Recall>()
   dates = days.all().keys().filter(date => date >= now.date)
   for done, date in dates {
@@ -84,6 +89,10 @@ fn settle_days(
       } else if days.row(other) is some(day) {
         safety.is_safe(yard, day.bookings, now.start_on(other))
       }
+    }
+
+    invariant every other: time.Date {
+      only_loses_from(now.start_on(other), bookings_in(old days, other), bookings_in(days, other))
     }
 
     day = days.get(date) else continue

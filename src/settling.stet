@@ -2,6 +2,7 @@
 // sending a horse somewhere new is for its owner to decide.
 import ../share/booking { Booking, bring_in, grazers_at }
 import ../share/clock { Minute, Span }
+import ../share/meanings { only_loses_from }
 import ../share/safety { Problem }
 import ../share/yard { HorseId, Yard }
 
@@ -11,11 +12,14 @@ pub data Settled { bookings: List<Booking>, losses: List<Loss> = [] }
 // Of two horses that now fight, `edited` is the one that stays in.
 pub fn settle(yard: Yard, bookings: [Booking], start: Minute, edited: HorseId?) -> Settled {
   claim safety.is_safe(yard, result.bookings, start)
+  claim only_loses_from(start, bookings, result.bookings)
 
   var day = without_void_bookings(yard, bookings, start)
 
   // Bringing one horse in can leave another alone. Each round takes a minute or more, so this ends.
   while not safety.is_safe(yard, day.bookings, start) {
+    invariant only_loses_from(start, bookings, day.bookings)
+
     problem = safety.problems(yard, day.bookings, start).first()
       else panic("no change to the yard books a horse twice")
     loss = cure(day.bookings, problem, edited)
@@ -28,8 +32,12 @@ pub fn settle(yard: Yard, bookings: [Booking], start: Minute, edited: HorseId?) 
 
 // Ends the bookings of horses that have left, and those in paddocks that are closed.
 fn without_void_bookings(yard: Yard, bookings: [Booking], start: Minute) -> Settled {
+  claim only_loses_from(start, bookings, result.bookings)
+
   var day = Settled { bookings: [] }
-  for booking in bookings {
+  for done, booking in bookings {
+    invariant only_loses_from(start, bookings[..done], day.bookings)
+
     if safety.is_void(yard, booking)
         and Span.between(max(booking.span.from, start), booking.span.to) is some(lost) {
       day.losses.push(Loss { horse: booking.horse, span: lost })

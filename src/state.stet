@@ -7,6 +7,7 @@ import server/saved_state
 import server/store
 import ../share/booking { Booking }
 import ../share/clock { StableTime }
+import ../share/meanings
 import ../share/plan { Change, Favor, Plan, Repeat }
 import ../share/safety
 import ../share/yard { Horse, HorseId, Note, Paddock, PaddockId, Yard }
@@ -157,5 +158,17 @@ pub State is saved_state.Stored {
     crosses_nothing =
       zone == before.zone or rules.clocks_agree(before.days, before.clock(tx.now), now)
     tx.guard_rule("the clock isn't moved across booked time", crosses_nothing)
+
+    // What those two are for is proved too. Only a test that breaks a rule skips that.
+    if not tx.skips_proof {
+      proved require every date: time.Date {
+        meanings.has_same_past(
+          before.bookings_on(date),
+          before.clock(tx.now).start_on(date),
+          after.bookings_on(date),
+          now.start_on(date),
+        )
+      }
+    }
   }
 }

@@ -1,9 +1,11 @@
 // The stable's time zone, which decides what has already happened.
 import calls
 import text_search
+import time
 import tzdata
 import server/backend { Now, Staff, Tx, User }
 import ../share/clock { Span, StableTime }
+import ../share/meanings { has_same_past }
 import ../share/wording
 import ../share/yard { Yard }
 import ./recalls
@@ -36,7 +38,20 @@ export mutation choose(_manager: Staff, edit db: State, edit tx: Tx, name: Text)
 // Putting the clock back across a booking would let it be changed after it has happened. Putting it
 // forward would record one that hasn't, and couldn't be undone.
 fn check_crosses_nothing(days: DayTable, yard: Yard, was: StableTime, now: StableTime) {
-  for date in days.all().keys() {
+  claim if succeeds {
+    every date: time.Date {
+      day = bookings_in(days, date)
+      has_same_past(day, was.start_on(date), day, now.start_on(date))
+    }
+  }
+
+  dates = days.all().keys()
+  for done, date in dates {
+    invariant every earlier in dates[..done] {
+      day = bookings_in(days, earlier)
+      has_same_past(day, was.start_on(earlier), day, now.start_on(earlier))
+    }
+
     (a, b) = (was.start_on(date), now.start_on(date))
     crossed = Span.between(min(a, b), max(a, b)) else continue
     if bookings_in(days, date).first_where(it => it.span.overlaps(crossed)) is some(booking) {
