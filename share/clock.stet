@@ -33,8 +33,21 @@ pub fn Span.without(self, hole: Span) -> List<Span> {
 
 // The same minutes as `spans`, in order and in as few pieces as possible.
 pub fn joined(spans: [Span]) -> List<Span> {
+  claim every minute: Int {
+    result.any(it => it.covers(minute)) == spans.any(it => it.covers(minute))
+  }
+
   var pieces = List<Span>()
-  for span in spans.sorted_by(it => it.from) {
+  sorted = spans.sorted_by(it => it.from)
+  for done, span in sorted {
+    invariant every minute: Int {
+      pieces.any(it => it.covers(minute)) == sorted[..done].any(it => it.covers(minute))
+    }
+
+    invariant every piece in pieces {
+      every later in sorted[done..] { piece.from <= later.from }
+    }
+
     if edit pieces.last() is some(last) and span.from <= last.to {
       last.to = max(last.to, span.to)
     } else {

@@ -42,6 +42,8 @@ export mutation update(
   shown: List<Recall>,
   change: Edit<Horse>,
 ) -> Horse {
+  claim if succeeds { recalls.lists_all_lost(shown, old db.days, db.days) }
+
   saved = db.horses.get(id) else fail calls.not_found("There's no such horse.")
   horse = change.over(saved)
   save(edit db, id, horse)

@@ -30,6 +30,8 @@ export mutation update(
   shown: List<Recall>,
   change: Edit<Paddock>,
 ) -> Paddock {
+  claim if succeeds { recalls.lists_all_lost(shown, old db.days, db.days) }
+
   saved = db.paddocks.get(id) else fail calls.not_found("There's no such paddock.")
   paddock = change.over(saved)
   check_name_is_free(db, id, paddock.name)

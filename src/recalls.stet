@@ -4,7 +4,7 @@ import calls
 import time
 import server/backend { Now, Staff, Tx }
 import ../share/clock { Span, StableTime, joined }
-import ../share/meanings { only_loses_from }
+import ../share/meanings { Slot, includes, is_booked, only_loses_from }
 import ../share/safety
 import ../share/wording
 import ../share/yard { Horse, HorseId, Paddock, PaddockId, Yard }
@@ -56,6 +56,8 @@ pub fn follow_up(
   shown: [Recall]? = none,
   edited: HorseId? = none,
 ) {
+  claim if succeeds and shown is some(expected) { lists_all_lost(expected, old db.days, db.days) }
+
   yard = db.yard()
   taken = settle_days(edit db.days, yard, db.clock(tx.now), edited)
   if shown is some(expected) { check_were_shown(taken, expected) }
@@ -80,6 +82,8 @@ fn settle_days(
     only_loses_from(now.start_on(date), bookings_in(old days, date), bookings_in(days, date))
   }
 
+  claim lists_all_lost(result, old days, days)
+
   var recalls = List<Recall>()
   dates = days.all().keys().filter(date => date >= now.date)
   for done, date in dates {
@@ -95,6 +99,8 @@ fn settle_days(
       only_loses_from(now.start_on(other), bookings_in(old days, other), bookings_in(days, other))
     }
 
+    invariant lists_all_lost(recalls, old days, days)
+
     day = days.get(date) else continue
     settled = settling.settle(yard, day.bookings, now.start_on(date), edited)
     days.put(date, Day { bookings: settled.bookings })
@@ -105,14 +111,37 @@ fn settle_days(
 }
 
 fn by_horse(date: time.Date, losses: [Loss]) -> List<Recall> {
+  claim every loss in losses {
+    every minute: Int {
+      if includes(loss.span, minute) { lists(result, loss.horse, date, minute) }
+    }
+  }
+
   var spans = Map<HorseId, List<Span>>()
-  for loss in losses { spans.get_or_insert(loss.horse, []).push(loss.span) }
+  for done, loss in losses {
+    invariant every it in losses[..done] {
+      spans.get(it.horse) is some(theirs) and theirs.has(it.span)
+    }
+
+    spans.get_or_insert(loss.horse, []).push(loss.span)
+  }
+
   spans.map((horse, theirs) => Recall { horse, date, spans: joined(theirs) })
 }
 
 // Someone may have booked since the manager looked. Less than was shown is fine, as when time
 // passes.
 fn check_were_shown(recalls: [Recall], shown: [Recall]) {
+  claim if succeeds {
+    every recall in recalls {
+      every span in recall.spans {
+        every minute: Int {
+          if includes(span, minute) { lists(shown, recall.horse, recall.date, minute) }
+        }
+      }
+    }
+  }
+
   for recall in recalls {
     seen =
       shown.first_where(it => it.horse == recall.horse and it.date == recall.date)?.spans else []
@@ -145,5 +174,29 @@ fn tell_owners(
     news.tell_owner(edit inbox, edit tx, yard, first.horse, first.date, text)
     subject = "Canceled time on {wording.date_text(first.date)}"
     alerts.send(edit tx, yard.owner_of(first.horse) else "", subject, text)
+  }
+}
+
+// Every booked minute that has gone, on any day, is among `recalls`.
+pub spec fn lists_all_lost(
+  recalls: [Recall],
+  before: state.DayTable,
+  after: state.DayTable,
+) -> Bool {
+  every date: time.Date {
+    every slot: Slot {
+      if is_booked(bookings_in(before, date), slot)
+          and not is_booked(bookings_in(after, date), slot) {
+        lists(recalls, slot.horse, date, slot.minute)
+      }
+    }
+  }
+}
+
+spec fn lists(recalls: [Recall], horse: HorseId, date: time.Date, minute: Int) -> Bool {
+  any recall in recalls {
+    recall.horse == horse
+      and recall.date == date
+      and any span in recall.spans { includes(span, minute) }
   }
 }

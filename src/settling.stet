@@ -2,7 +2,7 @@
 // sending a horse somewhere new is for its owner to decide.
 import ../share/booking { Booking, bring_in, grazers_at }
 import ../share/clock { Minute, Span }
-import ../share/meanings { only_loses_from }
+import ../share/meanings { Slot, includes, is_booked, only_loses_from }
 import ../share/safety { Problem }
 import ../share/yard { HorseId, Yard }
 
@@ -13,12 +13,14 @@ pub data Settled { bookings: List<Booking>, losses: List<Loss> = [] }
 pub fn settle(yard: Yard, bookings: [Booking], start: Minute, edited: HorseId?) -> Settled {
   claim safety.is_safe(yard, result.bookings, start)
   claim only_loses_from(start, bookings, result.bookings)
+  claim lists_its_losses(bookings, result)
 
   var day = without_void_bookings(yard, bookings, start)
 
   // Bringing one horse in can leave another alone. Each round takes a minute or more, so this ends.
   while not safety.is_safe(yard, day.bookings, start) {
     invariant only_loses_from(start, bookings, day.bookings)
+    invariant lists_its_losses(bookings, day)
 
     problem = safety.problems(yard, day.bookings, start).first()
       else panic("no change to the yard books a horse twice")
@@ -33,10 +35,12 @@ pub fn settle(yard: Yard, bookings: [Booking], start: Minute, edited: HorseId?) 
 // Ends the bookings of horses that have left, and those in paddocks that are closed.
 fn without_void_bookings(yard: Yard, bookings: [Booking], start: Minute) -> Settled {
   claim only_loses_from(start, bookings, result.bookings)
+  claim lists_its_losses(bookings, result)
 
   var day = Settled { bookings: [] }
   for done, booking in bookings {
     invariant only_loses_from(start, bookings[..done], day.bookings)
+    invariant lists_its_losses(bookings[..done], day)
 
     if safety.is_void(yard, booking)
         and Span.between(max(booking.span.from, start), booking.span.to) is some(lost) {
@@ -70,4 +74,16 @@ fn last_one_in(bookings: [Booking], problem: Problem) -> Loss {
     horse: last.horse,
     span: Span { from: problem.span.from, to: min(problem.span.to, last.span.to) },
   }
+}
+
+spec fn lists_its_losses(before: [Booking], settled: Settled) -> Bool {
+  every slot: Slot {
+    if is_booked(before, slot) and not is_booked(settled.bookings, slot) {
+      is_lost(settled.losses, slot.horse, slot.minute)
+    }
+  }
+}
+
+pub spec fn is_lost(losses: [Loss], horse: HorseId, minute: Int) -> Bool {
+  any loss in losses { loss.horse == horse and includes(loss.span, minute) }
 }
