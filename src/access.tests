@@ -13,6 +13,7 @@ import ./horses
 import ./previews
 import ./paddocks
 import ./time_zone
+import ./news
 
 // This fails if a user can see or change what's another's, or use what's only for staff. It finds
 // each export by itself, so keep it when you replace the example. If the app is meant to share
@@ -68,6 +69,48 @@ test "another owner can't tell what a request says" with scenarios {
       () => ask_again_after_a_no(bo, cy, "Ann never helps"),
     )
     try_each_write(ann, willow)
+  })
+}
+
+test "another owner can't tell whether a request exists, even by its id" with scenarios {
+  set_time_limit(5m)
+  two_worlds.run(play, worlds => {
+    Stable { manager, ann, bo, .. } = stable_with_pair()
+    listed = worlds.secretly(owner: bo, outsiders: [ann, anonymous()], () => {
+      bo.send(Server.requests.ask(ride_covered_by(biscuit), ""))
+      bo.post_call(Server.requests.list())
+    })
+
+    id = listed.text_at("0.id")
+    for answer in [
+      Server.requests.agree(id),
+      Server.requests.decline(id),
+      Server.requests.withdraw(id),
+    ] {
+      expect ann.post_call(answer).status() == 404
+    }
+
+    try_each_write(ann, willow)
+    book(manager, ride(willow, 1800, 1900))  // Now Ann has news, whose id could count rows.
+  })
+}
+
+// Dismissing it changes nothing else, so here the only secret is the news.
+test "nobody else can tell whether an owner has news, not even a manager" with scenarios {
+  set_time_limit(5m)
+  two_worlds.run(play, worlds => {
+    Stable { manager, ann, bo, cy } = stable_with_pair()
+    cy.send(Server.requests.decline(ask_for(biscuit, bo)))
+    ids = bo.send(Server.news.mine()).map(item => item.id)
+    _ = worlds.secretly(
+      owner: bo,
+      outsiders: [manager, ann, anonymous()],
+      () => bo.post_call(Server.news.dismiss(ids)),
+    )
+    for outsider in [copy manager, copy ann] { outsider.send(Server.news.dismiss(ids)) }
+    manager.send(Server.time_zone.choose("UTC"))
+    try_each_write(ann, willow)
+    book(manager, ride(willow, 1800, 1900))
   })
 }
 

@@ -87,6 +87,11 @@ test "nobody can ask for another's horse, for something unsafe, or without end" 
       shorter = Plan { ..too_long, change: adding(ride(juniper, 1000, 1000 + minutes)).change }
       expect (bo.send(Server.requests.ask(shorter, "")) fails _) == (minutes == 10)
     }
+
+    // Bo's ten don't count against Ann, who could otherwise tell that they're there.
+    anns = Plan { ..ride_covered_by(biscuit), change: adding(ride(willow, 1000, 1100)).change }
+    ann.send(Server.requests.ask(anns, ""))
+    expect seen_by(ann).size == 1
   })
 }
 
