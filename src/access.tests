@@ -1,7 +1,7 @@
 import server/access_test { Customer }
 import server/scenarios { Reply, TestClient, anonymous }
 import server/two_worlds
-import ../share/examples { biscuit, during, juniper, ride, willow }
+import ../share/examples { biscuit, during, juniper, ride, turnout, willow }
 import ../share/plan { Change, Favor, Plan }
 import ../share/yard { Horse, HorseId, Note, Paddock }
 import ./account { signed_in }
@@ -36,6 +36,7 @@ test "each route keeps users apart" with scenarios {
     :shared("/_calls/requests/ask"),
     // Anyone may use any paddock.
     :shared_input("/*", "paddock"),
+    :shared_input("/_calls/bookings/save", "turnout"),
     // A day's row has everyone's bookings. state.tests covers whose may change.
     :shared_table("days"),
   ])
@@ -135,12 +136,23 @@ fn set_up_users(name: Str) -> Customer {
   (manager, (leaver, leaver_id)) = (signed_in("manager"), invited("left-{name}", :manager))
   horse = manager.send(Server.horses.add(Horse { name: "{name}'s horse", owner_id: user_id }))
   paddock = manager.send(Server.paddocks.add(Paddock { name: "{name}'s field" }))
-  trot = ride(horse, 900, 1000)
-  book(user, trot)
+  (friend, friend_id) = invited("friend-{name}")
+  pony = manager.send(Server.horses.add(Horse { name: "{name}'s pony", owner_id: friend_id }))
+  foal = manager.send(Server.horses.add(Horse {
+    name: "{name}'s foal",
+    owner_id: friend_id,
+    needs_company: true,
+  }))
 
-  // This plan has every optional part, and works however often it's sent.
+  out = turnout(horse, paddock, 900, 1000)
+  book(manager, out)
+  book(manager, turnout(foal, paddock, 900, 1000))
+
+  // The test needs a save that works however often it's sent, and tries leaving out each optional
+  // part. Here the foal would be alone without `added`, and the horse booked twice without
+  // `removed`.
   plan = Plan {
-    ..replacing(trot, trot),
+    ..replacing(out, out),
     favor: Favor { horse, paddock, spans: [during(1300, 1400)] },
   }
 
@@ -148,8 +160,8 @@ fn set_up_users(name: Str) -> Customer {
   _ = user.send(Server.previews.suggestions(plan))
   expect try_plan(user, plan) == "saved"
 
-  (friend, friend_id) = invited("friend-{name}")
-  pony = manager.send(Server.horses.add(Horse { name: "{name}'s pony", owner_id: friend_id }))
+  // Each of these is news to the user. The test uses up several items.
+  for _ in 0..5 { expect try_plan(manager, plan) == "saved" }
   book(manager, ride(horse, 1600, 1700))
   expect try_plan(user, canceling(ride(horse, 1600, 1700))) == "saved"
   for from in [1100, 1200, 1500] {
@@ -162,8 +174,11 @@ fn set_up_users(name: Str) -> Customer {
     )
   }
 
+  user.send(Server.news.dismiss([user.send(Server.news.mine())[0].id]))
+  user.send(Server.account.change_password("a-password", "a-password"))  // This ends the session.
+
   Customer {
-    people: [user, friend],
+    people: [signed_in(name), friend],
     staff: [copy manager],  // They may see every user's data.
     staff_only: [
       "/_calls/people/*", "/_calls/paddocks/add", "/_calls/paddocks/update", "/_calls/horses/add",
