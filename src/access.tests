@@ -9,12 +9,15 @@ import ./account { signed_in }
 import ./main { play }
 import ./people { invited }
 import ./requests { ask_for, ride_covered_by }
-import ./stable { Stable, adding, book, canceling, replacing, stable_with_pair, try_plan }
+import ./stable {
+  Stable, adding, book, canceling, edit_horse, replacing, stable_with_pair, try_plan,
+}
 import ./horses
 import ./previews
 import ./paddocks
 import ./time_zone
 import ./news
+import ./bookings
 
 // This fails if a user can see or change what's another's, or use what's only for staff. It finds
 // each export by itself, so keep it when you replace the example. If the app is meant to share
@@ -45,7 +48,19 @@ test "each route keeps users apart" with scenarios {
 
 test "no series of requests breaks a rule, or panics" (seed: request_search.Seed) with scenarios {
   set_time_limit(5m)
-  request_search.run(play, seed, set_up_users)
+  request_search.run(play, seed, set_up_for_search)
+}
+
+// The search replays these with other values, and can't make them up by itself.
+fn set_up_for_search(name: Str) -> Customer {
+  customer = set_up_users(name)
+  manager = signed_in("manager")
+  manager.send(Server.time_zone.choose("America/New_York"))
+  manager.send(Server.time_zone.choose("Europe/Berlin"))
+  horse = customer.people[0].send(Server.bookings.on(none)).my_horses[0]
+  edit_horse(manager, horse, (edit edited) => { edited.note = "Bites" })
+  edit_horse(manager, horse, (edit edited) => { edited.note = "" })
+  customer
 }
 
 // The first test lets a `:shared` route send anything. This one plays a scene twice, changing only
