@@ -12,6 +12,7 @@ import ./account
 import ./alerts
 import ./news
 import ./planning
+import ./rules
 import ./state { Request, State }
 
 const most_open_requests = 10
@@ -97,7 +98,18 @@ export mutation agree(user: User, edit db: State, edit tx: Tx, id: Text) {
   (asker_id, request) = access.request_to_answer(user, db, yard, id)
   access.check_still_theirs(asker_id, yard, request.change.horse)
   plan = request.plan()
-  skipped = planning.carry_out(edit db.days, yard, plan, db.clock(tx.now))
+  clock = db.clock(tx.now)
+  skipped = planning.carry_out(edit db.days, yard, plan, clock)
+
+  // This is what lets `State.rules` allow a change to the asker's horse.
+  prove every date: time.Date {
+    day = rules.DayEdit { date, before: (old db).bookings_on(date), after: db.bookings_on(date) }
+    access.is_manager(user)
+      or identical(db.days.row(date), (old db).days.row(date))
+      or (db.requests.row(id) is some(stored)
+        and rules.is_granted(stored, user.id, yard, clock, day))
+  }
+
   db.requests.remove(id)
 
   text = "{account.name_of(db, user.id)} said yes. {wording.plan_text(yard, plan, skipped)}"

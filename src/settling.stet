@@ -45,7 +45,9 @@ fn without_void_bookings(yard: Yard, bookings: [Booking], start: Minute) -> Sett
     if safety.is_void(yard, booking)
         and Span.between(max(booking.span.from, start), booking.span.to) is some(lost) {
       day.losses.push(Loss { horse: booking.horse, span: lost })
-      for span in booking.span.without(lost) { day.bookings.push(Booking { ..booking, span }) }
+      if Span.between(booking.span.from, start) is some(span) {
+        day.bookings.push(Booking { ..booking, span })
+      }
     } else {
       day.bookings.push(booking)
     }
