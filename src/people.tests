@@ -61,3 +61,14 @@ test "a manager can disable another, even the first, but not themselves" with sc
     expect ann.send(Server.people.set_disabled(ann_id, true)) fails e and e.kind is :forbidden
   })
 }
+
+test "an invitation that's been withdrawn can't be accepted" with scenarios {
+  play(() => {
+    (manager, since) = (signed_in("manager"), checkpoint())
+    manager.send(Server.people.invite("ann", "ann@example.com", :owner))
+    code = mailed_code("ann", since)
+    manager.send(Server.people.withdraw(id_of(manager, "ann")))
+    expect anonymous().send(Server.reset.set_password(code, "a-password")) fails _
+    expect manager.send(Server.people.list()).map(it => it.name) == ["Manager"]
+  })
+}
