@@ -32,7 +32,7 @@ Every proof takes the stable's time as given. Working that out from its zone is 
 
 share/promises.stet says what "safe" means, and share/meanings.stet what it means to carry out a plan or keep the past. `State.rules` in src/state.stet applies them to each change, and src/privacy.stet has the proofs about secrets. Nothing about the page is proved. Its tests read back the lanes, the moves, the warnings and the suggestions.
 
-src/access.tests tries every route as the wrong person, and searches for a series of requests that breaks a rule. That search doesn't get every account route to save a change, and `stet test` lists those. Each has scenes of its own.
+src/access.tests tries every route as the wrong person, and searches for a series of requests that breaks a rule. That search takes a few minutes with `--thorough`. A plain `stet test` runs a short one, and lists the routes that it missed.
 
 ## Finding your way
 - share/ has what both sides use: the yard, bookings, plans, the safety check and the wording.
