@@ -148,6 +148,18 @@ test "a booking that's under way can only be changed from now on" {
   })
 }
 
+test "a ride that's over keeps its note when the next one begins as it ends" {
+  play(() => {
+    bo = open_stable().bo
+    lesson = Booking { ..ride(juniper, 900, 1000), note: "Lesson with Kate" }
+    hack = Booking { ..ride(juniper, 1000, 1100), note: "Hack" }
+    book(bo, lesson, date: today)
+    wait(1h)
+    book(bo, hack, date: today)
+    expect bo.send(Server.bookings.on(today)).bookings == [lesson, hack]
+  })
+}
+
 test "a booking that's sent again after the server is killed is saved once, and still guarded" {
   play(() => {
     Stable { ann, bo, .. } = stable_with_pair()
