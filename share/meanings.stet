@@ -86,6 +86,13 @@ pub spec fn has_same_past(before: [Booking], was_start: Int, after: [Booking], s
   }
 }
 
+// Each booking that's over is still there, with the same times and the same note.
+pub spec fn keeps_what_is_over(start: Int, before: [Booking], after: [Booking]) -> Bool {
+  every booking in before {
+    if booking.span.to <= start { after.has(booking) }
+  }
+}
+
 // Nothing has been added, and whatever has gone was still to come.
 pub spec fn only_loses_from(start: Int, before: [Booking], after: [Booking]) -> Bool {
   every slot: Slot {

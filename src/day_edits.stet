@@ -4,7 +4,7 @@ import calls
 import time
 import ../share/booking { Booking, bring_in }
 import ../share/clock { Minute, Span, StableTime }
-import ../share/meanings { Slot, books, is_as_asked, is_booked, is_lent }
+import ../share/meanings { Slot, books, is_as_asked, is_booked, is_lent, keeps_what_is_over }
 import ../share/plan { Favor, Plan }
 import ../share/yard { HorseId, Yard }
 
@@ -15,6 +15,10 @@ const most_bookings_for_a_horse = 24
 // Returns what the plan would make of its first day.
 pub fn outcome(yard: Yard, bookings: [Booking], plan: Plan, now: StableTime) -> List<Booking> {
   claim if succeeds { keeps_others(plan, bookings, result) }
+  claim if succeeds {
+    keeps_what_is_over(now.start_on(plan.date), bookings, result)
+  }
+
   claim if succeeds {
     is_as_asked(plan.change, plan.favor, now.start_on(plan.date), bookings, result)
   }

@@ -60,10 +60,13 @@ pub proof fn what_is_granted_was_asked_for(
     and is_as_planned(asked.plan(), day.date, now.start_on(day.date), day.before, day.after)
 }
 
-// Returns whether two versions of a day have every horse doing the same until `minute`.
+// Returns whether two versions of a day have every horse doing the same until `minute`, and the
+// bookings that were over by then are untouched.
 pub fn agree_until(minute: Minute, before: [Booking], after: [Booking]) -> Bool {
   (was, now) = (history(before, minute), history(after, minute))
-  was.all(it => now.has(it)) and now.all(it => was.has(it))
+  was.all(it => now.has(it))
+    and now.all(it => was.has(it))
+    and before.all(it => it.span.to > minute or after.has(it))
 }
 
 // Returns whether just as much of each booking has happened by one clock as by the other.

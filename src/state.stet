@@ -162,12 +162,9 @@ pub State is saved_state.Stored {
     // What those two are for is proved too. Only a test that breaks a rule skips that.
     if not tx.skips_proof {
       proved require every date: time.Date {
-        meanings.has_same_past(
-          before.bookings_on(date),
-          before.clock(tx.now).start_on(date),
-          after.bookings_on(date),
-          now.start_on(date),
-        )
+        (was, day) = (before.bookings_on(date), after.bookings_on(date))
+        meanings.has_same_past(was, before.clock(tx.now).start_on(date), day, now.start_on(date))
+          and meanings.keeps_what_is_over(now.start_on(date), was, day)
       }
     }
   }

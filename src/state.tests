@@ -110,6 +110,14 @@ test "nobody can change what has already happened" {
   expect verdict_on_day("manager", rewritten, date: today).contains("already happened")
 }
 
+test "a booking that's over keeps its note, and isn't joined to the next" {
+  over = Booking { ..ride(biscuit, 1100, 1200), note: "Lesson" }
+  kept = [over, ride(biscuit, 1200, 1300)]
+  rewritten = each(Booking { ..over, note: "Hack" }, Booking { ..over, span: during(1100, 1300) })
+  expect rules.agree_until(12 * 60, [over], kept)
+  expect not rules.agree_until(12 * 60, [over], [rewritten])
+}
+
 test "a change of time zone can't make booked time pass, or bring it round again" {
   crossing = each("Europe/Berlin", "Atlantic/Azores", "Pacific/Kiritimati")
   expect verdict("manager", state => state.zone = crossing).contains("across booked time")
