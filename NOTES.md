@@ -35,7 +35,7 @@ Nobody joins without an invitation, since the calendar shows when horses are out
 - Times are those on the stable's clock, which shows UTC until a manager sets its zone. Changing the zone keeps each booking's time on the clock. In the hour that's repeated when clocks go back, the stable's clock stands still.
 - A booking is within one day, and up to 365 days ahead. An end at 12am is that day's last midnight. Nothing more can be booked for a horse that has 24 bookings in a day.
 - A ride takes a horse out of its paddock, and it goes back afterward if it has time left there. So canceling a ride can be refused too.
-- A booking that should already have begun starts now. Changing or canceling one that's under way keeps the part that has happened. That goes for a request that's agreed to late, too. A booking that carries on the same ride or paddock time from this minute is joined to it, and the whole takes the new note.
+- A booking that should already have begun starts now. Changing or canceling one that's under way keeps the part that has happened. That goes for a request that's agreed to late, too. If it's changed to carry on as the same ride or in the same paddock, it stays one booking, and the whole takes the new note.
 - A repeat is refused if its first day won't do. A later day that won't do is skipped, and the form lists those beforehand. Its favor is only used on the later days that need it.
 - Suggestions are up to three substitutes, the nearest earlier and later quarter hours between 6am and 9pm, up to two other paddocks, and keeping a horse in the barn. Substitutes that need no asking come first, and then those that are in the barn. An enemy of the horse that's leaving is never suggested.
 - A request holds nothing, and is checked again when it's agreed to. It goes after its first day or if the asker is disabled, and can't be agreed to once their horse has a new owner. An owner can have ten waiting.

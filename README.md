@@ -22,7 +22,7 @@ Open http://127.0.0.1:8081 and sign in as that manager. The first screen lists w
 | A save or a yes books just what was asked for | **Proved** for each minute of its first day and of each repeat that isn't skipped, and no other day changes. A waiting request is proved to be the plan that was sent | Which later days are skipped, and which use the favor, is tested against a model |
 | Only its owner or a manager can change a horse's bookings, unless the owner has asked for that change and the other horse's owner agrees | **Proved** for every mutation | That a request is made in one's own name, and never edited, is checked on every change |
 | Only a manager can change the horses, the paddocks or the time zone | **Proved** for every mutation | |
-| Nobody can change what has already happened | **Proved** for every mutation, even a change of time zone: the same booked minutes have passed before it and after | A booking's note isn't covered, and nor is setting the server's own clock back |
+| Nobody can change what has already happened | **Proved** for every mutation, even a change of time zone: the same booked minutes have passed before it and after, and a booking that's over keeps its times and its note | A booking's note can be changed until it's over. Setting the server's own clock back isn't covered |
 | An edit to a horse or a paddock cancels only time that the manager was shown | **Proved,** of the list that the page sends back | That the page shows that list, and that the owners are told, is only tested |
 | A request is seen only by the two owners and the managers, and news only by its owner | **Proved** of the two functions that open those rows. It's also proved that they make no difference to an owner's other queries, and that anyone else who answers or withdraws a request is refused as if there were none | The lists of requests and of news, a manager's own queries and the other mutations are tested, by playing a scene with and without the secret. Who gets mail is tested by examples |
 | A suggestion is safe | Checked on every call | Which ones are found is only tested |

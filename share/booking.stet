@@ -1,7 +1,7 @@
 // A day's bookings, and where they put each horse.
 import json { Json }
 import ./clock { Span }
-import ./meanings { Slot, is_booked }
+import ./meanings { Slot, is_booked, keeps_what_is_over }
 import ./promises
 import ./yard { HorseId, PaddockId }
 
@@ -38,6 +38,8 @@ pub fn bring_in(edit day: List<Booking>, horse: HorseId, span: Span) {
       == (is_booked(old day, slot)
         and not (slot.horse == horse and slot.activity is not :ride and span.covers(slot.minute)))
   }
+
+  claim keeps_what_is_over(span.from, old day, day)
 
   day = day.flat_map(booking => {
     if booking.horse != horse or booking.is_ride() { return [copy booking] }

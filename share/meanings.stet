@@ -93,9 +93,9 @@ pub spec fn keeps_what_is_over(start: Int, before: [Booking], after: [Booking]) 
   }
 }
 
-// Nothing has been added, and whatever has gone was still to come.
+// Nothing has been added, and whatever has gone or changed was still to come.
 pub spec fn only_loses_from(start: Int, before: [Booking], after: [Booking]) -> Bool {
-  every slot: Slot {
+  keeps_what_is_over(start, before, after) and every slot: Slot {
     is_booked(after, slot) == is_booked(before, slot)
       or (is_booked(before, slot) and slot.minute >= start)
   }

@@ -160,6 +160,23 @@ test "a ride that's over keeps its note when the next one begins as it ends" {
   })
 }
 
+test "a booking that's under way can be given a new note, and a favor leaves that alone" {
+  play(() => {
+    bo = open_stable().bo
+    out = turnout(juniper, orchard, 900, 1200)
+    book(bo, out, date: today)
+    wait(1h)
+    noted = Booking { ..out, note: "Rug on" }
+    expect try_plan(bo, replacing(out, noted, date: today)) == "saved"
+    expect bo.send(Server.bookings.on(today)).bookings == [noted]
+
+    favor = Favor { horse: juniper, paddock: orchard, spans: [during(1000, 1100)] }
+    expect try_plan(bo, Plan { ..adding(ride(juniper, 1500, 1600), date: today), favor }) == "saved"
+    expect bo.send(Server.bookings.on(today)).bookings
+      .has(Booking { ..noted, span: during(900, 1000) })
+  })
+}
+
 test "a booking that's sent again after the server is killed is saved once, and still guarded" {
   play(() => {
     Stable { ann, bo, .. } = stable_with_pair()

@@ -32,12 +32,14 @@ pub fn outcome(yard: Yard, bookings: [Booking], plan: Plan, now: StableTime) -> 
   var day: List<Booking> = copy bookings
   if plan.change.removed is some(booking) { remove(edit day, booking, start) }
   if plan.change.added is some(booking) { add(edit day, yard, booking, start) }
+  if plan.change.removed is some(booking) { keep_what_has_happened(edit day, booking, start) }
   if plan.favor is some(favor) { grant(edit day, yard, favor, start) }
   day
 }
 
 fn grant(edit day: List<Booking>, yard: Yard, favor: Favor, start: Minute) {
   claim if succeeds { changes_only(favor.horse, old day, day) }
+  claim if succeeds { keeps_what_is_over(start, old day, day) }
   claim if succeeds { is_granted(favor, favor.spans, start, old day, day) }
 
   horse = favor.horse
@@ -57,13 +59,10 @@ fn grant(edit day: List<Booking>, yard: Yard, favor: Favor, start: Minute) {
   }
 }
 
-// A booking that's under way keeps the part that has happened.
 fn remove(edit day: List<Booking>, booking: Booking, start: Minute) {
-  claim if succeeds { changes_only(booking.horse, old day, day) }
   claim if succeeds {
-    every slot: Slot {
-      is_booked(day, slot)
-        == any it in old day { books(it, slot) and (it != booking or slot.minute < start) }
+    (old day).has(booking) and booking.span.to > start and every other: Booking {
+      day.has(other) == ((old day).has(other) and other != booking)
     }
   }
 
@@ -73,12 +72,35 @@ fn remove(edit day: List<Booking>, booking: Booking, start: Minute) {
 
   if booking.span.to <= start { fail calls.invalid("That booking is already over.") }
   day.retain(other => other != booking)
-  if Span.between(booking.span.from, start) is some(span) { day.push(Booking { ..booking, span }) }
+}
+
+// Puts back the first part of a booking that was removed while it was under way. If its replacement
+// carries on from there, the two stay one booking.
+fn keep_what_has_happened(edit day: List<Booking>, removed: Booking, start: Minute) {
+  proved require removed.span.to > start
+  claim changes_only(removed.horse, old day, day) and keeps_what_is_over(start, old day, day)
+  claim every slot: Slot {
+    is_booked(day, slot)
+      == (is_booked(old day, slot) or (books(removed, slot) and slot.minute < start))
+  }
+
+  span = Span.between(removed.span.from, start) else return
+  replacement = day.first_where(it => {
+    it.horse == removed.horse and it.activity == removed.activity and it.span.from == start
+  })
+
+  if replacement is some(rest) {
+    day.retain(other => other != rest)
+    day.push(Booking { ..rest, span: Span { from: span.from, to: rest.span.to } })
+  } else {
+    day.push(Booking { ..removed, span })
+  }
 }
 
 // A booking that should already have begun starts now.
 fn add(edit day: List<Booking>, yard: Yard, wanted: Booking, start: Minute) {
   claim if succeeds { changes_only(wanted.horse, old day, day) }
+  claim if succeeds { keeps_what_is_over(start, old day, day) }
   claim if succeeds {
     every slot: Slot {
       is_booked(day, slot)
@@ -88,19 +110,8 @@ fn add(edit day: List<Booking>, yard: Yard, wanted: Booking, start: Minute) {
 
   span = Span.between(max(wanted.span.from, start), wanted.span.to)
     else fail calls.invalid("That time has already passed.")
-  var booking = Booking { ..wanted, span }
+  booking = Booking { ..wanted, span }
   check_can_add(day, yard, booking)
-
-  // If it carries on from one that was under way, the two stay one booking.
-  stump = day.first_where(it => {
-    it.horse == booking.horse and it.activity == booking.activity and it.span.to == start
-  })
-
-  if span.from == start and stump is some(earlier) {
-    booking.span = Span { from: earlier.span.from, to: span.to }
-    day.retain(other => other != earlier)
-  }
-
   day.push(booking)
 }
 

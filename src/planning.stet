@@ -3,7 +3,7 @@ import calls
 import time
 import ../share/booking { Booking }
 import ../share/clock { StableTime }
-import ../share/meanings { is_as_planned, is_day_of }
+import ../share/meanings { is_as_planned, is_day_of, keeps_what_is_over }
 import ../share/plan { Plan }
 import ../share/safety
 import ../share/wording
@@ -99,6 +99,7 @@ pub fn possible_on(
 
   claim if result is some(after) {
     is_as_planned(plan, date, now.start_on(date), bookings, after)
+      and keeps_what_is_over(now.start_on(date), bookings, after)
   }
 
   safe_outcome_on(date, yard, bookings, plan, now) catch _ { return none }
