@@ -1,0 +1,38 @@
+#!/usr/bin/env python3
+"""Has a manager edit a stable whose horses have as many bookings as they may, for 12 weeks.
+
+Nobody else can save anything while an edit runs, and the server gives up on it after ten seconds.
+"""
+import datetime
+
+from built_server import MANAGER, plan, running, signed_in
+
+HORSES, STINTS, DAYS = 16, 24, 84
+FIRST_DAY = datetime.date.today() + datetime.timedelta(days=3)
+
+
+def fill_stable(call):
+    """Each hour the horses go into the field one at a time, and come in again in the same order."""
+    owner_id = call("people/list")[0]["id"]
+    field = call("paddocks/add", paddock={"name": "Field", "capacity": HORSES})
+    for number in range(HORSES):
+        horse = call("horses/add", horse={"name": f"Horse {number}", "owner_id": owner_id})
+        for start in range(number, STINTS * 60, 60):
+            for days in range(0, DAYS, 28):
+                date = FIRST_DAY + datetime.timedelta(days=days)
+                stint = plan(date, horse, {"turnout": field}, start, start + 30, "month")
+                assert call("bookings/save", plan=stint) == []
+
+
+def main():
+    with running():
+        call = signed_in(MANAGER).call
+        fill_stable(call)
+        field = call("paddocks/list")[0]["paddock"]
+        smaller = {**field, "capacity": 2}
+        shown = call("recalls/for_paddock", id=1, edited=smaller)
+        assert len(shown) == (HORSES - 2) * DAYS
+        call("paddocks/update", id=1, shown=shown, change={"was": field, "now": smaller})
+
+
+main()
