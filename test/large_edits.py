@@ -4,6 +4,7 @@
 Nobody else can save anything while an edit runs, and the server gives up on it after ten seconds.
 """
 import datetime
+import timeit
 
 from built_server import MANAGER, plan, running, signed_in
 
@@ -24,15 +25,45 @@ def fill_stable(call):
                 assert call("bookings/save", plan=stint) == []
 
 
+def time_to_foresee(call, route, id, edited):
+    """The best of three tries, since other scripts run beside this one."""
+    return min(timeit.repeat(lambda: call(route, id=id, edited=edited), number=1, repeat=3))
+
+
+def check_no_edit_is_slow(call):
+    """However much an edit cancels, it costs only a few times as much as one that cancels nothing."""
+    field = call("paddocks/list")[0]["paddock"]
+    first = call("horses/list")[0]["horse"]
+    usual = time_to_foresee(call, "recalls/for_paddock", 1, field)
+    for route, details, change in [
+        ("recalls/for_horse", first, {"needs_company": True}),
+        ("recalls/for_horse", first, {"enemies": list(range(2, HORSES + 1))}),
+        ("recalls/for_horse", first, {"has_left": True}),
+        ("recalls/for_paddock", field, {"capacity": HORSES - 1}),
+        ("recalls/for_paddock", field, {"capacity": 1}),
+        ("recalls/for_paddock", field, {"is_closed": True}),
+    ]:
+        edited = {**details, **change}
+        assert len(call(route, id=1, edited=edited)) >= DAYS, change
+        times = time_to_foresee(call, route, 1, edited) / usual
+        print(f"{change}: {times:.1f} times as long as no change")
+        assert times < 10, (change, times)
+
+
+def shrink_the_field(call):
+    field = call("paddocks/list")[0]["paddock"]
+    smaller = {**field, "capacity": 2}
+    shown = call("recalls/for_paddock", id=1, edited=smaller)
+    assert len(shown) == (HORSES - 2) * DAYS
+    call("paddocks/update", id=1, shown=shown, change={"was": field, "now": smaller})
+
+
 def main():
     with running():
         call = signed_in(MANAGER).call
         fill_stable(call)
-        field = call("paddocks/list")[0]["paddock"]
-        smaller = {**field, "capacity": 2}
-        shown = call("recalls/for_paddock", id=1, edited=smaller)
-        assert len(shown) == (HORSES - 2) * DAYS
-        call("paddocks/update", id=1, shown=shown, change={"was": field, "now": smaller})
+        check_no_edit_is_slow(call)
+        shrink_the_field(call)
 
 
 main()
