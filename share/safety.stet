@@ -70,7 +70,7 @@ fn is_safe_at(yard: Yard, bookings: [Booking], minute: Int) -> Bool {
   grazers.all(grazer => hazard_to(yard, grazers, grazer) is none)
 }
 
-fn hazard_to(yard: Yard, grazers: [Grazer], grazer: Grazer) -> Hazard? {
+pub fn hazard_to(yard: Yard, grazers: [Grazer], grazer: Grazer) -> Hazard? {
   claim (result is none) == lemmas.is_well_among(yard, grazers, grazer)
 
   paddock = yard.paddocks.get(grazer.paddock) else return :closed

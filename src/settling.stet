@@ -1,10 +1,10 @@
 // Makes a day safe again after the yard has changed under it. It only ever takes time away, since
 // sending a horse somewhere new is for its owner to decide.
-import ../share/booking { Booking, bring_in, grazers_at }
+import ../share/booking { Booking, Grazer, bring_in, grazers_at }
 import ../share/clock { Minute, Span }
 import ../share/meanings { Slot, includes, is_booked, only_loses_from }
-import ../share/safety { Problem }
-import ../share/yard { HorseId, Yard }
+import ../share/safety { Hazard }
+import ../share/yard { HorseId, PaddockId, Yard }
 
 pub data Loss { horse: HorseId, span: Span }
 pub data Settled { bookings: List<Booking>, losses: List<Loss> = [] }
@@ -16,19 +16,17 @@ pub fn settle(yard: Yard, bookings: [Booking], start: Minute, edited: HorseId?) 
   claim lists_its_losses(bookings, result)
 
   var day = without_void_bookings(yard, bookings, start)
+  if safety.is_safe(yard, day.bookings, start) { return day }
 
-  // Bringing one horse in can leave another alone. Each round takes a minute or more, so this ends.
-  while not safety.is_safe(yard, day.bookings, start) {
+  for loss in cures(yard, day.bookings, start, edited) {
     invariant only_loses_from(start, bookings, day.bookings)
     invariant lists_its_losses(bookings, day)
 
-    problem = safety.problems(yard, day.bookings, start).first()
-      else panic("no change to the yard books a horse twice")
-    loss = cure(day.bookings, problem, edited)
     bring_in(edit day.bookings, loss.horse, loss.span)
     day.losses.push(loss)
   }
 
+  if not safety.is_safe(yard, day.bookings, start) { panic("every hazard has been cured") }
   day
 }
 
@@ -56,26 +54,56 @@ fn without_void_bookings(yard: Yard, bookings: [Booking], start: Minute) -> Sett
   day
 }
 
-fn cure(bookings: [Booking], problem: Problem, edited: HorseId?) -> Loss {
-  match problem.hazard {
-    :alone(horse) => Loss { horse, span: problem.span }
-    :enemies(a, b) => Loss { horse: if edited == a { a } else { b }, span: problem.span }
-    :crowded | :closed => last_one_in(bookings, problem)
+// The paddock time that has to go. Bringing a horse in only affects that paddock at that time, so
+// one pass through the day is enough.
+fn cures(yard: Yard, bookings: [Booking], start: Minute, edited: HorseId?) -> List<Loss> {
+  claim every loss in result { loss.span.from >= start }
+
+  by_arrival = bookings.sorted_by(it => it.span.from)
+  var losses = List<Loss>(), latest = Map<HorseId, Int>()
+  for span in safety.steady_spans(bookings, start) {
+    var herds = Map<PaddockId, List<Grazer>>()
+    for grazer in grazers_at(by_arrival, span.from) {
+      herds.get_or_insert(grazer.paddock, []).push(grazer)
+    }
+
+    for horse in herds.values().flat_map(herd => to_keep_in(yard, herd, edited)) {
+      if latest.get(horse) is some(i) and losses[i].span.to == span.from {
+        losses[i].span = Span { from: losses[i].span.from, to: span.to }
+      } else {
+        latest[horse] = losses.size
+        losses.push(Loss { horse, span })
+      }
+    }
   }
+
+  losses
 }
 
-// The horse that came into the paddock last makes room, until the problem or its own time ends.
-fn last_one_in(bookings: [Booking], problem: Problem) -> Loss {
-  herd = grazers_at(bookings, problem.span.from).map(grazer => grazer.horse)
-  turnouts = bookings.filter(it => {
-    it.paddock() == problem.paddock and it.span.covers(problem.span.from) and herd.has(it.horse)
-  })
+// Takes horses out of one paddock until the rest are safe, since bringing one in can leave another
+// alone. `herd` is in the order that they arrive.
+fn to_keep_in(yard: Yard, take herd: List<Grazer>, edited: HorseId?) -> List<HorseId> {
+  var kept_in = List<HorseId>()
+  while first_hazard(yard, herd) is some(hazard) {
+    horse = match hazard {
+      :alone(lonely) => lonely
+      :enemies(a, b) => if edited == a { a } else { b }
+      :crowded | :closed => herd[herd.size - 1].horse
+    }
 
-  last = turnouts.sorted_by(it => it.span.from).last() else panic("a problem has a horse in it")
-  Loss {
-    horse: last.horse,
-    span: Span { from: problem.span.from, to: min(problem.span.to, last.span.to) },
+    herd.retain(it => it.horse != horse)
+    kept_in.push(horse)
   }
+
+  kept_in
+}
+
+fn first_hazard(yard: Yard, herd: [Grazer]) -> Hazard? {
+  for grazer in herd {
+    if safety.hazard_to(yard, herd, grazer) is some(hazard) { return hazard }
+  }
+
+  none
 }
 
 spec fn lists_its_losses(before: [Booking], settled: Settled) -> Bool {

@@ -47,7 +47,7 @@ test "in a paddock that has shrunk, the last horse in makes room" {
     turnout(pepper, orchard, 1100, 1600),
     turnout(biscuit, meadow, 1100, 1200),
   ]
-  expect lost(yard, pair + relay) == ["Biscuit 10am–11am", "Pepper 11am–3pm", "Pepper 3pm–4pm"]
+  expect lost(yard, pair + relay) == ["Biscuit 10am–11am", "Pepper 11am–4pm"]
 }
 
 test "settling keeps the past, adds nothing, and reports all that it takes" (
@@ -64,5 +64,18 @@ test "settling keeps the past, adds nothing, and reports all that it takes" (
     })
 
     expect grazers_at(bookings, minute) == kept
+  }
+}
+
+test "settling takes a horse's time only where its paddock wasn't safe, and leaves the rest" (
+  drawn: List<Drawn>,
+) {
+  before = drawn_day(drawn)
+  problems = safety.problems(small_yard(), before, 0)
+  for loss in settle(small_yard(), before, 0, none).losses {
+    for minute in loss.span.from..loss.span.to {
+      place = grazers_at(before, minute).first_where(it => it.horse == loss.horse)?.paddock
+      expect problems.any(it => it.paddock == place and it.span.covers(minute))
+    }
   }
 }
