@@ -3,7 +3,7 @@ import ../share/examples { biscuit, juniper }
 import ./horses
 import ./main { play }
 import ./people
-import ./requests { ask_for }
+import ./requests { ask_for, ride_covered_by }
 import ./stable { Stable, stable_with_pair }
 
 with scenarios
@@ -63,5 +63,18 @@ test "a yes is mailed to whoever asked, and to nobody else" {
     expect mail_to("bo", since)[0]
       == "cy said yes. Juniper has a ride, 10am–11am. Biscuit goes into Orchard for company, 10am–11am."
     expect since.outgoing_calls("MAIL").size == 1
+  })
+}
+
+test "an owner who asks the same thing over and over can't flood another's mail" {
+  play(() => {
+    Stable { bo, .. } = stable_with_pair()
+    since = checkpoint()
+    for _ in 0..60 {
+      _ = bo.post_call(Server.requests.ask(ride_covered_by(biscuit), ""))
+    }
+
+    wait(5m)
+    expect since.outgoing_calls("MAIL cy@example.com").size == 50
   })
 }
