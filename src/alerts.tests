@@ -1,5 +1,6 @@
 import server/scenarios { Checkpoint, checkpoint, last_as_reply, wait }
-import ../share/examples { biscuit, juniper }
+import ../share/examples { biscuit, juniper, pepper, ride }
+import ../share/plan { Change, Plan }
 import ./horses
 import ./main { play }
 import ./people
@@ -76,5 +77,31 @@ test "an owner who asks the same thing over and over can't flood another's mail"
 
     wait(5m)
     expect since.outgoing_calls("MAIL cy@example.com").size == 50
+  })
+}
+
+// `ask` picks the request, and `withdraws` whether it's taken back at once.
+data Pestering { ask: u8, withdraws: Bool }
+type Pesterings = List<Pestering> where 1 <= it.size <= 4
+
+test "however an owner asks, they cause at most 50 mails in a day" (habit: Pesterings) {
+  set_time_limit(2m)
+  play(() => {
+    Stable { bo, .. } = stable_with_pair()
+    since = checkpoint()
+    for turn in 0..60 {
+      Pestering { ask, withdraws } = habit[turn % habit.size]
+      plan = Plan {
+        ..ride_covered_by([biscuit, pepper][ask % 2]),
+        change: Change.adding(ride(juniper, 1000, 1001 + ask % 50)),
+      }
+
+      _ = bo.post_call(Server.requests.ask(plan, "{turn}"))
+      if not withdraws { continue }
+      for it in bo.send(Server.requests.list()) { bo.send(Server.requests.withdraw(it.id)) }
+    }
+
+    wait(5m)
+    expect since.outgoing_calls("MAIL").size == 50
   })
 }
