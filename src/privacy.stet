@@ -16,7 +16,7 @@ import ./paddocks
 import ./previews
 import ./requests
 import ./roles { Role }
-import ./state { NewsTable, Request, State }
+import ./state { NewsTable, Request, State, Tally }
 import ./time_zone
 
 // The other queries that an owner may call. Add a case for each new one.
@@ -71,12 +71,14 @@ pub fn requests_and_news_change_no_reply(
   query: Query,
   take other_requests: store.Table<Text, Private<Request>>,
   take other_news: NewsTable,
+  take other_tallies: store.Table<Text, Tally>,
 ) -> ProofOnly<Bool> fails nothing {
   claim result
 
   before = reply_to(db, user, now, query)
   db.requests = other_requests
   db.news = other_news
+  db.tallies = other_tallies
   after = reply_to(db, user, now, query)
   proof_only(identical(before, after))
 }

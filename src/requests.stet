@@ -13,9 +13,12 @@ import ./alerts
 import ./news
 import ./planning
 import ./rules
-import ./state { Request, State }
+import ./state { Request, State, Tally }
 
 const most_open_requests = 10
+
+// Each one is mailed, even if it's then withdrawn.
+const most_requests_in_a_day = 50
 
 // How the user comes into a request. Only a manager is ever an onlooker.
 pub type Part = asker | helper | onlooker
@@ -64,12 +67,29 @@ export mutation ask(user: User, edit db: State, edit tx: Tx, plan: Plan, message
     fail calls.invalid("You have {most_open_requests} requests waiting. Withdraw one first.")
   }
 
+  count_request(edit db, user, clock.date)
   request = Request { date: plan.date, change: plan.change, favor, repeat: plan.repeat, message }
   db.requests.insert(tx.new_id(), Private(user.id, request))
 
   (asker, day) = (account.name_of(db, user.id), wording.date_text(plan.date))
   text = "{asker} asks whether you'd agree to this for {day}. {wording.plan_text(yard, plan, [])}"
   alerts.send(edit tx, yard.owner_of(favor.horse) else "", "A favor for {day}", text)
+}
+
+fn count_request(edit db: State, user: User, today: time.Date) {
+  made = if db.tallies.get(user.id) is some(tally) and tally.date == today {
+    tally.count
+  } else {
+    0
+  }
+
+  if made >= most_requests_in_a_day {
+    fail calls.invalid(
+      "You've made {most_requests_in_a_day} requests today. Ask a manager to book it."
+    )
+  }
+
+  db.tallies.put(user.id, Tally { date: today, count: made + 1 })
 }
 
 fn drop_own(edit db: State, user: User, is_unwanted: fn(Request) -> Bool) {

@@ -95,6 +95,21 @@ test "nobody can ask for another's horse, for something unsafe, or without end" 
   })
 }
 
+test "an owner can make 50 requests in a day, whatever the others have made" {
+  play(() => {
+    Stable { ann, bo, .. } = stable_with_pair()
+    for _ in 0..50 { _ = ask_for(biscuit, bo) }
+    expect bo.send(Server.requests.ask(ride_covered_by(biscuit), "")) fails e
+      and e.message == "You've made 50 requests today. Ask a manager to book it."
+    expect seen_by(bo).size == 1
+
+    anns = Plan { ..ride_covered_by(biscuit), change: adding(ride(willow, 1000, 1100)).change }
+    ann.send(Server.requests.ask(anns, ""))
+    wait(15h)
+    _ = ask_for(biscuit, bo)
+  })
+}
+
 test "a yes is refused if the request has gone stale" {
   play(() => {
     Stable { manager, bo, cy, .. } = stable_with_pair()

@@ -36,6 +36,9 @@ pub fn Request.plan(self) -> Plan {
   Plan { date: @date, change: @change, favor: @favor, repeat: @repeat }
 }
 
+// How many requests someone made on the last day that they made any.
+pub data Tally { date: time.Date, count: Int }
+
 pub data News { text: Text, date: time.Date, sent: Moment }
 
 // By whom it's for, and then its id.
@@ -56,6 +59,9 @@ pub type State {
   // By id. Each is owned by whoever asked, and goes when it's answered.
   pub requests: store.Table<Text, Private<Request>> = store.Table(),
   pub news: NewsTable = store.Table(),
+
+  // By user id.
+  pub tallies: store.Table<Text, Tally> = store.Table(),
 }
 
 pub State is store.Tables
@@ -99,7 +105,7 @@ pub State is saved_state.Stored {
   // is broken. For those that say `keeps_rule`, it's also proved that no change can break them.
   fn rules(before: State, after: State, edit tx: saved_state.Tx) {
     // A new table won't compile until it's listed here. Give it a rule, or write `name: _`.
-    State { zone, names, paddocks, horses, days, requests, news: _ } = after
+    State { zone, names, paddocks, horses, days, requests, news: _, tallies: _ } = after
     (yard, now) = (after.yard(), after.clock(tx.now))
     is_manager = tx.role >= Role.manager.rank
 
