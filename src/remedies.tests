@@ -93,6 +93,11 @@ test "an enemy is offered another time, another paddock, or the part that's free
     == ["Orchard 7am–9am", "Orchard 3pm–5pm", "Meadow 2pm–4pm", "Duke waits in the barn, 2pm–3pm"]
 }
 
+test "staying in the barn isn't offered for all that's left of a booking that has begun" {
+  expect offers(situation_of(pair), adding(turnout(duke, orchard, 800, 1200), date: today))
+    == ["Orchard 3pm–7pm", "Meadow 8am–12pm"]
+}
+
 test "canceling the only companion is offered a substitute, or bringing the other in too" {
   expect offers(situation_of(pair), canceling(turnout(juniper, orchard, 900, 1500))) == [
     "Biscuit goes into Orchard for company, 9am–3pm",
