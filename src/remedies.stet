@@ -1,7 +1,9 @@
 // Looks for other plans that would be safe, when the one that someone wants isn't.
 import ../share/booking { Booking }
 import ../share/clock { Span, StableTime, joined }
+import ../share/meanings
 import ../share/plan { Change, Favor, Plan }
+import ../share/promises
 import ../share/safety { Problem }
 import ../share/yard { HorseId, Yard }
 import ./day_edits
@@ -16,6 +18,19 @@ const quarter_hour = 15
 // it.
 pub fn find(situation: Situation, wanted: Plan) -> List<Plan> {
   claim every remedy in result { works(situation, remedy) }
+
+  // Nobody who wants paddock time is offered a plan in which their horse never gets there.
+  claim every remedy in result {
+    if remedy.change.added is some(added) and added.activity is :turnout(paddock) {
+      outcome_of(situation, remedy) is some(day) and any minute: Int {
+        minute >= situation.now.start_on(remedy.date)
+          and meanings.includes(added.span, minute)
+          and any it in day {
+            it.horse == added.horse and promises.puts_in(day, it, paddock, minute)
+          }
+      }
+    }
+  }
 
   Situation { yard, bookings, now, .. } = situation
   after = day_edits.outcome(yard, bookings, wanted, now) catch _ { return [] }
@@ -43,9 +58,13 @@ fn first_that_work(most: Int, situation: Situation, proposals: [Plan]) -> List<P
 }
 
 fn works(situation: Situation, plan: Plan) -> Bool {
+  after = outcome_of(situation, plan) else return false
+  safety.is_safe(situation.yard, after, situation.now.start_on(plan.date))
+}
+
+fn outcome_of(situation: Situation, plan: Plan) -> List<Booking>? {
   Situation { yard, bookings, now, .. } = situation
-  after = day_edits.outcome(yard, bookings, plan, now) catch _ { return false }
-  safety.is_safe(yard, after, now.start_on(plan.date))
+  day_edits.outcome(yard, bookings, plan, now) catch _ { return none }
 }
 
 // Horses that could keep the lonely one company, with those that are least trouble first.
