@@ -37,7 +37,7 @@ Nobody joins without an invitation, since the calendar shows when horses are out
 - A ride takes a horse out of its paddock, and it goes back afterward if it has time left there. So canceling a ride can be refused too.
 - A booking that should already have begun starts now. Changing or canceling one that's under way keeps the part that has happened. That goes for a request that's agreed to late, too. If it's changed to carry on as the same ride or in the same paddock, it stays one booking, and the whole takes the new note.
 - A repeat is refused if its first day won't do. A later day that won't do is skipped, and the form lists those beforehand. Its favor is only used on the later days that need it.
-- Suggestions are up to three substitutes, the nearest earlier and later quarter hours between 6am and 9pm, up to two other paddocks, and keeping a horse in the barn. Substitutes that need no asking come first, and then those that are in the barn. An enemy of the horse that's leaving is never suggested.
+- Suggestions are up to three substitutes, the nearest earlier and later quarter hours between 6am and 9pm, up to two other paddocks, and keeping a horse in the barn. Substitutes that need no asking come first, and then those that are in the barn. An enemy of the horse that's leaving is never suggested, and nor is paddock time that the horse would spend wholly in the barn or on a ride.
 - A request holds nothing, and is checked again when it's agreed to. It goes after its first day or if the asker is disabled, and can't be agreed to once their horse has a new owner. An owner can have ten waiting, and can make 50 in a day, counting any that they withdraw.
 - When an edit makes booked time unsafe, only that time is canceled. Of two new enemies the one that was edited stays in, and in a paddock that has shrunk, the last to arrive. Any horse that's then alone stays in too. The edit is refused if it would cancel more than the manager was shown.
 - Horses and paddocks are never deleted. A horse that has left, or a paddock that's closed, loses its bookings from then on, and they don't come back if that's undone.

@@ -25,7 +25,7 @@ Open http://127.0.0.1:8081 and sign in as that manager. The first screen lists w
 | Nobody can change what has already happened | **Proved** for every mutation, even a change of time zone: the same booked minutes have passed before it and after, and a booking that's over keeps its times and its note | A booking's note can be changed until it's over. Setting the server's own clock back isn't covered |
 | An edit to a horse or a paddock cancels only time that the manager was shown | **Proved,** of the list that the page sends back | That the page shows that list, and that the owners are told, is only tested |
 | A request is seen only by the two owners and the managers, and news only by its owner | **Proved** of the two functions that open those rows. It's also proved that they make no difference to an owner's other queries, and that anyone else who answers or withdraws a request is refused as if there were none | The lists of requests and of news, a manager's own queries and the other mutations are tested, by playing a scene with and without the secret. Who gets mail is tested by examples |
-| A suggestion is safe | Checked on every call | Which ones are found is only tested |
+| A suggestion is safe, and one for paddock time gets the horse into the paddock | Checked on every call | Which ones are found is only tested |
 | The rules hold when people act at once | The store makes changes one at a time | Tested, in simulation and on the built server, where owners race each other, a yes and a manager's edit |
 
 Every proof takes the stable's time as given. Working that out from its zone is only tested. The proofs are about changes, so they say nothing of rows that an earlier release saved.

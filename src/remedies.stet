@@ -1,6 +1,6 @@
 // Looks for other plans that would be safe, when the one that someone wants isn't.
-import ../share/booking { Booking }
-import ../share/clock { Span, StableTime, joined }
+import ../share/booking { Booking, Grazer, grazers_at }
+import ../share/clock { Minute, Span, StableTime, joined }
 import ../share/meanings
 import ../share/plan { Change, Favor, Plan }
 import ../share/promises
@@ -59,7 +59,16 @@ fn first_that_work(most: Int, situation: Situation, proposals: [Plan]) -> List<P
 
 fn works(situation: Situation, plan: Plan) -> Bool {
   after = outcome_of(situation, plan) else return false
-  safety.is_safe(situation.yard, after, situation.now.start_on(plan.date))
+  start = situation.now.start_on(plan.date)
+  safety.is_safe(situation.yard, after, start) and gets_out(plan.change, after, start)
+}
+
+// Paddock time that's all spent in the barn, or on a ride, is safe but no use.
+fn gets_out(change: Change, day: [Booking], start: Minute) -> Bool {
+  added = change.added else return true
+  grazer = Grazer { horse: added.horse, paddock: added.paddock() else return true }
+  safety.steady_spans(day, start)
+    .any(span => added.span.covers(span.from) and grazers_at(day, span.from).has(grazer))
 }
 
 fn outcome_of(situation: Situation, plan: Plan) -> List<Booking>? {
@@ -116,14 +125,9 @@ fn instead(wanted: Plan, added: Booking) -> Plan? {
 // Keeps one horse in while the trouble lasts: the plan's own, or one that would be left alone.
 fn stays_in_the_barn(wanted: Plan, problems: [Problem]) -> List<Plan> {
   spans = joined(problems.map(problem => problem.span))
-  var horses = List<HorseId>()
-  leaves_nothing =
-    wanted.change.added is some(added) and spans.any(it => it.within(added.span) == added.span)
-  if not leaves_nothing { horses.push(wanted.change.horse) }
+  var horses: List<HorseId> = [wanted.change.horse]
   for problem in problems {
-    if problem.hazard is :alone(horse) and horse != wanted.change.horse and not horses.has(horse) {
-      horses.push(horse)
-    }
+    if problem.hazard is :alone(horse) and not horses.has(horse) { horses.push(horse) }
   }
 
   horses.filter_map(horse => Plan { ..wanted, favor: try Favor.over(spans, horse, none) })

@@ -98,6 +98,14 @@ test "staying in the barn isn't offered for all that's left of a booking that ha
     == ["Orchard 3pm–7pm", "Meadow 8am–12pm"]
 }
 
+test "paddock time that a ride would take all of isn't offered" {
+  ridden = situation_of(pair + [ride(duke, 1000, 1100)])
+  expect offers(ridden, adding(turnout(duke, orchard, 1100, 1200)))
+    == ["Orchard 8am–9am", "Orchard 3pm–4pm", "Meadow 11am–12pm"]
+  expect not offers(ridden, adding(turnout(duke, orchard, 900, 1200)))
+    .any(it => it.contains("barn"))
+}
+
 test "canceling the only companion is offered a substitute, or bringing the other in too" {
   expect offers(situation_of(pair), canceling(turnout(juniper, orchard, 900, 1500))) == [
     "Biscuit goes into Orchard for company, 9am–3pm",
