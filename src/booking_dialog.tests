@@ -4,7 +4,7 @@ import server/scenarios { TestClient, becomes_true, wait }
 import ../share/examples { biscuit, duke, juniper, meadow, orchard, ride, turnout, willow }
 import ./calendar { lanes_in }
 import ./main { play }
-import ./stable { Stable, book, diary, open_stable, stable_with_pair, today }
+import ./stable { Stable, book, diary, open_stable, stable_with_pair, today, tomorrow }
 
 with scenarios, test_tabs
 
@@ -220,5 +220,20 @@ test "today's booking starts out at the next quarter hour, and one that has begu
     expect verdict(tab).ends_with("It's already 11:20am, so this counts from now on.")
     tab.click("Book it")
     expect lanes_in(tab, "Rides") == ["Juniper Ride 11:20am–12:30pm"]
+  })
+}
+
+test "after Back, canceling still names the day that it would cancel" {
+  play(() => {
+    bo = open_stable().bo
+    for date in [today, tomorrow] { book(bo, ride(juniper, 1000, 1100), date: date) }
+    tab = bo.open_tab("/")
+    tab.click("Tuesday, March 2, 2027")
+    tab.click("Change Juniper, Ride, 10am–11am")
+    tab.back()
+    tab.click("Cancel this booking")
+    expect tab.is_visible("Ride, 10am–11am, on Tuesday, March 2, 2027.")
+    tab.click("Yes, cancel it")
+    expect diary(bo, juniper) == [] and diary(bo, juniper, date: today) == ["Ride 10am–11am"]
   })
 }
