@@ -237,3 +237,27 @@ test "after Back, canceling still names the day that it would cancel" {
     expect diary(bo, juniper) == [] and diary(bo, juniper, date: today) == ["Ride 10am–11am"]
   })
 }
+
+test "whatever day the calendar moves to, the dialog names the one that it changes" {
+  play(() => {
+    bo = open_stable().bo
+    days = today.through(today.plus_days(2) else never)
+    for date in days { book(bo, ride(juniper, 1000, 1100), date: date) }
+    tab = bo.open_tab("/")
+    tab.click("Tuesday, March 2, 2027")
+    tab.click("Wednesday, March 3, 2027")
+    tab.back()
+    tab.click("Change Juniper, Ride, 10am–11am")
+    match each("stays", "back", "forward") {
+      "back" => tab.back()
+      "forward" => tab.forward()
+      else => {}
+    }
+
+    is_canceling = each(true, false)
+    if is_canceling { tab.click("Cancel this booking") } else { tab.type("Until", "11:30") }
+    expect tab.has_text(css("dialog"), "Tuesday, March 2, 2027")
+    tab.click(if is_canceling { "Yes, cancel it" } else { "Save" })
+    expect days.filter(date => diary(bo, juniper, date: date) != ["Ride 10am–11am"]) == [tomorrow]
+  })
+}
