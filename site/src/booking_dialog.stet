@@ -5,7 +5,7 @@ import widgets/dialog
 import ../../share/booking { Booking }
 import ../../share/plan { Change, Plan, Repeat }
 import ../../share/wording
-import ../../src/bookings { DaySheet }
+import ../../share/yard { HorseId, Yard }
 import ./booking_entry { Entry }
 import ./plan_form { PlanForm }
 
@@ -16,13 +16,14 @@ pub fn Opening.changing(booking: Booking, date: time.Date) -> Opening {
   Opening { entry: Entry.of(booking, date), saved: booking }
 }
 
-pub view BookingDialog(sheet: DaySheet, opening: Opening, on.close) {
+// This isn't given the calendar's day, since Back changes that while the dialog is open.
+pub view BookingDialog(yard: Yard, bookable: List<HorseId>, opening: Opening, on.close) {
   var entry = opening.entry
   var is_canceling = false
   var repeat = Repeat.once
   live plan = plan_for(@entry, opening.saved, @is_canceling, @repeat)
 
-  horse = sheet.yard.horse_name(@entry.horse)
+  horse = yard.horse_name(@entry.horse)
   what = if @entry.is_ride { "ride" } else { "paddock time" }
   (title, verb) = match opening.saved {
     none => (if @entry.is_ride { "Book a ride" } else { "Book paddock time" }, "Book it")
@@ -33,21 +34,24 @@ pub view BookingDialog(sheet: DaySheet, opening: Opening, on.close) {
   <dialog.Dialog class="booking" aria-label={title} on.close={on.close()}>
     <h2>{title}</h2>
     <PlanForm
-      yard={sheet.yard}
+      yard={yard}
       wanted={@plan}
       verb={verb}
-      on.move={@entry = Entry.of(value, @entry.date else sheet.date)}
+      on.move={@entry = Entry.of(value, @entry.date)}
       on.close={on.close()}
     >
       view fields() {
-        if @is_canceling and opening.saved is some(saved) {
+        if opening.saved is some(saved) and opening.entry.date is some(date) {
           <p>
-            "{wording.place_text(sheet.yard, saved)}, {saved.span.text()}, on {locale.date(sheet.date, :full)}."
+            "{wording.place_text(yard, saved)}, {saved.span.text()}, on {locale.date(date, :full)}."
           </p>
+        }
+        if @is_canceling {
           <div class="entry-fields"><RepeatField repeat={edit @repeat}/></div>
         } else {
           <EntryFields
-            sheet={sheet}
+            yard={yard}
+            bookable={bookable}
             entry={edit @entry}
             repeat={edit @repeat}
             is_new={opening.saved is none}
@@ -74,14 +78,14 @@ fn plan_for(entry: Entry, saved: Booking?, is_canceling: Bool, repeat: Repeat) -
   }
 }
 
-view EntryFields(sheet: DaySheet, edit entry: Entry, edit repeat: Repeat, is_new: Bool) {
+view EntryFields(yard: Yard, bookable: List<HorseId>, edit entry: Entry, edit repeat: Repeat, is_new: Bool) {
   <div class="entry-fields">
     if is_new {
       <label>
         "Horse"
         <select name="horse" value={edit @entry.horse}>
-          for horse in sheet.bookable key horse {
-            <option value="{Int(horse)}">{sheet.yard.horse_name(horse)}</option>
+          for horse in bookable key horse {
+            <option value="{Int(horse)}">{yard.horse_name(horse)}</option>
           }
         </select>
       </label>
@@ -93,7 +97,7 @@ view EntryFields(sheet: DaySheet, edit entry: Entry, edit repeat: Repeat, is_new
       <label>
         "Paddock"
         <select value={edit @entry.paddock}>
-          for id, paddock in sheet.yard.paddocks if not paddock.is_closed key id {
+          for id, paddock in yard.paddocks if not paddock.is_closed key id {
             <option value="{Int(id)}">{paddock.name}</option>
           }
         </select>

@@ -15,7 +15,7 @@ pub data Entry {
   note: Text,
 }
 
-pub fn Entry.of(booking: Booking, date: time.Date) -> Entry {
+pub fn Entry.of(booking: Booking, date: time.Date?) -> Entry {
   Entry {
     horse: booking.horse,
     is_ride: booking.is_ride(),
