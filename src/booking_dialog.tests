@@ -183,6 +183,28 @@ test "a substitute that was picked drops out once it's no longer needed" {
   })
 }
 
+// Cy is booking tomorrow's ride for Biscuit, who is Willow's only company.
+fn cy_books_a_ride() -> (TestClient, BrowserTab) {
+  Stable { ann, cy, .. } = open_stable()
+  book(cy, turnout(biscuit, orchard, 900, 1500))
+  book(ann, turnout(willow, orchard, 900, 1500))
+  tab = open_tomorrow(cy)
+  tab.click("Book a ride for Biscuit")
+  (cy, tab)
+}
+
+test "a substitute that was picked for one day isn't booked on another, on a slow line" {
+  play(() => {
+    (cy, tab) = cy_books_a_ride()
+    tab.click("Duke comes for company")
+    tab.set_network(:late_reply(2s), only: "previews/suggestions")
+    tab.type("Date", "2027-03-03")
+    tab.press_in("Date", "enter")
+    wait(10s)
+    expect diary(cy, duke, date: tomorrow.plus_days(1) else never) == []
+  })
+}
+
 test "an enemy is sent to the paddock that's suggested" {
   play(() => {
     tab = open_tomorrow(stable_with_pair().cy)
