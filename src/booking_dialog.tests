@@ -1,7 +1,9 @@
 // Scenes in the dialog that makes, changes and cancels a booking.
 import test_tabs { BrowserTab, css }
 import server/scenarios { TestClient, becomes_true, wait }
+import ../share/booking { Booking }
 import ../share/examples { biscuit, duke, juniper, meadow, orchard, ride, turnout, willow }
+import ./bookings
 import ./calendar { lanes_in }
 import ./main { play }
 import ./stable { Stable, book, diary, open_stable, stable_with_pair, today, tomorrow }
@@ -203,6 +205,43 @@ test "a substitute that was picked for one day isn't booked on another, on a slo
     wait(10s)
     expect diary(cy, duke, date: tomorrow.plus_days(1) else never) == []
   })
+}
+
+// Returns what's booked once Cy has changed a field, picked a suggestion and saved.
+fn booked_in_a_hurry(field: Str, typed: Str, suggestion: Str, is_slow: Bool) -> List<Booking> {
+  var booked = List<Booking>()
+  play(() => {
+    (cy, tab) = cy_books_a_ride()
+    is_favor = suggestion.ends_with("company")
+    if is_favor { tab.click(suggestion) }
+    if is_slow {
+      tab.set_network(:late_reply(2s), only: "previews/suggestions")
+    }
+
+    tab.type(field, typed)
+    if not is_favor { tab.click(suggestion) }
+    tab.press_in("Note", "enter")
+    wait(10s)
+    if tab.is_visible("Book it") { tab.click("Book it") }
+    for date in tomorrow.through(tomorrow.plus_days(1) else never) {
+      booked += cy.send(Server.bookings.on(date)).bookings
+    }
+  })
+
+  booked
+}
+
+test "the same is booked whether or not the suggestions have caught up with the fields" {
+  (field, typed, suggestion) = each(
+    ("Date", "2027-03-03", "Duke comes for company"),
+    ("Horse", "Duke", "Duke comes for company"),
+    ("Until", "10:30", "Duke comes for company"),
+    ("Until", "11:30", "Duke comes for company"),
+    ("Note", "Lesson", "Duke comes for company"),
+    ("Note", "Lesson", "Make it 3pm–4pm"),
+  )
+  expect booked_in_a_hurry(field, typed, suggestion, true)
+    == booked_in_a_hurry(field, typed, suggestion, false)
 }
 
 test "an enemy is sent to the paddock that's suggested" {
