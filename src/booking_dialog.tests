@@ -232,13 +232,14 @@ fn booked_in_a_hurry(field: Str, typed: Str, suggestion: Str, is_slow: Bool) -> 
 }
 
 test "the same is booked whether or not the suggestions have caught up with the fields" {
+  // Only one query is late, and each letter sends one.
   (field, typed, suggestion) = each(
     ("Date", "2027-03-03", "Duke comes for company"),
     ("Horse", "Duke", "Duke comes for company"),
     ("Until", "10:30", "Duke comes for company"),
     ("Until", "11:30", "Duke comes for company"),
-    ("Note", "Lesson", "Duke comes for company"),
-    ("Note", "Lesson", "Make it 3pm–4pm"),
+    ("Note", "A", "Duke comes for company"),
+    ("Note", "A", "Make it 3pm–4pm"),
   )
   expect booked_in_a_hurry(field, typed, suggestion, true)
     == booked_in_a_hurry(field, typed, suggestion, false)

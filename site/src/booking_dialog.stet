@@ -37,7 +37,7 @@ pub view BookingDialog(yard: Yard, bookable: List<HorseId>, opening: Opening, on
       yard={yard}
       wanted={@plan}
       verb={verb}
-      on.move={@entry = Entry.of(value, @entry.date)}
+      on.move={@entry = @entry.moved_to(value)}
       on.close={on.close()}
     >
       view fields() {

@@ -15,7 +15,7 @@ pub data Entry {
   note: Text,
 }
 
-pub fn Entry.of(booking: Booking, date: time.Date?) -> Entry {
+pub fn Entry.of(booking: Booking, date: time.Date) -> Entry {
   Entry {
     horse: booking.horse,
     is_ride: booking.is_ride(),
@@ -36,6 +36,16 @@ pub fn Entry.suggested(sheet: DaySheet, horse: HorseId, paddock: PaddockId?) -> 
   span = Span { from, to: min(from + length, minutes_in_day) }
   activity = if paddock is some(id) { booking.Activity.turnout(id) } else { booking.Activity.ride }
   Entry.of(Booking { horse, activity, span }, date)
+}
+
+// Takes only a suggestion's time and place, since the rest may have been typed after it was made.
+pub fn Entry.moved_to(self, suggested: Booking) -> Entry {
+  Entry {
+    ..self,
+    paddock: suggested.paddock(),
+    from: time_of_day(suggested.span.from),
+    to: time_of_day(suggested.span.to),
+  }
 }
 
 // This is none until every field has been filled in properly.

@@ -33,8 +33,11 @@ pub view PlanForm(
   live latest = Server.previews.of(@plan)
   live preview = calls.keep_previous(@latest)
 
-  // While a preview is on its way the button stays on, since the server checks again anyway.
-  live is_blocked = @plan is none or (@latest is some(outcome) and not is_safe(outcome))
+  // While a preview is on its way the button stays on, since the server checks again anyway. But
+  // the server would save a favor that's no longer needed, so that has to have been offered anew.
+  live is_blocked = @plan is none
+    or (@latest is some(outcome) and not is_safe(outcome))
+    or (@chosen is not none and @suggestions.is_stale)
 
   fn send() {
     ready = copy (@plan else return)
