@@ -1,6 +1,7 @@
 // Scenes that read the calendar back.
 import test_tabs { BrowserTab, css }
 import server/scenarios { becomes_true, wait }
+import ../share/booking { Booking }
 import ../share/examples { biscuit, duke, juniper, meadow, orchard, ride, turnout, willow }
 import ./main { play }
 import ./stable { Stable, book, open_stable, stable_with_pair, today }
@@ -119,5 +120,17 @@ test "a ride is among the moves, whether it was booked before or after the paddo
       "11am Duke to Meadow",
       "12pm Duke to the barn",
     ]
+  })
+}
+
+test "the keyboard can reach the times and the note of another owner's short ride" {
+  play(() => {
+    Stable { ann, cy, .. } = open_stable()
+    book(cy, Booking { ..ride(duke, 1000, 1015), note: "Vet trot-up" })
+    tab = ann.open_tab("/?day=2027-03-02")
+    tab.focus("Book time in Meadow")
+    tab.press("tab")
+    expect tab.is_focused(css(".rides .bar > *"))
+    expect becomes_true(2s, () => tab.is_visible("Duke, Ride, 10am–10:15am. Vet trot-up"))
   })
 }
