@@ -4,6 +4,7 @@ import server/scenarios { becomes_true, wait }
 import ../share/booking { Booking }
 import ../share/examples { biscuit, duke, juniper, meadow, orchard, ride, turnout, willow }
 import ./main { play }
+import ./requests { ask_for }
 import ./stable { Stable, book, open_stable, stable_with_pair, today }
 
 with scenarios, test_tabs
@@ -132,5 +133,17 @@ test "the keyboard can reach the times and the note of another owner's short rid
     tab.press("tab")
     expect tab.is_focused(css(".rides .bar > *"))
     expect becomes_true(2s, () => tab.is_visible("Duke, Ride, 10am–10:15am. Vet trot-up"))
+  })
+}
+
+test "whatever has a tooltip can take the keyboard's focus, on each screen with a timeline" {
+  play(() => {
+    Stable { bo, cy, .. } = stable_with_pair()
+    _ = ask_for(biscuit, bo)
+    for address in ["/?day=2027-03-02", "/horses/2", "/inbox"] {
+      tab = cy.open_tab(address)
+      expect tab.count(css("[data-tip]")) > 0
+      expect tab.texts(css("[data-tip]:not(button, a[href], [tabindex='0'])")) == []
+    }
   })
 }
