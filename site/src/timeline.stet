@@ -49,6 +49,7 @@ pub view HorseLane(
         role = "{yard.horse_name(reliance.horse)}'s only company"
         <Placed
           class="reliance"
+          tabindex="0"
           span={reliance.span}
           hours={hours}
           data-tip="{horse.name} is {role}, {reliance.span.text()}"
@@ -85,7 +86,7 @@ pub view BookingBar(
         <BarText bar={bar} heading={heading}/>
       </button>
     } else {
-      <div role="img" aria-label={label} data-tip={tip}><BarText bar={bar} heading={heading}/></div>
+      <div role="img" tabindex="0" aria-label={label} data-tip={tip}><BarText bar={bar} heading={heading}/></div>
     }
   </Placed>
 }
