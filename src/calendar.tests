@@ -124,6 +124,17 @@ test "a ride is among the moves, whether it was booked before or after the paddo
   })
 }
 
+test "a horse that's out all night isn't listed as coming in at midnight" {
+  play(() => {
+    Stable { manager, bo, .. } = open_stable()
+    book(bo, turnout(juniper, meadow, 1800, 2400), date: today)
+    book(bo, turnout(juniper, meadow, 0, 700))
+    expect manager.open_tab("/").texts(css(".gate-list li")) == ["6pm Juniper to Meadow"]
+    expect manager.open_tab("/?day=2027-03-02").texts(css(".gate-list li"))
+      == ["7am Juniper to the barn"]
+  })
+}
+
 test "the keyboard can reach the times and the note of another owner's short ride" {
   play(() => {
     Stable { ann, cy, .. } = open_stable()
