@@ -1,8 +1,8 @@
 // Scenes that read the calendar back.
 import test_tabs { BrowserTab, css }
 import server/scenarios { becomes_true, wait }
-import ../share/booking { Booking }
-import ../share/examples { biscuit, duke, juniper, meadow, orchard, ride, turnout, willow }
+import ../share/booking { Activity, Booking }
+import ../share/examples { biscuit, duke, during, juniper, meadow, orchard, ride, turnout, willow }
 import ./main { play }
 import ./requests { ask_for }
 import ./stable { Stable, book, open_stable, stable_with_pair, today }
@@ -133,6 +133,34 @@ test "a horse that's out all night isn't listed as coming in at midnight" {
     expect manager.open_tab("/?day=2027-03-02").texts(css(".gate-list li"))
       == ["7am Juniper to the barn"]
   })
+}
+
+test "a move at midnight is listed just as it would be at noon" {
+  places = [none, some(Activity.ride), some(:turnout(meadow)), some(:turnout(orchard))]
+  (before, after) = (places[each(0..3)], places[each(0..4)])
+  play(() => {
+    Stable { manager, cy, .. } = open_stable()
+    if before is some(activity) {
+      for span in [during(1100, 1200), during(2300, 2400)] {
+        book(cy, Booking { horse: duke, activity, span }, date: today)
+      }
+    }
+
+    if after is some(activity) {
+      book(cy, Booking { horse: duke, activity, span: during(1200, 1300) }, date: today)
+      book(cy, Booking { horse: duke, activity, span: during(0, 100) })
+    }
+
+    // A day lists the midnight at each end only if something of its own ends or begins then.
+    (monday, tuesday) = (manager.open_tab("/"), manager.open_tab("/?day=2027-03-02"))
+    at_noon = moves_at(monday, "12pm ")
+    expect moves_at(monday, "12am ") == if before is none { [] } else { at_noon }
+    expect moves_at(tuesday, "12am ") == if after is none { [] } else { at_noon }
+  })
+}
+
+fn moves_at(tab: BrowserTab, time: Str) -> List<Text> {
+  tab.texts(css(".gate-list li")).filter_map(round => Text(try round.strip_prefix(time)))
 }
 
 test "the keyboard can reach the times and the note of another owner's short ride" {
