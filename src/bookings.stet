@@ -3,7 +3,7 @@ import calls
 import time
 import server/backend { Now, Tx, User }
 import ../share/booking { Booking }
-import ../share/clock { StableTime }
+import ../share/clock { StableTime, minutes_in_day }
 import ../share/plan { Plan }
 import ../share/wording
 import ../share/yard { HorseId, Yard }
@@ -20,6 +20,10 @@ pub data DaySheet {
   bookings: List<Booking>,
   my_horses: List<HorseId>,
   bookable: List<HorseId>,
+
+  // The bookings in the minute before the day, and in the one after it, for horses out all night.
+  last_night: List<Booking>,
+  next_morning: List<Booking>,
 }
 
 // With no date, this gives the stable's today.
@@ -33,8 +37,14 @@ export query on(user: User, db: State, now: Now, date: time.Date?) -> DaySheet {
     bookings: db.bookings_on(shown),
     my_horses: stabled.filter(horse => access.owns(user, yard, horse)),
     bookable: stabled.filter(horse => access.may_book(user, yard, horse)),
+    last_night: booked_at(db, shown.plus_days(-1), minutes_in_day - 1),
+    next_morning: booked_at(db, shown.plus_days(1), 0),
     yard,
   }
+}
+
+fn booked_at(db: State, date: time.Date?, minute: Int) -> List<Booking> {
+  db.bookings_on(date else return []).filter(booking => booking.span.covers(minute))
 }
 
 pub data HorseDay { key date: time.Date, bookings: List<Booking> }

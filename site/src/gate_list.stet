@@ -1,13 +1,13 @@
 // The day as a list of moves, for whoever leads the horses in and out.
 import ../../share/booking { Activity, Booking, gate_times }
-import ../../share/clock { Minute, clock_text }
-import ../../share/yard { HorseId, Yard }
+import ../../share/clock { Minute, clock_text, minutes_in_day }
+import ../../share/yard { HorseId }
 import ../../src/bookings { DaySheet }
 
 data Round { key minute: Minute, moves: List<Text> }
 
 pub view GateList(sheet: DaySheet) {
-  live listed = rounds(sheet.yard, sheet.bookings)
+  live listed = rounds(sheet)
 
   if @listed.is_empty() { return }
   <section class="card gates" aria-label="At the gates">
@@ -25,30 +25,37 @@ pub view GateList(sheet: DaySheet) {
   </section>
 }
 
-fn rounds(yard: Yard, bookings: [Booking]) -> List<Round> {
+fn rounds(sheet: DaySheet) -> List<Round> {
   var found = List<Round>()
-  for time in gate_times(bookings) {
+  for time in gate_times(sheet.bookings) {
     minute = Minute.of(time) else panic("a booking's times are within its day")
-    moves = yard.horses.keys().filter_map(horse => move_at(yard, bookings, horse, minute)).sorted()
+    moves = sheet.yard.horses.keys().filter_map(horse => move_at(sheet, horse, minute)).sorted()
     if not moves.is_empty() { found.push(Round { minute, moves }) }
   }
 
   found.sorted_by(round => round.minute)
 }
 
-fn move_at(yard: Yard, bookings: [Booking], horse: HorseId, minute: Int) -> Text? {
-  next = activity_at(bookings, horse, minute)
-  if next == activity_at(bookings, horse, minute - 1) { return none }
-  name = yard.horse_name(horse)
+fn move_at(sheet: DaySheet, horse: HorseId, minute: Int) -> Text? {
+  next = activity_at(sheet, horse, minute)
+  if next == activity_at(sheet, horse, minute - 1) { return none }
+  name = sheet.yard.horse_name(horse)
   match next {
-    some(:turnout(paddock)) => "{name} to {yard.paddock_name(paddock)}"
+    some(:turnout(paddock)) => "{name} to {sheet.yard.paddock_name(paddock)}"
     some(:ride) => "{name} out on a ride"
     none => "{name} to the barn"
   }
 }
 
 // This is none while the horse is in the barn.
-fn activity_at(bookings: [Booking], horse: HorseId, minute: Int) -> Activity? {
-  current = bookings.filter(booking => booking.horse == horse and booking.span.covers(minute))
+fn activity_at(sheet: DaySheet, horse: HorseId, minute: Int) -> Activity? {
+  current = booked_at(sheet, horse, minute)
   if current.any(booking => booking.is_ride()) { :ride } else { current.first()?.activity }
+}
+
+// `minute` may be one past either end of the day.
+fn booked_at(sheet: DaySheet, horse: HorseId, minute: Int) -> List<Booking> {
+  if minute < 0 { return sheet.last_night.filter(it => it.horse == horse) }
+  if minute >= minutes_in_day { return sheet.next_morning.filter(it => it.horse == horse) }
+  sheet.bookings.filter(it => it.horse == horse and it.span.covers(minute))
 }
