@@ -17,14 +17,15 @@ Open http://127.0.0.1:8081 and sign in as that manager. The first screen lists w
 ## What's proved, and what's only tested
 | Rule | How we know | Where that stops |
 |-|-|-|
-| A horse that needs company is never alone, enemies never share a paddock, no paddock is too full, no horse is booked twice, and nothing is booked for a horse that has left or in a closed paddock | **Proved** for every minute still to come, of each day that any mutation changes, and of every day after a horse, a paddock or the time zone is changed | It holds because each save and edit checks the days that it makes. That an edit always finds time to cancel, and which horse's, is only tested |
+| A horse that needs company is never alone, enemies never share a paddock, no paddock is too full, no horse is booked twice, and nothing is booked for a horse that has left or in a closed paddock | **Proved** for every minute still to come, of each day that any mutation changes, and of every day after a horse, a paddock or the time zone is changed | It holds because each save and edit checks the days that it makes. That an edit always finds time to cancel, that it takes only unsafe time, and which horse's, is only tested |
 | That check passes every day that's safe | **Proved** | That a safe booking is then accepted is tested against a model |
-| A save or a yes books just what was asked for | **Proved** for each minute of its first day and of each repeat that isn't skipped, and no other day changes. A waiting request is proved to be the plan that was sent | Which later days are skipped, and which use the favor, is tested against a model |
+| A save or a yes books just what was asked for | **Proved** for each minute of its first day and of each repeat that isn't skipped, and no other day changes. A waiting request is proved to be the plan that was sent | Which later days are skipped, and which use the favor, is tested against a model. That it has the note that was typed is only tested |
 | Only its owner or a manager can change a horse's bookings, unless the owner has asked for that change and the other horse's owner agrees | **Proved** for every mutation | That a request is made in one's own name, and never edited, is checked on every change |
 | Only a manager can change the horses, the paddocks or the time zone | **Proved** for every mutation | |
 | Nobody can change what has already happened | **Proved** for every mutation, even a change of time zone: the same booked minutes have passed before it and after, and a booking that's over keeps its times and its note | A booking's note can be changed until it's over. Setting the server's own clock back isn't covered |
 | An edit to a horse or a paddock cancels only time that the manager was shown | **Proved,** of the list that the page sends back | That the page shows that list, and that the owners are told, is only tested |
 | A request is seen only by the two owners and the managers, and news only by its owner | **Proved** of the two functions that open those rows. It's also proved that they make no difference to an owner's other queries, and that anyone else who answers or withdraws a request is refused as if there were none | The lists of requests and of news, a manager's own queries and the other mutations are tested, by playing a scene with and without the secret. Who gets mail is tested by examples |
+| A refusal names the horse that would be alone, and when | Tested | It's proved when to refuse, but not what's said |
 | A suggestion is safe, and one for paddock time gets the horse into the paddock | Checked on every call | Which ones are found is only tested |
 | The rules hold when people act at once | The store makes changes one at a time | Tested, in simulation and on the built server, where owners race each other, a yes and a manager's edit |
 
@@ -33,6 +34,9 @@ Every proof takes the stable's time as given. Working that out from its zone is 
 share/promises.stet says what "safe" means, and share/meanings.stet what it means to carry out a plan or keep the past. `State.rules` in src/state.stet applies them to each change, and src/privacy.stet has the proofs about secrets. Nothing about the page is proved. Its tests read back the lanes, the moves, the warnings and the suggestions.
 
 src/access.tests tries every route as the wrong person, and searches for a series of requests that breaks a rule. That search takes a few minutes with `--thorough`. A plain `stet test` runs a short one, and lists the routes that it missed.
+
+## How large it can get
+A manager's edit checks every day that's booked, and nobody can save meanwhile. With 100 horses in five fields, booked three times a day for 12 weeks, that takes a second or two. It grows with the days and the size of the herds, and the server refuses it after ten seconds. It also refuses an edit that would cancel more than about 90,000 separate stretches of time, which then has to be made in steps, as by shrinking a paddock before closing it.
 
 ## Finding your way
 - share/ has what both sides use: the yard, bookings, plans, the safety check and the wording.
