@@ -78,7 +78,13 @@ fn plan_for(entry: Entry, saved: Booking?, is_canceling: Bool, repeat: Repeat) -
   }
 }
 
-view EntryFields(yard: Yard, bookable: List<HorseId>, edit entry: Entry, edit repeat: Repeat, is_new: Bool) {
+view EntryFields(
+  yard: Yard,
+  bookable: List<HorseId>,
+  edit entry: Entry,
+  edit repeat: Repeat,
+  is_new: Bool,
+) {
   <div class="entry-fields">
     if is_new {
       <label>

@@ -75,7 +75,12 @@ view DayScreen(day: time.Date? = none) at "/" in Shell {
     </div>
   </div>
   if @opened is some(opening) {
-    <BookingDialog yard={@sheet.yard} bookable={@sheet.bookable} opening={opening} on.close={@opened = none}/>
+    <BookingDialog
+      yard={@sheet.yard}
+      bookable={@sheet.bookable}
+      opening={opening}
+      on.close={@opened = none}
+    />
   }
 }
 

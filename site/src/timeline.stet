@@ -86,7 +86,9 @@ pub view BookingBar(
         <BarText bar={bar} heading={heading}/>
       </button>
     } else {
-      <div role="img" tabindex="0" aria-label={label} data-tip={tip}><BarText bar={bar} heading={heading}/></div>
+      <div role="img" tabindex="0" aria-label={label} data-tip={tip}>
+        <BarText bar={bar} heading={heading}/>
+      </div>
     }
   </Placed>
 }
