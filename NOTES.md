@@ -2,17 +2,10 @@
 
 ## Open questions
 The brief is silent on these. Each says what the app does today.
-- **Is a horse in its stall "alone"?** No. Only paddock time counts, since the barn has other horses and people in it. Nor is a horse alone on a ride.
-- **May one owner's yes save another owner's booking?** Yes, but only a booking that its owner asked for. A ride and its substitute have to be saved together, or a horse would be alone or a paddock too full in between.
-- **What if the manager learns that two horses fight, and they're already booked together?** The manager is shown which paddock time has to go, and saving takes it away and tells the owners. Refusing would leave the horses together.
-- **May enemies follow each other with no gap?** Yes. One may leave at 10:00 and the other arrive at 10:00.
-- **What if the time zone is changed once there are bookings?** It's refused while anything is booked between the old time on the clock and the new, since that would change what has happened. So a stable that has set the wrong zone puts it right in the evening, and one with horses out all night first has to leave a gap as long as the difference.
 - **Should a yes end the asker's other requests for the same ride?** It doesn't. Someone who asked two owners has to withdraw the second request. Otherwise, if they cancel or move the ride, a late yes books it again. The alternative is to withdraw those for them.
 - **Should a horse be suggested if its owner can't answer?** It is, when they're disabled or haven't yet accepted their invitation. The asker isn't warned, and a manager can answer but isn't told. The alternative is to leave that horse out, or to mail the managers.
 - **May two people have the same name?** Yes, and anyone can rename themselves, even to "Manager". Requests, news and the list of owners in a horse's form show only names, so one person can be taken for another. The alternative is to refuse a name that's in use.
-- **What if the server's own clock is set back?** The app follows it. The time in between can be changed again, and if it's unsafe by what the manager has noted since, today's bookings are refused until any edit to the yard cancels it. Never going back would instead lock the calendar after a clock that ran fast.
 - **Should a manager be able to open paddock time that a ride covers completely?** They can't, since it has no bar, though its owner can from their horse's card. The manager has to change the ride first.
-- **Are 50 requests a day enough for one owner?** That's the limit, since each is mailed.
 
 ## Rules that always hold
 1. A horse that needs company is never scheduled alone in a paddock, even for a minute.
@@ -39,12 +32,18 @@ Nobody joins without an invitation, since the calendar shows when horses are out
 
 ## Other rules that people will notice
 - Times are those on the stable's clock, which shows UTC until a manager sets its zone. Changing the zone keeps each booking's time on the clock. In the hour that's repeated when clocks go back, the stable's clock stands still.
+- A change of zone is refused while anything is booked between the old time on the clock and the new. So a stable that has set the wrong zone puts it right in the evening, and one with horses out all night first has to leave a gap as long as the difference.
+- The app follows the server's clock, even if that's set back. README.md says what that allows.
+- Only paddock time counts as being alone. A horse in its stall isn't alone, and nor is one on a ride.
+- Enemies may follow each other with no gap. One may leave at 10:00 and the other arrive at 10:00.
 - A booking is within one day, and up to 365 days ahead. An end at 12am is that day's last midnight. Nothing more can be booked for a horse that has 24 bookings in a day.
 - A ride takes a horse out of its paddock, and it goes back afterward if it has time left there. So canceling a ride can be refused too.
 - A booking that should already have begun starts now. Changing or canceling one that's under way keeps the part that has happened. That goes for a request that's agreed to late, too. If it's changed to carry on as the same ride or in the same paddock, it stays one booking, and the whole takes the new note.
 - A repeat is refused if its first day won't do. A later day that won't do is skipped, and the form lists those beforehand. Its favor is only used on the later days that need it.
 - Suggestions are up to three substitutes, the nearest earlier and later quarter hours between 6am and 9pm, up to two other paddocks, and keeping a horse in the barn. Substitutes that need no asking come first, and then those that are in the barn. An enemy of the horse that's leaving is never suggested, and nor is paddock time that the horse would spend wholly in the barn or on a ride.
+- A yes saves the asker's own half along with the favor, since a horse would be alone or a paddock too full in between.
 - A request holds nothing, and is checked again when it's agreed to. It goes after its first day or if the asker is disabled, and can't be agreed to once their horse has a new owner. An owner can have ten waiting, and can make 50 in a day, counting any that they withdraw.
+- If two horses that are booked together turn out to fight, the manager is shown which paddock time has to go. Saving the feud cancels that, and tells the owners.
 - When an edit makes booked time unsafe, only that time is canceled, and a horse keeps any paddock time that it would spend on a ride. Of two new enemies the one that was edited stays in, and in a paddock that has shrunk, the last to arrive. Any horse that's then alone stays in too. The edit is refused if it would cancel more than the manager was shown.
 - Horses and paddocks are never deleted. A horse that has left, or a paddock that's closed, loses its bookings from then on, and they don't come back if that's undone.
 - No two paddocks share a name, and nor do two horses that are still at the stable.

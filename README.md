@@ -38,6 +38,9 @@ src/access.tests tries every route as the wrong person, and searches for a serie
 ## How large it can get
 A manager's edit checks every day that's booked, and nobody can save meanwhile. With 100 horses in five fields, booked three times a day for 12 weeks, that takes a second or two. It grows with the days and the size of the herds, and the server refuses it after ten seconds. It also refuses an edit that would cancel more than about 90,000 separate stretches of time, which then has to be made in steps, as by shrinking a paddock before closing it.
 
+## If the server's clock is set back
+The app follows it, since never going back would lock the calendar after a clock that ran fast. The time in between can then be changed again. If it's unsafe by what the manager has noted since, today's bookings are refused until any edit to the yard cancels it. That includes adding a horse or a paddock, which shows no list of what it cancels.
+
 ## Finding your way
 - share/ has what both sides use: the yard, bookings, plans, the safety check and the wording.
 - src/ is the server. day_edits.stet applies a plan to a day, planning.stet saves it if it's safe, remedies.stet looks for suggestions, settling.stet mends days after a manager's edit, and access.stet says who may do what.
