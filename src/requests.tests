@@ -24,18 +24,18 @@ pub fn ask_for(horse: HorseId, bo: TestClient, message: Note = "") -> Text {
   copy (seen_by(bo).last() else panic("it's just been asked")).id
 }
 
-fn seen_by(person: TestClient) -> List<Listed> { person.send(Server.requests.list()) }
+pub fn seen_by(person: TestClient) -> List<Listed> { person.send(Server.requests.list()) }
 
 pub fn news_for(person: TestClient) -> List<Text> {
   person.send(Server.news.mine()).map(item => item.text)
 }
 
-fn try_to_agree(person: TestClient, id: Str) -> Text {
+pub fn try_to_agree(person: TestClient, id: Str) -> Text {
   _ = person.send(Server.requests.agree(id)) catch refusal { return refusal.message }
   "saved"
 }
 
-const gone = "That request has been answered or withdrawn."
+pub const gone = "That request has been answered or withdrawn."
 
 test "a request books nothing until it's agreed to, and lasts through a restart" {
   play(() => {
