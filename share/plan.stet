@@ -1,7 +1,7 @@
 // What someone wants to do to a day's bookings.
 import time
 import ./booking { Booking }
-import ./clock { Span }
+import ./clock { Minute, Span }
 import ./meanings
 import ./yard { HorseId, PaddockId }
 
@@ -18,6 +18,16 @@ pub fn Change.canceling(booking: Booking) -> Change {
 }
 
 pub fn Change.bookings(self) -> List<Booking> { [@removed, @added].filter_map(it => it) }
+
+// Returns whether the day still has the booking that this replaces, and from `start` on has no other
+// that clashes with the one that it adds.
+pub fn Change.fits(self, day: [Booking], start: Minute) -> Bool {
+  if @removed is some(booking) and not day.has(booking) { return false }
+  added = @added else return true
+  not day.any(other => {
+    other != @removed and other.clashes_with(added) and min(other.span.to, added.span.to) > start
+  })
+}
 
 // Makes a change safe by having a horse spend some time in a paddock, or in the barn if `paddock`
 // is none. That takes the place of any paddock time that it had then.

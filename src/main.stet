@@ -19,9 +19,10 @@ import ./routes
 import ./rules
 import ./state { database }
 
-// Only these can look inside a request or someone's news. The last gives only a yes or a no, to
-// `State.rules`.
-claim never uses private_rows.read_as except [access.own, access.request, rules.is_granted]
+// Only these can look inside a request or someone's news. Those in `rules` give only a yes or a no.
+claim never uses private_rows.read_as except [
+  access.own, access.request, rules.is_granted, rules.is_possible,
+]
 
 fn main() {
   system.private_file_modes()  // so that this machine's other users can't read what it saves

@@ -60,6 +60,13 @@ pub proof fn what_is_granted_was_asked_for(
     and is_as_planned(asked.plan(), day.date, now.start_on(day.date), day.before, day.after)
 }
 
+// Returns whether the asker's own half of a request fits its first day.
+pub fn is_possible(stored: Private<Request>, days: DayTable, now: StableTime) -> Bool {
+  Request { date, change, .. } = stored.read(private_rows.read_as(stored.owner)) else return false
+  start = now.start_on(date)
+  days.read(date, day => change.fits(day.bookings, start)) else change.fits([], start)
+}
+
 // Returns whether two versions of a day have every horse doing the same until `minute`, and the
 // bookings that were over by then are untouched.
 pub fn agree_until(minute: Minute, before: [Booking], after: [Booking]) -> Bool {

@@ -154,6 +154,16 @@ pub State is saved_state.Stored {
 
     tx.guard_rule("a request is made in one's own name, and never edited", in_own_name)
 
+    none_comes_back = days.all_changes(before.days, (_, _, _) => false)
+      or requests.all().keys().all(id => {
+        requests.get(id) is not some(asked)
+          or rules.is_possible(asked, before.days, now)
+          or not rules.is_possible(asked, days, now)
+      })
+
+    kept_requests = tx.keeps_rule("an impossible request never comes back", none_comes_back)
+    proved require kept_requests
+
     keeps_the_past = days.all_changes(before.days, (date, _, _) => {
       rules.agree_until(now.start_on(date), before.bookings_on(date), after.bookings_on(date))
     })

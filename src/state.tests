@@ -30,9 +30,8 @@ fn example_state() -> State {
 }
 
 // Returns the name of the rule that stops `user_id` from making this edit, or else "allowed".
-fn verdict(user_id: Str, make_edit: fn(edit State)) -> Text {
+fn verdict(user_id: Str, make_edit: fn(edit State), before: State = example_state()) -> Text {
   role = if user_id == "manager" { Role.manager } else { Role.owner }
-  before = example_state()
   var after = copy before, tx = saved_state.fake_tx(user_id, today.start_of_day() + 12h, role.rank)
   make_edit(edit after)
   saved_state.run_rules(before, after, edit tx)
@@ -153,4 +152,21 @@ test "a request is made in one's own name, and never edited" {
   edited = Request { ..bos_request, date: today }
   expect verdict("bo", state => state.requests.put("1", Private("bo", edited)))
     .contains("never edited")
+}
+
+test "an impossible request never comes back" {
+  var before = example_state()
+  before.days.put(tomorrow, Day {
+    bookings: pair + [ride(juniper, 1030, 1130), turnout(biscuit, orchard, 900, 1500)],
+  })
+
+  expect verdict(
+    "manager",
+    state => state.days.put(tomorrow, Day { bookings: pair }),
+    before: before,
+  ).contains("never comes back")
+  expect verdict("manager", state => {
+    state.days.put(tomorrow, Day { bookings: pair })
+    state.requests.remove("1")
+  }, before: before) == "allowed"
 }
