@@ -2,7 +2,7 @@
 
 ## Open questions
 The brief is silent on these. Each says what the app does today.
-- **Should a yes end the asker's other requests for the same ride?** It doesn't. Someone who asked two owners has to withdraw the second request. Otherwise, if they cancel or move the ride, a late yes books it again. The alternative is to withdraw those for them.
+- **Should a manager's edit end a request whose booking it cancels?** It doesn't, since only a save or a yes does. The request waits, says why it can't be agreed to, and ends if that booking is made again. One that an earlier release left impossible waits in the same way, until a change would bring it back. The alternative is to end those at once.
 - **Should a horse be suggested if its owner can't answer?** It is, when they're disabled or haven't yet accepted their invitation. The asker isn't warned, and a manager can answer but isn't told. The alternative is to leave that horse out, or to mail the managers.
 - **May two people have the same name?** Yes, and anyone can rename themselves, even to "Manager". Requests, news and the list of owners in a horse's form show only names, so one person can be taken for another. The alternative is to refuse a name that's in use.
 - **Should a manager be able to open paddock time that a ride covers completely?** They can't, since it has no bar, though its owner can from their horse's card. The manager has to change the ride first.
@@ -15,8 +15,9 @@ The brief is silent on these. Each says what the app does today.
 5. Only its owner or a manager can change a horse's bookings. An owner who asks for a favor has signed their own half of it, which is saved just as they asked when the other owner agrees.
 6. Only a manager can change the horses, the paddocks or the time zone.
 7. Nobody can change what has already happened, even by changing the time zone. A booking that's over keeps its note too.
-8. A request is seen only by the two owners and the managers, and someone's news only by them.
+8. Nobody learns of a request but its two owners and the managers, even when it ends. Someone's news is seen only by them.
 9. A horse that has left has no bookings to come, and nor has a paddock that's closed.
+10. Once a save or a yes has made the asker's half of a request impossible, nobody's yes to that request ever changes their horse's bookings.
 
 ## Who may do what
 | | Visitor | Owner | Manager |
@@ -43,6 +44,7 @@ Nobody joins without an invitation, since the calendar shows when horses are out
 - Suggestions are up to three substitutes, the nearest earlier and later quarter hours between 6am and 9pm, up to two other paddocks, and keeping a horse in the barn. Substitutes that need no asking come first, and then those that are in the barn. An enemy of the horse that's leaving is never suggested, and nor is paddock time that the horse would spend wholly in the barn or on a ride.
 - A yes saves the asker's own half along with the favor, since a horse would be alone or a paddock too full in between.
 - A request holds nothing, and is checked again when it's agreed to. It goes after its first day or if the asker is disabled, and can't be agreed to once their horse has a new owner. An owner can have ten waiting, and can make 50 in a day, counting any that they withdraw.
+- A request ends for good as soon as anyone's save or yes makes the asker's own half impossible on its first day: the booking that it would change has been changed or canceled, or another of the horse's rides overlaps what's still to come of the ride that it would add, or likewise for paddock time. Its two owners get news of that, even if it's their own doing, but no mail. The news doesn't say who else was asked.
 - If two horses that are booked together turn out to fight, the manager is shown which paddock time has to go. Saving the feud cancels that, and tells the owners.
 - When an edit makes booked time unsafe, only that time is canceled, and a horse keeps any paddock time that it would spend on a ride. Of two new enemies the one that was edited stays in, and in a paddock that has shrunk, the last to arrive. Any horse that's then alone stays in too. The edit is refused if it would cancel more than the manager was shown.
 - Horses and paddocks are never deleted. A horse that has left, or a paddock that's closed, loses its bookings from then on, and they don't come back if that's undone.

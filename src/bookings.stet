@@ -9,8 +9,10 @@ import ../share/wording
 import ../share/yard { HorseId, Yard }
 import ./access
 import ./account
+import ./endings
 import ./news
 import ./planning
+import ./rules
 import ./state { State }
 
 pub data DaySheet {
@@ -65,9 +67,23 @@ export mutation save(user: User, edit db: State, edit tx: Tx, plan: Plan) -> Lis
     planning.is_saved(plan, result, db.clock(tx.now), old db.days, db.days)
   }
 
+  claim if succeeds {
+    every id: Text {
+      db.requests.row(id) == endings.left_of((old db).requests.row(id), old db.days, db.days, db.clock(tx.now))
+    }
+  }
+
   yard = db.yard()
   access.check_may_carry_out(user, yard, plan)
+  before = copy db.days
   skipped = planning.carry_out(edit db.days, yard, plan, db.clock(tx.now))
+  endings.after_plan(edit db, edit tx, before)
+
+  // This is what `State.rules` asks of an owner's save.
+  prove every date: time.Date {
+    day = rules.DayEdit { date, before: (old db).bookings_on(date), after: db.bookings_on(date) }
+    access.is_manager(user) or day.changes_only_horses_of(user.id, yard)
+  }
 
   text = "{account.name_of(db, user.id)} made a change. {wording.plan_text(yard, plan, skipped)}"
   news.tell_owner(edit db.news, edit tx, yard, plan.change.horse, plan.date, text)

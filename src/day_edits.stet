@@ -15,6 +15,7 @@ const most_bookings_for_a_horse = 24
 // Returns what the plan would make of its first day.
 pub fn outcome(yard: Yard, bookings: [Booking], plan: Plan, now: StableTime) -> List<Booking> {
   claim if succeeds { keeps_others(plan, bookings, result) }
+  claim if succeeds { plan.change.fits(bookings, now.start_on(plan.date)) }
   claim if succeeds {
     keeps_what_is_over(now.start_on(plan.date), bookings, result)
   }

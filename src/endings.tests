@@ -1,10 +1,18 @@
 // Scenes in which a waiting request is overtaken by other bookings.
-import server/scenarios
-import ../share/examples { biscuit, duke, juniper, ride }
+import calls
+import test_tabs { css }
+import server/scenarios { TestClient, checkpoint, wait }
+import ../share/examples { biscuit, duke, during, juniper, orchard, ride, turnout, willow }
+import ../share/plan { Favor, Plan }
+import ../share/yard { HorseId, Paddock }
+import ./alerts { mail_to }
+import ./paddocks
+import ./recalls
 import ./four_owners { Owners, four_owners }
 import ./main { play }
-import ./requests { ask_for, gone, try_to_agree }
-import ./stable { canceling, diary, try_plan }
+import ./repeats { march }
+import ./requests { ask_for, gone, news_for, ride_covered_by, seen_by, try_to_agree }
+import ./stable { adding, book, canceling, diary, try_plan }
 
 with scenarios
 
@@ -16,5 +24,104 @@ test "a late yes doesn't book a canceled ride again" {
     expect try_plan(bo, canceling(ride(juniper, 1000, 1100))) == "saved"
     expect try_to_agree(di, to_di) == gone
     expect diary(bo, juniper) == ["Orchard 8am–4pm"]
+  })
+}
+
+// The horse stands in for the whole of the booking that the plan adds or cancels.
+fn covered_by(horse: HorseId, plan: Plan) -> Plan {
+  Plan { ..plan, favor: Favor { horse, paddock: orchard, spans: [plan.change.bookings()[0].span] } }
+}
+
+// Returns the request's id.
+fn ask(asker: TestClient, plan: Plan) -> Text {
+  asker.send(Server.requests.ask(plan, ""))
+  copy (seen_by(asker).first_where(it => it.plan == plan) else panic("it's just been asked")).id
+}
+
+const dukes_has_ended =
+  "Bo's request about Duke, 10am–11am, has ended, since Juniper's bookings have changed."
+
+test "a yes ends the other request for that ride, and only its two owners hear of it"
+    with test_tabs {
+  play(() => {
+    Owners { manager, ann, bo, cy, di } = four_owners()
+    (to_cy, _) = (ask_for(biscuit, bo), ask_for(duke, bo))
+    left_open = di.open_tab("/inbox")
+    wait(20s)
+    since = checkpoint()
+    left_open.set_network(:late_request(5s))
+    left_open.click("Yes, go ahead")
+    expect try_to_agree(cy, to_cy) == "saved"
+    for person in [copy manager, copy ann, copy bo, copy cy, copy di] {
+      expect seen_by(person) == []
+    }
+
+    expect news_for(bo).size == 2 and news_for(bo)[1] == dukes_has_ended
+    expect news_for(di) == [dukes_has_ended]
+    expect news_for(cy) == [] and news_for(ann) == [] and news_for(manager) == []
+
+    expect try_plan(bo, canceling(ride(juniper, 1000, 1100))) == "saved"
+    expect mail_to("bo", since)[0].starts_with("Cy said yes.")
+    expect since.outgoing_calls("MAIL").size == 1
+    expect left_open.is_visible(gone) and left_open.texts(css(".news-text")) == [dukes_has_ended]
+    expect diary(bo, juniper) == ["Orchard 8am–4pm"]
+  })
+}
+
+test "a ride ends a request that it overlaps, and not one that it touches" {
+  play(() => {
+    Owners { manager, bo, di, .. } = four_owners()
+    _ = ask_for(duke, bo)
+    later = ask(bo, covered_by(duke, adding(ride(juniper, 1130, 1230))))
+    expect try_plan(manager, covered_by(biscuit, adding(ride(juniper, 1030, 1130)))) == "saved"
+    expect seen_by(di).map(it => it.id) == [later] and news_for(di) == [dukes_has_ended]
+    expect try_to_agree(di, later) == "saved"
+    expect diary(bo, juniper) == ["Orchard 8am–4pm", "Ride 10:30am–11:30am", "Ride 11:30am–12:30pm"]
+  })
+}
+
+test "a later day of a repeat ends a request, which doesn't come back with its booking" {
+  play(() => {
+    Owners { ann, bo, cy, .. } = four_owners()
+    (junipers, willows) =
+      (turnout(juniper, orchard, 800, 1600), turnout(willow, orchard, 800, 1600))
+    id = ask(bo, covered_by(biscuit, canceling(junipers, date: march(4))))
+    expect try_plan(ann, Plan { ..canceling(willows), repeat: :week }) == "saved"
+    expect seen_by(cy).size == 1
+
+    expect try_plan(bo, Plan { ..canceling(junipers), repeat: :week }) == "saved"
+    expect seen_by(cy) == [] and news_for(cy).size == 1 and news_for(bo) == news_for(cy)
+    expect try_plan(bo, Plan { ..adding(junipers), repeat: :week }) == "saved"
+    expect seen_by(cy) == [] and try_to_agree(cy, id) == gone
+    expect diary(bo, juniper, date: march(4)) == ["Orchard 8am–4pm"]
+  })
+}
+
+test "a repeating request stays if only a later day is taken, and its yes skips that day" {
+  play(() => {
+    Owners { manager, bo, cy, .. } = four_owners()
+    id = ask(bo, Plan { ..ride_covered_by(biscuit), repeat: :weekly })
+    expect try_plan(manager, Plan { ..ride_covered_by(duke), date: march(9) }) == "saved"
+    expect try_to_agree(cy, id) == "saved"
+    expect news_for(bo)[0].ends_with("That repeats weekly for 12 weeks, except on Mar 9.")
+    expect diary(bo, biscuit) == ["Orchard 10am–11am"] and diary(bo, biscuit, date: march(9)) == []
+  })
+}
+
+test "a request outlasts an edit that cancels its booking, but ends if that's booked again" {
+  play(() => {
+    Owners { manager, bo, cy, .. } = four_owners()
+    junipers = turnout(juniper, orchard, 800, 1600)
+    id = ask(bo, covered_by(biscuit, canceling(junipers)))
+    open = manager.send(Server.paddocks.list())[0].paddock
+    closed = Paddock { ..open, is_closed: true }
+    shown = manager.send(Server.recalls.for_paddock(orchard, closed))
+    _ = manager.send(Server.paddocks.update(orchard, shown, calls.Edit.of(open, closed)))
+    _ = manager.send(Server.paddocks.update(orchard, [], calls.Edit.of(closed, open)))
+    book(bo, ride(juniper, 1700, 1800))
+    expect try_to_agree(cy, id) == "That booking has been changed or canceled since you opened it."
+
+    book(bo, junipers)
+    expect try_to_agree(cy, id) == gone and news_for(cy).size == 1
   })
 }

@@ -13,15 +13,21 @@ import server/http
 import server/private_rows
 import server/saved_state
 import ./access
+import ./endings
 import ./people
 import ./privacy
 import ./routes
 import ./rules
 import ./state { database }
 
-// Only these can look inside a request or someone's news. Those in `rules` give only a yes or a no.
+// Only these can look inside a request or someone's news. Those in `rules` give only a yes or a no,
+// and the last only tells a request's two owners.
 claim never uses private_rows.read_as except [
-  access.own, access.request, rules.is_granted, rules.is_possible,
+  access.own,
+  access.request,
+  rules.is_granted,
+  rules.is_possible,
+  endings.announce,
 ]
 
 fn main() {

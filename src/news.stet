@@ -12,7 +12,16 @@ pub data Item { key id: Text, text: Text, date: time.Date, sent: Moment }
 
 // `date` is the day of the calendar that it's about.
 pub fn tell(edit news: state.NewsTable, edit tx: Tx, owner_id: Str, date: time.Date, text: Str) {
-  news.insert((owner_id, tx.new_id()), Private(owner_id, News { text, date, sent: tx.now }))
+  put(edit news, owner_id, tx.new_id(), News { text, date, sent: tx.now })
+}
+
+// Items are in the order of their ids.
+pub fn put(edit news: state.NewsTable, owner_id: Str, id: Str, item: News) {
+  claim every key: (Text, Text) {
+    key.0 == owner_id or identical(news.row(key), (old news).row(key))
+  }
+
+  news.put((owner_id, id), Private(owner_id, item))
   if news.count_under(owner_id) > most_kept {
     for key in news.all().under(owner_id).limit(1).keys() { news.remove(key) }
   }

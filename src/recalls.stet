@@ -9,6 +9,7 @@ import ../share/safety
 import ../share/wording
 import ../share/yard { Horse, HorseId, Paddock, PaddockId, Yard }
 import ./alerts
+import ./endings
 import ./news
 import ./settling { Loss }
 import ./state { Day, State, bookings_in }
@@ -59,8 +60,10 @@ pub fn follow_up(
   claim if succeeds and shown is some(expected) { lists_all_lost(expected, old db.days, db.days) }
 
   yard = db.yard()
+  before = copy db.days
   taken = settle_days(edit db.days, yard, db.clock(tx.now), edited)
   if shown is some(expected) { check_were_shown(taken, expected) }
+  endings.after_edit(edit db, edit tx, before)
   tell_owners(edit db.news, edit tx, yard, taken, cause)
 }
 

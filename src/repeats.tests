@@ -14,7 +14,7 @@ import ./stable { Stable, adding, book, diary, open_stable, stable_with_pair, tr
 
 with scenarios
 
-fn march(day: Int) -> time.Date { time.Date.of(2027, 3, day) else panic("there's no such day") }
+pub fn march(day: Int) -> time.Date { time.Date.of(2027, 3, day) else panic("there's no such day") }
 
 // The days of March on which a horse has a booking.
 fn days_booked(person: TestClient, horse: HorseId) -> List<Int> {

@@ -10,6 +10,7 @@ import ../share/yard { Note }
 import ./access
 import ./account
 import ./alerts
+import ./endings
 import ./news
 import ./planning
 import ./rules
@@ -114,11 +115,25 @@ export mutation agree(user: User, edit db: State, edit tx: Tx, id: Text) {
       }
   }
 
+  claim if succeeds {
+    (old db).requests.row(id) is some(stored)
+      and rules.is_possible(stored, old db.days, (old db).clock(tx.now))
+  }
+
+  claim if succeeds {
+    db.requests.row(id) is none and every other: Text {
+      other == id
+        or db.requests.row(other)
+          == endings.left_of((old db).requests.row(other), old db.days, db.days, db.clock(tx.now))
+    }
+  }
+
   yard = db.yard()
   (asker_id, request) = access.request_to_answer(user, db, yard, id)
   access.check_still_theirs(asker_id, yard, request.change.horse)
   plan = request.plan()
   clock = db.clock(tx.now)
+  before = copy db.days
   skipped = planning.carry_out(edit db.days, yard, plan, clock)
 
   // This is what lets `State.rules` allow a change to the asker's horse.
@@ -131,6 +146,7 @@ export mutation agree(user: User, edit db: State, edit tx: Tx, id: Text) {
   }
 
   db.requests.remove(id)
+  endings.after_plan(edit db, edit tx, before)
 
   text = "{account.name_of(db, user.id)} said yes. {wording.plan_text(yard, plan, skipped)}"
   news.tell(edit db.news, edit tx, asker_id, plan.date, text)

@@ -152,7 +152,7 @@ test "if two owners who were both asked say yes at once, the ride is booked once
       Stable { ann, bo, cy, .. } = stable_with_pair()
       answers = [(cy, ask_for(biscuit, bo)), (ann, ask_for(pepper, bo))]
       replies = tasks.map_index(2, i => try_to_agree(answers[i].0, answers[i].1))
-      expect replies.sorted() == ["Juniper is already booked for a ride, 10am–11am.", "saved"]
+      expect replies.sorted() == [gone, "saved"]
       expect diary(bo, biscuit).size + diary(bo, pepper).size == 1
     })
   })
