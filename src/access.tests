@@ -2,13 +2,14 @@ import server/access_test { Customer }
 import server/request_search
 import server/scenarios { Reply, TestClient, anonymous }
 import server/two_worlds
-import ../share/examples { biscuit, during, juniper, ride, turnout, willow }
+import ../share/examples { biscuit, duke, during, juniper, ride, turnout, willow }
 import ../share/plan { Change, Favor, Plan }
 import ../share/yard { Horse, HorseId, Note, Paddock }
 import ./account { signed_in }
+import ./four_owners { Owners, four_owners }
 import ./main { play }
 import ./people { invited }
-import ./requests { ask_for, ride_covered_by }
+import ./requests { ask_for, news_for, ride_covered_by }
 import ./stable {
   Stable, adding, book, canceling, edit_horse, replacing, stable_with_pair, try_plan,
 }
@@ -114,6 +115,42 @@ test "another owner can't tell whether a request exists, even by its id" with sc
 
     try_each_write(ann, willow)
     book(manager, ride(willow, 1800, 1900))  // Now Ann has news, whose id could count rows.
+  })
+}
+
+test "nobody else can tell that a request has ended, even the owner whose yes ended it"
+    with scenarios {
+  set_time_limit(5m)
+  is_by_manager = each(false, true)
+  two_worlds.run(play, worlds => {
+    Owners { manager, ann, bo, cy, .. } = four_owners()
+    id = ask_for(biscuit, bo)
+    _ = worlds.secretly(
+      owner: bo,
+      outsiders: [ann, cy, anonymous()],
+      () => bo.post_call(Server.requests.ask(ride_covered_by(duke), "")),
+    )
+
+    // A manager's yes is news to Cy, whose id could count Di's.
+    (if is_by_manager { manager } else { cy }).send(Server.requests.agree(id))
+    try_each_write(ann, willow)
+  })
+}
+
+test "the news that a request has ended doesn't show whether another ended too" with scenarios {
+  set_time_limit(5m)
+  two_worlds.run(play, worlds => {
+    Owners { manager, bo, di, .. } = four_owners()
+    _ = worlds.secretly(
+      owner: bo,
+      outsiders: [di, anonymous()],
+      () => bo.post_call(Server.requests.ask(ride_covered_by(biscuit), "")),
+    )
+
+    _ = ask_for(duke, bo)
+    expect try_plan(manager, ride_covered_by(biscuit)) == "saved"
+    expect news_for(di).size == 1
+    try_each_write(di, duke)
   })
 }
 

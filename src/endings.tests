@@ -1,18 +1,26 @@
 // Scenes in which a waiting request is overtaken by other bookings.
 import calls
+import tasks
 import test_tabs { css }
+import server/backend
+import server/saved_state
 import server/scenarios { TestClient, checkpoint, wait }
-import ../share/examples { biscuit, duke, during, juniper, orchard, ride, turnout, willow }
-import ../share/plan { Favor, Plan }
+import ../share/booking { Booking }
+import ../share/examples {
+  Drawn, biscuit, duke, juniper, orchard, ride, small_yard, turnout, willow,
+}
+import ../share/plan { Change, Favor, Plan }
 import ../share/yard { HorseId, Paddock }
 import ./alerts { mail_to }
+import ./bookings
 import ./paddocks
+import ./planning
 import ./recalls
 import ./four_owners { Owners, four_owners }
 import ./main { play }
 import ./repeats { march }
 import ./requests { ask_for, gone, news_for, ride_covered_by, seen_by, try_to_agree }
-import ./stable { adding, book, canceling, diary, try_plan }
+import ./stable { adding, book, canceling, diary, today, tomorrow, try_plan }
 
 with scenarios
 
@@ -124,4 +132,113 @@ test "a request outlasts an edit that cancels its booking, but ends if that's bo
     book(bo, junipers)
     expect try_to_agree(cy, id) == gone and news_for(cy).size == 1
   })
+}
+
+test "a yes that races a save and its cancellation never leaves the ride booked" {
+  play(() => {
+    simulate(only: [], () => {
+      Owners { manager, bo, di, .. } = four_owners()
+      id = ask_for(duke, bo)
+      replies = tasks.map_index(2, i => {
+        if i == 0 { return try_to_agree(di, id) }
+        booked = try_plan(manager, ride_covered_by(biscuit))
+        expect try_plan(bo, canceling(ride(juniper, 1000, 1100))) == "saved"
+        booked
+      })
+
+      expect replies == [gone, "saved"]
+        or replies == ["saved", "Juniper is already booked for a ride, 10am–11am."]
+      expect diary(bo, juniper) == ["Orchard 8am–4pm"]
+    })
+  })
+}
+
+// ## Generated saves and yeses, beside a model that's written from NOTES.md
+
+// All the times are within a few minutes of noon, which is when the steps begin.
+data Step { kind: Kind, is_today: Bool, removes: u8?, adds: Drawn?, other: Drawn, repeats: Bool }
+type Kind = ask | save | save_with_favor | agree | wait
+type Steps = List<Step> where it.size <= 30
+
+// Only Juniper and Biscuit are booked, and each is asked for the other's favors.
+fn Step.plan(self, db: State) -> Plan? {
+  date = if @is_today { today } else { tomorrow }
+  booked = db.bookings_on(date)
+  removed = if @removes is some(index) { booked.get(index % max(booked.size, 1)) } else { none }
+  horse = removed?.horse else [juniper, biscuit][(try @adds).horse % 2]
+  added = @adds.map(it => Booking { ..it.booking(), horse })
+  lent = @other.booking()
+  favor = Favor {
+    horse: if @kind is not :ask { horse } else if horse == juniper { biscuit } else { juniper },
+    paddock: lent.paddock(),
+    spans: [lent.span],
+  }
+
+  Plan {
+    date,
+    change: Change { horse, removed, added },
+    favor: if @kind is :save { none } else { favor },
+    repeat: if @repeats { :week } else { :once },
+  }
+}
+
+fn is_overtaken(plan: Plan, db: State, minute_now: Int) -> Bool {
+  day = db.bookings_on(plan.date)
+  if plan.change.removed is some(removed) and not day.has(removed) { return true }
+  added = plan.change.added else return false
+  for minute in added.span.from..added.span.to {
+    if plan.date == today and minute < minute_now { continue }
+    for it in day {
+      is_alike = it.horse == added.horse and it.is_ride() == added.is_ride()
+      if is_alike and it != plan.change.removed and it.span.covers(minute) { return true }
+    }
+  }
+
+  false
+}
+
+test "just the requests that the model says are ended, and each is news once" (steps: Steps) {
+  var db = State {}, waiting = Map<Text, Plan>(), minute = 12 * 60, ended = 0
+  yard = small_yard()
+  for id, paddock in yard.paddocks { db.paddocks.insert(id, paddock) }
+  for id, horse in yard.horses { db.horses.insert(id, horse) }
+
+  for number, step in steps {
+    now = today.start_of_day() + 1m * minute + 1ms * number
+    match step.kind {
+      :wait => minute += 1
+      :ask => {
+        plan = step.plan(db) else continue
+        _ = planning.safe_outcome(yard, db.bookings_on(plan.date), plan, db.clock(now)) catch _ {
+          continue
+        }
+
+        Plan { date, change, favor, repeat } = plan
+        request = Request { date, change, favor: favor else never, repeat, message: "" }
+        db.requests.insert("{number}", Private(yard.owner_of(change.horse) else never, request))
+        waiting["{number}"] = plan
+      }
+      :save | :save_with_favor => {
+        plan = step.plan(db) else continue
+        owner = yard.owner_of(plan.change.horse) else never
+        var tx = saved_state.fake_tx(owner, now)
+        _ = bookings.save(backend.fake_user(owner), edit db, edit tx, plan) catch _ { continue }
+      }
+      :agree => {
+        id = waiting.keys().get(step.other.horse % max(waiting.size, 1)) else continue
+        helper = yard.owner_of(waiting.get(id)?.favor?.horse else never) else never
+        var tx = saved_state.fake_tx(helper, now)
+        requests.agree(backend.fake_user(helper), edit db, edit tx, id) catch _ { continue }
+        _ = waiting.swap_remove(id)
+      }
+    }
+
+    ended += waiting.count((_, plan) => is_overtaken(plan, db, minute))
+    waiting.retain((_, plan) => not is_overtaken(plan, db, minute))
+    expect db.requests.all().keys() == waiting.keys().sorted()
+    for owner in ["bo", "cy"] {
+      expect news.mine(backend.fake_user(owner), db).count(it => it.text.contains("has ended"))
+        == ended
+    }
+  }
 }
