@@ -1,16 +1,17 @@
 // Scenes in which a horse's owner is disabled, or hasn't accepted their invitation.
 import server/scenarios { TestClient, anonymous, checkpoint, wait }
-import ../share/examples { duke, juniper, ride }
+import ../share/examples { duke, juniper, orchard, ride, turnout, willow }
+import ../share/plan { Plan }
 import ../share/yard { Horse }
 import ./account { mailed_code }
 import ./four_owners { Owners, four_owners }
 import ./horses
 import ./main { play }
-import ./people { id_of }
+import ./people { id_of, invited }
 import ./previews
 import ./requests { ride_covered_by, seen_by }
 import ./reset
-import ./stable { adding }
+import ./stable { adding, canceling, edit_horse }
 
 with scenarios
 
@@ -44,4 +45,46 @@ test "an owner isn't offered the horse of someone who can't answer, and can't as
     anonymous().send(Server.reset.set_password(code, "a-password"))
     expect substitutes(bo) == ["Biscuit", "Maple"]
   })
+}
+
+type Standing = joined | invited | disabled | invited_and_disabled | enabled_again
+
+// Adds Ed, and returns his id.
+fn add_ed(manager: TestClient, standing: Standing) -> Text {
+  if standing is :invited | :invited_and_disabled {
+    manager.send(Server.people.invite("Ed", "ed@example.com", :owner))
+  } else {
+    _ = invited("Ed")
+  }
+
+  id = id_of(manager, "Ed")
+  if standing is not (:joined | :invited) { manager.send(Server.people.set_disabled(id, true)) }
+  if standing is :enabled_again { manager.send(Server.people.set_disabled(id, false)) }
+  id
+}
+
+test "a favor of any kind is offered, and can be asked for, just when its owner can sign in" {
+  (standing, horse) = (each(Standing.all), each(willow, duke))
+  play(() => {
+    Owners { manager, bo, .. } = four_owners()
+    ed = add_ed(manager, standing)
+    can_sign_in =
+      anonymous().post_call(Server.account.sign_in("ed@example.com", "a-password")).status() == 200
+    wanted = [adding(ride(juniper, 1000, 1100)), canceling(turnout(juniper, orchard, 800, 1600))]
+    usual = wanted.flat_map(plan => offers(bo, plan))
+    for_manager = wanted.flat_map(plan => offers(manager, plan))
+    expect usual.count(plan => plan.favor?.horse == horse) == 2
+
+    edit_horse(manager, horse, (edit edited) => { edited.owner_id = ed })
+    answerable = usual.filter(plan => can_sign_in or plan.favor?.horse != horse)
+    expect wanted.flat_map(plan => offers(bo, plan)) == answerable
+    expect wanted.flat_map(plan => offers(manager, plan)) == for_manager
+    for plan in usual.filter(it => it.favor is not none) {
+      expect (bo.send(Server.requests.ask(plan, "")) fails _) != answerable.has(plan)
+    }
+  })
+}
+
+fn offers(person: TestClient, wanted: Plan) -> List<Plan> {
+  person.send(Server.previews.suggestions(wanted)).map(it => it.plan)
 }
