@@ -3,7 +3,6 @@
 ## Open questions
 The brief is silent on these. Each says what the app does today.
 - **Should a manager's edit end a request whose booking it cancels?** It doesn't, since only a save or a yes does. The request waits, says why it can't be agreed to, and ends if that booking is made again. One that an earlier release left impossible waits in the same way, until a change would bring it back. The alternative is to end those at once.
-- **Should a horse be suggested if its owner can't answer?** It is, when they're disabled or haven't yet accepted their invitation. The asker isn't warned, and a manager can answer but isn't told. The alternative is to leave that horse out, or to mail the managers.
 - **May two people have the same name?** Yes, and anyone can rename themselves, even to "Manager". Requests, news and the list of owners in a horse's form show only names, so one person can be taken for another. The alternative is to refuse a name that's in use.
 - **Should a manager be able to open paddock time that a ride covers completely?** They can't, since it has no bar, though its owner can from their horse's card. The manager has to change the ride first.
 
@@ -24,7 +23,7 @@ The brief is silent on these. Each says what the app does today.
 |-|-|-|-|
 | See the calendar, the horses and their owners' names | no | yes | yes |
 | Book, change and cancel | no | their own horses | any horse |
-| Ask another owner for a favor | no | yes | has no need to |
+| Ask another owner for a favor | no | if that owner can answer | has no need to |
 | Answer a request | no | if it's for their horse | any |
 | List horses and paddocks, and set the time zone | no | no | yes |
 | Invite people, see their addresses, and disable them | no | no | yes |
@@ -42,6 +41,7 @@ Nobody joins without an invitation, since the calendar shows when horses are out
 - A booking that should already have begun starts now. Changing or canceling one that's under way keeps the part that has happened. That goes for a request that's agreed to late, too. If it's changed to carry on as the same ride or in the same paddock, it stays one booking, and the whole takes the new note.
 - A repeat is refused if its first day won't do. A later day that won't do is skipped, and the form lists those beforehand. Its favor is only used on the later days that need it.
 - Suggestions are up to three substitutes, the nearest earlier and later quarter hours between 6am and 9pm, up to two other paddocks, and keeping a horse in the barn. Substitutes that need no asking come first, and then those that are in the barn. An enemy of the horse that's leaving is never suggested, and nor is paddock time that the horse would spend wholly in the barn or on a ride.
+- While someone is disabled or hasn't accepted their invitation, an owner is offered nothing that needs their yes, and the next substitute takes that place. A new request to them is refused. Managers are still offered those horses, and can answer the requests that were already waiting.
 - A yes saves the asker's own half along with the favor, since a horse would be alone or a paddock too full in between.
 - A request holds nothing, and is checked again when it's agreed to. It goes after its first day or if the asker is disabled, and can't be agreed to once their horse has a new owner. An owner can have ten waiting, and can make 50 in a day, counting any that they withdraw.
 - A request ends for good as soon as anyone's save or yes makes the asker's own half impossible on its first day: the booking that it would change has been changed or canceled, or another of the horse's rides overlaps what's still to come of the ride that it would add, or likewise for paddock time. Its two owners get news of that, even if it's their own doing, but no mail. The news doesn't say who else was asked.

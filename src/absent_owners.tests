@@ -1,5 +1,6 @@
 // Scenes in which a horse's owner is disabled, or hasn't accepted their invitation.
-import server/scenarios { TestClient, anonymous, checkpoint, wait }
+import test_tabs
+import server/scenarios { TestClient, anonymous, becomes_true, checkpoint, wait }
 import ../share/examples { duke, juniper, orchard, ride, turnout, willow }
 import ../share/plan { Plan }
 import ../share/yard { Horse }
@@ -9,9 +10,9 @@ import ./horses
 import ./main { play }
 import ./people { id_of, invited }
 import ./previews
-import ./requests { ride_covered_by, seen_by }
+import ./requests { ask_for, ride_covered_by, seen_by, try_to_agree }
 import ./reset
-import ./stable { adding, canceling, edit_horse }
+import ./stable { adding, canceling, diary, edit_horse }
 
 with scenarios
 
@@ -44,6 +45,29 @@ test "an owner isn't offered the horse of someone who can't answer, and can't as
 
     anonymous().send(Server.reset.set_password(code, "a-password"))
     expect substitutes(bo) == ["Biscuit", "Maple"]
+  })
+}
+
+test "a request stays when the owner who was asked is disabled, and a manager's yes books it" {
+  play(() => {
+    Owners { manager, bo, .. } = four_owners()
+    id = ask_for(duke, bo)
+    manager.send(Server.people.set_disabled(id_of(manager, "Di"), true))
+    expect bo.send(Server.requests.ask(ride_covered_by(duke), "")) fails _
+    expect seen_by(bo).map(it => it.id) == [id] and try_to_agree(manager, id) == "saved"
+    expect diary(bo, juniper) == ["Orchard 8am–4pm", "Ride 10am–11am"]
+  })
+}
+
+test "an open form stops offering a horse once its owner is disabled" with test_tabs {
+  play(() => {
+    Owners { manager, bo, .. } = four_owners()
+    tab = bo.open_tab("/?day=2027-03-02")
+    tab.click("Book a ride for Juniper")
+    tab.click("Duke comes for company")
+    manager.send(Server.people.set_disabled(id_of(manager, "Di"), true))
+    expect becomes_true(5s, () => not tab.is_visible("Duke comes for company"))
+    expect tab.is_visible("Biscuit comes for company") and tab.is_disabled("Book it")
   })
 }
 

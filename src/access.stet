@@ -2,6 +2,7 @@
 
 import calls
 import server/backend { User }
+import server/members { Member, Members }
 import server/private_rows { Private }
 import ../share/plan { Plan }
 import ../share/yard { HorseId, Yard }
@@ -78,6 +79,13 @@ pub fn check_may_ask(user: User, yard: Yard, own_horse: HorseId, other_horse: Ho
       "You don't need to ask, since you can book {yard.horse_name(other_horse)} yourself."
     )
   }
+}
+
+pub fn can_answer(member: Member) -> Bool { not member.disabled and not member.invited }
+
+pub fn check_owner_can_answer(accounts: Members, yard: Yard, horse: HorseId) {
+  if accounts.get(yard.owner_of(horse) else "") is some(owner) and can_answer(owner) { return }
+  fail calls.invalid("{yard.horse_name(horse)}'s owner can't answer. Ask a manager to book it.")
 }
 
 // Someone else's request gets the same answer as one that has gone, so they can't tell it exists.

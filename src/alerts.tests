@@ -1,11 +1,15 @@
+import calls
 import server/scenarios { Checkpoint, checkpoint, last_as_reply, wait }
-import ../share/examples { biscuit, juniper, pepper, ride }
+import ../share/examples { biscuit, duke, juniper, meadow, pepper, ride, turnout }
 import ../share/plan { Change, Plan }
+import ../share/yard { Paddock }
 import ./horses
 import ./main { play }
+import ./paddocks
 import ./people
+import ./recalls
 import ./requests { ask_for, ride_covered_by }
-import ./stable { Stable, stable_with_pair }
+import ./stable { Stable, book, stable_with_pair }
 
 with scenarios
 
@@ -40,12 +44,17 @@ test "a request is mailed to whoever is asked, and the answer to whoever asked" 
 
 test "someone who has been disabled gets no mail until they're enabled again" {
   play(() => {
-    Stable { manager, bo, .. } = stable_with_pair()
-    cy_id = manager.send(Server.horses.in_yard()).owner_of(biscuit) else never
+    Stable { manager, bo, cy, .. } = stable_with_pair()
+    book(cy, turnout(duke, meadow, 900, 1000))
+    yard = manager.send(Server.horses.in_yard())
+    cy_id = yard.owner_of(biscuit) else never
     manager.send(Server.people.set_disabled(cy_id, true))
     since = checkpoint()
-    _ = ask_for(biscuit, bo)
-    expect mail_to("cy", since) == []
+    open = yard.paddocks.get(meadow) else never
+    closed = Paddock { ..open, is_closed: true }
+    shown = manager.send(Server.recalls.for_paddock(meadow, closed))
+    _ = manager.send(Server.paddocks.update(meadow, shown, calls.Edit.of(open, closed)))
+    expect shown.size == 1 and mail_to("cy", since) == []
 
     manager.send(Server.people.set_disabled(cy_id, false))
     _ = ask_for(biscuit, bo)

@@ -1,6 +1,6 @@
 // What a plan would do, which the booking form shows before anything is saved.
 import time
-import server/backend { Now, User }
+import server/backend { Now, Request, User }
 import ../share/booking { Booking }
 import ../share/clock { Minute }
 import ../share/plan { Plan }
@@ -10,7 +10,7 @@ import ./account
 import ./day_edits
 import ./planning
 import ./remedies { Situation }
-import ./state { State }
+import ./state { database, State }
 
 pub type Preview = unfinished | refused(Text) | possible(Outcome)
 
@@ -51,12 +51,38 @@ export query of(_user: User, db: State, now: Now, entered: Plan?) -> Preview {
 pub data Suggestion { plan: Plan, owner_to_ask: Text? }
 
 // allow(mass-assignment): nothing is saved.
-export query suggestions(user: User, db: State, now: Now, entered: Plan?) -> List<Suggestion> {
+export query suggestions(
+  user: User,
+  request: Request,
+  now: Now,
+  entered: Plan?,
+) -> List<Suggestion> {
+  able = database.members().list().items.filter(access.can_answer).map(member => member.id)
+  database.read(request, db => suggestions_in(db, user, now, entered, able))
+}
+
+// `able` are the ids of everyone who can answer a request.
+pub fn suggestions_in(
+  db: State,
+  user: User,
+  now: Now,
+  entered: Plan?,
+  able: [Text],
+) -> List<Suggestion> {
   wanted = entered else return []
   yard = db.yard()
   access.check_may_carry_out(user, yard, wanted)
   at_hand = yard.horses.keys().filter(horse => access.may_book(user, yard, horse))
-  situation = Situation { yard, bookings: db.bookings_on(wanted.date), now: db.clock(now), at_hand }
+  out_of_reach = yard.horses.keys()
+    .filter(horse => not at_hand.has(horse) and not able.has(yard.owner_of(horse) else ""))
+  situation = Situation {
+    yard,
+    bookings: db.bookings_on(wanted.date),
+    now: db.clock(now),
+    at_hand,
+    out_of_reach,
+  }
+
   remedies.find(situation, wanted).map(plan => {
     if plan.favor is not some(favor) or at_hand.has(favor.horse) {
       return Suggestion { plan, owner_to_ask: none }

@@ -28,7 +28,7 @@ pub type Query =
   | yard
   | paddock_list
   | preview(Plan?)
-  | suggestions(Plan?)
+  | suggestions(Plan?, List<Text>)
   | clock
 
 type Reply =
@@ -54,7 +54,7 @@ fn reply_to(db: State, user: User, now: Now, query: Query) -> Reply {
     :yard => :yard(horses.in_yard(user, db))
     :paddock_list => :paddock_list(paddocks.list(user, db))
     :preview(plan) => :preview(previews.of(user, db, now, plan))
-    :suggestions(plan) => :suggestions(previews.suggestions(user, db, now, plan))
+    :suggestions(plan, able) => :suggestions(previews.suggestions_in(db, user, now, plan, able))
     :clock => :clock(time_zone.current(user, db, now))
   } catch failure {
     match failure {

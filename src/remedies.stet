@@ -8,8 +8,15 @@ import ../share/safety { Problem }
 import ../share/yard { HorseId, Yard }
 import ./day_edits
 
-// The day as it's booked now. `at_hand` are the horses that can be moved without asking anyone.
-pub data Situation { yard: Yard, bookings: List<Booking>, now: StableTime, at_hand: List<HorseId> }
+// The day as it's booked now. `at_hand` are the horses that can be moved without asking anyone, and
+// `out_of_reach` are those that would need a yes from someone who can't answer.
+pub data Situation {
+  yard: Yard,
+  bookings: List<Booking>,
+  now: StableTime,
+  at_hand: List<HorseId>,
+  out_of_reach: List<HorseId> = [],
+}
 
 const daylight = Span { from: 6 * 60, to: 21 * 60 }
 const quarter_hour = 15
@@ -19,18 +26,12 @@ const quarter_hour = 15
 pub fn find(situation: Situation, wanted: Plan) -> List<Plan> {
   claim every remedy in result { works(situation, remedy) }
 
-  // Nobody who wants paddock time is offered a plan in which their horse never gets there.
   claim every remedy in result {
-    if remedy.change.added is some(added) and added.activity is :turnout(paddock) {
-      outcome_of(situation, remedy) is some(day) and any minute: Int {
-        minute >= situation.now.start_on(remedy.date)
-          and meanings.includes(added.span, minute)
-          and any it in day {
-            it.horse == added.horse and promises.puts_in(day, it, paddock, minute)
-          }
-      }
-    }
+    if remedy.favor is some(favor) { not situation.out_of_reach.has(favor.horse) }
   }
+
+  // Nobody who wants paddock time is offered a plan in which their horse never gets there.
+  claim every remedy in result { reaches_its_paddock(situation, remedy) }
 
   Situation { yard, bookings, now, .. } = situation
   after = day_edits.outcome(yard, bookings, wanted, now) catch _ { return [] }
@@ -45,12 +46,27 @@ pub fn find(situation: Situation, wanted: Plan) -> List<Plan> {
     + first_that_work(2, situation, stays_in_the_barn(wanted, problems))
 }
 
+spec fn reaches_its_paddock(situation: Situation, remedy: Plan) -> Bool {
+  opaque
+
+  if remedy.change.added is some(added) and added.activity is :turnout(paddock) {
+    outcome_of(situation, remedy) is some(day) and any minute: Int {
+      minute >= situation.now.start_on(remedy.date)
+        and meanings.includes(added.span, minute)
+        and any it in day {
+          it.horse == added.horse and promises.puts_in(day, it, paddock, minute)
+        }
+    }
+  }
+}
+
 fn first_that_work(most: Int, situation: Situation, proposals: [Plan]) -> List<Plan> {
   claim every remedy in result { works(situation, remedy) }
 
   var found = List<Plan>()
   for plan in proposals {
     if found.size == most { break }
+    if plan.favor is some(favor) and situation.out_of_reach.has(favor.horse) { continue }
     if works(situation, plan) { found.push(plan) }
   }
 
@@ -58,6 +74,8 @@ fn first_that_work(most: Int, situation: Situation, proposals: [Plan]) -> List<P
 }
 
 fn works(situation: Situation, plan: Plan) -> Bool {
+  claim if result { reaches_its_paddock(situation, plan) }
+
   after = outcome_of(situation, plan) else return false
   start = situation.now.start_on(plan.date)
   safety.is_safe(situation.yard, after, start) and gets_out(plan.change, after, start)

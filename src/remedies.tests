@@ -88,6 +88,16 @@ test "at most three substitutes and two other paddocks are offered" {
     == ["Meadow 10am–11am", "Field 6 10am–11am"]
 }
 
+test "the next substitute takes the place of one whose owner can't answer" {
+  var roomy = Situation { ..situation_of(pair), out_of_reach: [biscuit, HorseId(7)] }
+  for number in 6..=9 {
+    roomy.yard.horses[HorseId(number)] = Horse { name: "Cob {number}", owner_id: "di" }
+  }
+
+  expect find(roomy, adding(ride(juniper, 1000, 1100))).filter_map(it => it.favor?.horse)
+    == [HorseId(6), HorseId(8), HorseId(9), willow]
+}
+
 test "an enemy is offered another time, another paddock, or the part that's free" {
   expect offers(situation_of(pair), adding(turnout(duke, orchard, 1400, 1600)))
     == ["Orchard 7am–9am", "Orchard 3pm–5pm", "Meadow 2pm–4pm", "Duke waits in the barn, 2pm–3pm"]

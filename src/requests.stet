@@ -58,9 +58,18 @@ export mutation ask(user: User, edit db: State, edit tx: Tx, plan: Plan, message
     }
   }
 
+  claim if succeeds {
+    plan.favor is some(asked)
+      and db.horses.row(asked.horse) is some(horse)
+      and (old tx).members.get(horse.owner_id) is some(owner)
+      and not owner.disabled
+      and not owner.invited
+  }
+
   (yard, clock) = (db.yard(), db.clock(tx.now))
   favor = plan.favor else fail calls.invalid("Choose what to ask for.")
   access.check_may_ask(user, yard, plan.change.horse, favor.horse)
+  access.check_owner_can_answer(tx.members, yard, favor.horse)
   _ = planning.safe_outcome(yard, db.bookings_on(plan.date), plan, clock)
 
   drop_own(edit db, user, earlier => earlier.date < clock.date or earlier.plan() == plan)
