@@ -1,6 +1,7 @@
 // What the server saves, and the rules that it follows. Rows are held in memory, and each change is
 // synced to a log on disk before the reply is sent.
 import time
+import unicode
 import server/members
 import server/private_rows { Private }
 import server/saved_state
@@ -113,6 +114,21 @@ pub State is saved_state.Stored {
     kept_names =
       tx.keeps_rule("only a manager can set someone else's name", only_own_name or is_manager)
     proved require kept_names
+
+    // The manager whom ADMIN_EMAIL adds is the only one who gives themselves their first name.
+    no_name_taken = names.all_changes(before.names, (member_id, was, given) => {
+      given is not some(name)
+        or (was is none and member_id == tx.user_id)
+        or (was is some(earlier) and unicode.name_key(earlier) == unicode.name_key(name))
+        or names.all().keys().all(id => {
+          id == member_id
+            or names.get(id) is not some(other)
+            or unicode.name_key(other) != unicode.name_key(name)
+        })
+    })
+
+    kept_names_apart = tx.keeps_rule("nobody is given another person's name", no_name_taken)
+    proved require kept_names_apart
 
     is_same_yard = paddocks.all_changes(before.paddocks, (_, _, _) => false)
       and horses.all_changes(before.horses, (_, _, _) => false)

@@ -47,6 +47,18 @@ test "only a manager can set someone else's name" {
   expect verdict("bo", state => state.names.put("ann", "Ann")).contains("someone else's name")
 }
 
+test "nobody is given another person's name" {
+  var before = example_state()
+  for (id, name) in [("ann", "Ann"), ("bo", "Bo"), ("cy", "Bo")] { before.names.put(id, name) }
+  for (user_id, id) in [("bo", "bo"), ("manager", "bo"), ("manager", "di")] {
+    expect verdict(user_id, state => state.names.put(id, " ANN"), before: before)
+      .contains("another person's name")
+    expect verdict(user_id, state => state.names.put(id, "Ann B"), before: before) == "allowed"
+  }
+
+  expect verdict("bo", state => state.names.put("bo", "BO"), before: before) == "allowed"
+}
+
 test "only a manager can change the yard" {
   part = each("paddock", "horse", "zone")
   for (user_id, expected) in [("cy", "change the yard"), ("manager", "allowed")] {
