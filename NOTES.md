@@ -3,7 +3,6 @@
 ## Open questions
 The brief is silent on these. Each says what the app does today.
 - **Should a manager's edit end a request whose booking it cancels?** It doesn't, since only a save or a yes does. The request waits, says why it can't be agreed to, and ends if that booking is made again. One that an earlier release left impossible waits in the same way, until a change would bring it back. The alternative is to end those at once.
-- **May two people have the same name?** Yes, and anyone can rename themselves, even to "Manager". Requests, news and the list of owners in a horse's form show only names, so one person can be taken for another. The alternative is to refuse a name that's in use.
 - **Should a manager be able to open paddock time that a ride covers completely?** They can't, since it has no bar, though its owner can from their horse's card. The manager has to change the ride first.
 
 ## Rules that always hold
@@ -17,6 +16,7 @@ The brief is silent on these. Each says what the app does today.
 8. Nobody learns of a request but its two owners and the managers, even when it ends. Someone's news is seen only by them.
 9. A horse that has left has no bookings to come, and nor has a paddock that's closed.
 10. Once a save or a yes has made the asker's half of a request impossible, nobody's yes to that request ever changes their horse's bookings.
+11. No invitation or renaming gives someone another person's name, even when two people act at once.
 
 ## Who may do what
 | | Visitor | Owner | Manager |
@@ -48,7 +48,8 @@ Nobody joins without an invitation, since the calendar shows when horses are out
 - If two horses that are booked together turn out to fight, the manager is shown which paddock time has to go. Saving the feud cancels that, and tells the owners.
 - When an edit makes booked time unsafe, only that time is canceled, and a horse keeps any paddock time that it would spend on a ride. Of two new enemies the one that was edited stays in, and in a paddock that has shrunk, the last to arrive. Any horse that's then alone stays in too. The edit is refused if it would cancel more than the manager was shown.
 - Horses and paddocks are never deleted. A horse that has left, or a paddock that's closed, loses its bookings from then on, and they don't come back if that's undone.
-- No two paddocks share a name, and nor do two horses that are still at the stable.
+- No two paddocks share a name, and nor do two horses that are still at the stable. Capitals, and spaces at either end, don't count.
+- People's names are compared in the same way, and one stays taken while its holder is invited or disabled. People who already share a name keep it, and can change its capitals or be invited again under it. A new ADMIN_EMAIL adds a manager called "Manager", even if someone has that name.
 - Everyone at the stable sees the notes on horses, paddocks and bookings.
 - An owner gets news when someone else changes their horse's bookings, and keeps their latest 100 items. Requests, their answers, and time that an edit cancels are also mailed.
 - An invitation can't be withdrawn while that person owns a horse. A disabled owner's horses keep their bookings.
