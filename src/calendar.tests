@@ -3,9 +3,12 @@ import test_tabs { BrowserTab, css }
 import server/scenarios { becomes_true, wait }
 import ../share/booking { Activity, Booking }
 import ../share/examples { biscuit, duke, during, juniper, meadow, orchard, ride, turnout, willow }
+import ./four_owners { Owners, four_owners }
 import ./main { play }
 import ./requests { ask_for }
-import ./stable { Stable, book, open_stable, stable_with_pair, today }
+import ./stable {
+  Stable, book, canceling, diary, edit_horse, open_stable, stable_with_pair, today, try_plan,
+}
 
 with scenarios, test_tabs
 
@@ -184,5 +187,38 @@ test "whatever has a tooltip can take the keyboard's focus, on each screen with 
       expect tab.count(css("[data-tip]")) > 0
       expect tab.texts(css("[data-tip]:not(button, a[href], [tabindex='0'])")) == []
     }
+  })
+}
+
+test "a manager opens paddock time that a ride covers, by keyboard too, and can then cancel both" {
+  is_by_keyboard = each(false, true)
+  play(() => {
+    Owners { manager, ann, di, .. } = four_owners()
+    edit_horse(manager, duke, (edit horse) => { horse.enemies = [juniper] })
+    book(di, ride(duke, 930, 1130))
+    book(di, turnout(duke, orchard, 1000, 1100))
+    expect try_plan(manager, canceling(ride(duke, 930, 1130))).contains("fight")
+    expect ann.open_tab("/?day=2027-03-02").count(css(".lane button[aria-label^='Duke']")) == 0
+
+    tab = manager.open_tab("/?day=2027-03-02")
+    if is_by_keyboard {
+      tab.focus("Duke, Ride, 10am–11am")
+      tab.press("tab")
+      tab.press("enter")
+    } else {
+      tab.click("Duke, Orchard, 10am–11am")
+    }
+
+    tab.type("Until", "10:45")
+    tab.click("Save")
+    tab.click("Duke, Orchard, 10am–10:45am")
+    tab.click("Cancel this booking")
+    tab.click("Yes, cancel it")
+    expect diary(manager, duke) == ["Ride 9:30am–11:30am"]
+
+    tab.click("Duke, Ride, 9:30am–11:30am")
+    tab.click("Cancel this booking")
+    tab.click("Yes, cancel it")
+    expect diary(manager, duke) == []
   })
 }
