@@ -2,7 +2,11 @@
 import test_tabs { BrowserTab, css }
 import server/scenarios { becomes_true, wait }
 import ../share/booking { Activity, Booking }
-import ../share/examples { biscuit, duke, during, juniper, meadow, orchard, ride, turnout, willow }
+import ../share/examples {
+  Drawn, biscuit, drawn_day, duke, during, juniper, meadow, orchard, ride, small_yard, turnout,
+  willow,
+}
+import ../share/wording
 import ./four_owners { Owners, four_owners }
 import ./main { play }
 import ./requests { ask_for }
@@ -220,5 +224,32 @@ test "a manager opens paddock time that a ride covers, by keyboard too, and can 
     tab.click("Cancel this booking")
     tab.click("Yes, cancel it")
     expect diary(manager, duke) == []
+  })
+}
+
+type FewBookings = List<Drawn> where it.size <= 8
+
+test "from the calendar, a manager's keyboard can open each of a horse's bookings" (
+  drawn: FewBookings,
+) {
+  set_time_limit(2m)
+  day = drawn_day(drawn.map(it => Drawn { ..it, horse: 2 }))  // They're all Duke's.
+  play(() => {
+    manager = open_stable().manager
+    for booking in day { book(manager, booking) }
+    tab = manager.open_tab("/?day=2027-03-02")
+    tab.focus("Book time in Orchard")
+    var opened = Set<Text>()
+    for _ in 1..tab.count(css(".board button")) {
+      tab.press("tab")
+      if tab.count(css(".lane button:focus")) == 0 { continue }
+      tab.press("enter")
+      opened.add(copy tab.texts(css("dialog form > p"))[0])
+      tab.press("escape")
+    }
+
+    expect opened == Set.of(day.map(it => {
+      "{wording.place_text(small_yard(), it)}, {it.span.text()}, on Tuesday, March 2, 2027."
+    }))
   })
 }
