@@ -3,7 +3,6 @@
 ## Open questions
 The brief is silent on these. Each says what the app does today.
 - **Should a manager's edit end a request whose booking it cancels?** It doesn't, since only a save or a yes does. The request waits, says why it can't be agreed to, and ends if that booking is made again. One that an earlier release left impossible waits in the same way, until a change would bring it back. The alternative is to end those at once.
-- **Should a manager be able to open paddock time that a ride covers completely?** They can't, since it has no bar, though its owner can from their horse's card. The manager has to change the ride first.
 
 ## Rules that always hold
 1. A horse that needs company is never scheduled alone in a paddock, even for a minute.
@@ -38,6 +37,7 @@ Nobody joins without an invitation, since the calendar shows when horses are out
 - Enemies may follow each other with no gap. One may leave at 10:00 and the other arrive at 10:00.
 - A booking is within one day, and up to 365 days ahead. An end at 12am is that day's last midnight. Nothing more can be booked for a horse that has 24 bookings in a day.
 - A ride takes a horse out of its paddock, and it goes back afterward if it has time left there. So canceling a ride can be refused too.
+- Paddock time that rides cover completely has a dashed bar below them on the calendar, for whoever can change it, until it's over.
 - A booking that should already have begun starts now. Changing or canceling one that's under way keeps the part that has happened. That goes for a request that's agreed to late, too. If it's changed to carry on as the same ride or in the same paddock, it stays one booking, and the whole takes the new note.
 - A repeat is refused if its first day won't do. A later day that won't do is skipped, and the form lists those beforehand. Its favor is only used on the later days that need it.
 - Suggestions are up to three substitutes, the nearest earlier and later quarter hours between 6am and 9pm, up to two other paddocks, and keeping a horse in the barn. Substitutes that need no asking come first, and then those that are in the barn. An enemy of the horse that's leaving is never suggested, and nor is paddock time that the horse would spend wholly in the barn or on a ride.

@@ -64,6 +64,7 @@
 .lane { display: grid; grid-template-columns: var(--label) 1fr; align-items: center }
 .lane > .horse-mark { align-self: start; height: 2.125rem; padding-right: 0.5rem }
 .lane.is-relied-on .track { height: 3.1rem }
+.lane .track:has(.covered) { height: 3.875rem }
 .track {
   position: relative;
   height: 2.125rem;
@@ -100,6 +101,8 @@
   box-shadow: inset 0 0 0 1.5px var(--coat, var(--input));
   color: var(--foreground);
 }
+.bar.covered { top: 2rem }
+.bar.covered > * { border: 1.5px dashed var(--coat); background: var(--card); box-shadow: none; color: var(--foreground) }
 
 .reliance {
   position: absolute;

@@ -10,7 +10,8 @@ pub data Bar { span: Span, booking: Booking }
 // A time when `horse` needs company, and has nobody but the lane's horse.
 pub data Reliance { span: Span, horse: HorseId }
 
-pub data Lane { key horse: HorseId, bars: List<Bar>, reliances: List<Reliance> = [] }
+// `covered` is paddock time that has no bar, since rides take all of it.
+pub data Lane { key horse: HorseId, bars: List<Bar>, covered: List<Booking> = [], reliances: List<Reliance> = [] }
 
 // A lane for each horse that's booked in the paddock. A ride shows where it takes the horse out.
 pub fn paddock_lanes(yard: Yard, bookings: [Booking], paddock: PaddockId) -> List<Lane> {
@@ -18,11 +19,11 @@ pub fn paddock_lanes(yard: Yard, bookings: [Booking], paddock: PaddockId) -> Lis
   horses_of(yard, turnouts).map(horse => {
     rides = bookings.filter(booking => booking.horse == horse and booking.is_ride())
     theirs = turnouts.filter(booking => booking.horse == horse)
+    bars = theirs.flat_map(turnout => split_by_rides(turnout, rides))
     Lane {
       horse,
-      bars: theirs
-        .flat_map(turnout => split_by_rides(turnout, rides))
-        .sorted_by(bar => bar.span.from),
+      bars: bars.sorted_by(bar => bar.span.from),
+      covered: theirs.filter(turnout => not bars.any(bar => bar.booking == turnout)).sorted_by(turnout => turnout.span.from),
       reliances: reliances_on(yard, bookings, paddock, horse),
     }
   })

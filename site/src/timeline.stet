@@ -21,7 +21,8 @@ pub view Timeline(hours: Span, passed: Minute, children: view()) {
   </div>
 }
 
-// The bars of the horses in `changeable` can be pressed, until they're over.
+// The bars of the horses in `changeable` can be pressed, until they're over. Until then, their
+// paddock time that rides cover has a bar too, below those.
 pub view HorseLane(
   yard: Yard,
   lane: Lane,
@@ -31,6 +32,7 @@ pub view HorseLane(
   on.open: Booking,
 ) {
   horse = yard.horses.get(lane.horse) else return
+  covered = lane.covered.filter(it => changeable.has(lane.horse) and it.span.to > passed)
 
   <div class="lane coat-{horse.coat.name}" class.is-relied-on={not lane.reliances.is_empty()}>
     <HorseMark horse={horse}/>
@@ -43,6 +45,16 @@ pub view HorseLane(
           hours={hours}
           may_open={may_open}
           on.open={on.open(bar.booking)}
+        />
+      }
+      for booking in covered key booking.span.from {
+        <BookingBar
+          yard={yard}
+          bar={Bar { span: booking.span, booking }}
+          hours={hours}
+          may_open={true}
+          is_covered={true}
+          on.open={on.open(booking)}
         />
       }
       for reliance in lane.reliances key reliance.span.from {
@@ -68,6 +80,7 @@ pub view BookingBar(
   hours: Span,
   may_open: Bool = false,
   names_paddock: Bool = false,
+  is_covered: Bool = false,
   on.open,
 ) {
   booking = bar.booking
@@ -78,9 +91,10 @@ pub view BookingBar(
     none
   }
 
-  tip = if booking.note.is_blank() { label } else { "{label}. {booking.note}" }
+  summary = if is_covered { "{label}, all spent on a ride" } else { label }
+  tip = if booking.note.is_blank() { summary } else { "{summary}. {booking.note}" }
 
-  <Placed class="bar" class.ride={booking.is_ride()} span={bar.span} hours={hours}>
+  <Placed class="bar" class.ride={booking.is_ride()} class.covered={is_covered} span={bar.span} hours={hours}>
     if may_open {
       <button type="button" class="plain" aria-label={label} data-tip={tip} on.click={on.open()}>
         <BarText bar={bar} heading={heading}/>
