@@ -1,8 +1,9 @@
 # Notes
 
 ## Open questions
-The brief is silent on these. Each says what the app does today.
-- **Should a manager's edit end a request whose booking it cancels?** It doesn't, since only a save or a yes does. The request waits, says why it can't be agreed to, and ends if that booking is made again. One that an earlier release left impossible waits in the same way, until a change would bring it back. The alternative is to end those at once.
+Each says what the app does today.
+- **Should a manager's edit end a request whose booking it cancels?** It doesn't, since only a save or a yes does. The request waits and says why it can't be agreed to. If that booking is made again, the request ends and doesn't come back. The alternative is to end it at the edit.
+- **Should requests from the previous release be ended at the upgrade?** They aren't. One that's already impossible waits like those above, until a change would bring it back. But a yes still books one whose ride was booked and canceled before the upgrade, or what's left of one once the booking in its way is over. The alternative is to have everyone ask again.
 
 ## Rules that always hold
 1. A horse that needs company is never scheduled alone in a paddock, even for a minute.

@@ -21,13 +21,16 @@ Open http://127.0.0.1:8081 and sign in as that manager. The first screen lists w
 | That check passes every day that's safe | **Proved** | That a safe booking is then accepted is tested against a model |
 | A save or a yes books just what was asked for | **Proved** for each minute of its first day and of each repeat that isn't skipped, and no other day changes. A waiting request is proved to be the plan that was sent | Which later days are skipped, and which use the favor, is tested against a model. That it has the note that was typed is only tested |
 | Only its owner or a manager can change a horse's bookings, unless the owner has asked for that change and the other horse's owner agrees | **Proved** for every mutation | That a request is made in one's own name, and never edited, is checked on every change |
+| A request ends when a save or a yes makes the asker's half impossible, and a late yes changes nothing | **Proved:** a save or a yes ends just the other requests that it makes impossible or would bring back, no mutation brings an impossible one back, and a yes to one is refused | The proofs share the code's test of what's impossible, which is tested against a model. That both owners get news and no mail, and what it says, is only tested |
+| An owner isn't asked to wait for someone who's disabled or hasn't accepted | **Proved** of a new request | That their horses are left out of an owner's suggestions, and that anyone else can be asked, is tested for each standing of an account |
+| Nobody is given another person's name | **Proved** for every mutation | People who already share a name keep it, and a manager whom ADMIN_EMAIL adds may share "Manager". That a free name is accepted is only tested |
 | Only a manager can change the horses, the paddocks or the time zone | **Proved** for every mutation | |
 | Nobody can change what has already happened | **Proved** for every mutation, even a change of time zone: the same booked minutes have passed before it and after, and a booking that's over keeps its times and its note | A booking's note can be changed until it's over. Setting the server's own clock back isn't covered |
 | An edit to a horse or a paddock cancels only time that the manager was shown | **Proved,** of the list that the page sends back | That the page shows that list, and that the owners are told, is only tested |
-| A request is seen only by the two owners and the managers, and news only by its owner | **Proved** of the two functions that open those rows. It's also proved that they make no difference to an owner's other queries, and that anyone else who answers or withdraws a request is refused as if there were none | The lists of requests and of news, a manager's own queries and the other mutations are tested, by playing a scene with and without the secret. Who gets mail is tested by examples |
+| A request is seen only by the two owners and the managers, and news only by its owner | **Proved** of the two functions that show those rows, and of the one that writes the news of an ending. It's also proved that they make no difference to an owner's other queries, and that anyone else who answers or withdraws a request is refused as if there were none | The lists of requests and of news, a manager's own queries, the step that gives suggestions the list of who can answer, and the other mutations are tested, by playing a scene with and without the secret. So is a save or a yes that ends a request. Who gets mail is tested by examples |
 | A refusal names the horse that would be alone, and when | Tested | It's proved when to refuse, but not what's said |
 | A suggestion is safe, and one for paddock time gets the horse into the paddock | Checked on every call | Which ones are found is only tested |
-| The rules hold when people act at once | The store makes changes one at a time | Tested, in simulation and on the built server, where owners race each other, a yes and a manager's edit |
+| The rules hold when people act at once | The store makes changes one at a time | Tested, in simulation and on the built server, where owners race each other, a yes and a manager's edit, and for a name |
 
 Every proof takes the stable's time as given. Working that out from its zone is only tested. The proofs are about changes, so they say nothing of rows that an earlier release saved.
 
@@ -38,12 +41,14 @@ src/access.tests tries every route as the wrong person, and searches for a serie
 ## How large it can get
 A manager's edit checks every day that's booked, and nobody can save meanwhile. With 100 horses in five fields, booked three times a day for 12 weeks, that takes a second or two. It grows with the days and the size of the herds, and the server refuses it after ten seconds. It also refuses an edit that would cancel more than about 90,000 separate stretches of time, which then has to be made in steps, as by shrinking a paddock before closing it.
 
+Each save also looks at every waiting request, which adds a millisecond or two for a thousand of them.
+
 ## If the server's clock is set back
 The app follows it, since never going back would lock the calendar after a clock that ran fast. The time in between can then be changed again. If it's unsafe by what the manager has noted since, today's bookings are refused until any edit to the yard cancels it. That includes adding a horse or a paddock, which shows no list of what it cancels.
 
 ## Finding your way
 - share/ has what both sides use: the yard, bookings, plans, the safety check and the wording.
-- src/ is the server. day_edits.stet applies a plan to a day, planning.stet saves it if it's safe, remedies.stet looks for suggestions, settling.stet mends days after a manager's edit, and access.stet says who may do what.
+- src/ is the server. day_edits.stet applies a plan to a day, planning.stet saves it if it's safe, endings.stet ends the requests that it overtakes, remedies.stet looks for suggestions, settling.stet mends days after a manager's edit, and access.stet says who may do what.
 - site/ is the page, which starts in site/src/app.stet.
 - To see a realistic day, run this and open tmp/screenshots/day.png:
 
