@@ -45,7 +45,7 @@ Nobody joins without an invitation, since the calendar shows when horses are out
 - While someone is disabled or hasn't accepted their invitation, an owner is offered nothing that needs their yes, and the next substitute takes that place. A new request to them is refused. Managers are still offered those horses, and can answer the requests that were already waiting.
 - A yes saves the asker's own half along with the favor, since a horse would be alone or a paddock too full in between.
 - A request holds nothing, and is checked again when it's agreed to. It goes after its first day or if the asker is disabled, and can't be agreed to once their horse has a new owner. An owner can have ten waiting, and can make 50 in a day, counting any that they withdraw.
-- A request ends for good as soon as anyone's save or yes makes the asker's own half impossible on its first day: the booking that it would change has been changed or canceled, or another of the horse's rides overlaps what's still to come of the ride that it would add, or likewise for paddock time. Its two owners get news of that, even if it's their own doing, but no mail. The news doesn't say who else was asked.
+- A request ends for good as soon as anyone's save or yes makes the asker's own half impossible on its first day: the booking that it would change has been changed or canceled, or another of the horse's rides overlaps what's still to come of the ride that it would add, or likewise for paddock time. Its two owners get news of that, even if it's their own doing, but no mail. The news doesn't say who else was asked. If the horse that was asked for has a new owner, it goes to them, as the request did.
 - If two horses that are booked together turn out to fight, the manager is shown which paddock time has to go. Saving the feud cancels that, and tells the owners.
 - When an edit makes booked time unsafe, only that time is canceled, and a horse keeps any paddock time that it would spend on a ride. Of two new enemies the one that was edited stays in, and in a paddock that has shrunk, the last to arrive. Any horse that's then alone stays in too. The edit is refused if it would cancel more than the manager was shown.
 - Horses and paddocks are never deleted. A horse that has left, or a paddock that's closed, loses its bookings from then on, and they don't come back if that's undone.

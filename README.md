@@ -22,7 +22,7 @@ Open http://127.0.0.1:8081 and sign in as that manager. The first screen lists w
 | A save or a yes books just what was asked for | **Proved** for each minute of its first day and of each repeat that isn't skipped, and no other day changes. A waiting request is proved to be the plan that was sent | Which later days are skipped, and which use the favor, is tested against a model. That it has the note that was typed is only tested |
 | Only its owner or a manager can change a horse's bookings, unless the owner has asked for that change and the other horse's owner agrees | **Proved** for every mutation | That a request is made in one's own name, and never edited, is checked on every change |
 | A request ends when a save or a yes makes the asker's half impossible, and a late yes changes nothing | **Proved:** a save or a yes ends just the other requests that it makes impossible or would bring back, no mutation brings an impossible one back, and a yes to one is refused | The proofs share the code's test of what's impossible, which is tested against a model. That both owners get news and no mail, and what it says, is only tested |
-| An owner isn't asked to wait for someone who's disabled or hasn't accepted | **Proved** of a new request | That their horses are left out of an owner's suggestions, and that anyone else can be asked, is tested for each standing of an account |
+| Nobody who's disabled, or hasn't accepted their invitation, is asked for a favor | **Proved** of a new request | That their horses are left out of an owner's suggestions, and that anyone else can be asked, is tested for each standing of an account |
 | Nobody is given another person's name | **Proved** for every mutation | People who already share a name keep it, and a manager whom ADMIN_EMAIL adds may share "Manager". That a free name is accepted is only tested |
 | Only a manager can change the horses, the paddocks or the time zone | **Proved** for every mutation | |
 | Nobody can change what has already happened | **Proved** for every mutation, even a change of time zone: the same booked minutes have passed before it and after, and a booking that's over keeps its times and its note | A booking's note can be changed until it's over. Setting the server's own clock back isn't covered |

@@ -19,8 +19,8 @@ pub fn Change.canceling(booking: Booking) -> Change {
 
 pub fn Change.bookings(self) -> List<Booking> { [@removed, @added].filter_map(it => it) }
 
-// Returns whether the day still has the booking that this replaces, and from `start` on has no other
-// that clashes with the one that it adds.
+// Returns whether the day still has the booking that this replaces, and from `start` on has no
+// other that clashes with the one that it adds.
 pub fn Change.fits(self, day: [Booking], start: Minute) -> Bool {
   if @removed is some(booking) and not day.has(booking) { return false }
   added = @added else return true

@@ -69,7 +69,8 @@ export mutation save(user: User, edit db: State, edit tx: Tx, plan: Plan) -> Lis
 
   claim if succeeds {
     every id: Text {
-      db.requests.row(id) == endings.left_of((old db).requests.row(id), old db.days, db.days, db.clock(tx.now))
+      db.requests.row(id)
+        == endings.left_of((old db).requests.row(id), old db.days, db.days, db.clock(tx.now))
     }
   }
 

@@ -19,8 +19,8 @@ pub data Owners {
   di: TestClient,
 }
 
-// Willow and Juniper are in the Orchard from 8am to 4pm on each of the next 28 days. No horse has an
-// enemy.
+// Willow and Juniper are in the Orchard from 8am to 4pm on each of the next 28 days. No horse has
+// an enemy.
 pub fn four_owners() -> Owners {
   manager = signed_in("manager")
   ((ann, ann_id), (bo, bo_id)) = (invited("Ann"), invited("Bo"))

@@ -19,7 +19,9 @@ pub fn carry_out(edit days: DayTable, yard: Yard, plan: Plan, now: StableTime) -
   }
 
   claim if succeeds { is_saved(plan, result, now, old days, days) }
-  claim if succeeds { plan.change.fits(bookings_in(old days, plan.date), now.start_on(plan.date)) }
+  claim if succeeds {
+    plan.change.fits(bookings_in(old days, plan.date), now.start_on(plan.date))
+  }
 
   _ = safe_outcome(yard, bookings_in(days, plan.date), plan, now)
   before = copy days

@@ -11,7 +11,12 @@ pub data Bar { span: Span, booking: Booking }
 pub data Reliance { span: Span, horse: HorseId }
 
 // `covered` is paddock time that has no bar, since rides take all of it.
-pub data Lane { key horse: HorseId, bars: List<Bar>, covered: List<Booking> = [], reliances: List<Reliance> = [] }
+pub data Lane {
+  key horse: HorseId,
+  bars: List<Bar>,
+  covered: List<Booking> = [],
+  reliances: List<Reliance> = [],
+}
 
 // A lane for each horse that's booked in the paddock. A ride shows where it takes the horse out.
 pub fn paddock_lanes(yard: Yard, bookings: [Booking], paddock: PaddockId) -> List<Lane> {
@@ -23,7 +28,9 @@ pub fn paddock_lanes(yard: Yard, bookings: [Booking], paddock: PaddockId) -> Lis
     Lane {
       horse,
       bars: bars.sorted_by(bar => bar.span.from),
-      covered: theirs.filter(turnout => not bars.any(bar => bar.booking == turnout)).sorted_by(turnout => turnout.span.from),
+      covered: theirs
+        .filter(turnout => not bars.any(bar => bar.booking == turnout))
+        .sorted_by(turnout => turnout.span.from),
       reliances: reliances_on(yard, bookings, paddock, horse),
     }
   })

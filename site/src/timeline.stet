@@ -94,7 +94,13 @@ pub view BookingBar(
   summary = if is_covered { "{label}, all spent on a ride" } else { label }
   tip = if booking.note.is_blank() { summary } else { "{summary}. {booking.note}" }
 
-  <Placed class="bar" class.ride={booking.is_ride()} class.covered={is_covered} span={bar.span} hours={hours}>
+  <Placed
+    class="bar"
+    class.ride={booking.is_ride()}
+    class.covered={is_covered}
+    span={bar.span}
+    hours={hours}
+  >
     if may_open {
       <button type="button" class="plain" aria-label={label} data-tip={tip} on.click={on.open()}>
         <BarText bar={bar} heading={heading}/>
