@@ -78,7 +78,7 @@ export mutation save(user: User, edit db: State, edit tx: Tx, plan: Plan) -> Lis
   access.check_may_carry_out(user, yard, plan)
   before = copy db.days
   skipped = planning.carry_out(edit db.days, yard, plan, db.clock(tx.now))
-  endings.after_plan(edit db, edit tx, before)
+  endings.after_change(edit db, edit tx, before)
 
   // This is what `State.rules` asks of an owner's save.
   prove every date: time.Date {

@@ -10,9 +10,9 @@ import ./news
 import ./rules
 import ./state { DayTable, NewsTable, Request, State }
 
-// A save or a yes ends each request that it makes impossible. One that's impossible already, as a
-// manager's edit or an earlier release can leave it, ends in place of coming back.
-pub fn after_plan(edit db: State, edit tx: Tx, before: DayTable) {
+// A change to the bookings ends each request that it makes impossible. One that's impossible
+// already, as an earlier release can leave it, ends in place of coming back.
+pub fn after_change(edit db: State, edit tx: Tx, before: DayTable) {
   claim every id: Text {
     identical(
       db.requests.row(id),
@@ -29,7 +29,7 @@ pub fn after_plan(edit db: State, edit tx: Tx, before: DayTable) {
   end(edit db, edit tx, ended)
 }
 
-// What a save or a yes leaves of one request.
+// What a change to the bookings leaves of one request.
 pub spec fn left_of(
   row: Private<Request>?,
   before: DayTable,
@@ -42,25 +42,6 @@ pub spec fn left_of(
   } else {
     none
   }
-}
-
-// A manager's edit only ends a request that it would bring back.
-pub fn after_edit(edit db: State, edit tx: Tx, before: DayTable) {
-  claim every id: Text {
-    comes_back = (old db).requests.row(id) is some(asked)
-      and not rules.is_possible(asked, before, db.clock(tx.now))
-      and rules.is_possible(asked, db.days, db.clock(tx.now))
-    identical(db.requests.row(id), if comes_back { none } else { (old db).requests.row(id) })
-  }
-
-  now = db.clock(tx.now)
-  ended = db.requests.all().keys().filter(id => {
-    db.requests.get(id) is some(asked)
-      and not rules.is_possible(asked, before, now)
-      and rules.is_possible(asked, db.days, now)
-  })
-
-  end(edit db, edit tx, ended)
 }
 
 fn end(edit db: State, edit tx: Tx, ids: [Text]) {

@@ -116,22 +116,44 @@ test "a repeating request stays if only a later day is taken, and its yes skips 
   })
 }
 
-test "a request outlasts an edit that cancels its booking, but ends if that's booked again" {
+test "an edit ends a request whose booking it cancels, and leaves the others waiting" {
   play(() => {
     Owners { manager, bo, cy, .. } = four_owners()
     junipers = turnout(juniper, orchard, 800, 1600)
-    id = ask(bo, covered_by(biscuit, canceling(junipers)))
+    (id, for_a_ride) = (ask(bo, covered_by(biscuit, canceling(junipers))), ask_for(biscuit, bo))
+    wait(20s)
+    since = checkpoint()
     open = manager.send(Server.paddocks.list())[0].paddock
     closed = Paddock { ..open, is_closed: true }
     shown = manager.send(Server.recalls.for_paddock(orchard, closed))
     _ = manager.send(Server.paddocks.update(orchard, shown, calls.Edit.of(open, closed)))
-    _ = manager.send(Server.paddocks.update(orchard, [], calls.Edit.of(closed, open)))
-    book(bo, ride(juniper, 1700, 1800))
-    expect try_to_agree(cy, id) == "That booking has been changed or canceled since you opened it."
+    ending =
+      "Bo's request about Biscuit, 8am–4pm, has ended, since Juniper's bookings have changed."
+    expect seen_by(cy).map(it => it.id) == [for_a_ride]
+    expect news_for(cy) == [ending] and news_for(bo).has(ending) and mail_to("cy", since) == []
 
+    _ = manager.send(Server.paddocks.update(orchard, [], calls.Edit.of(closed, open)))
     book(bo, junipers)
     expect try_to_agree(cy, id) == gone and news_for(cy).size == 1
   })
+}
+
+test "a request that an earlier release left impossible waits, and ends in place of coming back" {
+  var db = State {}
+  yard = small_yard()
+  for id, paddock in yard.paddocks { db.paddocks.insert(id, paddock) }
+  for id, horse in yard.horses { db.horses.insert(id, horse) }
+  junipers = turnout(juniper, orchard, 800, 1600)
+  favor = Favor { horse: biscuit, paddock: orchard, spans: [junipers.span] }
+  request = Request { date: tomorrow, change: Change.canceling(junipers), favor, message: "" }
+  db.requests.insert("1", Private("bo", request))
+
+  var tx = saved_state.fake_tx("bo", today.start_of_day())
+  recalls.follow_up(edit db, edit tx, "an edit")
+  _ = bookings.save(backend.fake_user("bo"), edit db, edit tx, adding(ride(juniper, 1700, 1800)))
+  expect db.requests.has("1")
+  _ = bookings.save(backend.fake_user("bo"), edit db, edit tx, adding(junipers))
+  expect not db.requests.has("1")
 }
 
 test "a yes that races a save and its cancellation never leaves the ride booked" {

@@ -58,12 +58,18 @@ pub fn follow_up(
   edited: HorseId? = none,
 ) {
   claim if succeeds and shown is some(expected) { lists_all_lost(expected, old db.days, db.days) }
+  claim if succeeds {
+    every id: Text {
+      db.requests.row(id)
+        == endings.left_of((old db).requests.row(id), old db.days, db.days, db.clock(tx.now))
+    }
+  }
 
   yard = db.yard()
   before = copy db.days
   taken = settle_days(edit db.days, yard, db.clock(tx.now), edited)
   if shown is some(expected) { check_were_shown(taken, expected) }
-  endings.after_edit(edit db, edit tx, before)
+  endings.after_change(edit db, edit tx, before)
   tell_owners(edit db.news, edit tx, yard, taken, cause)
 }
 

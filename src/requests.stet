@@ -155,7 +155,7 @@ export mutation agree(user: User, edit db: State, edit tx: Tx, id: Text) {
   }
 
   db.requests.remove(id)
-  endings.after_plan(edit db, edit tx, before)
+  endings.after_change(edit db, edit tx, before)
 
   text = "{account.name_of(db, user.id)} said yes. {wording.plan_text(yard, plan, skipped)}"
   news.tell(edit db.news, edit tx, asker_id, plan.date, text)
