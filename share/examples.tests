@@ -1,6 +1,8 @@
 // A small stable for the tests of share/.
+import time
 import ./booking { Booking }
-import ./clock { Span }
+import ./clock { Span, StableTime }
+import ./period { Period, Subject }
 import ./yard { Horse, HorseId, Paddock, PaddockId, Yard }
 
 pub const orchard = PaddockId(1)  // It holds three.
@@ -13,7 +15,7 @@ pub const biscuit = HorseId(4)
 pub const pepper = HorseId(5)  // She needs company.
 
 pub fn small_yard() -> Yard {
-  var yard = Yard { paddocks: Map(), horses: Map() }
+  var yard = Yard { paddocks: Map(), horses: Map(), periods: Map() }
   yard.paddocks[orchard] = Paddock { name: "Orchard", capacity: 3 }
   yard.paddocks[meadow] = Paddock { name: "Meadow", capacity: 2 }
   yard.horses[willow] = Horse { name: "Willow", owner_id: "ann", needs_company: true }
@@ -34,6 +36,14 @@ pub fn turnout(horse: HorseId, paddock: PaddockId, from: Int, to: Int) -> Bookin
 
 pub fn ride(horse: HorseId, from: Int, to: Int) -> Booking {
   Booking { horse, activity: :ride, span: during(from, to) }
+}
+
+pub fn period_on(date: time.Date, subject: Subject, from: Int, to: Int) -> Period {
+  Period {
+    subject,
+    from: StableTime { date, minute: at(from) },
+    to: StableTime { date, minute: at(to) },
+  }
 }
 
 // A generated booking in that stable. Its times are within a few minutes of noon, so that bookings

@@ -3,8 +3,9 @@
 import time
 import ./booking { Activity, Booking }
 import ./clock { Span }
+import ./period { Period }
 import ./plan { Change, Favor, Plan }
-import ./yard { HorseId }
+import ./yard { HorseId, Yard }
 
 // One minute of one horse's ride, or of its time in one paddock.
 pub data Slot { horse: HorseId, activity: Activity, minute: Int }
@@ -73,6 +74,36 @@ pub spec fn is_lent(horse: HorseId, spans: [Span], slot: Slot) -> Bool {
   slot.horse == horse
     and slot.activity is not :ride
     and any span in spans { includes(span, slot.minute) }
+}
+
+// ## Periods
+
+pub spec fn is_within(period: Period, date: time.Date, minute: Int) -> Bool {
+  0 <= minute < 24 * 60
+    and (date > period.from.date or (date == period.from.date and minute >= period.from.minute))
+    and (date < period.to.date or (date == period.to.date and minute < period.to.minute))
+}
+
+pub spec fn forbids(period: Period, date: time.Date, slot: Slot) -> Bool {
+  is_within(period, date, slot.minute)
+    and (period.subject == :horse(slot.horse)
+      or (slot.activity is :turnout(paddock) and period.subject == :paddock(paddock)))
+}
+
+pub spec fn is_forbidden(yard: Yard, date: time.Date, slot: Slot) -> Bool {
+  any _, period in yard.periods { forbids(period, date, slot) }
+}
+
+// No minute has been added that a closure or a rest forbids.
+pub spec fn adds_nothing_forbidden(
+  yard: Yard,
+  date: time.Date,
+  before: [Booking],
+  after: [Booking],
+) -> Bool {
+  every slot: Slot {
+    if is_booked(after, slot) and is_forbidden(yard, date, slot) { is_booked(before, slot) }
+  }
 }
 
 // ## The past

@@ -50,6 +50,20 @@ pub table Repeat | label: Str            | days_apart: Int | times: Int {
 // On each day, the change and the favor are saved together or not at all.
 pub data Plan { date: time.Date, change: Change, favor: Favor? = none, repeat: Repeat = :once }
 
+// The time that it asks for on a day, from `start` on.
+pub fn Plan.wanted_from(self, start: Minute) -> List<Booking> {
+  var wanted = List<Booking>()
+  if @change.added is some(added) { wanted.push(added) }
+  if @favor is some(Favor { horse, paddock: some(id), spans }) {
+    wanted += spans.map(span => Booking { horse, activity: :turnout(id), span })
+  }
+
+  wanted.filter_map(it => Booking {
+    ..it,
+    span: try Span.between(max(it.span.from, start), it.span.to),
+  })
+}
+
 pub fn Plan.dates(self) -> List<time.Date> {
   claim every date: time.Date { result.has(date) == meanings.is_day_of(self, date) }
 

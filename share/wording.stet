@@ -1,7 +1,8 @@
 // How bookings and their problems are put to people.
 import time
 import ./booking { Booking }
-import ./clock { Span }
+import ./clock { Span, joined }
+import ./period { Overlap, Subject }
 import ./plan { Change, Favor, Plan }
 import ./safety { Problem }
 import ./yard { Yard }
@@ -18,6 +19,20 @@ pub fn problem_text(yard: Yard, problem: Problem) -> Text {
       "{yard.horse_name(a)} and {yard.horse_name(b)} fight, and would share {paddock}, {when}."
     :crowded => "{paddock} would have too many horses, {when}."
     :closed => "{paddock} is closed."
+  }
+}
+
+// Each paddock or horse gets one sentence, however many of its periods are in the way.
+pub fn overlaps_text(yard: Yard, overlaps: [Overlap]) -> Text {
+  var spans = Map<Subject, List<Span>>()
+  for overlap in overlaps { spans.get_or_insert(overlap.subject, []).push(overlap.span) }
+  spans.map((subject, all) => "{subject_text(yard, subject)}, {spans_text(joined(all))}.").join(" ")
+}
+
+pub fn subject_text(yard: Yard, subject: Subject) -> Text {
+  match subject {
+    :paddock(id) => "{yard.paddock_name(id)} is closed"
+    :horse(id) => "{yard.horse_name(id)} is on stall rest"
   }
 }
 

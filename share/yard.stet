@@ -2,6 +2,7 @@
 // past days can still be drawn. Everyone at the stable sees every field, and a manager sets them
 // all.
 import json { Json }
+import ./period { Period }
 
 pub type PaddockId = distinct Int
 pub type HorseId = distinct Int
@@ -41,7 +42,11 @@ pub data Horse {
 
 pub Horse is Json
 
-pub data Yard { paddocks: Map<PaddockId, Paddock>, horses: Map<HorseId, Horse> }
+pub data Yard {
+  paddocks: Map<PaddockId, Paddock>,
+  horses: Map<HorseId, Horse>,
+  periods: Map<Text, Period>,
+}
 
 pub fn Yard.needs_company(self, horse: HorseId) -> Bool {
   @horses.get(horse)?.needs_company else false

@@ -4,8 +4,12 @@ import calls
 import time
 import ../share/booking { Booking, bring_in }
 import ../share/clock { Minute, Span, StableTime }
-import ../share/meanings { Slot, books, is_as_asked, is_booked, is_lent, keeps_what_is_over }
+import ../share/meanings {
+  Slot, adds_nothing_forbidden, books, is_as_asked, is_booked, is_lent, keeps_what_is_over,
+}
+import ../share/period { Overlap }
 import ../share/plan { Favor, Plan }
+import ../share/wording
 import ../share/yard { HorseId, Yard }
 
 // These keep one person from slowing down the checks that everyone's bookings wait for.
@@ -24,6 +28,8 @@ pub fn outcome(yard: Yard, bookings: [Booking], plan: Plan, now: StableTime) -> 
     is_as_asked(plan.change, plan.favor, now.start_on(plan.date), bookings, result)
   }
 
+  claim if succeeds { adds_nothing_forbidden(yard, plan.date, bookings, result) }
+
   if plan.date < now.date { fail calls.invalid("That day has passed.") }
   if time.days_between(now.date, plan.date) > most_days_ahead {
     fail calls.invalid("You can book up to a year ahead.")
@@ -32,10 +38,17 @@ pub fn outcome(yard: Yard, bookings: [Booking], plan: Plan, now: StableTime) -> 
   start = now.start_on(plan.date)
   var day: List<Booking> = copy bookings
   if plan.change.removed is some(booking) { remove(edit day, booking, start) }
+  overlaps = overlaps_of(yard, plan, now)
+  if not overlaps.is_empty() { fail calls.invalid(wording.overlaps_text(yard, overlaps)) }
   if plan.change.added is some(booking) { add(edit day, yard, booking, start) }
   if plan.change.removed is some(booking) { keep_what_has_happened(edit day, booking, start) }
   if plan.favor is some(favor) { grant(edit day, yard, favor, start) }
   day
+}
+
+// Where the plan asks for time on its first day that's within a closure or a rest.
+pub fn overlaps_of(yard: Yard, plan: Plan, now: StableTime) -> List<Overlap> {
+  period.overlaps(yard, plan.date, plan.wanted_from(now.start_on(plan.date)))
 }
 
 fn grant(edit day: List<Booking>, yard: Yard, favor: Favor, start: Minute) {

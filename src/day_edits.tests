@@ -1,5 +1,8 @@
 import ../share/booking { Activity }
-import ../share/examples { Drawn, at, drawn_day, juniper, ride, small_yard }
+import ../share/examples {
+  Drawn, at, biscuit, drawn_day, during, juniper, meadow, orchard, period_on, ride, small_yard,
+  turnout,
+}
 import ../share/plan { Change }
 import ./rules
 import ./stable { adding, today }
@@ -68,4 +71,41 @@ test "a horse has at most 24 bookings added to a day" {
 
   expect outcome(yard, day, adding(ride(juniper, 900, 1000)), now) fails e
     and e.message == "Juniper has too many bookings that day."
+}
+
+test "a plan that asks for time within periods is told all of the overlap that's still to come" {
+  var yard = small_yard()
+  for (from, to) in [(900, 1200), (1100, 1400), (1500, 1600)] {
+    yard.periods["{from}"] = period_on(today, :paddock(orchard), from, to)
+  }
+
+  yard.periods["rest"] = period_on(today, :horse(juniper), 1300, 1330)
+  now = StableTime { date: today, minute: at(930) }
+  favor = Favor {
+    horse: biscuit,
+    paddock: orchard,
+    spans: [during(1359, 1400), during(1500, 1700)],
+  }
+
+  for (plan, expected) in [
+    (
+      adding(turnout(biscuit, orchard, 800, 1530), date: today),
+      "Orchard is closed, 9:30am–2pm and 3pm–3:30pm.",
+    ),
+    (
+      adding(turnout(juniper, orchard, 1315, 1430), date: today),
+      "Orchard is closed, 1:15pm–2pm. Juniper is on stall rest, 1:15pm–1:30pm.",
+    ),
+    (adding(ride(juniper, 1200, 1301), date: today), "Juniper is on stall rest, 1pm–1:01pm."),
+    (
+      Plan { ..adding(ride(juniper, 1400, 1700), date: today), favor },
+      "Orchard is closed, 1:59pm–2pm and 3pm–4pm.",
+    ),
+  ] {
+    expect outcome(yard, [], plan, now) fails e and e.message == expected
+  }
+
+  for booking in [turnout(juniper, orchard, 1400, 1500), turnout(biscuit, meadow, 930, 1600)] {
+    expect outcome(yard, [], adding(booking, date: today), now) == [booking]
+  }
 }

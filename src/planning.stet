@@ -3,7 +3,7 @@ import calls
 import time
 import ../share/booking { Booking }
 import ../share/clock { StableTime }
-import ../share/meanings { is_as_planned, is_day_of, keeps_what_is_over }
+import ../share/meanings { adds_nothing_forbidden, is_as_planned, is_day_of, keeps_what_is_over }
 import ../share/plan { Plan }
 import ../share/safety
 import ../share/wording
@@ -85,6 +85,7 @@ spec fn is_carried_out(
       and plan.dates().has(date)
       and possible_on(date, yard, bookings_in(before, date), plan, now) == day.bookings
       and safety.is_safe(yard, day.bookings, now.start_on(date))
+      and adds_nothing_forbidden(yard, date, bookings_in(before, date), day.bookings)
       and keeps_others(plan, bookings_in(before, date), day.bookings))
 }
 
@@ -104,6 +105,8 @@ pub fn possible_on(
     is_as_planned(plan, date, now.start_on(date), bookings, after)
       and keeps_what_is_over(now.start_on(date), bookings, after)
   }
+
+  claim if result is some(after) { adds_nothing_forbidden(yard, date, bookings, after) }
 
   safe_outcome_on(date, yard, bookings, plan, now) catch _ { return none }
 }

@@ -4,7 +4,10 @@
 import server/store
 import ../share/booking { Activity }
 import ../share/clock { Span }
-import ../share/examples { duke, juniper, meadow, orchard, pepper, small_yard, turnout, willow }
+import ../share/examples {
+  duke, juniper, meadow, orchard, pepper, period_on, small_yard, turnout, willow,
+}
+import ../share/period
 import ../share/plan { Change, Favor, Repeat }
 import ../share/yard { HorseId }
 import ./stable { today }
@@ -39,8 +42,21 @@ fn is_fine_at(cells: [Cell], minute: Int) -> Bool {
   })
 }
 
+// The periods of `yard_with_periods`, for the day that's `later` days after today.
+fn is_barred(later: Int, cell: Cell) -> Bool {
+  when = (later, cell.minute)
+  (cell.activity == :turnout(meadow) and (1, 720) <= when < (3, 601))
+    or (cell.horse == duke and later == 7 and 600 <= cell.minute < 900)
+}
+
 // What a day becomes, or none if the change can't be made.
-fn model_day(before: [Booking], change: Change, favor: Favor?, start: Int) -> Set<Cell>? {
+fn model_day(
+  later: Int,
+  before: [Booking],
+  change: Change,
+  favor: Favor?,
+  start: Int,
+) -> Set<Cell>? {
   if change.bookings().any(it => it.span.to <= start) { return none }
   if change.removed is some(removed) and not before.has(removed) { return none }
 
@@ -51,7 +67,7 @@ fn model_day(before: [Booking], change: Change, favor: Favor?, start: Int) -> Se
         (it.horse, it.minute, it.activity is :ride) == (cell.horse, cell.minute, added.is_ride())
       })
 
-      if is_taken { return none }
+      if is_taken or is_barred(later, cell) { return none }
       coming.push(cell)
     }
   }
@@ -64,6 +80,7 @@ fn model_day(before: [Booking], change: Change, favor: Favor?, start: Int) -> Se
     }
   }
 
+  if coming.any(cell => is_barred(later, cell)) { return none }
   if not marks.all(minute => is_fine_at(coming, minute)) { return none }
   Set.of(cells_of(before).filter(it => it.minute < start) + coming)
 }
@@ -99,6 +116,18 @@ type Steps = List<Step> where it.size <= 12
 
 fn day_after(days: Int) -> time.Date { today.plus_days(days) else panic("that's this year") }
 
+fn yard_with_periods() -> Yard {
+  var yard = small_yard()
+  yard.periods["1"] = period.Period {
+    subject: :paddock(meadow),
+    from: StableTime { date: day_after(1), minute: 720 },
+    to: StableTime { date: day_after(3), minute: 601 },
+  }
+
+  yard.periods["2"] = period_on(day_after(7), :horse(duke), 1000, 1500)
+  yard
+}
+
 fn Step.plan(self, days: DayTable) -> Plan? {
   date = day_after([0, 1, 2, 7, -1][@day % 5])
   booked = bookings_in(days, date)
@@ -127,8 +156,14 @@ test "plans are saved, refused and repeated just as the model says" (steps: Step
     plan = step.plan(days) else continue
     before = copy days
     start = if plan.date < today { 1440 } else if plan.date == today { now.minute } else { 0 }
-    first_day = model_day(bookings_in(before, plan.date), plan.change, plan.favor, start)
-    skipped = carry_out(edit days, small_yard(), plan, now) catch _ {
+    first_day = model_day(
+      time.days_between(today, plan.date),
+      bookings_in(before, plan.date),
+      plan.change,
+      plan.favor,
+      start,
+    )
+    skipped = carry_out(edit days, yard_with_periods(), plan, now) catch _ {
       expect first_day is none
       continue
     }
@@ -140,8 +175,8 @@ test "plans are saved, refused and repeated just as the model says" (steps: Step
       was = bookings_in(before, date)
       var expected = if date == plan.date { first_day } else { none }
       if is_repeated_after(plan.repeat, time.days_between(plan.date, date)) {
-        expected = model_day(was, plan.change, none, 0)
-        if expected is none { expected = model_day(was, plan.change, plan.favor, 0) }
+        expected = model_day(later, was, plan.change, none, 0)
+        if expected is none { expected = model_day(later, was, plan.change, plan.favor, 0) }
         if expected is none { expected_skips.push(date) }
       }
 

@@ -33,10 +33,13 @@ pub fn find(situation: Situation, wanted: Plan) -> List<Plan> {
   // Nobody who wants paddock time is offered a plan in which their horse never gets there.
   claim every remedy in result { reaches_its_paddock(situation, remedy) }
 
-  Situation { yard, bookings, now, .. } = situation
-  after = day_edits.outcome(yard, bookings, wanted, now) catch _ { return [] }
-  problems = safety.problems(yard, after, now.start_on(wanted.date))
-  if problems.is_empty() { return [] }
+  Situation { yard, now, .. } = situation
+  problems = outcome_of(situation, wanted)
+      .map(after => safety.problems(yard, after, now.start_on(wanted.date)))
+    else []
+
+  // No favor gets round a closure or a rest, but another time or paddock may.
+  if problems.is_empty() and day_edits.overlaps_of(yard, wanted, now).is_empty() { return [] }
 
   (earlier, later) = other_times(wanted, now)
   first_that_work(3, situation, stand_ins(situation, wanted, problems))

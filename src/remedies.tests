@@ -1,6 +1,6 @@
 import ../share/examples {
-  Drawn, at, biscuit, drawn_day, duke, juniper, meadow, orchard, pepper, ride, small_yard, turnout,
-  willow,
+  Drawn, at, biscuit, drawn_day, duke, juniper, meadow, orchard, pepper, period_on, ride,
+  small_yard, turnout, willow,
 }
 import ../share/wording
 import ../share/yard { Horse, Paddock, PaddockId }
@@ -34,6 +34,23 @@ test "a ride that takes the only companion is offered substitutes, the nearest t
     "Ride 3pm–4:30pm",
     "Willow waits in the barn, 10am–11:30am",
   ]
+}
+
+test "time within a period is offered the nearest times and the other paddocks, outside any period" {
+  var situation = situation_of([])
+  situation.yard.periods["1"] = period_on(tomorrow, :paddock(orchard), 1000, 1200)
+  wanted = adding(turnout(biscuit, orchard, 900, 1100))
+  expect offers(situation, wanted) == ["Orchard 8am–10am", "Orchard 12pm–2pm", "Meadow 9am–11am"]
+
+  situation.yard.periods["2"] = period_on(tomorrow, :horse(biscuit), 930, 1300)
+  expect offers(situation, wanted) == ["Orchard 7:30am–9:30am", "Orchard 1pm–3pm"]
+}
+
+test "a horse that's resting is no substitute" {
+  var situation = situation_of(pair)
+  situation.yard.periods["1"] = period_on(tomorrow, :horse(biscuit), 1059, 1200)
+  expect offers(situation, adding(ride(juniper, 1000, 1100))).filter(it => it.contains("company"))
+    == ["Pepper goes into Orchard for company, 10am–11am"]
 }
 
 test "a substitute that needs no asking comes first, and then one that's in the barn" {

@@ -3,11 +3,12 @@ import time
 import server/private_rows { Private }
 import ../share/booking { Activity, Booking }
 import ../share/clock { Minute, StableTime }
-import ../share/meanings { is_as_planned, is_day_of }
+import ../share/meanings { Slot, forbids, is_as_planned, is_booked, is_day_of }
+import ../share/period
 import ../share/safety
 import ../share/yard { HorseId, Yard }
 import ./planning
-import ./state { DayTable, Request, bookings_in }
+import ./state { DayTable, PeriodTable, Request, bookings_in }
 
 pub fn all_are_safe(days: DayTable, yard: Yard, now: StableTime) -> Bool {
   claim result == every date: time.Date {
@@ -19,6 +20,23 @@ pub fn all_are_safe(days: DayTable, yard: Yard, now: StableTime) -> Bool {
   days.all().keys().all(date => {
     date < now.date or safety.is_safe(yard, bookings_in(days, date), now.start_on(date))
   })
+}
+
+pub fn is_clear(days: DayTable, yard: Yard, date: time.Date) -> Bool {
+  period.overlaps(yard, date, bookings_in(days, date)).is_empty()
+}
+
+// A minute is booked that the period with this id forbids.
+pub spec fn is_breach(
+  periods: PeriodTable,
+  days: DayTable,
+  id: Text,
+  date: time.Date,
+  slot: Slot,
+) -> Bool {
+  periods.row(id) is some(it)
+    and forbids(it, date, slot)
+    and is_booked(bookings_in(days, date), slot)
 }
 
 pub data DayEdit { date: time.Date, before: List<Booking>, after: List<Booking> }

@@ -9,6 +9,7 @@ import server/store
 import ../share/booking { Booking }
 import ../share/clock { StableTime }
 import ../share/meanings
+import ../share/period { Period }
 import ../share/plan { Change, Favor, Plan, Repeat }
 import ../share/safety
 import ../share/yard { Horse, HorseId, Note, Paddock, PaddockId, Yard }
@@ -23,6 +24,7 @@ pub type UserName = Text
 pub data Day { bookings: List<Booking> }
 
 pub type DayTable = store.Table<time.Date, Day>
+pub type PeriodTable = store.Table<Text, Period>
 
 // An owner's change, which waits for another owner to grant the favor that makes it safe.
 pub data Request {
@@ -54,6 +56,9 @@ pub type State {
   pub paddocks: store.Table<PaddockId, Paddock> = store.Table(),
   pub horses: store.Table<HorseId, Horse> = store.Table(),
 
+  // The closures and rests, by id. Those that are over stay, for the calendar's past days.
+  pub periods: PeriodTable = store.Table(),
+
   // A row has the whole of one day, since a booking is only safe or unsafe among the others.
   pub days: DayTable = store.Table(),
 
@@ -67,14 +72,23 @@ pub type State {
 
 pub State is store.Tables
 
-pub fn State.yard(self) -> Yard { yard_of(@paddocks, @horses) }
+pub fn State.yard(self) -> Yard { yard_of(@paddocks, @horses, @periods) }
 
-// This takes just the two tables, so a proof knows that changing a day leaves the yard as it was.
-fn yard_of(paddocks: store.Table<PaddockId, Paddock>, horses: store.Table<HorseId, Horse>) -> Yard {
+// This takes just the three tables, so a proof knows that changing a day leaves the yard as it was.
+fn yard_of(
+  paddocks: store.Table<PaddockId, Paddock>,
+  horses: store.Table<HorseId, Horse>,
+  periods: PeriodTable,
+) -> Yard {
   claim every id: HorseId { identical(result.horses.get(id), horses.row(id)) }
   claim every id: PaddockId { identical(result.paddocks.get(id), paddocks.row(id)) }
+  claim every id: Text { identical(result.periods.get(id), periods.row(id)) }
 
-  Yard { paddocks: paddocks.all().to_map(), horses: horses.all().to_map() }
+  Yard {
+    paddocks: paddocks.all().to_map(),
+    horses: horses.all().to_map(),
+    periods: periods.all().to_map(),
+  }
 }
 
 pub fn State.clock(self, now: Moment) -> StableTime { stable_clock.read(@zone else "UTC", now) }
@@ -106,7 +120,7 @@ pub State is saved_state.Stored {
   // is broken. For those that say `keeps_rule`, it's also proved that no change can break them.
   fn rules(before: State, after: State, edit tx: saved_state.Tx) {
     // A new table won't compile until it's listed here. Give it a rule, or write `name: _`.
-    State { zone, names, paddocks, horses, days, requests, news: _, tallies: _ } = after
+    State { zone, names, paddocks, horses, periods, days, requests, news: _, tallies: _ } = after
     (yard, now) = (after.yard(), after.clock(tx.now))
     is_manager = tx.role >= Role.manager.rank
 
@@ -133,7 +147,11 @@ pub State is saved_state.Stored {
     is_same_yard = paddocks.all_changes(before.paddocks, (_, _, _) => false)
       and horses.all_changes(before.horses, (_, _, _) => false)
       and zone == before.zone
-    kept_yard = tx.keeps_rule("only a manager can change the yard", is_same_yard or is_manager)
+    are_same_periods = periods.all_changes(before.periods, (_, _, _) => false)
+    kept_yard = tx.keeps_rule(
+      "only a manager can change the yard",
+      (is_same_yard and are_same_periods) or is_manager,
+    )
     proved require kept_yard
 
     changed_days_are_safe = days.all_changes(before.days, (date, _, day) => {
@@ -191,12 +209,32 @@ pub State is saved_state.Stored {
       zone == before.zone or rules.clocks_agree(before.days, before.clock(tx.now), now)
     tx.guard_rule("the clock isn't moved across booked time", crosses_nothing)
 
-    // What those two are for is proved too. Only a test that breaks a rule skips that.
+    periods_are_clear = if are_same_periods {
+      days.all_changes(before.days, (date, _, _) => rules.is_clear(days, yard, date))
+    } else {
+      days.all().keys().all(date => rules.is_clear(days, yard, date))
+    }
+
+    tx.guard_rule("nothing is booked during a closure or a rest", periods_are_clear)
+
+    // What those three are for is proved too. Only a test that breaks a rule skips that.
     if not tx.skips_proof {
       proved require every date: time.Date {
         (was, day) = (before.bookings_on(date), after.bookings_on(date))
         meanings.has_same_past(was, before.clock(tx.now).start_on(date), day, now.start_on(date))
           and meanings.keeps_what_is_over(now.start_on(date), was, day)
+      }
+
+      // The first release with periods began with none, so it's enough that no change adds a
+      // breach.
+      proved require every id: Text {
+        every date: time.Date {
+          every slot: meanings.Slot {
+            if rules.is_breach(periods, days, id, date, slot) {
+              rules.is_breach(before.periods, before.days, id, date, slot)
+            }
+          }
+        }
       }
     }
   }

@@ -1,7 +1,7 @@
 // These tests break each rule in `State.rules` on purpose. The mutations never do, so nothing else
 // would notice if a rule were weakened or removed.
 import ../share/examples {
-  biscuit, duke, during, juniper, meadow, orchard, ride, small_yard, turnout, willow,
+  biscuit, duke, during, juniper, meadow, orchard, period_on, ride, small_yard, turnout, willow,
 }
 import ./stable { today, tomorrow }
 
@@ -60,11 +60,12 @@ test "nobody is given another person's name" {
 }
 
 test "only a manager can change the yard" {
-  part = each("paddock", "horse", "zone")
+  part = each("paddock", "horse", "period", "zone")
   for (user_id, expected) in [("cy", "change the yard"), ("manager", "allowed")] {
     outcome = verdict(user_id, state => match part {
       "paddock" => state.paddocks.put(meadow, Paddock { name: "Lawn" })
       "horse" => state.horses.put(duke, Horse { name: "Duke", owner_id: "cy" })
+      "period" => state.periods.put("1", period_on(tomorrow, :horse(duke), 900, 1000))
       else => state.zone = "Europe/London"
     })
 
@@ -103,6 +104,26 @@ test "a horse that has left can't keep its bookings, or be given new ones" {
       state.horses.put(biscuit, Horse { name: "Biscuit", owner_id: "cy", has_left: true })
       state.days.put(tomorrow, Day { bookings: pair + [ride(booked, 1000, 1100)] })
     }).contains(expected)
+  }
+}
+
+test "a period can't be put over booked time" {
+  subject = each(period.Subject.paddock(orchard), :horse(juniper))
+  for (from, expected) in [(1459, "closure or a rest"), (1500, "allowed")] {
+    expect verdict(
+      "manager",
+      state => state.periods.put("1", period_on(tomorrow, subject, from, 1600)),
+    ).contains(expected)
+  }
+}
+
+test "time can't be booked within a period" {
+  var before = example_state()
+  before.periods.put("1", period_on(tomorrow, each(:paddock(meadow), :horse(duke)), 900, 1000))
+  for (from, expected) in [(959, "closure or a rest"), (1000, "allowed")] {
+    day = Day { bookings: pair + [turnout(duke, meadow, from, 1100)] }
+    expect verdict("manager", state => state.days.put(tomorrow, day), before: before)
+      .contains(expected)
   }
 }
 

@@ -1,0 +1,52 @@
+// A stretch of time for which a paddock is closed, or a horse is on stall rest. Everyone at the
+// stable sees every field.
+import json { Json }
+import time
+import ./booking { Booking }
+import ./clock { Span, StableTime }
+import ./meanings { Slot, is_booked, is_forbidden, is_within }
+import ./yard { HorseId, Note, PaddockId, Yard }
+
+pub type Subject = paddock(PaddockId) | horse(HorseId)
+
+// A closure also bars paddock time that would be spent on a ride.
+pub fn Subject.bars(self, booking: Booking) -> Bool {
+  match self {
+    :paddock(id) => booking.activity == :turnout(id)
+    :horse(id) => booking.horse == id
+  }
+}
+
+// Its times are those on the clock, whatever the zone. It includes the first and not the last.
+pub data Period { subject: Subject, from: StableTime, to: StableTime, reason: Note = "" }
+
+pub Period is Json
+
+pub fn Period.span_on(self, date: time.Date) -> Span? {
+  claim every minute: Int {
+    is_within(self, date, minute) == (result is some(span) and span.covers(minute))
+  }
+
+  Span.between(@from.start_on(date), @to.start_on(date))
+}
+
+// A time at which something is booked, and a period says that it can't be.
+pub data Overlap { subject: Subject, span: Span }
+
+pub fn overlaps(yard: Yard, date: time.Date, bookings: [Booking]) -> List<Overlap> {
+  claim result.is_empty() == every slot: Slot {
+    not (is_booked(bookings, slot) and is_forbidden(yard, date, slot))
+  }
+
+  var found = List<Overlap>()
+  for _, period in yard.periods {
+    barred = period.span_on(date) else continue
+    for booking in bookings {
+      if period.subject.bars(booking) and booking.span.within(barred) is some(span) {
+        found.push(Overlap { subject: period.subject, span })
+      }
+    }
+  }
+
+  found
+}
