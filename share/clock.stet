@@ -71,6 +71,13 @@ pub fn minute_of(clock: time.TimeOfDay) -> Minute { clock.hour * 60 + clock.minu
 // The date and the time at the stable.
 pub data StableTime { date: time.Date, minute: Minute }
 
+pub fn StableTime.minutes_until(self, other: StableTime) -> Int {
+  time.days_between(@date, other.date) * minutes_in_day + other.minute - @minute
+}
+
+// The midnight that ends a day is the same time as the one that begins the next.
+pub fn StableTime.is_before(self, other: StableTime) -> Bool { @minutes_until(other) > 0 }
+
 // The first minute of `date` that hasn't passed.
 pub fn StableTime.start_on(self, date: time.Date) -> Minute {
   // The proofs of safety begin at this minute, so no minute to come may be before it.

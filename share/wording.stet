@@ -1,8 +1,8 @@
 // How bookings and their problems are put to people.
 import time
 import ./booking { Booking }
-import ./clock { Span, joined }
-import ./period { Overlap, Subject }
+import ./clock { Span, StableTime, clock_text, joined, minutes_in_day }
+import ./period { Overlap, Period, Subject }
 import ./plan { Change, Favor, Plan }
 import ./safety { Problem }
 import ./yard { Yard }
@@ -34,6 +34,28 @@ pub fn subject_text(yard: Yard, subject: Subject) -> Text {
     :paddock(id) => "{yard.paddock_name(id)} is closed"
     :horse(id) => "{yard.horse_name(id)} is on stall rest"
   }
+}
+
+pub fn period_text(period: Period) -> Text {
+  Period { from, to, .. } = period
+  if from.date == to.date and period.span_on(from.date) is some(span) {
+    return "on {date_text(from.date)}, {hours_text(span)}"
+  }
+
+  year = if to.date.year == from.date.year { "" } else { ", {to.date.year}" }
+  "from {moment_text(from)} to {moment_text(to)}{year}"
+}
+
+// The part of one day that a period takes.
+pub fn hours_text(span: Span) -> Text {
+  if span.length() == minutes_in_day { "all day" } else { span.text() }
+}
+
+fn moment_text(moment: StableTime) -> Text {
+  day = date_text(moment.date)
+  if moment.minute == 0 { return "the start of {day}" }
+  if moment.minute == minutes_in_day { return "the end of {day}" }
+  "{clock_text(moment.minute)} on {day}"
 }
 
 pub fn spans_text(spans: [Span]) -> Text { spans.map(span => span.text()).join(" and ") }

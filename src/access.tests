@@ -241,7 +241,7 @@ fn set_up_users(name: Str) -> Customer {
     staff_only: [
       "/_calls/people/*", "/_calls/paddocks/add", "/_calls/paddocks/update", "/_calls/horses/add",
       "/_calls/horses/update", "/_calls/recalls/*", "/_calls/time_zone/matching",
-      "/_calls/time_zone/choose",
+      "/_calls/time_zone/choose", "/_calls/periods/*",
     ],
     refused: [(signed_out, "/_calls/account/me")],
     leavers: [(leaver, manager.new_call(Server.people.set_disabled(leaver_id, true)))],

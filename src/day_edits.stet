@@ -13,7 +13,7 @@ import ../share/wording
 import ../share/yard { HorseId, Yard }
 
 // These keep one person from slowing down the checks that everyone's bookings wait for.
-const most_days_ahead = 365
+pub const most_days_ahead = 365
 const most_bookings_for_a_horse = 24
 
 // Returns what the plan would make of its first day.

@@ -2,7 +2,7 @@
 import calls
 import time
 import ../share/booking { Booking }
-import ../share/clock { StableTime }
+import ../share/clock { Minute, StableTime }
 import ../share/meanings { adds_nothing_forbidden, is_as_planned, is_day_of, keeps_what_is_over }
 import ../share/plan { Plan }
 import ../share/safety
@@ -113,14 +113,15 @@ pub fn possible_on(
 
 // Returns the first day's bookings once the plan has been carried out.
 pub fn safe_outcome(yard: Yard, bookings: [Booking], plan: Plan, now: StableTime) -> List<Booking> {
-  start = now.start_on(plan.date)
   after = outcome(yard, bookings, plan, now)
-  if not safety.is_safe(yard, after, start) {
-    problems = safety.problems(yard, after, start)
-    fail calls.invalid(problems.map(problem => wording.problem_text(yard, problem)).join(" "))
-  }
-
+  check_is_safe(yard, after, now.start_on(plan.date))
   after
+}
+
+pub fn check_is_safe(yard: Yard, bookings: [Booking], start: Minute) {
+  if safety.is_safe(yard, bookings, start) { return }
+  problems = safety.problems(yard, bookings, start)
+  fail calls.invalid(problems.map(problem => wording.problem_text(yard, problem)).join(" "))
 }
 
 // The same for any of the plan's days. After the first, a favor is only called on where it's

@@ -9,6 +9,7 @@ import ./horses
 import ./news
 import ./paddocks
 import ./people
+import ./periods
 import ./previews
 import ./recalls
 import ./requests
@@ -31,6 +32,7 @@ pub fn add(edit router: backend.Router) {
   news.add_routes(edit router)
   paddocks.add_routes(edit router)
   people.add_routes(edit router)
+  periods.add_routes(edit router)
   previews.add_routes(edit router)
   recalls.add_routes(edit router)
   requests.add_routes(edit router)

@@ -1,0 +1,80 @@
+// What setting a period does to the bookings, as the manager is shown it and the owners are told.
+// It's read off each day as it was and as it would be, so it can't leave anything out.
+import calls
+import time
+import ../share/booking { Activity, Booking }
+import ../share/clock { Span, joined }
+import ../share/meanings { Slot, includes, is_booked }
+import ../share/yard { HorseId }
+import ./state { DayTable, bookings_in }
+
+// Some of one horse's rides, or of its time in one paddock.
+pub data Stretch { horse: HorseId, activity: Activity, spans: List<Span> }
+
+pub data Effects { key date: time.Date, canceled: List<Stretch> }
+
+pub fn of(date: time.Date, before: [Booking], after: [Booking]) -> Effects {
+  Effects { date, canceled: stretches(missing(before, after)) }
+}
+
+// The time that's booked in `day` and not in `other`.
+fn missing(day: [Booking], other: [Booking]) -> List<Booking> {
+  claim every slot: Slot {
+    is_booked(result, slot) == (is_booked(day, slot) and not is_booked(other, slot))
+  }
+
+  day.flat_map(booking => {
+    var spans: List<Span> = [booking.span]
+    for it in other {
+      if it.horse == booking.horse and it.activity == booking.activity {
+        spans = spans.flat_map(span => span.without(it.span))
+      }
+    }
+
+    spans.map(span => Booking { ..booking, span })
+  })
+}
+
+fn stretches(bookings: [Booking]) -> List<Stretch> {
+  claim every slot: Slot { lists(result, slot) == is_booked(bookings, slot) }
+
+  var spans = Map<(HorseId, Activity), List<Span>>()
+  for it in bookings { spans.get_or_insert((it.horse, it.activity), []).push(it.span) }
+  spans.map(((horse, activity), theirs) => Stretch { horse, activity, spans: joined(theirs) })
+}
+
+// Someone may have booked since the manager looked. Less than was shown is fine, as when time
+// passes.
+pub fn check_were_shown(days: [Effects], shown: [Effects]) {
+  for day in days {
+    if not shown.any(seen => seen.date == day.date and is_among(day.canceled, seen.canceled)) {
+      fail calls.invalid(
+        "This would change booked time in a way that you haven't been shown. Check the list, and save again."
+      )
+    }
+  }
+}
+
+fn is_among(actual: [Stretch], seen: [Stretch]) -> Bool {
+  claim if result {
+    every slot: Slot {
+      if lists(actual, slot) { lists(seen, slot) }
+    }
+  }
+
+  actual.all(one => {
+    seen.any(other => {
+      other.horse == one.horse
+        and other.activity == one.activity
+        and one.spans.all(span => other.spans.any(it => it.within(span) == span))
+    })
+  })
+}
+
+spec fn lists(listed: [Stretch], slot: Slot) -> Bool {
+  any it in listed {
+    it.horse == slot.horse
+      and it.activity == slot.activity
+      and any span in it.spans { includes(span, slot.minute) }
+  }
+}

@@ -1,0 +1,48 @@
+// What owners are told about closures and rests.
+import time
+import server/backend { Tx }
+import ../share/clock { Span, joined }
+import ../share/period { Period }
+import ../share/wording
+import ../share/yard { HorseId, Yard }
+import ./alerts
+import ./effects { Effects, Stretch }
+import ./news
+import ./state { NewsTable }
+
+// An owner hears once about each of their horses that's rested, or whose bookings change.
+pub fn tell_of_setting(
+  edit inbox: NewsTable,
+  edit tx: Tx,
+  yard: Yard,
+  period: Period,
+  days: [Effects],
+) {
+  cause = "{wording.subject_text(yard, period.subject)} {wording.period_text(period)}"
+  opening = if period.reason.is_blank() { "{cause}." } else { "{cause} ({period.reason})." }
+  kind = if period.subject is :horse(_) { "Stall rest" } else { "A closure" }
+  for horse, details in yard.horses {
+    parts = [
+      part("is no longer booked", days, day => day.canceled.filter(it => it.horse == horse)),
+    ].filter_map(it => it)
+    if parts.is_empty() and period.subject != :horse(horse) { continue }
+
+    text = opening + parts.map(it => " {details.name} {it.text}.").join("")
+    date = parts.map(it => it.first_date).min() else period.from.date
+    news.tell_owner(edit inbox, edit tx, yard, horse, date, text)
+    alerts.send(edit tx, details.owner_id, "{kind} from {wording.date_text(period.from.date)}", text)
+  }
+}
+
+data Part { first_date: time.Date, text: Text }
+
+// Gives the times on the first day for which `pick` finds any, and counts the other days.
+fn part(verb: Str, days: [Effects], pick: fn(Effects) -> List<Stretch>) -> Part? {
+  theirs = days.map(day => (day.date, pick(day))).filter(((_, listed)) => not listed.is_empty())
+  (first_date, listed) = try theirs.first()
+  spans = joined(listed.flat_map(it => it.spans))
+  later = theirs.size - 1
+  more = if later == 0 { "" } else { ", and at times on {later.with_noun("later day", "later days")}" }
+  when = "{wording.spans_text(spans)} on {wording.date_text(first_date)}"
+  Part { first_date, text: "{verb} {when}{more}" }
+}

@@ -1,0 +1,194 @@
+// Scenes with closures and rests. Most are the cases of the ticket that asked for them.
+import tasks
+import server/scenarios { Checkpoint, TestClient, checkpoint, kill, start, wait }
+import ../share/booking { Booking }
+import ../share/examples { at, biscuit, duke, juniper, meadow, orchard, ride, turnout, willow }
+import ../share/period { Subject }
+import ../share/plan { Plan }
+import ../share/wording
+import ../share/yard { Horse, HorseId, Note, Paddock }
+import ./alerts
+import ./bookings
+import ./four_owners { Owners, four_owners }
+import ./horses
+import ./main { play }
+import ./paddocks
+import ./previews
+import ./requests { news_for }
+import ./stable { adding, book, diary, edit_horse, today, try_plan }
+
+with scenarios
+
+pub const maple = HorseId(5)
+
+// The stable of `four_owners`, with the Meadow, which holds three, and Di's second horse, Maple.
+// Duke and Juniper fight.
+pub fn two_paddocks() -> Owners {
+  owners = four_owners()
+  manager = owners.manager
+  _ = manager.send(Server.paddocks.add(Paddock { name: "Meadow", capacity: 3 }))
+  owner_id = manager.send(Server.horses.in_yard()).owner_of(duke) else never
+  _ = manager.send(Server.horses.add(Horse { name: "Maple", owner_id }))
+  edit_horse(manager, duke, (edit horse) => { horse.enemies = [juniper] })
+  owners
+}
+
+// Day 1 is tomorrow.
+pub fn day(number: Int) -> time.Date { today.plus_days(number) else panic("that's not far off") }
+
+// Each end is a day's number and a time on a 24-hour clock.
+pub fn lasting(subject: Subject, from: (Int, Int), to: (Int, Int), reason: Note = "") -> Proposal {
+  (first, last) = (
+    StableTime { date: day(from.0), minute: at(from.1) },
+    StableTime { date: day(to.0), minute: at(to.1) },
+  )
+  Proposal { period: Period { subject, from: first, to: last, reason } }
+}
+
+pub fn forecast(manager: TestClient, proposal: Proposal) -> Forecast {
+  :possible(found) = manager.send(Server.periods.preview(proposal)) else panic("it was refused")
+  found
+}
+
+// Saves it just as it's shown, and returns its id.
+pub fn put(manager: TestClient, proposal: Proposal) -> Text {
+  manager.send(Server.periods.set(proposal, forecast(manager, proposal).days))
+}
+
+// Returns "saved", or else what the person is told.
+fn try_to_set(person: TestClient, proposal: Proposal, shown: List<Effects> = []) -> Text {
+  _ = person.send(Server.periods.set(proposal, shown)) catch refusal { return refusal.message }
+  "saved"
+}
+
+const unseen = "This would change booked time in a way that you haven't been shown. Check the list, and save again."
+
+// How many items of news, and how many mails, Ann, Bo, Cy and Di each have.
+fn tidings(owners: Owners, since: Checkpoint) -> List<(Int, Int)> {
+  wait(20s)
+  Owners { ann, bo, cy, di, .. } = owners
+  [("ann", copy ann), ("bo", copy bo), ("cy", copy cy), ("di", copy di)].map(((name, person)) => {
+    (news_for(person).size, since.outgoing_calls("MAIL {name}@example.com").size)
+  })
+}
+
+const usual: List<Text> = ["Orchard 8am–4pm"]
+
+test "a closure takes just its own hours, tells the two owners, and is booked around" {
+  has_ride = each(false, true)
+  play(() => {
+    owners = two_paddocks()
+    Owners { manager, ann, bo, cy, .. } = owners
+    if has_ride { book(cy, ride(biscuit, 1000, 1100)) }
+    since = checkpoint()
+    _ = put(manager, lasting(:paddock(orchard), (1, 1000), (1, 1200), reason: "Mowing"))
+    for horse in [willow, juniper] {
+      expect diary(cy, horse) == ["Orchard 8am–10am", "Orchard 12pm–4pm"]
+      for later in 2..=28 { expect diary(cy, horse, date: day(later)) == usual }
+    }
+
+    expect tidings(owners, since) == [(1, 1), (1, 1), (0, 0), (0, 0)]
+    expect news_for(ann) == [
+      "Orchard is closed on Mar 2, 10am–12pm (Mowing). Willow is no longer booked 10am–12pm on Mar 2.",
+    ]
+    expect alerts.mail_to("bo", since)[0] == news_for(bo)[0]
+
+    wanted = adding(turnout(biscuit, orchard, 900, 1100))
+    expect try_plan(cy, wanted) == "Orchard is closed, 10am–11am."
+    expect cy.send(Server.previews.suggestions(wanted)).map(it => it.plan) == [
+      adding(turnout(biscuit, orchard, 800, 1000)),
+      adding(turnout(biscuit, orchard, 1200, 1400)),
+      adding(turnout(biscuit, meadow, 900, 1100)),
+    ]
+  })
+}
+
+test "an owner can't set a closure, nor a rest for their own horse" {
+  play(() => {
+    bo = two_paddocks().bo
+    for subject in [Subject.paddock(meadow), :horse(juniper)] {
+      proposal = lasting(subject, (1, 1700), (1, 1800))
+      expect bo.send(Server.periods.set(proposal, [])) fails e and e.kind is :forbidden
+    }
+  })
+}
+
+test "a rest takes its horse's rides too, and keeps in the horse that relied on it" {
+  play(() => {
+    owners = two_paddocks()
+    Owners { manager, ann, bo, .. } = owners
+    book(bo, ride(juniper, 1700, 1800), date: day(3))
+    since = checkpoint()
+    _ = put(manager, lasting(:horse(juniper), (2, 0), (8, 2400)))
+    for number in 1..=28 {
+      for horse in [willow, juniper] {
+        expect diary(bo, horse, date: day(number)) == if 2 <= number <= 8 { [] } else { usual }
+      }
+    }
+
+    expect tidings(owners, since) == [(1, 1), (1, 1), (0, 0), (0, 0)]
+    expect news_for(ann) == [
+      "Juniper is on stall rest from the start of Mar 3 to the end of Mar 9. Willow is no longer booked 8am–4pm on Mar 3, and at times on 6 later days.",
+    ]
+    for person in [copy bo, copy manager] {
+      expect try_plan(person, adding(ride(juniper, 1000, 1100), date: day(3)))
+        == "Juniper is on stall rest, 10am–11am."
+    }
+
+    weekly = Plan { ..adding(ride(juniper, 1700, 1800)), repeat: :weekly }
+    expect bo.send(Server.bookings.save(weekly)) == [day(8)]
+  })
+}
+
+test "an owner hears of a rest that cancels nothing, and once for each horse that loses time" {
+  play(() => {
+    owners = two_paddocks()
+    Owners { manager, cy, di, .. } = owners
+    for horse in [duke, maple] { book(di, turnout(horse, meadow, 900, 1000)) }
+    since = checkpoint()
+    _ = put(manager, lasting(:horse(biscuit), (1, 0), (1, 2400), reason: "Lame"))
+    _ = put(manager, lasting(:paddock(meadow), (1, 0), (1, 2400)))
+    expect tidings(owners, since) == [(0, 0), (0, 0), (1, 1), (2, 2)]
+    expect news_for(cy) == ["Biscuit is on stall rest on Mar 2, all day (Lame)."]
+  })
+}
+
+test "a period has to end after it starts and after now, and within the 365 days ahead" {
+  play(() => {
+    manager = two_paddocks().manager
+    for (from, to, expected) in [
+      ((0, 700), (0, 900), "That time has already passed."),
+      ((1, 1000), (1, 1000), "It has to end after it starts."),
+      ((2, 1000), (1, 1100), "It has to end after it starts."),
+      ((1, 2400), (2, 0), "It has to end after it starts."),
+      ((1, 1000), (366, 1200), "It can end up to a year ahead."),
+      ((1, 1000), (366, 1), "It can end up to a year ahead."),
+      ((1, 1000), (365, 2400), "saved"),
+      ((-400, 0), (366, 0), "saved"),
+    ] {
+      expect try_to_set(manager, lasting(:paddock(meadow), from, to)) == expected
+    }
+
+    expect try_to_set(manager, lasting(:horse(HorseId(9)), (1, 0), (2, 0)))
+      == "There's no such horse."
+  })
+}
+
+test "if a paddock is booked just as it's closed, exactly one of the two is refused" {
+  play(() => {
+    simulate(only: [], () => {
+      Owners { manager, cy, .. } = two_paddocks()
+      closure = lasting(:paddock(orchard), (2, 0), (2, 2400))
+      shown = forecast(manager, closure).days
+      replies = tasks.map_index(2, i => if i == 0 {
+        try_to_set(manager, closure, shown: shown)
+      } else {
+        try_plan(cy, adding(turnout(biscuit, orchard, 900, 1000), date: day(2)))
+      })
+
+      expect replies == [unseen, "saved"] or replies == ["saved", "Orchard is closed, 9am–10am."]
+      booked = cy.send(Server.bookings.on(day(2))).bookings
+      expect booked.size == if replies[0] == "saved" { 0 } else { 3 }
+    })
+  })
+}
