@@ -1,14 +1,16 @@
 // How bookings and their problems are put to people.
 import time
-import ./booking { Booking }
+import ./booking { Activity, Booking }
 import ./clock { Span, StableTime, clock_text, joined, minutes_in_day }
 import ./period { Overlap, Period, Subject }
 import ./plan { Change, Favor, Plan }
 import ./safety { Problem }
 import ./yard { Yard }
 
-pub fn place_text(yard: Yard, booking: Booking) -> Text {
-  if booking.paddock() is some(paddock) { yard.paddock_name(paddock) } else { "Ride" }
+pub fn place_text(yard: Yard, booking: Booking) -> Text { activity_text(yard, booking.activity) }
+
+pub fn activity_text(yard: Yard, activity: Activity) -> Text {
+  if activity is :turnout(paddock) { yard.paddock_name(paddock) } else { "Ride" }
 }
 
 pub fn problem_text(yard: Yard, problem: Problem) -> Text {

@@ -112,7 +112,7 @@ fn keep_what_has_happened(edit day: List<Booking>, removed: Booking, start: Minu
 }
 
 // A booking that should already have begun starts now.
-fn add(edit day: List<Booking>, yard: Yard, wanted: Booking, start: Minute) {
+pub fn add(edit day: List<Booking>, yard: Yard, wanted: Booking, start: Minute) {
   claim if succeeds { changes_only(wanted.horse, old day, day) }
   claim if succeeds { keeps_what_is_over(start, old day, day) }
   claim if succeeds {

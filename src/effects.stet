@@ -5,16 +5,25 @@ import time
 import ../share/booking { Activity, Booking }
 import ../share/clock { Span, joined }
 import ../share/meanings { Slot, includes, is_booked }
+import ../share/period { Subject }
 import ../share/yard { HorseId }
 import ./state { DayTable, bookings_in }
 
 // Some of one horse's rides, or of its time in one paddock.
 pub data Stretch { horse: HorseId, activity: Activity, spans: List<Span> }
 
-pub data Effects { key date: time.Date, canceled: List<Stretch> }
+// Time that moves is listed where it goes, and not as canceled.
+pub data Effects { key date: time.Date, canceled: List<Stretch> = [], moved: List<Stretch> = [] }
 
-pub fn of(date: time.Date, before: [Booking], after: [Booking]) -> Effects {
-  Effects { date, canceled: stretches(missing(before, after)) }
+pub fn of(date: time.Date, subject: Subject, before: [Booking], after: [Booking]) -> Effects {
+  (lost, gained) = (missing(before, after), missing(after, before))
+  match subject {
+    :horse(_) => Effects { date, canceled: stretches(lost) }
+    :paddock(closed) => {
+      vacated = gained.map(it => Booking { ..it, activity: :turnout(closed) })
+      Effects { date, canceled: stretches(missing(lost, vacated)), moved: stretches(gained) }
+    }
+  }
 }
 
 // The time that's booked in `day` and not in `other`.
@@ -47,12 +56,16 @@ fn stretches(bookings: [Booking]) -> List<Stretch> {
 // passes.
 pub fn check_were_shown(days: [Effects], shown: [Effects]) {
   for day in days {
-    if not shown.any(seen => seen.date == day.date and is_among(day.canceled, seen.canceled)) {
+    if not shown.any(seen => day.is_part_of(seen)) {
       fail calls.invalid(
         "This would change booked time in a way that you haven't been shown. Check the list, and save again."
       )
     }
   }
+}
+
+fn Effects.is_part_of(self, seen: Effects) -> Bool {
+  @date == seen.date and is_among(@canceled, seen.canceled) and is_among(@moved, seen.moved)
 }
 
 fn is_among(actual: [Stretch], seen: [Stretch]) -> Bool {

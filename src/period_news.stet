@@ -23,7 +23,8 @@ pub fn tell_of_setting(
   kind = if period.subject is :horse(_) { "Stall rest" } else { "A closure" }
   for horse, details in yard.horses {
     parts = [
-      part("is no longer booked", days, day => day.canceled.filter(it => it.horse == horse)),
+      part(days, day => day.canceled.filter(it => it.horse == horse), _ => "is no longer booked"),
+      part(days, day => day.moved.filter(it => it.horse == horse), first => "moves to {wording.activity_text(yard, first.activity)},"),
     ].filter_map(it => it)
     if parts.is_empty() and period.subject != :horse(horse) { continue }
 
@@ -37,12 +38,12 @@ pub fn tell_of_setting(
 data Part { first_date: time.Date, text: Text }
 
 // Gives the times on the first day for which `pick` finds any, and counts the other days.
-fn part(verb: Str, days: [Effects], pick: fn(Effects) -> List<Stretch>) -> Part? {
+fn part(days: [Effects], pick: fn(Effects) -> List<Stretch>, verb: fn(Stretch) -> Text) -> Part? {
   theirs = days.map(day => (day.date, pick(day))).filter(((_, listed)) => not listed.is_empty())
   (first_date, listed) = try theirs.first()
   spans = joined(listed.flat_map(it => it.spans))
   later = theirs.size - 1
   more = if later == 0 { "" } else { ", and at times on {later.with_noun("later day", "later days")}" }
   when = "{wording.spans_text(spans)} on {wording.date_text(first_date)}"
-  Part { first_date, text: "{verb} {when}{more}" }
+  Part { first_date, text: "{verb(listed[0])} {when}{more}" }
 }

@@ -5,14 +5,12 @@ import server/backend { Now, Staff, Tx }
 import ../share/clock { StableTime, minutes_in_day }
 import ../share/period { Period }
 import ../share/yard { Yard }
-import ./clearing
+import ./clearing { Proposal }
 import ./day_edits { most_days_ahead }
 import ./effects { Effects }
 import ./endings
 import ./period_news
 import ./state { Day, DayTable, State, bookings_in }
-
-pub data Proposal { period: Period }
 
 pub type Preview = unfinished | refused(Text) | possible(Forecast)
 
@@ -28,9 +26,9 @@ export query preview(_manager: Staff, db: State, now: Now, entered: Proposal?) -
 // allow(lost-edit): it's a dry run, on a copy of the days.
 fn foresee(db: State, now: StableTime, wanted: Proposal) -> Forecast {
   var yard = db.yard(), days = copy db.days
-  period = from_now_on(yard, wanted.period, now)
-  yard.periods["new"] = period
-  Forecast { days: clear_days(edit days, yard, period, now), period }
+  proposal = Proposal { ..wanted, period: from_now_on(yard, wanted.period, now) }
+  yard.periods["new"] = proposal.period
+  Forecast { period: proposal.period, days: clear_days(edit days, yard, proposal, now) }
 }
 
 // `shown` is what the manager was told that it would do. Returns the period's id.
@@ -49,7 +47,7 @@ export mutation set(
 
   yard = db.yard()
   before = copy db.days
-  changed = clear_days(edit db.days, yard, period, now)
+  changed = clear_days(edit db.days, yard, Proposal { ..wanted, period }, now)
   effects.check_were_shown(changed, shown)
   endings.after_change(edit db, edit tx, before)
   period_news.tell_of_setting(edit db.news, edit tx, yard, period, changed)
@@ -75,13 +73,18 @@ fn from_now_on(yard: Yard, wanted: Period, now: StableTime) -> Period {
   Period { ..wanted, from: if wanted.from.is_before(now) { now } else { wanted.from } }
 }
 
-fn clear_days(edit days: DayTable, yard: Yard, period: Period, now: StableTime) -> List<Effects> {
+fn clear_days(
+  edit days: DayTable,
+  yard: Yard,
+  proposal: Proposal,
+  now: StableTime,
+) -> List<Effects> {
   var changed = List<Effects>()
   for date in days.all().keys() {
-    if period.span_on(date) is none { continue }
+    if proposal.period.span_on(date) is none { continue }
     before = bookings_in(days, date)
-    after = clearing.clear(yard, date, now.start_on(date), before, period) else continue
-    changed.push(effects.of(date, before, after))
+    after = clearing.clear(yard, date, now.start_on(date), before, proposal) else continue
+    changed.push(effects.of(date, proposal.period.subject, before, after))
     days.put(date, Day { bookings: after })
   }
 

@@ -15,7 +15,7 @@ import ./main { play }
 import ./paddocks
 import ./previews
 import ./requests { news_for }
-import ./stable { adding, book, diary, edit_horse, today, try_plan }
+import ./stable { adding, book, canceling, diary, edit_horse, today, try_plan }
 
 with scenarios
 
@@ -190,5 +190,49 @@ test "if a paddock is booked just as it's closed, exactly one of the two is refu
       booked = cy.send(Server.bookings.on(day(2))).bookings
       expect booked.size == if replies[0] == "saved" { 0 } else { 3 }
     })
+  })
+}
+
+test "a herd moves on each day that all of it safely can" {
+  play(() => {
+    owners = two_paddocks()
+    Owners { manager, ann, di, .. } = owners
+    book(di, turnout(duke, meadow, 1500, 1700), date: day(2))
+    since = checkpoint()
+    _ = put(manager, Proposal { ..lasting(:paddock(orchard), (1, 0), (4, 1200)), move_to: meadow })
+    for horse in [willow, juniper] {
+      expect [1, 2, 3, 4, 5].map(number => diary(ann, horse, date: day(number))) == [
+        ["Meadow 8am–4pm"],
+        [],
+        ["Meadow 8am–4pm"],
+        ["Meadow 8am–12pm", "Orchard 12pm–4pm"],
+        usual,
+      ]
+    }
+
+    expect diary(di, duke, date: day(2)) == ["Meadow 3pm–5pm"]
+    expect tidings(owners, since) == [(1, 1), (1, 1), (0, 0), (0, 0)]
+    expect news_for(ann) == [
+      "Orchard is closed from the start of Mar 2 to 12pm on Mar 5. Willow is no longer booked 8am–4pm on Mar 3. Willow moves to Meadow, 8am–4pm on Mar 2, and at times on 2 later days.",
+    ]
+  })
+}
+
+test "a save is refused if what was to move would be canceled, or what was canceled would move" {
+  was_to_move = each(true, false)
+  play(() => {
+    Owners { manager, ann, di, .. } = two_paddocks()
+    dukes = turnout(duke, meadow, 900, 1000)
+    if not was_to_move { book(di, dukes) }
+    closure = Proposal { ..lasting(:paddock(orchard), (1, 0), (1, 2400)), move_to: meadow }
+    shown = forecast(manager, closure).days
+    expect (shown[0].moved.size, shown[0].canceled.size)
+      == if was_to_move { (2, 0) } else { (0, 2) }
+
+    expect try_plan(di, if was_to_move { adding(dukes) } else { canceling(dukes) }) == "saved"
+    sheet = ann.send(Server.bookings.on(day(1)))
+    expect try_to_set(manager, closure, shown: shown) == unseen
+    after = ann.send(Server.bookings.on(day(1)))
+    expect after.bookings == sheet.bookings and after.yard == sheet.yard and news_for(ann) == []
   })
 }
