@@ -9,12 +9,12 @@ import ../share/yard { HorseId, PaddockId, Yard }
 import ./day_edits
 import ./planning
 
-// A closure may send the horses to another paddock.
-pub data Proposal { period: Period, move_to: PaddockId? = none }
-  where move_to is none or period.subject is :paddock(_)
+// A closure may send the horses to another paddock, and a rest may have another horse stand in.
+pub data Proposal { period: Period, move_to: PaddockId? = none, substitute: HorseId? = none }
+  where if period.subject is :paddock(_) { substitute is none } else { move_to is none }
 
 // A time when a horse would be alone.
-data Gap { horse: HorseId, paddock: PaddockId, span: Span }
+pub data Gap { horse: HorseId, paddock: PaddockId, span: Span }
 
 // Returns none if the period finds nothing booked that day. `yard` already has the period.
 pub fn clear(
@@ -24,16 +24,23 @@ pub fn clear(
   before: [Booking],
   proposal: Proposal,
 ) -> List<Booking>? {
-  Proposal { period, move_to } = proposal
+  Proposal { period, move_to, substitute } = proposal
   span = try period.span_on(date)
   var day = try without(before, period.subject, span)
-  if move_to is some(paddock)
-      and with_arrivals(yard, date, day, moves(before, period.subject, span, paddock)) is some(moved)
-      and safety.is_safe(yard, moved, start) {
-    return moved
+  gaps = gaps_in(yard, day, span)
+  arrivals = match (period.subject, move_to, substitute) {
+    (:paddock(_), some(paddock), _) => moves(before, period.subject, span, paddock)
+    (:horse(resting), _, some(horse)) if may_stand_in(yard, horse, resting) => visits(horse, gaps)
+    else => []
   }
 
-  for gap in gaps_in(yard, day, span) { bring_in(edit day, gap.horse, gap.span) }
+  if not arrivals.is_empty()
+      and with_arrivals(yard, date, day, arrivals) is some(helped)
+      and safety.is_safe(yard, helped, start) {
+    return helped
+  }
+
+  for gap in gaps { bring_in(edit day, gap.horse, gap.span) }
 
   // Only a day that was unsafe already can fail this, and mending that would reach outside the
   // period.
@@ -42,7 +49,7 @@ pub fn clear(
 }
 
 // Takes out what `subject` bars during `span`, or returns none if there's nothing to take.
-fn without(day: [Booking], subject: Subject, span: Span) -> List<Booking>? {
+pub fn without(day: [Booking], subject: Subject, span: Span) -> List<Booking>? {
   if not day.any(it => subject.bars(it) and it.span.overlaps(span)) { return none }
   day.flat_map(booking => {
     if not subject.bars(booking) { return [copy booking] }
@@ -57,9 +64,19 @@ fn moves(day: [Booking], subject: Subject, span: Span, paddock: PaddockId) -> Li
   })
 }
 
+// An enemy of the resting horse would meet it at the gate.
+pub fn may_stand_in(yard: Yard, horse: HorseId, resting: HorseId) -> Bool {
+  horse != resting and not yard.are_enemies(horse, resting)
+}
+
+// The time that a substitute would spend with the lonely horses.
+pub fn visits(horse: HorseId, gaps: [Gap]) -> List<Booking> {
+  gaps.map(gap => Booking { horse, activity: :turnout(gap.paddock), span: gap.span, note: "For company" })
+}
+
 // Books each arrival in place of any paddock time that its horse had then. Returns none if one
 // can't be booked, and leaves it to the caller to see that the day is safe.
-fn with_arrivals(
+pub fn with_arrivals(
   yard: Yard,
   date: time.Date,
   before: [Booking],
@@ -76,7 +93,7 @@ fn with_arrivals(
 }
 
 // A horse that's alone is the last in its paddock, so bringing it in leaves no other alone.
-fn gaps_in(yard: Yard, day: [Booking], span: Span) -> List<Gap> {
+pub fn gaps_in(yard: Yard, day: [Booking], span: Span) -> List<Gap> {
   safety.problems(yard, day, span.from).filter_map(problem => {
     :alone(horse) = problem.hazard else return none
     Gap { horse, paddock: problem.paddock, span: try problem.span.within(span) }

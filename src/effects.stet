@@ -12,13 +12,14 @@ import ./state { DayTable, bookings_in }
 // Some of one horse's rides, or of its time in one paddock.
 pub data Stretch { horse: HorseId, activity: Activity, spans: List<Span> }
 
-// Time that moves is listed where it goes, and not as canceled.
-pub data Effects { key date: time.Date, canceled: List<Stretch> = [], moved: List<Stretch> = [] }
+// Time that moves is listed where it goes, and not as canceled. The paddock time that a substitute
+// gives up is canceled.
+pub data Effects { key date: time.Date, canceled: List<Stretch> = [], moved: List<Stretch> = [], lent: List<Stretch> = [] }
 
 pub fn of(date: time.Date, subject: Subject, before: [Booking], after: [Booking]) -> Effects {
   (lost, gained) = (missing(before, after), missing(after, before))
   match subject {
-    :horse(_) => Effects { date, canceled: stretches(lost) }
+    :horse(_) => Effects { date, canceled: stretches(lost), lent: stretches(gained) }
     :paddock(closed) => {
       vacated = gained.map(it => Booking { ..it, activity: :turnout(closed) })
       Effects { date, canceled: stretches(missing(lost, vacated)), moved: stretches(gained) }
@@ -65,7 +66,7 @@ pub fn check_were_shown(days: [Effects], shown: [Effects]) {
 }
 
 fn Effects.is_part_of(self, seen: Effects) -> Bool {
-  @date == seen.date and is_among(@canceled, seen.canceled) and is_among(@moved, seen.moved)
+  @date == seen.date and is_among(@canceled, seen.canceled) and is_among(@moved, seen.moved) and is_among(@lent, seen.lent)
 }
 
 fn is_among(actual: [Stretch], seen: [Stretch]) -> Bool {

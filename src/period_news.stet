@@ -25,6 +25,7 @@ pub fn tell_of_setting(
     parts = [
       part(days, day => day.canceled.filter(it => it.horse == horse), _ => "is no longer booked"),
       part(days, day => day.moved.filter(it => it.horse == horse), first => "moves to {wording.activity_text(yard, first.activity)},"),
+      part(days, day => day.lent.filter(it => it.horse == horse), _ => "goes out for company,"),
     ].filter_map(it => it)
     if parts.is_empty() and period.subject != :horse(horse) { continue }
 

@@ -11,11 +11,12 @@ import ./effects { Effects }
 import ./endings
 import ./period_news
 import ./state { Day, DayTable, State, bookings_in }
+import ./substitutes { Need }
 
 pub type Preview = unfinished | refused(Text) | possible(Forecast)
 
 // `period` is as it would be saved, and `days` are those whose bookings would change.
-pub data Forecast { period: Period, days: List<Effects> }
+pub data Forecast { period: Period, days: List<Effects>, need: Need }
 
 // allow(mass-assignment): nothing is saved.
 export query preview(_manager: Staff, db: State, now: Now, entered: Proposal?) -> Preview {
@@ -28,7 +29,11 @@ fn foresee(db: State, now: StableTime, wanted: Proposal) -> Forecast {
   var yard = db.yard(), days = copy db.days
   proposal = Proposal { ..wanted, period: from_now_on(yard, wanted.period, now) }
   yard.periods["new"] = proposal.period
-  Forecast { period: proposal.period, days: clear_days(edit days, yard, proposal, now) }
+  Forecast {
+    period: proposal.period,
+    days: clear_days(edit days, yard, proposal, now),
+    need: substitutes.find(yard, db.days, proposal.period),
+  }
 }
 
 // `shown` is what the manager was told that it would do. Returns the period's id.

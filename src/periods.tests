@@ -236,3 +236,51 @@ test "a save is refused if what was to move would be canceled, or what was cance
     expect after.bookings == sheet.bookings and after.yard == sheet.yard and news_for(ann) == []
   })
 }
+
+test "substitutes are offered by the days that they'd cover, and the chosen one covers just those" {
+  play(() => {
+    owners = two_paddocks()
+    Owners { manager, cy, .. } = owners
+    book(cy, ride(biscuit, 1000, 1100), date: day(3))
+    book(cy, turnout(biscuit, meadow, 700, 1700), date: day(4))
+    rest = lasting(:horse(juniper), (2, 0), (8, 2400))
+    need = forecast(manager, rest).need
+    expect need.lonely == [willow]
+    expect need.offers.map(it => (it.horse, it.days)) == [(maple, 7), (biscuit, 6)]
+    expect forecast(manager, Proposal { ..rest, substitute: duke }) == forecast(manager, rest)
+
+    since = checkpoint()
+    _ = put(manager, Proposal { ..rest, substitute: biscuit })
+    for number in 1..=9 {
+      expect diary(cy, willow, date: day(number)) == if number == 3 { [] } else { usual }
+      expect diary(cy, biscuit, date: day(number)) == match number {
+        1 | 9 => []
+        3 => ["Ride 10am–11am"]
+        4 => ["Meadow 7am–8am", "Orchard 8am–4pm", "Meadow 4pm–5pm"]
+        else => usual
+      }
+    }
+
+    expect tidings(owners, since) == [(1, 1), (1, 1), (1, 1), (0, 0)]
+    expect news_for(cy) == [
+      "Juniper is on stall rest from the start of Mar 3 to the end of Mar 9. Biscuit is no longer booked 8am–4pm on Mar 5. Biscuit goes out for company, 8am–4pm on Mar 3, and at times on 5 later days.",
+    ]
+  })
+}
+
+test "a rest is refused if a booking made since it was shown changes what it would do" {
+  meanwhile = each(
+    turnout(biscuit, meadow, 900, 1000),  // The substitute would lose this.
+    ride(biscuit, 900, 1000),             // Willow would stay in.
+    ride(juniper, 1700, 1800),
+  )
+  play(() => {
+    Owners { manager, ann, .. } = two_paddocks()
+    rest = Proposal { ..lasting(:horse(juniper), (1, 0), (1, 2400)), substitute: biscuit }
+    found = forecast(manager, rest)
+    expect found.need.offers.map(it => it.horse) == [biscuit, maple]
+    book(manager, meanwhile)
+    expect try_to_set(manager, rest, shown: found.days) == unseen
+    expect diary(ann, juniper).has("Orchard 8am–4pm")
+  })
+}
