@@ -30,6 +30,8 @@ pub fn Period.span_on(self, date: time.Date) -> Span? {
   Span.between(@from.start_on(date), @to.start_on(date))
 }
 
+pub fn Period.is_over(self, now: StableTime) -> Bool { not now.is_before(@to) }
+
 // A time at which something is booked, and a period says that it can't be.
 pub data Overlap { subject: Subject, span: Span }
 

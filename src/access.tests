@@ -6,6 +6,7 @@ import ../share/examples { biscuit, duke, during, juniper, ride, turnout, willow
 import ../share/plan { Change, Favor, Plan }
 import ../share/yard { Horse, HorseId, Note, Paddock }
 import ./account { signed_in }
+import ./clearing { Proposal }
 import ./four_owners { Owners, four_owners }
 import ./main { play }
 import ./people { invited }
@@ -16,6 +17,7 @@ import ./stable {
 import ./horses
 import ./previews
 import ./paddocks
+import ./periods { lasting, put }
 import ./time_zone
 import ./news
 import ./bookings
@@ -61,6 +63,8 @@ fn set_up_for_search(name: Str) -> Customer {
   horse = customer.people[0].send(Server.bookings.on(none)).my_horses[0]
   edit_horse(manager, horse, (edit edited) => { edited.note = "Bites" })
   edit_horse(manager, horse, (edit edited) => { edited.note = "" })
+  manager.send(Server.periods.lift(put(manager, lasting(:horse(horse), (1, 930), (1, 945)))))
+  _ = put(manager, lasting(:horse(horse), (2, 0), (2, 1200)))
   customer
 }
 
@@ -205,6 +209,8 @@ fn set_up_users(name: Str) -> Customer {
   out = turnout(horse, paddock, 900, 1000)
   book(manager, out)
   book(manager, turnout(foal, paddock, 900, 1000))
+
+  _ = put(manager, Proposal { ..lasting(:horse(foal), (5, 0), (5, 1200)), substitute: pony })
 
   // The test needs a save that works however often it's sent, and tries leaving out each optional
   // part. Here the foal would be alone without `added`, and the horse booked twice without

@@ -36,12 +36,12 @@ test "a late yes doesn't book a canceled ride again" {
 }
 
 // The horse stands in for the whole of the booking that the plan adds or cancels.
-fn covered_by(horse: HorseId, plan: Plan) -> Plan {
+pub fn covered_by(horse: HorseId, plan: Plan) -> Plan {
   Plan { ..plan, favor: Favor { horse, paddock: orchard, spans: [plan.change.bookings()[0].span] } }
 }
 
 // Returns the request's id.
-fn ask(asker: TestClient, plan: Plan) -> Text {
+pub fn ask(asker: TestClient, plan: Plan) -> Text {
   asker.send(Server.requests.ask(plan, ""))
   copy (seen_by(asker).first_where(it => it.plan == plan) else panic("it's just been asked")).id
 }

@@ -36,6 +36,20 @@ pub fn tell_of_setting(
   }
 }
 
+// A closure is news to everyone who has a horse at the stable. None of this is mailed.
+pub fn tell_of_lifting(edit inbox: NewsTable, edit tx: Tx, yard: Yard, period: Period, today: time.Date) {
+  (what, horses): (Text, List<HorseId>) = match period.subject {
+    :paddock(id) => ("The closure of {yard.paddock_name(id)}", yard.stabled_horses())
+    :horse(id) => ("{yard.horse_name(id)}'s stall rest", [id])
+  }
+
+  text = "{what} {wording.period_text(period)} has been lifted. No booking has changed."
+  date = if period.from.date < today { today } else { period.from.date }
+  for owner_id in Set.of(horses.filter_map(horse => yard.owner_of(horse))) {
+    if owner_id != tx.user_id { news.tell(edit inbox, edit tx, owner_id, date, text) }
+  }
+}
+
 data Part { first_date: time.Date, text: Text }
 
 // Gives the times on the first day for which `pick` finds any, and counts the other days.

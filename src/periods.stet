@@ -59,6 +59,24 @@ export mutation set(
   id
 }
 
+// The part that has passed stays, and no booking changes. Lifting is the only way that a period is
+// edited, so its id is enough to say what's being lifted.
+export mutation lift(_manager: Staff, edit db: State, edit tx: Tx, id: Text) {
+  now = db.clock(tx.now)
+  period = db.periods.get(id) else fail calls.not_found(no_such_period)
+  if period.is_over(now) { fail calls.not_found(no_such_period) }
+  if period.from.is_before(now) {
+    db.periods.put(id, Period { ..period, to: now })
+  } else {
+    db.periods.remove(id)
+  }
+
+  yard = db.yard()
+  period_news.tell_of_lifting(edit db.news, edit tx, yard, period, now.date)
+}
+
+const no_such_period = "That period is over, or has been lifted."
+
 // A period that should already have begun starts now.
 fn from_now_on(yard: Yard, wanted: Period, now: StableTime) -> Period {
   match wanted.subject {
@@ -69,7 +87,7 @@ fn from_now_on(yard: Yard, wanted: Period, now: StableTime) -> Period {
   }
 
   if not wanted.from.is_before(wanted.to) { fail calls.invalid("It has to end after it starts.") }
-  if not now.is_before(wanted.to) { fail calls.invalid("That time has already passed.") }
+  if wanted.is_over(now) { fail calls.invalid("That time has already passed.") }
   tonight = StableTime { date: now.date, minute: minutes_in_day }
   if tonight.minutes_until(wanted.to) > most_days_ahead * minutes_in_day {
     fail calls.invalid("It can end up to a year ahead.")

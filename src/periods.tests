@@ -1,4 +1,5 @@
 // Scenes with closures and rests. Most are the cases of the ticket that asked for them.
+import calls
 import tasks
 import server/scenarios { Checkpoint, TestClient, checkpoint, kill, start, wait }
 import ../share/booking { Booking }
@@ -9,12 +10,15 @@ import ../share/wording
 import ../share/yard { Horse, HorseId, Note, Paddock }
 import ./alerts
 import ./bookings
+import ./endings { ask, covered_by }
 import ./four_owners { Owners, four_owners }
 import ./horses
 import ./main { play }
 import ./paddocks
 import ./previews
-import ./requests { news_for }
+import ./recalls
+import ./requests { news_for, ride_covered_by, seen_by, try_to_agree }
+import ./time_zone
 import ./stable { adding, book, canceling, diary, edit_horse, today, try_plan }
 
 with scenarios
@@ -103,12 +107,14 @@ test "a closure takes just its own hours, tells the two owners, and is booked ar
   })
 }
 
-test "an owner can't set a closure, nor a rest for their own horse" {
+test "an owner can't set or lift a closure, nor a rest for their own horse" {
   play(() => {
-    bo = two_paddocks().bo
+    Owners { manager, bo, .. } = two_paddocks()
     for subject in [Subject.paddock(meadow), :horse(juniper)] {
       proposal = lasting(subject, (1, 1700), (1, 1800))
       expect bo.send(Server.periods.set(proposal, [])) fails e and e.kind is :forbidden
+      id = put(manager, proposal)
+      expect bo.send(Server.periods.lift(id)) fails e and e.kind is :forbidden
     }
   })
 }
@@ -282,5 +288,102 @@ test "a rest is refused if a booking made since it was shown changes what it wou
     book(manager, meanwhile)
     expect try_to_set(manager, rest, shown: found.days) == unseen
     expect diary(ann, juniper).has("Orchard 8am–4pm")
+  })
+}
+
+// The periods on one day's calendar, such as "Orchard is closed, 10am–12pm".
+fn periods_on(person: TestClient, number: Int) -> List<Text> {
+  sheet = person.send(Server.bookings.on(day(number)))
+  sheet.yard.periods.values().filter_map(it => {
+    "{wording.subject_text(sheet.yard, it.subject)}, {(try it.span_on(sheet.date)).text()}"
+  })
+}
+
+test "a rest starts no earlier than now, and lifting it keeps what has passed and books nothing" {
+  play(() => {
+    owners = two_paddocks()
+    Owners { manager, ann, bo, .. } = owners
+    wait(25h)  // It's 10am on day 1.
+    id = put(manager, lasting(:horse(juniper), (1, 900), (2, 2400)))
+    for horse in [willow, juniper] { expect diary(bo, horse) == ["Orchard 8am–10am"] }
+
+    wait(3h)
+    since = checkpoint()
+    manager.send(Server.periods.lift(id))
+    expect tidings(owners, since) == [(1, 0), (2, 0), (0, 0), (0, 0)]
+    expect news_for(bo)[0]
+      == "Juniper's stall rest from 10am on Mar 2 to the end of Mar 3 has been lifted. No booking has changed."
+    expect periods_on(ann, 1) == ["Juniper is on stall rest, 10am–1pm"] and periods_on(ann, 2) == []
+    expect diary(bo, juniper) == ["Orchard 8am–10am"] and diary(bo, juniper, date: day(2)) == []
+    expect manager.send(Server.periods.lift(id)) fails e and e.message == no_such_period
+
+    book(bo, turnout(juniper, orchard, each(900, 1300), 1600))
+    expect diary(bo, juniper) == ["Orchard 8am–10am", "Orchard 1pm–4pm"]
+  })
+}
+
+test "lifting one of two closures leaves the other, through a restart, and every owner hears once" {
+  play(() => {
+    owners = two_paddocks()
+    Owners { manager, cy, di, .. } = owners
+    first = put(manager, lasting(:paddock(orchard), (1, 900), (1, 1200)))
+    _ = put(manager, lasting(:paddock(orchard), (1, 1100), (1, 1400)))
+    wait(20s)
+    since = checkpoint()
+    manager.send(Server.periods.lift(first))
+    expect tidings(owners, since) == [(3, 0), (3, 0), (1, 0), (1, 0)]
+    expect news_for(di)
+      == ["The closure of Orchard on Mar 2, 9am–12pm has been lifted. No booking has changed."]
+    kill()
+    start([])
+
+    expect try_plan(cy, adding(turnout(biscuit, orchard, 900, 1101)))
+      == "Orchard is closed, 11am–11:01am."
+    book(cy, turnout(biscuit, orchard, 900, 1100))
+  })
+}
+
+test "a period keeps its times on the clock, and doesn't stop the zone from changing across it" {
+  zone = each("Europe/Berlin", "America/Chicago")
+  play(() => {
+    manager = two_paddocks().manager
+    _ = put(manager, lasting(:paddock(meadow), (0, 900), (0, 1200)))
+    wait(30m)
+    manager.send(Server.time_zone.choose(zone))
+    expect periods_on(manager, 0) == ["Meadow is closed, 9am–12pm"]
+  })
+}
+
+test "a closure ends the request whose booking it cuts, and a rest only makes one wait" {
+  play(() => {
+    Owners { manager, bo, cy, .. } = two_paddocks()
+    junipers = turnout(juniper, orchard, 800, 1600)
+    covered_ride = Plan { ..ride_covered_by(biscuit), date: day(2) }
+    _ = ask(bo, covered_by(biscuit, canceling(junipers)))
+    second = ask(bo, covered_ride)
+    third = ask(bo, covered_by(biscuit, canceling(junipers, date: day(3))))
+
+    _ = put(manager, lasting(:paddock(orchard), (1, 1000), (1, 1200)))
+    ending =
+      "Bo's request about Biscuit, 8am–4pm, has ended, since Juniper's bookings have changed."
+    expect seen_by(cy).map(it => it.id) == [second, third]
+    expect news_for(cy) == [ending] and news_for(bo).has(ending)
+
+    rest = put(manager, lasting(:horse(biscuit), (2, 0), (2, 2400)))
+    refusal = "Biscuit is on stall rest, 10am–11am."
+    expect seen_by(cy).size == 2 and try_to_agree(cy, second) == refusal
+    expect bo.send(Server.requests.ask(covered_ride, "")) fails e and e.message == refusal
+    offered = bo.send(Server.previews.suggestions(Plan { ..covered_ride, favor: none }))
+    expect offered.filter_map(it => it.plan.favor?.horse) == [maple, willow]
+
+    manager.send(Server.periods.lift(rest))
+    expect try_to_agree(cy, second) == "saved"
+    expect diary(cy, biscuit, date: day(2)) == ["Orchard 10am–11am"]
+
+    open = manager.send(Server.paddocks.list())[0].paddock
+    closed = Paddock { ..open, is_closed: true }
+    shown = manager.send(Server.recalls.for_paddock(orchard, closed))
+    _ = manager.send(Server.paddocks.update(orchard, shown, calls.Edit.of(open, closed)))
+    expect seen_by(cy) == [] and news_for(cy).count(it => it == ending) == 2
   })
 }
