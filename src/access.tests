@@ -210,7 +210,7 @@ fn set_up_users(name: Str) -> Customer {
   book(manager, out)
   book(manager, turnout(foal, paddock, 900, 1000))
 
-  _ = put(manager, Proposal { ..lasting(:horse(foal), (5, 0), (5, 1200)), substitute: pony })
+  _ = put(manager, Proposal { ..lasting(:horse(horse), (5, 0), (5, 1200)), substitute: pony })
 
   // The test needs a save that works however often it's sent, and tries leaving out each optional
   // part. Here the foal would be alone without `added`, and the horse booked twice without
