@@ -2,7 +2,6 @@
 import time
 import ../share/booking { Booking, bring_in }
 import ../share/clock { Minute, Span }
-import ../share/meanings { Slot, forbids, includes, is_booked, is_within, keeps_what_is_over }
 import ../share/period { Period, Subject, overlaps }
 import ../share/safety
 import ../share/yard { HorseId, PaddockId, Yard }
@@ -71,7 +70,12 @@ pub fn may_stand_in(yard: Yard, horse: HorseId, resting: HorseId) -> Bool {
 
 // The time that a substitute would spend with the lonely horses.
 pub fn visits(horse: HorseId, gaps: [Gap]) -> List<Booking> {
-  gaps.map(gap => Booking { horse, activity: :turnout(gap.paddock), span: gap.span, note: "For company" })
+  gaps.map(gap => Booking {
+    horse,
+    activity: :turnout(gap.paddock),
+    span: gap.span,
+    note: "For company",
+  })
 }
 
 // Books each arrival in place of any paddock time that its horse had then. Returns none if one
