@@ -61,7 +61,7 @@
 .timeline { --label: 7.5rem; position: relative; display: grid; gap: 2px }
 .axis { display: flex; margin-left: var(--label); color: var(--muted-foreground); font-size: 0.7rem }
 .axis span { flex: 1 1 0; min-width: 0; white-space: nowrap }
-.lane { display: grid; grid-template-columns: var(--label) 1fr; align-items: center }
+.lane, .empty-lane { display: grid; grid-template-columns: var(--label) 1fr; align-items: center }
 .lane > .horse-mark { align-self: start; height: 2.125rem; padding-right: 0.5rem }
 .lane.is-relied-on .track { height: 3.1rem }
 .lane .track:has(.covered) { height: 3.875rem }
@@ -122,11 +122,16 @@
 
 .backdrop { position: absolute; inset: 1.1rem 0 0 var(--label); pointer-events: none }
 .passed { position: absolute; inset-block: 0; background: color-mix(in srgb, var(--card) 65%, transparent) }
+.closure {
+  background: repeating-linear-gradient(45deg, color-mix(in srgb, var(--foreground) 30%, transparent) 0 2px, transparent 2px 7px),
+    color-mix(in srgb, var(--foreground) 10%, transparent);
+}
+.backdrop .closure { position: absolute; inset-block: 0; min-width: 3px }
 .passed.is-now { border-right: 2px solid var(--primary-text) }
 
 .legend { display: flex; flex-wrap: wrap; gap: 0.25rem 1.5rem; padding: 0 0.25rem; font-size: 0.8rem; list-style: none }
 .legend li { display: flex; align-items: center; gap: 0.4rem }
-.sample.ride { width: 1.5rem; height: 0.9rem; border-radius: 0.25rem }
+.sample { width: 1.5rem; height: 0.9rem; border-radius: 0.25rem }
 
 @media (max-width: 44rem) {
   .paddock { padding-inline: 0.625rem }

@@ -98,6 +98,15 @@
 }
 .day-list { max-height: 9rem; margin-top: 0.35rem; padding: 0; overflow-y: auto; list-style: none }
 
+.period { display: flex; align-items: center; gap: 0.5rem; max-width: none; margin-block: 0; font-size: 0.875rem }
+.period > svg { flex: none; color: var(--warning-mark) }
+.period > span { min-width: 0; overflow-wrap: anywhere; white-space: normal }
+.period > a { flex: none; max-width: 50% }
+.period > button { flex: none }
+.flow > .period { margin-top: 0.5rem }
+.paddocks > li { flex-wrap: wrap; row-gap: 0.4rem }
+.paddocks .period { flex: 1 0 100% }
+
 .zone-form { gap: 0.4rem; margin-top: 0.5rem }
 .zone-form input { width: 16rem }
 .first-steps ol { display: grid; gap: 0.75rem; padding: 0; list-style: none }

@@ -18,7 +18,7 @@ import ./state { State }
 pub data DaySheet {
   date: time.Date,
   now: StableTime,
-  yard: Yard,
+  yard: Yard,  // It has only that day's periods.
   bookings: List<Booking>,
   my_horses: List<HorseId>,
   bookable: List<HorseId>,
@@ -30,8 +30,10 @@ pub data DaySheet {
 
 // With no date, this gives the stable's today.
 export query on(user: User, db: State, now: Now, date: time.Date?) -> DaySheet {
-  (yard, clock) = (db.yard(), db.clock(now))
+  clock = db.clock(now)
   shown = date else clock.date
+  var yard = db.yard()
+  yard.periods.retain((_, period) => period.span_on(shown) is not none)
   stabled = yard.stabled_horses()
   DaySheet {
     date: shown,

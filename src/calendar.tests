@@ -21,7 +21,7 @@ pub fn lanes_in(tab: BrowserTab, card: Str) -> List<Text> {
   tab.texts(css("section[aria-label='{card}'] .lane"))
 }
 
-fn style_of(tab: BrowserTab, selector: Str) -> Text {
+pub fn style_of(tab: BrowserTab, selector: Str) -> Text {
   (tab.attribute(css(selector), "style") else "").replace(" ", "")
 }
 

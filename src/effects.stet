@@ -14,7 +14,12 @@ pub data Stretch { horse: HorseId, activity: Activity, spans: List<Span> }
 
 // Time that moves is listed where it goes, and not as canceled. The paddock time that a substitute
 // gives up is canceled.
-pub data Effects { key date: time.Date, canceled: List<Stretch> = [], moved: List<Stretch> = [], lent: List<Stretch> = [] }
+pub data Effects {
+  key date: time.Date,
+  canceled: List<Stretch> = [],
+  moved: List<Stretch> = [],
+  lent: List<Stretch> = [],
+}
 
 pub fn of(date: time.Date, subject: Subject, before: [Booking], after: [Booking]) -> Effects {
   (lost, gained) = (missing(before, after), missing(after, before))
@@ -49,7 +54,10 @@ fn stretches(bookings: [Booking]) -> List<Stretch> {
   claim every slot: Slot { lists(result, slot) == is_booked(bookings, slot) }
 
   var spans = Map<(HorseId, Activity), List<Span>>()
-  for it in bookings { spans.get_or_insert((it.horse, it.activity), []).push(it.span) }
+  for it in bookings {
+    spans.get_or_insert((it.horse, it.activity), []).push(it.span)
+  }
+
   spans.map(((horse, activity), theirs) => Stretch { horse, activity, spans: joined(theirs) })
 }
 
@@ -66,7 +74,10 @@ pub fn check_were_shown(days: [Effects], shown: [Effects]) {
 }
 
 fn Effects.is_part_of(self, seen: Effects) -> Bool {
-  @date == seen.date and is_among(@canceled, seen.canceled) and is_among(@moved, seen.moved) and is_among(@lent, seen.lent)
+  @date == seen.date
+    and is_among(@canceled, seen.canceled)
+    and is_among(@moved, seen.moved)
+    and is_among(@lent, seen.lent)
 }
 
 fn is_among(actual: [Stretch], seen: [Stretch]) -> Bool {

@@ -1,7 +1,7 @@
 // The manager's list of horses, with which of them fight and which need company.
 import calls { Edit }
 import unicode
-import server/backend { Staff, Tx, User }
+import server/backend { Now, Staff, Tx, User }
 import ../share/yard { Horse, HorseId, Yard }
 import ./account
 import ./recalls { Recall }
@@ -22,8 +22,14 @@ export query list(_user: User, db: State) -> List<ListedHorse> {
   listed
 }
 
-// The horses and the paddocks, for a screen that has to name or draw them.
-export query in_yard(_user: User, db: State) -> Yard { db.yard() }
+// The horses, the paddocks and the periods that aren't over, for a screen that has to name or draw
+// them.
+export query in_yard(_user: User, db: State, now: Now) -> Yard {
+  var yard = db.yard()
+  clock = db.clock(now)
+  yard.periods.retain((_, period) => not period.is_over(clock))
+  yard
+}
 
 // allow(mass-assignment): a manager sets every field.
 export mutation add(_manager: Staff, edit db: State, edit tx: Tx, horse: Horse) -> HorseId {

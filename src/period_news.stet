@@ -24,7 +24,11 @@ pub fn tell_of_setting(
   for horse, details in yard.horses {
     parts = [
       part(days, day => day.canceled.filter(it => it.horse == horse), _ => "is no longer booked"),
-      part(days, day => day.moved.filter(it => it.horse == horse), first => "moves to {wording.activity_text(yard, first.activity)},"),
+      part(
+        days,
+        day => day.moved.filter(it => it.horse == horse),
+        first => "moves to {wording.activity_text(yard, first.activity)},",
+      ),
       part(days, day => day.lent.filter(it => it.horse == horse), _ => "goes out for company,"),
     ].filter_map(it => it)
     if parts.is_empty() and period.subject != :horse(horse) { continue }
@@ -32,12 +36,23 @@ pub fn tell_of_setting(
     text = opening + parts.map(it => " {details.name} {it.text}.").join("")
     date = parts.map(it => it.first_date).min() else period.from.date
     news.tell_owner(edit inbox, edit tx, yard, horse, date, text)
-    alerts.send(edit tx, details.owner_id, "{kind} from {wording.date_text(period.from.date)}", text)
+    alerts.send(
+      edit tx,
+      details.owner_id,
+      "{kind} from {wording.date_text(period.from.date)}",
+      text,
+    )
   }
 }
 
 // A closure is news to everyone who has a horse at the stable. None of this is mailed.
-pub fn tell_of_lifting(edit inbox: NewsTable, edit tx: Tx, yard: Yard, period: Period, today: time.Date) {
+pub fn tell_of_lifting(
+  edit inbox: NewsTable,
+  edit tx: Tx,
+  yard: Yard,
+  period: Period,
+  today: time.Date,
+) {
   (what, horses): (Text, List<HorseId>) = match period.subject {
     :paddock(id) => ("The closure of {yard.paddock_name(id)}", yard.stabled_horses())
     :horse(id) => ("{yard.horse_name(id)}'s stall rest", [id])
@@ -58,7 +73,12 @@ fn part(days: [Effects], pick: fn(Effects) -> List<Stretch>, verb: fn(Stretch) -
   (first_date, listed) = try theirs.first()
   spans = joined(listed.flat_map(it => it.spans))
   later = theirs.size - 1
-  more = if later == 0 { "" } else { ", and at times on {later.with_noun("later day", "later days")}" }
+  more = if later == 0 {
+    ""
+  } else {
+    ", and at times on {later.with_noun("later day", "later days")}"
+  }
+
   when = "{wording.spans_text(spans)} on {wording.date_text(first_date)}"
   Part { first_date, text: "{verb(listed[0])} {when}{more}" }
 }

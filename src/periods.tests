@@ -2,7 +2,6 @@
 import calls
 import tasks
 import server/scenarios { Checkpoint, TestClient, checkpoint, kill, start, wait }
-import ../share/booking { Booking }
 import ../share/examples { at, biscuit, duke, juniper, meadow, orchard, ride, turnout, willow }
 import ../share/period { Subject }
 import ../share/plan { Plan }

@@ -51,7 +51,7 @@ fn reply_to(db: State, user: User, now: Now, query: Query) -> Reply {
     :day(date) => :day(bookings.on(user, db, now, date))
     :ahead(horse) => :ahead(bookings.ahead(user, db, now, horse))
     :horse_list => :horse_list(horses.list(user, db))
-    :yard => :yard(horses.in_yard(user, db))
+    :yard => :yard(horses.in_yard(user, db, now))
     :paddock_list => :paddock_list(paddocks.list(user, db))
     :preview(plan) => :preview(previews.of(user, db, now, plan))
     :suggestions(plan, able) => :suggestions(previews.suggestions_in(db, user, now, plan, able))

@@ -54,7 +54,12 @@ fn able_to_cover(
   candidates.filter(horse => {
     not busy.has(horse)
       and not gaps.any(gap => gap.horse == horse or yard.are_enemies(gap.horse, horse))
-      and clearing.with_arrivals(yard, date, day.filter(it => it.horse == horse), clearing.visits(horse, gaps)) is not none
+      and clearing.with_arrivals(
+        yard,
+        date,
+        day.filter(it => it.horse == horse),
+        clearing.visits(horse, gaps),
+      ) is not none
   })
 }
 

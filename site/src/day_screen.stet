@@ -9,6 +9,7 @@ import ../../src/requests
 import ../../src/time_zone
 import ./booking_dialog { BookingDialog, Opening }
 import ./booking_entry { Entry }
+import ./day_periods { Closures, DayPeriod, RestsCard }
 import ./day_picker { DayPicker }
 import ./first_steps { FirstSteps }
 import ./gate_list { GateList }
@@ -16,7 +17,7 @@ import ./lanes { Lane }
 import ./layout { Shell }
 import ./my_horse { MyHorse }
 import ./request_card
-import ./timeline { HorseLane, Timeline }
+import ./timeline { HorseLane, Placed, Timeline }
 
 view DayScreen(day: time.Date? = none) at "/" in Shell {
   live sheet = await Server.bookings.on(day)
@@ -63,6 +64,7 @@ view DayScreen(day: time.Date? = none) at "/" in Shell {
       if @me.is_manager { <GateList sheet={@sheet}/> }
     </aside>
     <div class="board">
+      <RestsCard sheet={@sheet}/>
       for id, paddock in @sheet.yard.paddocks key id {
         <PaddockCard sheet={@sheet} id={id} paddock={paddock} on.open={@opened = value}/>
       }
@@ -98,8 +100,10 @@ fn summary(sheet: DaySheet) -> Text {
 
 view PaddockCard(sheet: DaySheet, id: PaddockId, paddock: Paddock, on.open: Opening) {
   live rows = lanes.paddock_lanes(sheet.yard, sheet.bookings, id)
+  live closures = day_periods.on_day(sheet).filter(it => it.subject == :paddock(id))
+  live is_vacant = @rows.is_empty() and @closures.is_empty()
 
-  if paddock.is_closed and @rows.is_empty() { return }
+  if paddock.is_closed and @is_vacant { return }
   <section class="card paddock" aria-label={paddock.name}>
     <header>
       <h2>{paddock.name}</h2>
@@ -118,10 +122,11 @@ view PaddockCard(sheet: DaySheet, id: PaddockId, paddock: Paddock, on.open: Open
         </button>
       }
     </header>
-    if @rows.is_empty() {
+    <Closures closures={@closures}/>
+    if @is_vacant {
       <p class="muted vacant">"Empty all day."</p>
     } else {
-      <Lanes sheet={sheet} rows={@rows} on.open={on.open(value)}/>
+      <Lanes sheet={sheet} rows={@rows} closures={@closures} on.open={on.open(value)}/>
     }
   </section>
 }
@@ -136,8 +141,11 @@ view RidesCard(sheet: DaySheet, on.open: Opening) {
   </section>
 }
 
-view Lanes(sheet: DaySheet, rows: List<Lane>, on.open: Opening) {
-  (hours, passed) = (lanes.drawn_hours(sheet.bookings), sheet.now.start_on(sheet.date))
+view Lanes(sheet: DaySheet, rows: List<Lane>, closures: List<DayPeriod> = [], on.open: Opening) {
+  // Every card has the same hours, so they all make room for any paddock's closure.
+  closed = day_periods.on_day(sheet).filter(it => it.subject is :paddock(_)).map(it => it.span)
+  (hours, passed) =
+    (lanes.drawn_hours(sheet.bookings, closures: closed), sheet.now.start_on(sheet.date))
 
   <Timeline hours={hours} passed={passed}>
     for lane in rows {
@@ -150,6 +158,16 @@ view Lanes(sheet: DaySheet, rows: List<Lane>, on.open: Opening) {
         on.open={on.open(Opening.changing(value, sheet.date))}
       />
     }
+    if rows.is_empty() {
+      <div class="empty-lane"><span class="muted">"Empty"</span><div class="track"></div></div>
+    }
+    <div class="backdrop">
+      for closure in closures {
+        if closure.span.within(hours) is some(span) {
+          <Placed class="closure" span={span} hours={hours}/>
+        }
+      }
+    </div>
   </Timeline>
 }
 
@@ -157,5 +175,6 @@ view Legend() {
   <ul class="legend muted" aria-label="Key">
     <li><span class="needs-company"><Icon name={icons.heart}/></span>"Needs company"</li>
     <li><span class="sample ride"></span>"Out on a ride"</li>
+    <li><span class="sample closure"></span>"Closed"</li>
   </ul>
 }

@@ -1,17 +1,20 @@
 // One horse, and its next two weeks.
 import ../../share/yard { HorseId, Yard }
+import ../../src/account
 import ../../src/bookings { HorseDay }
 import ../../src/horses
 import ./day_picker { short_date }
 import ./horse_mark { HorseMark }
 import ./lanes
 import ./layout { Shell }
+import ./period_list { PeriodList }
 import ./timeline { BookingBar, Timeline }
 
 view HorseScreen(number: Int) at "/horses/{number}" in Shell {
   live days = await Server.bookings.ahead(HorseId(number))
   live herd = await Server.horses.list()
   live yard = await Server.horses.in_yard()
+  live me = await Server.account.me()
 
   listed = @herd.first_where(it => it.id == HorseId(number)) else return
   horse = listed.horse
@@ -29,6 +32,7 @@ view HorseScreen(number: Int) at "/horses/{number}" in Shell {
     for enemy in listed.enemy_names { <span class="badge danger">"Fights with {enemy}"</span> }
     {horse.note}
   </p>
+  <PeriodList yard={@yard} subject={:horse(listed.id)} may_lift={@me.is_manager}/>
   <section class="card paddock coat-{horse.coat.name}" aria-label="The next two weeks">
     <header><h2>"The next two weeks"</h2></header>
     <Fortnight yard={@yard} days={@days}/>

@@ -1,6 +1,6 @@
 // Turns a day's bookings into the rows and bars that are drawn for it.
 import ../../share/booking { Booking, grazers_at }
-import ../../share/clock { Span }
+import ../../share/clock { Span, minutes_in_day }
 import ../../share/safety
 import ../../share/yard { HorseId, PaddockId, Yard }
 
@@ -57,12 +57,23 @@ pub fn whereabouts(bookings: [Booking]) -> List<Bar> {
   bars.sorted_by(bar => bar.span.from)
 }
 
-// The hours to draw: the usual working day, and more if something is booked outside it.
-pub fn drawn_hours(bookings: [Booking]) -> Span {
+// The hours to draw: the usual working day, and more if something is booked outside it, or a
+// closure begins or ends there.
+pub fn drawn_hours(bookings: [Booking], closures: [Span] = []) -> Span {
   var from = 7 * 60, to = 19 * 60
   for booking in bookings {
     from = min(from, booking.span.from)
     to = max(to, booking.span.to)
+  }
+
+  for closure in closures {
+    if closure.from > 0 {
+      (from, to) = (min(from, closure.from), max(to, closure.from + 1))
+    }
+
+    if closure.to < minutes_in_day {
+      (from, to) = (min(from, closure.to - 1), max(to, closure.to))
+    }
   }
 
   Span { from: from / 60 * 60, to: to.ceil_div(60) * 60 }

@@ -3,17 +3,20 @@ import calls
 import editing { Draft }
 import icons { Icon }
 import widgets/dialog
-import ../../share/yard { Paddock }
+import ../../share/yard { Paddock, Yard }
 import ../../src/account
+import ../../src/horses
 import ../../src/paddocks { ListedPaddock }
 import ../../src/recalls
 import ../../src/time_zone
 import ./layout { Field, Shell }
+import ./period_list { PeriodList }
 import ./recall_list { RecallList, save_label }
 import ./time_zone_form { TimeZoneForm }
 
 view PaddocksScreen() at "/paddocks" in Shell {
   live listed = await Server.paddocks.list()
+  live yard = await Server.horses.in_yard()
   live me = await Server.account.me()
   live zone = await Server.time_zone.current()
   var is_adding = false
@@ -29,8 +32,10 @@ view PaddocksScreen() at "/paddocks" in Shell {
     }
   </header>
   if @listed.is_empty() { <p class="empty">"No paddocks have been listed yet."</p> }
-  <ul class="list">
-    for row in @listed { <PaddockRow row={row} may_edit={@me.is_manager}/> }
+  <ul class="list paddocks">
+    for row in @listed {
+      <PaddockRow yard={@yard} row={row} may_edit={@me.is_manager}/>
+    }
   </ul>
   if @me.is_manager {
     <section>
@@ -41,7 +46,7 @@ view PaddocksScreen() at "/paddocks" in Shell {
   if @is_adding { <NewPaddockDialog on.close={@is_adding = false}/> }
 }
 
-view PaddockRow(row: ListedPaddock, may_edit: Bool) {
+view PaddockRow(yard: Yard, row: ListedPaddock, may_edit: Bool) {
   var is_editing = false
 
   paddock = row.paddock
@@ -58,6 +63,7 @@ view PaddockRow(row: ListedPaddock, may_edit: Bool) {
     if may_edit {
       <button aria-label="Edit {paddock.name}" on.click={@is_editing = true}>"Edit"</button>
     }
+    <PeriodList yard={yard} subject={:paddock(row.id)} may_lift={may_edit}/>
     if @is_editing {
       <PaddockEditor row={row} on.close={@is_editing = false}/>
     }
