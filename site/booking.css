@@ -33,6 +33,16 @@ dialog.booking form { max-width: none; grid-template-columns: minmax(0, 1fr) }
 
 dialog.booking footer > .danger { margin-inline-end: auto }
 
+/* The dialog for a closure or a rest has the same frame. */
+.period-fields > small { grid-column: 1 / -1; margin-top: -0.35rem }
+.period-fields .double { grid-column: span 2 }
+.substitutes { display: flex; flex-flow: row wrap; gap: 0.35rem 1.25rem; max-height: 9rem; overflow-y: auto }
+.effects { max-width: none }
+.effects > div { flex: 1; min-width: 0 }
+.effects .day-list { display: grid; gap: 0.35rem; max-height: 15rem }
+.effects li { display: grid; grid-template-columns: 6.5rem 1fr; margin: 0 }
+.effects li p { margin: 0 }
+
 .trouble {
   position: absolute;
   z-index: 2;
@@ -46,4 +56,5 @@ dialog.booking footer > .danger { margin-inline-end: auto }
 @media (max-width: 44rem) {
   .entry-fields { grid-template-columns: repeat(2, minmax(0, 1fr)) }
   .entry-fields .note { grid-column: auto }
+  .effects li { grid-template-columns: 1fr }
 }

@@ -1,12 +1,13 @@
 // Scenes that read back what the pages show of closures and rests.
 import test_tabs { BrowserTab, css }
 import server/scenarios { wait }
-import ../share/examples { biscuit, juniper, meadow, orchard }
+import ../share/examples { biscuit, duke, juniper, meadow, orchard, ride, turnout, willow }
 import ./booking_dialog { enter_times, open_tomorrow, verdict }
 import ./calendar { lanes_in, style_of }
 import ./four_owners { Owners }
 import ./main { play }
-import ./periods { lasting, put, two_paddocks }
+import ./periods { day, lasting, put, two_paddocks }
+import ./stable { book, diary }
 
 with scenarios, test_tabs
 
@@ -83,5 +84,90 @@ test "the paddocks and each horse's page show what isn't over, and only a manage
     expect office.count(css(".period")) == 0
     home.visit("/")
     expect home.texts(css(".period")) == ["Juniper 9am–10am · Lame", "Closed 9am–10am"]
+  })
+}
+
+fn enter_days(tab: BrowserTab, first: Int, last: Int) {
+  tab.type("First day", "{day(first)}")
+  tab.type("Last day", "{day(last)}")
+}
+
+fn effects_in(tab: BrowserTab) -> List<Text> { tab.texts(css(".effects li")) }
+
+test "a manager closes a paddock, and first sees what's canceled and moved on each day" {
+  play(() => {
+    Owners { manager, di, .. } = two_paddocks()
+    book(di, turnout(duke, meadow, 1500, 1700), date: day(2))
+    tab = manager.open_tab("/paddocks")
+    tab.click("Close Orchard for a while")
+    expect verdict(tab) == "Orchard is closed on Mar 1, 9am–12am."
+      and tab.is_visible("No booking changes.")
+    enter_days(tab, 3, 1)
+    expect verdict(tab) == "It has to end after it starts." and tab.is_disabled("Close it")
+
+    enter_days(tab, 1, 3)
+    tab.type("Until", "12:00")
+    tab.type("Reason", "Too wet")
+    tab.type("Move the horses to", "Meadow")
+    expect effects_in(tab) == [
+      "Tue Mar 2 Moved: Juniper to Meadow, 8am–4pm Moved: Willow to Meadow, 8am–4pm",
+      "Wed Mar 3 Canceled: Juniper, Orchard, 8am–4pm Canceled: Willow, Orchard, 8am–4pm",
+      "Thu Mar 4 Moved: Juniper to Meadow, 8am–12pm Moved: Willow to Meadow, 8am–12pm",
+    ]
+    tab.click("Close it")
+    expect tab.texts(css(".period"))
+      == ["Closed from the start of Mar 2 to 12pm on Mar 4 · Too wet Lift"]
+    expect diary(di, willow, date: day(3)) == ["Meadow 8am–12pm", "Orchard 12pm–4pm"]
+  })
+}
+
+test "a manager rests a horse, is told who'd be alone, and picks a substitute" {
+  play(() => {
+    Owners { manager, bo, cy, .. } = two_paddocks()
+    book(cy, ride(biscuit, 1000, 1100), date: day(3))
+    book(cy, turnout(biscuit, meadow, 700, 1700), date: day(4))
+    book(bo, ride(juniper, 1700, 1800), date: day(3))
+    expect not bo.open_tab("/horses/2").is_visible("Put on stall rest")
+    tab = manager.open_tab("/horses/2")
+    tab.click("Put on stall rest")
+    enter_days(tab, 2, 8)
+    expect tab.texts(css(".substitutes")) == [
+      "Willow would be left alone, on 7 days. No substitute Maple, for 7 days Biscuit, for 6 days",
+    ]
+    tab.click("Biscuit, for 6 days")
+    expect effects_in(tab).size == 7
+      and effects_in(tab)[..3] == [
+        "Wed Mar 3 Canceled: Juniper, Orchard, 8am–4pm Lent: Biscuit to Orchard, 8am–4pm",
+        "Thu Mar 4 Canceled: Juniper, Orchard, 8am–4pm Canceled: Juniper, Ride, 5pm–6pm Canceled: Willow, Orchard, 8am–4pm",
+        "Fri Mar 5 Canceled: Biscuit, Meadow, 8am–4pm Canceled: Juniper, Orchard, 8am–4pm Lent: Biscuit to Orchard, 8am–4pm",
+      ]
+
+    // Biscuit can't cover day 3, and so stops being the choice while that's the only one.
+    enter_days(tab, 3, 3)
+    expect tab.is_checked("No substitute")
+    enter_days(tab, 2, 8)
+    expect tab.is_checked("Biscuit, for 6 days")
+    tab.click("Save the rest")
+    expect tab.texts(css(".period"))
+      == ["On stall rest from the start of Mar 3 to the end of Mar 9 Lift"]
+    expect diary(cy, biscuit, date: day(8)) == ["Orchard 8am–4pm"]
+  })
+}
+
+test "a save that a booking overtakes is refused, and the form then shows what it would do" {
+  play(() => {
+    Owners { manager, di, .. } = two_paddocks()
+    tab = manager.open_tab("/paddocks")
+    tab.click("Close Orchard for a while")
+    enter_days(tab, 1, 1)
+    tab.type("Move the horses to", "Meadow")
+    tab.set_network(:late_request(2s))
+    tab.click("Close it")
+    book(di, turnout(duke, meadow, 900, 1000))
+    wait(20s)
+    expect tab.texts(css(".form-error"))[0].contains("haven't been shown")
+    expect effects_in(tab)
+      == ["Tue Mar 2 Canceled: Juniper, Orchard, 8am–4pm Canceled: Willow, Orchard, 8am–4pm"]
+    expect diary(di, willow) == ["Orchard 8am–4pm"]
   })
 }

@@ -3,10 +3,12 @@ import ../../share/yard { HorseId, Yard }
 import ../../src/account
 import ../../src/bookings { HorseDay }
 import ../../src/horses
+import ../../src/time_zone
 import ./day_picker { short_date }
 import ./horse_mark { HorseMark }
 import ./lanes
 import ./layout { Shell }
+import ./period_dialog { PeriodDialog }
 import ./period_list { PeriodList }
 import ./timeline { BookingBar, Timeline }
 
@@ -15,6 +17,8 @@ view HorseScreen(number: Int) at "/horses/{number}" in Shell {
   live herd = await Server.horses.list()
   live yard = await Server.horses.in_yard()
   live me = await Server.account.me()
+  live zone = await Server.time_zone.current()
+  var is_resting = false
 
   listed = @herd.first_where(it => it.id == HorseId(number)) else return
   horse = listed.horse
@@ -25,6 +29,9 @@ view HorseScreen(number: Int) at "/horses/{number}" in Shell {
       <h1><HorseMark horse={horse}/></h1>
       <p>"{horse.coat.label} · Owned by {listed.owner}"</p>
     </hgroup>
+    if @me.is_manager and not horse.has_left {
+      <button on.click={@is_resting = true}>"Put on stall rest"</button>
+    }
   </header>
   <p class="row traits">
     if horse.has_left { <span class="badge">"Has left the stable"</span> }
@@ -37,6 +44,14 @@ view HorseScreen(number: Int) at "/horses/{number}" in Shell {
     <header><h2>"The next two weeks"</h2></header>
     <Fortnight yard={@yard} days={@days}/>
   </section>
+  if @is_resting {
+    <PeriodDialog
+      yard={@yard}
+      subject={:horse(listed.id)}
+      today={@zone.now.date}
+      on.close={@is_resting = false}
+    />
+  }
 }
 
 view Fortnight(yard: Yard, days: List<HorseDay>) {

@@ -2,6 +2,7 @@
 import calls
 import editing { Draft }
 import icons { Icon }
+import time
 import widgets/dialog
 import ../../share/yard { Paddock, Yard }
 import ../../src/account
@@ -10,6 +11,7 @@ import ../../src/paddocks { ListedPaddock }
 import ../../src/recalls
 import ../../src/time_zone
 import ./layout { Field, Shell }
+import ./period_dialog { PeriodDialog }
 import ./period_list { PeriodList }
 import ./recall_list { RecallList, save_label }
 import ./time_zone_form { TimeZoneForm }
@@ -34,7 +36,7 @@ view PaddocksScreen() at "/paddocks" in Shell {
   if @listed.is_empty() { <p class="empty">"No paddocks have been listed yet."</p> }
   <ul class="list paddocks">
     for row in @listed {
-      <PaddockRow yard={@yard} row={row} may_edit={@me.is_manager}/>
+      <PaddockRow yard={@yard} today={@zone.now.date} row={row} may_edit={@me.is_manager}/>
     }
   </ul>
   if @me.is_manager {
@@ -46,8 +48,9 @@ view PaddocksScreen() at "/paddocks" in Shell {
   if @is_adding { <NewPaddockDialog on.close={@is_adding = false}/> }
 }
 
-view PaddockRow(yard: Yard, row: ListedPaddock, may_edit: Bool) {
+view PaddockRow(yard: Yard, today: time.Date, row: ListedPaddock, may_edit: Bool) {
   var is_editing = false
+  var is_closing = false
 
   paddock = row.paddock
 
@@ -61,9 +64,20 @@ view PaddockRow(yard: Yard, row: ListedPaddock, may_edit: Bool) {
     </div>
     if paddock.is_closed { <span class="badge warning">"Closed"</span> }
     if may_edit {
+      <button aria-label="Close {paddock.name} for a while" on.click={@is_closing = true}>
+        "Close for a while"
+      </button>
       <button aria-label="Edit {paddock.name}" on.click={@is_editing = true}>"Edit"</button>
     }
     <PeriodList yard={yard} subject={:paddock(row.id)} may_lift={may_edit}/>
+    if @is_closing {
+      <PeriodDialog
+        yard={yard}
+        subject={:paddock(row.id)}
+        today={today}
+        on.close={@is_closing = false}
+      />
+    }
     if @is_editing {
       <PaddockEditor row={row} on.close={@is_editing = false}/>
     }
