@@ -63,7 +63,6 @@
 .axis span { flex: 1 1 0; min-width: 0; white-space: nowrap }
 .lane, .empty-lane { display: grid; grid-template-columns: var(--label) 1fr; align-items: center }
 .lane > .horse-mark { align-self: start; height: 2.125rem; padding-right: 0.5rem }
-.lane.is-relied-on .track { height: 3.1rem }
 .lane .track:has(.covered) { height: 3.875rem }
 .track {
   position: relative;
@@ -102,40 +101,69 @@
   color: var(--foreground);
 }
 .bar.covered { top: 2rem }
-.bar.covered > * { border: 1.5px dashed var(--coat); background: var(--card); box-shadow: none; color: var(--foreground) }
+.bar.covered svg { width: 0.85rem; height: 0.85rem }
+.bar.covered > *, .sample.covered { border: 1.5px dashed var(--coat, var(--muted-foreground)); background: var(--card); box-shadow: none; color: var(--foreground) }
 
-.reliance {
-  position: absolute;
-  z-index: 1;
-  top: 2rem;
-  overflow: hidden;
-  padding-inline: 0.45rem;
-  border-top: 2px solid var(--warning-mark);
+.reliance { position: relative; z-index: 1; display: flex; grid-column: 2; min-width: 0; margin-bottom: 2px }
+.reliance-mark { position: absolute; top: 0; min-width: 3px; height: 2px; background: var(--warning-mark) }
+.reliance p {
+  flex: none;
+  max-width: 100%;
+  margin: 0;
+  padding: 2px 0.45rem 1px;
   border-radius: 0 0 0.3rem 0.3rem;
   background: var(--warning-soft);
   color: var(--warning);
-  font-size: 0.68rem;
+  font-size: 0.72rem;
   line-height: 1.25;
-  text-overflow: ellipsis;
-  white-space: nowrap;
+  overflow-wrap: anywhere;
 }
+
+/* This is as wide as a track and has a bar's font, so a caption can work out whether its bar has
+   room for the words. If it has, the caption's size falls to zero. */
+.captions {
+  container-type: inline-size;
+  position: relative;
+  z-index: 1;
+  display: flex;
+  flex-wrap: wrap;
+  margin: -2px 0 0 var(--label);
+  font-size: 0.75rem;
+  font-weight: 550;
+}
+.captions::before { content: ""; flex: 0 0 clamp(0%, 100% - var(--row-letters) * 1ch, var(--indent) * 1%) }
+.caption {
+  display: flex;
+  align-items: center;
+  gap: 0.35em;
+  margin: 0.15em 0.35em 0.25em 0;
+  padding-inline: 0.45em;
+  border-radius: 0.35em;
+  background: var(--muted);
+  font-size: clamp(0px, (var(--letters) * 1.2ch - var(--share) * 1cqw) * 1000, 1em);
+  font-weight: 450;
+}
+.caption .sample { width: 1.5em; height: 0.9em; border-width: min(1.5px, 1em) }
 
 .backdrop { position: absolute; inset: 1.1rem 0 0 var(--label); pointer-events: none }
 .passed { position: absolute; inset-block: 0; background: color-mix(in srgb, var(--card) 65%, transparent) }
-.closure {
-  background: repeating-linear-gradient(45deg, color-mix(in srgb, var(--foreground) 30%, transparent) 0 2px, transparent 2px 7px),
-    color-mix(in srgb, var(--foreground) 10%, transparent);
-}
+.closure { border-inline: 1px solid var(--muted-foreground); background: color-mix(in srgb, var(--foreground) 18%, transparent) }
 .backdrop .closure { position: absolute; inset-block: 0; min-width: 3px }
 .passed.is-now { border-right: 2px solid var(--primary-text) }
 
 .legend { display: flex; flex-wrap: wrap; gap: 0.25rem 1.5rem; padding: 0 0.25rem; font-size: 0.8rem; list-style: none }
 .legend li { display: flex; align-items: center; gap: 0.4rem }
-.sample { width: 1.5rem; height: 0.9rem; border-radius: 0.25rem }
+.sample { flex: none; width: 1.5rem; height: 0.9rem; border-radius: 0.25rem }
 
 @media (max-width: 44rem) {
   .paddock { padding-inline: 0.625rem }
-  .timeline { --label: 5.5rem; font-size: 0.8rem }
+
+  /* Each name goes above its bars, which then have the whole width. */
+  .timeline { --label: 0rem; font-size: 0.8rem }
+  .lane, .empty-lane { grid-template-columns: minmax(0, 1fr) }
+  .lane > :first-child, .empty-lane > :first-child { position: relative; z-index: 1 }
+  .lane > .horse-mark { height: 1.4rem }
+  .reliance { grid-column: 1 }
   .axis span:not(:nth-child(3n + 1)) { visibility: hidden }
   .week { gap: 0 }
 

@@ -105,6 +105,7 @@
 .period > button { flex: none }
 .flow > .period { margin-top: 0.5rem }
 .paddocks > li { flex-wrap: wrap; row-gap: 0.4rem }
+.paddocks > li > div > small { white-space: normal }
 .paddocks .period { flex: 1 0 100% }
 
 .zone-form { gap: 0.4rem; margin-top: 0.5rem }

@@ -7,6 +7,7 @@ import ./account { signed_in }
 import ./horses
 import ./paddocks
 import ./people { invited }
+import ./periods { lasting, put }
 import ./stable { Stable, book, today, tomorrow }
 import ./time_zone
 
@@ -28,7 +29,8 @@ pub fn busy_stable() -> Stable {
   }))
 
   dry_lot = manager.send(Server.paddocks.add(Paddock { name: "Dry Lot", capacity: 2 }))
-  _ = manager.send(Server.paddocks.add(Paddock { name: "Creek Side", note: "Muddy after rain" }))
+  creek =
+    manager.send(Server.paddocks.add(Paddock { name: "Creek Side", note: "Muddy after rain" }))
 
   willow = add(manager, Horse {
     name: "Willow",
@@ -74,6 +76,11 @@ pub fn busy_stable() -> Stable {
   ] {
     for date in [today, tomorrow] { book(manager, booking, date: date) }
   }
+
+  book(manager, turnout(biscuit, dry_lot, 1500, 1600))
+  _ = put(manager, lasting(:paddock(orchard), (1, 1100), (1, 1300), reason: "Mowing"))
+  _ = put(manager, lasting(:paddock(creek), (1, 0), (3, 1200), reason: "Flooded"))
+  _ = put(manager, lasting(:horse(maple), (1, 1500), (7, 2400), reason: "Sore foot"))
 
   Stable { manager, ann, bo, cy }
 }

@@ -100,8 +100,7 @@ test "a manager closes a paddock, and first sees what's canceled and moved on ea
     book(di, turnout(duke, meadow, 1500, 1700), date: day(2))
     tab = manager.open_tab("/paddocks")
     tab.click("Close Orchard for a while")
-    expect verdict(tab) == "Orchard is closed on Mar 1, 9am–12am."
-      and tab.is_visible("No booking changes.")
+    expect verdict(tab) == "It runs on Mar 1, 9am–12am." and tab.is_visible("No booking changes.")
     enter_days(tab, 3, 1)
     expect verdict(tab) == "It has to end after it starts." and tab.is_disabled("Close it")
 

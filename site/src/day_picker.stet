@@ -32,7 +32,6 @@ pub view DayPicker(shown: time.Date, today: time.Date) {
       }
     </div>
     <input
-      class="wide-only"
       type="date"
       aria-label="Go to a date"
       value={shown}

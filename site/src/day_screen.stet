@@ -175,6 +175,7 @@ view Legend() {
   <ul class="legend muted" aria-label="Key">
     <li><span class="needs-company"><Icon name={icons.heart}/></span>"Needs company"</li>
     <li><span class="sample ride"></span>"Out on a ride"</li>
+    <li><span class="sample covered"></span>"Paddock time that's all spent on a ride"</li>
     <li><span class="sample closure"></span>"Closed"</li>
   </ul>
 }

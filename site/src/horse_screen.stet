@@ -10,7 +10,7 @@ import ./lanes
 import ./layout { Shell }
 import ./period_dialog { PeriodDialog }
 import ./period_list { PeriodList }
-import ./timeline { BookingBar, Timeline }
+import ./timeline { BookingBar, Captions, Timeline }
 
 view HorseScreen(number: Int) at "/horses/{number}" in Shell {
   live days = await Server.bookings.ahead(HorseId(number))
@@ -59,14 +59,16 @@ view Fortnight(yard: Yard, days: List<HorseDay>) {
 
   <Timeline hours={hours} passed={0}>
     for day in days {
+      bars = lanes.whereabouts(day.bookings)
       <div class="lane">
         <a href="/?day={day.date}">{short_date(day.date)}</a>
         <div class="track">
-          for bar in lanes.whereabouts(day.bookings) key bar.span.from {
+          for bar in bars key bar.span.from {
             <BookingBar yard={yard} bar={bar} hours={hours} names_paddock={true}/>
           }
         </div>
       </div>
+      <Captions yard={yard} bars={bars} hours={hours} names_paddock={true}/>
     }
   </Timeline>
 }

@@ -65,9 +65,7 @@ pub view PeriodDialog(yard: Yard, subject: Subject, today: time.Date, on.close) 
           none | some(:unfinished) => {}
           some(:refused(reason)) => <p class="alert warning verdict" role="status">{reason}</p>
           some(:possible(forecast)) => {
-            <p class="verdict" role="status">
-              "{wording.subject_text(yard, subject)} {wording.period_text(forecast.period)}."
-            </p>
+            <p class="verdict" role="status">"It runs {wording.period_text(forecast.period)}."</p>
             <SubstituteField yard={yard} need={forecast.need} chosen={edit @entry.substitute}/>
             <EffectList yard={yard} days={forecast.days}/>
           }

@@ -1,10 +1,11 @@
 // Draws lanes of bars against the hours of a day.
+import icons { Icon }
 import ../../share/booking { Booking }
 import ../../share/clock { Minute, Span, clock_text }
 import ../../share/wording
 import ../../share/yard { HorseId, Yard }
 import ./horse_mark { HorseMark }
-import ./lanes { Bar, Lane }
+import ./lanes { Bar, Lane, Reliance }
 
 // `passed` is how much of the day is over, which is shaded.
 pub view Timeline(hours: Span, passed: Minute, children: view()) {
@@ -34,7 +35,7 @@ pub view HorseLane(
   horse = yard.horses.get(lane.horse) else return
   covered = lane.covered.filter(it => changeable.has(lane.horse) and it.span.to > passed)
 
-  <div class="lane coat-{horse.coat.name}" class.is-relied-on={not lane.reliances.is_empty()}>
+  <div class="lane coat-{horse.coat.name}">
     <HorseMark horse={horse}/>
     <div class="track">
       for bar in lane.bars key bar.span.from {
@@ -57,21 +58,75 @@ pub view HorseLane(
           on.open={on.open(booking)}
         />
       }
-      for reliance in lane.reliances key reliance.span.from {
-        role = "{yard.horse_name(reliance.horse)}'s only company"
-        <Placed
-          class="reliance"
-          tabindex="0"
-          span={reliance.span}
-          hours={hours}
-          data-tip="{horse.name} is {role}, {reliance.span.text()}"
-        >
-          {role}
-          <span class="sr-only">" {reliance.span.text()}"</span>
-        </Placed>
-      }
     </div>
+    for reliance in lane.reliances key reliance.span.from {
+      <RelianceRow yard={yard} reliance={reliance} hours={hours}/>
+    }
   </div>
+  <Captions yard={yard} bars={lane.bars} covered={covered} hours={hours}/>
+}
+
+// A line marks the time. The words begin there too, or as much earlier as they need to.
+view RelianceRow(yard: Yard, reliance: Reliance, hours: Span) {
+  span = reliance.span
+
+  <div class="reliance">
+    <Placed class="reliance-mark" span={span} hours={hours}/>
+    <span style.flex-basis="{percent(span.from - hours.from, hours)}%"></span>
+    <p style.min-width="{percent(span.length(), hours)}%">
+      "{yard.horse_name(reliance.horse)}'s only company {span.text()}"
+    </p>
+  </div>
+}
+
+// Repeats below a lane the times of each bar that's too short to hold them. A screen reader has
+// them from the bars.
+pub view Captions(
+  yard: Yard,
+  bars: List<Bar>,
+  covered: List<Booking> = [],
+  hours: Span,
+  names_paddock: Bool = false,
+) {
+  labels = bars.map(bar => {
+    heading = heading_of(yard, bar.booking, names_paddock)
+    if heading is some(place) { "{place} {bar.span.text()}" } else { bar.span.text() }
+  })
+
+  // They begin below the first bar, if that leaves room for them all.
+  indent = percent((bars.first()?.span.from else hours.from) - hours.from, hours)
+  row_letters = labels.sum(it => it.char_count() + 3) + covered.size * 32
+
+  <div
+    class="captions"
+    aria-hidden="true"
+    style.--indent="{indent}"
+    style.--row-letters="{row_letters}"
+  >
+    for i, bar in bars key bar.span.from {
+      <Caption letters={labels[i].char_count() + 1} span={bar.span} hours={hours}>
+        {labels[i]}
+      </Caption>
+    }
+    for booking in covered key booking.span.from {
+      when = booking.span.text()
+      <Caption letters={when.char_count() + 4} span={booking.span} hours={hours}>
+        <span class="sample covered"></span>
+        "Paddock time {when}"
+      </Caption>
+    }
+  </div>
+}
+
+// The styles hide this if `span` is drawn wide enough for that many letters.
+view Caption(letters: Int, span: Span, hours: Span, children: view()) {
+  <span class="caption" style.--letters="{letters}" style.--share="{percent(span.length(), hours)}">
+    children()
+  </span>
+}
+
+fn heading_of(yard: Yard, booking: Booking, names_paddock: Bool) -> Text? {
+  if booking.is_ride() or names_paddock { wording.place_text(yard, booking) } else { none }
 }
 
 pub view BookingBar(
@@ -85,12 +140,7 @@ pub view BookingBar(
 ) {
   booking = bar.booking
   label = "{yard.horse_name(booking.horse)}, {wording.place_text(yard, booking)}, {bar.span.text()}"
-  heading = if booking.is_ride() or names_paddock {
-    some(wording.place_text(yard, booking))
-  } else {
-    none
-  }
-
+  heading = heading_of(yard, booking, names_paddock)
   summary = if is_covered { "{label}, all spent on a ride" } else { label }
   tip = if booking.note.is_blank() { summary } else { "{summary}. {booking.note}" }
 
@@ -103,18 +153,19 @@ pub view BookingBar(
   >
     if may_open {
       <button type="button" class="plain" aria-label={label} data-tip={tip} on.click={on.open()}>
-        <BarText bar={bar} heading={heading}/>
+        <BarText bar={bar} heading={heading} is_covered={is_covered}/>
       </button>
     } else {
       <div role="img" tabindex="0" aria-label={label} data-tip={tip}>
-        <BarText bar={bar} heading={heading}/>
+        <BarText bar={bar} heading={heading} is_covered={is_covered}/>
       </div>
     }
   </Placed>
 }
 
 // The styles hide each piece that doesn't fit.
-view BarText(bar: Bar, heading: Text?) {
+view BarText(bar: Bar, heading: Text?, is_covered: Bool) {
+  if is_covered { <span><Icon name={icons.trees}/></span> }
   if heading is some(place) { <span>{place}</span> }
   <span>{bar.span.text()}</span>
   if not bar.booking.note.is_blank() { <span class="bar-note">{bar.booking.note}</span> }

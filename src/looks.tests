@@ -1,0 +1,113 @@
+// Scenes in a real browser, which check that the calendar can be read without hovering.
+import test_tabs { BoundingBox, BrowserTab, css }
+import server/scenarios
+import ../share/examples { biscuit, duke, juniper, meadow, orchard, pepper, ride, turnout }
+import ./booking_dialog { open_tomorrow }
+import ./main { play }
+import ./stable { Stable, book, open_stable }
+
+with scenarios, test_tabs
+
+fn is_inside(part: BoundingBox, whole: BoundingBox) -> Bool {
+  part.width > 0.0
+    and part.x >= whole.x - 1.0
+    and part.y >= whole.y - 1.0
+    and part.x + part.width <= whole.x + whole.width + 1.0
+    and part.y + part.height <= whole.y + whole.height + 1.0
+}
+
+// Whether these times are written whole on one of a card's bars.
+fn is_on_a_bar(tab: BrowserTab, card: Str, times: Str) -> Bool {
+  bar = "section[aria-label='{card}'] .bar > [aria-label$=', {times}']"
+  is_inside(tab.bounding_box(css("{bar} > span", text: times)), tab.bounding_box(css(bar)))
+}
+
+fn is_in_a_caption(tab: BrowserTab, card: Str, times: Str) -> Bool {
+  whole = tab.bounding_box(css("section[aria-label='{card}']"))
+  tab.bounding_boxes(css("section[aria-label='{card}'] .caption", showing: times))
+    .any(it => it.height > 10.0 and is_inside(it, whole))
+}
+
+test "every bar's times can be read, on it or below it, at any width" {
+  play(() => {
+    Stable { manager, .. } = open_stable()
+    for booking in [
+      turnout(biscuit, orchard, 1000, 1400),
+      turnout(biscuit, orchard, 1400, 1415),
+      turnout(biscuit, orchard, 1415, 1545),
+      turnout(biscuit, orchard, 1600, 1800),
+      turnout(biscuit, orchard, 1859, 1900),
+      ride(juniper, 700, 830),
+      ride(juniper, 1030, 1245),
+    ] {
+      book(manager, booking)
+    }
+
+    tab = open_tomorrow(manager)
+    for width in [320, 360, 500, 700, 720, 900, 1030, 1280] {
+      tab.resize(width, 800)
+      expect is_on_a_bar(tab, "Orchard", "10am–2pm")
+        and not is_in_a_caption(tab, "Orchard", "10am–2pm")
+      for (card, times) in [
+        ("Orchard", "2pm–2:15pm"),
+        ("Orchard", "2:15pm–3:45pm"),
+        ("Orchard", "4pm–6pm"),
+        ("Orchard", "6:59pm–7pm"),
+        ("Rides", "7am–8:30am"),
+        ("Rides", "10:30am–12:45pm"),
+      ] {
+        expect is_on_a_bar(tab, card, times) or is_in_a_caption(tab, card, times)
+      }
+
+      expect not tab.overflows_horizontally(css("html"))
+    }
+
+    tab.resize(360, 800)
+    tab.visit("/horses/4")
+    expect is_in_a_caption(tab, "The next two weeks", "Orchard 2pm–2:15pm")
+  })
+}
+
+test "a warning about an hour at the end of the day is written in full, on any screen" {
+  play(() => {
+    Stable { ann, cy, .. } = open_stable()
+    book(cy, turnout(duke, meadow, 900, 1900))
+    book(ann, turnout(pepper, meadow, 1800, 1900))
+    tab = open_tomorrow(ann)
+    for width in [320, 1280] {
+      tab.resize(width, 800)
+      warning = css(".reliance p", text: "Pepper's only company 6pm–7pm")
+      expect is_inside(tab.bounding_box(warning), tab.bounding_box(css(".reliance")))
+      expect not tab.overflows_horizontally(warning)
+    }
+  })
+}
+
+test "the dashed bar under a ride is marked and captioned, and the key explains it" {
+  play(() => {
+    cy = open_stable().cy
+    book(cy, ride(duke, 930, 1130))
+    book(cy, turnout(duke, meadow, 1000, 1100))
+    tab = open_tomorrow(cy)
+    for width in [360, 1280] {
+      tab.resize(width, 800)
+      expect is_inside(
+        tab.bounding_box(css(".bar.covered svg")),
+        tab.bounding_box(css(".bar.covered")),
+      )
+      expect is_in_a_caption(tab, "Meadow", "Paddock time 10am–11am")
+    }
+
+    expect tab.texts(css(".legend li:has(.covered)")) == ["Paddock time that's all spent on a ride"]
+  })
+}
+
+test "a phone has the date field" {
+  play(() => {
+    tab = open_stable().bo.open_tab("/")
+    tab.resize(360, 740)
+    expect is_inside(tab.bounding_box("Go to a date"), tab.bounding_box(css(".day-picker")))
+    tab.type("Go to a date", "2027-06-15")
+    expect tab.is_visible("Tuesday, Jun 15")
+  })
+}
