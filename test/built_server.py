@@ -99,3 +99,9 @@ def invited(manager, name):
 def plan(date, horse, activity, start, end, repeat="once"):
     booking = {"horse": horse, "activity": activity, "span": {"from": start, "to": end}}
     return {"date": str(date), "change": {"horse": horse, "added": booking}, "repeat": repeat}
+
+
+def period(subject, first_day, last_day, **help):
+    """It takes the whole of each day. `help` is a paddock to `move_to`, or a `substitute`."""
+    start, end = {"date": str(first_day), "minute": 0}, {"date": str(last_day), "minute": 1440}
+    return {"period": {"subject": subject, "from": start, "to": end}, **help}

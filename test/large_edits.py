@@ -6,7 +6,7 @@ Nobody else can save anything while an edit runs, and the server gives up on it 
 import datetime
 import timeit
 
-from built_server import MANAGER, plan, running, signed_in
+from built_server import MANAGER, period, plan, running, signed_in, slowest
 
 HORSES, STINTS, DAYS = 16, 24, 84
 FIRST_DAY = datetime.date.today() + datetime.timedelta(days=3)
@@ -50,6 +50,17 @@ def check_no_edit_is_slow(call):
         assert times < 10, (change, times)
 
 
+def move_the_herd_and_back(call):
+    """Every booking moves, so the manager is shown as much as they ever can be for this herd."""
+    spare = call("paddocks/add", paddock={"name": "Spare", "capacity": HORSES})
+    last_day = FIRST_DAY + datetime.timedelta(days=DAYS)
+    for closed, other in [(1, spare), (spare, 1)]:
+        wanted = period({"paddock": closed}, FIRST_DAY, last_day, move_to=other)
+        shown = call("periods/preview", entered=wanted)["possible"]["days"]
+        assert sum(len(it["spans"]) for day in shown for it in day["moved"]) == HORSES * STINTS * DAYS
+        call("periods/lift", id=call("periods/set", wanted=wanted, shown=shown))
+
+
 def shrink_the_field(call):
     field = call("paddocks/list")[0]["paddock"]
     smaller = {**field, "capacity": 2}
@@ -63,7 +74,10 @@ def main():
         call = signed_in(MANAGER).call
         fill_stable(call)
         check_no_edit_is_slow(call)
+        move_the_herd_and_back(call)
         shrink_the_field(call)
+    for name, seconds in slowest.items():
+        print(f"{name}: at most {seconds * 1000:.0f} ms")
 
 
 main()

@@ -12,7 +12,7 @@ import threading
 import time
 from concurrent.futures import ThreadPoolExecutor
 
-from built_server import MANAGER, invited, plan, running, signed_in
+from built_server import MANAGER, invited, period, plan, running, signed_in
 
 CLOSE_ROUNDS = 12
 MORNING, TEN_TO_ELEVEN = (540, 720), (600, 660)
@@ -77,6 +77,11 @@ class Field:
         arguments = {"id": id, "shown": [], "change": {"was": was, "now": {**was, **changes}}}
         return Racer(lambda: self.manager.attempt(route, **arguments), [], "haven't been shown")
 
+    def period(self, subject):
+        """The manager has been shown that this changes nothing."""
+        arguments = {"wanted": period(subject, self.date, self.date), "shown": []}
+        return Racer(lambda: self.manager.attempt("periods/set", **arguments), [], "haven't been shown")
+
 
 def two_owners_ride_both_companions(field):
     field.turn_out(field.cy, field.biscuit)
@@ -116,6 +121,16 @@ def a_booking_meets_a_smaller_paddock(field):
     return field.booking(field.cy, field.biscuit, field.out, "too many horses"), shrinking
 
 
+def a_booking_meets_a_closure(field):
+    lawn = field.manager.call("paddocks/add", paddock={"name": f"Lawn {field.number}"})
+    booking = field.booking(field.cy, field.biscuit, {"turnout": lawn}, "is closed, 10am–11am.")
+    return booking, field.period({"paddock": lawn})
+
+
+def a_yes_meets_a_rest_for_the_substitute(field):
+    return field.yes("is on stall rest, 10am–11am."), field.period({"horse": field.biscuit})
+
+
 RACES = [
     two_owners_ride_both_companions,
     two_owners_turn_out_enemies,
@@ -123,6 +138,8 @@ RACES = [
     a_yes_meets_another_owners_enemy,
     a_yes_meets_a_new_feud,
     a_booking_meets_a_smaller_paddock,
+    a_booking_meets_a_closure,
+    a_yes_meets_a_rest_for_the_substitute,
 ]
 
 
@@ -169,8 +186,10 @@ def main():
     days = {}
     with running():
         manager = signed_in(MANAGER)
-        people = People(manager, *(invited(manager, name) for name in ("ann", "bo", "cy")))
-        for race in RACES:
+        for number, race in enumerate(RACES):
+            # Each race has new owners, since one can only make 50 requests in a day.
+            owners = (invited(manager, f"{name}{number}") for name in ("ann", "bo", "cy"))
+            people = People(manager, *owners)
             wins = [0, 0]
             for first in [0, 1] + [None] * CLOSE_ROUNDS:
                 winner, date, days[date] = run_round(people, race, first)
