@@ -3,7 +3,7 @@
 import time
 import ./booking { Activity, Booking }
 import ./clock { Span }
-import ./period { Period }
+import ./period { Period, Subject }
 import ./plan { Change, Favor, Plan }
 import ./yard { HorseId, Yard }
 
@@ -85,9 +85,12 @@ pub spec fn is_within(period: Period, date: time.Date, minute: Int) -> Bool {
 }
 
 pub spec fn forbids(period: Period, date: time.Date, slot: Slot) -> Bool {
-  is_within(period, date, slot.minute)
-    and (period.subject == :horse(slot.horse)
-      or (slot.activity is :turnout(paddock) and period.subject == :paddock(paddock)))
+  is_within(period, date, slot.minute) and is_about(period.subject, slot)
+}
+
+pub spec fn is_about(subject: Subject, slot: Slot) -> Bool {
+  subject == :horse(slot.horse)
+    or (slot.activity is :turnout(paddock) and subject == :paddock(paddock))
 }
 
 pub spec fn is_forbidden(yard: Yard, date: time.Date, slot: Slot) -> Bool {
@@ -103,6 +106,23 @@ pub spec fn adds_nothing_forbidden(
 ) -> Bool {
   every slot: Slot {
     if is_booked(after, slot) and is_forbidden(yard, date, slot) { is_booked(before, slot) }
+  }
+}
+
+// What setting a period may make of a day. Outside the period nothing differs, and whatever is
+// booked was there before and isn't forbidden by it, or else is forbidden by no period at all.
+pub spec fn is_cleared(
+  yard: Yard,
+  period: Period,
+  date: time.Date,
+  before: [Booking],
+  after: [Booking],
+) -> Bool {
+  keeps_what_is_over(period.from.start_on(date), before, after) and every slot: Slot {
+    (is_within(period, date, slot.minute) or is_booked(after, slot) == is_booked(before, slot))
+      and (not is_booked(after, slot)
+        or (is_booked(before, slot) and not forbids(period, date, slot))
+        or not is_forbidden(yard, date, slot))
   }
 }
 

@@ -4,7 +4,7 @@ import json { Json }
 import time
 import ./booking { Booking }
 import ./clock { Span, StableTime }
-import ./meanings { Slot, is_booked, is_forbidden, is_within }
+import ./meanings { Slot, forbids, is_booked, is_forbidden, is_within }
 import ./yard { HorseId, Note, PaddockId, Yard }
 
 pub type Subject = paddock(PaddockId) | horse(HorseId)
@@ -42,13 +42,33 @@ pub fn overlaps(yard: Yard, date: time.Date, bookings: [Booking]) -> List<Overla
 
   var found = List<Overlap>()
   for _, period in yard.periods {
-    barred = period.span_on(date) else continue
-    for booking in bookings {
-      if period.subject.bars(booking) and booking.span.within(barred) is some(span) {
-        found.push(Overlap { subject: period.subject, span })
-      }
-    }
+    invariant found.is_empty()
+      == every id, it in yard.periods { _rest.has(id) or is_clear_of(it, date, bookings) }
+
+    found += period.overlaps(date, bookings)
   }
 
   found
+}
+
+fn Period.overlaps(self, date: time.Date, bookings: [Booking]) -> List<Overlap> {
+  claim result.is_empty() == is_clear_of(self, date, bookings)
+
+  span = @span_on(date) else return []
+  barred = bookings.filter(it => @subject.bars(it) and it.span.overlaps(span))
+  prove every it in barred {
+    slot = Slot { horse: it.horse, activity: it.activity, minute: max(it.span.from, span.from) }
+    is_booked(bookings, slot) and forbids(self, date, slot)
+  }
+
+  barred.map(it => Overlap {
+    subject: @subject,
+    span: it.span.within(span) else panic("they overlap"),
+  })
+}
+
+spec fn is_clear_of(period: Period, date: time.Date, bookings: [Booking]) -> Bool {
+  every slot: Slot {
+    not (is_booked(bookings, slot) and forbids(period, date, slot))
+  }
 }

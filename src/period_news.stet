@@ -1,7 +1,7 @@
 // What owners are told about closures and rests.
 import time
 import server/backend { Tx }
-import ../share/clock { Span, joined }
+import ../share/clock { joined }
 import ../share/period { Period }
 import ../share/wording
 import ../share/yard { HorseId, Yard }

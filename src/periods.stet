@@ -3,7 +3,9 @@ import calls
 import time
 import server/backend { Now, Staff, Tx }
 import ../share/clock { StableTime, minutes_in_day }
+import ../share/meanings { Slot, is_booked, is_cleared, is_within }
 import ../share/period { Period }
+import ../share/safety
 import ../share/yard { Yard }
 import ./clearing { Proposal }
 import ./day_edits { most_days_ahead }
@@ -45,6 +47,29 @@ export mutation set(
   wanted: Proposal,
   shown: List<Effects>,
 ) -> Text {
+  // It's saved as it was asked for, less any part that has passed.
+  claim if succeeds {
+    db.periods.row(result) is some(saved) and is_to_come_of(wanted.period, db.clock(tx.now), saved)
+  }
+
+  // No horse is anywhere else at a minute outside it.
+  claim if succeeds {
+    every date: time.Date {
+      every slot: Slot {
+        is_within(wanted.period, date, slot.minute)
+          or is_booked(db.bookings_on(date), slot) == is_booked((old db).bookings_on(date), slot)
+      }
+    }
+  }
+
+  claim if succeeds { effects.list_all_changes(shown, old db.days, db.days) }
+  claim if succeeds {
+    every id: Text {
+      db.requests.row(id)
+        == endings.left_of((old db).requests.row(id), old db.days, db.days, db.clock(tx.now))
+    }
+  }
+
   now = db.clock(tx.now)
   period = from_now_on(db.yard(), wanted.period, now)
   id = tx.new_id()
@@ -62,6 +87,15 @@ export mutation set(
 // The part that has passed stays, and no booking changes. Lifting is the only way that a period is
 // edited, so its id is enough to say what's being lifted.
 export mutation lift(_manager: Staff, edit db: State, edit tx: Tx, id: Text) {
+  claim every date: time.Date { db.bookings_on(date) == (old db).bookings_on(date) }
+  claim every other: Text {
+    other == id or db.periods.row(other) == (old db).periods.row(other)
+  }
+
+  claim if succeeds {
+    (old db).periods.row(id) is some(was) and is_past_of(was, db.clock(tx.now), db.periods.row(id))
+  }
+
   now = db.clock(tx.now)
   period = db.periods.get(id) else fail calls.not_found(no_such_period)
   if period.is_over(now) { fail calls.not_found(no_such_period) }
@@ -79,6 +113,11 @@ const no_such_period = "That period is over, or has been lifted."
 
 // A period that should already have begun starts now.
 fn from_now_on(yard: Yard, wanted: Period, now: StableTime) -> Period {
+  claim if succeeds { is_to_come_of(wanted, now, result) }
+  claim if succeeds {
+    every date: time.Date { result.from.start_on(date) >= now.start_on(date) }
+  }
+
   match wanted.subject {
     :paddock(id) => if not yard.paddocks.has(id) {
       fail calls.not_found("There's no such paddock.")
@@ -102,8 +141,25 @@ fn clear_days(
   proposal: Proposal,
   now: StableTime,
 ) -> List<Effects> {
+  claim if succeeds {
+    every date: time.Date { is_done(date, old days, days, yard, proposal.period, now) }
+  }
+
+  claim if succeeds { effects.list_all_changes(result, old days, days) }
+
   var changed = List<Effects>()
-  for date in days.all().keys() {
+  dates = days.all().keys()
+  for done, date in dates {
+    invariant every other: time.Date {
+      if dates[..done].has(other) {
+        is_done(other, old days, days, yard, proposal.period, now)
+      } else {
+        identical(days.row(other), (old days).row(other))
+      }
+    }
+
+    invariant effects.list_all_changes(changed, old days, days)
+
     if proposal.period.span_on(date) is none { continue }
     before = bookings_in(days, date)
     after = clearing.clear(yard, date, now.start_on(date), before, proposal) else continue
@@ -112,4 +168,38 @@ fn clear_days(
   }
 
   changed
+}
+
+spec fn is_done(
+  date: time.Date,
+  before: DayTable,
+  after: DayTable,
+  yard: Yard,
+  period: Period,
+  now: StableTime,
+) -> Bool {
+  is_cleared(yard, period, date, bookings_in(before, date), bookings_in(after, date))
+    and (identical(after.row(date), before.row(date))
+      or (after.row(date) is some(day) and safety.is_safe(yard, day.bookings, now.start_on(date))))
+}
+
+// `part` is all of the period that's still to come, and no more.
+spec fn is_to_come_of(whole: Period, now: StableTime, part: Period) -> Bool {
+  part.subject == whole.subject and part.reason == whole.reason and every date: time.Date {
+    every minute: Int {
+      is_within(part, date, minute)
+        == (is_within(whole, date, minute) and minute >= now.start_on(date))
+    }
+  }
+}
+
+// `part` is all of the period that has passed, and no more.
+spec fn is_past_of(whole: Period, now: StableTime, part: Period?) -> Bool {
+  (part is not some(kept) or (kept.subject == whole.subject and kept.reason == whole.reason))
+    and every date: time.Date {
+      every minute: Int {
+        (part is some(left) and is_within(left, date, minute))
+          == (is_within(whole, date, minute) and minute < now.start_on(date))
+      }
+    }
 }

@@ -156,6 +156,11 @@ export mutation agree(user: User, edit db: State, edit tx: Tx, id: Text) {
 
   db.requests.remove(id)
   endings.after_change(edit db, edit tx, before)
+  prove every other: Text {
+    if db.requests.row(other) is some(left) {
+      rules.is_possible(left, (old db).days, clock) == rules.is_possible(left, db.days, clock)
+    }
+  }
 
   text = "{account.name_of(db, user.id)} said yes. {wording.plan_text(yard, plan, skipped)}"
   news.tell(edit db.news, edit tx, asker_id, plan.date, text)
