@@ -66,10 +66,10 @@ Nobody joins without an invitation, since the calendar shows when horses are out
 - Within its period, a closure cancels that paddock's time, even if it's spent on a ride, and a rest cancels that horse's paddock time and rides. Bookings are trimmed or split, and keep their notes. Any horse that's then alone stays in for just those minutes.
 - With a closure, the manager may choose another paddock. Each day's canceled time moves there, with its notes, if all of it can be booked safely. Otherwise none of that day's moves.
 - With a rest, the form names each horse that would be left alone, and offers every substitute that could cover a day, with most days first and then by name. An enemy of the resting horse is never offered or used. Each day, the chosen one joins the lonely horses for just the minutes needed, in place of its own paddock time, if that makes the whole day safe. Otherwise it isn't used that day.
-- The manager is first shown, by day, what's canceled, moved and lent. The paddock time that a substitute gives up is listed as canceled. The save is refused if it would do anything that wasn't shown, such as cancel what was to move. It may do less.
+- The manager is first shown, by day, what's canceled, moved and lent. The paddock time that a substitute gives up is listed as canceled. The save is refused if it would do anything that wasn't shown, such as cancel what was to move. It may do less, as when time passes.
 - For each horse that's rested or whose bookings change, its owner gets one item of news and one mail.
 - A save, a request or a yes that asks for time within a period is refused, giving the overlap. Other times and paddocks are suggested, no suggestion books time within a period, and a repeat skips such later days.
-- A period that isn't over can be lifted from now on. The part that has passed stays, and no booking changes. A rested horse's owner gets news of that, and for a closure every owner does, without mail.
+- A period that isn't over can be lifted from now on. The part that has passed stays, and no booking changes. A rested horse's owner gets news of that, and for a closure every owner does, without mail. The page asks the manager to confirm it.
 - Each day's calendar shades the closures and lists the resting horses, with times and reasons. The list of paddocks, and each horse's page, show the periods that aren't over.
 
 ## Reading the calendar
