@@ -41,7 +41,7 @@ Every proof takes the stable's time as given. Working that out from its zone is 
 
 share/promises.stet says what "safe" means, and share/meanings.stet what it means to carry out a plan, be within a period or keep the past. `State.rules` in src/state.stet applies them to each change, and src/privacy.stet has the proofs about secrets. Nothing about the page is proved. Its tests read back the lanes, the moves, the warnings, the suggestions and the periods, and src/looks.tests measures in Chromium that times and warnings can be read at each width.
 
-src/access.tests tries every route as the wrong person, and searches for a series of requests that breaks a rule. That search takes a few minutes with `--thorough`. A plain `stet test` runs a short one, and lists the routes that it missed.
+src/access.tests tries every route as the wrong person, and searches for a series of requests that breaks a rule. That search takes about a quarter of an hour with `--thorough`. A plain `stet test` runs a short one, and lists the routes that it missed.
 
 ## How large it can get
 A manager's edit checks every day that's booked, and nobody can save meanwhile. With 100 horses in five fields, booked three times a day for 12 weeks, that takes a second or two. It grows with the days and the size of the herds, and the server refuses it after ten seconds. It also refuses an edit that would cancel more than about 90,000 separate stretches of time, which then has to be made in steps, as by shrinking a paddock before closing it.

@@ -65,6 +65,9 @@ spec fn reaches_its_paddock(situation: Situation, remedy: Plan) -> Bool {
 
 fn first_that_work(most: Int, situation: Situation, proposals: [Plan]) -> List<Plan> {
   claim every remedy in result { works(situation, remedy) }
+  claim every remedy in result {
+    if remedy.favor is some(favor) { not situation.out_of_reach.has(favor.horse) }
+  }
 
   var found = List<Plan>()
   for plan in proposals {
