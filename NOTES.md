@@ -2,9 +2,8 @@
 
 ## Open questions
 Each says what the app does today.
-- **Should a manager be told of a period that they set or lift themselves?** They aren't, even for a horse of their own, just as with their other edits.
-- **Who is "every owner" when a closure is lifted?** Everyone who owns a horse that's still at the stable, once each. Someone with an account and no horse isn't told.
-- **Does the limit of 24 bookings in a day hold for a move or a substitute?** It does, so a day on which a horse would be given more isn't moved or covered. It never stops a period from splitting a booking.
+- **May an owner's rest change another owner's horse?** It may not. The ticket calls it "a rest like any other", which would keep a lonely horse in or lend a substitute, but rule 5 always holds and the ticket doesn't lift it. So a rest that would leave someone else's horse alone is refused, unless another of the owner's own horses covers every such day, and a manager has to set it.
+- **When a rest cancels only part of a ride, which times does its list give?** Those of the part that's canceled, and so does the news. Everywhere else a ride has its whole times.
 
 ## Rules that always hold
 1. A horse that needs company is never scheduled alone in a paddock, even for a minute.
@@ -12,14 +11,15 @@ Each says what the app does today.
 3. No paddock has more horses than it holds, and no horse is booked in two paddocks, or on two rides, at once.
 4. Those hold whatever changes: a booking, a cancellation, a horse's temperament or a paddock's size. They hold for a manager too, and when several people act at once.
 5. Only its owner or a manager can change a horse's bookings. An owner who asks for a favor has signed their own half of it, which is saved just as they asked when the other owner agrees.
-6. Only a manager can change the horses, the paddocks or the time zone, or set or lift a period.
+6. Only a manager can change the horses, the paddocks or the time zone. An owner never sets or lifts a closure, or a rest for a horse that isn't theirs.
 7. Nobody can change what has already happened, even by changing the time zone. A booking that's over keeps its note too, and lifting a period keeps the part that has passed.
 8. Nobody learns of a request but its two owners and the managers, even when it ends. Someone's news is seen only by them.
 9. A horse that has left has no bookings to come, and nor has a paddock that's closed.
-10. Once a save, a yes, or a manager's edit, closure or rest has made the asker's half of a request impossible, nobody's yes to that request ever changes their horse's bookings.
+10. Once a save, a yes, a manager's edit, or a closure or rest has made the asker's half of a request impossible, nobody's yes to that request ever changes their horse's bookings.
 11. No invitation or renaming gives someone another person's name, even when two people act at once.
 12. Nothing is ever booked in a paddock during its closure, or for a horse during its rest, even when people act at once.
 13. Setting or lifting a period never changes where any horse is at a minute outside it.
+14. Only a manager can lift a rest that a manager set.
 
 ## Who may do what
 | | Visitor | Owner | Manager |
@@ -29,7 +29,9 @@ Each says what the app does today.
 | Ask another owner for a favor | no | if that owner can answer | has no need to |
 | Answer a request | no | if it's for their horse | any |
 | List horses and paddocks, and set the time zone | no | no | yes |
-| Close a paddock or rest a horse for a period, and lift that | no | no | yes |
+| Close a paddock for a period, and lift that | no | no | yes |
+| Rest a horse for a period | no | their own, if no other owner's horse is affected | any horse |
+| Lift a rest | no | their own horse's, if an owner set it | any |
 | Invite people, see their addresses, and disable them | no | no | yes |
 
 Nobody joins without an invitation, since the calendar shows when horses are out and their owners are away.
@@ -49,7 +51,7 @@ Nobody joins without an invitation, since the calendar shows when horses are out
 - While someone is disabled or hasn't accepted their invitation, an owner is offered nothing that needs their yes, and the next substitute takes that place. A new request to them is refused. Managers are still offered those horses, and can answer the requests that were already waiting.
 - A yes saves the asker's own half along with the favor, since a horse would be alone or a paddock too full in between.
 - A request holds nothing, and is checked again when it's agreed to. It goes after its first day or if the asker is disabled, and can't be agreed to once their horse has a new owner. An owner can have ten waiting, and can make 50 in a day, counting any that they withdraw.
-- A request ends for good as soon as anyone's save or yes, or a manager's edit, closure or rest, makes the asker's own half impossible on its first day: the booking that it would change has been changed or canceled, or another of the horse's rides overlaps what's still to come of the ride that it would add, or likewise for paddock time. Its two owners get news of that, even if it's their own doing, but no mail. The news doesn't say who else was asked. If the horse that was asked for has a new owner, it goes to them, as the request did.
+- A request ends for good as soon as anyone's save, yes or rest, or a manager's edit or closure, makes the asker's own half impossible on its first day: the booking that it would change has been changed or canceled, or another of the horse's rides overlaps what's still to come of the ride that it would add, or likewise for paddock time. Its two owners get news of that, even if it's their own doing, but no mail. The news doesn't say who else was asked. If the horse that was asked for has a new owner, it goes to them, as the request did.
 - Any other request waits, even if a period stands in its way, and a yes works again once that's lifted. Requests aren't swept at an upgrade, so one that an earlier release left impossible waits until a change would bring it back, and then ends.
 - If two horses that are booked together turn out to fight, the manager is shown which paddock time has to go. Saving the feud cancels that, and tells the owners.
 - When an edit makes booked time unsafe, only that time is canceled, and a horse keeps any paddock time that it would spend on a ride. Of two new enemies the one that was edited stays in, and in a paddock that has shrunk, the last to arrive. Any horse that's then alone stays in too. The edit is refused if it would cancel more than the manager was shown.
@@ -66,11 +68,16 @@ Nobody joins without an invitation, since the calendar shows when horses are out
 - Within its period, a closure cancels that paddock's time, even if it's spent on a ride, and a rest cancels that horse's paddock time and rides. Bookings are trimmed or split, and keep their notes. Any horse that's then alone stays in for just those minutes.
 - With a closure, the manager may choose another paddock. Each day's canceled time moves there, with its notes, if all of it can be booked safely. Otherwise none of that day's moves.
 - With a rest, the form names each horse that would be left alone, and offers every substitute that could cover a day, with most days first and then by name. An enemy of the resting horse is never offered or used. Each day, the chosen one joins the lonely horses for just the minutes needed, in place of its own paddock time, if that makes the whole day safe. Otherwise it isn't used that day.
-- The manager is first shown, by day, what's canceled, moved and lent. The paddock time that a substitute gives up is listed as canceled. The save is refused if it would do anything that wasn't shown, such as cancel what was to move. It may do less, as when time passes.
-- For each horse that's rested or whose bookings change, its owner gets one item of news and one mail.
+- An owner's rest may keep in, or lend, only their own horses, and they're offered no other substitute. If someone else's horse would be left alone, the form names it, with the first such day and its times, and says to ask a manager.
+- Whoever sets a period is first shown, by day, what's canceled, moved and lent. The paddock time that a substitute gives up is listed as canceled. The save is refused if it would do anything that wasn't shown, such as cancel what was to move. It may do less, as when time passes.
+- For each horse that's rested or whose bookings change, its owner gets one item of news and one mail. Nobody is told of a period that they set or lift themselves, though they still hear of a request that it ends.
+- When an owner sets or lifts a rest, each manager who can sign in gets one item of news, without mail. It names the owner, the horse and the period.
+- A rest is a manager's or an owner's by the role of whoever set it, at that time. So a manager's rest of their own horse is the stable's order, and stays so if they're demoted. Rests from before owners could set them are a manager's. After a sale, it's the new owner who can lift an owner's rest.
+- The limit of 24 bookings in a day holds for a move or a substitute, so a day on which a horse would be given more isn't moved or covered. It never stops a period from splitting a booking.
 - A save, a request or a yes that asks for time within a period is refused, giving the overlap. Other times and paddocks are suggested, no suggestion books time within a period, and a repeat skips such later days.
-- A period that isn't over can be lifted from now on. The part that has passed stays, and no booking changes. A rested horse's owner gets news of that, and for a closure every owner does, without mail. The page asks the manager to confirm it.
+- A period that isn't over can be lifted from now on. The part that has passed stays, and no booking changes. A rested horse's owner gets news of that, and for a closure so does everyone who owns a horse that's still at the stable, once each and without mail. The page offers "Lift" only to someone who may, and asks them to confirm it.
 - Each day's calendar shades the closures and lists the resting horses, with times and reasons. The list of paddocks, and each horse's page, show the periods that aren't over.
 
 ## Reading the calendar
 - Every bar's times can be read without hovering, on a phone too. Where a bar is too short for them, they're written below it. So is each warning that a horse is another's only company.
+- In a paddock's lane, a ride is drawn only where it takes the horse out of that paddock, but the times written for it are those of the whole ride.
