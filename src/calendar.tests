@@ -40,9 +40,23 @@ test "each paddock's day shows who is there, their rides, and who is relied on" 
       "Willow 9am–3pm",
       "Biscuit 10am–12pm Willow's only company 10:30am–11:30am",
     ]
-    expect lanes_in(tab, "Meadow") == ["Duke 8am–9:30am Ride 9:30am–10am"]
+    expect lanes_in(tab, "Meadow") == ["Duke 8am–9:30am Ride 9:30am–11am"]
     expect lanes_in(tab, "Rides") == ["Duke Ride 9:30am–11am", "Juniper Ride 10:30am–11:30am"]
     expect tab.count(css(".lane .needs-company")) == 1
+  })
+}
+
+test "a ride that's drawn in pieces has its whole times on each, and one caption" {
+  play(() => {
+    cy = open_stable().cy
+    book(cy, turnout(biscuit, orchard, 800, 1600))
+    book(cy, turnout(biscuit, orchard, 1700, 1800))
+    book(cy, ride(biscuit, 1500, 1730))
+    tab = cy.open_tab("/?day=2027-03-02")
+    expect lanes_in(tab, "Orchard")
+      == ["Biscuit 8am–3pm Ride 3pm–5:30pm Ride 3pm–5:30pm 5:30pm–6pm"]
+    expect tab.count(css("[aria-label='Orchard'] [data-tip='Biscuit, Ride, 3pm–5:30pm']")) == 2
+    expect tab.count(css("[aria-label='Orchard'] .caption", showing: "Ride")) == 1
   })
 }
 
@@ -206,7 +220,7 @@ test "a manager opens paddock time that a ride covers, by keyboard too, and can 
 
     tab = manager.open_tab("/?day=2027-03-02")
     if is_by_keyboard {
-      tab.focus("Duke, Ride, 10am–11am")
+      tab.focus(css("[aria-label='Orchard'] [aria-label='Duke, Ride, 9:30am–11:30am']"))
       tab.press("tab")
       tab.press("enter")
     } else {

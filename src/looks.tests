@@ -3,6 +3,7 @@ import test_tabs { BoundingBox, BrowserTab, css }
 import server/scenarios
 import ../share/examples { biscuit, duke, juniper, meadow, orchard, pepper, ride, turnout }
 import ./booking_dialog { open_tomorrow }
+import ./calendar { style_of }
 import ./main { play }
 import ./stable { Stable, book, open_stable }
 
@@ -65,6 +66,22 @@ test "every bar's times can be read, on it or below it, at any width" {
     tab.resize(360, 800)
     tab.visit("/horses/4")
     expect is_in_a_caption(tab, "The next two weeks", "Orchard 2pm–2:15pm")
+  })
+}
+
+test "a ride that outlasts the paddock time is given whole in that lane, on any screen" {
+  from = each(800, 1500)
+  play(() => {
+    cy = open_stable().cy
+    book(cy, turnout(biscuit, orchard, from, 1600))
+    book(cy, ride(biscuit, 1500, 1730))
+    tab = open_tomorrow(cy)
+    for width in [360, 1280] {
+      tab.resize(width, 800)
+      expect is_in_a_caption(tab, "Orchard", "Ride 3pm–5:30pm")
+      expect tab.count(css(".bar.ride, .caption", showing: "Ride 3pm–4pm")) == 0
+      expect style_of(tab, "[aria-label='Orchard'] .bar.ride") == "left:66.67%;width:8.33%;"
+    }
   })
 }
 

@@ -88,9 +88,15 @@ pub view Captions(
   hours: Span,
   names_paddock: Bool = false,
 ) {
-  labels = bars.map(bar => {
+  // A ride that's drawn in several pieces is written once, if the shortest can't hold it.
+  captioned = bars.filter(bar => {
+    not bar.booking.is_ride()
+      or bars.filter(it => it.booking == bar.booking).min_by(it => it.span.length()) == bar
+  })
+
+  labels = captioned.map(bar => {
     heading = heading_of(yard, bar.booking, names_paddock)
-    if heading is some(place) { "{place} {bar.span.text()}" } else { bar.span.text() }
+    if heading is some(place) { "{place} {bar.times()}" } else { bar.times() }
   })
 
   // They begin below the first bar, if that leaves room for them all.
@@ -103,7 +109,7 @@ pub view Captions(
     style.--indent="{indent}"
     style.--row-letters="{row_letters}"
   >
-    for i, bar in bars key bar.span.from {
+    for i, bar in captioned key bar.span.from {
       <Caption letters={labels[i].char_count() + 1} span={bar.span} hours={hours}>
         {labels[i]}
       </Caption>
@@ -139,7 +145,7 @@ pub view BookingBar(
   on.open,
 ) {
   booking = bar.booking
-  label = "{yard.horse_name(booking.horse)}, {wording.place_text(yard, booking)}, {bar.span.text()}"
+  label = "{yard.horse_name(booking.horse)}, {wording.place_text(yard, booking)}, {bar.times()}"
   heading = heading_of(yard, booking, names_paddock)
   summary = if is_covered { "{label}, all spent on a ride" } else { label }
   tip = if booking.note.is_blank() { summary } else { "{summary}. {booking.note}" }
@@ -167,7 +173,7 @@ pub view BookingBar(
 view BarText(bar: Bar, heading: Text?, is_covered: Bool) {
   if is_covered { <span><Icon name={icons.trees}/></span> }
   if heading is some(place) { <span>{place}</span> }
-  <span>{bar.span.text()}</span>
+  <span>{bar.times()}</span>
   if not bar.booking.note.is_blank() { <span class="bar-note">{bar.booking.note}</span> }
 }
 
