@@ -17,8 +17,19 @@ pub fn Subject.bars(self, booking: Booking) -> Bool {
   }
 }
 
+// The role that someone had when they set a period.
+pub type Setter = manager | owner
+
 // Its times are those on the clock, whatever the zone. It includes the first and not the last.
-pub data Period { subject: Subject, from: StableTime, to: StableTime, reason: Note = "" }
+pub data Period {
+  subject: Subject,
+  from: StableTime,
+  to: StableTime,
+  reason: Note = "",
+
+  // The server fills this in, whatever a page sends. Older periods were all set by a manager.
+  set_by: Setter = :manager,
+}
 
 pub Period is Json
 

@@ -4,6 +4,7 @@ import calls
 import server/backend { User }
 import server/members { Member, Members }
 import server/private_rows { Private }
+import ../share/period { Setter, Subject }
 import ../share/plan { Plan }
 import ../share/yard { HorseId, Yard }
 import ./requests { Part }
@@ -21,6 +22,10 @@ pub fn may_book(user: User, yard: Yard, horse: HorseId) -> Bool {
   is_manager(user) or owns(user, yard, horse)
 }
 
+pub fn bookable(user: User, yard: Yard) -> List<HorseId> {
+  yard.horses.keys().filter(horse => may_book(user, yard, horse))
+}
+
 pub fn check_may_carry_out(user: User, yard: Yard, plan: Plan) {
   check_may_book(user, yard, plan.change.horse)
   if plan.favor is some(favor) { check_may_book(user, yard, favor.horse) }
@@ -33,6 +38,24 @@ pub fn check_may_book(user: User, yard: Yard, horse: HorseId) {
       "Only {yard.horse_name(horse)}'s owner or a manager can change those bookings."
     )
   }
+}
+
+// ## Closures and rests
+
+pub fn setter(user: User) -> Setter {
+  if is_manager(user) { :manager } else { :owner }
+}
+
+pub fn may_set(user: User, yard: Yard, subject: Subject) -> Bool {
+  is_manager(user) or (subject is :horse(horse) and owns(user, yard, horse))
+}
+
+pub fn check_may_set(user: User, yard: Yard, subject: Subject) {
+  if may_set(user, yard, subject) { return }
+  fail calls.forbidden(match subject {
+    :paddock(_) => "Only a manager can close a paddock."
+    :horse(_) => "Only a horse's owner or a manager can put it on stall rest."
+  })
 }
 
 // ## Private rows

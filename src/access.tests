@@ -211,6 +211,7 @@ fn set_up_users(name: Str) -> Customer {
   book(manager, turnout(foal, paddock, 900, 1000))
 
   _ = put(manager, Proposal { ..lasting(:horse(horse), (5, 0), (5, 1200)), substitute: pony })
+  _ = put(user, lasting(:horse(horse), (6, 0), (6, 1200)))
 
   // The test needs a save that works however often it's sent, and tries leaving out each optional
   // part. Here the foal would be alone without `added`, and the horse booked twice without
@@ -247,7 +248,7 @@ fn set_up_users(name: Str) -> Customer {
     staff_only: [
       "/_calls/people/*", "/_calls/paddocks/add", "/_calls/paddocks/update", "/_calls/horses/add",
       "/_calls/horses/update", "/_calls/recalls/*", "/_calls/time_zone/matching",
-      "/_calls/time_zone/choose", "/_calls/periods/*",
+      "/_calls/time_zone/choose", "/_calls/periods/lift",
     ],
     refused: [(signed_out, "/_calls/account/me")],
     leavers: [(leaver, manager.new_call(Server.people.set_disabled(leaver_id, true)))],

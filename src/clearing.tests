@@ -158,7 +158,7 @@ fn check_offers(yard: Yard, days: DayTable, period: Period) {
     }
   }
 
-  need = substitutes.find(yard, days, period)
+  need = substitutes.find(yard, days, period, all_horses)
   expect need.offers.map(it => (it.horse, it.days)) == expected
   expect need.lonely == all_horses.filter(horse => outcomes[0].any(it => it.lonely.has(horse)))
   expect need.days == outcomes[0].count(it => not it.lonely.is_empty())

@@ -1,4 +1,4 @@
-// What setting a period does to the bookings, as the manager is shown it and the owners are told.
+// What setting a period does to the bookings, as it's shown beforehand and the owners are told.
 // It's read off each day as it was and as it would be, so it can't leave anything out.
 import calls
 import time
@@ -103,7 +103,7 @@ fn stretches(bookings: [Booking]) -> List<Stretch> {
   spans.map(((horse, activity), theirs) => Stretch { horse, activity, spans: joined(theirs) })
 }
 
-// Someone may have booked since the manager looked. Less than was shown is fine, as when time
+// Someone may have booked since the list was shown. Less than was shown is fine, as when time
 // passes.
 pub fn check_were_shown(days: [Effects], shown: [Effects]) {
   claim if succeeds {

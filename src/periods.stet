@@ -1,12 +1,14 @@
-// A manager closes a paddock, or puts a horse on stall rest, for a period.
+// Closes a paddock, or puts a horse on stall rest, for a period.
 import calls
 import time
-import server/backend { Now, Staff, Tx }
-import ../share/clock { StableTime, minutes_in_day }
+import server/backend { Now, Staff, Tx, User }
+import ../share/clock { StableTime, joined, minutes_in_day }
 import ../share/meanings { Slot, is_booked, is_cleared, is_within }
 import ../share/period { Period }
 import ../share/safety
-import ../share/yard { Yard }
+import ../share/wording
+import ../share/yard { HorseId, Yard }
+import ./access
 import ./clearing { Proposal }
 import ./day_edits { most_days_ahead }
 import ./effects { Effects }
@@ -17,31 +19,38 @@ import ./substitutes { Need }
 
 pub type Preview = unfinished | refused(Text) | possible(Forecast)
 
-// `period` is as it would be saved, and `days` are those whose bookings would change.
-pub data Forecast { period: Period, days: List<Effects>, need: Need }
+// `period` is as it would be saved, and `days` are those whose bookings would change. `obstacle`
+// says why this user can't save it as it stands, which a substitute may put right.
+pub data Forecast { period: Period, days: List<Effects>, need: Need, obstacle: Text? }
 
 // allow(mass-assignment): nothing is saved.
-export query preview(_manager: Staff, db: State, now: Now, entered: Proposal?) -> Preview {
+export query preview(user: User, db: State, now: Now, entered: Proposal?) -> Preview {
   proposal = entered else return :unfinished
-  :possible(foresee(db, db.clock(now), proposal) catch refusal { return :refused(refusal.message) })
+  access.check_may_set(user, db.yard(), proposal.period.subject)
+  :possible(foresee(user, db, db.clock(now), proposal) catch refusal {
+    return :refused(refusal.message)
+  })
 }
 
 // allow(lost-edit): it's a dry run, on a copy of the days.
-fn foresee(db: State, now: StableTime, wanted: Proposal) -> Forecast {
+fn foresee(user: User, db: State, now: StableTime, wanted: Proposal) -> Forecast {
   var yard = db.yard(), days = copy db.days
-  proposal = Proposal { ..wanted, period: from_now_on(yard, wanted.period, now) }
+  proposal = Proposal { ..wanted, period: as_saved(user, yard, wanted.period, now) }
   yard.periods["new"] = proposal.period
+  changed = clear_days(edit days, yard, proposal, now)
+  at_hand = access.bookable(user, yard)
   Forecast {
     period: proposal.period,
-    days: clear_days(edit days, yard, proposal, now),
-    need: substitutes.find(yard, db.days, proposal.period),
+    need: substitutes.find(yard, db.days, proposal.period, at_hand),
+    obstacle: find_obstacle(yard, at_hand, changed, db.days, days),
+    days: changed,
   }
 }
 
-// `shown` is what the manager was told that it would do. Returns the period's id.
-// allow(mass-assignment): a manager sets every field.
+// `shown` is what the user was told that it would do. Returns the period's id.
+// allow(mass-assignment): `access` checks the subject, and `as_saved` says who set it.
 export mutation set(
-  _manager: Staff,
+  user: User,
   edit db: State,
   edit tx: Tx,
   wanted: Proposal,
@@ -71,13 +80,18 @@ export mutation set(
   }
 
   now = db.clock(tx.now)
-  period = from_now_on(db.yard(), wanted.period, now)
+  access.check_may_set(user, db.yard(), wanted.period.subject)
+  period = as_saved(user, db.yard(), wanted.period, now)
   id = tx.new_id()
   db.periods.insert(id, period)
 
   yard = db.yard()
   before = copy db.days
   changed = clear_days(edit db.days, yard, Proposal { ..wanted, period }, now)
+  if find_obstacle(yard, access.bookable(user, yard), changed, before, db.days) is some(reason) {
+    fail calls.invalid(reason)
+  }
+
   effects.check_were_shown(changed, shown)
   endings.after_change(edit db, edit tx, before)
   period_news.tell_of_setting(edit db.news, edit tx, yard, period, changed)
@@ -112,7 +126,7 @@ export mutation lift(_manager: Staff, edit db: State, edit tx: Tx, id: Text) {
 const no_such_period = "That period is over, or has been lifted."
 
 // A period that should already have begun starts now.
-fn from_now_on(yard: Yard, wanted: Period, now: StableTime) -> Period {
+fn as_saved(user: User, yard: Yard, wanted: Period, now: StableTime) -> Period {
   claim if succeeds { is_to_come_of(wanted, now, result) }
   claim if succeeds {
     every date: time.Date { result.from.start_on(date) >= now.start_on(date) }
@@ -132,7 +146,40 @@ fn from_now_on(yard: Yard, wanted: Period, now: StableTime) -> Period {
     fail calls.invalid("It can end up to a year ahead.")
   }
 
-  Period { ..wanted, from: if wanted.from.is_before(now) { now } else { wanted.from } }
+  from = if wanted.from.is_before(now) { now } else { wanted.from }
+  Period { ..wanted, from, set_by: access.setter(user) }
+}
+
+// Only its owner or a manager can change a horse's bookings, so a rest can't keep in or lend a
+// horse that isn't `at_hand`. Returns the reason to give for the first day on which it would.
+pub fn find_obstacle(
+  yard: Yard,
+  at_hand: [HorseId],
+  changed: [Effects],
+  before: DayTable,
+  after: DayTable,
+) -> Text? {
+  for day in changed {
+    (was, now) = (bookings_in(before, day.date), bookings_in(after, day.date))
+    if now.first_where(it => not at_hand.has(it.horse) and not was.has(it)) is some(gained) {
+      return obstacle_text(yard, day, gained.horse)
+    }
+
+    if was.first_where(it => not at_hand.has(it.horse) and not now.has(it)) is some(lost) {
+      return obstacle_text(yard, day, lost.horse)
+    }
+  }
+
+  none
+}
+
+fn obstacle_text(yard: Yard, day: Effects, horse: HorseId) -> Text {
+  name = yard.horse_name(horse)
+  advice =
+    "Only {name}'s owner or a manager can change those bookings, so ask a manager to set this rest."
+  if day.lent.any(it => it.horse == horse) { return advice }
+  alone = joined(day.canceled.filter(it => it.horse == horse).flat_map(it => it.spans))
+  "{name} would be alone on {wording.date_text(day.date)}, {wording.spans_text(alone)}. {advice}"
 }
 
 fn clear_days(

@@ -48,23 +48,23 @@ pub fn lasting(subject: Subject, from: (Int, Int), to: (Int, Int), reason: Note 
   Proposal { period: Period { subject, from: first, to: last, reason } }
 }
 
-pub fn forecast(manager: TestClient, proposal: Proposal) -> Forecast {
-  :possible(found) = manager.send(Server.periods.preview(proposal)) else panic("it was refused")
+pub fn forecast(person: TestClient, proposal: Proposal) -> Forecast {
+  :possible(found) = person.send(Server.periods.preview(proposal)) else panic("it was refused")
   found
 }
 
 // Saves it just as it's shown, and returns its id.
-pub fn put(manager: TestClient, proposal: Proposal) -> Text {
-  manager.send(Server.periods.set(proposal, forecast(manager, proposal).days))
+pub fn put(person: TestClient, proposal: Proposal) -> Text {
+  person.send(Server.periods.set(proposal, forecast(person, proposal).days))
 }
 
 // Returns "saved", or else what the person is told.
-fn try_to_set(person: TestClient, proposal: Proposal, shown: List<Effects> = []) -> Text {
+pub fn try_to_set(person: TestClient, proposal: Proposal, shown: List<Effects> = []) -> Text {
   _ = person.send(Server.periods.set(proposal, shown)) catch refusal { return refusal.message }
   "saved"
 }
 
-const unseen = "This would change booked time in a way that you haven't been shown. Check the list, and save again."
+pub const unseen = "This would change booked time in a way that you haven't been shown. Check the list, and save again."
 
 // How many items of news, and how many mails, Ann, Bo, Cy and Di each have.
 fn tidings(owners: Owners, since: Checkpoint) -> List<(Int, Int)> {
@@ -75,7 +75,7 @@ fn tidings(owners: Owners, since: Checkpoint) -> List<(Int, Int)> {
   })
 }
 
-const usual: List<Text> = ["Orchard 8am–4pm"]
+pub const usual: List<Text> = ["Orchard 8am–4pm"]
 
 test "a closure takes just its own hours, tells the two owners, and is booked around" {
   has_ride = each(false, true)
@@ -106,11 +106,12 @@ test "a closure takes just its own hours, tells the two owners, and is booked ar
   })
 }
 
-test "an owner can't set or lift a closure, nor a rest for their own horse" {
+test "an owner can't set or lift a closure, nor a rest for another's horse" {
   play(() => {
     Owners { manager, bo, .. } = two_paddocks()
-    for subject in [Subject.paddock(meadow), :horse(juniper)] {
+    for subject in [Subject.paddock(meadow), :horse(biscuit)] {
       proposal = lasting(subject, (1, 1700), (1, 1800))
+      expect bo.send(Server.periods.preview(proposal)) fails e and e.kind is :forbidden
       expect bo.send(Server.periods.set(proposal, [])) fails e and e.kind is :forbidden
       id = put(manager, proposal)
       expect bo.send(Server.periods.lift(id)) fails e and e.kind is :forbidden
@@ -291,7 +292,7 @@ test "a rest is refused if a booking made since it was shown changes what it wou
 }
 
 // The periods on one day's calendar, such as "Orchard is closed, 10am–12pm".
-fn periods_on(person: TestClient, number: Int) -> List<Text> {
+pub fn periods_on(person: TestClient, number: Int) -> List<Text> {
   sheet = person.send(Server.bookings.on(day(number)))
   sheet.yard.periods.values().filter_map(it => {
     "{wording.subject_text(sheet.yard, it.subject)}, {(try it.span_on(sheet.date)).text()}"

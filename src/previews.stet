@@ -72,7 +72,7 @@ pub fn suggestions_in(
   wanted = entered else return []
   yard = db.yard()
   access.check_may_carry_out(user, yard, wanted)
-  at_hand = yard.horses.keys().filter(horse => access.may_book(user, yard, horse))
+  at_hand = access.bookable(user, yard)
   out_of_reach = yard.horses.keys()
     .filter(horse => not at_hand.has(horse) and not able.has(yard.owner_of(horse) else ""))
   situation = Situation {

@@ -11,8 +11,10 @@ import ../share/plan { Plan }
 import ../share/yard { HorseId, Yard }
 import ./account
 import ./bookings
+import ./clearing { Proposal }
 import ./horses
 import ./paddocks
+import ./periods
 import ./previews
 import ./requests
 import ./roles { Role }
@@ -29,6 +31,7 @@ pub type Query =
   | paddock_list
   | preview(Plan?)
   | suggestions(Plan?, List<Text>)
+  | period_preview(Proposal?)
   | clock
 
 type Reply =
@@ -40,6 +43,7 @@ type Reply =
   | paddock_list(List<paddocks.ListedPaddock>)
   | preview(previews.Preview)
   | suggestions(List<previews.Suggestion>)
+  | period_preview(periods.Preview)
   | clock(time_zone.Setting)
   | done
   | refused(CallError)
@@ -55,6 +59,7 @@ fn reply_to(db: State, user: User, now: Now, query: Query) -> Reply {
     :paddock_list => :paddock_list(paddocks.list(user, db))
     :preview(plan) => :preview(previews.of(user, db, now, plan))
     :suggestions(plan, able) => :suggestions(previews.suggestions_in(db, user, now, plan, able))
+    :period_preview(proposal) => :period_preview(periods.preview(user, db, now, proposal))
     :clock => :clock(time_zone.current(user, db, now))
   } catch failure {
     match failure {

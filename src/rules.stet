@@ -4,7 +4,7 @@ import server/private_rows { Private }
 import ../share/booking { Activity, Booking }
 import ../share/clock { Minute, StableTime }
 import ../share/meanings { Slot, forbids, is_as_planned, is_booked, is_day_of }
-import ../share/period
+import ../share/period { Period }
 import ../share/safety
 import ../share/yard { HorseId, Yard }
 import ./planning
@@ -24,6 +24,13 @@ pub fn all_are_safe(days: DayTable, yard: Yard, now: StableTime) -> Bool {
 
 pub fn is_clear(days: DayTable, yard: Yard, date: time.Date) -> Bool {
   period.overlaps(yard, date, bookings_in(days, date)).is_empty()
+}
+
+// Returns whether a row is missing, or else is a rest that an owner set for one of this owner's
+// horses.
+pub fn is_owners_rest(row: Period?, owner_id: Str, yard: Yard) -> Bool {
+  Period { subject, set_by, .. } = row else return true
+  set_by is :owner and subject is :horse(horse) and yard.horses.get(horse)?.owner_id == owner_id
 }
 
 // A minute is booked that the period with this id forbids.

@@ -9,7 +9,7 @@ import server/store
 import ../share/booking { Booking }
 import ../share/clock { StableTime }
 import ../share/meanings
-import ../share/period { Period }
+import ../share/period { Period, Setter }
 import ../share/plan { Change, Favor, Plan, Repeat }
 import ../share/safety
 import ../share/yard { Horse, HorseId, Note, Paddock, PaddockId, Yard }
@@ -147,12 +147,28 @@ pub State is saved_state.Stored {
     is_same_yard = paddocks.all_changes(before.paddocks, (_, _, _) => false)
       and horses.all_changes(before.horses, (_, _, _) => false)
       and zone == before.zone
-    are_same_periods = periods.all_changes(before.periods, (_, _, _) => false)
-    kept_yard = tx.keeps_rule(
-      "only a manager can change the yard",
-      (is_same_yard and are_same_periods) or is_manager,
-    )
+    kept_yard = tx.keeps_rule("only a manager can change the yard", is_same_yard or is_manager)
     proved require kept_yard
+
+    only_own_rests = periods.all_changes(before.periods, (_, was, saved) => {
+      rules.is_owners_rest(was, tx.user_id, yard) and rules.is_owners_rest(saved, tx.user_id, yard)
+    })
+
+    kept_periods = tx.keeps_rule(
+      "an owner can change only an owner's rest, of a horse of their own",
+      only_own_rests or is_manager,
+    )
+    proved require kept_periods
+
+    // Otherwise a manager's rest could come to count as an owner's, and get round that rule.
+    say_who_set_them = periods.all_changes(before.periods, (_, was, saved) => {
+      saved is not some(period)
+        or period.set_by
+          == (was?.set_by else if is_manager { Setter.manager } else { Setter.owner })
+    })
+
+    kept_setters = tx.keeps_rule("a period keeps the role of whoever set it", say_who_set_them)
+    proved require kept_setters
 
     changed_days_are_safe = days.all_changes(before.days, (date, _, day) => {
       day is not some(Day { bookings }) or safety.is_safe(yard, bookings, now.start_on(date))
@@ -209,6 +225,7 @@ pub State is saved_state.Stored {
       zone == before.zone or rules.clocks_agree(before.days, before.clock(tx.now), now)
     tx.guard_rule("the clock isn't moved across booked time", crosses_nothing)
 
+    are_same_periods = periods.all_changes(before.periods, (_, _, _) => false)
     periods_are_clear = if are_same_periods {
       days.all_changes(before.days, (date, _, _) => rules.is_clear(days, yard, date))
     } else {

@@ -60,16 +60,48 @@ test "nobody is given another person's name" {
 }
 
 test "only a manager can change the yard" {
-  part = each("paddock", "horse", "period", "zone")
+  part = each("paddock", "horse", "zone")
   for (user_id, expected) in [("cy", "change the yard"), ("manager", "allowed")] {
     outcome = verdict(user_id, state => match part {
       "paddock" => state.paddocks.put(meadow, Paddock { name: "Lawn" })
       "horse" => state.horses.put(duke, Horse { name: "Duke", owner_id: "cy" })
-      "period" => state.periods.put("1", period_on(tomorrow, :horse(duke), 900, 1000))
       else => state.zone = "Europe/London"
     })
 
     expect outcome.contains(expected)
+  }
+}
+
+fn evening(subject: period.Subject, set_by: Setter) -> Period {
+  Period { ..period_on(tomorrow, subject, 1700, 1900), set_by }
+}
+
+test "an owner can add, shorten or remove only an owner's rest, of a horse of their own" {
+  subject = each(period.Subject.horse(duke), :horse(juniper), :paddock(meadow))
+  set_by = each(Setter.all)
+  saved = evening(subject, set_by)
+  shorter = Period { ..saved, to: StableTime { date: tomorrow, minute: 18 * 60 } }
+  var before = example_state()
+  before.periods.put("1", saved)
+  expected = if subject == :horse(duke) and set_by is :owner { "allowed" } else { "of their own" }
+  expect verdict("cy", state => state.periods.put("1", saved)).contains(expected)
+  for (user_id, outcome) in [("cy", expected), ("manager", "allowed")] {
+    expect verdict(user_id, state => state.periods.put("1", shorter), before: before)
+      .contains(outcome)
+    expect verdict(user_id, state => state.periods.remove("1"), before: before).contains(outcome)
+  }
+}
+
+test "a period keeps the role of whoever set it" {
+  (order, owners) = (evening(:horse(duke), :manager), evening(:horse(duke), :owner))
+  expect verdict("manager", state => state.periods.put("1", order)) == "allowed"
+  expect verdict("manager", state => state.periods.put("1", owners)).contains("whoever set it")
+
+  var before = example_state()
+  before.periods.put("1", order)
+  for (user_id, expected) in [("manager", "whoever set it"), ("cy", "of their own")] {
+    expect verdict(user_id, state => state.periods.put("1", owners), before: before)
+      .contains(expected)
   }
 }
 

@@ -16,10 +16,12 @@ pub data Offer { key horse: HorseId, days: Int }
 // `days` is how many days a horse would be alone on.
 pub data Need { lonely: List<HorseId> = [], days: Int = 0, offers: List<Offer> = [] }
 
-// `yard` already has the period, and `days` are as they were before it.
-pub fn find(yard: Yard, days: DayTable, period: Period) -> Need {
+// `yard` already has the period, and `days` are as they were before it. Only a horse that's
+// `at_hand` is offered.
+pub fn find(yard: Yard, days: DayTable, period: Period, at_hand: [HorseId]) -> Need {
   :horse(resting) = period.subject else return Need {}
-  candidates = yard.stabled_horses().filter(horse => clearing.may_stand_in(yard, horse, resting))
+  candidates = yard.stabled_horses()
+    .filter(horse => at_hand.has(horse) and clearing.may_stand_in(yard, horse, resting))
   var lonely = Set<HorseId>(), needed = 0, covered = Map<HorseId, Int>()
   for date in days.all().keys() {
     span = period.span_on(date) else continue

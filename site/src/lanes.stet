@@ -8,7 +8,9 @@ import ../../share/yard { HorseId, PaddockId, Yard }
 pub data Bar { span: Span, booking: Booking }
 
 // A ride's are those of the whole ride, or the horse would seem to be back when the bar ends.
-pub fn Bar.times(self) -> Text { if @booking.is_ride() { @booking.span.text() } else { @span.text() } }
+pub fn Bar.times(self) -> Text {
+  if @booking.is_ride() { @booking.span.text() } else { @span.text() }
+}
 
 // A time when `horse` needs company, and has nobody but the lane's horse.
 pub data Reliance { span: Span, horse: HorseId }

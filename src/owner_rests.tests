@@ -1,0 +1,131 @@
+// Scenes in which an owner rests their own horse. Most are the cases of the ticket that asked for
+// it.
+import tasks
+import server/scenarios { TestClient }
+import ../share/examples { biscuit, duke, juniper, meadow, orchard, ride, turnout, willow }
+import ../share/period { Period }
+import ../share/plan { Plan }
+import ../share/yard { HorseId }
+import ./bookings
+import ./clearing { Proposal }
+import ./four_owners { Owners, four_owners }
+import ./main { play }
+import ./people { id_of }
+import ./periods { day, forecast, lasting, put, try_to_set, two_paddocks, unseen, usual }
+import ./stable { adding, book, diary, edit_horse, try_plan }
+
+with scenarios
+
+// The stable of `four_owners`, with Biscuit in the Orchard too, so that Willow has two companions.
+pub fn three_together() -> Owners {
+  owners = four_owners()
+  plan = Plan { ..adding(turnout(biscuit, orchard, 800, 1600)), repeat: :month }
+  expect try_plan(owners.cy, plan) == "saved"
+  owners
+}
+
+pub fn rest(horse: HorseId, first_day: Int, last_day: Int) -> Proposal {
+  lasting(:horse(horse), (first_day, 0), (last_day, 2400))
+}
+
+pub fn sell(manager: TestClient, horse: HorseId, buyer: Str) {
+  owner_id = id_of(manager, buyer)
+  edit_horse(manager, horse, (edit edited) => { edited.owner_id = owner_id })
+}
+
+test "an owner's rest cancels just their horse's time, and then refuses more" {
+  play(() => {
+    bo = three_together().bo
+    book(bo, ride(juniper, 1700, 1800), date: day(3))
+    _ = put(bo, rest(juniper, 2, 8))
+    for number in 1..=28 {
+      expect diary(bo, juniper, date: day(number)) == if 2 <= number <= 8 { [] } else { usual }
+      for horse in [willow, biscuit] { expect diary(bo, horse, date: day(number)) == usual }
+    }
+
+    expect try_plan(bo, adding(ride(juniper, 1000, 1100), date: day(3)))
+      == "Juniper is on stall rest, 10am–11am."
+    expect try_to_set(bo, rest(juniper, 30, 366)) == "It can end up to a year ahead."
+    expect try_to_set(bo, rest(juniper, 9, 9)) == unseen
+  })
+}
+
+test "a rest is saved with the role of whoever set it, whatever they send" {
+  claimed = each(period.Setter.all)
+  play(() => {
+    Owners { manager, bo, .. } = three_together()
+    wanted = Proposal { period: Period { ..rest(juniper, 1, 1).period, set_by: claimed } }
+    (own, order) = (put(bo, wanted), put(manager, wanted))
+    saved = bo.send(Server.bookings.on(day(1))).yard.periods
+    expect saved.get(own)?.set_by == :owner and saved.get(order)?.set_by == :manager
+  })
+}
+
+fn ask_a_manager(name: Str) -> Text {
+  "Only {name}'s owner or a manager can change those bookings, so ask a manager to set this rest."
+}
+
+test "an owner's rest is refused if it would keep in or lend another owner's horse" {
+  play(() => {
+    Owners { manager, bo, cy, .. } = three_together()
+    book(cy, ride(biscuit, 1000, 1100), date: day(3))
+    sheets = [2, 3].map(number => bo.send(Server.bookings.on(day(number))))
+    for (substitute, refusal) in [
+      (none, "Willow would be alone on Mar 4, 10am–11am. {ask_a_manager("Willow")}"),
+      (some(duke), ask_a_manager("Duke")),
+    ] {
+      wanted = Proposal { ..rest(juniper, 2, 3), substitute }
+      found = forecast(bo, wanted)
+      expect found.obstacle == refusal and found.need.lonely == [willow] and found.need.offers == []
+      expect try_to_set(bo, wanted, shown: found.days) == refusal
+      expect forecast(manager, wanted).obstacle is none
+    }
+
+    for sheet in sheets {
+      after = bo.send(Server.bookings.on(sheet.date))
+      expect after.bookings == sheet.bookings and after.yard == sheet.yard
+    }
+  })
+}
+
+test "an owner's rest may keep in a horse of their own" {
+  play(() => {
+    Owners { manager, bo, .. } = four_owners()
+    sell(manager, willow, "Bo")
+    _ = put(bo, rest(juniper, 1, 1))
+    expect diary(bo, juniper) == [] and diary(bo, willow) == []
+  })
+}
+
+test "an owner may lend a horse of their own, if it covers every day for another's" {
+  play(() => {
+    Owners { manager, bo, .. } = two_paddocks()
+    sell(manager, biscuit, "Bo")
+    book(bo, turnout(biscuit, meadow, 700, 900))
+    book(bo, ride(biscuit, 1000, 1100), date: day(3))
+    too_long = Proposal { ..rest(juniper, 1, 3), substitute: biscuit }
+    found = forecast(bo, too_long)
+    expect found.need.offers.map(it => (it.horse, it.days)) == [(biscuit, 2)]
+    expect try_to_set(bo, too_long, shown: found.days)
+      == "Willow would be alone on Mar 4, 8am–4pm. {ask_a_manager("Willow")}"
+
+    _ = put(bo, Proposal { ..rest(juniper, 1, 2), substitute: biscuit })
+    expect diary(bo, biscuit) == ["Meadow 7am–8am", "Orchard 8am–4pm"]
+    expect diary(bo, willow) == usual and diary(bo, juniper) == []
+  })
+}
+
+test "if two owners rest a horse's two companions at once, exactly one is refused" {
+  play(() => {
+    simulate(only: [], () => {
+      Owners { bo, cy, .. } = three_together()
+      (people, rests) = ([copy bo, copy cy], [rest(juniper, 1, 1), rest(biscuit, 1, 1)])
+      shown = [0, 1].map(i => forecast(people[i], rests[i]).days)
+      replies = tasks.map_index(2, i => try_to_set(people[i], rests[i], shown: shown[i]))
+      refusal = "Willow would be alone on Mar 2, 8am–4pm. {ask_a_manager("Willow")}"
+      expect replies == ["saved", refusal] or replies == [refusal, "saved"]
+      expect [willow, juniper, biscuit].map(horse => diary(bo, horse))
+        == if replies[0] == "saved" { [usual, [], usual] } else { [usual, usual, []] }
+    })
+  })
+}
