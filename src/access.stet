@@ -4,7 +4,7 @@ import calls
 import server/backend { User }
 import server/members { Member, Members }
 import server/private_rows { Private }
-import ../share/period { Setter, Subject }
+import ../share/period { Period, Setter, Subject }
 import ../share/plan { Plan }
 import ../share/yard { HorseId, Yard }
 import ./requests { Part }
@@ -55,6 +55,19 @@ pub fn check_may_set(user: User, yard: Yard, subject: Subject) {
   fail calls.forbidden(match subject {
     :paddock(_) => "Only a manager can close a paddock."
     :horse(_) => "Only a horse's owner or a manager can put it on stall rest."
+  })
+}
+
+// A rest that a manager set is the stable's order.
+pub fn may_lift(user: User, yard: Yard, period: Period) -> Bool {
+  is_manager(user) or (period.set_by is :owner and may_set(user, yard, period.subject))
+}
+
+pub fn check_may_lift(user: User, yard: Yard, period: Period) {
+  if may_lift(user, yard, period) { return }
+  fail calls.forbidden(match period.set_by {
+    :manager => "A manager set that, so only a manager can lift it."
+    :owner => "Only the horse's owner or a manager can lift that."
   })
 }
 

@@ -17,7 +17,7 @@ import ./stable {
 import ./horses
 import ./previews
 import ./paddocks
-import ./periods { lasting, put }
+import ./periods { day, lasting, put }
 import ./time_zone
 import ./news
 import ./bookings
@@ -187,6 +187,7 @@ fn try_each_write(outsider: TestClient, horse: HorseId) {
   book(outsider, ride(horse, 1600, 1700))
   plan = Plan { ..ride_covered_by(biscuit), change: Change.adding(ride(horse, 1000, 1100)) }
   outsider.send(Server.requests.ask(plan, ""))
+  outsider.send(Server.periods.lift(put(outsider, lasting(:horse(horse), (1, 1630), (1, 1700)))))
   expect outsider.send(Server.time_zone.choose("UTC")) fails e and e.kind is :forbidden
 }
 
@@ -211,7 +212,8 @@ fn set_up_users(name: Str) -> Customer {
   book(manager, turnout(foal, paddock, 900, 1000))
 
   _ = put(manager, Proposal { ..lasting(:horse(horse), (5, 0), (5, 1200)), substitute: pony })
-  _ = put(user, lasting(:horse(horse), (6, 0), (6, 1200)))
+  book(user, ride(horse, 900, 1000), date: day(6))
+  _ = put(user, lasting(:horse(horse), (6, 0), (6, 1200), reason: "{name}'s vet says so"))
 
   // The test needs a save that works however often it's sent, and tries leaving out each optional
   // part. Here the foal would be alone without `added`, and the horse booked twice without
@@ -248,7 +250,7 @@ fn set_up_users(name: Str) -> Customer {
     staff_only: [
       "/_calls/people/*", "/_calls/paddocks/add", "/_calls/paddocks/update", "/_calls/horses/add",
       "/_calls/horses/update", "/_calls/recalls/*", "/_calls/time_zone/matching",
-      "/_calls/time_zone/choose", "/_calls/periods/lift",
+      "/_calls/time_zone/choose",
     ],
     refused: [(signed_out, "/_calls/account/me")],
     leavers: [(leaver, manager.new_call(Server.people.set_disabled(leaver_id, true)))],

@@ -1,7 +1,8 @@
 // Scenes in which an owner rests their own horse. Most are the cases of the ticket that asked for
 // it.
+import json
 import tasks
-import server/scenarios { TestClient }
+import server/scenarios { TestClient, kill, start, wait }
 import ../share/examples { biscuit, duke, juniper, meadow, orchard, ride, turnout, willow }
 import ../share/period { Period }
 import ../share/plan { Plan }
@@ -10,8 +11,10 @@ import ./bookings
 import ./clearing { Proposal }
 import ./four_owners { Owners, four_owners }
 import ./main { play }
-import ./people { id_of }
-import ./periods { day, forecast, lasting, put, try_to_set, two_paddocks, unseen, usual }
+import ./people { id_of, invited }
+import ./periods {
+  day, forecast, lasting, periods_on, put, try_to_set, two_paddocks, unseen, usual,
+}
 import ./stable { adding, book, diary, edit_horse, try_plan }
 
 with scenarios
@@ -127,5 +130,88 @@ test "if two owners rest a horse's two companions at once, exactly one is refuse
       expect [willow, juniper, biscuit].map(horse => diary(bo, horse))
         == if replies[0] == "saved" { [usual, [], usual] } else { [usual, usual, []] }
     })
+  })
+}
+
+// Returns "lifted", or else what the person is told. They're offered just what they can lift.
+fn try_to_lift(person: TestClient, id: Text) -> Text {
+  is_offered = person.send(Server.periods.liftable()).has(id)
+  person.send(Server.periods.lift(id)) catch refusal {
+    expect not is_offered
+    return refusal.message
+  }
+
+  expect is_offered
+  "lifted"
+}
+
+const an_order = "A manager set that, so only a manager can lift it."
+const not_theirs = "Only the horse's owner or a manager can lift that."
+
+test "another owner can't lift an owner's rest, and a manager can" {
+  play(() => {
+    Owners { manager, bo, cy, .. } = three_together()
+    id = put(cy, rest(biscuit, 1, 1))
+    expect try_to_lift(bo, id) == not_theirs and periods_on(bo, 1).size == 1
+    expect try_to_lift(manager, id) == "lifted" and periods_on(bo, 1) == []
+  })
+}
+
+test "an owner's rest starts no earlier than now, and lifting it keeps what has passed" {
+  play(() => {
+    bo = three_together().bo
+    wait(25h)  // It's 10am on day 1.
+    id = put(bo, lasting(:horse(juniper), (1, 900), (2, 2400)))
+    expect diary(bo, juniper) == ["Orchard 8am–10am"]
+
+    wait(3h)
+    expect try_to_lift(bo, id) == "lifted"
+    expect periods_on(bo, 1) == ["Juniper is on stall rest, 10am–1pm"] and periods_on(bo, 2) == []
+    expect diary(bo, juniper) == ["Orchard 8am–10am"] and diary(bo, juniper, date: day(2)) == []
+    expect try_to_lift(bo, id) == "That period is over, or has been lifted."
+    book(bo, turnout(juniper, orchard, 1300, 1600))
+  })
+}
+
+test "an owner lifts their own rest, and not the manager's beneath it, after a restart too" {
+  play(() => {
+    Owners { manager, bo, .. } = three_together()
+    (order, own) = (put(manager, rest(juniper, 2, 2)), put(bo, rest(juniper, 2, 3)))
+    kill()
+    start([])
+    expect try_to_lift(bo, order) == an_order and try_to_lift(bo, own) == "lifted"
+    book(bo, ride(juniper, 1000, 1100), date: day(3))
+    expect try_plan(bo, adding(ride(juniper, 1000, 1100), date: day(2)))
+      == "Juniper is on stall rest, 10am–11am."
+  })
+}
+
+test "a rest from before owners could set them is a manager's" {
+  earlier = `{"subject":{"horse":2},"from":{"date":"2027-03-02","minute":0},"to":{"date":"2027-03-02","minute":60},"reason":""}`
+  expect json.decode<Period>(earlier).set_by is :manager
+}
+
+test "after a sale, it's the new owner who can lift an owner's rest and set another" {
+  play(() => {
+    Owners { manager, bo, cy, .. } = three_together()
+    id = put(bo, rest(juniper, 5, 5))
+    sell(manager, juniper, "Cy")
+    expect try_to_lift(bo, id) == not_theirs
+    expect try_to_set(bo, rest(juniper, 30, 30))
+      == "Only a horse's owner or a manager can put it on stall rest."
+    expect try_to_lift(cy, id) == "lifted" and try_to_set(cy, rest(juniper, 30, 30)) == "saved"
+  })
+}
+
+test "a manager's rest of their own horse stays the stable's order once they're demoted" {
+  play(() => {
+    manager = three_together().manager
+    (ed, ed_id) = invited("Ed")
+    sell(manager, duke, "Ed")
+    own = put(ed, rest(duke, 1, 1))
+    manager.send(Server.people.set_role(ed_id, :manager))
+    order = put(ed, rest(duke, 2, 2))
+    manager.send(Server.people.set_role(ed_id, :owner))
+    expect try_to_lift(ed, order) == an_order and try_to_lift(ed, own) == "lifted"
   })
 }

@@ -1,7 +1,7 @@
 // Closes a paddock, or puts a horse on stall rest, for a period.
 import calls
 import time
-import server/backend { Now, Staff, Tx, User }
+import server/backend { Now, Tx, User }
 import ../share/clock { StableTime, joined, minutes_in_day }
 import ../share/meanings { Slot, is_booked, is_cleared, is_within }
 import ../share/period { Period }
@@ -98,9 +98,20 @@ export mutation set(
   id
 }
 
+// The ids of the periods that the page offers to lift.
+export query liftable(user: User, db: State, now: Now) -> List<Text> {
+  (yard, clock) = (db.yard(), db.clock(now))
+  var ids = List<Text>()
+  for id, period in yard.periods {
+    if not period.is_over(clock) and access.may_lift(user, yard, period) { ids.push(id) }
+  }
+
+  ids
+}
+
 // The part that has passed stays, and no booking changes. Lifting is the only way that a period is
 // edited, so its id is enough to say what's being lifted.
-export mutation lift(_manager: Staff, edit db: State, edit tx: Tx, id: Text) {
+export mutation lift(user: User, edit db: State, edit tx: Tx, id: Text) {
   claim every date: time.Date { db.bookings_on(date) == (old db).bookings_on(date) }
   claim every other: Text {
     other == id or db.periods.row(other) == (old db).periods.row(other)
@@ -112,6 +123,7 @@ export mutation lift(_manager: Staff, edit db: State, edit tx: Tx, id: Text) {
 
   now = db.clock(tx.now)
   period = db.periods.get(id) else fail calls.not_found(no_such_period)
+  access.check_may_lift(user, db.yard(), period)
   if period.is_over(now) { fail calls.not_found(no_such_period) }
   if period.from.is_before(now) {
     db.periods.put(id, Period { ..period, to: now })

@@ -32,6 +32,7 @@ pub type Query =
   | preview(Plan?)
   | suggestions(Plan?, List<Text>)
   | period_preview(Proposal?)
+  | liftable
   | clock
 
 type Reply =
@@ -44,6 +45,7 @@ type Reply =
   | preview(previews.Preview)
   | suggestions(List<previews.Suggestion>)
   | period_preview(periods.Preview)
+  | liftable(List<Text>)
   | clock(time_zone.Setting)
   | done
   | refused(CallError)
@@ -60,6 +62,7 @@ fn reply_to(db: State, user: User, now: Now, query: Query) -> Reply {
     :preview(plan) => :preview(previews.of(user, db, now, plan))
     :suggestions(plan, able) => :suggestions(previews.suggestions_in(db, user, now, plan, able))
     :period_preview(proposal) => :period_preview(periods.preview(user, db, now, proposal))
+    :liftable => :liftable(periods.liftable(user, db, now))
     :clock => :clock(time_zone.current(user, db, now))
   } catch failure {
     match failure {
