@@ -119,6 +119,11 @@ pub fn check_may_ask(user: User, yard: Yard, own_horse: HorseId, other_horse: Ho
 
 pub fn can_answer(member: Member) -> Bool { not member.disabled and not member.invited }
 
+// The ids of the managers who can sign in.
+pub fn managers(accounts: Members) -> List<Text> {
+  accounts.list().items.filter(it => it.role >= Role.manager.rank and can_answer(it)).map(it => it.id)
+}
+
 pub fn check_owner_can_answer(accounts: Members, yard: Yard, horse: HorseId) {
   if accounts.get(yard.owner_of(horse) else "") is some(owner) and can_answer(owner) { return }
   fail calls.invalid("{yard.horse_name(horse)}'s owner can't answer. Ask a manager to book it.")

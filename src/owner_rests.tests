@@ -2,12 +2,14 @@
 // it.
 import json
 import tasks
-import server/scenarios { TestClient, kill, start, wait }
+import server/scenarios { TestClient, anonymous, checkpoint, kill, start, wait }
 import ../share/examples { biscuit, duke, juniper, meadow, orchard, ride, turnout, willow }
 import ../share/period { Period }
 import ../share/plan { Plan }
 import ../share/yard { HorseId }
+import ./account { mailed_code, signed_in }
 import ./bookings
+import ./endings { ask, covered_by }
 import ./clearing { Proposal }
 import ./four_owners { Owners, four_owners }
 import ./main { play }
@@ -15,7 +17,10 @@ import ./people { id_of, invited }
 import ./periods {
   day, forecast, lasting, periods_on, put, try_to_set, two_paddocks, unseen, usual,
 }
-import ./stable { adding, book, diary, edit_horse, try_plan }
+import ./requests { news_for, seen_by }
+import ./reset
+import ./stable { adding, book, canceling, diary, edit_horse, try_plan }
+import ./news
 
 with scenarios
 
@@ -64,6 +69,57 @@ test "a rest is saved with the role of whoever set it, whatever they send" {
   })
 }
 
+test "the manager gets one item of news of an owner's rest, and nobody gets any other, or mail" {
+  play(() => {
+    Owners { manager, ann, bo, cy, di } = three_together()
+    since = checkpoint()
+    id = put(bo, lasting(:horse(juniper), (2, 0), (8, 2400), reason: "Abscess"))
+    setting = "Bo put Juniper on stall rest from the start of Mar 3 to the end of Mar 9 (Abscess)."
+    expect news_for(manager) == [setting]
+
+    wait(72h)
+    bo.send(Server.periods.lift(id))
+    expect manager.send(Server.news.mine()).map(it => (it.text, it.date)) == [
+      (
+        "Bo lifted Juniper's stall rest from the start of Mar 3 to the end of Mar 9. No booking has changed.",
+        day(3),
+      ),
+      (setting, day(2)),
+    ]
+    wait(20s)
+    expect [ann, bo, cy, di].all(owner => news_for(owner) == [])
+    expect since.outgoing_calls("MAIL").is_empty()
+  })
+}
+
+test "just the managers who can sign in are told, and only of what an owner does" {
+  play(() => {
+    Owners { manager, bo, .. } = three_together()
+    ((ed, _), (_, flo_id)) = (invited("Ed", :manager), invited("Flo", :manager))
+    manager.send(Server.people.set_disabled(flo_id, true))
+    since = checkpoint()
+    manager.send(Server.people.invite("Gus", "gus@example.com", :manager))
+    code = mailed_code("Gus", since)
+
+    bo.send(Server.periods.lift(put(bo, rest(juniper, 1, 1))))
+    manager.send(Server.periods.lift(put(manager, rest(juniper, 2, 2))))
+    manager.send(Server.people.set_disabled(flo_id, false))
+    anonymous().send(Server.reset.set_password(code, "a-password"))
+    expect [manager, ed, signed_in("flo"), signed_in("gus")].map(it => news_for(it).size)
+      == [2, 2, 0, 0]
+  })
+}
+
+test "an owner's rest ends their request that it overtakes, and both owners hear of that" {
+  play(() => {
+    Owners { bo, di, .. } = three_together()
+    _ = ask(bo, covered_by(duke, canceling(turnout(juniper, orchard, 800, 1600))))
+    _ = put(bo, rest(juniper, 1, 1))
+    ending = "Bo's request about Duke, 8am–4pm, has ended, since Juniper's bookings have changed."
+    expect seen_by(di) == [] and news_for(di) == [ending] and news_for(bo) == [ending]
+  })
+}
+
 fn ask_a_manager(name: Str) -> Text {
   "Only {name}'s owner or a manager can change those bookings, so ask a manager to set this rest."
 }
@@ -88,6 +144,8 @@ test "an owner's rest is refused if it would keep in or lend another owner's hor
       after = bo.send(Server.bookings.on(sheet.date))
       expect after.bookings == sheet.bookings and after.yard == sheet.yard
     }
+
+    expect news_for(manager) == []
   })
 }
 
@@ -154,18 +212,21 @@ test "another owner can't lift an owner's rest, and a manager can" {
     id = put(cy, rest(biscuit, 1, 1))
     expect try_to_lift(bo, id) == not_theirs and periods_on(bo, 1).size == 1
     expect try_to_lift(manager, id) == "lifted" and periods_on(bo, 1) == []
+    expect news_for(cy)
+      == ["Biscuit's stall rest on Mar 2, all day has been lifted. No booking has changed."]
+    expect news_for(manager) == ["Cy put Biscuit on stall rest on Mar 2, all day."]
   })
 }
 
 test "an owner's rest starts no earlier than now, and lifting it keeps what has passed" {
   play(() => {
-    bo = three_together().bo
+    Owners { manager, bo, .. } = three_together()
     wait(25h)  // It's 10am on day 1.
     id = put(bo, lasting(:horse(juniper), (1, 900), (2, 2400)))
     expect diary(bo, juniper) == ["Orchard 8am–10am"]
 
     wait(3h)
-    expect try_to_lift(bo, id) == "lifted"
+    expect try_to_lift(bo, id) == "lifted" and news_for(manager).size == 2
     expect periods_on(bo, 1) == ["Juniper is on stall rest, 10am–1pm"] and periods_on(bo, 2) == []
     expect diary(bo, juniper) == ["Orchard 8am–10am"] and diary(bo, juniper, date: day(2)) == []
     expect try_to_lift(bo, id) == "That period is over, or has been lifted."

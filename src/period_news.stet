@@ -1,10 +1,11 @@
-// What owners are told about closures and rests.
+// What owners and managers are told about closures and rests.
 import time
 import server/backend { Tx }
 import ../share/clock { joined }
 import ../share/period { Period }
 import ../share/wording
 import ../share/yard { HorseId, Yard }
+import ./access
 import ./alerts
 import ./effects { Effects, Stretch }
 import ./news
@@ -19,7 +20,7 @@ pub fn tell_of_setting(
   days: [Effects],
 ) {
   cause = "{wording.subject_text(yard, period.subject)} {wording.period_text(period)}"
-  opening = if period.reason.is_blank() { "{cause}." } else { "{cause} ({period.reason})." }
+  opening = with_reason(cause, period)
   kind = if period.subject is :horse(_) { "Stall rest" } else { "A closure" }
   for horse, details in yard.horses {
     parts = [
@@ -59,10 +60,42 @@ pub fn tell_of_lifting(
   }
 
   text = "{what} {wording.period_text(period)} has been lifted. No booking has changed."
-  date = if period.from.date < today { today } else { period.from.date }
+  date = first_day_left(period, today)
   for owner_id in Set.of(horses.filter_map(horse => yard.owner_of(horse))) {
     if owner_id != tx.user_id { news.tell(edit inbox, edit tx, owner_id, date, text) }
   }
+}
+
+pub type Deed = set | lifted
+
+// The managers hear of what an owner has done about a rest. None of this is mailed.
+pub fn tell_managers(
+  edit inbox: NewsTable,
+  edit tx: Tx,
+  yard: Yard,
+  owner: Str,
+  deed: Deed,
+  rest: Period,
+  today: time.Date,
+) {
+  :horse(id) = rest.subject else panic("an owner never sets or lifts a closure")
+  (horse, when) = (yard.horse_name(id), wording.period_text(rest))
+  text = match deed {
+    :set => with_reason("{owner} put {horse} on stall rest {when}", rest)
+    :lifted => "{owner} lifted {horse}'s stall rest {when}. No booking has changed."
+  }
+
+  for manager_id in access.managers(tx.members) {
+    news.tell(edit inbox, edit tx, manager_id, first_day_left(rest, today), text)
+  }
+}
+
+fn with_reason(sentence: Str, period: Period) -> Text {
+  if period.reason.is_blank() { "{sentence}." } else { "{sentence} ({period.reason})." }
+}
+
+fn first_day_left(period: Period, today: time.Date) -> time.Date {
+  if period.from.date < today { today } else { period.from.date }
 }
 
 data Part { first_date: time.Date, text: Text }

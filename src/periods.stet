@@ -9,6 +9,7 @@ import ../share/safety
 import ../share/wording
 import ../share/yard { HorseId, Yard }
 import ./access
+import ./account
 import ./clearing { Proposal }
 import ./day_edits { most_days_ahead }
 import ./effects { Effects }
@@ -95,6 +96,11 @@ export mutation set(
   effects.check_were_shown(changed, shown)
   endings.after_change(edit db, edit tx, before)
   period_news.tell_of_setting(edit db.news, edit tx, yard, period, changed)
+  if not access.is_manager(user) {
+    owner = account.name_of(db, user.id)
+    period_news.tell_managers(edit db.news, edit tx, yard, owner, :set, period, now.date)
+  }
+
   id
 }
 
@@ -133,6 +139,10 @@ export mutation lift(user: User, edit db: State, edit tx: Tx, id: Text) {
 
   yard = db.yard()
   period_news.tell_of_lifting(edit db.news, edit tx, yard, period, now.date)
+  if not access.is_manager(user) {
+    owner = account.name_of(db, user.id)
+    period_news.tell_managers(edit db.news, edit tx, yard, owner, :lifted, period, now.date)
+  }
 }
 
 const no_such_period = "That period is over, or has been lifted."
