@@ -3,19 +3,27 @@ import calls { Edit }
 import unicode
 import server/backend { Now, Staff, Tx, User }
 import ../share/yard { Horse, HorseId, Yard }
+import ./access
 import ./account
 import ./recalls { Recall }
 import ./state { State }
 
-pub data ListedHorse { key id: HorseId, horse: Horse, owner: Text, enemy_names: List<Text> }
+pub data ListedHorse {
+  key id: HorseId,
+  horse: Horse,
+  owner: Text,
+  enemy_names: List<Text>,
+  may_rest: Bool,
+}
 
-export query list(_user: User, db: State) -> List<ListedHorse> {
+export query list(user: User, db: State) -> List<ListedHorse> {
   yard = db.yard()
   var listed = yard.horses.map((id, horse) => ListedHorse {
     id,
     horse,
     owner: account.name_of(db, horse.owner_id),
     enemy_names: horse.enemies.map(enemy => yard.horse_name(enemy)).sorted(),
+    may_rest: access.may_set(user, yard, :horse(id)),
   })
 
   listed.sort_by(row => unicode.name_key(row.horse.name))

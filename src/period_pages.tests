@@ -1,12 +1,13 @@
 // Scenes that read back what the pages show of closures and rests.
 import test_tabs { BrowserTab, css }
-import server/scenarios { wait }
+import server/scenarios { TestClient, becomes_true, wait }
 import ../share/examples { biscuit, duke, juniper, meadow, orchard, ride, turnout, willow }
 import ./booking_dialog { enter_times, open_tomorrow, verdict }
 import ./calendar { lanes_in, style_of }
 import ./four_owners { Owners }
 import ./main { play }
-import ./periods { day, lasting, put, two_paddocks }
+import ./owner_rests { rest, sell, three_together }
+import ./periods { day, lasting, periods_on, put, two_paddocks }
 import ./stable { book, diary }
 
 with scenarios, test_tabs
@@ -126,7 +127,7 @@ test "a manager rests a horse, is told who'd be alone, and picks a substitute" {
     book(cy, ride(biscuit, 1000, 1100), date: day(3))
     book(cy, turnout(biscuit, meadow, 700, 1700), date: day(4))
     book(bo, ride(juniper, 1700, 1800), date: day(3))
-    expect not bo.open_tab("/horses/2").is_visible("Put on stall rest")
+    expect not cy.open_tab("/horses/2").is_visible("Put on stall rest")
     tab = manager.open_tab("/horses/2")
     tab.click("Put on stall rest")
     enter_days(tab, 2, 8)
@@ -168,5 +169,104 @@ test "a save that a booking overtakes is refused, and the form then shows what i
     expect effects_in(tab)
       == ["Tue Mar 2 Canceled: Juniper, Orchard, 8am–4pm Canceled: Willow, Orchard, 8am–4pm"]
     expect diary(di, willow) == ["Orchard 8am–4pm"]
+  })
+}
+
+// ## An owner's rest
+
+fn open_rest_form(owner: TestClient, first: Int, last: Int) -> BrowserTab {
+  tab = owner.open_tab("/horses/2")
+  tab.click("Put on stall rest")
+  enter_days(tab, first, last)
+  tab
+}
+
+test "an owner rests their own horse, after seeing what's canceled, and everyone then sees it" {
+  play(() => {
+    Owners { manager, ann, bo, .. } = three_together()
+    book(bo, ride(juniper, 1700, 1800), date: day(3))
+    tab = open_rest_form(bo, 2, 8)
+    tab.type("Reason", "Abscess")
+    expect tab.is_visible("Saving changes 7 days, and tells the managers.")
+    expect effects_in(tab) == [
+      "Wed Mar 3 Canceled: Juniper, Orchard, 8am–4pm",
+      "Thu Mar 4 Canceled: Juniper, Orchard, 8am–4pm Canceled: Juniper, Ride, 5pm–6pm",
+      "Fri Mar 5 Canceled: Juniper, Orchard, 8am–4pm",
+      "Sat Mar 6 Canceled: Juniper, Orchard, 8am–4pm",
+      "Sun Mar 7 Canceled: Juniper, Orchard, 8am–4pm",
+      "Mon Mar 8 Canceled: Juniper, Orchard, 8am–4pm",
+      "Tue Mar 9 Canceled: Juniper, Orchard, 8am–4pm",
+    ]
+    tab.click("Save the rest")
+    expect periods_in(ann.open_tab("/?day=2027-03-04"), "On stall rest")
+      == ["Juniper all day · Abscess"]
+    expect manager.open_tab("/inbox").texts(css(".news-text"))
+      == ["Bo put Juniper on stall rest from the start of Mar 3 to the end of Mar 9 (Abscess)."]
+
+    tab.visit("/horses/4")
+    expect tab.is_visible("Bay · Owned by Cy") and not tab.is_visible("Put on stall rest")
+  })
+}
+
+test "an owner is offered Lift only on an owner's rest, and only while the horse is theirs" {
+  play(() => {
+    Owners { manager, bo, cy, .. } = three_together()
+    _ = put(manager, rest(juniper, 2, 2))
+    _ = put(bo, rest(juniper, 3, 3))
+    (order, own) = ("On stall rest on Mar 3, all day", "On stall rest on Mar 4, all day")
+    expect manager.open_tab("/horses/2").texts(css(".period")) == ["{order} Lift", "{own} Lift"]
+    (seller, buyer) = (bo.open_tab("/horses/2"), cy.open_tab("/horses/2"))
+    expect seller.texts(css(".period")) == [order, "{own} Lift"]
+    expect buyer.texts(css(".period")) == [order, own]
+
+    seller.click("Put on stall rest")
+    sell(manager, juniper, "Cy")
+    expect becomes_true(5s, () => seller.texts(css(".period")) == [order, own])
+    expect not seller.is_visible("Put on stall rest") and seller.count(css("dialog")) == 0
+    expect becomes_true(5s, () => buyer.is_visible("Put on stall rest"))
+    buyer.click(css(".period button"))
+    buyer.click("Lift it")
+    expect buyer.texts(css(".period")) == [order]
+  })
+}
+
+test "an owner's save is refused if a ride has been booked since, and works once that's listed" {
+  play(() => {
+    Owners { manager, bo, .. } = three_together()
+    tab = open_rest_form(bo, 1, 1)
+    tab.set_network(:late_request(2s))
+    tab.click("Save the rest")
+    book(manager, ride(juniper, 1700, 1800))
+    wait(20s)
+    expect tab.texts(css(".form-error"))[0].contains("haven't been shown")
+    expect diary(bo, juniper) == ["Orchard 8am–4pm", "Ride 5pm–6pm"] and periods_on(bo, 1) == []
+    expect effects_in(tab)
+      == ["Tue Mar 2 Canceled: Juniper, Orchard, 8am–4pm Canceled: Juniper, Ride, 5pm–6pm"]
+
+    tab.set_network(:ok)
+    tab.click("Save the rest")
+    expect diary(bo, juniper) == [] and tab.count(css("dialog")) == 0
+  })
+}
+
+test "the form names another owner's horse that would be alone, and offers only the owner's own" {
+  play(() => {
+    Owners { manager, bo, .. } = two_paddocks()
+    tab = open_rest_form(bo, 1, 2)
+    expect tab.texts(css(".substitutes")) == [
+      "Willow would be left alone, on 2 days. No substitute No other horse of yours could cover a day.",
+    ]
+    expect tab.texts(css(".alert")) == [
+      "Willow would be alone on Mar 2, 8am–4pm. Only Willow's owner or a manager can change those bookings, so ask a manager to set this rest.",
+    ]
+    expect tab.is_disabled("Save the rest")
+
+    sell(manager, biscuit, "Bo")
+    expect becomes_true(5s, () => tab.is_visible("Biscuit, for 2 days"))
+    tab.click("Biscuit, for 2 days")
+    expect effects_in(tab)[0]
+      == "Tue Mar 2 Canceled: Juniper, Orchard, 8am–4pm Lent: Biscuit to Orchard, 8am–4pm"
+    tab.click("Save the rest")
+    expect diary(bo, juniper) == [] and diary(bo, willow) == ["Orchard 8am–4pm"]
   })
 }

@@ -1,19 +1,23 @@
-// Shows a manager, by day, what a closure or a rest would cancel, move and lend.
+// Shows, by day, what a closure or a rest would cancel, move and lend.
 import icons { Icon }
+import ../../share/period { Setter }
 import ../../share/wording
 import ../../share/yard { Yard }
 import ../../src/effects { Effects, Stretch }
 import ./day_picker { short_date }
 
-pub view EffectList(yard: Yard, days: List<Effects>) {
+pub view EffectList(yard: Yard, days: List<Effects>, set_by: Setter) {
   if days.is_empty() {
     <p class="muted">"No booking changes."</p>
     return
   }
+
+  told = if set_by is :owner { "managers" } else { "owners" }
+
   <div class="alert warning effects" role="status">
     <Icon name={icons.triangle_alert}/>
     <div>
-      <p>"Saving changes {days.size.with_noun("day", "days")}, and tells the owners."</p>
+      <p>"Saving changes {days.size.with_noun("day", "days")}, and tells the {told}."</p>
       <ul class="day-list">
         for day in days {
           <li>

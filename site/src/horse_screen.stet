@@ -1,8 +1,8 @@
 // One horse, and its next two weeks.
 import ../../share/yard { HorseId, Yard }
-import ../../src/account
 import ../../src/bookings { HorseDay }
 import ../../src/horses
+import ../../src/periods
 import ../../src/time_zone
 import ./day_picker { short_date }
 import ./horse_mark { HorseMark }
@@ -16,7 +16,7 @@ view HorseScreen(number: Int) at "/horses/{number}" in Shell {
   live days = await Server.bookings.ahead(HorseId(number))
   live herd = await Server.horses.list()
   live yard = await Server.horses.in_yard()
-  live me = await Server.account.me()
+  live liftable = await Server.periods.liftable()
   live zone = await Server.time_zone.current()
   var is_resting = false
 
@@ -29,7 +29,7 @@ view HorseScreen(number: Int) at "/horses/{number}" in Shell {
       <h1><HorseMark horse={horse}/></h1>
       <p>"{horse.coat.label} · Owned by {listed.owner}"</p>
     </hgroup>
-    if @me.is_manager and not horse.has_left {
+    if listed.may_rest and not horse.has_left {
       <button on.click={@is_resting = true}>"Put on stall rest"</button>
     }
   </header>
@@ -39,12 +39,12 @@ view HorseScreen(number: Int) at "/horses/{number}" in Shell {
     for enemy in listed.enemy_names { <span class="badge danger">"Fights with {enemy}"</span> }
     {horse.note}
   </p>
-  <PeriodList yard={@yard} subject={:horse(listed.id)} may_lift={@me.is_manager}/>
+  <PeriodList yard={@yard} subject={:horse(listed.id)} liftable={@liftable}/>
   <section class="card paddock coat-{horse.coat.name}" aria-label="The next two weeks">
     <header><h2>"The next two weeks"</h2></header>
     <Fortnight yard={@yard} days={@days}/>
   </section>
-  if @is_resting {
+  if @is_resting and listed.may_rest {
     <PeriodDialog
       yard={@yard}
       subject={:horse(listed.id)}

@@ -8,6 +8,7 @@ import ../../share/yard { Paddock, Yard }
 import ../../src/account
 import ../../src/horses
 import ../../src/paddocks { ListedPaddock }
+import ../../src/periods
 import ../../src/recalls
 import ../../src/time_zone
 import ./layout { Field, Shell }
@@ -20,6 +21,7 @@ view PaddocksScreen() at "/paddocks" in Shell {
   live listed = await Server.paddocks.list()
   live yard = await Server.horses.in_yard()
   live me = await Server.account.me()
+  live liftable = await Server.periods.liftable()
   live zone = await Server.time_zone.current()
   var is_adding = false
 
@@ -36,7 +38,7 @@ view PaddocksScreen() at "/paddocks" in Shell {
   if @listed.is_empty() { <p class="empty">"No paddocks have been listed yet."</p> }
   <ul class="list paddocks">
     for row in @listed {
-      <PaddockRow yard={@yard} today={@zone.now.date} row={row} may_edit={@me.is_manager}/>
+      <PaddockRow yard={@yard} today={@zone.now.date} row={row} may_edit={@me.is_manager} liftable={@liftable}/>
     }
   </ul>
   if @me.is_manager {
@@ -48,7 +50,7 @@ view PaddocksScreen() at "/paddocks" in Shell {
   if @is_adding { <NewPaddockDialog on.close={@is_adding = false}/> }
 }
 
-view PaddockRow(yard: Yard, today: time.Date, row: ListedPaddock, may_edit: Bool) {
+view PaddockRow(yard: Yard, today: time.Date, row: ListedPaddock, may_edit: Bool, liftable: List<Text>) {
   var is_editing = false
   var is_closing = false
 
@@ -69,7 +71,7 @@ view PaddockRow(yard: Yard, today: time.Date, row: ListedPaddock, may_edit: Bool
       </button>
       <button aria-label="Edit {paddock.name}" on.click={@is_editing = true}>"Edit"</button>
     }
-    <PeriodList yard={yard} subject={:paddock(row.id)} may_lift={may_edit}/>
+    <PeriodList yard={yard} subject={:paddock(row.id)} liftable={liftable}/>
     if @is_closing {
       <PeriodDialog
         yard={yard}

@@ -1,10 +1,10 @@
-// The dialog in which a manager closes a paddock, or rests a horse, for a period.
+// The dialog in which a paddock is closed, or a horse is rested, for a period.
 import calls
 import time
 import widgets/dialog
 import widgets/toasts
 import ../../share/clock { StableTime, minute_of, minutes_in_day }
-import ../../share/period { Period, Subject }
+import ../../share/period { Period, Setter, Subject }
 import ../../share/wording
 import ../../share/yard { HorseId, Note, PaddockId, Yard }
 import ../../src/clearing { Proposal }
@@ -43,7 +43,7 @@ pub view PeriodDialog(yard: Yard, subject: Subject, today: time.Date, on.close) 
   live kept = calls.keep_previous(@latest)
 
   // Only what's on the screen for these very fields can be saved.
-  live shown = if @latest is some(:possible(forecast)) { some(forecast.days) } else { none }
+  live shown = if @latest is some(:possible(forecast)) and forecast.obstacle is none { some(forecast.days) } else { none }
 
   fn save() {
     _ = await Server.periods.set(copy (@proposal else return), copy (@shown else return))
@@ -66,8 +66,13 @@ pub view PeriodDialog(yard: Yard, subject: Subject, today: time.Date, on.close) 
           some(:refused(reason)) => <p class="alert warning verdict" role="status">{reason}</p>
           some(:possible(forecast)) => {
             <p class="verdict" role="status">"It runs {wording.period_text(forecast.period)}."</p>
-            <SubstituteField yard={yard} need={forecast.need} chosen={edit @entry.substitute}/>
-            <EffectList yard={yard} days={forecast.days}/>
+            set_by = forecast.period.set_by
+            <SubstituteField yard={yard} need={forecast.need} set_by={set_by} chosen={edit @entry.substitute}/>
+            if forecast.obstacle is some(reason) {
+              <p class="alert danger verdict" role="status">{reason}</p>
+            } else {
+              <EffectList yard={yard} days={forecast.days} set_by={set_by}/>
+            }
           }
         }
       </div>
@@ -104,7 +109,7 @@ view EntryFields(yard: Yard, subject: Subject, edit entry: Entry) {
 }
 
 // A horse that was chosen and is no longer on offer covers no day, which is as good as none.
-view SubstituteField(yard: Yard, need: Need, edit chosen: HorseId?) {
+view SubstituteField(yard: Yard, need: Need, set_by: Setter, edit chosen: HorseId?) {
   names = need.lonely.map(horse => yard.horse_name(horse)).join(" and ")
 
   if need.lonely.is_empty() { return }
@@ -131,7 +136,8 @@ view SubstituteField(yard: Yard, need: Need, edit chosen: HorseId?) {
       </label>
     }
     if need.offers.is_empty() {
-      <small class="muted">"No other horse could cover a day."</small>
+      whose = if set_by is :owner { " of yours" } else { "" }
+      <small class="muted">"No other horse{whose} could cover a day."</small>
     }
   </fieldset>
 }

@@ -1,4 +1,4 @@
-// The periods of one paddock or horse that aren't over, which a manager can lift.
+// The periods of one paddock or horse that aren't over, with a way to lift those that the user may.
 import icons { Icon }
 import widgets/dialog
 import ../../share/period { Period, Subject }
@@ -7,12 +7,12 @@ import ../../share/yard { Yard }
 import ../../src/periods
 import ./day_periods { Reason }
 
-pub view PeriodList(yard: Yard, subject: Subject, may_lift: Bool) {
+pub view PeriodList(yard: Yard, subject: Subject, liftable: List<Text>) {
   theirs = yard.periods.map((id, period) => (id, period)).filter(it => it.1.subject == subject)
 
   for (id, period) in theirs.sorted_by(it => (it.1.from.date.day_number(), it.1.from.minute))
       key id {
-    <PeriodRow yard={yard} id={id} period={period} may_lift={may_lift}/>
+    <PeriodRow yard={yard} id={id} period={period} may_lift={liftable.has(id)}/>
   }
 }
 
