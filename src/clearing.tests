@@ -8,6 +8,7 @@ import ../share/examples {
   small_yard, turnout, willow,
 }
 import ./effects { Stretch }
+import ./periods
 import ./settling
 import ./stable { today, tomorrow }
 import ./state { Day, DayTable, bookings_in }
@@ -95,7 +96,7 @@ fn model_day(yard: Yard, date: time.Date, before: [Cell], proposal: Proposal) ->
 // ## The steps
 
 // Each end is within a few minutes of noon. A period runs within one of the days, or over both.
-data Step { subject: u8, days: u8, from: u8, length: u8, helper: u8? }
+data Step { subject: u8, days: u8, from: u8, length: u8, helper: u8?, owned: u8 }
 type Steps = List<Step> where 1 <= it.size <= 4
 
 const all_horses: List<HorseId> = [biscuit, duke, juniper, pepper, willow]
@@ -112,6 +113,11 @@ fn Step.proposal(self) -> Proposal {
     period = Period { subject: :paddock([orchard, meadow][@subject % 2]), from, to }
     Proposal { period, move_to: @helper.map(it => [meadow, orchard][it % 2]) }
   }
+}
+
+// The resting horse, and any of the others.
+fn Step.owners_horses(self, resting: HorseId) -> List<HorseId> {
+  all_horses.filter(horse => horse == resting or ((@owned >> Int(horse)) & 1) == 1)
 }
 
 // Most generated days have few horses together, so this one begins with two pairs.
@@ -146,7 +152,7 @@ fn check_effects(date: time.Date, before: [Booking], after: [Booking], proposal:
     == if has_moved { (Set(), gained, Set()) } else { (unnoted(lost), Set(), gained) }
 }
 
-fn check_offers(yard: Yard, days: DayTable, period: Period) {
+fn check_offers(yard: Yard, days: DayTable, period: Period, owners_horses: [HorseId]) {
   outcomes = all_horses.map(horse => [today, tomorrow].map(date => {
     model_day(yard, date, cells_of(bookings_in(days, date)), Proposal { period, substitute: horse })
   }))
@@ -162,6 +168,31 @@ fn check_offers(yard: Yard, days: DayTable, period: Period) {
   expect need.offers.map(it => (it.horse, it.days)) == expected
   expect need.lonely == all_horses.filter(horse => outcomes[0].any(it => it.lonely.has(horse)))
   expect need.days == outcomes[0].count(it => not it.lonely.is_empty())
+  expect substitutes.find(yard, days, period, owners_horses).offers.map(it => (it.horse, it.days))
+    == expected.filter(it => owners_horses.has(it.0))
+}
+
+// An owner is refused just when a minute would change for a horse that isn't theirs.
+fn check_obstacle(
+  yard: Yard,
+  before: DayTable,
+  after: DayTable,
+  rest: Proposal,
+  owners_horses: [HorseId],
+) {
+  upset = [today, tomorrow].flat_map(date => {
+    was = cells_of(bookings_in(before, date))
+    now = model_day(yard, date, was, rest).cells
+    (was + now).filter(it => was.has(it) != now.has(it) and not owners_horses.has(it.horse))
+  })
+
+  changed = [today, tomorrow].map(date => {
+    effects.of(date, rest.period.subject, bookings_in(before, date), bookings_in(after, date))
+  })
+
+  found = periods.find_obstacle(yard, owners_horses, changed, before, after)
+  expect (found is none) == upset.is_empty()
+  expect found is not some(reason) or upset.any(it => reason.contains(yard.horse_name(it.horse)))
 }
 
 test "periods cancel, move, lend, list and offer just what the model says" (
@@ -175,7 +206,7 @@ test "periods cancel, move, lend, list and offer just what the model says" (
   for number, step in steps {
     proposal = step.proposal()
     yard.periods["{number}"] = proposal.period
-    if proposal.period.subject is :horse(_) { check_offers(yard, days, proposal.period) }
+    earlier = copy days
     for date in [today, tomorrow] {
       before = bookings_in(days, date)
       after = clear(yard, date, 0, before, proposal) else before
@@ -184,6 +215,10 @@ test "periods cancel, move, lend, list and offer just what the model says" (
       check_effects(date, before, after, proposal)
       days.put(date, Day { bookings: after })
     }
+
+    :horse(resting) = proposal.period.subject else continue
+    check_offers(yard, earlier, proposal.period, step.owners_horses(resting))
+    check_obstacle(yard, earlier, days, proposal, step.owners_horses(resting))
   }
 }
 

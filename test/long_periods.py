@@ -6,7 +6,7 @@ It then restarts the server, and checks that the periods still stand.
 import datetime
 import os
 
-from built_server import MANAGER, period, plan, running, signed_in, slowest
+from built_server import MANAGER, invited, period, plan, running, signed_in, slowest
 
 FIELDS, HERD_SIZE = 5, 20
 MONTHS = int(os.environ.get("MONTHS", 3))  # 13 fills the year, and takes minutes.
@@ -57,6 +57,27 @@ def rest_with_a_substitute(call, companion):
     call("periods/set", wanted=rest, shown=shown)
 
 
+def rest_as_an_owner(manager, companion):
+    """The owner has the last horse of a herd, and the companion that the nervous horse relies on."""
+    owner = invited(manager, "bo")
+    herd = {it["id"]: it["horse"] for it in manager.call("horses/list")}
+    for horse in (companion, max(herd)):
+        change = {"was": herd[horse], "now": {**herd[horse], "owner_id": owner.id}}
+        manager.call("horses/update", id=horse, shown=[], change=change)
+
+    rest = period({"horse": companion}, TODAY, LAST_DAY)
+    found = foresee(owner.call, rest)
+    assert [it["horse"] for it in found["need"]["offers"]] == [max(herd)]
+    assert owner.attempt("periods/set", wanted=rest, shown=found["days"]).startswith("Nervous would be alone")
+
+    rest = period({"horse": max(herd)}, TODAY, LAST_DAY)
+    shown = foresee(owner.call, rest)["days"]
+    assert [len(day["canceled"]) for day in shown] == [1] * DAYS
+    saved = owner.call("periods/set", wanted=rest, shown=shown)
+    assert owner.call("periods/liftable") == [saved]
+    owner.call("periods/lift", id=saved)
+
+
 def close_with_a_move(call, spare):
     closure = period({"paddock": 1}, TODAY, LAST_DAY, move_to=spare)
     shown = foresee(call, closure)["days"]
@@ -69,6 +90,7 @@ def main():
         manager = signed_in(MANAGER)
         companion, spare = fill_stable(manager.call)
         slowest.clear()
+        rest_as_an_owner(manager, companion)
         rest_with_a_substitute(manager.call, companion)
         closure = close_with_a_move(manager.call, spare)
     with running():

@@ -19,7 +19,8 @@ MORNING, TEN_TO_ELEVEN = (540, 720), (600, 660)
 numbers = itertools.count(1)
 
 # `books` is what the call adds to the day, and `refusal` is part of what it's told if it's second.
-Racer = collections.namedtuple("Racer", "send books refusal")
+# `rested` is a horse whose bookings it cancels.
+Racer = collections.namedtuple("Racer", "send books refusal rested", defaults=[None])
 People = collections.namedtuple("People", "manager ann bo cy")
 
 
@@ -82,6 +83,12 @@ class Field:
         arguments = {"wanted": period(subject, self.date, self.date), "shown": []}
         return Racer(lambda: self.manager.attempt("periods/set", **arguments), [], "haven't been shown")
 
+    def rest(self, owner, horse):
+        """The owner has been shown that this cancels only their own horse's morning."""
+        wanted = period({"horse": horse}, self.date, self.date)
+        shown = owner.call("periods/preview", entered=wanted)["possible"]["days"]
+        return Racer(lambda: owner.attempt("periods/set", wanted=wanted, shown=shown), [], "would be alone", horse)
+
 
 def two_owners_ride_both_companions(field):
     field.turn_out(field.cy, field.biscuit)
@@ -131,6 +138,16 @@ def a_yes_meets_a_rest_for_the_substitute(field):
     return field.yes("is on stall rest, 10am–11am."), field.period({"horse": field.biscuit})
 
 
+def two_owners_rest_both_companions(field):
+    field.turn_out(field.cy, field.biscuit)
+    return field.rest(field.bo, field.juniper), field.rest(field.cy, field.biscuit)
+
+
+def an_owners_rest_meets_a_ride_for_the_other_companion(field):
+    field.turn_out(field.cy, field.biscuit)
+    return field.rest(field.bo, field.juniper), field.booking(field.cy, field.biscuit, "ride", "would be alone")
+
+
 RACES = [
     two_owners_ride_both_companions,
     two_owners_turn_out_enemies,
@@ -140,6 +157,8 @@ RACES = [
     a_booking_meets_a_smaller_paddock,
     a_booking_meets_a_closure,
     a_yes_meets_a_rest_for_the_substitute,
+    two_owners_rest_both_companions,
+    an_owners_rest_meets_a_ride_for_the_other_companion,
 ]
 
 
@@ -173,7 +192,7 @@ def run_round(people, race, first):
     winner = replies.index("saved")
     assert first in (None, winner), (race.__name__, replies)
     assert racers[1 - winner].refusal in replies[1 - winner], (race.__name__, replies)
-    expected = sorted(before + racers[winner].books)
+    expected = sorted([it for it in before if it[0] != racers[winner].rested] + racers[winner].books)
     assert bookings_on(people.ann, field.date) == expected, (race.__name__, replies)
 
     # A yes that's refused leaves its request waiting, and Bo may have only ten.
