@@ -121,7 +121,9 @@ pub fn can_answer(member: Member) -> Bool { not member.disabled and not member.i
 
 // The ids of the managers who can sign in.
 pub fn managers(accounts: Members) -> List<Text> {
-  accounts.list().items.filter(it => it.role >= Role.manager.rank and can_answer(it)).map(it => it.id)
+  accounts.list().items
+    .filter(it => it.role >= Role.manager.rank and can_answer(it))
+    .map(it => it.id)
 }
 
 pub fn check_owner_can_answer(accounts: Members, yard: Yard, horse: HorseId) {

@@ -2,6 +2,7 @@
 import calls
 import time
 import server/backend { Now, Tx, User }
+import ../share/booking { Booking }
 import ../share/clock { StableTime, joined, minutes_in_day }
 import ../share/meanings { Slot, is_booked, is_cleared, is_within }
 import ../share/period { Period }
@@ -15,6 +16,7 @@ import ./day_edits { most_days_ahead }
 import ./effects { Effects }
 import ./endings
 import ./period_news
+import ./rules
 import ./state { Day, DayTable, State, bookings_in }
 import ./substitutes { Need }
 
@@ -91,6 +93,12 @@ export mutation set(
   changed = clear_days(edit db.days, yard, Proposal { ..wanted, period }, now)
   if find_obstacle(yard, access.bookable(user, yard), changed, before, db.days) is some(reason) {
     fail calls.invalid(reason)
+  }
+
+  // This is what `State.rules` asks of an owner's rest.
+  prove every date: time.Date {
+    day = rules.DayEdit { date, before: (old db).bookings_on(date), after: db.bookings_on(date) }
+    access.is_manager(user) or day.changes_only_horses_of(user.id, yard)
   }
 
   effects.check_were_shown(changed, shown)
@@ -181,7 +189,11 @@ pub fn find_obstacle(
   before: DayTable,
   after: DayTable,
 ) -> Text? {
-  for day in changed {
+  claim (result is none) == every day in changed { changes_only(at_hand, day.date, before, after) }
+
+  for done, day in changed {
+    invariant every it in changed[..done] { changes_only(at_hand, it.date, before, after) }
+
     (was, now) = (bookings_in(before, day.date), bookings_in(after, day.date))
     if now.first_where(it => not at_hand.has(it.horse) and not was.has(it)) is some(gained) {
       return obstacle_text(yard, day, gained.horse)
@@ -193,6 +205,18 @@ pub fn find_obstacle(
   }
 
   none
+}
+
+spec fn changes_only(
+  horses: [HorseId],
+  date: time.Date,
+  before: DayTable,
+  after: DayTable,
+) -> Bool {
+  every booking: Booking {
+    horses.has(booking.horse)
+      or bookings_in(before, date).has(booking) == bookings_in(after, date).has(booking)
+  }
 }
 
 fn obstacle_text(yard: Yard, day: Effects, horse: HorseId) -> Text {

@@ -38,7 +38,13 @@ view PaddocksScreen() at "/paddocks" in Shell {
   if @listed.is_empty() { <p class="empty">"No paddocks have been listed yet."</p> }
   <ul class="list paddocks">
     for row in @listed {
-      <PaddockRow yard={@yard} today={@zone.now.date} row={row} may_edit={@me.is_manager} liftable={@liftable}/>
+      <PaddockRow
+        yard={@yard}
+        today={@zone.now.date}
+        row={row}
+        may_edit={@me.is_manager}
+        liftable={@liftable}
+      />
     }
   </ul>
   if @me.is_manager {
@@ -50,7 +56,13 @@ view PaddocksScreen() at "/paddocks" in Shell {
   if @is_adding { <NewPaddockDialog on.close={@is_adding = false}/> }
 }
 
-view PaddockRow(yard: Yard, today: time.Date, row: ListedPaddock, may_edit: Bool, liftable: List<Text>) {
+view PaddockRow(
+  yard: Yard,
+  today: time.Date,
+  row: ListedPaddock,
+  may_edit: Bool,
+  liftable: List<Text>,
+) {
   var is_editing = false
   var is_closing = false
 

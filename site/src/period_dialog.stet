@@ -43,7 +43,11 @@ pub view PeriodDialog(yard: Yard, subject: Subject, today: time.Date, on.close) 
   live kept = calls.keep_previous(@latest)
 
   // Only what's on the screen for these very fields can be saved.
-  live shown = if @latest is some(:possible(forecast)) and forecast.obstacle is none { some(forecast.days) } else { none }
+  live shown = if @latest is some(:possible(forecast)) and forecast.obstacle is none {
+    some(forecast.days)
+  } else {
+    none
+  }
 
   fn save() {
     _ = await Server.periods.set(copy (@proposal else return), copy (@shown else return))
@@ -67,7 +71,12 @@ pub view PeriodDialog(yard: Yard, subject: Subject, today: time.Date, on.close) 
           some(:possible(forecast)) => {
             <p class="verdict" role="status">"It runs {wording.period_text(forecast.period)}."</p>
             set_by = forecast.period.set_by
-            <SubstituteField yard={yard} need={forecast.need} set_by={set_by} chosen={edit @entry.substitute}/>
+            <SubstituteField
+              yard={yard}
+              need={forecast.need}
+              set_by={set_by}
+              chosen={edit @entry.substitute}
+            />
             if forecast.obstacle is some(reason) {
               <p class="alert danger verdict" role="status">{reason}</p>
             } else {
