@@ -4,7 +4,7 @@ A boarding stable's paddock calendar. The manager lists the paddocks and the hor
 
 If a ride would take away a nervous horse's only companion, the app names that horse, draws the gap, and suggests a substitute or another time. If the substitute is someone else's, one press asks its owner, and their yes books the substitute and the ride together.
 
-A manager can also close a paddock for a while, from the list of paddocks, or put a horse on stall rest, from its page. The herd can move to another paddock, or a substitute stand in, and the form first shows what that does to each day. NOTES.md has the rules, and the questions that the brief left open.
+A manager can also close a paddock for a while, from the list of paddocks, or put a horse on stall rest, from its page. The herd can move to another paddock, or a substitute stand in, and the form first shows what that does to each day. An owner can rest their own horse in the same way, unless that would leave someone else's horse alone, and the managers are told. NOTES.md has the rules, and the questions that the brief left open.
 
 ## Starting it
     ADMIN_EMAIL=you@example.com ADMIN_PASSWORD=a-long-password stet run --watch
@@ -24,18 +24,19 @@ Open http://127.0.0.1:8081 and sign in as that manager. The first screen lists w
 | A save or a yes books just what was asked for | **Proved** for each minute of its first day and of each repeat that isn't skipped, and no other day changes. A waiting request is proved to be the plan that was sent | Which later days are skipped, and which use the favor, is tested against a model. That it has the note that was typed is only tested |
 | Nothing is booked in a paddock during its closure, or for a horse during its rest | **Proved** that no mutation books such a minute, or puts a period over one, and older data has no periods. It's also checked on every change | What a refusal says, and that time outside a period can still be booked, is tested, the second against a model |
 | Setting or lifting a period changes no booked minute outside it | **Proved.** So is that the period saved is the part still to come of the one asked for, and that lifting keeps just the part that has passed, and changes no booking or other period | Which time within it is canceled, moved or lent, that notes are kept, and which substitutes are offered, is tested against a model. The limits on its dates are tested by examples |
-| Setting a period cancels, moves and lends only time that the manager was shown | **Proved,** of the list that the page sends back: each minute that goes is listed as canceled, or as moved to where it now is, and each that comes as moved or lent | That the page shows that list, and who gets news and mail, is only tested |
-| Only its owner or a manager can change a horse's bookings, unless the owner has asked for that change and the other horse's owner agrees | **Proved** for every mutation | That a request is made in one's own name, and never edited, is checked on every change |
-| A request ends when a save, a yes, or a manager's edit, closure or rest makes the asker's half impossible, and a late yes changes nothing | **Proved:** a save, a yes, setting a period, and the step that ends each edit, end just the other requests that it makes impossible or would bring back, no mutation brings an impossible one back, and a yes to one is refused | The proofs share the code's test of what's impossible, which is tested against a model. That both owners get news and no mail, and what it says, is only tested |
+| Setting a period cancels, moves and lends only time that was shown | **Proved,** of the list that the page sends back: each minute that goes is listed as canceled, or as moved to where it now is, and each that comes as moved or lent | That the page shows that list, and who gets news and mail, is only tested |
+| Only its owner or a manager can change a horse's bookings, unless the owner has asked for that change and the other horse's owner agrees | **Proved** for every mutation, including an owner's rest | That a request is made in one's own name, and never edited, is checked on every change. That a rest which changes only the owner's horses gets past this check, and that only those are offered as substitutes, is tested against a model |
+| A request ends when a save, a yes, a manager's edit, or a closure or rest makes the asker's half impossible, and a late yes changes nothing | **Proved:** a save, a yes, setting a period, and the step that ends each edit, end just the other requests that it makes impossible or would bring back, no mutation brings an impossible one back, and a yes to one is refused | The proofs share the code's test of what's impossible, which is tested against a model. That both owners get news and no mail, and what it says, is only tested |
 | Nobody who's disabled, or hasn't accepted their invitation, is asked for a favor | **Proved** of a new request | That their horses are left out of an owner's suggestions, and that anyone else can be asked, is tested for each standing of an account |
 | Nobody is given another person's name | **Proved** for every mutation | People who already share a name keep it, and a manager whom ADMIN_EMAIL adds may share "Manager". That a free name is accepted is only tested |
-| Only a manager can change the horses, the paddocks, the periods or the time zone | **Proved** for every mutation | |
+| Only a manager can change the horses, the paddocks or the time zone | **Proved** for every mutation | |
+| An owner never sets or lifts a closure, or a rest for a horse that isn't theirs, and only a manager can lift a rest that a manager set | **Proved** for every mutation. So is that each period keeps the role of whoever set it | That an owner can set and lift their own, which buttons they're offered, which managers are told, and that an older rest is read as a manager's, is only tested |
 | Nobody can change what has already happened | **Proved** for every mutation, even a change of time zone: the same booked minutes have passed before it and after, and a booking that's over keeps its times and its note | A booking's note can be changed until it's over. Setting the server's own clock back isn't covered |
 | An edit to a horse or a paddock cancels only time that the manager was shown | **Proved,** of the list that the page sends back | That the page shows that list, and that the owners are told, is only tested |
 | A request is seen only by the two owners and the managers, and news only by its owner | **Proved** of the two functions that show those rows, and of the one that writes the news of an ending. It's also proved that they make no difference to an owner's other queries, and that anyone else who answers or withdraws a request is refused as if there were none | The lists of requests and of news, a manager's own queries, the step that gives suggestions the list of who can answer, and the other mutations are tested, by playing a scene with and without the secret. So is a save or a yes that ends a request. Who gets mail is tested by examples |
 | A refusal names the horse that would be alone, and when | Tested | It's proved when to refuse, but not what's said |
 | A suggestion is safe and books no time within a period, and one for paddock time gets the horse into the paddock | Checked on every call | Which ones are found is only tested |
-| The rules hold when people act at once | The store makes changes one at a time | Tested, in simulation and on the built server, where owners race each other, a yes, a manager's edit, a closure and a rest, and for a name |
+| The rules hold when people act at once | The store makes changes one at a time | Tested, in simulation and on the built server, where owners race each other, a yes, a manager's edit, a closure and a rest, with rests of their own, and for a name |
 
 Every proof takes the stable's time as given. Working that out from its zone is only tested. The proofs are about changes, so they say nothing of rows that an earlier release saved.
 
@@ -48,7 +49,7 @@ A manager's edit checks every day that's booked, and nobody can save meanwhile. 
 
 Setting a period checks only the days that it changes. With 100 horses booked every day for a year, showing or saving a year's closure or rest takes about 3.5 seconds, which `MONTHS=13` has test/long_periods.py try. The list that's shown has to fit in a request, which is about 27,000 lines of one horse on one day, so a longer closure of a very large herd has to be set as two.
 
-Each save also looks at every waiting request and every period, including those that are over. That adds a millisecond or two for a thousand requests, and about one for 2,000 periods.
+Each save also looks at every waiting request and every period, including those that are over. That adds a millisecond or two for a thousand requests, and about one for 2,000 periods. Nothing limits how many rests an owner sets.
 
 ## If the server's clock is set back
 The app follows it, since never going back would lock the calendar after a clock that ran fast. The time in between can then be changed again. If it's unsafe by what the manager has noted since, today's bookings, and any period that would change them, are refused until any edit to the yard cancels it. That includes adding a horse or a paddock, which shows no list of what it cancels.
