@@ -2,10 +2,18 @@
 """Has a manager edit a stable whose horses have as many bookings as they may, for 12 weeks.
 
 Nobody else can save anything while an edit runs, and the server gives up on it after ten seconds.
+
+This takes over a minute, so the gate doesn't run it. From the project's top:
+
+    stet build && top=$PWD && cd "$(mktemp -d)" &&
+      PROGRAM=$top/tmp/main PORT=8090 URL=http://127.0.0.1:8090 "$top/slow/large_edits.py"
 """
 import datetime
+import sys
 import timeit
+from pathlib import Path
 
+sys.path.insert(0, str(Path(__file__).resolve().parent.parent / "test"))
 from built_server import MANAGER, period, plan, running, signed_in, slowest
 
 HORSES, STINTS, DAYS = 16, 24, 84
@@ -26,7 +34,7 @@ def fill_stable(call):
 
 
 def time_to_foresee(call, route, id, edited):
-    """The best of three tries, since other scripts run beside this one."""
+    """The best of three tries, since the machine may be busy."""
     return min(timeit.repeat(lambda: call(route, id=id, edited=edited), number=1, repeat=3))
 
 
