@@ -17,30 +17,42 @@ Open http://127.0.0.1:8081 and sign in as that manager. The first screen lists w
     stet release           # writes the server, with the page in it, to out/
 
 ## What's proved, and what's only tested
-| Rule | How we know | Where that stops |
-|-|-|-|
-| A horse that needs company is never alone, enemies never share a paddock, no paddock is too full, no horse is booked twice, and nothing is booked for a horse that has left or in a closed paddock | **Proved** for every minute still to come, of each day that any mutation changes, and of every day after a horse, a paddock or the time zone is changed | It holds because each save and edit checks the days that it makes. That an edit always finds time to cancel, that it takes only unsafe time, and which horse's, is only tested |
-| That check passes every day that's safe | **Proved** | That a safe booking is then accepted is tested against a model |
-| A save or a yes books just what was asked for | **Proved** for each minute of its first day and of each repeat that isn't skipped, and no other day changes. A waiting request is proved to be the plan that was sent | Which later days are skipped, and which use the favor, is tested against a model. That it has the note that was typed is only tested |
-| Nothing is booked in a paddock during its closure, or for a horse during its rest | **Proved** that no mutation books such a minute, or puts a period over one, and older data has no periods. It's also checked on every change | What a refusal says, and that time outside a period can still be booked, is tested, the second against a model |
-| Setting or lifting a period changes no booked minute outside it | **Proved.** So is that the period saved is the part still to come of the one asked for, and that lifting keeps just the part that has passed, and changes no booking or other period | Which time within it is canceled, moved or lent, that notes are kept, and which substitutes are offered, is tested against a model. The limits on its dates are tested by examples |
-| Setting a period cancels, moves and lends only time that was shown | **Proved,** of the list that the page sends back: each minute that goes is listed as canceled, or as moved to where it now is, and each that comes as moved or lent | That the page shows that list, and who gets news and mail, is only tested |
-| Only its owner or a manager can change a horse's bookings, unless the owner has asked for that change and the other horse's owner agrees | **Proved** for every mutation, including an owner's rest | That a request is made in one's own name, and never edited, is checked on every change. That a rest which changes only the owner's horses gets past this check, and that only those are offered as substitutes, is tested against a model |
-| A request ends when a save, a yes, a manager's edit, or a closure or rest makes the asker's half impossible, and a late yes changes nothing | **Proved:** a save, a yes, setting a period, and the step that ends each edit, end just the other requests that it makes impossible or would bring back, no mutation brings an impossible one back, and a yes to one is refused | The proofs share the code's test of what's impossible, which is tested against a model. That both owners get news and no mail, and what it says, is only tested |
-| Nobody who's disabled, or hasn't accepted their invitation, is asked for a favor | **Proved** of a new request | That their horses are left out of an owner's suggestions, and that anyone else can be asked, is tested for each standing of an account |
-| Nobody is given another person's name | **Proved** for every mutation | People who already share a name keep it, and a manager whom ADMIN_EMAIL adds may share "Manager". That a free name is accepted is only tested |
-| Only a manager can change the horses, the paddocks or the time zone | **Proved** for every mutation | |
-| An owner never sets or lifts a closure, or a rest for a horse that isn't theirs, and only a manager can lift a rest that a manager set | **Proved** for every mutation. So is that each period keeps the role of whoever set it | That an owner can set and lift their own, which buttons they're offered, which managers are told, and that an older rest is read as a manager's, is only tested |
-| Nobody can change what has already happened | **Proved** for every mutation, even a change of time zone: the same booked minutes have passed before it and after, and a booking that's over keeps its times and its note | A booking's note can be changed until it's over. Setting the server's own clock back isn't covered |
-| An edit to a horse or a paddock cancels only time that the manager was shown | **Proved,** of the list that the page sends back | That the page shows that list, and that the owners are told, is only tested |
-| A request is seen only by the two owners and the managers, and news only by its owner | **Proved** of the two functions that show those rows, and of the one that writes the news of an ending. It's also proved that they make no difference to an owner's other queries, and that anyone else who answers or withdraws a request is refused as if there were none | The lists of requests and of news, a manager's own queries, the step that gives suggestions the list of who can answer, and the other mutations are tested, by playing a scene with and without the secret. So is a save or a yes that ends a request. Who gets mail is tested by examples |
-| A refusal names the horse that would be alone, and when | Tested | It's proved when to refuse, but not what's said |
-| A suggestion is safe and books no time within a period, and one for paddock time gets the horse into the paddock | Checked on every call | Which ones are found is only tested |
-| The rules hold when people act at once | The store makes changes one at a time | Tested, in simulation and on the built server, where owners race each other, a yes, a manager's edit, a closure and a rest, with rests of their own, and for a name |
+Each rule in bold is **proved** of the server, for every input, unless its entry says otherwise. These gaps apply to them all:
+- Nothing about the page is proved. So it's only tested that a form sends what was typed, and shows the list that it sends back.
+- The proofs say what a change may do. That a good change is accepted, what a refusal says, and who gets which news and mail, is only tested.
+- They take the stable's time as given. Working that out from its zone is only tested, and setting the server's own clock back isn't covered.
+- They're about changes, so they say nothing of what an earlier release saved.
 
-Every proof takes the stable's time as given. Working that out from its zone is only tested. The proofs are about changes, so they say nothing of rows that an earlier release saved.
+### Keeping the horses safe
+- **A horse that needs company is never alone, enemies never share a paddock, and no paddock is too full.** Nor is a horse booked in two paddocks or on two rides at once, or after it has left, or in a closed paddock. That holds for every minute still to come, because each save and edit checks the days that it affects. The check is also proved to pass every safe day.
+- **Nothing is booked in a paddock during its closure, or for a horse during its rest.**
+- **A save or a yes books just the times that were asked for, and changes no other day.** A favor takes the place of any paddock time that its horse had then. Which days a repeat skips, which use the favor, and that the note is kept, is only tested.
+- A suggestion is safe, and books no time within a closure or a rest. One for paddock time gets the horse into the paddock. That's checked on every call, for a repeat's first day only. Which suggestions are found is only tested.
+- The rules hold when people act at once, because the store makes one change at a time. That's only tested, by races in simulation and on the built server.
 
-share/promises.stet says what "safe" means, and share/meanings.stet what it means to carry out a plan, be within a period or keep the past. `State.rules` in src/state.stet applies them to each change, and src/privacy.stet has the proofs about secrets. Nothing about the page is proved. Its tests read back the lanes, the moves, the warnings, the suggestions and the periods, and src/looks.tests measures in Chromium that times and warnings can be read at each width.
+### Who may change what
+- **Only its owner or a manager can change a horse's bookings,** even by setting a rest. The one exception is another owner's yes, which saves the change that the horse's owner asked for. That a request is made in one's own name, and never edited, is checked on every change.
+- **Only a manager can change the horses, the paddocks or the time zone.**
+- **An owner never sets or lifts a closure, or a rest for a horse that isn't theirs.**
+- **Only a manager can lift a rest that a manager set.** That a rest from an earlier release counts as a manager's is only tested.
+- **Nobody can change booked time that has passed,** even by changing the time zone. A booking that's over keeps its note too. This doesn't cover closures and rests. If a change of zone puts the clock back, the hours in between can be lifted from one of those, and one that was lifted is in force for them again.
+- **Nobody is given another person's name.** Capitals, and spaces at either end, don't count. Names that only look alike aren't caught, as when one has two spaces in the middle. People who already share a name keep it, and a manager whom ADMIN_EMAIL adds may share "Manager".
+
+### Edits, closures and rests
+- **An edit to a horse or a paddock cancels only time that the manager was shown.** That it always finds time to cancel, that it takes only unsafe time, and which horse's it takes, is only tested.
+- **A closure or a rest cancels, moves and lends only time that was shown, and changes no booked minute outside it.** Which time within it changes, that notes are kept, and which substitutes are offered, is only tested.
+- **It's saved as it was asked for, less any part that has passed.** The limits on its dates are only tested.
+- **Lifting it keeps just the part that has passed,** and changes no booking, and no other closure or rest.
+
+### Requests and news
+- **A request ends for good once a change makes the asker's own half impossible, and a yes then changes nothing.** Other changes to the bookings leave it waiting, so a late yes can still book it. Only a repeat's first day counts, and working out what's impossible is only tested.
+- **No new request goes to someone who's disabled, or hasn't accepted their invitation.** That their horses are left out of an owner's suggestions is only tested.
+- **A request is seen only by its two owners and the managers, and news only by the person it's for.** That's proved of the code that reads them for someone, and of the news that a request has ended. It's also proved that nothing else an owner can look up depends on them, and that anyone else who tries to answer or withdraw a request is refused as if there were none. It's only tested that nothing slips out through the inbox's lists, the reply to any other change, a manager's own screens, or the list of who can answer.
+
+### Where the proofs and tests are
+share/promises.stet says what "safe" means, and share/meanings.stet what it means to carry out a plan, be within a closure or a rest, or keep the past. `State.rules` in src/state.stet applies them to each change, and src/privacy.stet has the proofs about secrets.
+
+Saves, repeats, closures, rests and the ending of requests are tested against slow, plain models. The page's tests read back the lanes, the moves, the warnings, the suggestions, and the closures and rests. src/looks.tests measures in Chromium that times and warnings can be read at each width.
 
 src/access.tests tries every route as the wrong person, and searches for a series of requests that breaks a rule. That search takes about a quarter of an hour with `--thorough`. A plain `stet test` runs a short one, and lists the routes that it missed.
 
