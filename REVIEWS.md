@@ -28,3 +28,36 @@ Each of these looks deliberate or is a known limit. I saw each one happen, and e
 - **A rest's list can give times that aren't a whole ride's,** though the ticket asks for those everywhere. A rest from 6pm lists a ride for 5pm–7pm as 6pm–7pm, which is the second open question in NOTES.md. Two rides, for 5pm–6pm and 6pm–7pm, are listed as one for 5pm–7pm.
 - **A year's closure for 80 horses is shown, and then can't be saved.** The refusal is "the request is too large", and doesn't say to set it as two, as README.md does.
 - **If the server's clock is set back, adding a paddock can cancel time that has happened.** Biscuit was out alone for 10am–11am, and at noon was noted as needing company. With the clock back at 9:30am, Bo's unrelated ride for that day was refused. Adding a paddock then canceled Biscuit's hour, with no list shown.
+
+## 2027-01-09, a second review, at 2e5cce4
+I looked where the review above didn't, and found two bugs, both in the page. The first can leave enemies booked together. I found none in the server. The code hasn't changed since that review, so its two bugs are still open.
+
+**What I tried,** all on the built server:
+- **Chromium, with real keys and clicks:** half-filled forms, double clicks on Yes, No, Dismiss and Disable, a slow line, a phone, a device in another zone, Back after signing out, being disabled with a tab open, and a restart with a form open.
+- **Mail over SMTP, to a relay of my own:** a full mailbox among good ones, a kill with mail waiting, odd text and addresses, 80 invitations in a row, and a reset link used twice.
+- **Saved data:** a stable made by the build of daae480, and upgraded through 5faa111 and 06ed377 to this one, lost nothing. A rollback and a second server on the same folder are refused. With its file cut in half, the server starts with what's left, and says so only in its log.
+- **Settings and size:** ADMIN_EMAIL set to a member's address, several forms of SITE_URL, 598 time zones, 1,100 people, 5,000 rests by one owner, and a manager's forms with 100 horses booked for 12 weeks.
+
+I didn't try a relay that needs TLS or a login, a proxy, out/backup, or any other browser.
+
+### Bugs
+1. **A feud that's typed into "Fights with" is dropped without a word, unless it's also picked from the list.**
+   - Input: Duke and Biscuit both have the Orchard for 9am–3pm. The manager presses Edit for Biscuit, and types "Duke" in "Fights with", whose hint is "Type a horse's name". They click in Note, and press Save. The form still reads "Fights with: Duke" as they do.
+   - Right answer: the feud is noted, after showing the time that it cancels, or else the save is refused until the name is picked or cleared. SPEC.md says that the manager notes which horses fight, and that enemies never share a paddock.
+   - What it did: the dialog closed as for any good save, and no feud was saved. **The two stayed booked together, and could be booked together again the next day.** The only sign is an empty cell in the list of horses.
+   - The same happens after Tab, on going straight to Save, in "Add a horse", and to a second name that's typed after the first was picked. Pressing Enter or clicking the option does note the feud.
+2. **On a slow line, the calendar's date field ends up with the wrong year.** This one is small.
+   - Input: with 300 ms of delay, type 12252027 in "Go to a date", at four keys a second or faster.
+   - Right answer: the field reads 12/25/2027, as it does on a fast line.
+   - What it did: the calendar went to the right day, but the field was left at 12/25/0027. With the year like that, stepping the day by the arrow keys changes the field and not the calendar.
+
+### For the owner to decide
+I saw each of these happen. Each is allowed by NOTES.md, or isn't covered by it.
+- **"At the gates" can list a horse going in before its enemy comes out.** Juniper has the Meadow until 10am, and Duke from 10am. The list for 10am is "Duke to Meadow" and then "Juniper to the barn", with no warning. Someone who works down it puts the two together.
+- **A late yes can swap a whole ride for a few minutes of one.** Bo's request was to move Juniper's 4pm–5pm ride to 9:47am–10:48am, and Cy agreed at 10:46am. The 4pm ride was canceled, and she got 10:46am–10:48am. Bo's news said that she has a ride for 9:47am–10:48am.
+- **One's own substitute loses its booking unseen too,** as a helper's does in the review above. Cy picks "Biscuit comes for company" for Duke's ride. Biscuit's hour in the Meadow, noted "Farrier", is removed, and the form never mentions the Meadow.
+- **Inviting a second person at an address that's still invited replaces the first.** Eve is invited as a manager, and given Star. Inviting Fay as an owner at the same address, as a family might, renames Eve to Fay and demotes her, with no warning. Star is then listed as Fay's.
+- **A repeat with a substitute skips every later day, if its first has begun.** At 10:46am, Pepper is to go out from 10:41am, daily for four weeks. The substitute is offered from 10:46am on every day, so the form lists the other 27 as skipped, with Pepper alone for five minutes.
+- **The news of an edit can read as if a ride were canceled.** Biscuit has the Meadow for 9am–3pm and a ride at 10am, and the Meadow is closed until further notice. Cy is told that "Biscuit is no longer booked 9am–3pm", but the ride stands.
+- **A horse that leaves during a rest stays under "On stall rest"** on everyone's calendar, until the rest ends or is lifted.
+- **A long link in a request's message, or in a horse's note, makes that screen wider than a phone.** A 114-character message made the inbox 506 pixels wide on a screen of 375.
