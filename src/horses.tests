@@ -1,8 +1,10 @@
 import test_tabs { css, role }
-import server/scenarios
+import server/scenarios { TestClient }
+import ../share/examples { biscuit, duke, orchard, turnout }
 import ./account { signed_in }
 import ./main { play }
 import ./people { invited }
+import ./stable { Stable, book, diary, open_stable }
 
 with scenarios
 
@@ -33,6 +35,58 @@ test "a manager adds two horses that fight, and ends the feud from the other sid
     tab.click(css(".chip-remove"))
     tab.click("Save")
     expect tab.texts(css("tbody td:nth-child(4)")) == ["", ""]
+  })
+}
+
+const not_picked = "Pick the horse from the list, or clear this field."
+
+// This is none if no horse has that name.
+fn enemies_of(manager: TestClient, name: Str) -> List<Text>? {
+  manager.send(Server.horses.list()).first_where(it => it.horse.name == name)?.enemy_names
+}
+
+test "an enemy that's typed and not picked stops the save, until it's picked" with test_tabs {
+  next_step = each("save", "tab", "note")
+  play(() => {
+    Stable { manager, cy, .. } = open_stable()
+    for horse in [duke, biscuit] { book(cy, turnout(horse, orchard, 900, 1500)) }
+    tab = manager.open_tab("/horses")
+    tab.click("Edit Biscuit")
+    tab.type("Fights with", "Duke")
+    if next_step == "tab" { tab.press("tab") }
+    if next_step == "note" { tab.click(css("[placeholder^='Rugs']")) }
+    tab.click("Save")
+    expect tab.texts(css("dialog .field-error")) == [not_picked]
+    expect enemies_of(manager, "Biscuit") == some([])
+    expect diary(cy, biscuit) == ["Orchard 9am–3pm"]
+
+    tab.press_in("Fights with", "down")
+    tab.click(role(:option, "Duke"))
+    expect tab.texts(css(".recalls li")) == ["Biscuit Tue Mar 2, 9am–3pm"]
+    expect not tab.is_visible(not_picked)
+    tab.click("Save and tell the owners")
+    expect enemies_of(manager, "Biscuit") == some(["Duke"]) and diary(cy, biscuit) == []
+  })
+}
+
+test "a second enemy that's half typed stops a horse from being added, until it's cleared"
+    with test_tabs {
+  play(() => {
+    manager = open_stable().manager
+    tab = manager.open_tab("/horses")
+    tab.click("Add a horse")
+    tab.type("Name", "Star")
+    tab.type("Owner", "ann")
+    tab.type("Fights with", "Duke")
+    tab.click(role(:option, "Duke"))
+    tab.type("Fights with", "Jun")
+    tab.click("Add")
+    expect tab.texts(css("dialog .field-error")) == [not_picked]
+    expect enemies_of(manager, "Star") is none
+
+    tab.type("Fights with", "")
+    tab.click("Add")
+    expect enemies_of(manager, "Star") == some(["Duke"])
   })
 }
 
