@@ -1,4 +1,4 @@
-import test_tabs { css, role }
+import test_tabs { BrowserTab, css, role }
 import server/scenarios { TestClient }
 import ../share/examples { biscuit, duke, orchard, turnout }
 import ./account { signed_in }
@@ -87,6 +87,68 @@ test "a second enemy that's half typed stops a horse from being added, until it'
     tab.type("Fights with", "")
     tab.click("Add")
     expect enemies_of(manager, "Star") == some(["Duke"])
+  })
+}
+
+type Keying =
+  | name
+  | part
+  | nobody
+  | spaces
+  | clear
+  | down
+  | pick
+  | unpick
+  | backspace
+  | tab
+  | escape
+  | leave
+
+type Keyings = List<Keying> where it.size <= 6
+
+fn key_in(tab: BrowserTab, keying: Keying) {
+  field = "Fights with"
+  is_open = tab.attribute(field, "aria-expanded") == "true"
+  match keying {
+    :name => tab.type(field, "Duke")
+    :part => tab.type(field, " jun")
+    :nobody => tab.type(field, "Zed")
+    :spaces => tab.type(field, "  ")
+    :clear => tab.type(field, "")
+    :down | :backspace | :tab => tab.press_in(field, keying.name)
+    :unpick => if tab.count(css(".chip-remove")) == 1 { tab.click(css(".chip-remove")) }
+    :leave => tab.focus("Name")
+
+    // Otherwise these keys would send the form, or close it.
+    :pick => if tab.attribute(field, "aria-activedescendant") is not none {
+      tab.press_in(field, "enter")
+    }
+    :escape => if is_open { tab.press_in(field, "escape") }
+  }
+}
+
+test "whatever is keyed into the list of enemies, all that it reads is saved, or nothing is" (
+  keyings: Keyings,
+  is_new: Bool,
+) with test_tabs {
+  set_time_limit(2m)
+  play(() => {
+    manager = open_stable().manager
+    tab = manager.open_tab("/horses")
+    tab.click(if is_new { "Add a horse" } else { "Edit Biscuit" })
+    tab.type("Name", "Star")
+    tab.type("Owner", "ann")
+    for keying in keyings { key_in(tab, keying) }
+    picked = tab.texts(css("dialog .chip")).map(chip => chip.replace(" ×", ""))
+    typed = tab.value("Fights with")
+    tab.focus("Name")
+    tab.click(if is_new { "Add" } else { "Save" })
+    if typed.is_blank() {
+      expect enemies_of(manager, "Star") == picked.sorted() and tab.count(css("dialog")) == 0
+    } else {
+      expect enemies_of(manager, "Star") is none
+      expect tab.texts(css("dialog .field-error")) == [not_picked]
+    }
   })
 }
 
