@@ -53,6 +53,7 @@ Nobody joins without an invitation, since the calendar shows when horses are out
 - A request holds nothing, and is checked again when it's agreed to. It goes after its first day or if the asker is disabled, and can't be agreed to once their horse has a new owner. An owner can have ten waiting, and can make 50 in a day, counting any that they withdraw.
 - A request ends for good as soon as anyone's save, yes or rest, or a manager's edit or closure, makes the asker's own half impossible on its first day: the booking that it would change has been changed or canceled, or another of the horse's rides overlaps what's still to come of the ride that it would add, or likewise for paddock time. Its two owners get news of that, even if it's their own doing, but no mail. The news doesn't say who else was asked. If the horse that was asked for has a new owner, it goes to them, as the request did.
 - Any other request waits, even if a period stands in its way, and a yes works again once that's lifted. Requests aren't swept at an upgrade, so one that an earlier release left impossible waits until a change would bring it back, and then ends.
+- A horse can't be added or saved while "Fights with" holds text that hasn't been picked, other than spaces. The form stays open, and says to pick the horse or clear the field.
 - If two horses that are booked together turn out to fight, the manager is shown which paddock time has to go. Saving the feud cancels that, and tells the owners.
 - When an edit makes booked time unsafe, only that time is canceled, and a horse keeps any paddock time that it would spend on a ride. Of two new enemies the one that was edited stays in, and in a paddock that has shrunk, the last to arrive. Any horse that's then alone stays in too. The edit is refused if it would cancel more than the manager was shown.
 - Horses and paddocks are never deleted. A horse that has left, or a paddock that's closed, loses its bookings from then on, and they don't come back if that's undone.

@@ -85,30 +85,29 @@ view HorseFields(edit horse: Draft<Horse>, others: List<ListedHorse>) {
     <input type="checkbox" checked={edit @horse.needs_company}/>
     "Panics when alone, and needs company"
   </label>
-  <EnemyPicker
-    enemies={@horse.enemies.value() else []}
-    others={others}
-    on.change={@horse.enemies.set(value)}
-  />
+  <EnemyPicker enemies={edit @horse.enemies} others={others}/>
   <Field label="Note" value={edit @horse.note} placeholder="Rugs, muzzle, hard to catch…"/>
 }
 
-view EnemyPicker(enemies: List<HorseId>, others: List<ListedHorse>, on.change: List<HorseId>) {
+view EnemyPicker(edit enemies: Draft<List<HorseId>>, others: List<ListedHorse>) {
   var typed = ""
+  live picked = @enemies.value() else []
   live matches = others.filter(other => {
     not other.horse.has_left and text_search.contains(other.horse.name, @typed)
   })
 
   fn choose(options: List<combobox.Option>) {
-    on.change(others.filter(other => options.has(as_option(other))).map(other => other.id))
+    @enemies.set(others.filter(other => options.has(as_option(other))).map(other => other.id))
   }
 
   <div class="field">
     <label for="enemies">"Fights with"</label>
     <combobox.MultiSelect
       id="enemies"
+      form-part={edit @enemies}
+      form-problem={if not @typed.is_blank() { "Pick the horse from the list, or clear this field." }}
       placeholder="Type a horse's name"
-      chosen={others.filter(other => enemies.has(other.id)).map(as_option)}
+      chosen={others.filter(other => @picked.has(other.id)).map(as_option)}
       options={@matches.map(as_option)}
       on.search={@typed = value}
       on.change={choose(value)}
