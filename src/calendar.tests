@@ -184,6 +184,53 @@ fn moves_at(tab: BrowserTab, time: Str) -> List<Text> {
   tab.texts(css(".gate-list li")).filter_map(round => Text(try round.strip_prefix(time)))
 }
 
+test "a horse goes in last, once the enemy that's leaving for a ride or the barn is out" {
+  play(() => {
+    Stable { manager, bo, cy, .. } = open_stable()
+    book(bo, turnout(juniper, meadow, 800, 1300))
+    book(bo, ride(juniper, 1000, 1200))
+    book(cy, turnout(duke, meadow, 1000, 1200))
+    book(cy, turnout(biscuit, orchard, 1000, 1100))
+    tab = manager.open_tab("/?day=2027-03-02")
+    expect moves_at(tab, "10am ")
+      == ["Biscuit to Orchard Juniper out on a ride Duke to Meadow, once Juniper is out"]
+    expect moves_at(tab, "12pm ") == ["Duke to the barn Juniper to Meadow, once Duke is out"]
+  })
+}
+
+test "two enemies that swap paddocks each wait for the other" {
+  play(() => {
+    manager = open_stable().manager
+    for (horse, first, second) in [(duke, meadow, orchard), (juniper, orchard, meadow)] {
+      book(manager, turnout(horse, first, 1300, 1600))
+      book(manager, turnout(horse, second, 1600, 1700))
+    }
+
+    expect manager.open_tab("/?day=2027-03-02").texts(css(".gate-list li")) == [
+      "1pm Duke to Meadow Juniper to Orchard",
+      "4pm Duke to Orchard, once Juniper is out Juniper to Meadow, once Duke is out",
+      "5pm Duke to the barn Juniper to the barn",
+    ]
+  })
+}
+
+test "both days name each enemy that's leaving at midnight" {
+  play(() => {
+    manager = open_stable().manager
+    edit_horse(manager, duke, (edit horse) => { horse.enemies = [juniper, biscuit] })
+    for horse in [juniper, biscuit] {
+      book(manager, turnout(horse, meadow, 1800, 2400), date: today)
+    }
+
+    book(manager, turnout(duke, meadow, 0, 700))
+    for address in ["/", "/?day=2027-03-02"] {
+      expect moves_at(manager.open_tab(address), "12am ") == [
+        "Biscuit to the barn Juniper to the barn Duke to Meadow, once Biscuit and Juniper are out",
+      ]
+    }
+  })
+}
+
 test "the keyboard can reach the times and the note of another owner's short ride" {
   play(() => {
     Stable { ann, cy, .. } = open_stable()
