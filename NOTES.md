@@ -20,6 +20,7 @@ Each says what the app does today.
 12. Nothing is ever booked in a paddock during its closure, or for a horse during its rest, even when people act at once.
 13. Setting or lifting a period never changes where any horse is at a minute outside it.
 14. Only a manager can lift a rest that a manager set.
+15. No line at the gates sends a horse into a paddock that its enemy is just leaving, without naming that enemy.
 
 ## Who may do what
 | | Visitor | Owner | Manager |
@@ -82,3 +83,4 @@ Nobody joins without an invitation, since the calendar shows when horses are out
 ## Reading the calendar
 - Every bar's times can be read without hovering, on a phone too. Where a bar is too short for them, they're written below it. So is each warning that a horse is another's only company.
 - In a paddock's lane, a ride is drawn only where it takes the horse out of that paddock, but the times written for it are those of the whole ride.
+- At the gates, a horse that enters a paddock at the minute that enemies leave it, even at midnight, has them all named: "Duke to Meadow, once Juniper is out", or "once Biscuit and Juniper are out". Such lines come after the others for that time, and each group is in order of name.

@@ -32,7 +32,7 @@
 .side-cards:not(:has(*)) { display: none }
 .gate-list { display: grid; gap: 0.35rem; padding: 0; font-size: 0.85rem; list-style: none }
 .gate-list li { display: grid; grid-template-columns: 4.25rem 1fr; margin: 0 }
-.gate-list p { margin: 0 }
+.gate-list p { margin: 0; padding-inline-start: 0.75rem; text-indent: -0.75rem }
 .booking-row { display: flex; align-items: center; gap: 0.5rem; padding-block: 0.2rem; font-size: 0.875rem }
 .booking-row > :first-child { flex: 1; overflow: hidden; text-align: start; text-overflow: ellipsis; white-space: nowrap }
 .booking-row svg { width: 0.85rem; color: var(--muted-foreground) }

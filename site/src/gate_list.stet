@@ -1,10 +1,13 @@
 // The day as a list of moves, for whoever leads the horses in and out.
 import ../../share/booking { Activity, Booking, gate_times }
 import ../../share/clock { Minute, clock_text, minutes_in_day }
-import ../../share/yard { HorseId }
+import ../../share/yard { HorseId, Yard }
 import ../../src/bookings { DaySheet }
 
 data Round { key minute: Minute, moves: List<Text> }
+
+// An end that's none is the barn.
+data Move { horse: HorseId, from: Activity?, to: Activity? }
 
 pub view GateList(sheet: DaySheet) {
   live listed = rounds(sheet)
@@ -29,19 +32,53 @@ fn rounds(sheet: DaySheet) -> List<Round> {
   var found = List<Round>()
   for time in gate_times(sheet.bookings) {
     minute = Minute.of(time) else panic("a booking's times are within its day")
-    moves = sheet.yard.horses.keys().filter_map(horse => move_at(sheet, horse, minute)).sorted()
-    if not moves.is_empty() { found.push(Round { minute, moves }) }
+    moves = sheet.yard.horses.keys().filter_map(horse => move_at(sheet, horse, minute))
+    if not moves.is_empty() {
+      found.push(Round { minute, moves: lines(sheet.yard, moves) })
+    }
   }
 
   found.sorted_by(round => round.minute)
 }
 
-fn move_at(sheet: DaySheet, horse: HorseId, minute: Int) -> Text? {
-  next = activity_at(sheet, horse, minute)
-  if next == activity_at(sheet, horse, minute - 1) { return none }
-  name = sheet.yard.horse_name(horse)
-  match next {
-    some(:turnout(paddock)) => "{name} to {sheet.yard.paddock_name(paddock)}"
+fn move_at(sheet: DaySheet, horse: HorseId, minute: Int) -> Move? {
+  (from, to) = (activity_at(sheet, horse, minute - 1), activity_at(sheet, horse, minute))
+  if from == to { none } else { Move { horse, from, to } }
+}
+
+// A horse that has to wait for an enemy to come out is listed after the rest.
+fn lines(yard: Yard, moves: [Move]) -> List<Text> {
+  var first = List<Text>(), last = List<Text>()
+  for move in moves.sorted_by(it => it.text(yard)) {
+    awaited = moves.filter(other => move.waits_for(other, yard))
+    if awaited.is_empty() {
+      first.push(move.text(yard))
+    } else {
+      names = awaited.map(it => yard.horse_name(it.horse)).sorted()
+      last.push("{move.text(yard)}, {once_out(names)}")
+    }
+  }
+
+  first + last
+}
+
+fn once_out(take names: List<Text>) -> Text {
+  final = names.pop() else panic("there's an enemy to wait for")
+  if names.is_empty() {
+    "once {final} is out"
+  } else {
+    "once {names.join(", ")} and {final} are out"
+  }
+}
+
+fn Move.waits_for(self, other: Move, yard: Yard) -> Bool {
+  @to is some(:turnout(_)) and other.from == @to and yard.are_enemies(@horse, other.horse)
+}
+
+fn Move.text(self, yard: Yard) -> Text {
+  name = yard.horse_name(@horse)
+  match @to {
+    some(:turnout(paddock)) => "{name} to {yard.paddock_name(paddock)}"
     some(:ride) => "{name} out on a ride"
     none => "{name} to the barn"
   }

@@ -2,9 +2,8 @@ import time
 import ../../share/booking { grazers_at }
 import ../../share/clock { Span, StableTime }
 import ../../share/examples {
-  Drawn, at, biscuit, drawn_day, duke, juniper, pepper, small_yard, willow,
+  Drawn, at, biscuit, drawn_day, duke, juniper, meadow, pepper, small_yard, turnout, willow,
 }
-import ../../share/yard { Yard }
 
 // Duke fights with three others, and each feud is noted on just one of the two.
 const feuds = [(duke, juniper), (biscuit, duke), (duke, willow), (pepper, juniper)]
@@ -63,6 +62,12 @@ test "a line names just the enemies that its horse would meet, and comes after t
         == met_at_the_gate(yard, sheet.bookings, horse, minute)
     }
   }
+}
+
+test "three enemies are named in one line" {
+  leaving = [willow, juniper, biscuit].map(horse => turnout(horse, meadow, 900, 1000))
+  expect lines_at(sheet_of(leaving + [turnout(duke, meadow, 1000, 1100)]), at(1000)).last()
+    == "Duke to Meadow, once Biscuit, Juniper and Willow are out"
 }
 
 // What's left within one day, once every booking has been made this much later.
