@@ -1,0 +1,130 @@
+// Scenes in which a favor takes paddock time from its horse.
+import test_tabs { BrowserTab, css }
+import server/scenarios { TestClient, becomes_true, wait }
+import ../share/booking { Booking }
+import ../share/examples { biscuit, duke, juniper, meadow, orchard, ride, turnout, willow }
+import ./booking_dialog { open_tomorrow }
+import ./main { play }
+import ./periods { day }
+import ./requests { ask_for }
+import ./stable { Stable, book, diary, open_stable, stable_with_pair }
+
+with scenarios, test_tabs
+
+pub fn farrier(from: Int, to: Int) -> Booking {
+  Booking { ..turnout(biscuit, meadow, from, to), note: "Farrier" }
+}
+
+fn listed(tab: BrowserTab) -> List<Text> { tab.texts(css(".given-up li")) }
+
+const farriers_hour: List<Text> = ["Tue Mar 2 Meadow, 10am–11am (Farrier)"]
+
+test "the asker's form and the helper's card list what a repeat takes, on the days that use it" {
+  play(() => {
+    Stable { ann, bo, cy, .. } = open_stable()
+    for number in 1..=7 {
+      book(bo, turnout(juniper, orchard, 900, 1500), date: day(number))
+      if number != 4 {
+        book(ann, turnout(willow, orchard, 900, 1500), date: day(number))
+      }
+    }
+
+    for number in [3, 4] { book(cy, farrier(930, 1200), date: day(number)) }
+    asker = open_tomorrow(bo)
+    asker.click("Book a ride for Juniper")
+    asker.type("Repeat", "Daily for a week")
+    asker.click("Biscuit comes for company")
+    expect listed(asker) == ["Thu Mar 4 Meadow, 10am–11am (Farrier)"]
+    asker.click("Ask cy")
+
+    helper = cy.open_tab("/inbox")
+    expect helper.is_visible("Biscuit would give up this paddock time.")
+    expect listed(helper) == ["Thu Mar 4 Meadow, 10am–11am (Farrier)"]
+    helper.click("Yes, go ahead")
+    expect diary(cy, biscuit, date: day(3))
+      == ["Meadow 9:30am–10am", "Orchard 10am–11am", "Meadow 11am–12pm"]
+    expect diary(cy, biscuit, date: day(4)) == ["Meadow 9:30am–12pm"]
+  })
+}
+
+// Cy is booking tomorrow's ride for Duke, who is Willow's only company.
+pub fn cy_books_dukes_ride(stable: Stable) -> BrowserTab {
+  book(stable.cy, turnout(duke, orchard, 900, 1500))
+  book(stable.ann, turnout(willow, orchard, 900, 1500))
+  tab = open_tomorrow(stable.cy)
+  tab.click("Book a ride for Duke")
+  tab
+}
+
+test "the form lists what an owner's own substitute gives up, if it has anything to give up" {
+  is_booked = each(true, false)
+  play(() => {
+    stable = open_stable()
+    if is_booked { book(stable.cy, farrier(1000, 1100)) }
+    tab = cy_books_dukes_ride(stable)
+    expect tab.count(css(".given-up")) == 0
+    tab.click("Biscuit comes for company")
+    expect listed(tab) == if is_booked { farriers_hour } else { [] }
+    expect tab.count(css(".given-up")) == listed(tab).size
+    tab.click("Book it")
+    expect diary(stable.cy, biscuit) == ["Orchard 10am–11am"]
+  })
+}
+
+test "on a slow line, a favor can't be booked before its list has come" {
+  play(() => {
+    stable = open_stable()
+    book(stable.cy, farrier(1000, 1100))
+    tab = cy_books_dukes_ride(stable)
+    tab.set_network(:late_reply(1s), only: "previews/of")
+    tab.click("Biscuit comes for company")
+    expect tab.is_disabled("Book it") and listed(tab) == []
+    expect becomes_true(5s, () => tab.is_enabled("Book it"))
+    expect listed(tab) == farriers_hour
+  })
+}
+
+test "on a slow line, a request can't be agreed to before its list has come" {
+  play(() => {
+    Stable { bo, cy, .. } = stable_with_pair()
+    book(cy, farrier(1000, 1100))
+    _ = ask_for(biscuit, bo)
+    tab = open_tomorrow(cy)
+    tab.set_network(:late_reply(1s), only: "previews/of")
+    tab.click("See the request")
+    expect tab.is_disabled("Yes, go ahead") and listed(tab) == []
+    expect becomes_true(5s, () => tab.is_enabled("Yes, go ahead"))
+    expect listed(tab) == farriers_hour
+  })
+}
+
+test "a save or a yes is refused if the favor's horse has been booked since the list was shown" {
+  button = each("Book it", "Yes, go ahead")
+  play(() => {
+    stable = if button == "Book it" { open_stable() } else { stable_with_pair() }
+    tab = if button == "Book it" { pick_biscuit(stable) } else { ask_about_biscuit(stable) }
+    tab.set_network(:late_request(1s))
+    tab.click(button)
+    book(stable.manager, farrier(1000, 1100))
+    wait(10s)
+    expect diary(stable.cy, biscuit) == ["Meadow 10am–11am"]
+    expect tab.is_visible(unseen) and listed(tab) == farriers_hour
+
+    tab.click(button)
+    expect diary(stable.cy, biscuit) == ["Orchard 10am–11am"]
+  })
+}
+
+const unseen =
+  "This would take away paddock time that you haven't been shown. Check the list, and try again."
+
+fn pick_biscuit(stable: Stable) -> BrowserTab {
+  tab = cy_books_dukes_ride(stable)
+  tab.click("Biscuit comes for company")
+  tab
+}
+
+fn ask_about_biscuit(stable: Stable) -> BrowserTab {
+  _ = ask_for(biscuit, stable.bo)
+  stable.cy.open_tab("/inbox")
+}
