@@ -2,12 +2,18 @@
 import test_tabs { BrowserTab, css }
 import server/scenarios { TestClient, becomes_true, wait }
 import ../share/booking { Booking }
-import ../share/examples { biscuit, duke, juniper, meadow, orchard, ride, turnout, willow }
-import ./booking_dialog { open_tomorrow }
+import ../share/clock { Span, joined }
+import ../share/examples {
+  biscuit, duke, during, juniper, meadow, orchard, ride, small_yard, turnout, willow,
+}
+import ../share/plan { Favor, Plan }
+import ../share/wording
+import ./booking_dialog { open_tomorrow, verdict }
+import ./bookings { HorseDay }
 import ./main { play }
 import ./periods { day }
 import ./requests { ask_for }
-import ./stable { Stable, book, diary, open_stable, stable_with_pair }
+import ./stable { Stable, adding, book, diary, open_stable, stable_with_pair, try_plan }
 
 with scenarios, test_tabs
 
@@ -127,4 +133,81 @@ fn pick_biscuit(stable: Stable) -> BrowserTab {
 fn ask_about_biscuit(stable: Stable) -> BrowserTab {
   _ = ask_for(biscuit, stable.bo)
   stable.cy.open_tab("/inbox")
+}
+
+// ## Drawn weeks
+
+// One of Biscuit's bookings, in whole hours from 8am, on one of the first three days.
+data Pick { day: u8, place: u8, from: u8, length: u8 }
+type Picks = List<Pick> where it.size <= 6
+
+fn Pick.plan(self, note: Str) -> Plan {
+  from = 800 + Int(@from) % 6 * 100
+  to = from + (Int(@length) % 4 + 1) * 100
+  booking = match @place % 6 {
+    0 => ride(biscuit, from, to)
+    1 => turnout(biscuit, orchard, from, to)
+    else => turnout(biscuit, meadow, from, to)
+  }
+
+  adding(Booking { ..booking, note }, date: day(@day % 3 + 1))
+}
+
+fn biscuits_days(person: TestClient) -> List<HorseDay> {
+  person.send(Server.bookings.ahead(biscuit))
+}
+
+// A line for each stretch of each booking that's no longer booked.
+fn lines_for_what_went(before: [HorseDay], after: [HorseDay]) -> List<Text> {
+  var lines = List<Text>()
+  for i, was in before {
+    for booking in was.bookings.sorted_by(it => it.span.from) {
+      var gone = List<Span>()
+      for minute in booking.span.from..booking.span.to {
+        if not after[i].bookings.any(
+          it => it.activity == booking.activity and it.span.covers(minute)
+        ) {
+          gone.push(Span { from: minute, to: minute + 1 })
+        }
+      }
+
+      date = "{["Mon", "Tue", "Wed", "Thu"][i]} {wording.date_text(was.date)}"
+      place = wording.place_text(small_yard(), booking)
+      lines += joined(gone).map(span => "{date} {place}, {span.text()} ({booking.note})")
+    }
+  }
+
+  lines
+}
+
+test "a card lists just the time that its yes then takes, whatever the week holds" (
+  picks: Picks,
+  is_needed_on_day_two: Bool,
+) {
+  set_time_limit(2m)
+  play(() => {
+    Stable { ann, bo, cy, .. } = open_stable()
+    for number in 1..=3 {
+      book(bo, turnout(juniper, orchard, 900, 1500), date: day(number))
+      if number != 2 or is_needed_on_day_two {
+        book(ann, turnout(willow, orchard, 900, 1500), date: day(number))
+      }
+    }
+
+    favor = Favor { horse: biscuit, paddock: orchard, spans: [during(1000, 1200)] }
+    bo.send(
+      Server.requests.ask(Plan { ..adding(ride(juniper, 1000, 1200)), favor, repeat: :week }, "")
+    )
+    for i, pick in picks { _ = try_plan(cy, pick.plan("Note {i}")) }
+    (before, tab) = (biscuits_days(cy), cy.open_tab("/inbox"))
+    if tab.is_disabled("Yes, go ahead") {
+      expect verdict(tab).starts_with("Willow would be alone")
+      return
+    }
+
+    shown = listed(tab)
+    tab.click("Yes, go ahead")
+    expect tab.is_visible("Nothing is waiting for you.")
+    expect shown == lines_for_what_went(before, biscuits_days(cy))
+  })
 }
