@@ -31,6 +31,10 @@ dialog.booking form { max-width: none; grid-template-columns: minmax(0, 1fr) }
 .choice:hover { background: var(--muted) }
 .choice[aria-pressed="true"] { border-color: var(--ring); background: var(--selected); box-shadow: 0 0 0 1px var(--ring) }
 
+.given-up { max-width: none }
+.given-up > div { min-width: 0; overflow-wrap: anywhere }
+.given-up .day-list { max-height: none }
+
 dialog.booking footer > .danger { margin-inline-end: auto }
 
 /* The dialog for a closure or a rest has the same frame. */

@@ -50,7 +50,7 @@ pub fn of(date: time.Date, subject: Subject, before: [Booking], after: [Booking]
 }
 
 // The time that's booked in `day` and not in `other`.
-fn missing(day: [Booking], other: [Booking]) -> List<Booking> {
+pub fn missing(day: [Booking], other: [Booking]) -> List<Booking> {
   claim every slot: Slot {
     is_booked(result, slot) == (is_booked(day, slot) and not is_booked(other, slot))
   }

@@ -1,19 +1,21 @@
 // Scenes in which a favor takes paddock time from its horse.
 import test_tabs { BrowserTab, css }
 import server/scenarios { TestClient, becomes_true, wait }
-import ../share/booking { Booking }
 import ../share/clock { Span, joined }
 import ../share/examples {
   biscuit, duke, during, juniper, meadow, orchard, ride, small_yard, turnout, willow,
 }
-import ../share/plan { Favor, Plan }
+import ../share/plan { Favor }
 import ../share/wording
 import ./booking_dialog { open_tomorrow, verdict }
 import ./bookings { HorseDay }
 import ./main { play }
 import ./periods { day }
+import ./previews
 import ./requests { ask_for }
-import ./stable { Stable, adding, book, diary, open_stable, stable_with_pair, try_plan }
+import ./stable {
+  Stable, adding, book, diary, open_stable, replacing, stable_with_pair, today, try_plan,
+}
 
 with scenarios, test_tabs
 
@@ -74,6 +76,38 @@ test "the form lists what an owner's own substitute gives up, if it has anything
     expect tab.count(css(".given-up")) == listed(tab).size
     tab.click("Book it")
     expect diary(stable.cy, biscuit) == ["Orchard 10am–11am"]
+  })
+}
+
+fn foreseen(person: TestClient, plan: Plan) -> List<Text> {
+  :possible(outcome) = person.send(Server.previews.of(plan)) else panic("it was refused")
+  outcome.given_up.map(
+    it => "{wording.place_text(small_yard(), it.booking)} {it.booking.span.text()}"
+  )
+}
+
+test "time that has passed isn't listed, and nor is time that stays in the same paddock" {
+  play(() => {
+    manager = open_stable().manager
+    for booking in [farrier(900, 1100), turnout(biscuit, orchard, 1100, 1300)] {
+      book(manager, booking, date: today)
+    }
+
+    wait(90m)
+    plan = adding(ride(juniper, 1000, 1200), date: today)
+    favor = Favor { horse: biscuit, paddock: orchard, spans: [during(1000, 1200)] }
+    expect foreseen(manager, Plan { ..plan, favor }) == ["Meadow 10:30am–11am"]
+    expect foreseen(manager, Plan { ..plan, favor: Favor { ..favor, paddock: none } })
+      == ["Meadow 10:30am–11am", "Orchard 11am–12pm"]
+  })
+}
+
+test "a horse that waits in the barn for its own change gives up only time that it had, and would keep" {
+  play(() => {
+    ann = stable_with_pair().ann
+    favor = Favor { horse: willow, paddock: none, spans: [during(1400, 1600)] }
+    later = replacing(turnout(willow, orchard, 900, 1500), turnout(willow, orchard, 1200, 1600))
+    expect foreseen(ann, Plan { ..later, favor }) == ["Orchard 2pm–3pm"]
   })
 }
 

@@ -1,9 +1,11 @@
 // Scenes in a real browser, which check that the calendar can be read without hovering.
 import test_tabs { BoundingBox, BrowserTab, css }
 import server/scenarios
+import ../share/booking { Booking }
 import ../share/examples { biscuit, duke, juniper, meadow, orchard, pepper, ride, turnout }
 import ./booking_dialog { open_tomorrow }
 import ./calendar { style_of }
+import ./favors { cy_books_dukes_ride, farrier }
 import ./main { play }
 import ./stable { Stable, book, open_stable }
 
@@ -116,6 +118,22 @@ test "the dashed bar under a ride is marked and captioned, and the key explains 
     }
 
     expect tab.texts(css(".legend li:has(.covered)")) == ["Paddock time that's all spent on a ride"]
+  })
+}
+
+test "what a favor takes can be read on a phone, just above the button, however long its note" {
+  note = each("Farrier", "W".repeat(60))
+  play(() => {
+    stable = open_stable()
+    book(stable.cy, Booking { ..farrier(1000, 1100), note })
+    tab = cy_books_dukes_ride(stable)
+    tab.resize(320, 640)
+    tab.click("Biscuit comes for company")
+    tab.focus("Book it")
+    line = css(".given-up li", text: "Tue Mar 2 Meadow, 10am–11am ({note})")
+    screen = BoundingBox { x: 0.0, y: 0.0, width: 320.0, height: 640.0 }
+    expect is_inside(tab.bounding_box(line), screen) and not tab.overflows_horizontally(line)
+    expect not tab.bounding_box(line).overlaps(tab.bounding_box(css("dialog footer")))
   })
 }
 

@@ -8,6 +8,7 @@ import ../share/safety { Problem }
 import ./access
 import ./account
 import ./day_edits
+import ./favors { GivenUp }
 import ./planning
 import ./remedies { Situation }
 import ./state { database, State }
@@ -20,6 +21,7 @@ pub data Outcome {
   passed: Minute,
   problems: List<Problem>,
   skips: List<Skip>,
+  given_up: List<GivenUp>,
 }
 
 // A later day on which a repeat can't be done.
@@ -36,15 +38,20 @@ export query of(_user: User, db: State, now: Now, entered: Plan?) -> Preview {
   }
 
   passed = clock.start_on(plan.date)
-  skips = plan.dates()[1..].filter_map(date => {
-    _ = planning.safe_outcome_on(date, yard, db.bookings_on(date), plan, clock) catch refusal {
-      return Skip { date, reason: refusal.message }
+  var skips = List<Skip>()
+  var given_up = favors.given_up(plan, plan.date, db.bookings_on(plan.date), bookings)
+  for date in plan.dates()[1..] {
+    before = db.bookings_on(date)
+    after = planning.safe_outcome_on(date, yard, before, plan, clock) catch refusal {
+      skips.push(Skip { date, reason: refusal.message })
+      continue
     }
 
-    none
-  })
+    given_up += favors.given_up(plan, date, before, after)
+  }
 
-  :possible(Outcome { problems: safety.problems(yard, bookings, passed), bookings, passed, skips })
+  problems = safety.problems(yard, bookings, passed)
+  :possible(Outcome { bookings, passed, problems, skips, given_up })
 }
 
 // `owner_to_ask` is the name of whoever has to agree, if that isn't the user.

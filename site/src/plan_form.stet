@@ -9,6 +9,7 @@ import ../../share/yard { Note, Yard }
 import ../../src/bookings
 import ../../src/previews { Suggestion }
 import ../../src/requests
+import ./given_up_list { GivenUpList, given_up_in }
 import ./plan_preview { PlanPreview, is_safe }
 import ./suggestion_list { SuggestionList }
 
@@ -32,12 +33,14 @@ pub view PlanForm(
   live plan = wanted.map(base => Plan { ..base, favor: @chosen?.plan.favor })
   live latest = Server.previews.of(@plan)
   live preview = calls.keep_previous(@latest)
+  live given_up = given_up_in(@preview.value)
 
   // While a preview is on its way the button stays on, since the server checks again anyway. But
-  // the server would save a favor that's no longer needed, so that has to have been offered anew.
+  // the server would save a favor that's no longer needed, so that has to have been offered anew,
+  // and what it takes has to have been listed.
   live is_blocked = @plan is none
     or (@latest is some(outcome) and not is_safe(outcome))
-    or (@chosen is not none and @suggestions.is_stale)
+    or (@chosen is not none and (@suggestions.is_stale or @latest is none))
 
   fn send() {
     ready = copy (@plan else return)
@@ -75,6 +78,7 @@ pub view PlanForm(
         on.move={on.move(value)}
       />
     }
+    if @chosen is not none { <GivenUpList yard={yard} listed={@given_up}/> }
     if @chosen?.owner_to_ask is some(owner) {
       <label>
         "A word to {owner}"

@@ -6,10 +6,12 @@ import ../../share/wording
 import ../../share/yard { Yard }
 import ../../src/previews
 import ../../src/requests { Listed }
+import ./given_up_list { GivenUpList, given_up_in }
 import ./plan_preview { PlanPreview, is_safe }
 
 pub view RequestCard(yard: Yard, request: Listed) {
   live preview = Server.previews.of(request.plan)
+  live given_up = given_up_in(@preview)
 
   fn agree() {
     await Server.requests.agree(request.id)
@@ -40,13 +42,14 @@ pub view RequestCard(yard: Yard, request: Listed) {
     if @preview is some(outcome) {
       <div class="stack preview"><PlanPreview yard={yard} plan={plan} preview={outcome}/></div>
     }
+    <GivenUpList yard={yard} listed={@given_up}/>
     <div class="row">
       if request.part is :asker {
         <button on.click={await Server.requests.withdraw(request.id)}>"Withdraw"</button>
       } else {
         <button
           class="primary"
-          disabled={@preview is some(outcome) and not is_safe(outcome)}
+          disabled={@preview is not some(outcome) or not is_safe(outcome)}
           on.click={await agree()}
         >
           "Yes, go ahead"

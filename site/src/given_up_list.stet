@@ -1,0 +1,31 @@
+// Warns of the paddock time that a favor would take from its horse.
+import icons { Icon }
+import ../../share/wording
+import ../../share/yard { Yard }
+import ../../src/favors { GivenUp }
+import ../../src/previews { Preview }
+import ./day_picker { short_date }
+
+pub view GivenUpList(yard: Yard, listed: List<GivenUp>) {
+  horse = listed.first()?.booking.horse else return
+
+  <div class="alert warning given-up" role="status">
+    <Icon name={icons.triangle_alert}/>
+    <div>
+      <p>"{yard.horse_name(horse)} would give up this paddock time."</p>
+      <ul class="day-list">
+        for i, it in listed key i {
+          <li>
+            <strong>{short_date(it.date)}</strong>
+            " {wording.place_text(yard, it.booking)}, {it.booking.span.text()}"
+            if not it.booking.note.is_blank() { " ({it.booking.note})" }
+          </li>
+        }
+      </ul>
+    </div>
+  </div>
+}
+
+pub fn given_up_in(preview: Preview?) -> List<GivenUp> {
+  if preview is some(:possible(outcome)) { outcome.given_up } else { [] }
+}
