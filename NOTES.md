@@ -52,7 +52,7 @@ Nobody joins without an invitation, since the calendar shows when horses are out
 - Suggestions are up to three substitutes, the nearest earlier and later quarter hours between 6am and 9pm, up to two other paddocks, and keeping a horse in the barn. Substitutes that need no asking come first, and then those that are in the barn. An enemy of the horse that's leaving is never suggested, and nor is paddock time that the horse would spend wholly in the barn or on a ride.
 - While someone is disabled or hasn't accepted their invitation, an owner is offered nothing that needs their yes, and the next substitute takes that place. A new request to them is refused. Managers are still offered those horses, and can answer the requests that were already waiting.
 - A yes saves the asker's own half along with the favor, since a horse would be alone or a paddock too full in between.
-- The booking form and a request's card list, by day, the paddock time that the favor's horse would give up, with its paddock, times and note. They leave out time that has passed or stays in the same paddock, and days on which the favor isn't used. If the favor is for the booking's own horse, they also leave out time that it never had, or that the change itself lets go. The button waits for the list.
+- The booking form and a request's card list, by day, the paddock time that the favor's horse would give up, with its paddock, times and note. They leave out time that has passed or stays in the same paddock, and days on which the favor isn't used. If the favor is for the booking's own horse, they also leave out time that it never had, or that the change itself lets go. The button waits for the list, and the save or the yes is refused if it would take more than was listed.
 - A request holds nothing, and is checked again when it's agreed to. It goes after its first day or if the asker is disabled, and can't be agreed to once their horse has a new owner. An owner can have ten waiting, and can make 50 in a day, counting any that they withdraw.
 - A request ends for good as soon as anyone's save, yes or rest, or a manager's edit or closure, makes the asker's own half impossible on its first day: the booking that it would change has been changed or canceled, or another of the horse's rides overlaps what's still to come of the ride that it would add, or likewise for paddock time. Its two owners get news of that, even if it's their own doing, but no mail. The news doesn't say who else was asked. If the horse that was asked for has a new owner, it goes to them, as the request did.
 - Any other request waits, even if a period stands in its way, and a yes works again once that's lifted. Requests aren't swept at an upgrade, so one that an earlier release left impossible waits until a change would bring it back, and then ends.

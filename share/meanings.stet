@@ -76,11 +76,12 @@ pub spec fn is_lent(horse: HorseId, spans: [Span], slot: Slot) -> Bool {
     and any span in spans { includes(span, slot.minute) }
 }
 
-// The favor's horse had this minute and has lost it, and not because the change itself let it go.
+// The favor's horse had this minute in a paddock and has lost it, and not because the change itself let it go.
 pub spec fn is_taken_by_favor(plan: Plan, before: [Booking], after: [Booking], slot: Slot) -> Bool {
   is_let_go = (plan.change.removed is some(removed) and books(removed, slot))
     and not (plan.change.added is some(added) and books(added, slot))
   slot.horse == plan.favor?.horse
+    and slot.activity is not :ride
     and is_booked(before, slot)
     and not is_booked(after, slot)
     and not is_let_go

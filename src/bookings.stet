@@ -10,6 +10,7 @@ import ../share/yard { HorseId, Yard }
 import ./access
 import ./account
 import ./endings
+import ./favors { GivenUp }
 import ./news
 import ./planning
 import ./rules
@@ -62,9 +63,17 @@ export query ahead(_user: User, db: State, now: Now, horse: HorseId) -> List<Hor
   })
 }
 
-// Returns the days on which a repeat had to be skipped.
+// `shown` is the time that the user was told its favor would take. Returns the days on which a
+// repeat had to be skipped.
 // allow(mass-assignment): `access` checks whose horse it is, and the rest is the caller's to choose.
-export mutation save(user: User, edit db: State, edit tx: Tx, plan: Plan) -> List<time.Date> {
+export mutation save(
+  user: User,
+  edit db: State,
+  edit tx: Tx,
+  plan: Plan,
+  shown: List<GivenUp> = [],
+) -> List<time.Date> {
+  claim if succeeds { favors.lists_all_taken(shown, plan, old db.days, db.days) }
   claim if succeeds {
     planning.is_saved(plan, result, db.clock(tx.now), old db.days, db.days)
   }
@@ -80,6 +89,7 @@ export mutation save(user: User, edit db: State, edit tx: Tx, plan: Plan) -> Lis
   access.check_may_carry_out(user, yard, plan)
   before = copy db.days
   skipped = planning.carry_out(edit db.days, yard, plan, db.clock(tx.now))
+  favors.check_were_shown(plan, before, db.days, shown)
   endings.after_change(edit db, edit tx, before)
 
   // This is what `State.rules` asks of an owner's save.

@@ -16,9 +16,11 @@ import ./bookings
 import ./paddocks
 import ./planning
 import ./recalls
+import ./favors { GivenUp, unseen }
 import ./four_owners { Owners, four_owners }
 import ./main { play }
 import ./repeats { march }
+import ./previews
 import ./requests { ask_for, gone, news_for, ride_covered_by, seen_by, try_to_agree }
 import ./stable { adding, book, canceling, diary, today, tomorrow, try_plan }
 
@@ -219,6 +221,11 @@ fn is_overtaken(plan: Plan, db: State, minute_now: Int) -> Bool {
   false
 }
 
+fn given_up_by(plan: Plan, db: State, now: Moment) -> List<GivenUp> {
+  :possible(outcome) = previews.of(backend.fake_user("bo"), db, now, plan) else return []
+  outcome.given_up
+}
+
 test "just the requests that the model says are ended, and each is news once" (steps: Steps) {
   var db = State {}, waiting = Map<Text, Plan>(), minute = 12 * 60, ended = 0
   yard = small_yard()
@@ -244,13 +251,34 @@ test "just the requests that the model says are ended, and each is news once" (s
         plan = step.plan(db) else continue
         owner = yard.owner_of(plan.change.horse) else never
         var tx = saved_state.fake_tx(owner, now)
-        _ = bookings.save(backend.fake_user(owner), edit db, edit tx, plan) catch _ { continue }
+        shown = given_up_by(plan, db, now)
+        _ = bookings.save(
+          backend.fake_user(owner),
+          edit db,
+          edit tx,
+          plan,
+          shown: shown,
+        ) catch refusal {
+          expect "{refusal}" != unseen
+          continue
+        }
       }
       :agree => {
         id = waiting.keys().get(step.other.horse % max(waiting.size, 1)) else continue
         helper = yard.owner_of(waiting.get(id)?.favor?.horse else never) else never
         var tx = saved_state.fake_tx(helper, now)
-        requests.agree(backend.fake_user(helper), edit db, edit tx, id) catch _ { continue }
+        shown = given_up_by(waiting.get(id) else never, db, now)
+        requests.agree(
+          backend.fake_user(helper),
+          edit db,
+          edit tx,
+          id,
+          shown: shown,
+        ) catch refusal {
+          expect "{refusal}" != unseen
+          continue
+        }
+
         _ = waiting.swap_remove(id)
       }
     }

@@ -11,10 +11,10 @@ import ./booking_dialog { open_tomorrow, verdict }
 import ./bookings { HorseDay }
 import ./main { play }
 import ./periods { day }
-import ./previews
-import ./requests { ask_for }
+import ./requests { ask_for, seen_by }
 import ./stable {
-  Stable, adding, book, diary, open_stable, replacing, stable_with_pair, today, try_plan,
+  Stable, adding, book, diary, given_up_by, open_stable, replacing, stable_with_pair, today,
+  try_plan,
 }
 
 with scenarios, test_tabs
@@ -80,10 +80,7 @@ test "the form lists what an owner's own substitute gives up, if it has anything
 }
 
 fn foreseen(person: TestClient, plan: Plan) -> List<Text> {
-  :possible(outcome) = person.send(Server.previews.of(plan)) else panic("it was refused")
-  outcome.given_up.map(
-    it => "{wording.place_text(small_yard(), it.booking)} {it.booking.span.text()}"
-  )
+  given_up_by(person, plan).map(it => "{small_yard().paddock_name(it.paddock)} {it.span.text()}")
 }
 
 test "time that has passed isn't listed, and nor is time that stays in the same paddock" {
@@ -155,7 +152,7 @@ test "a save or a yes is refused if the favor's horse has been booked since the 
   })
 }
 
-const unseen =
+pub const unseen =
   "This would take away paddock time that you haven't been shown. Check the list, and try again."
 
 fn pick_biscuit(stable: Stable) -> BrowserTab {
@@ -167,6 +164,31 @@ fn pick_biscuit(stable: Stable) -> BrowserTab {
 fn ask_about_biscuit(stable: Stable) -> BrowserTab {
   _ = ask_for(biscuit, stable.bo)
   stable.cy.open_tab("/inbox")
+}
+
+test "a yes may take less than was listed, but no other minute, day, paddock or note" {
+  taken = GivenUp { date: day(1), paddock: meadow, span: during(1000, 1100), note: "Farrier" }
+  (shown, is_enough) = each(
+    (taken, true),
+    (GivenUp { ..taken, span: during(900, 1200) }, true),
+    (GivenUp { ..taken, span: during(1001, 1100) }, false),
+    (GivenUp { ..taken, span: during(1000, 1059) }, false),
+    (GivenUp { ..taken, date: day(2) }, false),
+    (GivenUp { ..taken, paddock: orchard }, false),
+    (GivenUp { ..taken, note: "" }, false),
+  )
+  play(() => {
+    Stable { bo, cy, .. } = stable_with_pair()
+    book(cy, farrier(930, 1200))
+    yes = Server.requests.agree(ask_for(biscuit, bo), shown: [shown])
+    if is_enough {
+      cy.send(yes)
+      expect diary(cy, biscuit).has("Orchard 10am–11am")
+    } else {
+      expect cy.send(yes) fails e and e.message == unseen
+      expect diary(cy, biscuit) == ["Meadow 9:30am–12pm"] and seen_by(cy).size == 1
+    }
+  })
 }
 
 // ## Drawn weeks

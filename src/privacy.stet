@@ -12,6 +12,7 @@ import ../share/yard { HorseId, Yard }
 import ./account
 import ./bookings
 import ./clearing { Proposal }
+import ./favors { GivenUp }
 import ./horses
 import ./paddocks
 import ./periods
@@ -91,12 +92,12 @@ pub fn requests_and_news_change_no_reply(
   proof_only(identical(before, after))
 }
 
-pub type Answer = agree | decline | withdraw
+pub type Answer = agree(List<GivenUp>) | decline | withdraw
 
 // allow(lost-edit): only the reply matters.
 fn reply_to_answer(take db: State, user: User, take tx: Tx, id: Text, answer: Answer) -> Reply {
   match answer {
-    :agree => requests.agree(user, edit db, edit tx, id)
+    :agree(shown) => requests.agree(user, edit db, edit tx, id, shown: shown)
     :decline => requests.decline(user, edit db, edit tx, id)
     :withdraw => requests.withdraw(user, edit db, id)
   } catch failure {

@@ -11,6 +11,7 @@ import ./access
 import ./account
 import ./alerts
 import ./endings
+import ./favors { GivenUp }
 import ./news
 import ./planning
 import ./rules
@@ -114,8 +115,21 @@ export mutation withdraw(user: User, edit db: State, id: Text) {
   db.requests.remove(id)
 }
 
-// A request is never edited, so its id is enough to say what's being agreed to.
-export mutation agree(user: User, edit db: State, edit tx: Tx, id: Text) {
+// A request is never edited, so its id is enough to say what's being agreed to. `shown` is the
+// time that the user was told its favor would take.
+export mutation agree(
+  user: User,
+  edit db: State,
+  edit tx: Tx,
+  id: Text,
+  shown: List<GivenUp> = [],
+) {
+  claim if succeeds {
+    (old db).requests.row(id) is some(stored)
+      and plan_in(stored) is some(asked)
+      and favors.lists_all_taken(shown, asked, old db.days, db.days)
+  }
+
   claim if succeeds {
     (old db).requests.row(id) is some(stored)
       and plan_in(stored) is some(asked)
@@ -144,6 +158,7 @@ export mutation agree(user: User, edit db: State, edit tx: Tx, id: Text) {
   clock = db.clock(tx.now)
   before = copy db.days
   skipped = planning.carry_out(edit db.days, yard, plan, clock)
+  favors.check_were_shown(plan, before, db.days, shown)
 
   // This is what lets `State.rules` allow a change to the asker's horse.
   prove every date: time.Date {

@@ -10,9 +10,11 @@ import ../share/wording
 import ../share/yard { Horse, HorseId }
 import ./account { signed_in }
 import ./bookings
+import ./favors { GivenUp }
 import ./horses
 import ./paddocks
 import ./people { invited }
+import ./previews
 
 pub const today = time.Date { year: 2027, month: 3, day: 1 }
 pub const tomorrow = time.Date { year: 2027, month: 3, day: 2 }
@@ -63,8 +65,15 @@ pub fn book(person: TestClient, booking: Booking, date: time.Date = tomorrow) {
 
 // Returns "saved", or else what the person is told.
 pub fn try_plan(person: TestClient, plan: Plan) -> Text {
-  _ = person.send(Server.bookings.save(plan)) catch refusal { return refusal.message }
+  shown = if plan.favor is none { [] } else { given_up_by(person, plan) }
+  _ = person.send(Server.bookings.save(plan, shown: shown)) catch refusal { return refusal.message }
   "saved"
+}
+
+// The time that the page would list for a plan's favor.
+pub fn given_up_by(person: TestClient, plan: Plan) -> List<GivenUp> {
+  :possible(outcome) = person.send(Server.previews.of(plan)) else return []
+  outcome.given_up
 }
 
 // A horse's bookings, earliest first, such as "Orchard 9am–3pm".

@@ -1,14 +1,11 @@
 // Warns of the paddock time that a favor would take from its horse.
 import icons { Icon }
-import ../../share/wording
-import ../../share/yard { Yard }
+import ../../share/yard { HorseId, Yard }
 import ../../src/favors { GivenUp }
 import ../../src/previews { Preview }
 import ./day_picker { short_date }
 
-pub view GivenUpList(yard: Yard, listed: List<GivenUp>) {
-  horse = listed.first()?.booking.horse else return
-
+pub view GivenUpList(yard: Yard, horse: HorseId, listed: List<GivenUp>) {
   <div class="alert warning given-up" role="status">
     <Icon name={icons.triangle_alert}/>
     <div>
@@ -17,8 +14,8 @@ pub view GivenUpList(yard: Yard, listed: List<GivenUp>) {
         for i, it in listed key i {
           <li>
             <strong>{short_date(it.date)}</strong>
-            " {wording.place_text(yard, it.booking)}, {it.booking.span.text()}"
-            if not it.booking.note.is_blank() { " ({it.booking.note})" }
+            " {yard.paddock_name(it.paddock)}, {it.span.text()}"
+            if not it.note.is_blank() { " ({it.note})" }
           </li>
         }
       </ul>

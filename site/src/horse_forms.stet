@@ -105,7 +105,9 @@ view EnemyPicker(edit enemies: Draft<List<HorseId>>, others: List<ListedHorse>) 
     <combobox.MultiSelect
       id="enemies"
       form-part={edit @enemies}
-      form-problem={if not @typed.is_blank() { "Pick the horse from the list, or clear this field." }}
+      form-problem={
+        if not @typed.is_blank() { "Pick the horse from the list, or clear this field." }
+      }
       placeholder="Type a horse's name"
       chosen={others.filter(other => @picked.has(other.id)).map(as_option)}
       options={@matches.map(as_option)}

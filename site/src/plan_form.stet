@@ -51,7 +51,7 @@ pub view PlanForm(
       )
       toasts.show("{owner} has been asked. Nothing changes until they agree.")
     } else {
-      skipped = await Server.bookings.save(ready)
+      skipped = await Server.bookings.save(ready, shown: @given_up)
       toasts.show(done_text(ready, skipped.size), kind: :success)
     }
 
@@ -78,7 +78,11 @@ pub view PlanForm(
         on.move={on.move(value)}
       />
     }
-    if @chosen is not none { <GivenUpList yard={yard} listed={@given_up}/> }
+    if @chosen?.plan.favor is some(asked) and not @given_up.is_empty() {
+      <div class="preview" class.is-stale={@preview.is_stale}>
+        <GivenUpList yard={yard} horse={asked.horse} listed={@given_up}/>
+      </div>
+    }
     if @chosen?.owner_to_ask is some(owner) {
       <label>
         "A word to {owner}"

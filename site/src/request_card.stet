@@ -14,7 +14,7 @@ pub view RequestCard(yard: Yard, request: Listed) {
   live given_up = given_up_in(@preview)
 
   fn agree() {
-    await Server.requests.agree(request.id)
+    await Server.requests.agree(request.id, shown: @given_up)
     toasts.show("It's saved, and {request.asker} has been told.", kind: :success)
   }
 
@@ -42,7 +42,9 @@ pub view RequestCard(yard: Yard, request: Listed) {
     if @preview is some(outcome) {
       <div class="stack preview"><PlanPreview yard={yard} plan={plan} preview={outcome}/></div>
     }
-    <GivenUpList yard={yard} listed={@given_up}/>
+    if plan.favor is some(favor) and not @given_up.is_empty() {
+      <GivenUpList yard={yard} horse={favor.horse} listed={@given_up}/>
+    }
     <div class="row">
       if request.part is :asker {
         <button on.click={await Server.requests.withdraw(request.id)}>"Withdraw"</button>
