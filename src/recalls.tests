@@ -1,7 +1,9 @@
 import tasks
-import test_tabs { css, role }
-import server/scenarios
-import ../share/examples { biscuit, duke, juniper, meadow, orchard, small_yard, turnout, willow }
+import test_tabs { BrowserTab, css, role }
+import server/scenarios { TestClient }
+import ../share/examples {
+  biscuit, duke, juniper, meadow, orchard, ride, small_yard, turnout, willow,
+}
 import ./alerts { mail_to }
 import ./horses
 import ./main { play }
@@ -53,6 +55,54 @@ test "closing a paddock cancels its time from now on" with test_tabs {
       "Because of a change to Orchard, Juniper is no longer booked 10:05am–12pm, and loses time on 1 later day.",
     ]
     expect try_plan(bo, adding(turnout(juniper, orchard, 1600, 1700))) == "Orchard is closed."
+  })
+}
+
+// Returns the manager's form, with the Orchard changed to hold fewer.
+fn shrinking_the_orchard(manager: TestClient, capacity: Int) -> BrowserTab {
+  tab = manager.open_tab("/paddocks")
+  tab.click("Edit Orchard")
+  tab.type("Most horses at once", "{capacity}")
+  tab
+}
+
+test "a paddock that shrinks keeps the horses whose bookings run on from earlier" with test_tabs {
+  play(() => {
+    manager = open_stable().manager
+    for horse in [juniper, willow] {
+      book(manager, turnout(horse, orchard, 800, 1200))
+      book(manager, turnout(horse, orchard, 1200, 1600))
+    }
+
+    book(manager, turnout(biscuit, orchard, 1000, 1600))
+    tab = shrinking_the_orchard(manager, 2)
+    expect tab.texts(css(".recalls li")) == ["Biscuit Tue Mar 2, 10am–4pm"]
+    tab.click("Save and tell the owners")
+    expect diary(manager, biscuit) == []
+    for horse in [juniper, willow] {
+      expect diary(manager, horse) == ["Orchard 8am–12pm", "Orchard 12pm–4pm"]
+    }
+  })
+}
+
+test "a horse arrives when its ride ends, and on a tie the newer horse stays in" with test_tabs {
+  play(() => {
+    (manager, second_day) = (open_stable().manager, tomorrow.plus_days(1) else never)
+    book(manager, turnout(juniper, orchard, 800, 1600))
+    book(manager, ride(juniper, 800, 1200))
+    book(manager, turnout(biscuit, orchard, 1000, 1600))
+    for horse in [biscuit, juniper] {
+      book(manager, turnout(horse, orchard, 800, 1600), date: second_day)
+    }
+
+    tab = shrinking_the_orchard(manager, 1)
+    expect tab.texts(css(".recalls li"))
+      == ["Juniper Tue Mar 2, 12pm–4pm", "Biscuit Wed Mar 3, 8am–4pm"]
+    tab.click("Save and tell the owners")
+    expect diary(manager, juniper) == ["Orchard 8am–12pm", "Ride 8am–12pm"]
+    expect diary(manager, biscuit) == ["Orchard 10am–4pm"]
+    expect diary(manager, juniper, date: second_day) == ["Orchard 8am–4pm"]
+    expect diary(manager, biscuit, date: second_day) == []
   })
 }
 
