@@ -79,3 +79,31 @@ test "settling takes a horse's time only where its paddock wasn't safe, and leav
     }
   }
 }
+
+// The first minute of the stay that a horse is on, found by walking back through the day.
+fn arrival(day: [Booking], grazer: Grazer, minute: Int) -> Int {
+  var first = minute
+  while grazers_at(day, first - 1).has(grazer) { first -= 1 }
+  first
+}
+
+test "at each minute, a paddock that has shrunk keeps those that have been in it longest" (
+  drawn: List<Drawn>,
+  offset: u8,
+  size: u8,
+) {
+  var yard = yard_where(duke, (edit horse) => { horse.enemies = [] })
+  capacity = Int(size % 3 + 1)
+  for id in [orchard, meadow] { yard.paddocks[id] = yard.Paddock { name: "Small", capacity } }
+  (before, start) = (drawn_day(drawn), at(1200) + offset % 8)
+  after = settle(yard, before, start, none).bookings
+  for minute in start..at(1220) {
+    for paddock in [orchard, meadow] {
+      var herd = grazers_at(before, minute).filter(it => it.paddock == paddock)
+      herd.sort_by(it => (arrival(before, it, minute), Int(it.horse)))
+      herd.truncate(capacity)
+      if herd is [only] and (only.horse == willow or only.horse == pepper) { herd.clear() }
+      expect Set.of(grazers_at(after, minute).filter(it => it.paddock == paddock)) == Set.of(herd)
+    }
+  }
+}
