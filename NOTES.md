@@ -59,6 +59,7 @@ Nobody joins without an invitation, since the calendar shows when horses are out
 - A horse can't be added or saved while "Fights with" holds text that hasn't been picked, other than spaces. The form stays open, and says to pick the horse or clear the field.
 - If two horses that are booked together turn out to fight, the manager is shown which paddock time has to go. Saving the feud cancels that, and tells the owners.
 - When an edit makes booked time unsafe, only that time is canceled, and a horse keeps any paddock time that it would spend on a ride. Of two new enemies the one that was edited stays in, and in a paddock that has shrunk, the last to arrive. Any horse that's then alone stays in too. The edit is refused if it would cancel more than the manager was shown.
+- A horse arrives when its unbroken stay in that paddock begins that day, as booked before the edit. So back-to-back bookings are one stay, and coming from a ride begins a new one. On a tie, the horse that was added to the stable later stays in.
 - Horses and paddocks are never deleted. A horse that has left, or a paddock that's closed, loses its bookings from then on, and they don't come back if that's undone.
 - No two paddocks share a name, and nor do two horses that are still at the stable. Capitals, and spaces at either end, don't count.
 - People's names are compared in the same way, and one stays taken while its holder is invited or disabled. People who already share a name keep it, and can change its capitals or be invited again under it. A new ADMIN_EMAIL adds a manager called "Manager", even if someone has that name.

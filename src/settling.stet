@@ -59,11 +59,15 @@ fn without_void_bookings(yard: Yard, bookings: [Booking], start: Minute) -> Sett
 fn cures(yard: Yard, bookings: [Booking], start: Minute, edited: HorseId?) -> List<Loss> {
   claim every loss in result { loss.span.from >= start }
 
-  by_arrival = bookings.sorted_by(it => it.span.from)
-  var losses = List<Loss>(), latest = Map<HorseId, Int>()
-  for span in safety.steady_spans(bookings, start) {
+  var losses = List<Loss>(), latest = Map<HorseId, Int>(), arrivals = Map<Grazer, Minute>()
+
+  // This begins at midnight, since a stay may have begun before `start`.
+  for steady in safety.steady_spans(bookings, 0) {
+    grazers = grazers_at(bookings, steady.from)
+    arrivals = Map.of(grazers, it => (it, arrivals.get(it) else steady.from))
+    span = Span.between(max(steady.from, start), steady.to) else continue
     var herds = Map<PaddockId, List<Grazer>>()
-    for grazer in grazers_at(by_arrival, span.from) {
+    for grazer in in_order_of_arrival(arrivals) {
       herds.get_or_insert(grazer.paddock, []).push(grazer)
     }
 
@@ -78,6 +82,12 @@ fn cures(yard: Yard, bookings: [Booking], start: Minute, edited: HorseId?) -> Li
   }
 
   losses
+}
+
+// On a tie, the horse that was added to the stable later comes later.
+fn in_order_of_arrival(arrivals: Map<Grazer, Minute>) -> List<Grazer> {
+  timed = arrivals.map((grazer, minute) => (minute, grazer))
+  timed.sorted_by(((minute, grazer)) => (minute, grazer.horse)).map(((_, grazer)) => grazer)
 }
 
 // Takes horses out of one paddock until the rest are safe, since bringing one in can leave another
