@@ -1,9 +1,11 @@
 import test_tabs { css }
 import server/scenarios { TestClient, wait }
-import ../share/examples { biscuit, juniper, meadow, ride, turnout }
+import ../share/examples { biscuit, duke, juniper, meadow, orchard, ride, turnout }
+import ../share/period { Subject }
 import ./account { signed_in }
 import ./main { play }
 import ./people { invited }
+import ./periods { lasting, periods_on, put }
 import ./stable {
   Stable, adding, book, canceling, diary, edit_horse, open_stable, today, tomorrow, try_plan,
 }
@@ -102,5 +104,49 @@ test "the clock can't be moved across a booking on the other side of midnight" {
     wait(22h)
     book(bo, ride(juniper, 0, 30), date: tomorrow.plus_days(1) else never)
     expect try_zone(manager, "Europe/Athens").contains("Mar 3, 12am–12:30am")
+  })
+}
+
+test "the clock can't be put back across a rest or a closure, even once that has been lifted" {
+  (subject, name, shown, booking) = each(
+    (Subject.horse(duke), "Duke's stall rest", "Duke is on stall rest", ride(duke, 1900, 2000)),
+    (
+      Subject.paddock(orchard),
+      "Orchard's closure",
+      "Orchard is closed",
+      turnout(duke, orchard, 1900, 2000),
+    ),
+  )
+  play(() => {
+    Stable { manager, cy, .. } = open_stable()
+    wait(3h)
+    id = put(manager, lasting(subject, (0, 1700), (0, 2000)))
+    _ = put(manager, lasting(:paddock(meadow), (7, 0), (7, 2400)))
+    wait(7h)
+    expect try_zone(manager, "America/Sao_Paulo")
+      == "That would move the clock across {name} on Mar 1, 5pm–8pm. Set it when there's no closure or rest between the old time and the new."
+    manager.send(Server.periods.lift(id))
+    expect try_zone(manager, "America/Sao_Paulo").contains("{name} on Mar 1, 5pm–7pm.")
+    wait(179m)
+    expect try_zone(manager, "America/Sao_Paulo").contains(name)
+
+    wait(1m)
+    expect try_zone(manager, "America/Sao_Paulo") == "set"
+    expect manager.send(Server.time_zone.current()).now
+      == StableTime { date: today, minute: 19 * 60 }
+    expect periods_on(cy, 0) == ["{shown}, 5pm–7pm"]
+    book(cy, booking, date: today)
+  })
+}
+
+test "the clock can be put forward as far as a rest, and during one only to the same time" {
+  play(() => {
+    manager = open_stable().manager
+    _ = put(manager, lasting(:horse(duke), (0, 1000), (30, 2400)))
+    expect try_zone(manager, "Europe/Athens").contains("Duke's stall rest from 10am on Mar 1")
+    expect try_zone(manager, "Europe/Berlin") == "set" and try_zone(manager, "UTC") == "set"
+    wait(24h)
+    expect try_zone(manager, "Europe/Berlin").contains("Duke's stall rest")
+    expect try_zone(manager, "Europe/London") == "set"
   })
 }
