@@ -2,7 +2,7 @@
 // day is proved against it, so it mustn't call that code.
 import time
 import ./booking { Activity, Booking }
-import ./clock { Span }
+import ./clock { Span, StableTime }
 import ./period { Period, Subject }
 import ./plan { Change, Favor, Plan }
 import ./yard { HorseId, Yard }
@@ -146,6 +146,24 @@ pub spec fn has_same_past(before: [Booking], was_start: Int, after: [Booking], s
     (slot.minute < was_start and is_booked(before, slot))
       == (slot.minute < start and is_booked(after, slot))
   }
+}
+
+// The same for a closure or a rest, which is none before it's set and once it has been removed. If
+// any of it has passed, it keeps its subject and its reason too.
+pub spec fn has_same_past_period(before: Period?, was: StableTime, after: Period?, now: StableTime) -> Bool {
+  every date: time.Date {
+    every minute: Int {
+      if has_passed(before, was, date, minute) {
+        has_passed(after, now, date, minute) and after?.subject == before?.subject and after?.reason == before?.reason
+      } else {
+        not has_passed(after, now, date, minute)
+      }
+    }
+  }
+}
+
+spec fn has_passed(period: Period?, now: StableTime, date: time.Date, minute: Int) -> Bool {
+  period is some(it) and is_within(it, date, minute) and minute < now.start_on(date)
 }
 
 // Each booking that's over is still there, with the same times and the same note.

@@ -111,6 +111,13 @@ pub fn clocks_agree(days: DayTable, a: StableTime, b: StableTime) -> Bool {
   })
 }
 
+// The part of a closure or a rest that has passed, if any has.
+pub fn past_part(row: Period?, now: StableTime) -> Period? {
+  period = try row
+  if not period.from.is_before(now) { return none }
+  if period.is_over(now) { period } else { Period { ..period, to: now } }
+}
+
 fn history(bookings: [Booking], until: Minute) -> List<(HorseId, Activity, Minute, Minute)> {
   begun = bookings.filter(it => it.span.from < until)
   begun.map(it => (it.horse, it.activity, it.span.from, min(it.span.to, until)))

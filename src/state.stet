@@ -225,6 +225,19 @@ pub State is saved_state.Stored {
       zone == before.zone or rules.clocks_agree(before.days, before.clock(tx.now), now)
     tx.guard_rule("the clock isn't moved across booked time", crosses_nothing)
 
+    keeps_past_periods = periods.all_changes(before.periods, (_, was, saved) => {
+      rules.past_part(was, now) == rules.past_part(saved, now)
+    })
+
+    crosses_no_period = zone == before.zone or before.periods.all().values().all(period => {
+      rules.past_part(period, before.clock(tx.now)) == rules.past_part(period, now)
+    })
+
+    tx.guard_rule(
+      "nobody can change the part of a period that has passed",
+      keeps_past_periods and crosses_no_period,
+    )
+
     are_same_periods = periods.all_changes(before.periods, (_, _, _) => false)
     periods_are_clear = if are_same_periods {
       days.all_changes(before.days, (date, _, _) => rules.is_clear(days, yard, date))
@@ -234,12 +247,21 @@ pub State is saved_state.Stored {
 
     tx.guard_rule("nothing is booked during a closure or a rest", periods_are_clear)
 
-    // What those three are for is proved too. Only a test that breaks a rule skips that.
+    // What those four are for is proved too. Only a test that breaks a rule skips that.
     if not tx.skips_proof {
       proved require every date: time.Date {
         (was, day) = (before.bookings_on(date), after.bookings_on(date))
         meanings.has_same_past(was, before.clock(tx.now).start_on(date), day, now.start_on(date))
           and meanings.keeps_what_is_over(now.start_on(date), was, day)
+      }
+
+      proved require every id: Text {
+        meanings.has_same_past_period(
+          before.periods.row(id),
+          before.clock(tx.now),
+          periods.row(id),
+          now,
+        )
       }
 
       // The first release with periods began with none, so it's enough that no change adds a

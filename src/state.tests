@@ -194,6 +194,30 @@ test "a change of time zone can't make booked time pass, or bring it round again
   }).contains("across booked time")
 }
 
+test "nobody can change the part of a period that has passed, even by changing the time zone" {
+  rest = period_on(today, :horse(duke), 1100, 1400)
+  var before = State {}
+  before.periods.put("1", rest)
+  lifted = period_on(today, :horse(duke), 1100, 1200)
+  expect verdict("manager", state => state.periods.put("1", lifted), before: before) == "allowed"
+  expect verdict("manager", state => state.zone = "Europe/London", before: before) == "allowed"
+
+  rewrite = each("remove", "shorten", "add", "reword", "reassign", "back", "forward")
+  expect verdict(
+    "manager",
+    state => match rewrite {
+      "remove" => state.periods.remove("1")
+      "shorten" => state.periods.put("1", period_on(today, :horse(duke), 1100, 1159))
+      "add" => state.periods.put("2", period_on(today, :horse(duke), 1159, 1400))
+      "reword" => state.periods.put("1", Period { ..rest, reason: "Lame" })
+      "reassign" => state.periods.put("1", Period { ..rest, subject: :horse(biscuit) })
+      "back" => state.zone = "America/New_York"
+      else => state.zone = "Europe/Berlin"
+    },
+    before: before,
+  ).contains("period that has passed")
+}
+
 // Returns the verdict on answering Bo's request by booking a ride for Juniper, and Biscuit's cover.
 fn verdict_on_answer(user_id: Str, ride_ends: Int = 1100, date: time.Date = tomorrow) -> Text {
   cover = Booking { ..turnout(biscuit, orchard, 1000, 1100), note: "For company" }
