@@ -12,7 +12,7 @@ Each says what the app does today.
 4. Those hold whatever changes: a booking, a cancellation, a horse's temperament or a paddock's size. They hold for a manager too, and when several people act at once.
 5. Only its owner or a manager can change a horse's bookings. An owner who asks for a favor has signed their own half of it, which is saved just as they asked when the other owner agrees.
 6. Only a manager can change the horses, the paddocks or the time zone. An owner never sets or lifts a closure, or a rest for a horse that isn't theirs.
-7. Nobody can change what has already happened, even by changing the time zone. A booking that's over keeps its note too, and lifting a period keeps the part that has passed.
+7. Nobody can change what has already happened, even by changing the time zone. That includes the note of a booking that's over, and the part of a closure or rest that has passed.
 8. Nobody learns of a request but its two owners and the managers, even when it ends. Someone's news is seen only by them.
 9. A horse that has left has no bookings to come, and nor has a paddock that's closed.
 10. Once a save, a yes, a manager's edit, or a closure or rest has made the asker's half of a request impossible, nobody's yes to that request ever changes their horse's bookings.
@@ -40,7 +40,7 @@ Nobody joins without an invitation, since the calendar shows when horses are out
 
 ## Other rules that people will notice
 - Times are those on the stable's clock, which shows UTC until a manager sets its zone. Changing the zone keeps each booking's time on the clock. In the hour that's repeated when clocks go back, the stable's clock stands still.
-- A change of zone is refused while anything is booked between the old time on the clock and the new. So a stable that has set the wrong zone puts it right in the evening, and one with horses out all night first has to leave a gap as long as the difference.
+- A change of zone is refused while a booking, a closure or a rest covers any time between the old time on the clock and the new, and the refusal names it. So a stable that has set the wrong zone puts it right in the evening, and one with horses out all night first has to leave a gap as long as the difference.
 - The app follows the server's clock, even if that's set back. README.md says what that allows.
 - Only paddock time counts as being alone. A horse in its stall isn't alone, and nor is one on a ride.
 - Enemies may follow each other with no gap. One may leave at 10:00 and the other arrive at 10:00.
@@ -69,7 +69,7 @@ Nobody joins without an invitation, since the calendar shows when horses are out
 
 ## Closures and stall rest
 - A period closes a paddock or rests a horse, from a date and time to a later one, with an optional reason of up to 300 characters. It ends no later than the midnight that ends the 365th day ahead. One that should already have begun starts now. In the form, an end at 12am is the last day's last midnight, as for a booking.
-- Periods may overlap. They keep their times on the clock, and never block a change of zone.
+- Periods may overlap. They keep their times on the clock.
 - Within its period, a closure cancels that paddock's time, even if it's spent on a ride, and a rest cancels that horse's paddock time and rides. Bookings are trimmed or split, and keep their notes. Any horse that's then alone stays in for just those minutes.
 - With a closure, the manager may choose another paddock. Each day's canceled time moves there, with its notes, if all of it can be booked safely. Otherwise none of that day's moves.
 - With a rest, the form names each horse that would be left alone, and offers every substitute that could cover a day, with most days first and then by name. An enemy of the resting horse is never offered or used. Each day, the chosen one joins the lonely horses for just the minutes needed, in place of its own paddock time, if that makes the whole day safe. Otherwise it isn't used that day.

@@ -35,7 +35,8 @@ Each rule in bold is **proved** of the server, for every input, unless its entry
 - **Only a manager can change the horses, the paddocks or the time zone.**
 - **An owner never sets or lifts a closure, or a rest for a horse that isn't theirs.**
 - **Only a manager can lift a rest that a manager set.** That a rest from an earlier release counts as a manager's is only tested.
-- **Nobody can change booked time that has passed,** even by changing the time zone. A booking that's over keeps its note too. This doesn't cover closures and rests. If a change of zone puts the clock back, the hours in between can be lifted from one of those, and one that was lifted is in force for them again.
+- **Nobody can change booked time that has passed,** even by changing the time zone. A booking that's over keeps its note too.
+- **Nobody can change the part of a closure or a rest that has passed,** or its reason, even by changing the time zone.
 - **Nobody is given another person's name.** Capitals, and spaces at either end, don't count. Names that only look alike aren't caught, as when one has two spaces in the middle. People who already share a name keep it, and a manager whom ADMIN_EMAIL adds may share "Manager".
 
 ### Edits, closures and rests
@@ -62,6 +63,9 @@ A manager's edit checks every day that's booked, and nobody can save meanwhile. 
 Setting a period checks only the days that it changes. With 100 horses booked every day for a year, showing or saving a year's closure or rest takes about 3.5 seconds, which `MONTHS=13` has test/long_periods.py try. The list that's shown has to fit in a request, which is about 27,000 lines of one horse on one day, so a longer closure of a very large herd has to be set as two.
 
 Each save also looks at every waiting request and every period, including those that are over. That adds a millisecond or two for a thousand requests, and about one for 2,000 periods. Nothing limits how many rests an owner sets.
+
+## Changing the time zone
+Set the zone before anything else. A change is refused while a booking, a closure or a rest covers any time between the old time on the clock and the new. So during a long closure or rest, the zone can't be changed to one that shows another time. Wait until it's over, or lift it and set it again afterward. To put the clock back, it also has to have been over for as long as the difference.
 
 ## If the server's clock is set back
 The app follows it, since never going back would lock the calendar after a clock that ran fast. The time in between can then be changed again. If it's unsafe by what the manager has noted since, today's bookings, and any period that would change them, are refused until any edit to the yard cancels it. That includes adding a horse or a paddock, which shows no list of what it cancels.

@@ -343,14 +343,14 @@ test "lifting one of two closures leaves the other, through a restart, and every
   })
 }
 
-test "a period keeps its times on the clock, and doesn't stop the zone from changing across it" {
+test "a period keeps its times on the clock when the zone changes" {
   zone = each("Europe/Berlin", "America/Chicago")
   play(() => {
     manager = two_paddocks().manager
-    _ = put(manager, lasting(:paddock(meadow), (0, 900), (0, 1200)))
+    _ = put(manager, lasting(:paddock(meadow), (0, 1030), (0, 1200)))
     wait(30m)
     manager.send(Server.time_zone.choose(zone))
-    expect periods_on(manager, 0) == ["Meadow is closed, 9am–12pm"]
+    expect periods_on(manager, 0) == ["Meadow is closed, 10:30am–12pm"]
   })
 }
 

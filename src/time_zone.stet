@@ -5,7 +5,7 @@ import time
 import tzdata
 import server/backend { Now, Staff, Tx, User }
 import ../share/clock { Span, StableTime }
-import ../share/meanings { has_same_past }
+import ../share/meanings { has_same_past, has_same_past_period }
 import ../share/wording
 import ../share/yard { Yard }
 import ./recalls
@@ -23,7 +23,7 @@ export query matching(_manager: Staff, _db: State, typed: Text) -> List<Text> {
   names
 }
 
-// Bookings keep their times on the clock.
+// Bookings and periods keep their times on the clock.
 export mutation choose(_manager: Staff, edit db: State, edit tx: Tx, name: Text) {
   if tzdata.load(name) is none {
     fail calls.invalid("Pick a zone from the list, such as America/Chicago.")
@@ -31,13 +31,15 @@ export mutation choose(_manager: Staff, edit db: State, edit tx: Tx, name: Text)
 
   was = db.clock(tx.now)
   db.zone = name
-  check_crosses_nothing(db.days, db.yard(), was, db.clock(tx.now))
+  (yard, now) = (db.yard(), db.clock(tx.now))
+  check_crosses_no_period(yard, was, now)
+  check_crosses_no_booking(db.days, yard, was, now)
   recalls.follow_up(edit db, edit tx, "a change to the stable's clock")
 }
 
 // Putting the clock back across a booking would let it be changed after it has happened. Putting it
 // forward would record one that hasn't, and couldn't be undone.
-fn check_crosses_nothing(days: DayTable, yard: Yard, was: StableTime, now: StableTime) {
+fn check_crosses_no_booking(days: DayTable, yard: Yard, was: StableTime, now: StableTime) {
   claim if succeeds {
     every date: time.Date {
       day = bookings_in(days, date)
@@ -61,4 +63,25 @@ fn check_crosses_nothing(days: DayTable, yard: Yard, was: StableTime, now: Stabl
       )
     }
   }
+}
+
+// Likewise, time that has been rested could be lifted, or a rest that's over be in force again.
+fn check_crosses_no_period(yard: Yard, was: StableTime, now: StableTime) {
+  claim if succeeds {
+    every _, period in yard.periods { has_same_past_period(period, was, period, now) }
+  }
+
+  if was.minutes_until(now) == 0 { return }
+  (earlier, later) = if was.is_before(now) { (was, now) } else { (now, was) }
+  crossed = yard.periods.values()
+      .first_where(it => it.from.is_before(later) and not it.is_over(earlier))
+    else return
+  name = match crossed.subject {
+    :paddock(id) => "{yard.paddock_name(id)}'s closure"
+    :horse(id) => "{yard.horse_name(id)}'s stall rest"
+  }
+
+  fail calls.invalid(
+    "That would move the clock across {name} {wording.period_text(crossed)}. Set it when there's no closure or rest between the old time and the new."
+  )
 }
