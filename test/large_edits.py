@@ -1,22 +1,18 @@
 #!/usr/bin/env python3
-"""Has a manager edit a stable whose horses have as many bookings as they may, for 12 weeks.
+"""Has a manager edit a stable whose horses have as many bookings as they may, for weeks on end.
 
 Nobody else can save anything while an edit runs, and the server gives up on it after ten seconds.
 
-This takes over a minute, so the gate doesn't run it. From the project's top:
-
-    stet build && top=$PWD && cd "$(mktemp -d)" &&
-      PROGRAM=$top/tmp/main PORT=8090 URL=http://127.0.0.1:8090 "$top/slow/large_edits.py"
+The gate runs this for 4 weeks, and slow/large_edits.sh for 12.
 """
 import datetime
-import sys
+import os
 import timeit
-from pathlib import Path
 
-sys.path.insert(0, str(Path(__file__).resolve().parent.parent / "test"))
 from built_server import MANAGER, period, plan, running, signed_in, slowest
 
-HORSES, STINTS, DAYS = 16, 24, 84
+HORSES, STINTS = 16, 24
+DAYS = int(os.environ.get("MONTHS", 1)) * 28
 FIRST_DAY = datetime.date.today() + datetime.timedelta(days=3)
 
 
