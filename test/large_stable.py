@@ -1,7 +1,8 @@
 #!/usr/bin/env python3
 """Runs the built server with 100 horses booked for 12 weeks, while eight callers race to ride them.
 
-It then restarts the server, and checks each minute of that day by a count of its own.
+It then restarts the server, and checks each minute of that day by a count of its own. Last, it
+lists and saves the largest favor.
 """
 import datetime
 import random
@@ -47,6 +48,24 @@ def race_to_ride(manager, nervous):
     return refused
 
 
+def grant_the_largest_favor(call):
+    """On each of 28 days, its 12 spans take 22 pieces of bookings that have the longest notes."""
+    owner_id = call("people/list")[0]["id"]
+    paddock = call("paddocks/add", paddock={"name": "Pen", "capacity": 1})
+    helper, own = [call("horses/add", horse={"name": it, "owner_id": owner_id}) for it in ("A", "B")]
+    for start in range(60, 720, 60):
+        stint = plan(FIRST_DAY, helper, {"turnout": paddock}, start, start + 60, "month")
+        stint["change"]["added"]["note"] = "\N{HORSE}" * 60
+        assert call("bookings/save", plan=stint) == []
+
+    wanted = plan(FIRST_DAY, own, {"turnout": paddock}, 50, 70, "month")
+    spans = [{"from": hour - 10, "to": hour + 10} for hour in range(60, 780, 60)]
+    wanted["favor"] = {"horse": helper, "paddock": None, "spans": spans}
+    shown = call("previews/of", entered=wanted)["possible"]["given_up"]
+    assert len(shown) == 22 * 28
+    assert call("bookings/save", plan=wanted, shown=shown) == []
+
+
 def check_nobody_is_alone(call, nervous):
     bookings = call("bookings/on", date=str(FIRST_DAY))["bookings"]
     assert len(bookings) == PADDOCKS * (2 * HERD_SIZE - 2)
@@ -72,6 +91,7 @@ def main():
         assert len(manager.call("recalls/for_paddock", id=1, edited=closed)) == HERD_SIZE * 84
     with running():
         check_nobody_is_alone(manager.call, nervous)
+        grant_the_largest_favor(manager.call)
     for name, seconds in slowest.items():
         print(f"{name}: at most {seconds * 1000:.0f} ms")
 
