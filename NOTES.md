@@ -1,9 +1,7 @@
 # Notes
 
 ## Open questions
-Each says what the app does today.
-- **May an owner's rest change another owner's horse?** It may not. The ticket calls it "a rest like any other", which would keep a lonely horse in or lend a substitute, but rule 5 always holds and the ticket doesn't lift it. So a rest that would leave someone else's horse alone is refused, unless another of the owner's own horses covers every such day, and a manager has to set it.
-- **When a rest cancels only part of a ride, which times does its list give?** Those of the part that's canceled, and so does the news. Everywhere else a ride has its whole times.
+There are none.
 
 ## Rules that always hold
 1. A horse that needs company is never scheduled alone in a paddock, even for a minute.
@@ -73,8 +71,9 @@ Nobody joins without an invitation, since the calendar shows when horses are out
 - Within its period, a closure cancels that paddock's time, even if it's spent on a ride, and a rest cancels that horse's paddock time and rides. Bookings are trimmed or split, and keep their notes. Any horse that's then alone stays in for just those minutes.
 - With a closure, the manager may choose another paddock. Each day's canceled time moves there, with its notes, if all of it can be booked safely. Otherwise none of that day's moves.
 - With a rest, the form names each horse that would be left alone, and offers every substitute that could cover a day, with most days first and then by name. An enemy of the resting horse is never offered or used. Each day, the chosen one joins the lonely horses for just the minutes needed, in place of its own paddock time, if that makes the whole day safe. Otherwise it isn't used that day.
-- An owner's rest may keep in, or lend, only their own horses, and they're offered no other substitute. If someone else's horse would be left alone, the form names it, with the first such day and its times, and says to ask a manager.
+- An owner's rest may keep in, or lend, only their own horses, and they're offered no other substitute. If someone else's horse would be left alone on any day, the rest is refused. The form names that horse, with the first such day and its times, and says to ask a manager.
 - Whoever sets a period is first shown, by day, what's canceled, moved and lent. The paddock time that a substitute gives up is listed as canceled. The save is refused if it would do anything that wasn't shown, such as cancel what was to move. It may do less, as when time passes.
+- When a rest cancels only part of a ride, its list and the news give the times of that part. Everywhere else a ride has its whole times.
 - For each horse that's rested or whose bookings change, its owner gets one item of news and one mail. Nobody is told of a period that they set or lift themselves, though they still hear of a request that it ends.
 - When an owner sets or lifts a rest, each manager who can sign in gets one item of news, without mail. It names the owner, the horse and the period.
 - A rest is a manager's or an owner's by the role of whoever set it, at that time. So a manager's rest of their own horse is the stable's order, and stays so if they're demoted. Rests from before owners could set them are a manager's. After a sale, it's the new owner who can lift an owner's rest.

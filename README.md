@@ -2,9 +2,9 @@
 
 A boarding stable's paddock calendar. The manager lists the paddocks and the horses, noting which horses fight and which panic when alone. Owners book paddock time and rides, and the calendar draws each paddock's day.
 
-If a ride would take away a nervous horse's only companion, the app names that horse, draws the gap, and suggests a substitute or another time. If the substitute is someone else's, one press asks its owner, and their yes books the substitute and the ride together.
+If a ride would take away a nervous horse's only companion, the app names that horse, draws the gap, and suggests a substitute or another time. If the substitute is someone else's, one press asks its owner, and their yes books the substitute and the ride together. Any paddock time that the substitute would give up is listed first.
 
-A manager can also close a paddock for a while, from the list of paddocks, or put a horse on stall rest, from its page. The herd can move to another paddock, or a substitute stand in, and the form first shows what that does to each day. An owner can rest their own horse in the same way, unless that would leave someone else's horse alone, and the managers are told. NOTES.md has the rules, and the questions that the brief left open.
+A manager can also close a paddock for a while, from the list of paddocks, or put a horse on stall rest, from its page. The herd can move to another paddock, or a substitute stand in, and the form first shows what that does to each day. An owner can rest their own horse in the same way, unless that would leave someone else's horse alone, and the managers are told. NOTES.md has the rules.
 
 ## Starting it
     ADMIN_EMAIL=you@example.com ADMIN_PASSWORD=a-long-password stet run --watch
@@ -27,6 +27,8 @@ Each rule in bold is **proved** of the server, for every input, unless its entry
 - **A horse that needs company is never alone, enemies never share a paddock, and no paddock is too full.** Nor is a horse booked in two paddocks or on two rides at once, or after it has left, or in a closed paddock. That holds for every minute still to come, because each save and edit checks the days that it affects. The check is also proved to pass every safe day.
 - **Nothing is booked in a paddock during its closure, or for a horse during its rest.**
 - **A save or a yes books just the times that were asked for, and changes no other day.** A favor takes the place of any paddock time that its horse had then. Which days a repeat skips, which use the favor, and that the note is kept, is only tested.
+- **A favor takes from its horse only paddock time that's in the list sent with the save or the yes,** by day, paddock and minute. That the list has the right notes, and nothing that the favor wouldn't take, is only tested.
+- At the gates, a line names each enemy that's just leaving the paddock that it sends a horse into. That's only tested, on drawn days.
 - A suggestion is safe, and books no time within a closure or a rest. One for paddock time gets the horse into the paddock. That's checked on every call, for a repeat's first day only. Which suggestions are found is only tested.
 - The rules hold when people act at once, because the store makes one change at a time. That's only tested, by races in simulation and on the built server.
 
@@ -53,12 +55,12 @@ Each rule in bold is **proved** of the server, for every input, unless its entry
 ### Where the proofs and tests are
 share/promises.stet says what "safe" means, and share/meanings.stet what it means to carry out a plan, be within a closure or a rest, or keep the past. `State.rules` in src/state.stet applies them to each change, and src/privacy.stet has the proofs about secrets.
 
-Saves, repeats, closures, rests and the ending of requests are tested against slow, plain models. The page's tests read back the lanes, the moves, the warnings, the suggestions, and the closures and rests. src/looks.tests measures in Chromium that times and warnings can be read at each width.
+Saves, repeats, closures, rests, the ending of requests, and who makes room in a paddock that has shrunk are tested against slow, plain models. The page's tests read back the lanes, the moves, the warnings, the suggestions, what a favor takes, and the closures and rests. src/looks.tests measures in Chromium that times and warnings can be read at each width.
 
 src/access.tests tries every route as the wrong person, and searches for a series of requests that breaks a rule. That search takes about a quarter of an hour with `--thorough`. A plain `stet test` runs a short one, and lists the routes that it missed.
 
 ## How large it can get
-A manager's edit checks every day that's booked, and nobody can save meanwhile. With 100 horses in five fields, booked three times a day for 12 weeks, that takes a second or two. It grows with the days and the size of the herds, and the server refuses it after ten seconds. It also refuses an edit that would cancel more than about 90,000 separate stretches of time, which then has to be made in steps, as by shrinking a paddock before closing it.
+A manager's edit checks every day that's booked, and nobody can save meanwhile. With 100 horses in five fields, booked three times a day for 12 weeks, that takes two or three seconds. It grows with the days and the size of the herds, and the server refuses it after ten seconds. It also refuses an edit that would cancel more than about 90,000 separate stretches of time, which then has to be made in steps, as by shrinking a paddock before closing it.
 
 Setting a period checks only the days that it changes. With 100 horses booked every day for a year, showing or saving a year's closure or rest takes about 3.5 seconds, which `MONTHS=13` has test/long_periods.py try. The list that's shown has to fit in a request, which is about 27,000 lines of one horse on one day, so a longer closure of a very large herd has to be set as two.
 
@@ -72,7 +74,7 @@ The app follows it, since never going back would lock the calendar after a clock
 
 ## Finding your way
 - share/ has what both sides use: the yard, bookings, plans, the safety check and the wording.
-- src/ is the server. day_edits.stet applies a plan to a day, planning.stet saves it if it's safe, endings.stet ends the requests that it overtakes, remedies.stet looks for suggestions, settling.stet mends days after a manager's edit, periods.stet sets and lifts closures and rests, clearing.stet works out what one makes of a day, and access.stet says who may do what.
+- src/ is the server. day_edits.stet applies a plan to a day, planning.stet saves it if it's safe, endings.stet ends the requests that it overtakes, remedies.stet looks for suggestions, favors.stet lists what a favor takes, settling.stet mends days after a manager's edit, periods.stet sets and lifts closures and rests, clearing.stet works out what one makes of a day, and access.stet says who may do what.
 - site/ is the page, which starts in site/src/app.stet.
 - To see a realistic day, run this and open tmp/screenshots/day.png:
 
