@@ -76,7 +76,8 @@ pub spec fn is_lent(horse: HorseId, spans: [Span], slot: Slot) -> Bool {
     and any span in spans { includes(span, slot.minute) }
 }
 
-// The favor's horse had this minute in a paddock and has lost it, and not because the change itself let it go.
+// The favor's horse had this minute in a paddock and has lost it, and not because the change itself
+// let it go.
 pub spec fn is_taken_by_favor(plan: Plan, before: [Booking], after: [Booking], slot: Slot) -> Bool {
   is_let_go = (plan.change.removed is some(removed) and books(removed, slot))
     and not (plan.change.added is some(added) and books(added, slot))
@@ -150,11 +151,18 @@ pub spec fn has_same_past(before: [Booking], was_start: Int, after: [Booking], s
 
 // The same for a closure or a rest, which is none before it's set and once it has been removed. If
 // any of it has passed, it keeps its subject and its reason too.
-pub spec fn has_same_past_period(before: Period?, was: StableTime, after: Period?, now: StableTime) -> Bool {
+pub spec fn has_same_past_period(
+  before: Period?,
+  was: StableTime,
+  after: Period?,
+  now: StableTime,
+) -> Bool {
   every date: time.Date {
     every minute: Int {
       if has_passed(before, was, date, minute) {
-        has_passed(after, now, date, minute) and after?.subject == before?.subject and after?.reason == before?.reason
+        has_passed(after, now, date, minute)
+          and after?.subject == before?.subject
+          and after?.reason == before?.reason
       } else {
         not has_passed(after, now, date, minute)
       }

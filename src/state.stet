@@ -225,6 +225,7 @@ pub State is saved_state.Stored {
       zone == before.zone or rules.clocks_agree(before.days, before.clock(tx.now), now)
     tx.guard_rule("the clock isn't moved across booked time", crosses_nothing)
 
+    // The same two for closures and rests.
     keeps_past_periods = periods.all_changes(before.periods, (_, was, saved) => {
       rules.past_part(was, now) == rules.past_part(saved, now)
     })
@@ -247,7 +248,7 @@ pub State is saved_state.Stored {
 
     tx.guard_rule("nothing is booked during a closure or a rest", periods_are_clear)
 
-    // What those four are for is proved too. Only a test that breaks a rule skips that.
+    // What those last four guards are for is proved too. Only a test that breaks a rule skips that.
     if not tx.skips_proof {
       proved require every date: time.Date {
         (was, day) = (before.bookings_on(date), after.bookings_on(date))
