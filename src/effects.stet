@@ -158,6 +158,8 @@ pub spec fn list_all_changes(days: [Effects], before: DayTable, after: DayTable)
 // A minute that goes is listed as canceled, or else as moved to where it now is. One that comes is
 // listed as moved or lent.
 pub spec fn accounts_for(day: Effects, before: [Booking], after: [Booking]) -> Bool {
+  opaque
+
   every slot: Slot {
     if is_booked(before, slot) and not is_booked(after, slot) {
       lists(day.canceled, slot) or has_moved(day.moved, after, slot.horse, slot.minute)
@@ -176,6 +178,8 @@ spec fn has_moved(moved: [Stretch], after: [Booking], horse: HorseId, minute: In
 }
 
 spec fn says_as_much(seen: Effects, day: Effects) -> Bool {
+  opaque
+
   seen.date == day.date and every slot: Slot {
     (lists(seen.canceled, slot) or not lists(day.canceled, slot))
       and (lists(seen.moved, slot) or not lists(day.moved, slot))
