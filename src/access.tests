@@ -10,7 +10,7 @@ import ./clearing { Proposal }
 import ./four_owners { Owners, four_owners }
 import ./main { play }
 import ./people { invited }
-import ./requests { ask_for, news_for, ride_covered_by }
+import ./requests { ask_for, news_for, ride_covered_by, seen_by }
 import ./stable {
   Stable, adding, book, canceling, edit_horse, replacing, stable_with_pair, try_plan,
 }
@@ -95,6 +95,7 @@ test "another owner can't tell what a request says" with scenarios {
       () => ask_again_after_a_no(bo, cy, "I'll do your mucking out"),
       () => ask_again_after_a_no(bo, cy, "Ann never helps"),
     )
+    expect ann.post_call(Server.requests.agree(seen_by(bo)[0].id)).status() == 404
     try_each_write(ann, willow)
   })
 }
@@ -172,6 +173,7 @@ test "nobody else can tell whether an owner has news, not even a manager" with s
     )
     for outsider in [copy manager, copy ann] { outsider.send(Server.news.dismiss(ids)) }
     manager.send(Server.time_zone.choose("UTC"))
+    expect manager.send(Server.requests.agree(ids[0])) fails e and e.kind is :not_found
     try_each_write(ann, willow)
     book(manager, ride(willow, 1800, 1900))
   })
@@ -187,6 +189,7 @@ fn try_each_write(outsider: TestClient, horse: HorseId) {
   book(outsider, ride(horse, 1600, 1700))
   plan = Plan { ..ride_covered_by(biscuit), change: Change.adding(ride(horse, 1000, 1100)) }
   outsider.send(Server.requests.ask(plan, ""))
+  expect outsider.send(Server.requests.agree("1")) fails e and e.kind is :not_found
   outsider.send(Server.periods.lift(put(outsider, lasting(:horse(horse), (1, 1630), (1, 1700)))))
   expect outsider.send(Server.time_zone.choose("UTC")) fails e and e.kind is :forbidden
 }
