@@ -67,7 +67,9 @@ Setting a period checks only the days that it changes. With 100 horses booked ev
 Each save also looks at every waiting request and every period, including those that are over. That adds a millisecond or two for a thousand requests, and about one for 2,000 periods. Nothing limits how many rests an owner sets.
 
 ## Changing the time zone
-Set the zone before anything else. A change is refused while a booking, a closure or a rest covers any time between the old time on the clock and the new. So during a long closure or rest, the zone can't be changed to one that shows another time. Wait until it's over, or lift it and set it again afterward. To put the clock back, it also has to have been over for as long as the difference.
+Set the zone before anything else. A change is refused while a booking, a closure or a rest covers any time between the old time on the clock and the new. So a wrong zone can only be put right in a gap that's as long as the difference. A stable in Sydney that was left on UTC needs ten or eleven clear hours, which it's likeliest to find just before the morning's first booking.
+
+During a long closure or rest, the zone can't be changed to one that shows another time. Wait until it's over, or lift it and set it again afterward. To put the clock back, it also has to have been over for as long as the difference.
 
 ## If the server's clock is set back
 The app follows it, since never going back would lock the calendar after a clock that ran fast. The time in between can then be changed again. If it's unsafe by what the manager has noted since, today's bookings, and any period that would change them, are refused until any edit to the yard cancels it. That includes adding a horse or a paddock, which shows no list of what it cancels.
