@@ -1,8 +1,9 @@
-// A small stable for the tests of share/.
+// The horses, dates, bookings and plans that the tests are written in.
 import time
 import ./booking { Booking }
 import ./clock { Span, StableTime }
 import ./period { Period, Subject }
+import ./plan { Change, Favor, Plan }
 import ./yard { Horse, HorseId, Paddock, PaddockId, Yard }
 
 pub const orchard = PaddockId(1)  // It holds three.
@@ -26,9 +27,19 @@ pub fn small_yard() -> Yard {
   yard
 }
 
+// ## Dates and times
+
+pub const today = time.Date { year: 2027, month: 3, day: 1 }
+pub const tomorrow = time.Date { year: 2027, month: 3, day: 2 }
+
+// Day 1 is tomorrow.
+pub fn day(number: Int) -> time.Date { today.plus_days(number) else panic("that's not far off") }
+
 // Times are written as on a 24-hour clock, so 1330 is half past one.
 pub fn at(clock: Int) -> Int { clock / 100 * 60 + clock % 100 }
 pub fn during(from: Int, to: Int) -> Span { Span { from: at(from), to: at(to) } }
+
+// ## Bookings, plans and periods
 
 pub fn turnout(horse: HorseId, paddock: PaddockId, from: Int, to: Int) -> Booking {
   Booking { horse, activity: :turnout(paddock), span: during(from, to) }
@@ -38,6 +49,33 @@ pub fn ride(horse: HorseId, from: Int, to: Int) -> Booking {
   Booking { horse, activity: :ride, span: during(from, to) }
 }
 
+pub fn farrier(from: Int, to: Int) -> Booking {
+  Booking { ..turnout(biscuit, meadow, from, to), note: "Farrier" }
+}
+
+pub fn adding(booking: Booking, date: time.Date = tomorrow) -> Plan {
+  Plan { date, change: Change.adding(booking) }
+}
+
+pub fn canceling(booking: Booking, date: time.Date = tomorrow) -> Plan {
+  Plan { date, change: Change.canceling(booking) }
+}
+
+pub fn replacing(removed: Booking, added: Booking, date: time.Date = tomorrow) -> Plan {
+  Plan { date, change: Change { horse: removed.horse, removed, added } }
+}
+
+// The horse stands in for the whole of the booking that the plan adds or cancels.
+pub fn covered_by(horse: HorseId, plan: Plan) -> Plan {
+  Plan { ..plan, favor: Favor { horse, paddock: orchard, spans: [plan.change.bookings()[0].span] } }
+}
+
+// Juniper is ridden tomorrow from 10 to 11, while another horse stays with Willow.
+pub fn ride_covered_by(horse: HorseId) -> Plan {
+  favor = Favor { horse, paddock: orchard, spans: [during(1000, 1100)] }
+  Plan { ..adding(ride(juniper, 1000, 1100)), favor }
+}
+
 pub fn period_on(date: time.Date, subject: Subject, from: Int, to: Int) -> Period {
   Period {
     subject,
@@ -45,6 +83,8 @@ pub fn period_on(date: time.Date, subject: Subject, from: Int, to: Int) -> Perio
     to: StableTime { date, minute: at(to) },
   }
 }
+
+// ## Drawn days
 
 // A generated booking in that stable. Its times are within a few minutes of noon, so that bookings
 // often meet, touch or miss by a minute.

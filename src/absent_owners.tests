@@ -1,18 +1,22 @@
 // Scenes in which a horse's owner is disabled, or hasn't accepted their invitation.
 import test_tabs
 import server/scenarios { TestClient, anonymous, becomes_true, checkpoint, wait }
-import ../share/examples { duke, juniper, orchard, ride, turnout, willow }
+import ../share/examples {
+  adding, canceling, duke, juniper, orchard, ride, ride_covered_by, turnout, willow,
+}
 import ../share/plan { Plan }
 import ../share/yard { Horse }
-import ./account { mailed_code }
-import ./four_owners { Owners, four_owners }
+import ./account
 import ./horses
 import ./main { play }
-import ./people { id_of, invited }
+import ./people
 import ./previews
-import ./requests { ask_for, ride_covered_by, seen_by, try_to_agree }
+import ./requests
 import ./reset
-import ./stable { adding, canceling, diary, edit_horse }
+import ./testing/account_steps { id_of, invited, mailed_code }
+import ./testing/booking_steps { ask_for, diary, seen_by, try_to_agree }
+import ./testing/stables { Owners, four_owners }
+import ./testing/yard_steps { edit_horse }
 
 with scenarios
 

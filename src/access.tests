@@ -2,25 +2,28 @@ import server/access_test { Customer }
 import server/request_search
 import server/scenarios { Reply, TestClient, anonymous }
 import server/two_worlds
-import ../share/examples { biscuit, duke, during, juniper, ride, turnout, willow }
+import ../share/examples {
+  adding, biscuit, canceling, day, duke, during, juniper, replacing, ride, ride_covered_by, turnout,
+  willow,
+}
 import ../share/plan { Change, Favor, Plan }
 import ../share/yard { Horse, HorseId, Note, Paddock }
-import ./account { signed_in }
-import ./clearing { Proposal }
-import ./four_owners { Owners, four_owners }
-import ./main { play }
-import ./people { invited }
-import ./requests { ask_for, news_for, ride_covered_by, seen_by }
-import ./stable {
-  Stable, adding, book, canceling, edit_horse, replacing, stable_with_pair, try_plan,
-}
-import ./horses
-import ./previews
-import ./paddocks
-import ./periods { day, lasting, put }
-import ./time_zone
-import ./news
+import ./account
 import ./bookings
+import ./clearing { Proposal }
+import ./horses
+import ./main { play }
+import ./news
+import ./paddocks
+import ./people
+import ./periods
+import ./previews
+import ./testing/account_steps { invited, news_for, signed_in }
+import ./testing/booking_steps { ask_for, book, seen_by, try_plan }
+import ./testing/period_steps { lasting, put }
+import ./testing/stables { Owners, Stable, four_owners, stable_with_pair }
+import ./testing/yard_steps { edit_horse }
+import ./time_zone
 
 // This fails if a user can see or change what's another's, or use what's only for staff. It finds
 // each export by itself, so keep it when you replace the example. If the app is meant to share

@@ -1,6 +1,6 @@
 import calls
-import server/scenarios { Checkpoint, checkpoint, last_as_reply, wait }
-import ../share/examples { biscuit, duke, juniper, meadow, pepper, ride, turnout }
+import server/scenarios { checkpoint, wait }
+import ../share/examples { biscuit, duke, juniper, meadow, pepper, ride, ride_covered_by, turnout }
 import ../share/plan { Change, Plan }
 import ../share/yard { Paddock }
 import ./horses
@@ -8,21 +8,12 @@ import ./main { play }
 import ./paddocks
 import ./people
 import ./recalls
-import ./requests { ask_for, ride_covered_by }
-import ./stable { Stable, book, stable_with_pair }
+import ./requests
+import ./testing/account_steps { mail_to }
+import ./testing/booking_steps { ask_for, book }
+import ./testing/stables { Stable, stable_with_pair }
 
 with scenarios
-
-// The lines of the latest mail to someone.
-pub fn mail_to(name: Str, since: Checkpoint) -> List<Text> {
-  wait(20s)
-  calls = since.outgoing_calls("MAIL {name}@example.com")
-  if calls.is_empty() {
-    []
-  } else {
-    last_as_reply(calls).body.lines().filter(line => not line.is_blank()).map(line => Text(line))
-  }
-}
 
 test "a request is mailed to whoever is asked, and the answer to whoever asked" {
   play(() => {

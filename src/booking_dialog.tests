@@ -2,22 +2,16 @@
 import test_tabs { BrowserTab, css }
 import server/scenarios { TestClient, becomes_true, wait }
 import ../share/booking { Booking }
-import ../share/examples { biscuit, duke, juniper, meadow, orchard, ride, turnout, willow }
+import ../share/examples {
+  biscuit, day, duke, juniper, meadow, orchard, replacing, ride, today, tomorrow, turnout, willow,
+}
 import ./bookings
-import ./calendar { lanes_in }
 import ./main { play }
-import ./stable { Stable, book, diary, open_stable, stable_with_pair, today, tomorrow }
+import ./testing/booking_steps { book, diary, try_plan }
+import ./testing/page_steps { enter_times, lanes_in, open_tomorrow, verdict }
+import ./testing/stables { Stable, open_stable, stable_with_pair }
 
 with scenarios, test_tabs
-
-pub fn open_tomorrow(person: TestClient) -> BrowserTab { person.open_tab("/?day=2027-03-02") }
-
-pub fn enter_times(tab: BrowserTab, from: Str, to: Str) {
-  tab.type("From", from)
-  tab.type("Until", to)
-}
-
-pub fn verdict(tab: BrowserTab) -> Text { tab.texts(css(".verdict")).join(" ") }
 
 test "an owner books paddock time, changes it, and cancels it" {
   play(() => {
@@ -112,9 +106,8 @@ test "an open dialog says so when the manager has changed its booking" {
     Stable { manager, ann, .. } = stable_with_pair()
     tab = open_tomorrow(ann)
     tab.click("Willow, Orchard, 9am–3pm")
-    shorter =
-      stable.replacing(turnout(willow, orchard, 900, 1500), turnout(willow, orchard, 900, 1200))
-    expect stable.try_plan(manager, shorter) == "saved"
+    shorter = replacing(turnout(willow, orchard, 900, 1500), turnout(willow, orchard, 900, 1200))
+    expect try_plan(manager, shorter) == "saved"
     expect becomes_true(5s, () => tab.is_disabled("Save"))
     expect verdict(tab) == "That booking has been changed or canceled since you opened it."
   })
@@ -203,7 +196,7 @@ test "a substitute that was picked for one day isn't booked on another, on a slo
     tab.type("Date", "2027-03-03")
     tab.press_in("Date", "enter")
     wait(10s)
-    expect diary(cy, duke, date: tomorrow.plus_days(1) else never) == []
+    expect diary(cy, duke, date: day(2)) == []
   })
 }
 
@@ -223,9 +216,7 @@ fn booked_in_a_hurry(field: Str, typed: Str, suggestion: Str, is_slow: Bool) -> 
     tab.press_in("Note", "enter")
     wait(10s)
     if tab.is_visible("Book it") { tab.click("Book it") }
-    for date in tomorrow.through(tomorrow.plus_days(1) else never) {
-      booked += cy.send(Server.bookings.on(date)).bookings
-    }
+    for date in tomorrow.through(day(2)) { booked += cy.send(Server.bookings.on(date)).bookings }
   })
 
   booked
@@ -303,7 +294,7 @@ test "after Back, canceling still names the day that it would cancel" {
 test "whatever day the calendar moves to, the dialog names the one that it changes" {
   play(() => {
     bo = open_stable().bo
-    days = today.through(today.plus_days(2) else never)
+    days = today.through(day(2))
     for date in days { book(bo, ride(juniper, 1000, 1100), date: date) }
     tab = bo.open_tab("/")
     tab.click("Tuesday, March 2, 2027")

@@ -1,13 +1,14 @@
 import tasks
 import server/scenarios { anonymous, kill, start, wait }
-import ../share/examples { biscuit, duke, during, juniper, meadow, orchard, ride, turnout, willow }
+import ../share/examples {
+  adding, biscuit, canceling, day, duke, during, juniper, meadow, orchard, replacing, ride, today,
+  tomorrow, turnout, willow,
+}
 import ../share/plan { Favor, Plan }
 import ../share/yard { PaddockId }
 import ./main { play }
-import ./stable {
-  Stable, adding, book, canceling, diary, open_stable, replacing, stable_with_pair, today, tomorrow,
-  try_plan,
-}
+import ./testing/booking_steps { book, diary, try_plan }
+import ./testing/stables { Stable, open_stable, stable_with_pair }
 
 with scenarios
 
@@ -118,8 +119,8 @@ test "a booking that makes no sense is refused, with the reason" {
         "That booking has been changed or canceled since you opened it.",
       ),
       (adding(trot, date: today), "That time has already passed."),
-      (adding(trot, date: today.plus_days(-1) else never), "That day has passed."),
-      (adding(trot, date: today.plus_days(366) else never), "You can book up to a year ahead."),
+      (adding(trot, date: day(-1)), "That day has passed."),
+      (adding(trot, date: day(366)), "You can book up to a year ahead."),
     ] {
       expect try_plan(bo, plan) == reason
     }

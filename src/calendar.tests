@@ -3,27 +3,17 @@ import test_tabs { BrowserTab, css }
 import server/scenarios { becomes_true, wait }
 import ../share/booking { Activity, Booking }
 import ../share/examples {
-  Drawn, biscuit, drawn_day, duke, during, juniper, meadow, orchard, ride, small_yard, turnout,
-  willow,
+  Drawn, biscuit, canceling, drawn_day, duke, during, juniper, meadow, orchard, ride, small_yard,
+  today, turnout, willow,
 }
 import ../share/wording
-import ./four_owners { Owners, four_owners }
 import ./main { play }
-import ./requests { ask_for }
-import ./stable {
-  Stable, book, canceling, diary, edit_horse, open_stable, stable_with_pair, today, try_plan,
-}
+import ./testing/booking_steps { ask_for, book, diary, try_plan }
+import ./testing/page_steps { lanes_in, style_of }
+import ./testing/stables { Owners, Stable, four_owners, open_stable, stable_with_pair }
+import ./testing/yard_steps { edit_horse }
 
 with scenarios, test_tabs
-
-// The text of each row in a paddock's card, or in the card of rides.
-pub fn lanes_in(tab: BrowserTab, card: Str) -> List<Text> {
-  tab.texts(css("section[aria-label='{card}'] .lane"))
-}
-
-pub fn style_of(tab: BrowserTab, selector: Str) -> Text {
-  (tab.attribute(css(selector), "style") else "").replace(" ", "")
-}
 
 test "each paddock's day shows who is there, their rides, and who is relied on" {
   play(() => {

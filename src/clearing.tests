@@ -5,12 +5,11 @@ import ../share/booking { Activity }
 import ../share/clock { StableTime }
 import ../share/examples {
   Drawn, at, biscuit, drawn_day, duke, juniper, meadow, orchard, pepper, period_on, ride,
-  small_yard, turnout, willow,
+  small_yard, today, tomorrow, turnout, willow,
 }
 import ./effects { Stretch }
 import ./periods
 import ./settling
-import ./stable { today, tomorrow }
 import ./state { Day, DayTable, bookings_in }
 import ./substitutes
 

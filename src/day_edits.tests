@@ -1,11 +1,10 @@
 import ../share/booking { Activity }
 import ../share/examples {
-  Drawn, at, biscuit, drawn_day, during, juniper, meadow, orchard, period_on, ride, small_yard,
-  turnout,
+  Drawn, adding, at, biscuit, drawn_day, during, juniper, meadow, orchard, period_on, ride,
+  small_yard, today, turnout,
 }
 import ../share/plan { Change }
 import ./rules
-import ./stable { adding, today }
 
 // What the bookings say for one minute, with a ride listed beside the paddock time that it
 // overrides.

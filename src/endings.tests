@@ -4,25 +4,27 @@ import tasks
 import test_tabs { css }
 import server/backend
 import server/saved_state
-import server/scenarios { TestClient, checkpoint, wait }
+import server/scenarios { checkpoint, wait }
 import ../share/booking { Booking }
 import ../share/examples {
-  Drawn, biscuit, duke, juniper, orchard, ride, small_yard, turnout, willow,
+  Drawn, adding, biscuit, canceling, covered_by, day, duke, juniper, orchard, ride, ride_covered_by,
+  small_yard, today, tomorrow, turnout, willow,
 }
 import ../share/plan { Change, Favor, Plan }
-import ../share/yard { HorseId, Paddock }
-import ./alerts { mail_to }
+import ../share/yard { Paddock }
 import ./bookings
+import ./favors { GivenUp }
+import ./main { play }
 import ./paddocks
 import ./planning
-import ./recalls
-import ./favors { GivenUp, unseen }
-import ./four_owners { Owners, four_owners }
-import ./main { play }
-import ./repeats { march }
 import ./previews
-import ./requests { ask_for, gone, news_for, ride_covered_by, seen_by, try_to_agree }
-import ./stable { adding, book, canceling, diary, today, tomorrow, try_plan }
+import ./recalls
+import ./requests
+import ./testing/account_steps { mail_to, news_for }
+import ./testing/booking_steps {
+  ask, ask_for, book, diary, favor_not_shown, gone, seen_by, try_plan, try_to_agree,
+}
+import ./testing/stables { Owners, four_owners }
 
 with scenarios
 
@@ -35,17 +37,6 @@ test "a late yes doesn't book a canceled ride again" {
     expect try_to_agree(di, to_di) == gone
     expect diary(bo, juniper) == ["Orchard 8am–4pm"]
   })
-}
-
-// The horse stands in for the whole of the booking that the plan adds or cancels.
-pub fn covered_by(horse: HorseId, plan: Plan) -> Plan {
-  Plan { ..plan, favor: Favor { horse, paddock: orchard, spans: [plan.change.bookings()[0].span] } }
-}
-
-// Returns the request's id.
-pub fn ask(asker: TestClient, plan: Plan) -> Text {
-  asker.send(Server.requests.ask(plan, ""))
-  copy (seen_by(asker).first_where(it => it.plan == plan) else panic("it's just been asked")).id
 }
 
 const dukes_has_ended =
@@ -95,7 +86,7 @@ test "a later day of a repeat ends a request, which doesn't come back with its b
     Owners { ann, bo, cy, .. } = four_owners()
     (junipers, willows) =
       (turnout(juniper, orchard, 800, 1600), turnout(willow, orchard, 800, 1600))
-    id = ask(bo, covered_by(biscuit, canceling(junipers, date: march(4))))
+    id = ask(bo, covered_by(biscuit, canceling(junipers, date: day(3))))
     expect try_plan(ann, Plan { ..canceling(willows), repeat: :week }) == "saved"
     expect seen_by(cy).size == 1
 
@@ -103,7 +94,7 @@ test "a later day of a repeat ends a request, which doesn't come back with its b
     expect seen_by(cy) == [] and news_for(cy).size == 1 and news_for(bo) == news_for(cy)
     expect try_plan(bo, Plan { ..adding(junipers), repeat: :week }) == "saved"
     expect seen_by(cy) == [] and try_to_agree(cy, id) == gone
-    expect diary(bo, juniper, date: march(4)) == ["Orchard 8am–4pm"]
+    expect diary(bo, juniper, date: day(3)) == ["Orchard 8am–4pm"]
   })
 }
 
@@ -111,10 +102,10 @@ test "a repeating request stays if only a later day is taken, and its yes skips 
   play(() => {
     Owners { manager, bo, cy, .. } = four_owners()
     id = ask(bo, Plan { ..ride_covered_by(biscuit), repeat: :weekly })
-    expect try_plan(manager, Plan { ..ride_covered_by(duke), date: march(9) }) == "saved"
+    expect try_plan(manager, Plan { ..ride_covered_by(duke), date: day(8) }) == "saved"
     expect try_to_agree(cy, id) == "saved"
     expect news_for(bo)[0].ends_with("That repeats weekly for 12 weeks, except on Mar 9.")
-    expect diary(bo, biscuit) == ["Orchard 10am–11am"] and diary(bo, biscuit, date: march(9)) == []
+    expect diary(bo, biscuit) == ["Orchard 10am–11am"] and diary(bo, biscuit, date: day(8)) == []
   })
 }
 
@@ -259,7 +250,7 @@ test "just the requests that the model says are ended, and each is news once" (s
           plan,
           shown: shown,
         ) catch refusal {
-          expect "{refusal}" != unseen
+          expect "{refusal}" != favor_not_shown
           continue
         }
       }
@@ -275,7 +266,7 @@ test "just the requests that the model says are ended, and each is news once" (s
           id,
           shown: shown,
         ) catch refusal {
-          expect "{refusal}" != unseen
+          expect "{refusal}" != favor_not_shown
           continue
         }
 

@@ -3,25 +3,21 @@ import test_tabs { BrowserTab, css }
 import server/scenarios { TestClient, becomes_true, wait }
 import ../share/clock { Span, joined }
 import ../share/examples {
-  biscuit, duke, during, juniper, meadow, orchard, ride, small_yard, turnout, willow,
+  adding, biscuit, day, during, farrier, juniper, meadow, orchard, replacing, ride, small_yard,
+  today, turnout, willow,
 }
 import ../share/plan { Favor }
 import ../share/wording
-import ./booking_dialog { open_tomorrow, verdict }
 import ./bookings { HorseDay }
 import ./main { play }
-import ./periods { day }
-import ./requests { ask_for, seen_by }
-import ./stable {
-  Stable, adding, book, diary, given_up_by, open_stable, replacing, stable_with_pair, today,
-  try_plan,
+import ./requests
+import ./testing/booking_steps {
+  ask_for, book, diary, favor_not_shown, given_up_by, seen_by, try_plan,
 }
+import ./testing/page_steps { cy_books_dukes_ride, open_tomorrow, verdict }
+import ./testing/stables { Stable, open_stable, stable_with_pair }
 
 with scenarios, test_tabs
-
-pub fn farrier(from: Int, to: Int) -> Booking {
-  Booking { ..turnout(biscuit, meadow, from, to), note: "Farrier" }
-}
 
 fn listed(tab: BrowserTab) -> List<Text> { tab.texts(css(".given-up li")) }
 
@@ -53,15 +49,6 @@ test "the asker's form and the helper's card list what a repeat takes, on the da
       == ["Meadow 9:30am–10am", "Orchard 10am–11am", "Meadow 11am–12pm"]
     expect diary(cy, biscuit, date: day(4)) == ["Meadow 9:30am–12pm"]
   })
-}
-
-// Cy is booking tomorrow's ride for Duke, who is Willow's only company.
-pub fn cy_books_dukes_ride(stable: Stable) -> BrowserTab {
-  book(stable.cy, turnout(duke, orchard, 900, 1500))
-  book(stable.ann, turnout(willow, orchard, 900, 1500))
-  tab = open_tomorrow(stable.cy)
-  tab.click("Book a ride for Duke")
-  tab
 }
 
 test "the form lists what an owner's own substitute gives up, if it has anything to give up" {
@@ -145,15 +132,12 @@ test "a save or a yes is refused if the favor's horse has been booked since the 
     book(stable.manager, farrier(1000, 1100))
     wait(10s)
     expect diary(stable.cy, biscuit) == ["Meadow 10am–11am"]
-    expect tab.is_visible(unseen) and listed(tab) == farriers_hour
+    expect tab.is_visible(favor_not_shown) and listed(tab) == farriers_hour
 
     tab.click(button)
     expect diary(stable.cy, biscuit) == ["Orchard 10am–11am"]
   })
 }
-
-pub const unseen =
-  "This would take away paddock time that you haven't been shown. Check the list, and try again."
 
 fn pick_biscuit(stable: Stable) -> BrowserTab {
   tab = cy_books_dukes_ride(stable)
@@ -185,7 +169,7 @@ test "a yes may take less than was listed, but no other minute, day, paddock or 
       cy.send(yes)
       expect diary(cy, biscuit).has("Orchard 10am–11am")
     } else {
-      expect cy.send(yes) fails e and e.message == unseen
+      expect cy.send(yes) fails e and e.message == favor_not_shown
       expect diary(cy, biscuit) == ["Meadow 9:30am–12pm"] and seen_by(cy).size == 1
     }
   })

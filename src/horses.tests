@@ -1,10 +1,11 @@
 import test_tabs { BrowserTab, css, role }
 import server/scenarios { TestClient }
 import ../share/examples { biscuit, duke, orchard, turnout }
-import ./account { signed_in }
 import ./main { play }
-import ./people { invited }
-import ./stable { Stable, book, diary, open_stable }
+import ./people
+import ./testing/account_steps { invited, signed_in }
+import ./testing/booking_steps { book, diary }
+import ./testing/stables { Stable, open_stable }
 
 with scenarios
 

@@ -1,12 +1,11 @@
 // Scenes in which owners ask each other for favors, through the page.
 import test_tabs { css }
 import server/scenarios { becomes_true, wait }
-import ../share/examples { biscuit, juniper, meadow, orchard, pepper, ride, turnout, willow }
-import ./booking_dialog { open_tomorrow, verdict }
-import ./calendar { lanes_in }
+import ../share/examples { biscuit, juniper, ride, willow }
 import ./main { play }
-import ./requests { ask_for }
-import ./stable { Stable, book, diary, open_stable, stable_with_pair }
+import ./testing/booking_steps { ask_for, book, diary }
+import ./testing/page_steps { lanes_in, open_tomorrow, verdict }
+import ./testing/stables { Stable, stable_with_pair }
 
 with scenarios, test_tabs
 

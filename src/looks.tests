@@ -2,12 +2,11 @@
 import test_tabs { BoundingBox, BrowserTab, css }
 import server/scenarios
 import ../share/booking { Booking }
-import ../share/examples { biscuit, duke, juniper, meadow, orchard, pepper, ride, turnout }
-import ./booking_dialog { open_tomorrow }
-import ./calendar { style_of }
-import ./favors { cy_books_dukes_ride, farrier }
+import ../share/examples { biscuit, duke, farrier, juniper, meadow, orchard, pepper, ride, turnout }
 import ./main { play }
-import ./stable { Stable, book, open_stable }
+import ./testing/booking_steps { book }
+import ./testing/page_steps { cy_books_dukes_ride, open_tomorrow, style_of }
+import ./testing/stables { Stable, open_stable }
 
 with scenarios, test_tabs
 

@@ -1,8 +1,8 @@
 // Scenes run the real main on a simulated network, disk and clock.
 import test_tabs
 import server/scenarios
-import ./account { signed_in }  // so that stet eval has it
-import ./busy_stable { busy_stable }
+import ./testing/account_steps { signed_in }  // so that stet eval has it
+import ./testing/busy_stable { busy_stable }
 
 // Starts the server and runs a scene. Put any settings that the server needs here, as in "LIMIT=5".
 pub fn play(scene: fn()) {

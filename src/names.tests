@@ -3,11 +3,12 @@ import calls
 import tasks
 import test_tabs
 import server/scenarios { TestClient, anonymous, checkpoint, kill, start, wait }
-import ./account { UserName, mailed_code, signed_in }
-import ./four_owners { Owners, four_owners }
+import ./account { UserName }
 import ./main { play }
-import ./people { id_of }
+import ./people
 import ./reset
+import ./testing/account_steps { id_of, mailed_code, signed_in }
+import ./testing/stables { Owners, four_owners }
 
 with scenarios
 

@@ -3,43 +3,27 @@
 import json
 import tasks
 import server/scenarios { TestClient, anonymous, checkpoint, kill, start, wait }
-import ../share/examples { biscuit, duke, juniper, meadow, orchard, ride, turnout, willow }
-import ../share/period { Period }
-import ../share/plan { Plan }
-import ../share/yard { HorseId }
-import ./account { mailed_code, signed_in }
-import ./bookings
-import ./endings { ask, covered_by }
-import ./clearing { Proposal }
-import ./four_owners { Owners, four_owners }
-import ./main { play }
-import ./people { id_of, invited }
-import ./periods {
-  day, forecast, lasting, periods_on, put, try_to_set, two_paddocks, unseen, usual,
+import ../share/examples {
+  adding, biscuit, canceling, covered_by, day, duke, juniper, meadow, orchard, ride, turnout,
+  willow,
 }
-import ./requests { news_for, seen_by }
-import ./reset
-import ./stable { adding, book, canceling, diary, edit_horse, try_plan }
+import ../share/period { Period }
+import ./bookings
+import ./clearing { Proposal }
+import ./main { play }
 import ./news
+import ./people
+import ./periods
+import ./reset
+import ./testing/account_steps { invited, mailed_code, news_for, signed_in }
+import ./testing/booking_steps { ask, book, diary, seen_by, try_plan }
+import ./testing/period_steps {
+  forecast, lasting, period_not_shown, periods_on, put, rest, try_to_set,
+}
+import ./testing/stables { Owners, four_owners, three_together, two_paddocks, usual }
+import ./testing/yard_steps { sell }
 
 with scenarios
-
-// The stable of `four_owners`, with Biscuit in the Orchard too, so that Willow has two companions.
-pub fn three_together() -> Owners {
-  owners = four_owners()
-  plan = Plan { ..adding(turnout(biscuit, orchard, 800, 1600)), repeat: :month }
-  expect try_plan(owners.cy, plan) == "saved"
-  owners
-}
-
-pub fn rest(horse: HorseId, first_day: Int, last_day: Int) -> Proposal {
-  lasting(:horse(horse), (first_day, 0), (last_day, 2400))
-}
-
-pub fn sell(manager: TestClient, horse: HorseId, buyer: Str) {
-  owner_id = id_of(manager, buyer)
-  edit_horse(manager, horse, (edit edited) => { edited.owner_id = owner_id })
-}
 
 test "an owner's rest cancels just their horse's time, and then refuses more" {
   play(() => {
@@ -54,7 +38,7 @@ test "an owner's rest cancels just their horse's time, and then refuses more" {
     expect try_plan(bo, adding(ride(juniper, 1000, 1100), date: day(3)))
       == "Juniper is on stall rest, 10am–11am."
     expect try_to_set(bo, rest(juniper, 30, 366)) == "It can end up to a year ahead."
-    expect try_to_set(bo, rest(juniper, 9, 9)) == unseen
+    expect try_to_set(bo, rest(juniper, 9, 9)) == period_not_shown
   })
 }
 

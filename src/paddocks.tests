@@ -1,8 +1,7 @@
 import test_tabs { css }
 import server/scenarios
-import ./account { signed_in }
 import ./main { play }
-import ./people { invited }
+import ./testing/account_steps { invited, signed_in }
 
 with scenarios
 

@@ -1,14 +1,13 @@
 // Scenes that read back what the pages show of closures and rests.
 import test_tabs { BrowserTab, css }
 import server/scenarios { TestClient, becomes_true, wait }
-import ../share/examples { biscuit, duke, juniper, meadow, orchard, ride, turnout, willow }
-import ./booking_dialog { enter_times, open_tomorrow, verdict }
-import ./calendar { lanes_in, style_of }
-import ./four_owners { Owners }
+import ../share/examples { biscuit, day, duke, juniper, meadow, orchard, ride, turnout, willow }
 import ./main { play }
-import ./owner_rests { rest, sell, three_together }
-import ./periods { day, lasting, periods_on, put, two_paddocks }
-import ./stable { book, diary }
+import ./testing/booking_steps { book, diary }
+import ./testing/page_steps { enter_times, lanes_in, open_tomorrow, style_of, verdict }
+import ./testing/period_steps { lasting, periods_on, put, rest }
+import ./testing/stables { Owners, three_together, two_paddocks }
+import ./testing/yard_steps { sell }
 
 with scenarios, test_tabs
 

@@ -1,70 +1,27 @@
 // Scenes with closures and rests. Most are the cases of the ticket that asked for them.
 import calls
 import tasks
-import server/scenarios { Checkpoint, TestClient, checkpoint, kill, start, wait }
-import ../share/examples { at, biscuit, duke, juniper, meadow, orchard, ride, turnout, willow }
+import server/scenarios { Checkpoint, checkpoint, kill, start, wait }
+import ../share/examples {
+  adding, biscuit, canceling, covered_by, day, duke, juniper, meadow, orchard, ride,
+  ride_covered_by, turnout, willow,
+}
 import ../share/period { Subject }
 import ../share/plan { Plan }
-import ../share/wording
-import ../share/yard { Horse, HorseId, Note, Paddock }
-import ./alerts
+import ../share/yard { HorseId, Paddock }
 import ./bookings
-import ./endings { ask, covered_by }
-import ./four_owners { Owners, four_owners }
-import ./horses
 import ./main { play }
 import ./paddocks
 import ./previews
 import ./recalls
-import ./requests { news_for, ride_covered_by, seen_by, try_to_agree }
+import ./requests
+import ./testing/account_steps { mail_to, news_for }
+import ./testing/booking_steps { ask, book, diary, seen_by, try_plan, try_to_agree }
+import ./testing/period_steps { forecast, lasting, period_not_shown, periods_on, put, try_to_set }
+import ./testing/stables { Owners, maple, two_paddocks, usual }
 import ./time_zone
-import ./stable { adding, book, canceling, diary, edit_horse, today, try_plan }
 
 with scenarios
-
-pub const maple = HorseId(5)
-
-// The stable of `four_owners`, with the Meadow, which holds three, and Di's second horse, Maple.
-// Duke and Juniper fight.
-pub fn two_paddocks() -> Owners {
-  owners = four_owners()
-  manager = owners.manager
-  _ = manager.send(Server.paddocks.add(Paddock { name: "Meadow", capacity: 3 }))
-  owner_id = manager.send(Server.horses.in_yard()).owner_of(duke) else never
-  _ = manager.send(Server.horses.add(Horse { name: "Maple", owner_id }))
-  edit_horse(manager, duke, (edit horse) => { horse.enemies = [juniper] })
-  owners
-}
-
-// Day 1 is tomorrow.
-pub fn day(number: Int) -> time.Date { today.plus_days(number) else panic("that's not far off") }
-
-// Each end is a day's number and a time on a 24-hour clock.
-pub fn lasting(subject: Subject, from: (Int, Int), to: (Int, Int), reason: Note = "") -> Proposal {
-  (first, last) = (
-    StableTime { date: day(from.0), minute: at(from.1) },
-    StableTime { date: day(to.0), minute: at(to.1) },
-  )
-  Proposal { period: Period { subject, from: first, to: last, reason } }
-}
-
-pub fn forecast(person: TestClient, proposal: Proposal) -> Forecast {
-  :possible(found) = person.send(Server.periods.preview(proposal)) else panic("it was refused")
-  found
-}
-
-// Saves it just as it's shown, and returns its id.
-pub fn put(person: TestClient, proposal: Proposal) -> Text {
-  person.send(Server.periods.set(proposal, forecast(person, proposal).days))
-}
-
-// Returns "saved", or else what the person is told.
-pub fn try_to_set(person: TestClient, proposal: Proposal, shown: List<Effects> = []) -> Text {
-  _ = person.send(Server.periods.set(proposal, shown)) catch refusal { return refusal.message }
-  "saved"
-}
-
-pub const unseen = "This would change booked time in a way that you haven't been shown. Check the list, and save again."
 
 // How many items of news, and how many mails, Ann, Bo, Cy and Di each have.
 fn tidings(owners: Owners, since: Checkpoint) -> List<(Int, Int)> {
@@ -74,8 +31,6 @@ fn tidings(owners: Owners, since: Checkpoint) -> List<(Int, Int)> {
     (news_for(person).size, since.outgoing_calls("MAIL {name}@example.com").size)
   })
 }
-
-pub const usual: List<Text> = ["Orchard 8am–4pm"]
 
 test "a closure takes just its own hours, tells the two owners, and is booked around" {
   has_ride = each(false, true)
@@ -94,7 +49,7 @@ test "a closure takes just its own hours, tells the two owners, and is booked ar
     expect news_for(ann) == [
       "Orchard is closed on Mar 2, 10am–12pm (Mowing). Willow is no longer booked 10am–12pm on Mar 2.",
     ]
-    expect alerts.mail_to("bo", since)[0] == news_for(bo)[0]
+    expect mail_to("bo", since)[0] == news_for(bo)[0]
 
     wanted = adding(turnout(biscuit, orchard, 900, 1100))
     expect try_plan(cy, wanted) == "Orchard is closed, 10am–11am."
@@ -192,7 +147,8 @@ test "if a paddock is booked just as it's closed, exactly one of the two is refu
         try_plan(cy, adding(turnout(biscuit, orchard, 900, 1000), date: day(2)))
       })
 
-      expect replies == [unseen, "saved"] or replies == ["saved", "Orchard is closed, 9am–10am."]
+      expect replies == [period_not_shown, "saved"]
+        or replies == ["saved", "Orchard is closed, 9am–10am."]
       booked = cy.send(Server.bookings.on(day(2))).bookings
       expect booked.size == if replies[0] == "saved" { 0 } else { 3 }
     })
@@ -237,7 +193,7 @@ test "a save is refused if what was to move would be canceled, or what was cance
 
     expect try_plan(di, if was_to_move { adding(dukes) } else { canceling(dukes) }) == "saved"
     sheet = ann.send(Server.bookings.on(day(1)))
-    expect try_to_set(manager, closure, shown: shown) == unseen
+    expect try_to_set(manager, closure, shown: shown) == period_not_shown
     after = ann.send(Server.bookings.on(day(1)))
     expect after.bookings == sheet.bookings and after.yard == sheet.yard and news_for(ann) == []
   })
@@ -286,16 +242,8 @@ test "a rest is refused if a booking made since it was shown changes what it wou
     found = forecast(manager, rest)
     expect found.need.offers.map(it => it.horse) == [biscuit, maple]
     book(manager, meanwhile)
-    expect try_to_set(manager, rest, shown: found.days) == unseen
+    expect try_to_set(manager, rest, shown: found.days) == period_not_shown
     expect diary(ann, juniper).has("Orchard 8am–4pm")
-  })
-}
-
-// The periods on one day's calendar, such as "Orchard is closed, 10am–12pm".
-pub fn periods_on(person: TestClient, number: Int) -> List<Text> {
-  sheet = person.send(Server.bookings.on(day(number)))
-  sheet.yard.periods.values().filter_map(it => {
-    "{wording.subject_text(sheet.yard, it.subject)}, {(try it.span_on(sheet.date)).text()}"
   })
 }
 

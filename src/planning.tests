@@ -5,12 +5,11 @@ import server/store
 import ../share/booking { Activity }
 import ../share/clock { Span }
 import ../share/examples {
-  duke, juniper, meadow, orchard, pepper, period_on, small_yard, turnout, willow,
+  day, duke, juniper, meadow, orchard, pepper, period_on, small_yard, today, turnout, willow,
 }
 import ../share/period
 import ../share/plan { Change, Favor, Repeat }
 import ../share/yard { HorseId }
-import ./stable { today }
 
 // Every time in these tests is one of these, so what holds at each holds until the next.
 const marks: List<Int> = [0, 1, 540, 600, 601, 720, 900, 1439, 1440]
@@ -114,22 +113,20 @@ type Help = no_favor | cover(horse: u8) | other(Pick, Pick?)
 data Step { clock: u8, day: u8, repeat: Repeat, removes: u8?, adds: Pick?, help: Help }
 type Steps = List<Step> where it.size <= 12
 
-fn day_after(days: Int) -> time.Date { today.plus_days(days) else panic("that's this year") }
-
 fn yard_with_periods() -> Yard {
   var yard = small_yard()
   yard.periods["1"] = period.Period {
     subject: :paddock(meadow),
-    from: StableTime { date: day_after(1), minute: 720 },
-    to: StableTime { date: day_after(3), minute: 601 },
+    from: StableTime { date: day(1), minute: 720 },
+    to: StableTime { date: day(3), minute: 601 },
   }
 
-  yard.periods["2"] = period_on(day_after(7), :horse(duke), 1000, 1500)
+  yard.periods["2"] = period_on(day(7), :horse(duke), 1000, 1500)
   yard
 }
 
 fn Step.plan(self, days: DayTable) -> Plan? {
-  date = day_after([0, 1, 2, 7, -1][@day % 5])
+  date = day([0, 1, 2, 7, -1][@day % 5])
   booked = bookings_in(days, date)
   removed = if @removes is some(index) { booked.get(index % max(booked.size, 1)) } else { none }
   own = removed else (try @adds).booking()
@@ -149,7 +146,7 @@ fn Step.plan(self, days: DayTable) -> Plan? {
 test "plans are saved, refused and repeated just as the model says" (steps: Steps) {
   var days: DayTable = store.Table(), now = StableTime { date: today, minute: 0 }
   pair = [turnout(willow, orchard, 900, 1500), turnout(juniper, orchard, 900, 1500)]
-  for later in [0, 2, 3, 7, 14, 27, 77] { days.put(day_after(later), Day { bookings: pair }) }
+  for later in [0, 2, 3, 7, 14, 27, 77] { days.put(day(later), Day { bookings: pair }) }
 
   for step in steps {
     now.minute = max(now.minute, marks[step.clock % 6])
@@ -171,7 +168,7 @@ test "plans are saved, refused and repeated just as the model says" (steps: Step
     expect first_day is not none
     var expected_skips = List<time.Date>()
     for later in -1..=92 {
-      date = day_after(later)
+      date = day(later)
       was = bookings_in(before, date)
       var expected = if date == plan.date { first_day } else { none }
       if is_repeated_after(plan.repeat, time.days_between(plan.date, date)) {
@@ -190,8 +187,8 @@ test "plans are saved, refused and repeated just as the model says" (steps: Step
 test "a repeat stops at a year ahead" {
   var days: DayTable = store.Table()
   change = Change.adding(turnout(juniper, orchard, 900, 1500))
-  plan = Plan { date: day_after(360), change, repeat: :week }
+  plan = Plan { date: day(360), change, repeat: :week }
   expect carry_out(edit days, small_yard(), plan, StableTime { date: today, minute: 0 })
-    == [day_after(366)]
+    == [day(366)]
   expect days.size() == 6
 }

@@ -2,17 +2,16 @@ import tasks
 import test_tabs { BrowserTab, css, role }
 import server/scenarios { TestClient }
 import ../share/examples {
-  biscuit, duke, juniper, meadow, orchard, ride, small_yard, turnout, willow,
+  adding, biscuit, day, duke, juniper, meadow, orchard, replacing, ride, small_yard, today, turnout,
+  willow,
 }
-import ./alerts { mail_to }
+import ./bookings
 import ./horses
 import ./main { play }
 import ./paddocks
-import ./requests { news_for }
-import ./stable {
-  Stable, adding, book, diary, open_stable, replacing, stable_with_pair, today, tomorrow, try_plan,
-}
-import ./bookings
+import ./testing/account_steps { mail_to, news_for }
+import ./testing/booking_steps { book, diary, try_plan }
+import ./testing/stables { Stable, open_stable, stable_with_pair }
 
 with scenarios
 
@@ -87,7 +86,7 @@ test "a paddock that shrinks keeps the horses whose bookings run on from earlier
 
 test "a horse arrives when its ride ends, and on a tie the newer horse stays in" with test_tabs {
   play(() => {
-    (manager, second_day) = (open_stable().manager, tomorrow.plus_days(1) else never)
+    (manager, second_day) = (open_stable().manager, day(2))
     book(manager, turnout(juniper, orchard, 800, 1600))
     book(manager, ride(juniper, 800, 1200))
     book(manager, turnout(biscuit, orchard, 1000, 1600))
@@ -140,7 +139,7 @@ test "an edit is refused if it would now cancel more of a horse's time than the 
       replacing(out, turnout(biscuit, meadow, 859, 1200)),
       adding(turnout(biscuit, meadow, 1400, 1500)),
       adding(turnout(duke, meadow, 900, 1200)),
-      adding(out, date: tomorrow.plus_days(1) else never),
+      adding(out, date: day(2)),
     )
     expect try_plan(cy, meanwhile) == "saved"
     booked = cy.send(Server.bookings.on(meanwhile.date)).bookings

@@ -1,11 +1,10 @@
 import ../share/examples {
-  Drawn, at, biscuit, drawn_day, duke, juniper, meadow, orchard, pepper, period_on, ride,
-  small_yard, turnout, willow,
+  Drawn, adding, at, biscuit, canceling, drawn_day, duke, juniper, meadow, orchard, pepper,
+  period_on, ride, small_yard, today, tomorrow, turnout, willow,
 }
 import ../share/wording
 import ../share/yard { Horse, Paddock, PaddockId }
 import ./planning
-import ./stable { adding, canceling, today, tomorrow }
 
 const pair: List<Booking> = [
   turnout(willow, orchard, 900, 1500),

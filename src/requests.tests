@@ -1,41 +1,17 @@
 import tasks
-import server/scenarios { TestClient, kill, start, wait }
+import server/scenarios { kill, start, wait }
 import ../share/examples {
-  biscuit, during, juniper, meadow, orchard, pepper, ride, turnout, willow,
+  adding, biscuit, juniper, meadow, pepper, ride, ride_covered_by, turnout, willow,
 }
-import ../share/plan { Favor }
-import ../share/yard { HorseId }
 import ./horses
 import ./main { play }
 import ./people
-import ./stable { Stable, adding, book, diary, edit_horse, stable_with_pair, try_plan }
+import ./testing/account_steps { news_for }
+import ./testing/booking_steps { ask_for, book, diary, gone, seen_by, try_plan, try_to_agree }
+import ./testing/stables { Stable, stable_with_pair }
+import ./testing/yard_steps { edit_horse }
 
 with scenarios
-
-// Juniper is ridden tomorrow from 10 to 11, while another horse stays with Willow.
-pub fn ride_covered_by(horse: HorseId) -> Plan {
-  favor = Favor { horse, paddock: orchard, spans: [during(1000, 1100)] }
-  Plan { ..adding(ride(juniper, 1000, 1100)), favor }
-}
-
-// Returns the request's id.
-pub fn ask_for(horse: HorseId, bo: TestClient, message: Note = "") -> Text {
-  bo.send(Server.requests.ask(ride_covered_by(horse), message))
-  copy (seen_by(bo).last() else panic("it's just been asked")).id
-}
-
-pub fn seen_by(person: TestClient) -> List<Listed> { person.send(Server.requests.list()) }
-
-pub fn news_for(person: TestClient) -> List<Text> {
-  person.send(Server.news.mine()).map(item => item.text)
-}
-
-pub fn try_to_agree(person: TestClient, id: Str) -> Text {
-  _ = person.send(Server.requests.agree(id)) catch refusal { return refusal.message }
-  "saved"
-}
-
-pub const gone = "That request has been answered or withdrawn."
 
 test "a request books nothing until it's agreed to, and lasts through a restart" {
   play(() => {

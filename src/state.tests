@@ -1,9 +1,9 @@
 // These tests break each rule in `State.rules` on purpose. The mutations never do, so nothing else
 // would notice if a rule were weakened or removed.
 import ../share/examples {
-  biscuit, duke, during, juniper, meadow, orchard, period_on, ride, small_yard, turnout, willow,
+  biscuit, duke, during, juniper, meadow, orchard, period_on, ride, small_yard, today, tomorrow,
+  turnout, willow,
 }
-import ./stable { today, tomorrow }
 
 const pair: List<Booking> = [
   turnout(willow, orchard, 900, 1500),

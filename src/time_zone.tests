@@ -1,14 +1,16 @@
 import test_tabs { css }
 import server/scenarios { TestClient, wait }
-import ../share/examples { biscuit, duke, juniper, meadow, orchard, ride, turnout }
-import ../share/period { Subject }
-import ./account { signed_in }
-import ./main { play }
-import ./people { invited }
-import ./periods { lasting, periods_on, put }
-import ./stable {
-  Stable, adding, book, canceling, diary, edit_horse, open_stable, today, tomorrow, try_plan,
+import ../share/examples {
+  adding, biscuit, canceling, day, duke, juniper, meadow, orchard, ride, today, turnout,
 }
+import ../share/period { Subject }
+import ./main { play }
+import ./periods
+import ./testing/account_steps { invited, signed_in }
+import ./testing/booking_steps { book, diary, try_plan }
+import ./testing/period_steps { lasting, periods_on, put }
+import ./testing/stables { Stable, open_stable }
+import ./testing/yard_steps { edit_horse }
 
 with scenarios
 
@@ -102,7 +104,7 @@ test "the clock can't be moved across a booking on the other side of midnight" {
     expect try_zone(manager, "America/Sao_Paulo").contains("Mar 1, 11pm–11:30pm")
     expect try_zone(manager, "Atlantic/Azores") == "set"
     wait(22h)
-    book(bo, ride(juniper, 0, 30), date: tomorrow.plus_days(1) else never)
+    book(bo, ride(juniper, 0, 30), date: day(2))
     expect try_zone(manager, "Europe/Athens").contains("Mar 3, 12am–12:30am")
   })
 }

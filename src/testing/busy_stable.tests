@@ -1,15 +1,15 @@
 // A stable with a realistic day in it, to look at with `stet eval` (see README.md).
 import server/scenarios { TestClient }
-import ../share/booking { Booking }
-import ../share/examples { ride, turnout }
-import ../share/yard { Coat, Horse, HorseId, Paddock }
-import ./account { signed_in }
-import ./horses
-import ./paddocks
-import ./people { invited }
-import ./periods { lasting, put }
-import ./stable { Stable, book, today, tomorrow }
-import ./time_zone
+import ../../share/booking { Booking }
+import ../../share/examples { ride, today, tomorrow, turnout }
+import ../../share/yard { Horse, HorseId, Paddock }
+import ../horses
+import ../paddocks
+import ../time_zone
+import ./account_steps { invited, signed_in }
+import ./booking_steps { book }
+import ./period_steps { lasting, put }
+import ./stables { Stable }
 
 pub fn busy_stable() -> Stable {
   manager = signed_in("manager")
