@@ -49,6 +49,12 @@ pub fn ride(horse: HorseId, from: Int, to: Int) -> Booking {
   Booking { horse, activity: :ride, span: during(from, to) }
 }
 
+// Juniper is Willow's only company.
+pub const pair: List<Booking> = [
+  turnout(willow, orchard, 900, 1500),
+  turnout(juniper, orchard, 900, 1500),
+]
+
 pub fn farrier(from: Int, to: Int) -> Booking {
   Booking { ..turnout(biscuit, meadow, from, to), note: "Farrier" }
 }
@@ -72,8 +78,7 @@ pub fn covered_by(horse: HorseId, plan: Plan) -> Plan {
 
 // Juniper is ridden tomorrow from 10 to 11, while another horse stays with Willow.
 pub fn ride_covered_by(horse: HorseId) -> Plan {
-  favor = Favor { horse, paddock: orchard, spans: [during(1000, 1100)] }
-  Plan { ..adding(ride(juniper, 1000, 1100)), favor }
+  covered_by(horse, adding(ride(juniper, 1000, 1100)))
 }
 
 pub fn period_on(date: time.Date, subject: Subject, from: Int, to: Int) -> Period {

@@ -1,13 +1,8 @@
 import ./examples {
-  Drawn, at, biscuit, drawn_day, duke, during, juniper, meadow, orchard, pepper, ride, small_yard,
-  turnout, willow,
+  Drawn, at, biscuit, drawn_day, duke, during, juniper, meadow, orchard, pair, pepper, ride,
+  small_yard, turnout, willow,
 }
 import ./yard { Horse, Paddock }
-
-const together: List<Booking> = [
-  turnout(willow, orchard, 900, 1500),
-  turnout(juniper, orchard, 900, 1500),
-]
 
 fn found(bookings: [Booking], start: Int = 0) -> List<(Hazard, Span)> {
   listed = problems(small_yard(), bookings, at(start))
@@ -20,9 +15,9 @@ test "an empty day is safe, and so is a calm horse by itself" {
 }
 
 test "a ride leaves a nervous horse alone until its companion is back" {
-  expect found(together) == []
-  expect found(together + [ride(juniper, 1000, 1130)]) == [(:alone(willow), during(1000, 1130))]
-  expect found(together + [ride(willow, 1000, 1130)]) == []
+  expect found(pair) == []
+  expect found(pair + [ride(juniper, 1000, 1130)]) == [(:alone(willow), during(1000, 1130))]
+  expect found(pair + [ride(willow, 1000, 1130)]) == []
 }
 
 test "one minute alone is too long, at either end of the day too" {
@@ -55,7 +50,7 @@ test "a horse that comes back from a ride can meet an enemy, or find its paddock
 test "a horse can't be its own company, or keep two paddocks company at once" {
   twice = [turnout(willow, orchard, 900, 1000), turnout(willow, orchard, 900, 1000)]
   expect not is_safe(small_yard(), twice, 0)
-  both = together + [turnout(pepper, meadow, 900, 1000), turnout(juniper, meadow, 900, 1000)]
+  both = pair + [turnout(pepper, meadow, 900, 1000), turnout(juniper, meadow, 900, 1000)]
   expect not is_safe(small_yard(), both, 0)
 }
 

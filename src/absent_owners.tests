@@ -14,7 +14,7 @@ import ./previews
 import ./requests
 import ./reset
 import ./testing/account_steps { id_of, invited, mailed_code }
-import ./testing/booking_steps { ask_for, diary, seen_by, try_to_agree }
+import ./testing/booking_steps { ask, diary, seen_by, try_to_agree }
 import ./testing/stables { Owners, four_owners }
 import ./testing/yard_steps { edit_horse }
 
@@ -55,7 +55,7 @@ test "an owner isn't offered the horse of someone who can't answer, and can't as
 test "a request stays when the owner who was asked is disabled, and a manager's yes books it" {
   play(() => {
     Owners { manager, bo, .. } = four_owners()
-    id = ask_for(duke, bo)
+    id = ask(bo, ride_covered_by(duke))
     manager.send(Server.people.set_disabled(id_of(manager, "Di"), true))
     expect bo.send(Server.requests.ask(ride_covered_by(duke), "")) fails _
     expect seen_by(bo).map(it => it.id) == [id] and try_to_agree(manager, id) == "saved"

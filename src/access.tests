@@ -19,7 +19,7 @@ import ./people
 import ./periods
 import ./previews
 import ./testing/account_steps { invited, news_for, signed_in }
-import ./testing/booking_steps { ask_for, book, seen_by, try_plan }
+import ./testing/booking_steps { ask, book, seen_by, try_plan }
 import ./testing/period_steps { lasting, put }
 import ./testing/stables { Owners, Stable, four_owners, stable_with_pair }
 import ./testing/yard_steps { edit_horse }
@@ -132,7 +132,7 @@ test "nobody else can tell that a request has ended, even the owner whose yes en
   is_by_manager = each(false, true)
   two_worlds.run(play, worlds => {
     Owners { manager, ann, bo, cy, .. } = four_owners()
-    id = ask_for(biscuit, bo)
+    id = ask(bo, ride_covered_by(biscuit))
     _ = worlds.secretly(
       owner: bo,
       outsiders: [ann, cy, anonymous()],
@@ -155,7 +155,7 @@ test "the news that a request has ended doesn't show whether another ended too" 
       () => bo.post_call(Server.requests.ask(ride_covered_by(biscuit), "")),
     )
 
-    _ = ask_for(duke, bo)
+    _ = ask(bo, ride_covered_by(duke))
     expect try_plan(manager, ride_covered_by(biscuit)) == "saved"
     expect news_for(di).size == 1
     try_each_write(di, duke)
@@ -167,7 +167,7 @@ test "nobody else can tell whether an owner has news, not even a manager" with s
   set_time_limit(5m)
   two_worlds.run(play, worlds => {
     Stable { manager, ann, bo, cy } = stable_with_pair()
-    cy.send(Server.requests.decline(ask_for(biscuit, bo)))
+    cy.send(Server.requests.decline(ask(bo, ride_covered_by(biscuit))))
     ids = bo.send(Server.news.mine()).map(item => item.id)
     _ = worlds.secretly(
       owner: bo,
@@ -183,7 +183,7 @@ test "nobody else can tell whether an owner has news, not even a manager" with s
 }
 
 fn ask_again_after_a_no(bo: TestClient, cy: TestClient, message: Note) -> Reply {
-  cy.send(Server.requests.decline(ask_for(biscuit, bo)))
+  cy.send(Server.requests.decline(ask(bo, ride_covered_by(biscuit))))
   bo.post_call(Server.requests.ask(ride_covered_by(biscuit), message))
 }
 

@@ -1,17 +1,13 @@
-import calls
 import server/scenarios { checkpoint, wait }
 import ../share/examples { biscuit, duke, juniper, meadow, pepper, ride, ride_covered_by, turnout }
 import ../share/plan { Change, Plan }
-import ../share/yard { Paddock }
-import ./horses
 import ./main { play }
-import ./paddocks
 import ./people
-import ./recalls
 import ./requests
-import ./testing/account_steps { mail_to }
-import ./testing/booking_steps { ask_for, book }
+import ./testing/account_steps { id_of, mail_to }
+import ./testing/booking_steps { ask, book }
 import ./testing/stables { Stable, stable_with_pair }
+import ./testing/yard_steps { close_paddock }
 
 with scenarios
 
@@ -19,7 +15,7 @@ test "a request is mailed to whoever is asked, and the answer to whoever asked" 
   play(() => {
     Stable { bo, cy, .. } = stable_with_pair()
     since = checkpoint()
-    id = ask_for(biscuit, bo)
+    id = ask(bo, ride_covered_by(biscuit))
     expect mail_to("cy", since) == [
       "bo asks whether you'd agree to this for Mar 2. Juniper has a ride, 10am–11am. Biscuit goes into Orchard for company, 10am–11am.",
       "https://app.example/inbox",
@@ -37,18 +33,14 @@ test "someone who has been disabled gets no mail until they're enabled again" {
   play(() => {
     Stable { manager, bo, cy, .. } = stable_with_pair()
     book(cy, turnout(duke, meadow, 900, 1000))
-    yard = manager.send(Server.horses.in_yard())
-    cy_id = yard.owner_of(biscuit) else never
+    cy_id = id_of(manager, "cy")
     manager.send(Server.people.set_disabled(cy_id, true))
     since = checkpoint()
-    open = yard.paddocks.get(meadow) else never
-    closed = Paddock { ..open, is_closed: true }
-    shown = manager.send(Server.recalls.for_paddock(meadow, closed))
-    _ = manager.send(Server.paddocks.update(meadow, shown, calls.Edit.of(open, closed)))
+    shown = close_paddock(manager, meadow)
     expect shown.size == 1 and mail_to("cy", since) == []
 
     manager.send(Server.people.set_disabled(cy_id, false))
-    _ = ask_for(biscuit, bo)
+    _ = ask(bo, ride_covered_by(biscuit))
     expect mail_to("cy", since)[0].starts_with("bo asks")
     expect since.outgoing_calls("MAIL cy@example.com").size == 1
   })
@@ -57,7 +49,7 @@ test "someone who has been disabled gets no mail until they're enabled again" {
 test "a yes is mailed to whoever asked, and to nobody else" {
   play(() => {
     Stable { bo, cy, .. } = stable_with_pair()
-    id = ask_for(biscuit, bo)
+    id = ask(bo, ride_covered_by(biscuit))
     wait(20s)
     since = checkpoint()
     cy.send(Server.requests.agree(id))

@@ -3,12 +3,12 @@ import test_tabs { BrowserTab, css }
 import server/scenarios { becomes_true, wait }
 import ../share/booking { Activity, Booking }
 import ../share/examples {
-  Drawn, biscuit, canceling, drawn_day, duke, during, juniper, meadow, orchard, ride, small_yard,
-  today, turnout, willow,
+  Drawn, biscuit, canceling, drawn_day, duke, during, juniper, meadow, orchard, ride,
+  ride_covered_by, small_yard, today, turnout, willow,
 }
 import ../share/wording
 import ./main { play }
-import ./testing/booking_steps { ask_for, book, diary, try_plan }
+import ./testing/booking_steps { ask, book, diary, try_plan }
 import ./testing/page_steps { lanes_in, style_of }
 import ./testing/stables { Owners, Stable, four_owners, open_stable, stable_with_pair }
 import ./testing/yard_steps { edit_horse }
@@ -236,7 +236,7 @@ test "the keyboard can reach the times and the note of another owner's short rid
 test "whatever has a tooltip can take the keyboard's focus, on each screen with a timeline" {
   play(() => {
     Stable { bo, cy, .. } = stable_with_pair()
-    _ = ask_for(biscuit, bo)
+    _ = ask(bo, ride_covered_by(biscuit))
     for address in ["/?day=2027-03-02", "/horses/2", "/inbox"] {
       tab = cy.open_tab(address)
       expect tab.count(css("[data-tip]")) > 0

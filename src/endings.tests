@@ -1,5 +1,4 @@
 // Scenes in which a waiting request is overtaken by other bookings.
-import calls
 import tasks
 import test_tabs { css }
 import server/backend
@@ -8,30 +7,30 @@ import server/scenarios { checkpoint, wait }
 import ../share/booking { Booking }
 import ../share/examples {
   Drawn, adding, biscuit, canceling, covered_by, day, duke, juniper, orchard, ride, ride_covered_by,
-  small_yard, today, tomorrow, turnout, willow,
+  today, tomorrow, turnout, willow,
 }
 import ../share/plan { Change, Favor, Plan }
-import ../share/yard { Paddock }
 import ./bookings
 import ./favors { GivenUp }
 import ./main { play }
-import ./paddocks
 import ./planning
 import ./previews
 import ./recalls
 import ./requests
 import ./testing/account_steps { mail_to, news_for }
 import ./testing/booking_steps {
-  ask, ask_for, book, diary, favor_not_shown, gone, seen_by, try_plan, try_to_agree,
+  ask, book, diary, favor_not_shown, gone, seen_by, try_plan, try_to_agree,
 }
 import ./testing/stables { Owners, four_owners }
+import ./testing/states { small_state }
+import ./testing/yard_steps { close_paddock, reopen_paddock }
 
 with scenarios
 
 test "a late yes doesn't book a canceled ride again" {
   play(() => {
     Owners { bo, cy, di, .. } = four_owners()
-    (to_cy, to_di) = (ask_for(biscuit, bo), ask_for(duke, bo))
+    (to_cy, to_di) = (ask(bo, ride_covered_by(biscuit)), ask(bo, ride_covered_by(duke)))
     expect try_to_agree(cy, to_cy) == "saved"
     expect try_plan(bo, canceling(ride(juniper, 1000, 1100))) == "saved"
     expect try_to_agree(di, to_di) == gone
@@ -46,7 +45,7 @@ test "a yes ends the other request for that ride, and only its two owners hear o
     with test_tabs {
   play(() => {
     Owners { manager, ann, bo, cy, di } = four_owners()
-    (to_cy, _) = (ask_for(biscuit, bo), ask_for(duke, bo))
+    (to_cy, _) = (ask(bo, ride_covered_by(biscuit)), ask(bo, ride_covered_by(duke)))
     left_open = di.open_tab("/inbox")
     wait(20s)
     since = checkpoint()
@@ -72,7 +71,7 @@ test "a yes ends the other request for that ride, and only its two owners hear o
 test "a ride ends a request that it overlaps, and not one that it touches" {
   play(() => {
     Owners { manager, bo, di, .. } = four_owners()
-    _ = ask_for(duke, bo)
+    _ = ask(bo, ride_covered_by(duke))
     later = ask(bo, covered_by(duke, adding(ride(juniper, 1130, 1230))))
     expect try_plan(manager, covered_by(biscuit, adding(ride(juniper, 1030, 1130)))) == "saved"
     expect seen_by(di).map(it => it.id) == [later] and news_for(di) == [dukes_has_ended]
@@ -113,29 +112,24 @@ test "an edit ends a request whose booking it cancels, and leaves the others wai
   play(() => {
     Owners { manager, bo, cy, .. } = four_owners()
     junipers = turnout(juniper, orchard, 800, 1600)
-    (id, for_a_ride) = (ask(bo, covered_by(biscuit, canceling(junipers))), ask_for(biscuit, bo))
+    (id, for_a_ride) =
+      (ask(bo, covered_by(biscuit, canceling(junipers))), ask(bo, ride_covered_by(biscuit)))
     wait(20s)
     since = checkpoint()
-    open = manager.send(Server.paddocks.list())[0].paddock
-    closed = Paddock { ..open, is_closed: true }
-    shown = manager.send(Server.recalls.for_paddock(orchard, closed))
-    _ = manager.send(Server.paddocks.update(orchard, shown, calls.Edit.of(open, closed)))
+    _ = close_paddock(manager, orchard)
     ending =
       "Bo's request about Biscuit, 8am–4pm, has ended, since Juniper's bookings have changed."
     expect seen_by(cy).map(it => it.id) == [for_a_ride]
     expect news_for(cy) == [ending] and news_for(bo).has(ending) and mail_to("cy", since) == []
 
-    _ = manager.send(Server.paddocks.update(orchard, [], calls.Edit.of(closed, open)))
+    reopen_paddock(manager, orchard)
     book(bo, junipers)
     expect try_to_agree(cy, id) == gone and news_for(cy).size == 1
   })
 }
 
 test "a request that an earlier release left impossible waits, and ends in place of coming back" {
-  var db = State {}
-  yard = small_yard()
-  for id, paddock in yard.paddocks { db.paddocks.insert(id, paddock) }
-  for id, horse in yard.horses { db.horses.insert(id, horse) }
+  var db = small_state()
   junipers = turnout(juniper, orchard, 800, 1600)
   favor = Favor { horse: biscuit, paddock: orchard, spans: [junipers.span] }
   request = Request { date: tomorrow, change: Change.canceling(junipers), favor, message: "" }
@@ -153,7 +147,7 @@ test "a yes that races a save and its cancellation never leaves the ride booked"
   play(() => {
     simulate(only: [], () => {
       Owners { manager, bo, di, .. } = four_owners()
-      id = ask_for(duke, bo)
+      id = ask(bo, ride_covered_by(duke))
       replies = tasks.map_index(2, i => {
         if i == 0 { return try_to_agree(di, id) }
         booked = try_plan(manager, ride_covered_by(biscuit))
@@ -218,10 +212,8 @@ fn given_up_by(plan: Plan, db: State, now: Moment) -> List<GivenUp> {
 }
 
 test "just the requests that the model says are ended, and each is news once" (steps: Steps) {
-  var db = State {}, waiting = Map<Text, Plan>(), minute = 12 * 60, ended = 0
-  yard = small_yard()
-  for id, paddock in yard.paddocks { db.paddocks.insert(id, paddock) }
-  for id, horse in yard.horses { db.horses.insert(id, horse) }
+  var db = small_state(), waiting = Map<Text, Plan>(), minute = 12 * 60, ended = 0
+  yard = db.yard()
 
   for number, step in steps {
     now = today.start_of_day() + 1m * minute + 1ms * number

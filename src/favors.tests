@@ -3,17 +3,15 @@ import test_tabs { BrowserTab, css }
 import server/scenarios { TestClient, becomes_true, wait }
 import ../share/clock { Span, joined }
 import ../share/examples {
-  adding, biscuit, day, during, farrier, juniper, meadow, orchard, replacing, ride, small_yard,
-  today, turnout, willow,
+  adding, biscuit, day, during, farrier, juniper, meadow, orchard, replacing, ride, ride_covered_by,
+  small_yard, today, turnout, willow,
 }
 import ../share/plan { Favor }
 import ../share/wording
 import ./bookings { HorseDay }
 import ./main { play }
 import ./requests
-import ./testing/booking_steps {
-  ask_for, book, diary, favor_not_shown, given_up_by, seen_by, try_plan,
-}
+import ./testing/booking_steps { ask, book, diary, favor_not_shown, given_up_by, seen_by, try_plan }
 import ./testing/page_steps { cy_books_dukes_ride, open_tomorrow, verdict }
 import ./testing/stables { Stable, open_stable, stable_with_pair }
 
@@ -112,7 +110,7 @@ test "on a slow line, a request can't be agreed to before its list has come" {
   play(() => {
     Stable { bo, cy, .. } = stable_with_pair()
     book(cy, farrier(1000, 1100))
-    _ = ask_for(biscuit, bo)
+    _ = ask(bo, ride_covered_by(biscuit))
     tab = open_tomorrow(cy)
     tab.set_network(:late_reply(1s), only: "previews/of")
     tab.click("See the request")
@@ -146,7 +144,7 @@ fn pick_biscuit(stable: Stable) -> BrowserTab {
 }
 
 fn ask_about_biscuit(stable: Stable) -> BrowserTab {
-  _ = ask_for(biscuit, stable.bo)
+  _ = ask(stable.bo, ride_covered_by(biscuit))
   stable.cy.open_tab("/inbox")
 }
 
@@ -164,7 +162,7 @@ test "a yes may take less than was listed, but no other minute, day, paddock or 
   play(() => {
     Stable { bo, cy, .. } = stable_with_pair()
     book(cy, farrier(930, 1200))
-    yes = Server.requests.agree(ask_for(biscuit, bo), shown: [shown])
+    yes = Server.requests.agree(ask(bo, ride_covered_by(biscuit)), shown: [shown])
     if is_enough {
       cy.send(yes)
       expect diary(cy, biscuit).has("Orchard 10am–11am")

@@ -1,9 +1,9 @@
 // Scenes in which owners ask each other for favors, through the page.
 import test_tabs { css }
 import server/scenarios { becomes_true, wait }
-import ../share/examples { biscuit, juniper, ride, willow }
+import ../share/examples { biscuit, juniper, ride, ride_covered_by, willow }
 import ./main { play }
-import ./testing/booking_steps { ask_for, book, diary }
+import ./testing/booking_steps { ask, book, diary }
 import ./testing/page_steps { lanes_in, open_tomorrow, verdict }
 import ./testing/stables { Stable, stable_with_pair }
 
@@ -45,7 +45,7 @@ test "Bo asks for Biscuit, Cy says yes, and Bo's ride appears" {
 test "a request that's no longer safe says why, and can only be turned down" {
   play(() => {
     Stable { bo, cy, .. } = stable_with_pair()
-    _ = ask_for(biscuit, bo)
+    _ = ask(bo, ride_covered_by(biscuit))
     book(cy, ride(biscuit, 1030, 1200))
     tab = cy.open_tab("/inbox")
     expect verdict(tab) == "Willow would be alone in Orchard, 10:30am–11am."
@@ -58,7 +58,7 @@ test "a request that's no longer safe says why, and can only be turned down" {
 test "a yes that comes just after the request was withdrawn books nothing" {
   play(() => {
     Stable { bo, cy, .. } = stable_with_pair()
-    _ = ask_for(biscuit, bo)
+    _ = ask(bo, ride_covered_by(biscuit))
     (asker, helper) = (bo.open_tab("/inbox"), cy.open_tab("/inbox"))
     helper.set_network(:late_request(2s))
     helper.click("Yes, go ahead")
@@ -87,7 +87,7 @@ test "a companion's time is canceled once the lonely horse's owner agrees to kee
 test "a request is flagged on its own day, isn't counted for a manager, and lapses with the day" {
   play(() => {
     Stable { manager, bo, cy, .. } = stable_with_pair()
-    _ = ask_for(biscuit, bo)
+    _ = ask(bo, ride_covered_by(biscuit))
     (helper, office) = (cy.open_tab("/"), manager.open_tab("/inbox"))
     expect helper.count(css(".pending")) == 0 and helper.texts(css(".count")) == ["1"]
     expect office.is_visible("bo is asking cy about Biscuit") and office.count(css(".count")) == 0

@@ -1,5 +1,4 @@
 // Scenes with closures and rests. Most are the cases of the ticket that asked for them.
-import calls
 import tasks
 import server/scenarios { Checkpoint, checkpoint, kill, start, wait }
 import ../share/examples {
@@ -8,17 +7,16 @@ import ../share/examples {
 }
 import ../share/period { Subject }
 import ../share/plan { Plan }
-import ../share/yard { HorseId, Paddock }
+import ../share/yard { HorseId }
 import ./bookings
 import ./main { play }
-import ./paddocks
 import ./previews
-import ./recalls
 import ./requests
 import ./testing/account_steps { mail_to, news_for }
 import ./testing/booking_steps { ask, book, diary, seen_by, try_plan, try_to_agree }
 import ./testing/period_steps { forecast, lasting, period_not_shown, periods_on, put, try_to_set }
 import ./testing/stables { Owners, maple, two_paddocks, usual }
+import ./testing/yard_steps { close_paddock }
 import ./time_zone
 
 with scenarios
@@ -328,10 +326,7 @@ test "a closure ends the request whose booking it cuts, and a rest only makes on
     expect try_to_agree(cy, second) == "saved"
     expect diary(cy, biscuit, date: day(2)) == ["Orchard 10am–11am"]
 
-    open = manager.send(Server.paddocks.list())[0].paddock
-    closed = Paddock { ..open, is_closed: true }
-    shown = manager.send(Server.recalls.for_paddock(orchard, closed))
-    _ = manager.send(Server.paddocks.update(orchard, shown, calls.Edit.of(open, closed)))
+    _ = close_paddock(manager, orchard)
     expect seen_by(cy) == [] and news_for(cy).count(it => it == ending) == 2
   })
 }

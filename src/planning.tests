@@ -5,7 +5,7 @@ import server/store
 import ../share/booking { Activity }
 import ../share/clock { Span }
 import ../share/examples {
-  day, duke, juniper, meadow, orchard, pepper, period_on, small_yard, today, turnout, willow,
+  day, duke, juniper, meadow, orchard, pair, pepper, period_on, small_yard, today, turnout, willow,
 }
 import ../share/period
 import ../share/plan { Change, Favor, Repeat }
@@ -145,7 +145,6 @@ fn Step.plan(self, days: DayTable) -> Plan? {
 
 test "plans are saved, refused and repeated just as the model says" (steps: Steps) {
   var days: DayTable = store.Table(), now = StableTime { date: today, minute: 0 }
-  pair = [turnout(willow, orchard, 900, 1500), turnout(juniper, orchard, 900, 1500)]
   for later in [0, 2, 3, 7, 14, 27, 77] { days.put(day(later), Day { bookings: pair }) }
 
   for step in steps {

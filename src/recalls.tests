@@ -2,16 +2,15 @@ import tasks
 import test_tabs { BrowserTab, css, role }
 import server/scenarios { TestClient }
 import ../share/examples {
-  adding, biscuit, day, duke, juniper, meadow, orchard, replacing, ride, small_yard, today, turnout,
-  willow,
+  adding, biscuit, day, duke, juniper, meadow, orchard, replacing, ride, today, turnout, willow,
 }
 import ./bookings
 import ./horses
 import ./main { play }
-import ./paddocks
 import ./testing/account_steps { mail_to, news_for }
 import ./testing/booking_steps { book, diary, try_plan }
 import ./testing/stables { Stable, open_stable, stable_with_pair }
+import ./testing/yard_steps { close_paddock, foresee_closing, try_to_close }
 
 with scenarios
 
@@ -130,9 +129,7 @@ test "an edit is refused if it would now cancel more of a horse's time than the 
     Stable { manager, cy, .. } = open_stable()
     out = turnout(biscuit, meadow, 900, 1200)
     book(cy, out)
-    open = small_yard().paddocks.get(meadow) else never
-    closed = Paddock { ..open, is_closed: true }
-    shown = manager.send(Server.recalls.for_paddock(meadow, closed))
+    shown = foresee_closing(manager, meadow)
 
     meanwhile = each(
       replacing(out, turnout(biscuit, meadow, 900, 1201)),
@@ -143,12 +140,10 @@ test "an edit is refused if it would now cancel more of a horse's time than the 
     )
     expect try_plan(cy, meanwhile) == "saved"
     booked = cy.send(Server.bookings.on(meanwhile.date)).bookings
-    expect manager.send(Server.paddocks.update(meadow, shown, calls.Edit.of(open, closed))) fails e
-      and e.message.contains("haven't been shown")
+    expect try_to_close(manager, meadow, shown).contains("haven't been shown")
     expect cy.send(Server.bookings.on(meanwhile.date)).bookings == booked and news_for(cy) == []
 
-    shown_again = manager.send(Server.recalls.for_paddock(meadow, closed))
-    _ = manager.send(Server.paddocks.update(meadow, shown_again, calls.Edit.of(open, closed)))
+    _ = close_paddock(manager, meadow)
     expect cy.send(Server.bookings.on(meanwhile.date)).bookings == []
   })
 }

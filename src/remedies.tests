@@ -1,15 +1,10 @@
 import ../share/examples {
-  Drawn, adding, at, biscuit, canceling, drawn_day, duke, juniper, meadow, orchard, pepper,
+  Drawn, adding, at, biscuit, canceling, drawn_day, duke, juniper, meadow, orchard, pair, pepper,
   period_on, ride, small_yard, today, tomorrow, turnout, willow,
 }
 import ../share/wording
 import ../share/yard { Horse, Paddock, PaddockId }
 import ./planning
-
-const pair: List<Booking> = [
-  turnout(willow, orchard, 900, 1500),
-  turnout(juniper, orchard, 900, 1500),
-]
 
 fn situation_of(bookings: [Booking], at_hand: [HorseId] = [], clock: Int = 900) -> Situation {
   now = StableTime { date: today, minute: at(clock) }

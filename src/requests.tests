@@ -7,7 +7,7 @@ import ./horses
 import ./main { play }
 import ./people
 import ./testing/account_steps { news_for }
-import ./testing/booking_steps { ask_for, book, diary, gone, seen_by, try_plan, try_to_agree }
+import ./testing/booking_steps { ask, book, diary, gone, seen_by, try_plan, try_to_agree }
 import ./testing/stables { Stable, stable_with_pair }
 import ./testing/yard_steps { edit_horse }
 
@@ -16,7 +16,7 @@ with scenarios
 test "a request books nothing until it's agreed to, and lasts through a restart" {
   play(() => {
     Stable { bo, cy, .. } = stable_with_pair()
-    id = ask_for(biscuit, bo)
+    id = ask(bo, ride_covered_by(biscuit))
     expect diary(bo, juniper) == ["Orchard 9am–3pm"] and diary(bo, biscuit) == []
     kill()
     start([])
@@ -34,7 +34,7 @@ test "a request books nothing until it's agreed to, and lasts through a restart"
 test "only the other owner or a manager can answer, and only the asker can withdraw" {
   play(() => {
     Stable { manager, ann, bo, cy } = stable_with_pair()
-    id = ask_for(biscuit, bo)
+    id = ask(bo, ride_covered_by(biscuit))
     expect [copy manager, copy ann, copy bo, copy cy].map(
       it => seen_by(it).map(listed => listed.part.name).join("")
     ) == ["onlooker", "", "asker", "helper"]
@@ -57,7 +57,7 @@ test "nobody can ask for another's horse, for something unsafe, or without end" 
     expect bo.send(Server.requests.ask(too_long, "")) fails e
       and e.message.starts_with("Willow would be alone")
 
-    for _ in 0..2 { _ = ask_for(biscuit, bo) }
+    for _ in 0..2 { _ = ask(bo, ride_covered_by(biscuit)) }
     expect seen_by(bo).size == 1
     for minutes in 1..=10 {
       shorter = Plan { ..too_long, change: adding(ride(juniper, 1000, 1000 + minutes)).change }
@@ -74,7 +74,7 @@ test "nobody can ask for another's horse, for something unsafe, or without end" 
 test "an owner can make 50 requests in a day, whatever the others have made" {
   play(() => {
     Stable { ann, bo, .. } = stable_with_pair()
-    for _ in 0..50 { _ = ask_for(biscuit, bo) }
+    for _ in 0..50 { _ = ask(bo, ride_covered_by(biscuit)) }
     expect bo.send(Server.requests.ask(ride_covered_by(biscuit), "")) fails e
       and e.message == "You've made 50 requests today. Ask a manager to book it."
     expect seen_by(bo).size == 1
@@ -82,14 +82,14 @@ test "an owner can make 50 requests in a day, whatever the others have made" {
     anns = Plan { ..ride_covered_by(biscuit), change: adding(ride(willow, 1000, 1100)).change }
     ann.send(Server.requests.ask(anns, ""))
     wait(15h)
-    _ = ask_for(biscuit, bo)
+    _ = ask(bo, ride_covered_by(biscuit))
   })
 }
 
 test "a yes is refused if the request has gone stale" {
   play(() => {
     Stable { manager, bo, cy, .. } = stable_with_pair()
-    id = ask_for(biscuit, bo)
+    id = ask(bo, ride_covered_by(biscuit))
     yard = manager.send(Server.horses.in_yard())
     expected = match each("withdrawn", "unsafe", "late", "sold", "disabled") {
       "withdrawn" => {
@@ -126,7 +126,7 @@ test "if two owners who were both asked say yes at once, the ride is booked once
   play(() => {
     simulate(only: [], () => {
       Stable { ann, bo, cy, .. } = stable_with_pair()
-      answers = [(cy, ask_for(biscuit, bo)), (ann, ask_for(pepper, bo))]
+      answers = [(cy, ask(bo, ride_covered_by(biscuit))), (ann, ask(bo, ride_covered_by(pepper)))]
       replies = tasks.map_index(2, i => try_to_agree(answers[i].0, answers[i].1))
       expect replies.sorted() == [gone, "saved"]
       expect diary(bo, biscuit).size + diary(bo, pepper).size == 1
@@ -137,7 +137,7 @@ test "if two owners who were both asked say yes at once, the ride is booked once
 test "an owner hears of a no, and of what a manager has done, and only they can dismiss it" {
   play(() => {
     Stable { manager, bo, cy, .. } = stable_with_pair()
-    cy.send(Server.requests.decline(ask_for(biscuit, bo)))
+    cy.send(Server.requests.decline(ask(bo, ride_covered_by(biscuit))))
     book(manager, turnout(juniper, meadow, 1600, 1700))
     expect news_for(bo) == [
       "Manager made a change. Juniper has time in Meadow, 4pm–5pm.",

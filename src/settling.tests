@@ -1,13 +1,8 @@
 import ../share/examples {
-  Drawn, at, biscuit, drawn_day, duke, juniper, meadow, orchard, pepper, ride, small_yard, turnout,
-  willow,
+  Drawn, at, biscuit, drawn_day, duke, juniper, meadow, orchard, pair, pepper, ride, small_yard,
+  turnout, willow,
 }
 import ./rules
-
-const pair: List<Booking> = [
-  turnout(willow, orchard, 900, 1500),
-  turnout(juniper, orchard, 900, 1500),
-]
 
 fn lost(yard: Yard, bookings: [Booking], edited: HorseId? = none, start: Int = 0) -> List<Text> {
   losses = settle(yard, bookings, at(start), edited).losses

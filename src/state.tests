@@ -1,14 +1,10 @@
 // These tests break each rule in `State.rules` on purpose. The mutations never do, so nothing else
 // would notice if a rule were weakened or removed.
 import ../share/examples {
-  biscuit, duke, during, juniper, meadow, orchard, period_on, ride, small_yard, today, tomorrow,
-  turnout, willow,
+  biscuit, duke, during, juniper, meadow, orchard, pair, period_on, ride, today, tomorrow, turnout,
+  willow,
 }
-
-const pair: List<Booking> = [
-  turnout(willow, orchard, 900, 1500),
-  turnout(juniper, orchard, 900, 1500),
-]
+import ./testing/states { small_state }
 
 const bos_request = Request {
   date: tomorrow,
@@ -20,10 +16,7 @@ const bos_request = Request {
 // It's noon, and Willow and Juniper are out together today and tomorrow. Bo has asked Cy for a
 // favor.
 fn example_state() -> State {
-  var state = State {}
-  yard = small_yard()
-  for id, paddock in yard.paddocks { state.paddocks.insert(id, paddock) }
-  for id, horse in yard.horses { state.horses.insert(id, horse) }
+  var state = small_state()
   for date in [today, tomorrow] { state.days.insert(date, Day { bookings: pair }) }
   state.requests.insert("1", Private("bo", bos_request))
   state

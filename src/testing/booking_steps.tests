@@ -2,10 +2,10 @@
 import time
 import server/scenarios { TestClient }
 import ../../share/booking { Booking }
-import ../../share/examples { adding, ride_covered_by, tomorrow }
+import ../../share/examples { adding, tomorrow }
 import ../../share/plan { Plan }
 import ../../share/wording
-import ../../share/yard { HorseId, Note }
+import ../../share/yard { HorseId }
 import ../bookings
 import ../favors { GivenUp }
 import ../previews
@@ -40,12 +40,6 @@ pub fn diary(person: TestClient, horse: HorseId, date: time.Date = tomorrow) -> 
 pub fn ask(asker: TestClient, plan: Plan) -> Text {
   asker.send(Server.requests.ask(plan, ""))
   copy (seen_by(asker).first_where(it => it.plan == plan) else panic("it's just been asked")).id
-}
-
-// Returns the request's id.
-pub fn ask_for(horse: HorseId, bo: TestClient, message: Note = "") -> Text {
-  bo.send(Server.requests.ask(ride_covered_by(horse), message))
-  copy (seen_by(bo).last() else panic("it's just been asked")).id
 }
 
 pub fn seen_by(person: TestClient) -> List<Listed> { person.send(Server.requests.list()) }
