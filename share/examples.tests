@@ -6,23 +6,36 @@ import ./period { Period, Subject }
 import ./plan { Change, Favor, Plan }
 import ./yard { Horse, HorseId, Paddock, PaddockId, Yard }
 
-pub const orchard = PaddockId(1)  // It holds three.
-pub const meadow = PaddockId(2)   // It holds two.
+pub const orchard = PaddockId(1)
+pub const meadow = PaddockId(2)
 
-pub const willow = HorseId(1)  // She needs company.
-pub const juniper = HorseId(2)
-pub const duke = HorseId(3)  // He fights with Juniper, which is noted only on him.
-pub const biscuit = HorseId(4)
-pub const pepper = HorseId(5)  // She needs company.
+// Each horse has the same owner and temper in every test, until that test changes them.
+pub const willow = HorseId(1)   // She's Ann's, and needs company.
+pub const juniper = HorseId(2)  // She's Bo's.
+pub const duke = HorseId(3)     // He's Di's, and fights with Juniper.
+pub const biscuit = HorseId(4)  // He's Cy's.
+pub const maple = HorseId(5)    // She's Di's.
+pub const pepper = HorseId(6)   // She's Ann's, and needs company. Only `small_yard` has her.
 
-pub fn small_yard() -> Yard {
+// The yard that scenes begin with. Duke's feud is noted only on him.
+pub fn usual_yard() -> Yard {
   var yard = Yard { paddocks: Map(), horses: Map(), periods: Map() }
   yard.paddocks[orchard] = Paddock { name: "Orchard", capacity: 3 }
-  yard.paddocks[meadow] = Paddock { name: "Meadow", capacity: 2 }
+  yard.paddocks[meadow] = Paddock { name: "Meadow", capacity: 3 }
   yard.horses[willow] = Horse { name: "Willow", owner_id: "ann", needs_company: true }
   yard.horses[juniper] = Horse { name: "Juniper", owner_id: "bo" }
-  yard.horses[duke] = Horse { name: "Duke", owner_id: "cy", enemies: [juniper] }
+  yard.horses[duke] = Horse { name: "Duke", owner_id: "di", enemies: [juniper] }
   yard.horses[biscuit] = Horse { name: "Biscuit", owner_id: "cy" }
+  yard.horses[maple] = Horse { name: "Maple", owner_id: "di" }
+  yard
+}
+
+// A tighter yard for the tests that need no scene, so that drawn days often go wrong. The Meadow
+// holds two, and Pepper is there in place of Maple.
+pub fn small_yard() -> Yard {
+  var yard = usual_yard()
+  yard.paddocks[meadow] = Paddock { name: "Meadow", capacity: 2 }
+  _ = yard.horses.swap_remove(maple)
   yard.horses[pepper] = Horse { name: "Pepper", owner_id: "ann", needs_company: true }
   yard
 }
@@ -55,8 +68,8 @@ pub const pair: List<Booking> = [
   turnout(juniper, orchard, 900, 1500),
 ]
 
-pub fn farrier(from: Int, to: Int) -> Booking {
-  Booking { ..turnout(biscuit, meadow, from, to), note: "Farrier" }
+pub fn farrier(horse: HorseId, from: Int, to: Int) -> Booking {
+  Booking { ..turnout(horse, meadow, from, to), note: "Farrier" }
 }
 
 pub fn adding(booking: Booking, date: time.Date = tomorrow) -> Plan {
@@ -98,7 +111,7 @@ pub data Drawn { horse: u8, place: u8, from: u8, length: u8 }
 pub fn Drawn.booking(self) -> Booking {
   from = at(1200) + @from % 8
   Booking {
-    horse: HorseId(@horse % 5 + 1),
+    horse: [willow, juniper, duke, biscuit, pepper][@horse % 5],
     activity: match @place % 4 {
       0 => :ride
       1 => :turnout(meadow)

@@ -2,7 +2,7 @@
 import test_tabs
 import server/scenarios { TestClient, anonymous, becomes_true, checkpoint, wait }
 import ../share/examples {
-  adding, canceling, duke, juniper, orchard, ride, ride_covered_by, turnout, willow,
+  adding, canceling, juniper, maple, orchard, ride, ride_covered_by, turnout, willow,
 }
 import ../share/plan { Plan }
 import ../share/yard { Horse }
@@ -15,7 +15,7 @@ import ./requests
 import ./reset
 import ./testing/account_steps { id_of, invited, mailed_code }
 import ./testing/booking_steps { ask, diary, seen_by, try_to_agree }
-import ./testing/stables { Owners, four_owners }
+import ./testing/stables { Stable, month_with_pair }
 import ./testing/yard_steps { edit_horse }
 
 with scenarios
@@ -32,32 +32,32 @@ fn substitutes(person: TestClient) -> List<Text> {
 
 test "an owner isn't offered the horse of someone who can't answer, and can't ask for it" {
   play(() => {
-    Owners { manager, bo, .. } = four_owners()
+    Stable { manager, bo, .. } = month_with_pair()
     manager.send(Server.people.set_disabled(id_of(manager, "Di"), true))
     before_invitation = checkpoint()
     manager.send(Server.people.invite("Ed", "ed@example.com", :owner))
     code = mailed_code("Ed", before_invitation)
-    _ = manager.send(Server.horses.add(Horse { name: "Maple", owner_id: id_of(manager, "Ed") }))
+    _ = manager.send(Server.horses.add(Horse { name: "Clover", owner_id: id_of(manager, "Ed") }))
     expect substitutes(bo) == ["Biscuit"]
-    expect substitutes(manager) == ["Biscuit", "Duke", "Maple"]
+    expect substitutes(manager) == ["Biscuit", "Clover", "Maple"]
 
     since = checkpoint()
-    expect bo.send(Server.requests.ask(ride_covered_by(duke), "")) fails e
-      and e.message == "Duke's owner can't answer. Ask a manager to book it."
+    expect bo.send(Server.requests.ask(ride_covered_by(maple), "")) fails e
+      and e.message == "Maple's owner can't answer. Ask a manager to book it."
     wait(20s)
     expect since.outgoing_calls("MAIL").is_empty() and seen_by(manager) == []
 
     anonymous().send(Server.reset.set_password(code, "a-password"))
-    expect substitutes(bo) == ["Biscuit", "Maple"]
+    expect substitutes(bo) == ["Biscuit", "Clover"]
   })
 }
 
 test "a request stays when the owner who was asked is disabled, and a manager's yes books it" {
   play(() => {
-    Owners { manager, bo, .. } = four_owners()
-    id = ask(bo, ride_covered_by(duke))
+    Stable { manager, bo, .. } = month_with_pair()
+    id = ask(bo, ride_covered_by(maple))
     manager.send(Server.people.set_disabled(id_of(manager, "Di"), true))
-    expect bo.send(Server.requests.ask(ride_covered_by(duke), "")) fails _
+    expect bo.send(Server.requests.ask(ride_covered_by(maple), "")) fails _
     expect seen_by(bo).map(it => it.id) == [id] and try_to_agree(manager, id) == "saved"
     expect diary(bo, juniper) == ["Orchard 8am–4pm", "Ride 10am–11am"]
   })
@@ -65,12 +65,12 @@ test "a request stays when the owner who was asked is disabled, and a manager's 
 
 test "an open form stops offering a horse once its owner is disabled" with test_tabs {
   play(() => {
-    Owners { manager, bo, .. } = four_owners()
+    Stable { manager, bo, .. } = month_with_pair()
     tab = bo.open_tab("/?day=2027-03-02")
     tab.click("Book a ride for Juniper")
-    tab.click("Duke comes for company")
+    tab.click("Maple comes for company")
     manager.send(Server.people.set_disabled(id_of(manager, "Di"), true))
-    expect becomes_true(5s, () => not tab.is_visible("Duke comes for company"))
+    expect becomes_true(5s, () => not tab.is_visible("Maple comes for company"))
     expect tab.is_visible("Biscuit comes for company") and tab.is_disabled("Book it")
   })
 }
@@ -92,9 +92,9 @@ fn add_ed(manager: TestClient, standing: Standing) -> Text {
 }
 
 test "a favor of any kind is offered, and can be asked for, just when its owner can sign in" {
-  (standing, horse) = (each(Standing.all), each(willow, duke))
+  (standing, horse) = (each(Standing.all), each(willow, maple))
   play(() => {
-    Owners { manager, bo, .. } = four_owners()
+    Stable { manager, bo, .. } = month_with_pair()
     ed = add_ed(manager, standing)
     can_sign_in =
       anonymous().post_call(Server.account.sign_in("ed@example.com", "a-password")).status() == 200

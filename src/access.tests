@@ -3,8 +3,8 @@ import server/request_search
 import server/scenarios { Reply, TestClient, anonymous }
 import server/two_worlds
 import ../share/examples {
-  adding, biscuit, canceling, day, duke, during, juniper, replacing, ride, ride_covered_by, turnout,
-  willow,
+  adding, biscuit, canceling, day, during, juniper, maple, replacing, ride, ride_covered_by,
+  turnout, willow,
 }
 import ../share/plan { Change, Favor, Plan }
 import ../share/yard { Horse, HorseId, Note, Paddock }
@@ -21,7 +21,7 @@ import ./previews
 import ./testing/account_steps { invited, news_for, signed_in }
 import ./testing/booking_steps { ask, book, seen_by, try_plan }
 import ./testing/period_steps { lasting, put }
-import ./testing/stables { Owners, Stable, four_owners, stable_with_pair }
+import ./testing/stables { Stable, month_with_pair, stable_with_pair }
 import ./testing/yard_steps { edit_horse }
 import ./time_zone
 
@@ -81,8 +81,8 @@ test "only a manager can tell what a member's email address is" with scenarios {
     _ = worlds.secretly_either(
       owner: manager,
       outsiders: [bo, anonymous()],
-      () => manager.post_call(Server.people.invite("Di", "di@example.com", :owner)),
-      () => manager.post_call(Server.people.invite("Di", "diana@example.com", :owner)),
+      () => manager.post_call(Server.people.invite("Ed", "ed@example.com", :owner)),
+      () => manager.post_call(Server.people.invite("Ed", "edwin@example.com", :owner)),
     )
     try_each_write(bo, juniper)
   })
@@ -131,12 +131,12 @@ test "nobody else can tell that a request has ended, even the owner whose yes en
   set_time_limit(5m)
   is_by_manager = each(false, true)
   two_worlds.run(play, worlds => {
-    Owners { manager, ann, bo, cy, .. } = four_owners()
+    Stable { manager, ann, bo, cy, .. } = month_with_pair()
     id = ask(bo, ride_covered_by(biscuit))
     _ = worlds.secretly(
       owner: bo,
       outsiders: [ann, cy, anonymous()],
-      () => bo.post_call(Server.requests.ask(ride_covered_by(duke), "")),
+      () => bo.post_call(Server.requests.ask(ride_covered_by(maple), "")),
     )
 
     // A manager's yes is news to Cy, whose id could count Di's.
@@ -148,17 +148,17 @@ test "nobody else can tell that a request has ended, even the owner whose yes en
 test "the news that a request has ended doesn't show whether another ended too" with scenarios {
   set_time_limit(5m)
   two_worlds.run(play, worlds => {
-    Owners { manager, bo, di, .. } = four_owners()
+    Stable { manager, bo, di, .. } = month_with_pair()
     _ = worlds.secretly(
       owner: bo,
       outsiders: [di, anonymous()],
       () => bo.post_call(Server.requests.ask(ride_covered_by(biscuit), "")),
     )
 
-    _ = ask(bo, ride_covered_by(duke))
+    _ = ask(bo, ride_covered_by(maple))
     expect try_plan(manager, ride_covered_by(biscuit)) == "saved"
     expect news_for(di).size == 1
-    try_each_write(di, duke)
+    try_each_write(di, maple)
   })
 }
 
@@ -166,7 +166,7 @@ test "the news that a request has ended doesn't show whether another ended too" 
 test "nobody else can tell whether an owner has news, not even a manager" with scenarios {
   set_time_limit(5m)
   two_worlds.run(play, worlds => {
-    Stable { manager, ann, bo, cy } = stable_with_pair()
+    Stable { manager, ann, bo, cy, .. } = stable_with_pair()
     cy.send(Server.requests.decline(ask(bo, ride_covered_by(biscuit))))
     ids = bo.send(Server.news.mine()).map(item => item.id)
     _ = worlds.secretly(

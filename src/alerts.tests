@@ -1,5 +1,5 @@
 import server/scenarios { checkpoint, wait }
-import ../share/examples { biscuit, duke, juniper, meadow, pepper, ride, ride_covered_by, turnout }
+import ../share/examples { biscuit, juniper, maple, meadow, ride, ride_covered_by, turnout }
 import ../share/plan { Change, Plan }
 import ./main { play }
 import ./people
@@ -17,14 +17,14 @@ test "a request is mailed to whoever is asked, and the answer to whoever asked" 
     since = checkpoint()
     id = ask(bo, ride_covered_by(biscuit))
     expect mail_to("cy", since) == [
-      "bo asks whether you'd agree to this for Mar 2. Juniper has a ride, 10am–11am. Biscuit goes into Orchard for company, 10am–11am.",
+      "Bo asks whether you'd agree to this for Mar 2. Juniper has a ride, 10am–11am. Biscuit goes into Orchard for company, 10am–11am.",
       "https://app.example/inbox",
     ]
     expect mail_to("bo", since) == []
 
     cy.send(Server.requests.decline(id))
     expect mail_to("bo", since)[0]
-      == "cy can't spare Biscuit, so Juniper's bookings haven't changed."
+      == "Cy can't spare Biscuit, so Juniper's bookings haven't changed."
     expect mail_to("ann", since) == []
   })
 }
@@ -32,8 +32,8 @@ test "a request is mailed to whoever is asked, and the answer to whoever asked" 
 test "someone who has been disabled gets no mail until they're enabled again" {
   play(() => {
     Stable { manager, bo, cy, .. } = stable_with_pair()
-    book(cy, turnout(duke, meadow, 900, 1000))
-    cy_id = id_of(manager, "cy")
+    book(cy, turnout(biscuit, meadow, 900, 1000))
+    cy_id = id_of(manager, "Cy")
     manager.send(Server.people.set_disabled(cy_id, true))
     since = checkpoint()
     shown = close_paddock(manager, meadow)
@@ -41,7 +41,7 @@ test "someone who has been disabled gets no mail until they're enabled again" {
 
     manager.send(Server.people.set_disabled(cy_id, false))
     _ = ask(bo, ride_covered_by(biscuit))
-    expect mail_to("cy", since)[0].starts_with("bo asks")
+    expect mail_to("cy", since)[0].starts_with("Bo asks")
     expect since.outgoing_calls("MAIL cy@example.com").size == 1
   })
 }
@@ -54,7 +54,7 @@ test "a yes is mailed to whoever asked, and to nobody else" {
     since = checkpoint()
     cy.send(Server.requests.agree(id))
     expect mail_to("bo", since)[0]
-      == "cy said yes. Juniper has a ride, 10am–11am. Biscuit goes into Orchard for company, 10am–11am."
+      == "Cy said yes. Juniper has a ride, 10am–11am. Biscuit goes into Orchard for company, 10am–11am."
     expect since.outgoing_calls("MAIL").size == 1
   })
 }
@@ -84,7 +84,7 @@ test "however an owner asks, they cause at most 50 mails in a day" (habit: Peste
     for turn in 0..60 {
       Pestering { ask, withdraws } = habit[turn % habit.size]
       plan = Plan {
-        ..ride_covered_by([biscuit, pepper][ask % 2]),
+        ..ride_covered_by([biscuit, maple][ask % 2]),
         change: Change.adding(ride(juniper, 1000, 1001 + ask % 50)),
       }
 

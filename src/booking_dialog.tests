@@ -1,40 +1,42 @@
 // Scenes in the dialog that makes, changes and cancels a booking.
-import test_tabs { BrowserTab, css }
-import server/scenarios { TestClient, becomes_true, wait }
+import test_tabs { css }
+import server/scenarios { becomes_true, wait }
 import ../share/booking { Booking }
 import ../share/examples {
-  biscuit, day, duke, juniper, meadow, orchard, replacing, ride, today, tomorrow, turnout, willow,
+  biscuit, day, duke, juniper, maple, meadow, orchard, replacing, ride, today, tomorrow, turnout,
+  willow,
 }
 import ./bookings
 import ./main { play }
 import ./testing/booking_steps { book, diary, try_plan }
-import ./testing/page_steps { enter_times, lanes_in, open_tomorrow, verdict }
+import ./testing/page_steps { di_books_dukes_ride, enter_times, lanes_in, open_tomorrow, verdict }
 import ./testing/stables { Stable, open_stable, stable_with_pair }
 
 with scenarios, test_tabs
 
 test "an owner books paddock time, changes it, and cancels it" {
   play(() => {
-    tab = open_tomorrow(open_stable().cy)
+    tab = open_tomorrow(open_stable().di)
     tab.click("Book time in Meadow")
-    tab.type("Horse", "Duke")
+    tab.type("Horse", "Maple")
     enter_times(tab, "08:15", "11:00")
     tab.type("Note", "Rug on")
     expect verdict(tab) == "Nobody is left alone, and no enemies meet."
     tab.click("Book it")
-    expect lanes_in(tab, "Meadow") == ["Duke 8:15am–11am Rug on"]
+    expect lanes_in(tab, "Meadow") == ["Maple 8:15am–11am Rug on"]
     expect tab.texts(css(".side-cards .card")) == [
-      "Biscuit In the barn all day. Ride Paddock time",
-      "Duke Meadow 8:15am–11am Ride Paddock time",
+      "Duke In the barn all day. Ride Paddock time",
+      "Maple Meadow 8:15am–11am Ride Paddock time",
     ]
 
-    tab.click("Duke, Meadow, 8:15am–11am")
+    tab.click("Maple, Meadow, 8:15am–11am")
     tab.type("Paddock", "Orchard")
     tab.type("Until", "00:00")
     tab.click("Save")
-    expect lanes_in(tab, "Meadow") == [] and lanes_in(tab, "Orchard") == ["Duke 8:15am–12am Rug on"]
+    expect lanes_in(tab, "Meadow") == []
+      and lanes_in(tab, "Orchard") == ["Maple 8:15am–12am Rug on"]
 
-    tab.click("Change Duke, Orchard, 8:15am–12am")
+    tab.click("Change Maple, Orchard, 8:15am–12am")
     tab.click("Cancel this booking")
     tab.click("Yes, cancel it")
     expect lanes_in(tab, "Orchard") == []
@@ -62,11 +64,12 @@ test "a ride that would leave a horse alone names it, draws when, and can't be b
 
 test "an owner is offered only their own horses, and a manager all of them" {
   play(() => {
-    Stable { manager, ann, .. } = stable_with_pair()
+    Stable { manager, ann, di, .. } = stable_with_pair()
     (home, office) = (open_tomorrow(ann), open_tomorrow(manager))
     expect home.texts(css(".bar button")) == ["9am–3pm"] and office.count(css(".bar button")) == 2
-    for tab in [copy home, copy office] { tab.click("Book a ride") }
-    expect home.texts(css("select[name=horse] option")) == ["Pepper", "Willow"]
+    two_horses = open_tomorrow(di)
+    for tab in [copy two_horses, copy office] { tab.click("Book a ride") }
+    expect two_horses.texts(css("select[name=horse] option")) == ["Duke", "Maple"]
     expect office.count(css("select[name=horse] option")) == 5
   })
 }
@@ -133,11 +136,11 @@ test "a ride is moved to the time that's suggested" {
     tab = open_tomorrow(bo)
     tab.click("Book a ride for Juniper")
     expect tab.texts(css(".choice")) == [
-      "Biscuit comes for company 10am–11am · if cy agrees",
-      "Pepper comes for company 10am–11am · if ann agrees",
+      "Biscuit comes for company 10am–11am · if Cy agrees",
+      "Maple comes for company 10am–11am · if Di agrees",
       "Make it 8am–9am Another time, with no help needed",
       "Make it 3pm–4pm Another time, with no help needed",
-      "Willow waits in the barn 10am–11am · if ann agrees",
+      "Willow waits in the barn 10am–11am · if Ann agrees",
     ]
 
     tab.click("Make it 3pm–4pm")
@@ -149,20 +152,18 @@ test "a ride is moved to the time that's suggested" {
 
 test "an owner's other horse stands in, and is booked with the ride" {
   play(() => {
-    Stable { ann, cy, .. } = open_stable()
-    book(cy, turnout(biscuit, orchard, 900, 1500))
-    book(cy, turnout(duke, meadow, 800, 1200))
-    book(ann, turnout(willow, orchard, 900, 1500))
-    tab = open_tomorrow(cy)
-    tab.click("Book a ride for Biscuit")
-    expect tab.texts(css(".choice"))[0] == "Duke comes for company 10am–11am · booked at once"
+    stable = open_stable()
+    di = stable.di
+    book(di, turnout(maple, meadow, 800, 1200))
+    tab = di_books_dukes_ride(stable)
+    expect tab.texts(css(".choice"))[0] == "Maple comes for company 10am–11am · booked at once"
 
-    tab.click("Duke comes for company")
+    tab.click("Maple comes for company")
     expect verdict(tab) == "Nobody is left alone, and no enemies meet."
-    expect lanes_in(tab, "Meadow afterward") == ["Duke 8am–10am 11am–12pm"]
+    expect lanes_in(tab, "Meadow afterward") == ["Maple 8am–10am 11am–12pm"]
     tab.click("Book it")
-    expect diary(cy, biscuit) == ["Orchard 9am–3pm", "Ride 10am–11am"]
-    expect diary(cy, duke) == ["Meadow 8am–10am", "Orchard 10am–11am", "Meadow 11am–12pm"]
+    expect diary(di, duke) == ["Orchard 9am–3pm", "Ride 10am–11am"]
+    expect diary(di, maple) == ["Meadow 8am–10am", "Orchard 10am–11am", "Meadow 11am–12pm"]
   })
 }
 
@@ -171,40 +172,32 @@ test "a substitute that was picked drops out once it's no longer needed" {
     Stable { bo, cy, .. } = stable_with_pair()
     tab = open_tomorrow(bo)
     tab.click("Book a ride for Juniper")
-    tab.click("Pepper comes for company")
-    expect tab.is_enabled("Ask ann")
+    tab.click("Maple comes for company")
+    expect tab.is_enabled("Ask Di")
     book(cy, turnout(biscuit, orchard, 900, 1200))
     expect becomes_true(5s, () => tab.is_visible("Book it"))
   })
 }
 
-// Cy is booking tomorrow's ride for Biscuit, who is Willow's only company.
-fn cy_books_a_ride() -> (TestClient, BrowserTab) {
-  Stable { ann, cy, .. } = open_stable()
-  book(cy, turnout(biscuit, orchard, 900, 1500))
-  book(ann, turnout(willow, orchard, 900, 1500))
-  tab = open_tomorrow(cy)
-  tab.click("Book a ride for Biscuit")
-  (cy, tab)
-}
-
 test "a substitute that was picked for one day isn't booked on another, on a slow line" {
   play(() => {
-    (cy, tab) = cy_books_a_ride()
-    tab.click("Duke comes for company")
+    stable = open_stable()
+    tab = di_books_dukes_ride(stable)
+    tab.click("Maple comes for company")
     tab.set_network(:late_reply(2s), only: "previews/suggestions")
     tab.type("Date", "2027-03-03")
     tab.press_in("Date", "enter")
     wait(10s)
-    expect diary(cy, duke, date: day(2)) == []
+    expect diary(stable.di, maple, date: day(2)) == []
   })
 }
 
-// Returns what's booked once Cy has changed a field, picked a suggestion and saved.
+// Returns what's booked once Di has changed a field, picked a suggestion and saved.
 fn booked_in_a_hurry(field: Str, typed: Str, suggestion: Str, is_slow: Bool) -> List<Booking> {
   var booked = List<Booking>()
   play(() => {
-    (cy, tab) = cy_books_a_ride()
+    stable = open_stable()
+    tab = di_books_dukes_ride(stable)
     is_favor = suggestion.ends_with("company")
     if is_favor { tab.click(suggestion) }
     if is_slow {
@@ -216,7 +209,9 @@ fn booked_in_a_hurry(field: Str, typed: Str, suggestion: Str, is_slow: Bool) -> 
     tab.press_in("Note", "enter")
     wait(10s)
     if tab.is_visible("Book it") { tab.click("Book it") }
-    for date in tomorrow.through(day(2)) { booked += cy.send(Server.bookings.on(date)).bookings }
+    for date in tomorrow.through(day(2)) {
+      booked += stable.di.send(Server.bookings.on(date)).bookings
+    }
   })
 
   booked
@@ -225,11 +220,11 @@ fn booked_in_a_hurry(field: Str, typed: Str, suggestion: Str, is_slow: Bool) -> 
 test "the same is booked whether or not the suggestions have caught up with the fields" {
   // Only one query is late, and each letter sends one.
   (field, typed, suggestion) = each(
-    ("Date", "2027-03-03", "Duke comes for company"),
-    ("Horse", "Duke", "Duke comes for company"),
-    ("Until", "10:30", "Duke comes for company"),
-    ("Until", "11:30", "Duke comes for company"),
-    ("Note", "A", "Duke comes for company"),
+    ("Date", "2027-03-03", "Maple comes for company"),
+    ("Horse", "Maple", "Maple comes for company"),
+    ("Until", "10:30", "Maple comes for company"),
+    ("Until", "11:30", "Maple comes for company"),
+    ("Note", "A", "Maple comes for company"),
     ("Note", "A", "Make it 3pm–4pm"),
   )
   expect booked_in_a_hurry(field, typed, suggestion, true)
@@ -238,7 +233,7 @@ test "the same is booked whether or not the suggestions have caught up with the 
 
 test "an enemy is sent to the paddock that's suggested" {
   play(() => {
-    tab = open_tomorrow(stable_with_pair().cy)
+    tab = open_tomorrow(stable_with_pair().di)
     tab.click("Book paddock time for Duke")
     expect verdict(tab) == "Juniper and Duke fight, and would share Orchard, 9am–3pm."
     tab.click("Use Meadow")

@@ -1,8 +1,8 @@
 import tasks
 import server/scenarios { anonymous, kill, start, wait }
 import ../share/examples {
-  adding, biscuit, canceling, day, duke, during, juniper, meadow, orchard, replacing, ride, today,
-  tomorrow, turnout, willow,
+  adding, biscuit, canceling, day, duke, during, juniper, maple, meadow, orchard, replacing, ride,
+  today, tomorrow, turnout, willow,
 }
 import ../share/plan { Favor, Plan }
 import ../share/yard { PaddockId }
@@ -30,11 +30,12 @@ test "nobody, not even a manager, can ride, cancel or shorten a horse's only com
 
 test "a booking that would put enemies together, or overfill a paddock, is refused" {
   play(() => {
-    Stable { ann, bo, cy, .. } = open_stable()
+    Stable { ann, bo, cy, di, .. } = open_stable()
     book(bo, turnout(juniper, meadow, 900, 1200))
-    expect try_plan(cy, adding(turnout(duke, meadow, 1100, 1300)))
+    expect try_plan(di, adding(turnout(duke, meadow, 1100, 1300)))
       == "Juniper and Duke fight, and would share Meadow, 11am–12pm."
     book(cy, turnout(biscuit, meadow, 900, 1000))
+    book(di, turnout(maple, meadow, 900, 1000))
     expect try_plan(ann, adding(turnout(willow, meadow, 930, 1100)))
       == "Meadow would have too many horses, 9:30am–10am."
   })
@@ -91,8 +92,8 @@ test "of two owners who take a horse's two companions at once, just one succeeds
 test "of two enemies that are booked into a paddock at once, just one gets in" {
   play(() => {
     simulate(only: [], () => {
-      Stable { bo, cy, .. } = open_stable()
-      tries = [(bo, juniper), (cy, duke)]
+      Stable { bo, di, .. } = open_stable()
+      tries = [(bo, juniper), (di, duke)]
       replies = tasks.map_index(
         2,
         i => try_plan(tries[i].0, adding(turnout(tries[i].1, meadow, 900, 1000))),

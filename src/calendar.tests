@@ -3,25 +3,25 @@ import test_tabs { BrowserTab, css }
 import server/scenarios { becomes_true, wait }
 import ../share/booking { Activity, Booking }
 import ../share/examples {
-  Drawn, biscuit, canceling, drawn_day, duke, during, juniper, meadow, orchard, ride,
-  ride_covered_by, small_yard, today, turnout, willow,
+  Drawn, biscuit, canceling, drawn_day, duke, during, juniper, maple, meadow, orchard, ride,
+  ride_covered_by, today, turnout, usual_yard, willow,
 }
 import ../share/wording
 import ./main { play }
 import ./testing/booking_steps { ask, book, diary, try_plan }
 import ./testing/page_steps { lanes_in, style_of }
-import ./testing/stables { Owners, Stable, four_owners, open_stable, stable_with_pair }
+import ./testing/stables { Stable, month_with_pair, open_stable, stable_with_pair }
 import ./testing/yard_steps { edit_horse }
 
 with scenarios, test_tabs
 
 test "each paddock's day shows who is there, their rides, and who is relied on" {
   play(() => {
-    Stable { ann, bo, cy, .. } = stable_with_pair()
+    Stable { ann, bo, cy, di, .. } = stable_with_pair()
     book(cy, turnout(biscuit, orchard, 1000, 1200))
     book(bo, ride(juniper, 1030, 1130))
-    book(cy, turnout(duke, meadow, 800, 1000))
-    book(cy, ride(duke, 930, 1100))
+    book(di, turnout(duke, meadow, 800, 1000))
+    book(di, ride(duke, 930, 1100))
 
     tab = ann.open_tab("/?day=2027-03-02")
     expect tab.is_visible("Tuesday, Mar 2") and tab.is_visible("4 horses turned out · 2 rides")
@@ -52,13 +52,13 @@ test "a ride that's drawn in pieces has its whole times on each, and one caption
 
 test "a bar is drawn at its time, and the hours widen to fit an early or a late one" {
   play(() => {
-    cy = open_stable().cy
-    book(cy, turnout(duke, meadow, 1000, 1600))
-    tab = cy.open_tab("/?day=2027-03-02")
+    di = open_stable().di
+    book(di, turnout(duke, meadow, 1000, 1600))
+    tab = di.open_tab("/?day=2027-03-02")
     dukes_bar = "section[aria-label='Meadow'] .bar"
     expect style_of(tab, dukes_bar) == "left:25%;width:50%;"  // from 7am to 7pm
 
-    book(cy, ride(biscuit, 430, 2340))
+    book(di, ride(maple, 430, 2340))
 
     // from 4am to midnight
     expect becomes_true(5s, () => style_of(tab, dukes_bar) == "left:30%;width:30%;")
@@ -92,7 +92,7 @@ test "a horse's own screen has its next two weeks, and nobody else's" {
     book(bo, ride(juniper, 1500, 1600))
     book(bo, turnout(juniper, meadow, 1530, 1700))
     tab = ann.open_tab("/horses/2")
-    expect tab.is_visible("Bay · Owned by bo") and tab.is_visible("Fights with Duke")
+    expect tab.is_visible("Bay · Owned by Bo") and tab.is_visible("Fights with Duke")
     days = lanes_in(tab, "The next two weeks")
     expect days.size == 14 and days[0] == "Mon Mar 1" and days[13] == "Sun Mar 14"
     expect days[1] == "Tue Mar 2 Orchard 9am–3pm Ride 3pm–4pm Meadow 4pm–5pm"
@@ -104,9 +104,9 @@ test "a horse's own screen has its next two weeks, and nobody else's" {
 
 test "a manager gets the day as a list of moves" {
   play(() => {
-    Stable { manager, ann, cy, .. } = stable_with_pair()
-    book(cy, turnout(duke, meadow, 800, 1030))
-    book(cy, ride(duke, 1000, 1100))
+    Stable { manager, ann, di, .. } = stable_with_pair()
+    book(di, turnout(duke, meadow, 800, 1030))
+    book(di, ride(duke, 1000, 1100))
     book(ann, ride(willow, 1000, 1200))
     expect manager.open_tab("/?day=2027-03-02").texts(css(".gate-list li")) == [
       "8am Duke to Meadow",
@@ -121,11 +121,11 @@ test "a manager gets the day as a list of moves" {
 
 test "a ride is among the moves, whether it was booked before or after the paddock time" {
   play(() => {
-    Stable { manager, cy, .. } = open_stable()
+    Stable { manager, di, .. } = open_stable()
     bookings = [ride(duke, 1000, 1100), turnout(duke, meadow, 800, 1200)]
     first = each(0, 1)
-    book(cy, bookings[first])
-    book(cy, bookings[1 - first])
+    book(di, bookings[first])
+    book(di, bookings[1 - first])
     expect manager.open_tab("/?day=2027-03-02").texts(css(".gate-list li")) == [
       "8am Duke to Meadow",
       "10am Duke out on a ride",
@@ -150,16 +150,16 @@ test "a move at midnight is listed just as it would be at noon" {
   places = [none, some(Activity.ride), some(:turnout(meadow)), some(:turnout(orchard))]
   (before, after) = (places[each(0..3)], places[each(0..4)])
   play(() => {
-    Stable { manager, cy, .. } = open_stable()
+    Stable { manager, di, .. } = open_stable()
     if before is some(activity) {
       for span in [during(1100, 1200), during(2300, 2400)] {
-        book(cy, Booking { horse: duke, activity, span }, date: today)
+        book(di, Booking { horse: duke, activity, span }, date: today)
       }
     }
 
     if after is some(activity) {
-      book(cy, Booking { horse: duke, activity, span: during(1200, 1300) }, date: today)
-      book(cy, Booking { horse: duke, activity, span: during(0, 100) })
+      book(di, Booking { horse: duke, activity, span: during(1200, 1300) }, date: today)
+      book(di, Booking { horse: duke, activity, span: during(0, 100) })
     }
 
     // A day lists the midnight at each end only if something of its own ends or begins then.
@@ -176,10 +176,10 @@ fn moves_at(tab: BrowserTab, time: Str) -> List<Text> {
 
 test "a horse goes in last, once the enemy that's leaving for a ride or the barn is out" {
   play(() => {
-    Stable { manager, bo, cy, .. } = open_stable()
+    Stable { manager, bo, cy, di, .. } = open_stable()
     book(bo, turnout(juniper, meadow, 800, 1300))
     book(bo, ride(juniper, 1000, 1200))
-    book(cy, turnout(duke, meadow, 1000, 1200))
+    book(di, turnout(duke, meadow, 1000, 1200))
     book(cy, turnout(biscuit, orchard, 1000, 1100))
     tab = manager.open_tab("/?day=2027-03-02")
     expect moves_at(tab, "10am ")
@@ -223,8 +223,8 @@ test "both days name each enemy that's leaving at midnight" {
 
 test "the keyboard can reach the times and the note of another owner's short ride" {
   play(() => {
-    Stable { ann, cy, .. } = open_stable()
-    book(cy, Booking { ..ride(duke, 1000, 1015), note: "Vet trot-up" })
+    Stable { ann, di, .. } = open_stable()
+    book(di, Booking { ..ride(duke, 1000, 1015), note: "Vet trot-up" })
     tab = ann.open_tab("/?day=2027-03-02")
     tab.focus("Book time in Meadow")
     tab.press("tab")
@@ -248,8 +248,7 @@ test "whatever has a tooltip can take the keyboard's focus, on each screen with 
 test "a manager opens paddock time that a ride covers, by keyboard too, and can then cancel both" {
   is_by_keyboard = each(false, true)
   play(() => {
-    Owners { manager, ann, di, .. } = four_owners()
-    edit_horse(manager, duke, (edit horse) => { horse.enemies = [juniper] })
+    Stable { manager, ann, di, .. } = month_with_pair()
     book(di, ride(duke, 930, 1130))
     book(di, turnout(duke, orchard, 1000, 1100))
     expect try_plan(manager, canceling(ride(duke, 930, 1130))).contains("fight")
@@ -300,7 +299,7 @@ test "from the calendar, a manager's keyboard can open each of a horse's booking
     }
 
     expect opened == Set.of(day.map(it => {
-      "{wording.place_text(small_yard(), it)}, {it.span.text()}, on Tuesday, March 2, 2027."
+      "{wording.place_text(usual_yard(), it)}, {it.span.text()}, on Tuesday, March 2, 2027."
     }))
   })
 }

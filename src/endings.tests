@@ -6,8 +6,8 @@ import server/saved_state
 import server/scenarios { checkpoint, wait }
 import ../share/booking { Booking }
 import ../share/examples {
-  Drawn, adding, biscuit, canceling, covered_by, day, duke, juniper, orchard, ride, ride_covered_by,
-  today, tomorrow, turnout, willow,
+  Drawn, adding, biscuit, canceling, covered_by, day, juniper, maple, orchard, ride,
+  ride_covered_by, today, tomorrow, turnout, willow,
 }
 import ../share/plan { Change, Favor, Plan }
 import ./bookings
@@ -21,7 +21,7 @@ import ./testing/account_steps { mail_to, news_for }
 import ./testing/booking_steps {
   ask, book, diary, favor_not_shown, gone, seen_by, try_plan, try_to_agree,
 }
-import ./testing/stables { Owners, four_owners }
+import ./testing/stables { Stable, month_with_pair }
 import ./testing/states { small_state }
 import ./testing/yard_steps { close_paddock, reopen_paddock }
 
@@ -29,8 +29,8 @@ with scenarios
 
 test "a late yes doesn't book a canceled ride again" {
   play(() => {
-    Owners { bo, cy, di, .. } = four_owners()
-    (to_cy, to_di) = (ask(bo, ride_covered_by(biscuit)), ask(bo, ride_covered_by(duke)))
+    Stable { bo, cy, di, .. } = month_with_pair()
+    (to_cy, to_di) = (ask(bo, ride_covered_by(biscuit)), ask(bo, ride_covered_by(maple)))
     expect try_to_agree(cy, to_cy) == "saved"
     expect try_plan(bo, canceling(ride(juniper, 1000, 1100))) == "saved"
     expect try_to_agree(di, to_di) == gone
@@ -38,14 +38,14 @@ test "a late yes doesn't book a canceled ride again" {
   })
 }
 
-const dukes_has_ended =
-  "Bo's request about Duke, 10am–11am, has ended, since Juniper's bookings have changed."
+const maples_has_ended =
+  "Bo's request about Maple, 10am–11am, has ended, since Juniper's bookings have changed."
 
 test "a yes ends the other request for that ride, and only its two owners hear of it"
     with test_tabs {
   play(() => {
-    Owners { manager, ann, bo, cy, di } = four_owners()
-    (to_cy, _) = (ask(bo, ride_covered_by(biscuit)), ask(bo, ride_covered_by(duke)))
+    Stable { manager, ann, bo, cy, di } = month_with_pair()
+    (to_cy, _) = (ask(bo, ride_covered_by(biscuit)), ask(bo, ride_covered_by(maple)))
     left_open = di.open_tab("/inbox")
     wait(20s)
     since = checkpoint()
@@ -56,25 +56,25 @@ test "a yes ends the other request for that ride, and only its two owners hear o
       expect seen_by(person) == []
     }
 
-    expect news_for(bo).size == 2 and news_for(bo)[1] == dukes_has_ended
-    expect news_for(di) == [dukes_has_ended]
+    expect news_for(bo).size == 2 and news_for(bo)[1] == maples_has_ended
+    expect news_for(di) == [maples_has_ended]
     expect news_for(cy) == [] and news_for(ann) == [] and news_for(manager) == []
 
     expect try_plan(bo, canceling(ride(juniper, 1000, 1100))) == "saved"
     expect mail_to("bo", since)[0].starts_with("Cy said yes.")
     expect since.outgoing_calls("MAIL").size == 1
-    expect left_open.is_visible(gone) and left_open.texts(css(".news-text")) == [dukes_has_ended]
+    expect left_open.is_visible(gone) and left_open.texts(css(".news-text")) == [maples_has_ended]
     expect diary(bo, juniper) == ["Orchard 8am–4pm"]
   })
 }
 
 test "a ride ends a request that it overlaps, and not one that it touches" {
   play(() => {
-    Owners { manager, bo, di, .. } = four_owners()
-    _ = ask(bo, ride_covered_by(duke))
-    later = ask(bo, covered_by(duke, adding(ride(juniper, 1130, 1230))))
+    Stable { manager, bo, di, .. } = month_with_pair()
+    _ = ask(bo, ride_covered_by(maple))
+    later = ask(bo, covered_by(maple, adding(ride(juniper, 1130, 1230))))
     expect try_plan(manager, covered_by(biscuit, adding(ride(juniper, 1030, 1130)))) == "saved"
-    expect seen_by(di).map(it => it.id) == [later] and news_for(di) == [dukes_has_ended]
+    expect seen_by(di).map(it => it.id) == [later] and news_for(di) == [maples_has_ended]
     expect try_to_agree(di, later) == "saved"
     expect diary(bo, juniper) == ["Orchard 8am–4pm", "Ride 10:30am–11:30am", "Ride 11:30am–12:30pm"]
   })
@@ -82,7 +82,7 @@ test "a ride ends a request that it overlaps, and not one that it touches" {
 
 test "a later day of a repeat ends a request, which doesn't come back with its booking" {
   play(() => {
-    Owners { ann, bo, cy, .. } = four_owners()
+    Stable { ann, bo, cy, .. } = month_with_pair()
     (junipers, willows) =
       (turnout(juniper, orchard, 800, 1600), turnout(willow, orchard, 800, 1600))
     id = ask(bo, covered_by(biscuit, canceling(junipers, date: day(3))))
@@ -99,9 +99,9 @@ test "a later day of a repeat ends a request, which doesn't come back with its b
 
 test "a repeating request stays if only a later day is taken, and its yes skips that day" {
   play(() => {
-    Owners { manager, bo, cy, .. } = four_owners()
+    Stable { manager, bo, cy, .. } = month_with_pair()
     id = ask(bo, Plan { ..ride_covered_by(biscuit), repeat: :weekly })
-    expect try_plan(manager, Plan { ..ride_covered_by(duke), date: day(8) }) == "saved"
+    expect try_plan(manager, Plan { ..ride_covered_by(maple), date: day(8) }) == "saved"
     expect try_to_agree(cy, id) == "saved"
     expect news_for(bo)[0].ends_with("That repeats weekly for 12 weeks, except on Mar 9.")
     expect diary(bo, biscuit) == ["Orchard 10am–11am"] and diary(bo, biscuit, date: day(8)) == []
@@ -110,7 +110,7 @@ test "a repeating request stays if only a later day is taken, and its yes skips 
 
 test "an edit ends a request whose booking it cancels, and leaves the others waiting" {
   play(() => {
-    Owners { manager, bo, cy, .. } = four_owners()
+    Stable { manager, bo, cy, .. } = month_with_pair()
     junipers = turnout(juniper, orchard, 800, 1600)
     (id, for_a_ride) =
       (ask(bo, covered_by(biscuit, canceling(junipers))), ask(bo, ride_covered_by(biscuit)))
@@ -146,8 +146,8 @@ test "a request that an earlier release left impossible waits, and ends in place
 test "a yes that races a save and its cancellation never leaves the ride booked" {
   play(() => {
     simulate(only: [], () => {
-      Owners { manager, bo, di, .. } = four_owners()
-      id = ask(bo, ride_covered_by(duke))
+      Stable { manager, bo, di, .. } = month_with_pair()
+      id = ask(bo, ride_covered_by(maple))
       replies = tasks.map_index(2, i => {
         if i == 0 { return try_to_agree(di, id) }
         booked = try_plan(manager, ride_covered_by(biscuit))

@@ -3,8 +3,8 @@ import test_tabs { BrowserTab, css }
 import server/scenarios { TestClient, becomes_true, wait }
 import ../share/clock { Span, joined }
 import ../share/examples {
-  adding, biscuit, day, during, farrier, juniper, meadow, orchard, replacing, ride, ride_covered_by,
-  small_yard, today, turnout, willow,
+  adding, biscuit, day, during, farrier, juniper, maple, meadow, orchard, replacing, ride,
+  ride_covered_by, today, turnout, usual_yard, willow,
 }
 import ../share/plan { Favor }
 import ../share/wording
@@ -12,7 +12,7 @@ import ./bookings { HorseDay }
 import ./main { play }
 import ./requests
 import ./testing/booking_steps { ask, book, diary, favor_not_shown, given_up_by, seen_by, try_plan }
-import ./testing/page_steps { cy_books_dukes_ride, open_tomorrow, verdict }
+import ./testing/page_steps { di_books_dukes_ride, open_tomorrow, verdict }
 import ./testing/stables { Stable, open_stable, stable_with_pair }
 
 with scenarios, test_tabs
@@ -31,13 +31,13 @@ test "the asker's form and the helper's card list what a repeat takes, on the da
       }
     }
 
-    for number in [3, 4] { book(cy, farrier(930, 1200), date: day(number)) }
+    for number in [3, 4] { book(cy, farrier(biscuit, 930, 1200), date: day(number)) }
     asker = open_tomorrow(bo)
     asker.click("Book a ride for Juniper")
     asker.type("Repeat", "Daily for a week")
     asker.click("Biscuit comes for company")
     expect listed(asker) == ["Thu Mar 4 Meadow, 10am–11am (Farrier)"]
-    asker.click("Ask cy")
+    asker.click("Ask Cy")
 
     helper = cy.open_tab("/inbox")
     expect helper.is_visible("Biscuit would give up this paddock time.")
@@ -53,25 +53,25 @@ test "the form lists what an owner's own substitute gives up, if it has anything
   is_booked = each(true, false)
   play(() => {
     stable = open_stable()
-    if is_booked { book(stable.cy, farrier(1000, 1100)) }
-    tab = cy_books_dukes_ride(stable)
+    if is_booked { book(stable.di, farrier(maple, 1000, 1100)) }
+    tab = di_books_dukes_ride(stable)
     expect tab.count(css(".given-up")) == 0
-    tab.click("Biscuit comes for company")
+    tab.click("Maple comes for company")
     expect listed(tab) == if is_booked { farriers_hour } else { [] }
     expect tab.count(css(".given-up")) == listed(tab).size
     tab.click("Book it")
-    expect diary(stable.cy, biscuit) == ["Orchard 10am–11am"]
+    expect diary(stable.di, maple) == ["Orchard 10am–11am"]
   })
 }
 
 fn foreseen(person: TestClient, plan: Plan) -> List<Text> {
-  given_up_by(person, plan).map(it => "{small_yard().paddock_name(it.paddock)} {it.span.text()}")
+  given_up_by(person, plan).map(it => "{usual_yard().paddock_name(it.paddock)} {it.span.text()}")
 }
 
 test "time that has passed isn't listed, and nor is time that stays in the same paddock" {
   play(() => {
     manager = open_stable().manager
-    for booking in [farrier(900, 1100), turnout(biscuit, orchard, 1100, 1300)] {
+    for booking in [farrier(biscuit, 900, 1100), turnout(biscuit, orchard, 1100, 1300)] {
       book(manager, booking, date: today)
     }
 
@@ -96,10 +96,10 @@ test "a horse that waits in the barn for its own change gives up only time that 
 test "on a slow line, a favor can't be booked before its list has come" {
   play(() => {
     stable = open_stable()
-    book(stable.cy, farrier(1000, 1100))
-    tab = cy_books_dukes_ride(stable)
+    book(stable.di, farrier(maple, 1000, 1100))
+    tab = di_books_dukes_ride(stable)
     tab.set_network(:late_reply(1s), only: "previews/of")
-    tab.click("Biscuit comes for company")
+    tab.click("Maple comes for company")
     expect tab.is_disabled("Book it") and listed(tab) == []
     expect becomes_true(5s, () => tab.is_enabled("Book it"))
     expect listed(tab) == farriers_hour
@@ -109,7 +109,7 @@ test "on a slow line, a favor can't be booked before its list has come" {
 test "on a slow line, a request can't be agreed to before its list has come" {
   play(() => {
     Stable { bo, cy, .. } = stable_with_pair()
-    book(cy, farrier(1000, 1100))
+    book(cy, farrier(biscuit, 1000, 1100))
     _ = ask(bo, ride_covered_by(biscuit))
     tab = open_tomorrow(cy)
     tab.set_network(:late_reply(1s), only: "previews/of")
@@ -124,28 +124,28 @@ test "a save or a yes is refused if the favor's horse has been booked since the 
   button = each("Book it", "Yes, go ahead")
   play(() => {
     stable = if button == "Book it" { open_stable() } else { stable_with_pair() }
-    tab = if button == "Book it" { pick_biscuit(stable) } else { ask_about_biscuit(stable) }
+    tab = if button == "Book it" { pick_maple(stable) } else { ask_about_maple(stable) }
     tab.set_network(:late_request(1s))
     tab.click(button)
-    book(stable.manager, farrier(1000, 1100))
+    book(stable.manager, farrier(maple, 1000, 1100))
     wait(10s)
-    expect diary(stable.cy, biscuit) == ["Meadow 10am–11am"]
+    expect diary(stable.di, maple) == ["Meadow 10am–11am"]
     expect tab.is_visible(favor_not_shown) and listed(tab) == farriers_hour
 
     tab.click(button)
-    expect diary(stable.cy, biscuit) == ["Orchard 10am–11am"]
+    expect diary(stable.di, maple) == ["Orchard 10am–11am"]
   })
 }
 
-fn pick_biscuit(stable: Stable) -> BrowserTab {
-  tab = cy_books_dukes_ride(stable)
-  tab.click("Biscuit comes for company")
+fn pick_maple(stable: Stable) -> BrowserTab {
+  tab = di_books_dukes_ride(stable)
+  tab.click("Maple comes for company")
   tab
 }
 
-fn ask_about_biscuit(stable: Stable) -> BrowserTab {
-  _ = ask(stable.bo, ride_covered_by(biscuit))
-  stable.cy.open_tab("/inbox")
+fn ask_about_maple(stable: Stable) -> BrowserTab {
+  _ = ask(stable.bo, ride_covered_by(maple))
+  stable.di.open_tab("/inbox")
 }
 
 test "a yes may take less than was listed, but no other minute, day, paddock or note" {
@@ -161,7 +161,7 @@ test "a yes may take less than was listed, but no other minute, day, paddock or 
   )
   play(() => {
     Stable { bo, cy, .. } = stable_with_pair()
-    book(cy, farrier(930, 1200))
+    book(cy, farrier(biscuit, 930, 1200))
     yes = Server.requests.agree(ask(bo, ride_covered_by(biscuit)), shown: [shown])
     if is_enough {
       cy.send(yes)
@@ -210,7 +210,7 @@ fn lines_for_what_went(before: [HorseDay], after: [HorseDay]) -> List<Text> {
       }
 
       date = "{["Mon", "Tue", "Wed", "Thu"][i]} {wording.date_text(was.date)}"
-      place = wording.place_text(small_yard(), booking)
+      place = wording.place_text(usual_yard(), booking)
       lines += joined(gone).map(span => "{date} {place}, {span.text()} ({booking.note})")
     }
   }

@@ -50,7 +50,7 @@ test "an enemy that's typed and not picked stops the save, until it's picked" wi
   next_step = each("save", "tab", "note")
   play(() => {
     Stable { manager, cy, .. } = open_stable()
-    for horse in [duke, biscuit] { book(cy, turnout(horse, orchard, 900, 1500)) }
+    for horse in [duke, biscuit] { book(manager, turnout(horse, orchard, 900, 1500)) }
     tab = manager.open_tab("/horses")
     tab.click("Edit Biscuit")
     tab.type("Fights with", "Duke")
@@ -77,7 +77,7 @@ test "a second enemy that's half typed stops a horse from being added, until it'
     tab = manager.open_tab("/horses")
     tab.click("Add a horse")
     tab.type("Name", "Star")
-    tab.type("Owner", "ann")
+    tab.type("Owner", "Ann")
     tab.type("Fights with", "Duke")
     tab.click(role(:option, "Duke"))
     tab.type("Fights with", "Jun")
@@ -138,7 +138,7 @@ test "whatever is keyed into the list of enemies, all that it reads is saved, or
     tab = manager.open_tab("/horses")
     tab.click(if is_new { "Add a horse" } else { "Edit Biscuit" })
     tab.type("Name", "Star")
-    tab.type("Owner", "ann")
+    tab.type("Owner", "Ann")
     for keying in keyings { key_in(tab, keying) }
     picked = tab.texts(css("dialog .chip")).map(chip => chip.replace(" ×", ""))
     typed = tab.value("Fights with")

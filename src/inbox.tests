@@ -15,16 +15,16 @@ test "Bo asks for Biscuit, Cy says yes, and Bo's ride appears" {
     (asker, helper, neighbor) = (open_tomorrow(bo), open_tomorrow(cy), open_tomorrow(ann))
     asker.click("Book a ride for Juniper")
     asker.click("Biscuit comes for company")
-    asker.type("A word to cy", "It's my only free hour")
-    asker.click("Ask cy")
-    expect asker.is_visible("You're waiting to hear from cy about Biscuit.")
+    asker.type("A word to Cy", "It's my only free hour")
+    asker.click("Ask Cy")
+    expect asker.is_visible("You're waiting to hear from Cy about Biscuit.")
     expect lanes_in(asker, "Rides") == [] and asker.count(css(".count")) == 0
 
     expect becomes_true(5s, () => helper.texts(css(".count")) == ["1"])
     expect neighbor.count(css(".count, .pending")) == 0
     helper.click("See the request")
     expect helper.texts(css(".request :is(h3, blockquote, .terms li)")) == [
-      "bo is asking you about Biscuit",
+      "Bo is asking you about Biscuit",
       "It's my only free hour",
       "Biscuit goes into Orchard for company, 10am–11am.",
       "Juniper has a ride, 10am–11am.",
@@ -36,7 +36,7 @@ test "Bo asks for Biscuit, Cy says yes, and Bo's ride appears" {
     expect becomes_true(5s, () => lanes_in(asker, "Rides") == ["Juniper Ride 10am–11am"])
     expect asker.texts(css(".count")) == ["1"]
     asker.visit("/inbox")
-    expect asker.has_text(css(".news-text"), "cy said yes.")
+    expect asker.has_text(css(".news-text"), "Cy said yes.")
     asker.click("Dismiss all")
     expect asker.count(css(".count")) == 0
   })
@@ -51,7 +51,7 @@ test "a request that's no longer safe says why, and can only be turned down" {
     expect verdict(tab) == "Willow would be alone in Orchard, 10:30am–11am."
     expect tab.is_disabled("Yes, go ahead")
     tab.click("Not this time")
-    expect bo.open_tab("/inbox").has_text(css(".news-text"), "cy can't spare Biscuit")
+    expect bo.open_tab("/inbox").has_text(css(".news-text"), "Cy can't spare Biscuit")
   })
 }
 
@@ -77,7 +77,7 @@ test "a companion's time is canceled once the lonely horse's owner agrees to kee
     asker.click("Cancel this booking")
     expect verdict(asker) == "Willow would be alone in Orchard, 9am–3pm."
     asker.click("Willow waits in the barn")
-    asker.click("Ask ann")
+    asker.click("Ask Ann")
 
     ann.open_tab("/inbox").click("Yes, go ahead")
     expect diary(bo, juniper) == [] and diary(bo, willow) == []
@@ -90,7 +90,7 @@ test "a request is flagged on its own day, isn't counted for a manager, and laps
     _ = ask(bo, ride_covered_by(biscuit))
     (helper, office) = (cy.open_tab("/"), manager.open_tab("/inbox"))
     expect helper.count(css(".pending")) == 0 and helper.texts(css(".count")) == ["1"]
-    expect office.is_visible("bo is asking cy about Biscuit") and office.count(css(".count")) == 0
+    expect office.is_visible("Bo is asking Cy about Biscuit") and office.count(css(".count")) == 0
 
     for tab in [helper, office] { tab.close() }
     wait(40h)

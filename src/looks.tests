@@ -2,10 +2,12 @@
 import test_tabs { BoundingBox, BrowserTab, css }
 import server/scenarios
 import ../share/booking { Booking }
-import ../share/examples { biscuit, duke, farrier, juniper, meadow, orchard, pepper, ride, turnout }
+import ../share/examples {
+  biscuit, duke, farrier, juniper, maple, meadow, orchard, ride, turnout, willow,
+}
 import ./main { play }
 import ./testing/booking_steps { book }
-import ./testing/page_steps { cy_books_dukes_ride, open_tomorrow, style_of }
+import ./testing/page_steps { di_books_dukes_ride, open_tomorrow, style_of }
 import ./testing/stables { Stable, open_stable }
 
 with scenarios, test_tabs
@@ -88,13 +90,13 @@ test "a ride that outlasts the paddock time is given whole in that lane, on any 
 
 test "a warning about an hour at the end of the day is written in full, on any screen" {
   play(() => {
-    Stable { ann, cy, .. } = open_stable()
-    book(cy, turnout(duke, meadow, 900, 1900))
-    book(ann, turnout(pepper, meadow, 1800, 1900))
+    Stable { ann, di, .. } = open_stable()
+    book(di, turnout(duke, meadow, 900, 1900))
+    book(ann, turnout(willow, meadow, 1800, 1900))
     tab = open_tomorrow(ann)
     for width in [320, 1280] {
       tab.resize(width, 800)
-      warning = css(".reliance p", text: "Pepper's only company 6pm–7pm")
+      warning = css(".reliance p", text: "Willow's only company 6pm–7pm")
       expect is_inside(tab.bounding_box(warning), tab.bounding_box(css(".reliance")))
       expect not tab.overflows_horizontally(warning)
     }
@@ -103,10 +105,10 @@ test "a warning about an hour at the end of the day is written in full, on any s
 
 test "the dashed bar under a ride is marked and captioned, and the key explains it" {
   play(() => {
-    cy = open_stable().cy
-    book(cy, ride(duke, 930, 1130))
-    book(cy, turnout(duke, meadow, 1000, 1100))
-    tab = open_tomorrow(cy)
+    di = open_stable().di
+    book(di, ride(duke, 930, 1130))
+    book(di, turnout(duke, meadow, 1000, 1100))
+    tab = open_tomorrow(di)
     for width in [360, 1280] {
       tab.resize(width, 800)
       expect is_inside(
@@ -124,10 +126,10 @@ test "what a favor takes can be read on a phone, just above the button, however 
   note = each("Farrier", "W".repeat(60))
   play(() => {
     stable = open_stable()
-    book(stable.cy, Booking { ..farrier(1000, 1100), note })
-    tab = cy_books_dukes_ride(stable)
+    book(stable.di, Booking { ..farrier(maple, 1000, 1100), note })
+    tab = di_books_dukes_ride(stable)
     tab.resize(320, 640)
-    tab.click("Biscuit comes for company")
+    tab.click("Maple comes for company")
     tab.focus("Book it")
     line = css(".given-up li", text: "Tue Mar 2 Meadow, 10am–11am ({note})")
     screen = BoundingBox { x: 0.0, y: 0.0, width: 320.0, height: 640.0 }

@@ -8,7 +8,7 @@ import ./main { play }
 import ./people
 import ./reset
 import ./testing/account_steps { id_of, mailed_code, signed_in }
-import ./testing/stables { Owners, four_owners }
+import ./testing/stables { Stable, month_with_pair }
 
 with scenarios
 
@@ -35,7 +35,7 @@ fn everyone(manager: TestClient) -> List<Text> {
 
 test "nobody is renamed or invited under someone else's name" {
   play(() => {
-    Owners { manager, bo, .. } = four_owners()
+    Stable { manager, bo, .. } = month_with_pair()
     expect try_to_rename(bo, " ann ") == taken and try_to_rename(bo, "Manager") == taken
     expect try_to_rename(bo, "BO") == "saved"
 
@@ -53,7 +53,7 @@ test "nobody is renamed or invited under someone else's name" {
 
 test "a name is kept for someone who is invited or disabled, until an invitation is withdrawn" {
   play(() => {
-    Owners { manager, bo, .. } = four_owners()
+    Stable { manager, bo, .. } = month_with_pair()
     manager.send(Server.people.set_disabled(id_of(manager, "Di"), true))
     expect try_to_invite(manager, "Zoë", "zoe@example.com") == "saved"
     for name in [UserName("di"), "ZOE\u{308}"] {
@@ -82,7 +82,7 @@ test "of two people who take one name at once, just one is refused" {
   is_invitation = each(false, true)
   play(() => {
     simulate(only: [], () => {
-      Owners { manager, cy, di, .. } = four_owners()
+      Stable { manager, cy, di, .. } = month_with_pair()
       replies = tasks.map_index(2, i => {
         if i == 0 { return try_to_rename(cy, "Sam") }
         if is_invitation {
@@ -116,7 +116,7 @@ test "a new ADMIN_EMAIL adds another Manager, and people who share a name keep i
 
 test "both forms say that a name is taken, and keep what was typed" with test_tabs {
   play(() => {
-    Owners { manager, bo, .. } = four_owners()
+    Stable { manager, bo, .. } = month_with_pair()
     own = bo.open_tab("/account")
     own.type("Your name", "Ann")
     own.click("Save name")

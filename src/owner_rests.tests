@@ -1,10 +1,9 @@
-// Scenes in which an owner rests their own horse. Most are the cases of the ticket that asked for
-// it.
+// Scenes in which an owner rests their own horse.
 import json
 import tasks
 import server/scenarios { TestClient, anonymous, checkpoint, kill, start, wait }
 import ../share/examples {
-  adding, biscuit, canceling, covered_by, day, duke, juniper, meadow, orchard, ride, turnout,
+  adding, biscuit, canceling, covered_by, day, duke, juniper, maple, meadow, orchard, ride, turnout,
   willow,
 }
 import ../share/period { Period }
@@ -20,14 +19,14 @@ import ./testing/booking_steps { ask, book, diary, seen_by, try_plan }
 import ./testing/period_steps {
   forecast, lasting, period_not_shown, periods_on, put, rest, try_to_set,
 }
-import ./testing/stables { Owners, four_owners, three_together, two_paddocks, usual }
+import ./testing/stables { Stable, month_with_pair, month_with_trio, usual }
 import ./testing/yard_steps { sell }
 
 with scenarios
 
 test "an owner's rest cancels just their horse's time, and then refuses more" {
   play(() => {
-    bo = three_together().bo
+    bo = month_with_trio().bo
     book(bo, ride(juniper, 1700, 1800), date: day(3))
     _ = put(bo, rest(juniper, 2, 8))
     for number in 1..=28 {
@@ -45,7 +44,7 @@ test "an owner's rest cancels just their horse's time, and then refuses more" {
 test "a rest is saved with the role of whoever set it, whatever they send" {
   claimed = each(period.Setter.all)
   play(() => {
-    Owners { manager, bo, .. } = three_together()
+    Stable { manager, bo, .. } = month_with_trio()
     wanted = Proposal { period: Period { ..rest(juniper, 1, 1).period, set_by: claimed } }
     (own, order) = (put(bo, wanted), put(manager, wanted))
     saved = bo.send(Server.bookings.on(day(1))).yard.periods
@@ -55,7 +54,7 @@ test "a rest is saved with the role of whoever set it, whatever they send" {
 
 test "the manager gets one item of news of an owner's rest, and nobody gets any other, or mail" {
   play(() => {
-    Owners { manager, ann, bo, cy, di } = three_together()
+    Stable { manager, ann, bo, cy, di } = month_with_trio()
     since = checkpoint()
     id = put(bo, lasting(:horse(juniper), (2, 0), (8, 2400), reason: "Abscess"))
     setting = "Bo put Juniper on stall rest from the start of Mar 3 to the end of Mar 9 (Abscess)."
@@ -78,7 +77,7 @@ test "the manager gets one item of news of an owner's rest, and nobody gets any 
 
 test "just the managers who can sign in are told, and only of what an owner does" {
   play(() => {
-    Owners { manager, bo, .. } = three_together()
+    Stable { manager, bo, .. } = month_with_trio()
     ((ed, _), (_, flo_id)) = (invited("Ed", :manager), invited("Flo", :manager))
     manager.send(Server.people.set_disabled(flo_id, true))
     since = checkpoint()
@@ -96,10 +95,10 @@ test "just the managers who can sign in are told, and only of what an owner does
 
 test "an owner's rest ends their request that it overtakes, and both owners hear of that" {
   play(() => {
-    Owners { bo, di, .. } = three_together()
-    _ = ask(bo, covered_by(duke, canceling(turnout(juniper, orchard, 800, 1600))))
+    Stable { bo, di, .. } = month_with_trio()
+    _ = ask(bo, covered_by(maple, canceling(turnout(juniper, orchard, 800, 1600))))
     _ = put(bo, rest(juniper, 1, 1))
-    ending = "Bo's request about Duke, 8am–4pm, has ended, since Juniper's bookings have changed."
+    ending = "Bo's request about Maple, 8am–4pm, has ended, since Juniper's bookings have changed."
     expect seen_by(di) == [] and news_for(di) == [ending] and news_for(bo) == [ending]
   })
 }
@@ -110,12 +109,12 @@ fn ask_a_manager(name: Str) -> Text {
 
 test "an owner's rest is refused if it would keep in or lend another owner's horse" {
   play(() => {
-    Owners { manager, bo, cy, .. } = three_together()
+    Stable { manager, bo, cy, .. } = month_with_trio()
     book(cy, ride(biscuit, 1000, 1100), date: day(3))
     sheets = [2, 3].map(number => bo.send(Server.bookings.on(day(number))))
     for (substitute, refusal) in [
       (none, "Willow would be alone on Mar 4, 10am–11am. {ask_a_manager("Willow")}"),
-      (some(duke), ask_a_manager("Duke")),
+      (some(maple), ask_a_manager("Maple")),
     ] {
       wanted = Proposal { ..rest(juniper, 2, 3), substitute }
       found = forecast(bo, wanted)
@@ -135,7 +134,7 @@ test "an owner's rest is refused if it would keep in or lend another owner's hor
 
 test "an owner's rest may keep in a horse of their own" {
   play(() => {
-    Owners { manager, bo, .. } = four_owners()
+    Stable { manager, bo, .. } = month_with_pair()
     sell(manager, willow, "Bo")
     _ = put(bo, rest(juniper, 1, 1))
     expect diary(bo, juniper) == [] and diary(bo, willow) == []
@@ -144,7 +143,7 @@ test "an owner's rest may keep in a horse of their own" {
 
 test "an owner may lend a horse of their own, if it covers every day for another's" {
   play(() => {
-    Owners { manager, bo, .. } = two_paddocks()
+    Stable { manager, bo, .. } = month_with_pair()
     sell(manager, biscuit, "Bo")
     book(bo, turnout(biscuit, meadow, 700, 900))
     book(bo, ride(biscuit, 1000, 1100), date: day(3))
@@ -163,7 +162,7 @@ test "an owner may lend a horse of their own, if it covers every day for another
 test "if two owners rest a horse's two companions at once, exactly one is refused" {
   play(() => {
     simulate(only: [], () => {
-      Owners { bo, cy, .. } = three_together()
+      Stable { bo, cy, .. } = month_with_trio()
       (people, rests) = ([copy bo, copy cy], [rest(juniper, 1, 1), rest(biscuit, 1, 1)])
       shown = [0, 1].map(i => forecast(people[i], rests[i]).days)
       replies = tasks.map_index(2, i => try_to_set(people[i], rests[i], shown: shown[i]))
@@ -192,7 +191,7 @@ const not_theirs = "Only the horse's owner or a manager can lift that."
 
 test "another owner can't lift an owner's rest, and a manager can" {
   play(() => {
-    Owners { manager, bo, cy, .. } = three_together()
+    Stable { manager, bo, cy, .. } = month_with_trio()
     id = put(cy, rest(biscuit, 1, 1))
     expect try_to_lift(bo, id) == not_theirs and periods_on(bo, 1).size == 1
     expect try_to_lift(manager, id) == "lifted" and periods_on(bo, 1) == []
@@ -204,7 +203,7 @@ test "another owner can't lift an owner's rest, and a manager can" {
 
 test "an owner's rest starts no earlier than now, and lifting it keeps what has passed" {
   play(() => {
-    Owners { manager, bo, .. } = three_together()
+    Stable { manager, bo, .. } = month_with_trio()
     wait(25h)  // It's 10am on day 1.
     id = put(bo, lasting(:horse(juniper), (1, 900), (2, 2400)))
     expect diary(bo, juniper) == ["Orchard 8am–10am"]
@@ -220,7 +219,7 @@ test "an owner's rest starts no earlier than now, and lifting it keeps what has 
 
 test "an owner lifts their own rest, and not the manager's beneath it, after a restart too" {
   play(() => {
-    Owners { manager, bo, .. } = three_together()
+    Stable { manager, bo, .. } = month_with_trio()
     (order, own) = (put(manager, rest(juniper, 2, 2)), put(bo, rest(juniper, 2, 3)))
     kill()
     start([])
@@ -238,7 +237,7 @@ test "a rest from before owners could set them is a manager's" {
 
 test "after a sale, it's the new owner who can lift an owner's rest and set another" {
   play(() => {
-    Owners { manager, bo, cy, .. } = three_together()
+    Stable { manager, bo, cy, .. } = month_with_trio()
     id = put(bo, rest(juniper, 5, 5))
     sell(manager, juniper, "Cy")
     expect try_to_lift(bo, id) == not_theirs
@@ -250,7 +249,7 @@ test "after a sale, it's the new owner who can lift an owner's rest and set anot
 
 test "a manager's rest of their own horse stays the stable's order once they're demoted" {
   play(() => {
-    manager = three_together().manager
+    manager = month_with_trio().manager
     (ed, ed_id) = invited("Ed")
     sell(manager, duke, "Ed")
     own = put(ed, rest(duke, 1, 1))

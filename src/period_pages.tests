@@ -6,7 +6,7 @@ import ./main { play }
 import ./testing/booking_steps { book, diary }
 import ./testing/page_steps { enter_times, lanes_in, open_tomorrow, style_of, verdict }
 import ./testing/period_steps { lasting, periods_on, put, rest }
-import ./testing/stables { Owners, three_together, two_paddocks }
+import ./testing/stables { Stable, month_with_pair, month_with_trio }
 import ./testing/yard_steps { sell }
 
 with scenarios, test_tabs
@@ -17,7 +17,7 @@ fn periods_in(tab: BrowserTab, card: Str) -> List<Text> {
 
 test "everyone's calendar shades a day's closures and lists its rests, with their reasons" {
   play(() => {
-    Owners { manager, cy, .. } = two_paddocks()
+    Stable { manager, cy, .. } = month_with_pair()
     _ = put(manager, lasting(:paddock(orchard), (1, 1000), (1, 1200), reason: "Mowing"))
     _ = put(manager, lasting(:paddock(meadow), (1, 1600), (3, 500)))
     _ = put(manager, lasting(:horse(biscuit), (1, 1330), (2, 2400), reason: "Lame"))
@@ -41,7 +41,7 @@ test "everyone's calendar shades a day's closures and lists its rests, with thei
 
 test "the booking form says when a paddock is closed, and a suggestion gets round it" {
   play(() => {
-    Owners { manager, cy, .. } = two_paddocks()
+    Stable { manager, cy, .. } = month_with_pair()
     _ = put(manager, lasting(:paddock(orchard), (1, 1000), (1, 1200)))
     tab = open_tomorrow(cy)
     tab.click("Book time in Orchard")
@@ -57,7 +57,7 @@ test "the booking form says when a paddock is closed, and a suggestion gets roun
 
 test "the paddocks and each horse's page show what isn't over, and only a manager can lift it" {
   play(() => {
-    Owners { manager, bo, .. } = two_paddocks()
+    Stable { manager, bo, .. } = month_with_pair()
     _ = put(manager, lasting(:paddock(meadow), (3, 0), (4, 1200)))
     _ = put(manager, lasting(:paddock(meadow), (1, 1000), (1, 1200), reason: "Mowing"))
     _ = put(manager, lasting(:paddock(orchard), (0, 900), (0, 1000)))
@@ -96,7 +96,7 @@ fn effects_in(tab: BrowserTab) -> List<Text> { tab.texts(css(".effects li")) }
 
 test "a manager closes a paddock, and first sees what's canceled and moved on each day" {
   play(() => {
-    Owners { manager, di, .. } = two_paddocks()
+    Stable { manager, di, .. } = month_with_pair()
     book(di, turnout(duke, meadow, 1500, 1700), date: day(2))
     tab = manager.open_tab("/paddocks")
     tab.click("Close Orchard for a while")
@@ -122,7 +122,7 @@ test "a manager closes a paddock, and first sees what's canceled and moved on ea
 
 test "a manager rests a horse, is told who'd be alone, and picks a substitute" {
   play(() => {
-    Owners { manager, bo, cy, .. } = two_paddocks()
+    Stable { manager, bo, cy, .. } = month_with_pair()
     book(cy, ride(biscuit, 1000, 1100), date: day(3))
     book(cy, turnout(biscuit, meadow, 700, 1700), date: day(4))
     book(bo, ride(juniper, 1700, 1800), date: day(3))
@@ -155,7 +155,7 @@ test "a manager rests a horse, is told who'd be alone, and picks a substitute" {
 
 test "a save that a booking overtakes is refused, and the form then shows what it would do" {
   play(() => {
-    Owners { manager, di, .. } = two_paddocks()
+    Stable { manager, di, .. } = month_with_pair()
     tab = manager.open_tab("/paddocks")
     tab.click("Close Orchard for a while")
     enter_days(tab, 1, 1)
@@ -182,7 +182,7 @@ fn open_rest_form(owner: TestClient, first: Int, last: Int) -> BrowserTab {
 
 test "an owner rests their own horse, after seeing what's canceled, and everyone then sees it" {
   play(() => {
-    Owners { manager, ann, bo, .. } = three_together()
+    Stable { manager, ann, bo, .. } = month_with_trio()
     book(bo, ride(juniper, 1700, 1800), date: day(3))
     tab = open_rest_form(bo, 2, 8)
     tab.type("Reason", "Abscess")
@@ -209,7 +209,7 @@ test "an owner rests their own horse, after seeing what's canceled, and everyone
 
 test "an owner is offered Lift only on an owner's rest, and only while the horse is theirs" {
   play(() => {
-    Owners { manager, bo, cy, .. } = three_together()
+    Stable { manager, bo, cy, .. } = month_with_trio()
     _ = put(manager, rest(juniper, 2, 2))
     _ = put(bo, rest(juniper, 3, 3))
     (order, own) = ("On stall rest on Mar 3, all day", "On stall rest on Mar 4, all day")
@@ -231,7 +231,7 @@ test "an owner is offered Lift only on an owner's rest, and only while the horse
 
 test "an owner's save is refused if a ride has been booked since, and works once that's listed" {
   play(() => {
-    Owners { manager, bo, .. } = three_together()
+    Stable { manager, bo, .. } = month_with_trio()
     tab = open_rest_form(bo, 1, 1)
     tab.set_network(:late_request(2s))
     tab.click("Save the rest")
@@ -250,7 +250,7 @@ test "an owner's save is refused if a ride has been booked since, and works once
 
 test "the form names another owner's horse that would be alone, and offers only the owner's own" {
   play(() => {
-    Owners { manager, bo, .. } = two_paddocks()
+    Stable { manager, bo, .. } = month_with_pair()
     tab = open_rest_form(bo, 1, 2)
     expect tab.texts(css(".substitutes")) == [
       "Willow would be left alone, on 2 days. No substitute No other horse of yours could cover a day.",

@@ -1,8 +1,8 @@
-// Scenes with closures and rests. Most are the cases of the ticket that asked for them.
+// Scenes with closures and rests.
 import tasks
 import server/scenarios { Checkpoint, checkpoint, kill, start, wait }
 import ../share/examples {
-  adding, biscuit, canceling, covered_by, day, duke, juniper, meadow, orchard, ride,
+  adding, biscuit, canceling, covered_by, day, duke, juniper, maple, meadow, orchard, ride,
   ride_covered_by, turnout, willow,
 }
 import ../share/period { Subject }
@@ -15,16 +15,16 @@ import ./requests
 import ./testing/account_steps { mail_to, news_for }
 import ./testing/booking_steps { ask, book, diary, seen_by, try_plan, try_to_agree }
 import ./testing/period_steps { forecast, lasting, period_not_shown, periods_on, put, try_to_set }
-import ./testing/stables { Owners, maple, two_paddocks, usual }
+import ./testing/stables { Stable, month_with_pair, usual }
 import ./testing/yard_steps { close_paddock }
 import ./time_zone
 
 with scenarios
 
 // How many items of news, and how many mails, Ann, Bo, Cy and Di each have.
-fn tidings(owners: Owners, since: Checkpoint) -> List<(Int, Int)> {
+fn tidings(stable: Stable, since: Checkpoint) -> List<(Int, Int)> {
   wait(20s)
-  Owners { ann, bo, cy, di, .. } = owners
+  Stable { ann, bo, cy, di, .. } = stable
   [("ann", copy ann), ("bo", copy bo), ("cy", copy cy), ("di", copy di)].map(((name, person)) => {
     (news_for(person).size, since.outgoing_calls("MAIL {name}@example.com").size)
   })
@@ -33,8 +33,8 @@ fn tidings(owners: Owners, since: Checkpoint) -> List<(Int, Int)> {
 test "a closure takes just its own hours, tells the two owners, and is booked around" {
   has_ride = each(false, true)
   play(() => {
-    owners = two_paddocks()
-    Owners { manager, ann, bo, cy, .. } = owners
+    stable = month_with_pair()
+    Stable { manager, ann, bo, cy, .. } = stable
     if has_ride { book(cy, ride(biscuit, 1000, 1100)) }
     since = checkpoint()
     _ = put(manager, lasting(:paddock(orchard), (1, 1000), (1, 1200), reason: "Mowing"))
@@ -43,7 +43,7 @@ test "a closure takes just its own hours, tells the two owners, and is booked ar
       for later in 2..=28 { expect diary(cy, horse, date: day(later)) == usual }
     }
 
-    expect tidings(owners, since) == [(1, 1), (1, 1), (0, 0), (0, 0)]
+    expect tidings(stable, since) == [(1, 1), (1, 1), (0, 0), (0, 0)]
     expect news_for(ann) == [
       "Orchard is closed on Mar 2, 10am–12pm (Mowing). Willow is no longer booked 10am–12pm on Mar 2.",
     ]
@@ -61,7 +61,7 @@ test "a closure takes just its own hours, tells the two owners, and is booked ar
 
 test "an owner can't set or lift a closure, nor a rest for another's horse" {
   play(() => {
-    Owners { manager, bo, .. } = two_paddocks()
+    Stable { manager, bo, .. } = month_with_pair()
     for subject in [Subject.paddock(meadow), :horse(biscuit)] {
       proposal = lasting(subject, (1, 1700), (1, 1800))
       expect bo.send(Server.periods.preview(proposal)) fails e and e.kind is :forbidden
@@ -74,8 +74,8 @@ test "an owner can't set or lift a closure, nor a rest for another's horse" {
 
 test "a rest takes its horse's rides too, and keeps in the horse that relied on it" {
   play(() => {
-    owners = two_paddocks()
-    Owners { manager, ann, bo, .. } = owners
+    stable = month_with_pair()
+    Stable { manager, ann, bo, .. } = stable
     book(bo, ride(juniper, 1700, 1800), date: day(3))
     since = checkpoint()
     _ = put(manager, lasting(:horse(juniper), (2, 0), (8, 2400)))
@@ -85,7 +85,7 @@ test "a rest takes its horse's rides too, and keeps in the horse that relied on 
       }
     }
 
-    expect tidings(owners, since) == [(1, 1), (1, 1), (0, 0), (0, 0)]
+    expect tidings(stable, since) == [(1, 1), (1, 1), (0, 0), (0, 0)]
     expect news_for(ann) == [
       "Juniper is on stall rest from the start of Mar 3 to the end of Mar 9. Willow is no longer booked 8am–4pm on Mar 3, and at times on 6 later days.",
     ]
@@ -101,20 +101,20 @@ test "a rest takes its horse's rides too, and keeps in the horse that relied on 
 
 test "an owner hears of a rest that cancels nothing, and once for each horse that loses time" {
   play(() => {
-    owners = two_paddocks()
-    Owners { manager, cy, di, .. } = owners
+    stable = month_with_pair()
+    Stable { manager, cy, di, .. } = stable
     for horse in [duke, maple] { book(di, turnout(horse, meadow, 900, 1000)) }
     since = checkpoint()
     _ = put(manager, lasting(:horse(biscuit), (1, 0), (1, 2400), reason: "Lame"))
     _ = put(manager, lasting(:paddock(meadow), (1, 0), (1, 2400)))
-    expect tidings(owners, since) == [(0, 0), (0, 0), (1, 1), (2, 2)]
+    expect tidings(stable, since) == [(0, 0), (0, 0), (1, 1), (2, 2)]
     expect news_for(cy) == ["Biscuit is on stall rest on Mar 2, all day (Lame)."]
   })
 }
 
 test "a period has to end after it starts and after now, and within the 365 days ahead" {
   play(() => {
-    manager = two_paddocks().manager
+    manager = month_with_pair().manager
     for (from, to, expected) in [
       ((0, 700), (0, 900), "That time has already passed."),
       ((1, 1000), (1, 1000), "It has to end after it starts."),
@@ -136,7 +136,7 @@ test "a period has to end after it starts and after now, and within the 365 days
 test "if a paddock is booked just as it's closed, exactly one of the two is refused" {
   play(() => {
     simulate(only: [], () => {
-      Owners { manager, cy, .. } = two_paddocks()
+      Stable { manager, cy, .. } = month_with_pair()
       closure = lasting(:paddock(orchard), (2, 0), (2, 2400))
       shown = forecast(manager, closure).days
       replies = tasks.map_index(2, i => if i == 0 {
@@ -155,8 +155,8 @@ test "if a paddock is booked just as it's closed, exactly one of the two is refu
 
 test "a herd moves on each day that all of it safely can" {
   play(() => {
-    owners = two_paddocks()
-    Owners { manager, ann, di, .. } = owners
+    stable = month_with_pair()
+    Stable { manager, ann, di, .. } = stable
     book(di, turnout(duke, meadow, 1500, 1700), date: day(2))
     since = checkpoint()
     _ = put(manager, Proposal { ..lasting(:paddock(orchard), (1, 0), (4, 1200)), move_to: meadow })
@@ -171,7 +171,7 @@ test "a herd moves on each day that all of it safely can" {
     }
 
     expect diary(di, duke, date: day(2)) == ["Meadow 3pm–5pm"]
-    expect tidings(owners, since) == [(1, 1), (1, 1), (0, 0), (0, 0)]
+    expect tidings(stable, since) == [(1, 1), (1, 1), (0, 0), (0, 0)]
     expect news_for(ann) == [
       "Orchard is closed from the start of Mar 2 to 12pm on Mar 5. Willow is no longer booked 8am–4pm on Mar 3. Willow moves to Meadow, 8am–4pm on Mar 2, and at times on 2 later days.",
     ]
@@ -181,7 +181,7 @@ test "a herd moves on each day that all of it safely can" {
 test "a save is refused if what was to move would be canceled, or what was canceled would move" {
   was_to_move = each(true, false)
   play(() => {
-    Owners { manager, ann, di, .. } = two_paddocks()
+    Stable { manager, ann, di, .. } = month_with_pair()
     dukes = turnout(duke, meadow, 900, 1000)
     if not was_to_move { book(di, dukes) }
     closure = Proposal { ..lasting(:paddock(orchard), (1, 0), (1, 2400)), move_to: meadow }
@@ -199,8 +199,8 @@ test "a save is refused if what was to move would be canceled, or what was cance
 
 test "substitutes are offered by the days that they'd cover, and the chosen one covers just those" {
   play(() => {
-    owners = two_paddocks()
-    Owners { manager, cy, .. } = owners
+    stable = month_with_pair()
+    Stable { manager, cy, .. } = stable
     book(cy, ride(biscuit, 1000, 1100), date: day(3))
     book(cy, turnout(biscuit, meadow, 700, 1700), date: day(4))
     rest = lasting(:horse(juniper), (2, 0), (8, 2400))
@@ -221,7 +221,7 @@ test "substitutes are offered by the days that they'd cover, and the chosen one 
       }
     }
 
-    expect tidings(owners, since) == [(1, 1), (1, 1), (1, 1), (0, 0)]
+    expect tidings(stable, since) == [(1, 1), (1, 1), (1, 1), (0, 0)]
     expect news_for(cy) == [
       "Juniper is on stall rest from the start of Mar 3 to the end of Mar 9. Biscuit is no longer booked 8am–4pm on Mar 5. Biscuit goes out for company, 8am–4pm on Mar 3, and at times on 5 later days.",
     ]
@@ -235,7 +235,7 @@ test "a rest is refused if a booking made since it was shown changes what it wou
     ride(juniper, 1700, 1800),
   )
   play(() => {
-    Owners { manager, ann, .. } = two_paddocks()
+    Stable { manager, ann, .. } = month_with_pair()
     rest = Proposal { ..lasting(:horse(juniper), (1, 0), (1, 2400)), substitute: biscuit }
     found = forecast(manager, rest)
     expect found.need.offers.map(it => it.horse) == [biscuit, maple]
@@ -247,8 +247,8 @@ test "a rest is refused if a booking made since it was shown changes what it wou
 
 test "a rest starts no earlier than now, and lifting it keeps what has passed and books nothing" {
   play(() => {
-    owners = two_paddocks()
-    Owners { manager, ann, bo, .. } = owners
+    stable = month_with_pair()
+    Stable { manager, ann, bo, .. } = stable
     wait(25h)  // It's 10am on day 1.
     id = put(manager, lasting(:horse(juniper), (1, 900), (2, 2400)))
     for horse in [willow, juniper] { expect diary(bo, horse) == ["Orchard 8am–10am"] }
@@ -256,7 +256,7 @@ test "a rest starts no earlier than now, and lifting it keeps what has passed an
     wait(3h)
     since = checkpoint()
     manager.send(Server.periods.lift(id))
-    expect tidings(owners, since) == [(1, 0), (2, 0), (0, 0), (0, 0)]
+    expect tidings(stable, since) == [(1, 0), (2, 0), (0, 0), (0, 0)]
     expect news_for(bo)[0]
       == "Juniper's stall rest from 10am on Mar 2 to the end of Mar 3 has been lifted. No booking has changed."
     expect periods_on(ann, 1) == ["Juniper is on stall rest, 10am–1pm"] and periods_on(ann, 2) == []
@@ -270,14 +270,14 @@ test "a rest starts no earlier than now, and lifting it keeps what has passed an
 
 test "lifting one of two closures leaves the other, through a restart, and every owner hears once" {
   play(() => {
-    owners = two_paddocks()
-    Owners { manager, cy, di, .. } = owners
+    stable = month_with_pair()
+    Stable { manager, cy, di, .. } = stable
     first = put(manager, lasting(:paddock(orchard), (1, 900), (1, 1200)))
     _ = put(manager, lasting(:paddock(orchard), (1, 1100), (1, 1400)))
     wait(20s)
     since = checkpoint()
     manager.send(Server.periods.lift(first))
-    expect tidings(owners, since) == [(3, 0), (3, 0), (1, 0), (1, 0)]
+    expect tidings(stable, since) == [(3, 0), (3, 0), (1, 0), (1, 0)]
     expect news_for(di)
       == ["The closure of Orchard on Mar 2, 9am–12pm has been lifted. No booking has changed."]
     kill()
@@ -292,7 +292,7 @@ test "lifting one of two closures leaves the other, through a restart, and every
 test "a period keeps its times on the clock when the zone changes" {
   zone = each("Europe/Berlin", "America/Chicago")
   play(() => {
-    manager = two_paddocks().manager
+    manager = month_with_pair().manager
     _ = put(manager, lasting(:paddock(meadow), (0, 1030), (0, 1200)))
     wait(30m)
     manager.send(Server.time_zone.choose(zone))
@@ -302,7 +302,7 @@ test "a period keeps its times on the clock when the zone changes" {
 
 test "a closure ends the request whose booking it cuts, and a rest only makes one wait" {
   play(() => {
-    Owners { manager, bo, cy, .. } = two_paddocks()
+    Stable { manager, bo, cy, .. } = month_with_pair()
     junipers = turnout(juniper, orchard, 800, 1600)
     covered_ride = Plan { ..ride_covered_by(biscuit), date: day(2) }
     _ = ask(bo, covered_by(biscuit, canceling(junipers)))

@@ -5,7 +5,8 @@ import server/store
 import ../share/booking { Activity }
 import ../share/clock { Span }
 import ../share/examples {
-  day, duke, juniper, meadow, orchard, pair, pepper, period_on, small_yard, today, turnout, willow,
+  biscuit, day, duke, juniper, meadow, orchard, pair, pepper, period_on, small_yard, today, turnout,
+  willow,
 }
 import ../share/period
 import ../share/plan { Change, Favor, Repeat }
@@ -101,7 +102,7 @@ fn Pick.booking(self) -> Booking {
   first = Int(@from) % (marks.size - 1)
   last = min(first + 1 + @length % 5, marks.size - 1)
   Booking {
-    horse: [juniper, willow, duke, HorseId(4), pepper][@horse % 5],
+    horse: [juniper, willow, duke, biscuit, pepper][@horse % 5],
     activity: [Activity.ride, :turnout(orchard), :turnout(meadow)][@place % 3],
     span: Span { from: marks[first], to: marks[last] },
   }
@@ -133,7 +134,11 @@ fn Step.plan(self, days: DayTable) -> Plan? {
   added = @adds.map(it => Booking { ..it.booking(), horse: own.horse })
   favor: Favor? = match @help {
     :no_favor => none
-    :cover(horse) => Favor { horse: HorseId(5 - horse % 5), paddock: orchard, spans: [own.span] }
+    :cover(horse) => Favor {
+      horse: [pepper, biscuit, duke, juniper, willow][horse % 5],
+      paddock: orchard,
+      spans: [own.span],
+    }
     :other(first, second) => {
       spans = [some(first), second].filter_map(it => it?.booking().span)
       Favor { horse: first.booking().horse, paddock: first.booking().paddock(), spans }

@@ -16,7 +16,7 @@ with scenarios
 
 test "a manager who notes a feud sees what it cancels, and the owners are told" with test_tabs {
   play(() => {
-    Stable { manager, ann, bo, cy } = stable_with_pair()
+    Stable { manager, ann, bo, cy, .. } = stable_with_pair()
     book(cy, turnout(biscuit, orchard, 900, 1200))
     tab = manager.open_tab("/horses")
     tab.click("Edit Juniper")
@@ -126,7 +126,7 @@ test "a horse that has left loses its bookings, and can't be booked again" {
 
 test "an edit is refused if it would now cancel more of a horse's time than the manager was shown" {
   play(() => {
-    Stable { manager, cy, .. } = open_stable()
+    Stable { manager, cy, di, .. } = open_stable()
     out = turnout(biscuit, meadow, 900, 1200)
     book(cy, out)
     shown = foresee_closing(manager, meadow)
@@ -138,10 +138,11 @@ test "an edit is refused if it would now cancel more of a horse's time than the 
       adding(turnout(duke, meadow, 900, 1200)),
       adding(out, date: day(2)),
     )
-    expect try_plan(cy, meanwhile) == "saved"
+    expect try_plan(if meanwhile.change.horse == duke { di } else { cy }, meanwhile) == "saved"
     booked = cy.send(Server.bookings.on(meanwhile.date)).bookings
     expect try_to_close(manager, meadow, shown).contains("haven't been shown")
-    expect cy.send(Server.bookings.on(meanwhile.date)).bookings == booked and news_for(cy) == []
+    expect cy.send(Server.bookings.on(meanwhile.date)).bookings == booked
+      and news_for(cy) + news_for(di) == []
 
     _ = close_paddock(manager, meadow)
     expect cy.send(Server.bookings.on(meanwhile.date)).bookings == []

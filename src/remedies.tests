@@ -88,7 +88,7 @@ test "other times are on the quarter hour, and between 6am and 9pm" {
 
 test "at most three substitutes and two other paddocks are offered" {
   var roomy = situation_of(pair)
-  for number in 6..=9 {
+  for number in 11..=14 {
     roomy.yard.horses[HorseId(number)] = Horse { name: "Cob {number}", owner_id: "cy" }
     roomy.yard.paddocks[PaddockId(number)] = Paddock { name: "Field {number}" }
   }
@@ -96,17 +96,17 @@ test "at most three substitutes and two other paddocks are offered" {
   expect offers(roomy, adding(ride(juniper, 1000, 1100))).count(it => it.contains("goes into")) == 3
   expect offers(roomy, adding(turnout(duke, orchard, 1000, 1100)))
       .filter(it => not it.starts_with("Orchard"))
-    == ["Meadow 10am–11am", "Field 6 10am–11am"]
+    == ["Meadow 10am–11am", "Field 11 10am–11am"]
 }
 
 test "the next substitute takes the place of one whose owner can't answer" {
-  var roomy = Situation { ..situation_of(pair), out_of_reach: [biscuit, HorseId(7)] }
-  for number in 6..=9 {
+  var roomy = Situation { ..situation_of(pair), out_of_reach: [biscuit, HorseId(12)] }
+  for number in 11..=14 {
     roomy.yard.horses[HorseId(number)] = Horse { name: "Cob {number}", owner_id: "di" }
   }
 
   expect find(roomy, adding(ride(juniper, 1000, 1100))).filter_map(it => it.favor?.horse)
-    == [HorseId(6), HorseId(8), HorseId(9), willow]
+    == [HorseId(11), HorseId(13), HorseId(14), willow]
 }
 
 test "an enemy is offered another time, another paddock, or the part that's free" {

@@ -27,8 +27,8 @@ fn days_booked(person: TestClient, horse: HorseId) -> List<Int> {
 
 test "a week is booked around the day that won't do, and canceled from part way" with test_tabs {
   play(() => {
-    Stable { bo, cy, .. } = open_stable()
-    book(cy, turnout(duke, orchard, 1400, 1600), date: day(3))
+    Stable { bo, di, .. } = open_stable()
+    book(di, turnout(duke, orchard, 1400, 1600), date: day(3))
     tab = open_tomorrow(bo)
     tab.click("Book time in Orchard")
     tab.type("Repeat", "Daily for a week")
@@ -60,7 +60,7 @@ test "nothing repeats if the first day won't do" {
 
 test "a weekly favor is agreed to once, and only called on when it's needed" with test_tabs {
   play(() => {
-    Stable { manager, ann, bo, cy } = stable_with_pair()
+    Stable { manager, ann, bo, cy, .. } = stable_with_pair()
     book(bo, turnout(juniper, orchard, 900, 1500), date: day(15))
     book(ann, turnout(willow, orchard, 900, 1500), date: day(15))
     book(bo, ride(juniper, 1030, 1130), date: day(22))

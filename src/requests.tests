@@ -1,7 +1,7 @@
 import tasks
 import server/scenarios { kill, start, wait }
 import ../share/examples {
-  adding, biscuit, juniper, meadow, pepper, ride, ride_covered_by, turnout, willow,
+  adding, biscuit, juniper, maple, meadow, ride, ride_covered_by, turnout, willow,
 }
 import ./horses
 import ./main { play }
@@ -25,7 +25,7 @@ test "a request books nothing until it's agreed to, and lasts through a restart"
     expect diary(bo, juniper) == ["Orchard 9am–3pm", "Ride 10am–11am"]
     expect diary(bo, biscuit) == ["Orchard 10am–11am"]
     expect news_for(bo) == [
-      "cy said yes. Juniper has a ride, 10am–11am. Biscuit goes into Orchard for company, 10am–11am.",
+      "Cy said yes. Juniper has a ride, 10am–11am. Biscuit goes into Orchard for company, 10am–11am.",
     ]
     expect news_for(cy) == [] and try_to_agree(cy, id) == gone
   })
@@ -33,7 +33,7 @@ test "a request books nothing until it's agreed to, and lasts through a restart"
 
 test "only the other owner or a manager can answer, and only the asker can withdraw" {
   play(() => {
-    Stable { manager, ann, bo, cy } = stable_with_pair()
+    Stable { manager, ann, bo, cy, .. } = stable_with_pair()
     id = ask(bo, ride_covered_by(biscuit))
     expect [copy manager, copy ann, copy bo, copy cy].map(
       it => seen_by(it).map(listed => listed.part.name).join("")
@@ -125,11 +125,11 @@ test "a yes is refused if the request has gone stale" {
 test "if two owners who were both asked say yes at once, the ride is booked once" {
   play(() => {
     simulate(only: [], () => {
-      Stable { ann, bo, cy, .. } = stable_with_pair()
-      answers = [(cy, ask(bo, ride_covered_by(biscuit))), (ann, ask(bo, ride_covered_by(pepper)))]
+      Stable { bo, cy, di, .. } = stable_with_pair()
+      answers = [(cy, ask(bo, ride_covered_by(biscuit))), (di, ask(bo, ride_covered_by(maple)))]
       replies = tasks.map_index(2, i => try_to_agree(answers[i].0, answers[i].1))
       expect replies.sorted() == [gone, "saved"]
-      expect diary(bo, biscuit).size + diary(bo, pepper).size == 1
+      expect diary(bo, biscuit).size + diary(bo, maple).size == 1
     })
   })
 }
@@ -141,19 +141,19 @@ test "an owner hears of a no, and of what a manager has done, and only they can 
     book(manager, turnout(juniper, meadow, 1600, 1700))
     expect news_for(bo) == [
       "Manager made a change. Juniper has time in Meadow, 4pm–5pm.",
-      "cy can't spare Biscuit, so Juniper's bookings haven't changed.",
+      "Cy can't spare Biscuit, so Juniper's bookings haven't changed.",
     ]
 
     ids = bo.send(Server.news.mine()).map(item => item.id)
     cy.send(Server.news.dismiss(ids))
     bo.send(Server.news.dismiss([ids[0]]))
-    expect news_for(bo).size == 1 and news_for(bo)[0].starts_with("cy can't")
+    expect news_for(bo).size == 1 and news_for(bo)[0].starts_with("Cy can't")
   })
 }
 
 test "a manager who books a ride with a substitute tells both owners" {
   play(() => {
-    Stable { manager, ann, bo, cy } = stable_with_pair()
+    Stable { manager, ann, bo, cy, .. } = stable_with_pair()
     expect try_plan(manager, ride_covered_by(biscuit)) == "saved"
     expect news_for(bo).size == 1 and news_for(cy) == news_for(bo) and news_for(ann) == []
   })

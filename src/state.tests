@@ -54,10 +54,10 @@ test "nobody is given another person's name" {
 
 test "only a manager can change the yard" {
   part = each("paddock", "horse", "zone")
-  for (user_id, expected) in [("cy", "change the yard"), ("manager", "allowed")] {
+  for (user_id, expected) in [("di", "change the yard"), ("manager", "allowed")] {
     outcome = verdict(user_id, state => match part {
       "paddock" => state.paddocks.put(meadow, Paddock { name: "Lawn" })
-      "horse" => state.horses.put(duke, Horse { name: "Duke", owner_id: "cy" })
+      "horse" => state.horses.put(duke, Horse { name: "Duke", owner_id: "di" })
       else => state.zone = "Europe/London"
     })
 
@@ -77,8 +77,8 @@ test "an owner can add, shorten or remove only an owner's rest, of a horse of th
   var before = example_state()
   before.periods.put("1", saved)
   expected = if subject == :horse(duke) and set_by is :owner { "allowed" } else { "of their own" }
-  expect verdict("cy", state => state.periods.put("1", saved)).contains(expected)
-  for (user_id, outcome) in [("cy", expected), ("manager", "allowed")] {
+  expect verdict("di", state => state.periods.put("1", saved)).contains(expected)
+  for (user_id, outcome) in [("di", expected), ("manager", "allowed")] {
     expect verdict(user_id, state => state.periods.put("1", shorter), before: before)
       .contains(outcome)
     expect verdict(user_id, state => state.periods.remove("1"), before: before).contains(outcome)
@@ -92,7 +92,7 @@ test "a period keeps the role of whoever set it" {
 
   var before = example_state()
   before.periods.put("1", order)
-  for (user_id, expected) in [("manager", "whoever set it"), ("cy", "of their own")] {
+  for (user_id, expected) in [("manager", "whoever set it"), ("di", "of their own")] {
     expect verdict(user_id, state => state.periods.put("1", owners), before: before)
       .contains(expected)
   }

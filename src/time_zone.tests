@@ -120,7 +120,7 @@ test "the clock can't be put back across a rest or a closure, even once that has
     ),
   )
   play(() => {
-    Stable { manager, cy, .. } = open_stable()
+    Stable { manager, di, .. } = open_stable()
     wait(3h)
     id = put(manager, lasting(subject, (0, 1700), (0, 2000)))
     _ = put(manager, lasting(:paddock(meadow), (7, 0), (7, 2400)))
@@ -136,8 +136,8 @@ test "the clock can't be put back across a rest or a closure, even once that has
     expect try_zone(manager, "America/Sao_Paulo") == "set"
     expect manager.send(Server.time_zone.current()).now
       == StableTime { date: today, minute: 19 * 60 }
-    expect periods_on(cy, 0) == ["{shown}, 5pm–7pm"]
-    book(cy, booking, date: today)
+    expect periods_on(di, 0) == ["{shown}, 5pm–7pm"]
+    book(di, booking, date: today)
   })
 }
 

@@ -1,4 +1,5 @@
-// A stable with a realistic day in it, to look at with `stet eval` (see README.md).
+// The usual horses and a few more, with a realistic day to look at with `stet eval` (see
+// README.md).
 import server/scenarios { TestClient }
 import ../../share/booking { Booking }
 import ../../share/examples { ride, today, tomorrow, turnout }
@@ -14,8 +15,8 @@ import ./stables { Stable }
 pub fn busy_stable() -> Stable {
   manager = signed_in("manager")
   manager.send(Server.time_zone.choose("Europe/London"))
-  ((ann, ann_id), (bo, bo_id), (cy, cy_id)) =
-    (invited("Annika"), invited("Bonnie"), invited("Cyrus"))
+  ((ann, ann_id), (bo, bo_id)) = (invited("Annika"), invited("Bonnie"))
+  ((cy, cy_id), (di, di_id)) = (invited("Cyrus"), invited("Dinah"))
   orchard = manager.send(Server.paddocks.add(Paddock {
     name: "Orchard",
     capacity: 3,
@@ -43,13 +44,14 @@ pub fn busy_stable() -> Stable {
   juniper = add(manager, Horse { name: "Juniper", owner_id: bo_id, coat: :chestnut })
   duke = add(manager, Horse {
     name: "Duke",
-    owner_id: cy_id,
+    owner_id: di_id,
     coat: :black,
     enemies: [juniper],
     note: "Guards the hay",
   })
 
   biscuit = add(manager, Horse { name: "Biscuit", owner_id: cy_id, coat: :palomino })
+  maple = add(manager, Horse { name: "Maple Sugar", owner_id: di_id, coat: :dun })
   pepper =
     add(manager, Horse { name: "Pepper", owner_id: ann_id, coat: :roan, needs_company: true })
   clover = add(manager, Horse {
@@ -60,7 +62,6 @@ pub fn busy_stable() -> Stable {
   })
 
   atlas = add(manager, Horse { name: "Atlas", owner_id: cy_id, enemies: [clover] })
-  maple = add(manager, Horse { name: "Maple Sugar", owner_id: ann_id, coat: :dun })
 
   for booking in [
     turnout(juniper, orchard, 900, 1600),
@@ -82,7 +83,7 @@ pub fn busy_stable() -> Stable {
   _ = put(manager, lasting(:paddock(creek), (1, 0), (3, 1200), reason: "Flooded"))
   _ = put(manager, lasting(:horse(maple), (1, 1500), (7, 2400), reason: "Sore foot"))
 
-  Stable { manager, ann, bo, cy }
+  Stable { manager, ann, bo, cy, di }
 }
 
 fn add(manager: TestClient, horse: Horse) -> HorseId { manager.send(Server.horses.add(horse)) }

@@ -29,11 +29,11 @@ pub fn sign_in_by_form(tab: BrowserTab, name: Str, password: Str) {
   tab.click("Sign in")
 }
 
-// Cy is booking tomorrow's ride for Duke, who is Willow's only company.
-pub fn cy_books_dukes_ride(stable: Stable) -> BrowserTab {
-  book(stable.cy, turnout(duke, orchard, 900, 1500))
+// Di is booking tomorrow's ride for Duke, who is Willow's only company. Her Maple could stand in.
+pub fn di_books_dukes_ride(stable: Stable) -> BrowserTab {
+  book(stable.di, turnout(duke, orchard, 900, 1500))
   book(stable.ann, turnout(willow, orchard, 900, 1500))
-  tab = open_tomorrow(stable.cy)
+  tab = open_tomorrow(stable.di)
   tab.click("Book a ride for Duke")
   tab
 }
