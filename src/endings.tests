@@ -23,7 +23,7 @@ import ./testing/booking_steps {
 }
 import ./testing/stables { Stable, month_with_pair }
 import ./testing/states { small_state }
-import ./testing/yard_steps { close_paddock, reopen_paddock }
+import ./testing/yard_steps { close_paddock, reopen_paddock, sell }
 
 with scenarios
 
@@ -125,6 +125,26 @@ test "an edit ends a request whose booking it cancels, and leaves the others wai
     reopen_paddock(manager, orchard)
     book(bo, junipers)
     expect try_to_agree(cy, id) == gone and news_for(cy).size == 1
+  })
+}
+
+test "a request goes to the new owner of the horse that was asked for, and so does its ending" {
+  play(() => {
+    Stable { manager, bo, cy, di, .. } = month_with_pair()
+    id = ask(bo, ride_covered_by(biscuit))
+    sell(manager, biscuit, "Di")
+    expect seen_by(cy) == [] and try_to_agree(cy, id) == gone
+    expect seen_by(di).map(it => (it.id, it.part)) == [(id, :helper)]
+
+    expect try_plan(manager, ride_covered_by(maple)) == "saved"
+    for owner in [bo, di] {
+      expect news_for(owner) == [
+        "Manager made a change. Juniper has a ride, 10am–11am. Maple goes into Orchard for company, 10am–11am.",
+        "Bo's request about Biscuit, 10am–11am, has ended, since Juniper's bookings have changed.",
+      ]
+    }
+
+    expect news_for(cy) == []
   })
 }
 

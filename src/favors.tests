@@ -11,9 +11,12 @@ import ../share/wording
 import ./bookings { HorseDay }
 import ./main { play }
 import ./requests
-import ./testing/booking_steps { ask, book, diary, favor_not_shown, given_up_by, seen_by, try_plan }
+import ./testing/account_steps { news_for }
+import ./testing/booking_steps {
+  ask, book, diary, favor_not_shown, given_up_by, seen_by, try_plan, try_to_save,
+}
 import ./testing/page_steps { di_books_dukes_ride, open_tomorrow, verdict }
-import ./testing/stables { Stable, open_stable, stable_with_pair }
+import ./testing/stables { Stable, month_with_pair, open_stable, stable_with_pair }
 
 with scenarios, test_tabs
 
@@ -134,6 +137,19 @@ test "a save or a yes is refused if the favor's horse has been booked since the 
 
     tab.click(button)
     expect diary(stable.di, maple) == ["Orchard 10am–11am"]
+  })
+}
+
+test "a manager's favor needs its list too, and both owners hear of it" {
+  play(() => {
+    Stable { manager, ann, bo, cy, .. } = month_with_pair()
+    book(cy, turnout(biscuit, meadow, 930, 1200))
+    plan = ride_covered_by(biscuit)
+    expect foreseen(manager, plan) == ["Meadow 10am–11am"]
+    expect try_to_save(manager, plan, []) == favor_not_shown
+    expect try_plan(manager, plan) == "saved"
+    expect diary(cy, biscuit) == ["Meadow 9:30am–10am", "Orchard 10am–11am", "Meadow 11am–12pm"]
+    expect [ann, bo, cy].map(owner => news_for(owner).size) == [0, 1, 1]
   })
 }
 

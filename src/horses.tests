@@ -1,11 +1,13 @@
 import test_tabs { BrowserTab, css, role }
 import server/scenarios { TestClient }
-import ../share/examples { biscuit, duke, orchard, turnout }
+import ../share/examples { biscuit, duke, meadow, orchard, turnout }
+import ./bookings
 import ./main { play }
 import ./people
-import ./testing/account_steps { invited, signed_in }
+import ./testing/account_steps { id_of, invited, signed_in }
 import ./testing/booking_steps { book, diary }
-import ./testing/stables { Stable, open_stable }
+import ./testing/stables { Stable, month_with_pair, open_stable }
+import ./testing/yard_steps { edit_horse_as_shown }
 
 with scenarios
 
@@ -192,5 +194,23 @@ test "an invitation can't be withdrawn while its horse would be left with no own
     _ = manager.send(Server.horses.add(Horse { name: "Willow", owner_id: ann.id }))
     expect manager.send(Server.people.withdraw(ann.id)) fails e
       and e.message == "Give Willow another owner first."
+  })
+}
+
+test "a horse that has left gives up its name, and comes back under another with no bookings" {
+  play(() => {
+    Stable { manager, cy, .. } = month_with_pair()
+    book(cy, turnout(biscuit, meadow, 1000, 1100))
+    _ = edit_horse_as_shown(manager, biscuit, (edit horse) => { horse.has_left = true })
+    _ = manager.send(Server.horses.add(Horse { name: "biscuit", owner_id: id_of(manager, "Cy") }))
+
+    away = manager.send(Server.horses.in_yard()).horses.get(biscuit) else never
+    back = Horse { ..away, has_left: false }
+    expect manager.send(Server.horses.update(biscuit, [], Edit.of(away, back))) fails e
+      and e.message == "Another horse has that name. Add something to tell them apart."
+
+    renamed = Horse { ..back, name: "Old Biscuit" }
+    expect manager.send(Server.horses.update(biscuit, [], Edit.of(away, renamed))) == renamed
+    expect cy.send(Server.bookings.ahead(biscuit)).all(it => it.bookings == [])
   })
 }

@@ -16,7 +16,7 @@ import ./testing/account_steps { mail_to, news_for }
 import ./testing/booking_steps { ask, book, diary, seen_by, try_plan, try_to_agree }
 import ./testing/period_steps { forecast, lasting, period_not_shown, periods_on, put, try_to_set }
 import ./testing/stables { Stable, month_with_pair, usual }
-import ./testing/yard_steps { close_paddock }
+import ./testing/yard_steps { close_paddock, edit_horse }
 import ./time_zone
 
 with scenarios
@@ -286,6 +286,16 @@ test "lifting one of two closures leaves the other, through a restart, and every
     expect try_plan(cy, adding(turnout(biscuit, orchard, 900, 1101)))
       == "Orchard is closed, 11am–11:01am."
     book(cy, turnout(biscuit, orchard, 900, 1100))
+  })
+}
+
+test "an owner whose only horse has left doesn't hear that a closure is lifted" {
+  play(() => {
+    Stable { manager, ann, bo, cy, di } = month_with_pair()
+    id = put(manager, lasting(:paddock(meadow), (1, 0), (1, 2400)))
+    edit_horse(manager, biscuit, (edit horse) => { horse.has_left = true })
+    manager.send(Server.periods.lift(id))
+    expect [ann, bo, cy, di].map(owner => news_for(owner).size) == [1, 1, 0, 1]
   })
 }
 

@@ -2,15 +2,18 @@ import tasks
 import test_tabs { BrowserTab, css, role }
 import server/scenarios { TestClient }
 import ../share/examples {
-  adding, biscuit, day, duke, juniper, meadow, orchard, replacing, ride, today, turnout, willow,
+  adding, biscuit, canceling, day, duke, during, juniper, maple, meadow, orchard, replacing, ride,
+  today, turnout, willow,
 }
 import ./bookings
 import ./horses
 import ./main { play }
 import ./testing/account_steps { mail_to, news_for }
 import ./testing/booking_steps { book, diary, try_plan }
-import ./testing/stables { Stable, open_stable, stable_with_pair }
-import ./testing/yard_steps { close_paddock, foresee_closing, try_to_close }
+import ./testing/stables { Stable, month_with_pair, open_stable, stable_with_pair }
+import ./testing/yard_steps {
+  close_paddock, edit_horse_as_shown, edit_not_shown, foresee_closing, try_to_close,
+}
 
 with scenarios
 
@@ -33,6 +36,21 @@ test "a manager who notes a feud sees what it cancels, and the owners are told" 
       == ["Because of a change to Juniper's details, Willow is no longer booked 12pm–3pm."]
     expect news_for(bo).size == 1 and news_for(cy) == []
     expect mail_to("ann", since)[0] == news_for(ann)[0]
+  })
+}
+
+test "a new enemy keeps the paddock time that it spends on a ride, which then can't be canceled" {
+  play(() => {
+    Stable { manager, cy, di, .. } = month_with_pair()
+    book(di, turnout(maple, meadow, 900, 1500))
+    book(cy, turnout(biscuit, meadow, 900, 1500))
+    book(cy, ride(biscuit, 1000, 1100))
+    expect edit_horse_as_shown(manager, biscuit, (edit horse) => { horse.enemies = [maple] })
+      == [Recall { horse: biscuit, date: day(1), spans: [during(900, 1000), during(1100, 1500)] }]
+    expect diary(cy, biscuit) == ["Meadow 10am–11am", "Ride 10am–11am"]
+    expect diary(di, maple) == ["Meadow 9am–3pm"]
+    expect try_plan(cy, canceling(ride(biscuit, 1000, 1100)))
+      == "Biscuit and Maple fight, and would share Meadow, 10am–11am."
   })
 }
 
@@ -140,7 +158,7 @@ test "an edit is refused if it would now cancel more of a horse's time than the 
     )
     expect try_plan(if meanwhile.change.horse == duke { di } else { cy }, meanwhile) == "saved"
     booked = cy.send(Server.bookings.on(meanwhile.date)).bookings
-    expect try_to_close(manager, meadow, shown).contains("haven't been shown")
+    expect try_to_close(manager, meadow, shown) == edit_not_shown
     expect cy.send(Server.bookings.on(meanwhile.date)).bookings == booked
       and news_for(cy) + news_for(di) == []
 

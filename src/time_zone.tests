@@ -1,7 +1,7 @@
 import test_tabs { css }
 import server/scenarios { TestClient, wait }
 import ../share/examples {
-  adding, biscuit, canceling, day, duke, juniper, meadow, orchard, ride, today, turnout,
+  adding, biscuit, canceling, day, duke, juniper, maple, meadow, orchard, ride, today, turnout,
 }
 import ../share/period { Subject }
 import ./main { play }
@@ -9,7 +9,7 @@ import ./periods
 import ./testing/account_steps { invited, signed_in }
 import ./testing/booking_steps { book, diary, try_plan }
 import ./testing/period_steps { lasting, periods_on, put }
-import ./testing/stables { Stable, open_stable }
+import ./testing/stables { Stable, month_with_pair, open_stable }
 import ./testing/yard_steps { edit_horse }
 
 with scenarios
@@ -150,5 +150,17 @@ test "the clock can be put forward as far as a rest, and during one only to the 
     wait(24h)
     expect try_zone(manager, "Europe/Berlin").contains("Duke's stall rest")
     expect try_zone(manager, "Europe/London") == "set"
+  })
+}
+
+test "a change of zone that crosses a rest and a booking names the rest first" {
+  play(() => {
+    Stable { manager, di, .. } = month_with_pair()
+    wait(3h)  // It's noon, and 5pm in Karachi.
+    book(di, ride(maple, 1400, 1500), date: today)
+    id = put(manager, lasting(:horse(duke), (0, 1500), (0, 1600)))
+    expect try_zone(manager, "Asia/Karachi").contains("across Duke's stall rest on Mar 1, 3pm–4pm.")
+    manager.send(Server.periods.lift(id))
+    expect try_zone(manager, "Asia/Karachi").contains("across Maple's booking on Mar 1, 2pm–3pm.")
   })
 }

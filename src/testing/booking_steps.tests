@@ -15,9 +15,13 @@ pub fn book(person: TestClient, booking: Booking, date: time.Date = tomorrow) {
   expect try_plan(person, adding(booking, date: date)) == "saved"
 }
 
-// Returns "saved", or else what the person is told.
+// Sends it with the list that the page would show.
 pub fn try_plan(person: TestClient, plan: Plan) -> Text {
-  shown = if plan.favor is none { [] } else { given_up_by(person, plan) }
+  try_to_save(person, plan, if plan.favor is none { [] } else { given_up_by(person, plan) })
+}
+
+// Returns "saved", or else what the person is told.
+pub fn try_to_save(person: TestClient, plan: Plan, shown: List<GivenUp>) -> Text {
   _ = person.send(Server.bookings.save(plan, shown: shown)) catch refusal { return refusal.message }
   "saved"
 }

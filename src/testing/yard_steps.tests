@@ -9,10 +9,17 @@ import ./account_steps { id_of }
 
 // The edit has to cancel nothing.
 pub fn edit_horse(manager: TestClient, id: HorseId, make_edit: fn(edit Horse)) {
+  expect edit_horse_as_shown(manager, id, make_edit) == []
+}
+
+// Saves it just as it's shown, and returns that list.
+pub fn edit_horse_as_shown(manager: TestClient, id: HorseId, make_edit: fn(edit Horse)) -> List<Recall> {
   saved = manager.send(Server.horses.in_yard()).horses.get(id) else panic("no such horse")
   var edited = copy saved
   make_edit(edit edited)
-  _ = manager.send(Server.horses.update(id, [], calls.Edit.of(saved, edited)))
+  shown = manager.send(Server.recalls.for_horse(id, edited))
+  _ = manager.send(Server.horses.update(id, shown, calls.Edit.of(saved, edited)))
+  shown
 }
 
 pub fn sell(manager: TestClient, horse: HorseId, buyer: Str) {
@@ -43,6 +50,9 @@ pub fn try_to_close(manager: TestClient, id: PaddockId, shown: List<Recall>) -> 
 
   "saved"
 }
+
+pub const edit_not_shown =
+  "This would take away booked time that you haven't been shown. Check the list, and save again."
 
 pub fn reopen_paddock(manager: TestClient, id: PaddockId) {
   closed = details(manager, id)
