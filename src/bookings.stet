@@ -10,7 +10,7 @@ import ../share/yard { HorseId, Yard }
 import ./access
 import ./account
 import ./endings
-import ./favors { GivenUp }
+import ./favor_effects { GivenUp }
 import ./news
 import ./planning
 import ./rules
@@ -73,7 +73,10 @@ export mutation save(
   plan: Plan,
   shown: List<GivenUp> = [],
 ) -> List<time.Date> {
-  claim if succeeds { favors.lists_all_taken(shown, plan, old db.days, db.days) }
+  claim if succeeds {
+    favor_effects.lists_all_taken(shown, plan, old db.days, db.days)
+  }
+
   claim if succeeds {
     planning.is_saved(plan, result, db.clock(tx.now), old db.days, db.days)
   }
@@ -89,7 +92,7 @@ export mutation save(
   access.check_may_carry_out(user, yard, plan)
   before = copy db.days
   skipped = planning.carry_out(edit db.days, yard, plan, db.clock(tx.now))
-  favors.check_were_shown(plan, before, db.days, shown)
+  favor_effects.check_were_shown(plan, before, db.days, shown)
   endings.after_change(edit db, edit tx, before)
 
   // This is what `State.rules` asks of an owner's save.

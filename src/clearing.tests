@@ -7,7 +7,7 @@ import ../share/examples {
   Drawn, at, biscuit, drawn_day, duke, juniper, meadow, orchard, pepper, period_on, ride,
   small_yard, today, tomorrow, turnout, willow,
 }
-import ./effects { Stretch }
+import ./period_effects { Stretch }
 import ./periods
 import ./settling
 import ./state { Day, DayTable, bookings_in }
@@ -145,7 +145,7 @@ fn check_effects(date: time.Date, before: [Booking], after: [Booking], proposal:
   (was, now) = (unnoted(cells_of(before)), unnoted(cells_of(after)))
   lost = cells_of(before).filter(it => not now.has(Cell { ..it, note: "" }))
   gained = unnoted(cells_of(after).filter(it => not was.has(Cell { ..it, note: "" })))
-  shown = effects.of(date, proposal.period.subject, before, after)
+  shown = period_effects.of(date, proposal.period.subject, before, after)
   has_moved = proposal.move_to is not none and gained.size > 0
   expect (listed(shown.canceled), listed(shown.moved), listed(shown.lent))
     == if has_moved { (Set(), gained, Set()) } else { (unnoted(lost), Set(), gained) }
@@ -186,7 +186,12 @@ fn check_obstacle(
   })
 
   changed = [today, tomorrow].map(date => {
-    effects.of(date, rest.period.subject, bookings_in(before, date), bookings_in(after, date))
+    period_effects.of(
+      date,
+      rest.period.subject,
+      bookings_in(before, date),
+      bookings_in(after, date),
+    )
   })
 
   found = periods.find_obstacle(yard, owners_horses, changed, before, after)

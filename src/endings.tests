@@ -11,11 +11,10 @@ import ../share/examples {
 }
 import ../share/plan { Change, Favor, Plan }
 import ./bookings
-import ./favors { GivenUp }
+import ./favor_effects { GivenUp }
 import ./main { play }
 import ./planning
 import ./previews
-import ./recalls
 import ./requests
 import ./testing/account_steps { mail_to, news_for }
 import ./testing/booking_steps {
@@ -24,6 +23,7 @@ import ./testing/booking_steps {
 import ./testing/stables { Stable, month_with_pair }
 import ./testing/states { small_state }
 import ./testing/yard_steps { close_paddock, reopen_paddock, sell }
+import ./yard_edits
 
 with scenarios
 
@@ -156,7 +156,7 @@ test "a request that an earlier release left impossible waits, and ends in place
   db.requests.insert("1", Private("bo", request))
 
   var tx = saved_state.fake_tx("bo", today.start_of_day())
-  recalls.follow_up(edit db, edit tx, "an edit")
+  yard_edits.follow_up(edit db, edit tx, "an edit")
   _ = bookings.save(backend.fake_user("bo"), edit db, edit tx, adding(ride(juniper, 1700, 1800)))
   expect db.requests.has("1")
   _ = bookings.save(backend.fake_user("bo"), edit db, edit tx, adding(junipers))

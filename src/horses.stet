@@ -5,8 +5,9 @@ import server/backend { Now, Staff, Tx, User }
 import ../share/yard { Horse, HorseId, Yard }
 import ./access
 import ./account
-import ./recalls { Recall }
+import ./edit_effects { Recall }
 import ./state { State }
+import ./yard_edits
 
 pub data ListedHorse {
   key id: HorseId,
@@ -43,7 +44,7 @@ export query in_yard(_user: User, db: State, now: Now) -> Yard {
 export mutation add(_manager: Staff, edit db: State, edit tx: Tx, horse: Horse) -> HorseId {
   id = HorseId(db.horses.size() + 1)
   save(edit db, id, horse)
-  recalls.follow_up(edit db, edit tx, "{horse.name}'s arrival")
+  yard_edits.follow_up(edit db, edit tx, "{horse.name}'s arrival")
   id
 }
 
@@ -56,12 +57,12 @@ export mutation update(
   shown: List<Recall>,
   change: Edit<Horse>,
 ) -> Horse {
-  claim if succeeds { recalls.lists_all_lost(shown, old db.days, db.days) }
+  claim if succeeds { edit_effects.lists_all_lost(shown, old db.days, db.days) }
 
   saved = db.horses.get(id) else fail calls.not_found("There's no such horse.")
   horse = change.over(saved)
   save(edit db, id, horse)
-  recalls.follow_up(
+  yard_edits.follow_up(
     edit db,
     edit tx,
     "a change to {horse.name}'s details",

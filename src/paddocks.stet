@@ -3,8 +3,9 @@ import calls { Edit }
 import unicode
 import server/backend { Staff, Tx, User }
 import ../share/yard { Paddock, PaddockId }
-import ./recalls { Recall }
+import ./edit_effects { Recall }
 import ./state { State }
+import ./yard_edits
 
 pub data ListedPaddock { key id: PaddockId, paddock: Paddock }
 
@@ -17,7 +18,7 @@ export mutation add(_manager: Staff, edit db: State, edit tx: Tx, paddock: Paddo
   id = PaddockId(db.paddocks.size() + 1)
   check_name_is_free(db, id, paddock.name)
   db.paddocks.insert(id, paddock)
-  recalls.follow_up(edit db, edit tx, "the new {paddock.name}")
+  yard_edits.follow_up(edit db, edit tx, "the new {paddock.name}")
   id
 }
 
@@ -30,13 +31,13 @@ export mutation update(
   shown: List<Recall>,
   change: Edit<Paddock>,
 ) -> Paddock {
-  claim if succeeds { recalls.lists_all_lost(shown, old db.days, db.days) }
+  claim if succeeds { edit_effects.lists_all_lost(shown, old db.days, db.days) }
 
   saved = db.paddocks.get(id) else fail calls.not_found("There's no such paddock.")
   paddock = change.over(saved)
   check_name_is_free(db, id, paddock.name)
   db.paddocks.put(id, paddock)
-  recalls.follow_up(edit db, edit tx, "a change to {paddock.name}", shown: shown)
+  yard_edits.follow_up(edit db, edit tx, "a change to {paddock.name}", shown: shown)
   paddock
 }
 

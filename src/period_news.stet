@@ -7,8 +7,8 @@ import ../share/wording
 import ../share/yard { HorseId, Yard }
 import ./access
 import ./alerts
-import ./effects { Effects, Stretch }
 import ./news
+import ./period_effects { Effects, Stretch }
 import ./state { NewsTable }
 
 // An owner hears once about each of their horses that's rested, or whose bookings change.

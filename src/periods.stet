@@ -13,8 +13,8 @@ import ./access
 import ./account
 import ./clearing { Proposal }
 import ./day_edits { most_days_ahead }
-import ./effects { Effects }
 import ./endings
+import ./period_effects { Effects }
 import ./period_news
 import ./rules
 import ./state { Day, DayTable, State, bookings_in }
@@ -74,7 +74,7 @@ export mutation set(
     }
   }
 
-  claim if succeeds { effects.list_all_changes(shown, old db.days, db.days) }
+  claim if succeeds { period_effects.list_all_changes(shown, old db.days, db.days) }
   claim if succeeds {
     every id: Text {
       db.requests.row(id)
@@ -101,7 +101,7 @@ export mutation set(
     access.is_manager(user) or day.changes_only_horses_of(user.id, yard)
   }
 
-  effects.check_were_shown(changed, shown)
+  period_effects.check_were_shown(changed, shown)
   endings.after_change(edit db, edit tx, before)
   period_news.tell_of_setting(edit db.news, edit tx, yard, period, changed)
   if not access.is_manager(user) {
@@ -238,7 +238,7 @@ fn clear_days(
     every date: time.Date { is_done(date, old days, days, yard, proposal.period, now) }
   }
 
-  claim if succeeds { effects.list_all_changes(result, old days, days) }
+  claim if succeeds { period_effects.list_all_changes(result, old days, days) }
 
   var changed = List<Effects>()
   dates = days.all().keys()
@@ -251,12 +251,12 @@ fn clear_days(
       }
     }
 
-    invariant effects.list_all_changes(changed, old days, days)
+    invariant period_effects.list_all_changes(changed, old days, days)
 
     if proposal.period.span_on(date) is none { continue }
     before = bookings_in(days, date)
     after = clearing.clear(yard, date, now.start_on(date), before, proposal) else continue
-    changed.push(effects.of(date, proposal.period.subject, before, after))
+    changed.push(period_effects.of(date, proposal.period.subject, before, after))
     days.put(date, Day { bookings: after })
   }
 

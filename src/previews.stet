@@ -8,7 +8,7 @@ import ../share/safety { Problem }
 import ./access
 import ./account
 import ./day_edits
-import ./favors { GivenUp }
+import ./favor_effects { GivenUp }
 import ./planning
 import ./remedies { Situation }
 import ./state { database, State }
@@ -39,7 +39,7 @@ export query of(_user: User, db: State, now: Now, entered: Plan?) -> Preview {
 
   passed = clock.start_on(plan.date)
   var skips = List<Skip>()
-  var given_up = favors.given_up(plan, plan.date, db.bookings_on(plan.date), bookings)
+  var given_up = favor_effects.given_up(plan, plan.date, db.bookings_on(plan.date), bookings)
   for date in plan.dates()[1..] {
     before = db.bookings_on(date)
     after = planning.safe_outcome_on(date, yard, before, plan, clock) catch refusal {
@@ -47,7 +47,7 @@ export query of(_user: User, db: State, now: Now, entered: Plan?) -> Preview {
       continue
     }
 
-    given_up += favors.given_up(plan, date, before, after)
+    given_up += favor_effects.given_up(plan, date, before, after)
   }
 
   problems = safety.problems(yard, bookings, passed)

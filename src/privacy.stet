@@ -12,7 +12,7 @@ import ../share/yard { HorseId, Yard }
 import ./account
 import ./bookings
 import ./clearing { Proposal }
-import ./favors { GivenUp }
+import ./favor_effects { GivenUp }
 import ./horses
 import ./paddocks
 import ./periods

@@ -11,7 +11,7 @@ import ./access
 import ./account
 import ./alerts
 import ./endings
-import ./favors { GivenUp }
+import ./favor_effects { GivenUp }
 import ./news
 import ./planning
 import ./rules
@@ -127,7 +127,7 @@ export mutation agree(
   claim if succeeds {
     (old db).requests.row(id) is some(stored)
       and plan_in(stored) is some(asked)
-      and favors.lists_all_taken(shown, asked, old db.days, db.days)
+      and favor_effects.lists_all_taken(shown, asked, old db.days, db.days)
   }
 
   claim if succeeds {
@@ -158,7 +158,7 @@ export mutation agree(
   clock = db.clock(tx.now)
   before = copy db.days
   skipped = planning.carry_out(edit db.days, yard, plan, clock)
-  favors.check_were_shown(plan, before, db.days, shown)
+  favor_effects.check_were_shown(plan, before, db.days, shown)
 
   // This is what lets `State.rules` allow a change to the asker's horse.
   prove every date: time.Date {

@@ -4,10 +4,10 @@ import ../share/clock { Span }
 import ../share/examples {
   biscuit, canceling, day, during, juniper, meadow, ride_covered_by, turnout,
 }
-import ./effects { Effects, Stretch }
-import ./favors { GivenUp }
+import ./edit_effects { Recall }
+import ./favor_effects { GivenUp }
 import ./main { play }
-import ./recalls { Recall }
+import ./period_effects { Effects, Stretch }
 import ./requests
 import ./testing/account_steps { news_for }
 import ./testing/booking_steps {

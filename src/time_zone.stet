@@ -8,8 +8,8 @@ import ../share/clock { Span, StableTime }
 import ../share/meanings { has_same_past, has_same_past_period }
 import ../share/wording
 import ../share/yard { Yard }
-import ./recalls
 import ./state { DayTable, State, bookings_in }
+import ./yard_edits
 
 pub data Setting { name: Text?, now: StableTime }
 
@@ -34,7 +34,7 @@ export mutation choose(_manager: Staff, edit db: State, edit tx: Tx, name: Text)
   (yard, now) = (db.yard(), db.clock(tx.now))
   check_crosses_no_period(yard, was, now)
   check_crosses_no_booking(db.days, yard, was, now)
-  recalls.follow_up(edit db, edit tx, "a change to the stable's clock")
+  yard_edits.follow_up(edit db, edit tx, "a change to the stable's clock")
 }
 
 // Putting the clock back across a booking would let it be changed after it has happened. Putting it

@@ -3,7 +3,7 @@ import icons { Icon }
 import ../../share/period { Setter }
 import ../../share/wording
 import ../../share/yard { Yard }
-import ../../src/effects { Effects, Stretch }
+import ../../src/period_effects { Effects, Stretch }
 import ./day_picker { short_date }
 
 pub view EffectList(yard: Yard, days: List<Effects>, set_by: Setter) {

@@ -1,7 +1,7 @@
 // Warns of the paddock time that a favor would take from its horse.
 import icons { Icon }
 import ../../share/yard { HorseId, Yard }
-import ../../src/favors { GivenUp }
+import ../../src/favor_effects { GivenUp }
 import ../../src/previews { Preview }
 import ./day_picker { short_date }
 

@@ -1,8 +1,8 @@
 // Warns a manager of the booked time that their edit would take away.
 import icons { Icon }
 import ../../share/wording
+import ../../src/edit_effects { Recall }
 import ../../src/horses
-import ../../src/recalls { Recall }
 import ./day_picker { short_date }
 
 pub view RecallList(recalls: List<Recall>) {

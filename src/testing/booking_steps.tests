@@ -7,7 +7,7 @@ import ../../share/plan { Plan }
 import ../../share/wording
 import ../../share/yard { HorseId }
 import ../bookings
-import ../favors { GivenUp }
+import ../favor_effects { GivenUp }
 import ../previews
 import ../requests { Listed }
 

@@ -7,7 +7,7 @@ import ../../share/wording
 import ../../share/yard { HorseId, Note }
 import ../bookings
 import ../clearing { Proposal }
-import ../effects { Effects }
+import ../period_effects { Effects }
 import ../periods { Forecast }
 
 // Each end is a day's number and a time on a 24-hour clock.

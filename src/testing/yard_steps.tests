@@ -2,9 +2,10 @@
 import calls
 import server/scenarios { TestClient }
 import ../../share/yard { Horse, HorseId, Paddock, PaddockId }
+import ../edit_effects { Recall }
 import ../horses
 import ../paddocks
-import ../recalls { Recall }
+import ../recalls
 import ./account_steps { id_of }
 
 // The edit has to cancel nothing.
@@ -13,7 +14,11 @@ pub fn edit_horse(manager: TestClient, id: HorseId, make_edit: fn(edit Horse)) {
 }
 
 // Saves it just as it's shown, and returns that list.
-pub fn edit_horse_as_shown(manager: TestClient, id: HorseId, make_edit: fn(edit Horse)) -> List<Recall> {
+pub fn edit_horse_as_shown(
+  manager: TestClient,
+  id: HorseId,
+  make_edit: fn(edit Horse),
+) -> List<Recall> {
   saved = manager.send(Server.horses.in_yard()).horses.get(id) else panic("no such horse")
   var edited = copy saved
   make_edit(edit edited)

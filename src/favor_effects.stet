@@ -7,7 +7,7 @@ import ../share/clock { Span }
 import ../share/meanings { Slot, includes, is_booked, is_day_of, is_taken_by_favor }
 import ../share/plan { Plan }
 import ../share/yard { PaddockId }
-import ./effects
+import ./period_effects
 import ./state { DayTable, bookings_in }
 
 // The part of one booking that goes.
@@ -22,10 +22,11 @@ pub fn given_up(plan: Plan, date: time.Date, before: [Booking], after: [Booking]
   favor = plan.favor else return []
   (removed, added) =
     ([plan.change.removed].filter_map(it => it), [plan.change.added].filter_map(it => it))
-  lost = effects.missing(before.filter(it => it.horse == favor.horse), after)
+  lost = period_effects.missing(before.filter(it => it.horse == favor.horse), after)
 
   // The favor may be for the plan's own horse, whose change can let go of time by itself.
-  taken = effects.missing(lost, effects.missing(removed, added)).sorted_by(it => it.span.from)
+  taken = period_effects.missing(lost, period_effects.missing(removed, added))
+    .sorted_by(it => it.span.from)
   prove every it in taken {
     slot = Slot { horse: it.horse, activity: it.activity, minute: it.span.from }
     is_booked(taken, slot) and it.horse == favor.horse

@@ -1,3 +1,5 @@
+// Scenes in which a manager's edit takes booked time away.
+import calls
 import tasks
 import test_tabs { BrowserTab, css, role }
 import server/scenarios { TestClient }
@@ -5,9 +7,11 @@ import ../share/examples {
   adding, biscuit, canceling, day, duke, during, juniper, maple, meadow, orchard, replacing, ride,
   today, turnout, willow,
 }
+import ../share/yard { Horse }
 import ./bookings
 import ./horses
 import ./main { play }
+import ./recalls
 import ./testing/account_steps { mail_to, news_for }
 import ./testing/booking_steps { book, diary, try_plan }
 import ./testing/stables { Stable, month_with_pair, open_stable, stable_with_pair }
