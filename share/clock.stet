@@ -15,6 +15,7 @@ pub fn Span.between(from: Int, to: Int) -> Span? {
 
 pub fn Span.covers(self, minute: Int) -> Bool { @from <= minute < @to }
 pub fn Span.overlaps(self, other: Span) -> Bool { @from < other.to and other.from < @to }
+pub fn Span.contains(self, part: Span) -> Bool { @from <= part.from and part.to <= @to }
 pub fn Span.length(self) -> Int { @to - @from }
 
 pub fn Span.within(self, other: Span) -> Span? {
@@ -56,6 +57,28 @@ pub fn joined(spans: [Span]) -> List<Span> {
   }
 
   pieces
+}
+
+// Joins the spans that have the same key. The keys are in the order that they first come.
+pub fn joined_by_key<K: Key + Copy>(keyed: [(K, Span)]) -> List<(K, List<Span>)> {
+  claim every one in keyed {
+    every minute: Int {
+      if one.1.covers(minute) {
+        any group in result { group.0 == one.0 and group.1.any(it => it.covers(minute)) }
+      }
+    }
+  }
+
+  var groups = Map<K, List<Span>>()
+  for done, one in keyed {
+    invariant every earlier in keyed[..done] {
+      groups.get(earlier.0) is some(spans) and spans.has(earlier.1)
+    }
+
+    groups.get_or_insert(one.0, []).push(one.1)
+  }
+
+  groups.map((key, spans) => (key, joined(spans)))
 }
 
 pub fn Span.text(self) -> Text { "{clock_text(@from)}–{clock_text(@to)}" }

@@ -1,7 +1,7 @@
 // How bookings and their problems are put to people.
 import time
 import ./booking { Activity, Booking }
-import ./clock { Span, StableTime, clock_text, joined, minutes_in_day }
+import ./clock { Span, StableTime, clock_text, joined_by_key, minutes_in_day }
 import ./period { Overlap, Period, Subject }
 import ./plan { Change, Favor, Plan }
 import ./safety { Problem }
@@ -26,9 +26,9 @@ pub fn problem_text(yard: Yard, problem: Problem) -> Text {
 
 // Each paddock or horse gets one sentence, however many of its periods are in the way.
 pub fn overlaps_text(yard: Yard, overlaps: [Overlap]) -> Text {
-  var spans = Map<Subject, List<Span>>()
-  for overlap in overlaps { spans.get_or_insert(overlap.subject, []).push(overlap.span) }
-  spans.map((subject, all) => "{subject_text(yard, subject)}, {spans_text(joined(all))}.").join(" ")
+  joined_by_key(overlaps.map(it => (it.subject, it.span)))
+    .map(((subject, spans)) => "{subject_text(yard, subject)}, {spans_text(spans)}.")
+    .join(" ")
 }
 
 pub fn subject_text(yard: Yard, subject: Subject) -> Text {

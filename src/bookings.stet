@@ -92,7 +92,7 @@ export mutation save(
   access.check_may_carry_out(user, yard, plan)
   before = copy db.days
   skipped = planning.carry_out(edit db.days, yard, plan, db.clock(tx.now))
-  favor_effects.check_were_shown(plan, before, db.days, shown)
+  favor_effects.check_each_day(plan, before, db.days, shown)
   endings.after_change(edit db, edit tx, before)
 
   // This is what `State.rules` asks of an owner's save.

@@ -1,11 +1,11 @@
 // The booked time that a manager's edit to the yard takes away, as it's shown beforehand and the
 // owners are told.
-import calls
 import time
-import ../share/clock { Span, joined }
+import ../share/clock { Span, joined_by_key }
 import ../share/meanings { Slot, includes, is_booked }
 import ../share/yard { HorseId }
 import ./settling { Loss }
+import ./shown_lists { Line, has_spans }
 import ./state { DayTable, bookings_in }
 
 // The time that one horse loses on one day.
@@ -18,40 +18,38 @@ pub fn of(date: time.Date, losses: [Loss]) -> List<Recall> {
     }
   }
 
-  var spans = Map<HorseId, List<Span>>()
-  for done, loss in losses {
-    invariant every it in losses[..done] {
-      spans.get(it.horse) is some(theirs) and theirs.has(it.span)
-    }
-
-    spans.get_or_insert(loss.horse, []).push(loss.span)
-  }
-
-  spans.map((horse, theirs) => Recall { horse, date, spans: joined(theirs) })
+  joined_by_key(losses.map(loss => (loss.horse, loss.span)))
+    .map(((horse, spans)) => Recall { horse, date, spans })
 }
 
-// Someone may have booked since the manager looked. Less than was shown is fine, as when time
-// passes.
-pub fn check_were_shown(recalls: [Recall], shown: [Recall]) {
-  claim if succeeds {
-    every recall in recalls {
-      every span in recall.spans {
+pub const not_shown =
+  "This would take away booked time that you haven't been shown. Check the list, and save again."
+
+pub Recall is Line {
+  fn is_part_of(self, seen: Recall) -> Bool {
+    claim if result {
+      every span in @spans {
         every minute: Int {
-          if includes(span, minute) { lists(shown, recall.horse, recall.date, minute) }
+          if includes(span, minute) { lists([seen], @horse, @date, minute) }
         }
       }
     }
+
+    @horse == seen.horse and @date == seen.date and has_spans(seen.spans, @spans)
+  }
+}
+
+// A horse has one line for a day. If a caller sends more, which no page does, only the first
+// counts.
+pub fn first_lines(shown: [Recall]) -> List<Recall> {
+  claim every line in result { shown.has(line) }
+
+  var firsts = List<Recall>(), listed = Set<(HorseId, time.Date)>()
+  for line in shown {
+    if listed.add((line.horse, line.date)) { firsts.push(line) }
   }
 
-  for recall in recalls {
-    seen =
-      shown.first_where(it => it.horse == recall.horse and it.date == recall.date)?.spans else []
-    if not recall.spans.all(span => seen.any(it => it.within(span) == span)) {
-      fail calls.invalid(
-        "This would take away booked time that you haven't been shown. Check the list, and save again."
-      )
-    }
-  }
+  firsts
 }
 
 // Every booked minute that has gone, on any day, is among `recalls`.

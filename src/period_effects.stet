@@ -1,12 +1,12 @@
 // What setting a period does to the bookings, as it's shown beforehand and the owners are told.
 // It's read off each day as it was and as it would be, so it can't leave anything out.
-import calls
 import time
 import ../share/booking { Activity, Booking }
-import ../share/clock { Span, joined }
-import ../share/meanings { Slot, books, includes, is_booked }
+import ../share/clock { Span, joined_by_key }
+import ../share/meanings { Slot, includes, is_booked }
 import ../share/period { Subject }
 import ../share/yard { HorseId }
+import ./shown_lists { Line, has_all, has_spans, missing }
 import ./state { DayTable, bookings_in }
 
 // Some of one horse's rides, or of its time in one paddock.
@@ -49,101 +49,36 @@ pub fn of(date: time.Date, subject: Subject, before: [Booking], after: [Booking]
   }
 }
 
-// The time that's booked in `day` and not in `other`.
-pub fn missing(day: [Booking], other: [Booking]) -> List<Booking> {
-  claim every slot: Slot {
-    is_booked(result, slot) == (is_booked(day, slot) and not is_booked(other, slot))
-  }
-
-  var found = List<Booking>()
-  for done, booking in day {
-    invariant every slot: Slot {
-      is_booked(found, slot) == (is_booked(day[..done], slot) and not is_booked(other, slot))
-    }
-
-    found += missing_parts(booking, other)
-  }
-
-  found
-}
-
-fn missing_parts(booking: Booking, other: [Booking]) -> List<Booking> {
-  claim every slot: Slot {
-    is_booked(result, slot) == (books(booking, slot) and not is_booked(other, slot))
-  }
-
-  var spans: List<Span> = [booking.span]
-  for done, it in other {
-    invariant every minute: Int {
-      slot = Slot { horse: booking.horse, activity: booking.activity, minute }
-      spans.any(span => span.covers(minute))
-        == (books(booking, slot) and not is_booked(other[..done], slot))
-    }
-
-    if it.horse == booking.horse and it.activity == booking.activity {
-      spans = spans.flat_map(span => span.without(it.span))
-    }
-  }
-
-  spans.map(span => Booking { ..booking, span })
-}
-
 fn stretches(bookings: [Booking]) -> List<Stretch> {
   claim every slot: Slot { lists(result, slot) or not is_booked(bookings, slot) }
 
-  var spans = Map<(HorseId, Activity), List<Span>>()
-  for done, it in bookings {
-    invariant every earlier in bookings[..done] {
-      spans.get((earlier.horse, earlier.activity)) is some(theirs) and theirs.has(earlier.span)
-    }
-
-    spans.get_or_insert((it.horse, it.activity), []).push(it.span)
-  }
-
-  spans.map(((horse, activity), theirs) => Stretch { horse, activity, spans: joined(theirs) })
+  joined_by_key(bookings.map(it => ((it.horse, it.activity), it.span)))
+    .map((((horse, activity), spans)) => Stretch { horse, activity, spans })
 }
 
-// Someone may have booked since the list was shown. Less than was shown is fine, as when time
-// passes.
-pub fn check_were_shown(days: [Effects], shown: [Effects]) {
-  claim if succeeds {
-    every day in days {
-      any seen in shown { says_as_much(seen, day) }
-    }
-  }
+pub const not_shown = "This would change booked time in a way that you haven't been shown. Check the list, and save again."
 
-  for day in days {
-    if not shown.any(seen => day.is_part_of(seen)) {
-      fail calls.invalid(
-        "This would change booked time in a way that you haven't been shown. Check the list, and save again."
-      )
-    }
+pub Effects is Line {
+  fn is_part_of(self, seen: Effects) -> Bool {
+    claim if result { says_as_much(seen, self) }
+
+    @date == seen.date
+      and has_all(seen.canceled, @canceled)
+      and has_all(seen.moved, @moved)
+      and has_all(seen.lent, @lent)
   }
 }
 
-fn Effects.is_part_of(self, seen: Effects) -> Bool {
-  claim if result { says_as_much(seen, self) }
-
-  @date == seen.date
-    and is_among(@canceled, seen.canceled)
-    and is_among(@moved, seen.moved)
-    and is_among(@lent, seen.lent)
-}
-
-fn is_among(actual: [Stretch], seen: [Stretch]) -> Bool {
-  claim if result {
-    every slot: Slot {
-      if lists(actual, slot) { lists(seen, slot) }
+pub Stretch is Line {
+  fn is_part_of(self, seen: Stretch) -> Bool {
+    claim if result {
+      every slot: Slot {
+        if lists([self], slot) { lists([seen], slot) }
+      }
     }
-  }
 
-  actual.all(one => {
-    seen.any(other => {
-      other.horse == one.horse
-        and other.activity == one.activity
-        and one.spans.all(span => other.spans.any(it => it.within(span) == span))
-    })
-  })
+    @horse == seen.horse and @activity == seen.activity and has_spans(seen.spans, @spans)
+  }
 }
 
 // Each day that differs at any minute is among `days`, with all that differs.

@@ -17,6 +17,7 @@ import ./endings
 import ./period_effects { Effects }
 import ./period_news
 import ./rules
+import ./shown_lists
 import ./state { Day, DayTable, State, bookings_in }
 import ./substitutes { Need }
 
@@ -101,7 +102,7 @@ export mutation set(
     access.is_manager(user) or day.changes_only_horses_of(user.id, yard)
   }
 
-  period_effects.check_were_shown(changed, shown)
+  shown_lists.check(changed, shown, period_effects.not_shown)
   endings.after_change(edit db, edit tx, before)
   period_news.tell_of_setting(edit db.news, edit tx, yard, period, changed)
   if not access.is_manager(user) {

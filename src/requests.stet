@@ -158,7 +158,7 @@ export mutation agree(
   clock = db.clock(tx.now)
   before = copy db.days
   skipped = planning.carry_out(edit db.days, yard, plan, clock)
-  favor_effects.check_were_shown(plan, before, db.days, shown)
+  favor_effects.check_each_day(plan, before, db.days, shown)
 
   // This is what lets `State.rules` allow a change to the asker's horse.
   prove every date: time.Date {

@@ -1,6 +1,5 @@
 // Scenes in which the list that's sent back isn't just what the change would do.
 import server/scenarios
-import ../share/clock { Span }
 import ../share/examples {
   biscuit, canceling, day, during, juniper, meadow, ride_covered_by, turnout,
 }

@@ -12,6 +12,7 @@ import ./edit_effects { Recall, lists_all_lost }
 import ./endings
 import ./news
 import ./settling
+import ./shown_lists
 import ./state { Day, State, bookings_in }
 
 // What `follow_up` would take, if the yard became this one.
@@ -42,7 +43,10 @@ pub fn follow_up(
   yard = db.yard()
   before = copy db.days
   taken = settle_days(edit db.days, yard, db.clock(tx.now), edited)
-  if shown is some(expected) { edit_effects.check_were_shown(taken, expected) }
+  if shown is some(expected) {
+    shown_lists.check(taken, edit_effects.first_lines(expected), edit_effects.not_shown)
+  }
+
   endings.after_change(edit db, edit tx, before)
   tell_owners(edit db.news, edit tx, yard, taken, cause)
 }
