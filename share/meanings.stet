@@ -138,6 +138,27 @@ pub spec fn is_cleared(
   }
 }
 
+// `part` is all of the period that's still to come, and no more.
+pub spec fn is_to_come_of(whole: Period, now: StableTime, part: Period) -> Bool {
+  part.subject == whole.subject and part.reason == whole.reason and every date: time.Date {
+    every minute: Int {
+      is_within(part, date, minute)
+        == (is_within(whole, date, minute) and minute >= now.start_on(date))
+    }
+  }
+}
+
+// `part` is all of the period that has passed, and no more.
+pub spec fn is_past_of(whole: Period, now: StableTime, part: Period?) -> Bool {
+  (part is not some(kept) or (kept.subject == whole.subject and kept.reason == whole.reason))
+    and every date: time.Date {
+      every minute: Int {
+        (part is some(left) and is_within(left, date, minute))
+          == (is_within(whole, date, minute) and minute < now.start_on(date))
+      }
+    }
+}
+
 // ## The past
 
 // The same booked minutes have happened after a change as before it. Each version of the day comes

@@ -8,7 +8,7 @@ import ../share/examples {
   small_yard, today, tomorrow, turnout, willow,
 }
 import ./period_effects { Stretch }
-import ./periods
+import ./owner_rests
 import ./settling
 import ./state { Day, DayTable, bookings_in }
 import ./substitutes
@@ -172,7 +172,7 @@ fn check_offers(yard: Yard, days: DayTable, period: Period, owners_horses: [Hors
 }
 
 // An owner is refused just when a minute would change for a horse that isn't theirs.
-fn check_obstacle(
+fn check_owners_refusal(
   yard: Yard,
   before: DayTable,
   after: DayTable,
@@ -194,7 +194,7 @@ fn check_obstacle(
     )
   })
 
-  found = periods.find_obstacle(yard, owners_horses, changed, before, after)
+  found = owner_rests.refusal_for_others_horse(yard, owners_horses, changed, before, after)
   expect (found is none) == upset.is_empty()
   expect found is not some(reason) or upset.any(it => reason.contains(yard.horse_name(it.horse)))
 }
@@ -222,7 +222,7 @@ test "periods cancel, move, lend, list and offer just what the model says" (
 
     :horse(resting) = proposal.period.subject else continue
     check_offers(yard, earlier, proposal.period, step.owners_horses(resting))
-    check_obstacle(yard, earlier, days, proposal, step.owners_horses(resting))
+    check_owners_refusal(yard, earlier, days, proposal, step.owners_horses(resting))
   }
 }
 

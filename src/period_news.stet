@@ -1,18 +1,41 @@
 // What owners and managers are told about closures and rests.
 import time
-import server/backend { Tx }
+import server/backend { Tx, User }
 import ../share/clock { joined }
 import ../share/period { Period }
 import ../share/wording
 import ../share/yard { HorseId, Yard }
 import ./access
+import ./account
 import ./alerts
 import ./news
 import ./period_effects { Effects, Stretch }
-import ./state { NewsTable }
+import ./state { NewsTable, State }
+
+pub type Deed = set(List<Effects>) | lifted
+
+// The owners hear of whatever is done, and the managers of what an owner does.
+pub fn tell(
+  edit db: State,
+  edit tx: Tx,
+  user: User,
+  yard: Yard,
+  period: Period,
+  deed: Deed,
+  today: time.Date,
+) {
+  match deed {
+    :set(days) => tell_of_setting(edit db.news, edit tx, yard, period, days)
+    :lifted => tell_of_lifting(edit db.news, edit tx, yard, period, today)
+  }
+
+  if access.is_manager(user) { return }
+  owner = account.name_of(db, user.id)
+  tell_managers(edit db.news, edit tx, yard, owner, deed, period, today)
+}
 
 // An owner hears once about each of their horses that's rested, or whose bookings change.
-pub fn tell_of_setting(
+fn tell_of_setting(
   edit inbox: NewsTable,
   edit tx: Tx,
   yard: Yard,
@@ -47,7 +70,7 @@ pub fn tell_of_setting(
 }
 
 // A closure is news to everyone who has a horse at the stable. None of this is mailed.
-pub fn tell_of_lifting(
+fn tell_of_lifting(
   edit inbox: NewsTable,
   edit tx: Tx,
   yard: Yard,
@@ -66,10 +89,8 @@ pub fn tell_of_lifting(
   }
 }
 
-pub type Deed = set | lifted
-
-// The managers hear of what an owner has done about a rest. None of this is mailed.
-pub fn tell_managers(
+// None of this is mailed.
+fn tell_managers(
   edit inbox: NewsTable,
   edit tx: Tx,
   yard: Yard,
@@ -81,7 +102,7 @@ pub fn tell_managers(
   :horse(id) = rest.subject else panic("an owner never sets or lifts a closure")
   (horse, when) = (yard.horse_name(id), wording.period_text(rest))
   text = match deed {
-    :set => with_reason("{owner} put {horse} on stall rest {when}", rest)
+    :set(_) => with_reason("{owner} put {horse} on stall rest {when}", rest)
     :lifted => "{owner} lifted {horse}'s stall rest {when}. No booking has changed."
   }
 
