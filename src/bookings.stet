@@ -13,7 +13,7 @@ import ./endings
 import ./favor_effects { GivenUp }
 import ./news
 import ./planning
-import ./rules
+import ./rules/booking_rules
 import ./state { State }
 
 pub data DaySheet {
@@ -97,7 +97,12 @@ export mutation save(
 
   // This is what `State.rules` asks of an owner's save.
   prove every date: time.Date {
-    day = rules.DayEdit { date, before: (old db).bookings_on(date), after: db.bookings_on(date) }
+    day = booking_rules.DayEdit {
+      date,
+      before: (old db).bookings_on(date),
+      after: db.bookings_on(date),
+    }
+
     access.is_manager(user) or day.changes_only_horses_of(user.id, yard)
   }
 

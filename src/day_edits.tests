@@ -4,7 +4,7 @@ import ../share/examples {
   small_yard, today, turnout,
 }
 import ../share/plan { Change }
-import ./rules
+import ./rules/booking_rules
 
 // What the bookings say for one minute, with a ride listed beside the paddock time that it
 // overrides.
@@ -49,7 +49,7 @@ test "a plan leaves the past alone, and does just what it says to each minute to
   (before, now) = (drawn_day(drawn), StableTime { date: today, minute: at(1200) + offset % 8 })
   plan = drawn_plan(before, removes, added, favors) else return
   after = outcome(small_yard(), before, plan, now) catch _ { return }
-  expect rules.agree_until(now.minute, before, after)
+  expect booking_rules.agree_until(now.minute, before, after)
   for minute in at(1159)..at(1220) {
     expected = if minute < now.minute {
       layer(before, minute)

@@ -7,8 +7,7 @@ import ../share/wording
 import ../share/yard { Yard }
 import ./account
 import ./news
-import ./rules
-import ./state { DayTable, NewsTable, Request, State }
+import ./state { DayTable, NewsTable, Request, State, is_possible }
 
 // A change to the bookings ends each request that it makes impossible. One that's impossible
 // already, as an earlier release can leave it, ends in place of coming back.
@@ -23,7 +22,7 @@ pub fn after_change(edit db: State, edit tx: Tx, before: DayTable) {
   now = db.clock(tx.now)
   ended = db.requests.all().keys().filter(id => {
     db.requests.get(id) is some(asked)
-      and rules.is_possible(asked, before, now) != rules.is_possible(asked, db.days, now)
+      and is_possible(asked, before, now) != is_possible(asked, db.days, now)
   })
 
   end(edit db, edit tx, ended)
@@ -37,11 +36,7 @@ pub spec fn left_of(
   now: StableTime,
 ) -> Private<Request>? {
   asked = try row
-  if rules.is_possible(asked, before, now) == rules.is_possible(asked, after, now) {
-    row
-  } else {
-    none
-  }
+  if is_possible(asked, before, now) == is_possible(asked, after, now) { row } else { none }
 }
 
 fn end(edit db: State, edit tx: Tx, ids: [Text]) {

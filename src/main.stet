@@ -17,16 +17,16 @@ import ./endings
 import ./people
 import ./privacy
 import ./routes
-import ./rules
+import ./rules/booking_rules
 import ./state { database }
 
-// Only these can look inside a request or someone's news. Those in `rules` give only a yes or a no,
-// and the last only tells a request's two owners.
+// Only these can look inside a request or someone's news. `is_granted` and `is_possible` give
+// only a yes or a no, and `announce` only tells a request's two owners.
 claim never uses private_rows.read_as except [
   access.own,
   access.request,
-  rules.is_granted,
-  rules.is_possible,
+  booking_rules.is_granted,
+  state.is_possible,
   endings.announce,
 ]
 

@@ -14,7 +14,7 @@ import ./owner_rests
 import ./period_days
 import ./period_effects { Effects }
 import ./period_news
-import ./rules
+import ./rules/booking_rules
 import ./shown_lists
 import ./state { State }
 import ./substitutes { Need }
@@ -90,7 +90,12 @@ export mutation set(
 
   // This is what `State.rules` asks of an owner's rest.
   prove every date: time.Date {
-    day = rules.DayEdit { date, before: (old db).bookings_on(date), after: db.bookings_on(date) }
+    day = booking_rules.DayEdit {
+      date,
+      before: (old db).bookings_on(date),
+      after: db.bookings_on(date),
+    }
+
     access.is_manager(user) or day.changes_only_horses_of(user.id, yard)
   }
 

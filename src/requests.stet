@@ -14,8 +14,8 @@ import ./endings
 import ./favor_effects { GivenUp }
 import ./news
 import ./planning
-import ./rules
-import ./state { Request, State, Tally }
+import ./rules/booking_rules
+import ./state { Request, State, Tally, is_possible }
 
 const most_open_requests = 10
 
@@ -140,7 +140,7 @@ export mutation agree(
 
   claim if succeeds {
     (old db).requests.row(id) is some(stored)
-      and rules.is_possible(stored, old db.days, (old db).clock(tx.now))
+      and is_possible(stored, old db.days, (old db).clock(tx.now))
   }
 
   claim if succeeds {
@@ -162,18 +162,23 @@ export mutation agree(
 
   // This is what lets `State.rules` allow a change to the asker's horse.
   prove every date: time.Date {
-    day = rules.DayEdit { date, before: (old db).bookings_on(date), after: db.bookings_on(date) }
+    day = booking_rules.DayEdit {
+      date,
+      before: (old db).bookings_on(date),
+      after: db.bookings_on(date),
+    }
+
     access.is_manager(user)
       or identical(db.days.row(date), (old db).days.row(date))
       or (db.requests.row(id) is some(stored)
-        and rules.is_granted(stored, user.id, yard, clock, day))
+        and booking_rules.is_granted(stored, user.id, yard, clock, day))
   }
 
   db.requests.remove(id)
   endings.after_change(edit db, edit tx, before)
   prove every other: Text {
     if db.requests.row(other) is some(left) {
-      rules.is_possible(left, (old db).days, clock) == rules.is_possible(left, db.days, clock)
+      is_possible(left, (old db).days, clock) == is_possible(left, db.days, clock)
     }
   }
 

@@ -2,7 +2,7 @@ import ../share/examples {
   Drawn, at, biscuit, drawn_day, duke, juniper, meadow, orchard, pair, pepper, ride, small_yard,
   turnout, willow,
 }
-import ./rules
+import ./rules/booking_rules
 
 fn lost(yard: Yard, bookings: [Booking], edited: HorseId? = none, start: Int = 0) -> List<Text> {
   losses = settle(yard, bookings, at(start), edited).losses
@@ -51,7 +51,7 @@ test "settling keeps the past, adds nothing, and reports all that it takes" (
 ) {
   (before, start) = (drawn_day(drawn), at(1200) + offset % 8)
   Settled { bookings, losses } = settle(small_yard(), before, start, none)
-  expect rules.agree_until(start, before, bookings)
+  expect booking_rules.agree_until(start, before, bookings)
   expect losses.is_empty() == safety.is_safe(small_yard(), before, start)
   for minute in at(1200)..at(1220) {
     kept = grazers_at(before, minute).filter(grazer => {

@@ -1,20 +1,21 @@
 // What the server saves, and the rules that it follows. Rows are held in memory, and each change is
 // synced to a log on disk before the reply is sent.
 import time
-import unicode
 import server/members
 import server/private_rows { Private }
 import server/saved_state
 import server/store
 import ../share/booking { Booking }
 import ../share/clock { StableTime }
-import ../share/meanings
-import ../share/period { Period, Setter }
+import ../share/period { Period }
 import ../share/plan { Change, Favor, Plan, Repeat }
-import ../share/safety
 import ../share/yard { Horse, HorseId, Note, Paddock, PaddockId, Yard }
 import ./roles { Role }
-import ./rules
+import ./rules/booking_rules
+import ./rules/name_rules
+import ./rules/period_rules
+import ./rules/request_rules
+import ./rules/yard_rules
 import ./stable_clock
 
 // A form shows the message that follows each `where`.
@@ -37,6 +38,14 @@ pub data Request {
 
 pub fn Request.plan(self) -> Plan {
   Plan { date: @date, change: @change, favor: @favor, repeat: @repeat }
+}
+
+// Returns whether the asker's own half of a request fits its first day. endings.stet ends
+// requests by this, and a rule checks that none comes back.
+pub fn is_possible(stored: Private<Request>, days: DayTable, now: StableTime) -> Bool {
+  Request { date, change, .. } = stored.read(private_rows.read_as(stored.owner)) else return false
+  start = now.start_on(date)
+  days.read(date, day => change.fits(day.bookings, start)) else change.fits([], start)
 }
 
 // How many requests someone made on the last day that they made any.
@@ -117,165 +126,67 @@ pub State is saved_state.Stored {
   staff_role = Role.manager.rank  // The lowest rank for an export that takes `Staff`.
 
   // This runs after every change, whichever mutation or job made it, and nothing is saved if a rule
-  // is broken. For those that say `keeps_rule`, it's also proved that no change can break them.
+  // is broken. Where a guard is followed by `proved require`, it's also proved that no change can
+  // break that rule. `tx.skips_proof` only lets off the tests that break one on purpose.
+  //
+  // The numbers are those of the rules in NOTES.md. These are kept elsewhere:
+  // - 6, by site/src/gate_list.stet.
+  // - 10, for horses and paddocks, by horses.stet and paddocks.stet.
+  // - 12, by the claims on `periods.set` and `periods.lift`.
+  // - 13, by shown_lists.stet.
+  // - 14, for the ending itself, by endings.stet.
+  // - 15, by access.stet, with the proofs in privacy.stet.
   fn rules(before: State, after: State, edit tx: saved_state.Tx) {
-    // A new table won't compile until it's listed here. Give it a rule, or write `name: _`.
-    State { zone, names, paddocks, horses, periods, days, requests, news: _, tallies: _ } = after
-    (yard, now) = (after.yard(), after.clock(tx.now))
-    is_manager = tx.role >= Role.manager.rank
+    // A new table won't compile until it's listed here. See whether it needs a rule.
+    State {
+      zone: _,
+      names: _,
+      paddocks: _,
+      horses: _,
+      periods: _,
+      days: _,
+      requests: _,
+      news: _,
+      tallies: _,
+    } = after
 
-    only_own_name = names.all_changes(before.names, (member_id, _, _) => member_id == tx.user_id)
-    kept_names =
-      tx.keeps_rule("only a manager can set someone else's name", only_own_name or is_manager)
-    proved require kept_names
-
-    // The manager whom ADMIN_EMAIL adds is the only one who gives themselves their first name.
-    no_name_taken = names.all_changes(before.names, (member_id, was, given) => {
-      given is not some(name)
-        or (was is none and member_id == tx.user_id)
-        or (was is some(earlier) and unicode.name_key(earlier) == unicode.name_key(name))
-        or names.all().keys().all(id => {
-          id == member_id
-            or names.get(id) is not some(other)
-            or unicode.name_key(other) != unicode.name_key(name)
-        })
-    })
-
-    kept_names_apart = tx.keeps_rule("nobody is given another person's name", no_name_taken)
-    proved require kept_names_apart
-
-    is_same_yard = paddocks.all_changes(before.paddocks, (_, _, _) => false)
-      and horses.all_changes(before.horses, (_, _, _) => false)
-      and zone == before.zone
-    kept_yard = tx.keeps_rule("only a manager can change the yard", is_same_yard or is_manager)
-    proved require kept_yard
-
-    only_own_rests = periods.all_changes(before.periods, (_, was, saved) => {
-      rules.is_owners_rest(was, tx.user_id, yard) and rules.is_owners_rest(saved, tx.user_id, yard)
-    })
-
-    kept_periods = tx.keeps_rule(
-      "an owner can change only an owner's rest, of a horse of their own",
-      only_own_rests or is_manager,
-    )
-    proved require kept_periods
-
-    // Otherwise a manager's rest could come to count as an owner's, and get round that rule.
-    say_who_set_them = periods.all_changes(before.periods, (_, was, saved) => {
-      saved is not some(period)
-        or period.set_by
-          == (was?.set_by else if is_manager { Setter.manager } else { Setter.owner })
-    })
-
-    kept_setters = tx.keeps_rule("a period keeps the role of whoever set it", say_who_set_them)
-    proved require kept_setters
-
-    changed_days_are_safe = days.all_changes(before.days, (date, _, day) => {
-      day is not some(Day { bookings }) or safety.is_safe(yard, bookings, now.start_on(date))
-    })
-
-    kept_changed_days = tx.keeps_rule("a day that changes is left safe", changed_days_are_safe)
-    proved require kept_changed_days
-
-    kept_other_days = tx.keeps_rule(
-      "a change to the yard leaves every day to come safe",
-      is_same_yard or rules.all_are_safe(days, yard, now),
-    )
-    proved require kept_other_days
-
-    only_own_horses = days.all_changes(before.days, (date, _, _) => {
-      day = rules.DayEdit { date, before: before.bookings_on(date), after: after.bookings_on(date) }
-      day.changes_only_horses_of(tx.user_id, yard) or before.requests.all().keys().any(id => {
-        before.requests.get(id) is some(asked)
-          and not requests.has(id)
-          and rules.is_granted(asked, tx.user_id, yard, now, day)
-      })
-    })
-
-    kept_owners = tx.keeps_rule(
-      "only its owner or a manager can change a horse's bookings",
-      is_manager or only_own_horses,
-    )
-    proved require kept_owners
-
-    in_own_name = requests.all_changes(before.requests, (_, old_row, new_row) => {
-      new_row is not some(stored) or (old_row is none and stored.owner == tx.user_id)
-    })
-
-    tx.guard_rule("a request is made in one's own name, and never edited", in_own_name)
-
-    none_comes_back = days.all_changes(before.days, (_, _, _) => false)
-      or requests.all().keys().all(id => {
-        requests.get(id) is not some(asked)
-          or rules.is_possible(asked, before.days, now)
-          or not rules.is_possible(asked, days, now)
-      })
-
-    kept_requests = tx.keeps_rule("an impossible request never comes back", none_comes_back)
-    proved require kept_requests
-
-    keeps_the_past = days.all_changes(before.days, (date, _, _) => {
-      rules.agree_until(now.start_on(date), before.bookings_on(date), after.bookings_on(date))
-    })
-
-    tx.guard_rule("nobody can change what has already happened", keeps_the_past)
-
-    // Otherwise a manager could get round that rule by moving the clock.
-    crosses_nothing =
-      zone == before.zone or rules.clocks_agree(before.days, before.clock(tx.now), now)
-    tx.guard_rule("the clock isn't moved across booked time", crosses_nothing)
-
-    // The same two for closures and rests.
-    keeps_past_periods = periods.all_changes(before.periods, (_, was, saved) => {
-      rules.past_part(was, now) == rules.past_part(saved, now)
-    })
-
-    crosses_no_period = zone == before.zone or before.periods.all().values().all(period => {
-      rules.past_part(period, before.clock(tx.now)) == rules.past_part(period, now)
-    })
-
-    tx.guard_rule(
-      "nobody can change the part of a period that has passed",
-      keeps_past_periods and crosses_no_period,
-    )
-
-    are_same_periods = periods.all_changes(before.periods, (_, _, _) => false)
-    periods_are_clear = if are_same_periods {
-      days.all_changes(before.days, (date, _, _) => rules.is_clear(days, yard, date))
-    } else {
-      days.all().keys().all(date => rules.is_clear(days, yard, date))
+    change = Transition {
+      before,
+      after,
+      yard: after.yard(),
+      now: after.clock(tx.now),
+      by_manager: tx.role >= Role.manager.rank,
     }
 
-    tx.guard_rule("nothing is booked during a closure or a rest", periods_are_clear)
+    booking_rules.keep_changed_days_safe(change, edit tx)  // 1 to 4
+    booking_rules.keep_to_own_horses(change, edit tx)      // 7
+    booking_rules.keep_the_past(change, edit tx)           // 11
 
-    // What those last four guards are for is proved too. Only a test that breaks a rule skips that.
-    if not tx.skips_proof {
-      proved require every date: time.Date {
-        (was, day) = (before.bookings_on(date), after.bookings_on(date))
-        meanings.has_same_past(was, before.clock(tx.now).start_on(date), day, now.start_on(date))
-          and meanings.keeps_what_is_over(now.start_on(date), was, day)
-      }
+    yard_rules.keep_to_managers(change, edit tx)     // 8
+    yard_rules.keep_every_day_safe(change, edit tx)  // 1 to 4
 
-      proved require every id: Text {
-        meanings.has_same_past_period(
-          before.periods.row(id),
-          before.clock(tx.now),
-          periods.row(id),
-          now,
-        )
-      }
+    period_rules.keep_to_own_rests(change, edit tx)   // 9
+    period_rules.keep_who_set_them(change, edit tx)   // 9
+    period_rules.keep_the_past(change, edit tx)       // 11
+    period_rules.keep_them_unbooked(change, edit tx)  // 5
 
-      // The first release with periods began with none, so it's enough that no change adds a
-      // breach.
-      proved require every id: Text {
-        every date: time.Date {
-          every slot: meanings.Slot {
-            if rules.is_breach(periods, days, id, date, slot) {
-              rules.is_breach(before.periods, before.days, id, date, slot)
-            }
-          }
-        }
-      }
-    }
+    name_rules.keep_to_own_name(change, edit tx)  // 10
+    name_rules.keep_names_apart(change, edit tx)  // 10
+
+    request_rules.keep_to_own_name(change, edit tx)       // 7
+    request_rules.keep_from_coming_back(change, edit tx)  // 14
+
+    // A function only passes on its helpers' `proved require` lines if it has one itself. With
+    // this, they're proved of each mutation.
+    proved require true
   }
+}
+
+// One change, as the rules see it. `yard` and `now` are those of `after`.
+pub data Transition {
+  before: read State,
+  after: read State,
+  yard: Yard,
+  now: StableTime,
+  by_manager: Bool,
 }

@@ -4,6 +4,7 @@ import ../share/examples {
   biscuit, duke, during, juniper, meadow, orchard, pair, period_on, ride, today, tomorrow, turnout,
   willow,
 }
+import ../share/period { Setter }
 import ./testing/states { small_state }
 
 const bos_request = Request {
@@ -171,8 +172,8 @@ test "a booking that's over keeps its note, and isn't joined to the next" {
   over = Booking { ..ride(biscuit, 1100, 1200), note: "Lesson" }
   kept = [over, ride(biscuit, 1200, 1300)]
   rewritten = each(Booking { ..over, note: "Hack" }, Booking { ..over, span: during(1100, 1300) })
-  expect rules.agree_until(12 * 60, [over], kept)
-  expect not rules.agree_until(12 * 60, [over], [rewritten])
+  expect booking_rules.agree_until(12 * 60, [over], kept)
+  expect not booking_rules.agree_until(12 * 60, [over], [rewritten])
 }
 
 test "a change of time zone can't make booked time pass, or bring it round again" {
