@@ -16,6 +16,11 @@ pub data Booking { horse: HorseId, activity: Activity, span: Span, note: Booking
 
 pub Booking is Json
 
+// The paddock time that a substitute is given, by a favor or during a rest.
+pub fn Booking.for_company(horse: HorseId, paddock: PaddockId, span: Span) -> Booking {
+  Booking { horse, activity: :turnout(paddock), span, note: "For company" }
+}
+
 pub fn Booking.is_ride(self) -> Bool { @activity is :ride }
 
 pub fn Booking.paddock(self) -> PaddockId? {

@@ -91,6 +91,12 @@ pub fn clock_text(minute: Minute) -> Text {
 
 pub fn minute_of(clock: time.TimeOfDay) -> Minute { clock.hour * 60 + clock.minute }
 
+// An end at 12am is the midnight that ends the day.
+pub fn end_minute_of(clock: time.TimeOfDay) -> Minute {
+  minute = minute_of(clock)
+  if minute == 0 { minutes_in_day } else { minute }
+}
+
 // The date and the time at the stable.
 pub data StableTime { date: time.Date, minute: Minute }
 

@@ -42,6 +42,7 @@ pub spec fn is_as_planned(
   before: [Booking],
   after: [Booking],
 ) -> Bool {
+  // It's proved of one day. The proofs about many only pass it on, so they needn't search inside.
   opaque
 
   is_as_asked(plan.change, plan.favor, start, before, after)

@@ -97,12 +97,7 @@ pub fn may_stand_in(yard: Yard, horse: HorseId, resting: HorseId) -> Bool {
 
 // The time that a substitute would spend with the lonely horses.
 pub fn visits(horse: HorseId, gaps: [Gap]) -> List<Booking> {
-  gaps.map(gap => Booking {
-    horse,
-    activity: :turnout(gap.paddock),
-    span: gap.span,
-    note: "For company",
-  })
+  gaps.map(gap => Booking.for_company(horse, gap.paddock, gap.span))
 }
 
 // Books each arrival in place of any paddock time that its horse had then. Returns none if one

@@ -64,12 +64,7 @@ fn grant(edit day: List<Booking>, yard: Yard, favor: Favor, start: Minute) {
     span = Span.between(max(wanted.from, start), wanted.to) else continue
     bring_in(edit day, horse, span)
     paddock = favor.paddock else continue
-    add(
-      edit day,
-      yard,
-      Booking { horse, activity: :turnout(paddock), span, note: "For company" },
-      start,
-    )
+    add(edit day, yard, Booking.for_company(horse, paddock, span), start)
   }
 }
 

@@ -59,6 +59,8 @@ pub spec fn lists_all_taken(
   before: DayTable,
   after: DayTable,
 ) -> Bool {
+  // A save and a yes only pass this on from `check_each_day`, so their proofs needn't
+  // search inside.
   opaque
 
   every date: time.Date {

@@ -4,7 +4,7 @@ import server/scenarios
 import ./testing/account_steps { signed_in }  // so that stet eval has it
 import ./testing/busy_stable { busy_stable }
 
-// Starts the server and runs a scene. Put any settings that the server needs here, as in "LIMIT=5".
+// Starts the server, with a first manager and a mail relay, and runs a scene.
 pub fn play(scene: fn()) {
   settings: [Str] = [
     "ADMIN_EMAIL=manager@example.com",

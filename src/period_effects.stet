@@ -93,6 +93,8 @@ pub spec fn list_all_changes(days: [Effects], before: DayTable, after: DayTable)
 // A minute that goes is listed as canceled, or else as moved to where it now is. One that comes is
 // listed as moved or lent.
 pub spec fn accounts_for(day: Effects, before: [Booking], after: [Booking]) -> Bool {
+  // The proof of `State.rules` for `periods.set` doesn't need this, and only just passes if it
+  // searches inside.
   opaque
 
   every slot: Slot {
@@ -112,7 +114,10 @@ spec fn has_moved(moved: [Stretch], after: [Booking], horse: HorseId, minute: In
   }
 }
 
+// `seen` lists every minute that `day` does, under the same heading.
 spec fn says_as_much(seen: Effects, day: Effects) -> Bool {
+  // The proof of `State.rules` for `periods.set` doesn't need this, and only just passes if it
+  // searches inside.
   opaque
 
   seen.date == day.date and every slot: Slot {

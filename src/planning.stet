@@ -54,6 +54,7 @@ pub spec fn is_saved(
   before: DayTable,
   after: DayTable,
 ) -> Bool {
+  // A save and a yes only pass this on from `carry_out`, so their proofs needn't search inside.
   opaque
 
   not skipped.has(plan.date) and every date: time.Date {
@@ -118,14 +119,8 @@ pub fn safe_outcome(yard: Yard, bookings: [Booking], plan: Plan, now: StableTime
   after
 }
 
-pub fn check_is_safe(yard: Yard, bookings: [Booking], start: Minute) {
-  if safety.is_safe(yard, bookings, start) { return }
-  problems = safety.problems(yard, bookings, start)
-  fail calls.invalid(problems.map(problem => wording.problem_text(yard, problem)).join(" "))
-}
-
-// The same for any of the plan's days. After the first, a favor is only called on where it's
-// needed.
+// Returns what the plan safely makes of any of its days. After the first, a favor is only called on
+// where it's needed.
 pub fn safe_outcome_on(
   date: time.Date,
   yard: Yard,
@@ -141,4 +136,10 @@ pub fn safe_outcome_on(
   safe_outcome(yard, bookings, Plan { date, change: plan.change }, now) catch _ {
     safe_outcome(yard, bookings, Plan { ..plan, date }, now)
   }
+}
+
+pub fn check_is_safe(yard: Yard, bookings: [Booking], start: Minute) {
+  if safety.is_safe(yard, bookings, start) { return }
+  problems = safety.problems(yard, bookings, start)
+  fail calls.invalid(problems.map(problem => wording.problem_text(yard, problem)).join(" "))
 }

@@ -50,6 +50,7 @@ pub fn find(situation: Situation, wanted: Plan) -> List<Plan> {
 }
 
 spec fn reaches_its_paddock(situation: Situation, remedy: Plan) -> Bool {
+  // `find` only passes this on from `works`. Left open, its proof broke at any edit nearby.
   opaque
 
   if remedy.change.added is some(added) and added.activity is :turnout(paddock) {

@@ -1,7 +1,7 @@
 // What's entered in the booking form, and the booking that it stands for.
 import time
 import ../../share/booking { Booking, BookingNote }
-import ../../share/clock { Span, minute_of, minutes_in_day }
+import ../../share/clock { Span, end_minute_of, minute_of, minutes_in_day }
 import ../../share/yard { HorseId, PaddockId }
 import ../../src/bookings { DaySheet }
 
@@ -58,11 +58,7 @@ pub fn Entry.booking(self) -> Booking? {
   }
 }
 
-// An end at 12am is the midnight that ends the day.
-pub fn Entry.span(self) -> Span? {
-  end = minute_of(try @to)
-  Span.between(minute_of(try @from), if end == 0 { minutes_in_day } else { end })
-}
+pub fn Entry.span(self) -> Span? { Span.between(minute_of(try @from), end_minute_of(try @to)) }
 
 fn time_of_day(minute: Int) -> time.TimeOfDay? {
   time.TimeOfDay.of(minute / 60 % 24, minute % 60, 0)

@@ -3,7 +3,7 @@ import calls
 import time
 import widgets/dialog
 import widgets/toasts
-import ../../share/clock { StableTime, minute_of, minutes_in_day }
+import ../../share/clock { StableTime, end_minute_of, minute_of }
 import ../../share/period { Period, Setter, Subject }
 import ../../share/wording
 import ../../share/yard { HorseId, Note, PaddockId, Yard }
@@ -22,14 +22,12 @@ data Entry {
   substitute: HorseId? = none,
 }
 
-// This is none until every field has been filled in. As in a booking, an end at 12am is the
-// midnight that ends the day.
+// This is none until every field has been filled in.
 fn Entry.proposal(self, subject: Subject) -> Proposal? {
-  end = minute_of(try @to)
   period = Period {
     subject,
     from: StableTime { date: try @first_day, minute: minute_of(try @from) },
-    to: StableTime { date: try @last_day, minute: if end == 0 { minutes_in_day } else { end } },
+    to: StableTime { date: try @last_day, minute: end_minute_of(try @to) },
     reason: try Note.of(@reason.trim()),
   }
 

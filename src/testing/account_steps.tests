@@ -27,8 +27,7 @@ pub fn id_of(staff: TestClient, name: Str) -> Text {
   copy (everyone.first_where(it => it.name == name) else panic("not listed")).id
 }
 
-// Returns the code in the newest mail to them, which starts with that or with a link that ends in
-// it.
+// Returns the code in the newest mail to them, whose first line is a link that ends in it.
 pub fn mailed_code(name: Str, since: Checkpoint) -> Text {
   to_them: Text = "MAIL {name.lower_ascii()}@example.com"
   expect becomes_true(20s, () => not since.outgoing_calls(to_them).is_empty())
