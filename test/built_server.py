@@ -1,5 +1,6 @@
 """Starts the built server for a script, and calls it as the people who sign in."""
 import contextlib
+import datetime
 import json
 import os
 import re
@@ -84,6 +85,17 @@ def signed_in(email):
     return person
 
 
+def id_of(manager, email):
+    return next(it["id"] for it in manager.call("people/list") if it["email"] == email)
+
+
+def first_manager():
+    """Returns the manager whom the server starts with, with their account's `id`."""
+    manager = signed_in(MANAGER)
+    manager.id = id_of(manager, MANAGER)
+    return manager
+
+
 def invited(manager, name):
     """Returns a new owner, with their account's `id`."""
     email = f"{name}@example.com"
@@ -92,8 +104,29 @@ def invited(manager, name):
     code = wait_for("an invitation", lambda: link.search(LOG.read_text(errors="replace")))[1]
     Person().call("reset/set_password", code=code, password=PASSWORD)
     owner = signed_in(email)
-    owner.id = next(it["id"] for it in manager.call("people/list") if it["email"] == email)
+    owner.id = id_of(manager, email)
     return owner
+
+
+def print_slowest():
+    for route, seconds in slowest.items():
+        print(f"{route}: at most {seconds * 1000:.0f} ms")
+
+
+def add_paddock(manager, name, **details):
+    return manager.call("paddocks/add", paddock={"name": name, **details})
+
+
+def add_horse(manager, name, **details):
+    """It's the manager's own, unless `details` has an `owner_id`."""
+    return manager.call("horses/add", horse={"name": name, "owner_id": manager.id, **details})
+
+
+def book_daily(person, first_day, days, horse, activity, start, end):
+    """Books four weeks at a time, so `days` is a multiple of 28. No day may be skipped."""
+    for later in range(0, days, 28):
+        date = first_day + datetime.timedelta(days=later)
+        assert person.call("bookings/save", plan=plan(date, horse, activity, start, end, "month")) == []
 
 
 def plan(date, horse, activity, start, end, repeat="once"):

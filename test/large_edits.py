@@ -9,24 +9,20 @@ import datetime
 import os
 import timeit
 
-from built_server import MANAGER, period, plan, running, signed_in, slowest
+from built_server import add_horse, add_paddock, book_daily, first_manager, period, print_slowest, running
 
 HORSES, STINTS = 16, 24
 DAYS = int(os.environ.get("MONTHS", 1)) * 28
 FIRST_DAY = datetime.date.today() + datetime.timedelta(days=3)
 
 
-def fill_stable(call):
+def fill_stable(manager):
     """Each hour the horses go into the field one at a time, and come in again in the same order."""
-    owner_id = call("people/list")[0]["id"]
-    field = call("paddocks/add", paddock={"name": "Field", "capacity": HORSES})
+    field = add_paddock(manager, "Field", capacity=HORSES)
     for number in range(HORSES):
-        horse = call("horses/add", horse={"name": f"Horse {number}", "owner_id": owner_id})
+        horse = add_horse(manager, f"Horse {number}")
         for start in range(number, STINTS * 60, 60):
-            for days in range(0, DAYS, 28):
-                date = FIRST_DAY + datetime.timedelta(days=days)
-                stint = plan(date, horse, {"turnout": field}, start, start + 30, "month")
-                assert call("bookings/save", plan=stint) == []
+            book_daily(manager, FIRST_DAY, DAYS, horse, {"turnout": field}, start, start + 30)
 
 
 def time_to_foresee(call, route, id, edited):
@@ -75,13 +71,13 @@ def shrink_the_field(call):
 
 def main():
     with running():
-        call = signed_in(MANAGER).call
-        fill_stable(call)
+        manager = first_manager()
+        fill_stable(manager)
+        call = manager.call
         check_no_edit_is_slow(call)
         move_the_herd_and_back(call)
         shrink_the_field(call)
-    for name, seconds in slowest.items():
-        print(f"{name}: at most {seconds * 1000:.0f} ms")
+    print_slowest()
 
 
 main()

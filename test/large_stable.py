@@ -1,36 +1,13 @@
 #!/usr/bin/env python3
 """Runs the built server with 100 horses booked for 12 weeks, while eight callers race to ride them.
 
-It then restarts the server, and checks each minute of that day by a count of its own. Last, it
-lists and saves the largest favor.
+It then restarts the server, and checks each minute of that day by a count of its own.
 """
-import datetime
 import random
 from concurrent.futures import ThreadPoolExecutor
 
-from built_server import MANAGER, plan, running, signed_in, slowest
-
-PADDOCKS, HERD_SIZE = 25, 4
-FIRST_DAY = datetime.date.today() + datetime.timedelta(days=3)
-
-
-def fill_stable(call):
-    """The last horse of each herd needs company. Returns the ids of those."""
-    owner_id = call("people/list")[0]["id"]
-    nervous = set()
-    for number in range(PADDOCKS):
-        paddock = call("paddocks/add", paddock={"name": f"Field {number}", "capacity": HERD_SIZE})
-        for place in range(HERD_SIZE):
-            is_last = place == HERD_SIZE - 1
-            details = {"name": f"Horse {number}-{place}", "owner_id": owner_id}
-            horse = call("horses/add", horse={**details, "needs_company": is_last})
-            if is_last:
-                nervous.add(horse)
-            for weeks in (0, 4, 8):
-                date = FIRST_DAY + datetime.timedelta(weeks=weeks)
-                turnout = plan(date, horse, {"turnout": paddock}, 420 + horse, 1080 - horse, "month")
-                assert call("bookings/save", plan=turnout) == []
-    return nervous
+from built_server import first_manager, plan, print_slowest, running
+from hundred_horses import DAYS, FIRST_DAY, HERD_SIZE, PADDOCKS, fill_stable
 
 
 def race_to_ride(manager, nervous):
@@ -46,24 +23,6 @@ def race_to_ride(manager, nervous):
     refused = [ride for ride, reply in zip(rides, replies) if reply != "saved"]
     assert len(refused) == PADDOCKS, len(refused)
     return refused
-
-
-def grant_the_largest_favor(call):
-    """On each of 28 days, its 12 spans take 22 pieces of bookings that have the longest notes."""
-    owner_id = call("people/list")[0]["id"]
-    paddock = call("paddocks/add", paddock={"name": "Pen", "capacity": 1})
-    helper, own = [call("horses/add", horse={"name": it, "owner_id": owner_id}) for it in ("A", "B")]
-    for start in range(60, 720, 60):
-        stint = plan(FIRST_DAY, helper, {"turnout": paddock}, start, start + 60, "month")
-        stint["change"]["added"]["note"] = "\N{HORSE}" * 60
-        assert call("bookings/save", plan=stint) == []
-
-    wanted = plan(FIRST_DAY, own, {"turnout": paddock}, 50, 70, "month")
-    spans = [{"from": hour - 10, "to": hour + 10} for hour in range(60, 780, 60)]
-    wanted["favor"] = {"horse": helper, "paddock": None, "spans": spans}
-    shown = call("previews/of", entered=wanted)["possible"]["given_up"]
-    assert len(shown) == 22 * 28
-    assert call("bookings/save", plan=wanted, shown=shown) == []
 
 
 def check_nobody_is_alone(call, nervous):
@@ -82,18 +41,16 @@ def check_nobody_is_alone(call, nervous):
 
 def main():
     with running():
-        manager = signed_in(MANAGER)
-        nervous = fill_stable(manager.call)
+        manager = first_manager()
+        nervous = fill_stable(manager)
         refused = race_to_ride(manager, nervous)
         assert manager.call("previews/suggestions", entered=refused[-1])
         manager.call("previews/of", entered={**refused[-1], "repeat": "month"})
         closed = {"name": "Field 0", "capacity": HERD_SIZE, "is_closed": True}
-        assert len(manager.call("recalls/for_paddock", id=1, edited=closed)) == HERD_SIZE * 84
+        assert len(manager.call("recalls/for_paddock", id=1, edited=closed)) == HERD_SIZE * DAYS
     with running():
         check_nobody_is_alone(manager.call, nervous)
-        grant_the_largest_favor(manager.call)
-    for name, seconds in slowest.items():
-        print(f"{name}: at most {seconds * 1000:.0f} ms")
+    print_slowest()
 
 
 main()

@@ -6,7 +6,9 @@ It then restarts the server, and checks that the periods still stand.
 import datetime
 import os
 
-from built_server import MANAGER, invited, period, plan, running, signed_in, slowest
+from built_server import (
+    add_horse, add_paddock, book_daily, first_manager, invited, period, plan, print_slowest, running, slowest
+)
 
 FIELDS, HERD_SIZE = 5, 20
 MONTHS = int(os.environ.get("MONTHS", 3))  # 13 fills the year, and takes minutes.
@@ -15,32 +17,21 @@ TODAY = datetime.datetime.now(datetime.timezone.utc).date()
 FIRST_DAY, LAST_DAY = TODAY + datetime.timedelta(days=2), TODAY + datetime.timedelta(days=365)
 
 
-def add_horse(call, name, paddock, start, end, **traits):
-    owner_id = call("people/list")[0]["id"]
-    horse = call("horses/add", horse={"name": name, "owner_id": owner_id, **traits})
-    return lambda: turn_out(call, horse, paddock, start, end)
-
-
-def turn_out(call, horse, paddock, start, end):
-    for days in range(0, DAYS, 28):
-        date = FIRST_DAY + datetime.timedelta(days=days)
-        assert call("bookings/save", plan=plan(date, horse, {"turnout": paddock}, start, end, "month")) == []
-    return horse
-
-
-def fill_stable(call):
+def fill_stable(manager):
     """Returns the only companion of a nervous horse, and an empty field."""
-    fields = [
-        call("paddocks/add", paddock={"name": f"Field {number}", "capacity": HERD_SIZE})
-        for number in range(FIELDS + 2)
-    ]
-    bookings = [
-        add_horse(call, "Companion", fields[FIELDS], 480, 960),
-        add_horse(call, "Nervous", fields[FIELDS], 480, 960, needs_company=True),
-    ]
-    for number in range(FIELDS * HERD_SIZE - 2):
-        bookings.append(add_horse(call, f"Horse {number}", fields[number % FIELDS], 420 + number, 1080 - number))
-    return [book() for book in bookings][0], fields[-1]
+    fields = [add_paddock(manager, f"Field {number}", capacity=HERD_SIZE) for number in range(FIELDS + 2)]
+
+    # Adding a horse checks every day that's booked, so they're all added before any is booked.
+    companion = add_horse(manager, "Companion")
+    nervous = add_horse(manager, "Nervous", needs_company=True)
+    others = [add_horse(manager, f"Horse {number}") for number in range(FIELDS * HERD_SIZE - 2)]
+
+    for horse in (companion, nervous):
+        book_daily(manager, FIRST_DAY, DAYS, horse, {"turnout": fields[FIELDS]}, 480, 960)
+    for number, horse in enumerate(others):
+        field = fields[number % FIELDS]
+        book_daily(manager, FIRST_DAY, DAYS, horse, {"turnout": field}, 420 + number, 1080 - number)
+    return companion, fields[-1]
 
 
 def foresee(call, wanted):
@@ -87,8 +78,8 @@ def close_with_a_move(call, spare):
 
 def main():
     with running():
-        manager = signed_in(MANAGER)
-        companion, spare = fill_stable(manager.call)
+        manager = first_manager()
+        companion, spare = fill_stable(manager)
         slowest.clear()
         rest_as_an_owner(manager, companion)
         rest_with_a_substitute(manager.call, companion)
@@ -101,8 +92,7 @@ def main():
         assert manager.call("previews/suggestions", entered=early)
         manager.call("periods/lift", id=closure)
         assert manager.attempt("bookings/save", plan=early) == "saved"
-    for name, seconds in slowest.items():
-        print(f"{name}: at most {seconds * 1000:.0f} ms")
+    print_slowest()
 
 
 main()

@@ -6,19 +6,19 @@ Each save goes through all of those. The owners then race to take one name.
 import datetime
 from concurrent.futures import ThreadPoolExecutor
 
-from built_server import MANAGER, invited, plan, running, signed_in, slowest
+from built_server import add_horse, book_daily, first_manager, invited, plan, print_slowest, running, slowest
 
 OWNERS, MOST_WAITING = 100, 10
 DAY = datetime.date.today() + datetime.timedelta(days=3)
 TAKEN = "Someone else has that name. Add something to tell them apart."
 
 
-def fill_stable(call, owners):
+def fill_stable(manager, owners):
     """Each owner has one horse, with three rides a day for four weeks."""
     for number, owner in enumerate(owners):
-        horse = call("horses/add", horse={"name": f"Horse {number}", "owner_id": owner.id})
+        horse = add_horse(manager, f"Horse {number}", owner_id=owner.id)
         for start in (60, 180, 300):
-            call("bookings/save", plan=plan(DAY, horse, "ride", start, start + 60, "month"))
+            book_daily(manager, DAY, 28, horse, "ride", start, start + 60)
 
 
 def ask_for_favors(owners):
@@ -53,16 +53,15 @@ def race_for_a_name(owners, name):
 
 def main():
     with running():
-        manager = signed_in(MANAGER)
+        manager = first_manager()
         owners = [invited(manager, f"owner{number}") for number in range(OWNERS)]
-        fill_stable(manager.call, owners)
+        fill_stable(manager, owners)
         ask_for_favors(owners)
         slowest.clear()
         end_them_all(manager, owners)
         for number in range(10):
             race_for_a_name(owners, f"Sam {number}")
-    for name, seconds in slowest.items():
-        print(f"{name}: at most {seconds * 1000:.0f} ms")
+    print_slowest()
 
 
 main()

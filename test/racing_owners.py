@@ -12,7 +12,7 @@ import threading
 import time
 from concurrent.futures import ThreadPoolExecutor
 
-from built_server import MANAGER, invited, period, plan, running, signed_in
+from built_server import add_paddock, first_manager, invited, period, plan, running
 
 CLOSE_ROUNDS = 12
 MORNING, TEN_TO_ELEVEN = (540, 720), (600, 660)
@@ -39,7 +39,7 @@ class Field:
         self.manager, self.ann, self.bo, self.cy = people
         self.number = next(numbers)
         self.date = datetime.date.today() + datetime.timedelta(days=2 + self.number)
-        self.paddock = self.manager.call("paddocks/add", paddock={"name": f"Field {self.number}"})
+        self.paddock = add_paddock(self.manager, f"Field {self.number}")
         self.out = {"turnout": self.paddock}
         self.details = {}
         self.willow = self.add_horse("Willow", self.ann, needs_company=True)
@@ -129,7 +129,7 @@ def a_booking_meets_a_smaller_paddock(field):
 
 
 def a_booking_meets_a_closure(field):
-    lawn = field.manager.call("paddocks/add", paddock={"name": f"Lawn {field.number}"})
+    lawn = add_paddock(field.manager, f"Lawn {field.number}")
     booking = field.booking(field.cy, field.biscuit, {"turnout": lawn}, "is closed, 10am–11am.")
     return booking, field.period({"paddock": lawn})
 
@@ -204,7 +204,7 @@ def run_round(people, race, first):
 def main():
     days = {}
     with running():
-        manager = signed_in(MANAGER)
+        manager = first_manager()
         for number, race in enumerate(RACES):
             # Each race has new owners, since one can only make 50 requests in a day.
             owners = (invited(manager, f"{name}{number}") for name in ("ann", "bo", "cy"))
