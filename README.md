@@ -1,68 +1,86 @@
 # Turnout
 
-A boarding stable's paddock calendar. The manager lists the paddocks and the horses, noting which horses fight and which panic when alone. Owners book paddock time and rides, and the calendar draws each paddock's day.
+Turnout is a paddock calendar for a boarding stable. Some horses panic when they're left alone, and some fight, so one owner's ride or booking can hurt another owner's horse. Turnout notices that before it's booked, and suggests a way round it.
 
-If a ride would take away a nervous horse's only companion, the app names that horse, draws the gap, and suggests a substitute or another time. If the substitute is someone else's, one press asks its owner, and their yes books the substitute and the ride together. Any paddock time that the substitute would give up is listed first.
+The manager lists the paddocks and the horses, noting which horses fight and which need company. Owners book paddock time and rides, and the calendar draws each paddock's day. A manager can also close a paddock for a while, and a manager or a horse's owner can put it on stall rest. NOTES.md has the rules.
 
-A manager can also close a paddock for a while, from the list of paddocks, or put a horse on stall rest, from its page. The herd can move to another paddock, or a substitute stand in, and the form first shows what that does to each day. An owner can rest their own horse in the same way, unless that would leave someone else's horse alone, and the managers are told. NOTES.md has the rules.
+## Your first ride
+Start the server from this folder. You need Stet, and Node 22.15 or later.
 
-## Starting it
     ADMIN_EMAIL=you@example.com ADMIN_PASSWORD=a-long-password stet run --watch
 
-Open http://127.0.0.1:8081 and sign in as that manager. The first screen lists what to set up. Everyone else joins by invitation, and `stet run` prints each mail with its link. It needs Node 22.15 or later. Managers can demote or disable each other.
+Open http://127.0.0.1:8081, and sign in with that address and password. You're now the manager of an empty stable.
 
-    stet test              # the tests. With --scripts, also the built server, which needs Python 3
-    stet prove             # the proofs
-    stet accept            # records the saved types, after they change
-    stet release           # writes the server, with the page in it, to out/
+1. Under "Set up your stable", type a nearby city, pick its time zone from the list, and press **Set the clock**.
+2. Go to **Paddocks**, and press **Add a paddock**. Name it Orchard, and press **Add**.
+3. Go to **Horses**, and use **Add a horse** to add Biscuit, Juniper and Willow, each with Manager as its owner. For Willow, tick **Panics when alone, and needs company**.
+4. Go to **Calendar**, and press the arrow to the right of the week, so that none of the day has passed.
+5. Press **Book** on the Orchard's card, choose Juniper, and press **Book it**. Then do the same for Willow. Both are now out from 9am to 3pm.
+6. Press **Book a ride**, and choose Juniper. The ride can't be booked, and the form says why:
+
+   > Willow would be alone in Orchard, 10am–11am.
+
+7. Under "Ways to make it work", press **Biscuit comes for company**. The form now says:
+
+   > Nobody is left alone, and no enemies meet.
+
+8. Press **Book it**. The calendar shows Juniper's ride, with Biscuit in the Orchard for that hour.
+
+In a real stable, you'd first invite the owners from **People**, and give them their horses. `stet run` prints each invitation's mail, with its link. If the substitute is someone else's horse, the button asks its owner for that favor, and their yes books the substitute and the ride together. Managers can demote or disable each other.
 
 ## What's proved, and what's only tested
-Each rule in bold is **proved** of the server, for every input, unless its entry says otherwise. These gaps apply to them all:
-- Nothing about the page is proved. So it's only tested that a form sends what was typed, and shows the list that it sends back.
-- The proofs say what a change may do. That a good change is accepted, what a refusal says, and who gets which news and mail, is only tested.
-- They take the stable's time as given. Working that out from its zone is only tested, and setting the server's own clock back isn't covered.
-- They're about changes, so they say nothing of what an earlier release saved.
+A proof covers every input, and a test covers the inputs that it tries. Below, a *favor* is a substitute's visit or a stay in the barn, a *yes* is an owner's agreeing to one, and a *period* is a closure or a rest.
 
-### Keeping the horses safe
-- **A horse that needs company is never alone, enemies never share a paddock, and no paddock is too full.** Nor is a horse booked in two paddocks or on two rides at once, or after it has left, or in a closed paddock. That holds for every minute still to come, because each save and edit checks the days that it affects. The check is also proved to pass every safe day.
-- **Nothing is booked in a paddock during its closure, or for a horse during its rest.**
-- **A save or a yes books just the times that were asked for, and changes no other day.** A favor takes the place of any paddock time that its horse had then. Which days a repeat skips, which use the favor, and that the note is kept, is only tested.
-- **A favor takes from its horse only paddock time that's in the list sent with the save or the yes,** by day, paddock and minute. That the list has the right notes, and nothing that the favor wouldn't take, is only tested.
-- At the gates, a line names each enemy that's just leaving the paddock that it sends a horse into. That's only tested, on drawn days.
-- A suggestion is safe, and books no time within a closure or a rest. One for paddock time gets the horse into the paddock. That's checked on every call, for a repeat's first day only. Which suggestions are found is only tested.
-- The rules hold when people act at once, because the store makes one change at a time. That's only tested, by races in simulation and on the built server.
+All the proofs are about the server, and say what a change may do. They take the stable's time as given. So they say nothing of the page, of what an earlier release saved, or of a server whose own clock is set back.
 
-### Who may change what
-- **Only its owner or a manager can change a horse's bookings,** even by setting a rest. The one exception is another owner's yes, which saves the change that the horse's owner asked for. That a request is made in one's own name, and never edited, is checked on every change.
-- **Only a manager can change the horses, the paddocks or the time zone.**
-- **An owner never sets or lifts a closure, or a rest for a horse that isn't theirs.**
-- **Only a manager can lift a rest that a manager set.** That a rest from an earlier release counts as a manager's is only tested.
-- **Nobody can change booked time that has passed,** even by changing the time zone. A booking that's over keeps its note too.
-- **Nobody can change the part of a closure or a rest that has passed,** or its reason, even by changing the time zone.
-- **Nobody is given another person's name.** Capitals, and spaces at either end, don't count. Names that only look alike aren't caught, as when one has two spaces in the middle. People who already share a name keep it, and a manager whom ADMIN_EMAIL adds may share "Manager".
+### Proved
+**The horses are safe.** The first two hold for every minute still to come, on each day that a save or an edit affects. The check behind them is also proved to pass every safe day.
+- A horse that needs company is never alone, enemies never share a paddock, and no paddock is too full.
+- No horse is booked in two paddocks or on two rides at once, or after it has left, or in a closed paddock.
+- Nothing is booked in a paddock during its closure, or for a horse during its rest.
 
-### Edits, closures and rests
-- **An edit to a horse or a paddock cancels only time that the manager was shown.** That it always finds time to cancel, that it takes only unsafe time, and which horse's it takes, is only tested.
-- **A closure or a rest cancels, moves and lends only time that was shown, and changes no booked minute outside it.** Which time within it changes, that notes are kept, and which substitutes are offered, is only tested.
-- **It's saved as it was asked for, less any part that has passed.** The limits on its dates are only tested.
-- **Lifting it keeps just the part that has passed,** and changes no booking, and no other closure or rest.
+**People change only what they may.**
+- A horse's bookings are changed only by its owner, by a manager, or by a yes to just what its owner asked for.
+- Only a manager can change the horses, the paddocks or the time zone.
+- An owner never sets or lifts a closure, or a rest for a horse that isn't theirs.
+- Only a manager can lift a rest that a manager set.
+- No invitation or renaming gives someone another person's name.
+- Nobody can change booked time that has passed, the note of a booking that's over, or the part of a period that has passed, with its reason. That holds even if they change the time zone.
 
-### Requests and news
-- **A request ends for good once a change makes the asker's own half impossible, and a yes then changes nothing.** Other changes to the bookings leave it waiting, so a late yes can still book it. Only a repeat's first day counts, and working out what's impossible is only tested.
-- **No new request goes to someone who's disabled, or hasn't accepted their invitation.** That their horses are left out of an owner's suggestions is only tested.
-- **A request is seen only by its two owners and the managers, and news only by the person it's for.** That's proved of the code that reads them for someone, and of the news that a request has ended. It's also proved that nothing else an owner can look up depends on them, and that anyone else who tries to answer or withdraw a request is refused as if there were none. It's only tested that nothing slips out through the inbox's lists, the reply to any other change, a manager's own screens, or the list of who can answer.
+**A change does what was asked for and shown.**
+- A save or a yes books just the times that were asked for, and changes no other day. A favor takes the place of any paddock time that its horse had then.
+- A favor takes only paddock time that's in the list sent with it, by day, paddock and minute.
+- An edit to a horse or a paddock cancels only time that's in the list sent with it.
+- A period cancels, moves and lends only time that's in the list sent with it, and changes no booked minute outside it.
+- A period is saved as it was asked for, less any part that has passed.
+- Lifting a period keeps just the part that has passed, and changes no booking and no other period.
 
-### Where the proofs and tests are
-share/promises.stet says what "safe" means, and share/meanings.stet what it means to carry out a plan, be within a closure or a rest, or keep the past. `State.rules` in src/state.stet applies them to each change, and src/privacy.stet has the proofs about secrets.
+**Requests end, and stay private.**
+- A request ends for good once a change makes the asker's own half impossible on its first day, and a yes then changes nothing. Other changes to the bookings leave it waiting.
+- No new request goes to someone who's disabled, or hasn't accepted their invitation.
+- The code that reads a request for someone gives it only to its two owners and the managers. The code that reads news gives it only to the person it's for.
+- The news that a request has ended goes only to its two owners.
+- Nothing else that an owner can look up depends on requests or news. Anyone else who tries to answer or withdraw a request is refused as if there were none.
 
-Saves, repeats, closures, rests, the ending of requests, and who makes room in a paddock that has shrunk are tested against slow, plain models. The page's tests read back the lanes, the moves, the warnings, the suggestions, what a favor takes, and the closures and rests. src/looks.tests measures in Chromium that times and warnings can be read at each width.
+### Checked on every call
+- A suggestion is safe on its first day, and books no time within a period. One for paddock time gets the horse into the paddock.
+- A request is made in the asker's own name, and is never edited.
 
-src/access.tests tries every route as the wrong person, and searches for a series of requests that breaks a rule. That search takes about a quarter of an hour with `--thorough`. A plain `stet test` runs a short one, and lists the routes that it missed.
+### Only tested
+- **The page** is only tested. That includes that a form sends what was typed, that it shows the list that it sends back, and that the lines at the gates name each enemy that's leaving.
+- **The answers** are only tested: that a good change is accepted, what a refusal says, and who gets which news and mail.
+- **People acting at once** keep the rules because the store makes one change at a time. Races test that, in simulation and on the built server.
+- **For a save,** tests cover which days a repeat skips, which days use the favor, and that the note is kept. They also check that a favor's list has the right notes, and nothing that it wouldn't take.
+- **For suggestions,** tests cover which are found, and that an owner isn't offered the horse of someone who can't answer.
+- **For an edit,** tests check that it always finds time to cancel, that it takes only unsafe time, and whose it takes. They also check that no two horses or paddocks share a name.
+- **For a period,** tests cover which time within it changes, that notes are kept, which substitutes are offered, and the limits on its dates. They also check that a rest from an earlier release counts as a manager's.
+- **For requests,** tests cover working out which are impossible. They also check that no secret slips out through the inbox's lists, the reply to any other change, a manager's own screens, or the list of who can answer.
+- **The stable's time** is worked out from its zone by code that's only tested.
 
 ## How large it can get
 A manager's edit checks every day that's booked, and nobody can save meanwhile. With 100 horses in five fields, booked three times a day for 12 weeks, that takes two or three seconds. It grows with the days and the size of the herds, and the server refuses it after ten seconds. It also refuses an edit that would cancel more than about 90,000 separate stretches of time, which then has to be made in steps, as by shrinking a paddock before closing it.
 
-Setting a period checks only the days that it changes. With 100 horses booked every day for a year, showing or saving a year's closure or rest takes about 3.5 seconds, which `MONTHS=13` has test/long_periods.py try. The list that's shown has to fit in a request, which is about 27,000 lines of one horse on one day, so a longer closure of a very large herd has to be set as two.
+Setting a period checks only the days that it changes. With 100 horses booked every day for a year, showing or saving a year's closure or rest takes about 3.5 seconds, and test/long_periods.py tries that if you set `MONTHS=13`. The list that's shown has to fit in a request, which is about 27,000 lines of one horse on one day, so a longer closure of a very large herd has to be set as two.
 
 Each save also looks at every waiting request and every period, including those that are over. That adds a millisecond or two for a thousand requests, and about one for 2,000 periods. Nothing limits how many rests an owner sets.
 
@@ -74,20 +92,38 @@ During a long closure or rest, the zone can't be changed to one that shows anoth
 ## If the server's clock is set back
 The app follows it, since never going back would lock the calendar after a clock that ran fast. The time in between can then be changed again. If it's unsafe by what the manager has noted since, today's bookings, and any period that would change them, are refused until any edit to the yard cancels it. That includes adding a horse or a paddock, which shows no list of what it cancels.
 
-## Finding your way
-- share/ has what both sides use: the yard, bookings, plans, the safety check and the wording.
-- src/ is the server. day_edits.stet applies a plan to a day, planning.stet saves it if it's safe, endings.stet ends the requests that it overtakes, remedies.stet looks for suggestions, favors.stet lists what a favor takes, settling.stet mends days after a manager's edit, periods.stet sets and lifts closures and rests, clearing.stet works out what one makes of a day, and access.stet says who may do what.
-- site/ is the page, which starts in site/src/app.stet.
-- To see a realistic day, run this and open tmp/screenshots/day.png:
+## Working on it
+    stet test              # runs the tests. With --scripts, it also tries the built server, which needs Python 3
+    stet prove             # runs the proofs
+    stet accept            # records the saved types, after they change
+    stet release           # writes the server, with the page in it, to out/
 
-      echo 'busy_stable().bo.open_tab("/").screenshot("day")' | stet eval src/main.stet
+share/ has what both sides use: the yard, bookings, plans, the safety check and the wording. site/ is the page, which starts in site/src/app.stet. src/ is the server, where access.stet says who may do what, and each kind of change has a few files.
 
-The page uses Stet's look, data table, dialogs, toasts, tooltips, comboboxes, icons and avatars. The timelines are drawn by hand, since no part draws one. The lists of paddocks and people are short and have no columns to sort, so they're the look's lists and not data tables. Nor do the periods, or the days that one would change. Substitutes are radio buttons and not a combobox, so that their order and their days show at once.
+| Change | Its calls | What it does to the days | What it lists first |
+|-|-|-|-|
+| A booking or a yes | bookings, requests, previews | planning, day_edits | favor_effects |
+| A manager's edit | horses, paddocks, time_zone, recalls | yard_edits, settling | edit_effects |
+| A closure or a rest | periods | period_days, clearing, owner_rests | period_effects |
+
+shown_lists.stet checks all three lists, and endings.stet ends the requests that a change overtakes. remedies.stet looks for suggestions, and substitutes.stet for horses that could cover a rest.
+
+To find what keeps a rule of NOTES.md, look for its number at `State.rules` in src/state.stet. share/promises.stet says what "safe" means, and share/meanings.stet what it means to carry out a plan, be within a period, or keep the past. src/privacy.stet has the proofs about secrets.
+
+The tests' horses, dates and plans are in share/examples.tests, and their stables and steps are in src/testing. Saves, repeats, periods, the ending of requests, and who makes room in a paddock that has shrunk are tested against slow, plain models. src/first_ride.tests follows the example above, and src/looks.tests measures in Chromium that times and warnings can be read at each width.
+
+src/access.tests tries every route as the wrong person, and searches for a series of requests that breaks a rule. That search takes about a quarter of an hour with `--thorough`. A plain `stet test` runs a short one, and lists the routes that it missed.
+
+To see a realistic day, run this and open tmp/screenshots/day.png:
+
+    echo 'busy_stable().bo.open_tab("/").screenshot("day")' | stet eval src/main.stet
+
+The page uses Stet's look, data table, dialogs, toasts, tooltips, comboboxes, icons and avatars. The timelines are drawn by hand, since no part draws one. The lists of paddocks and people are short and have no columns to sort, so they're the look's lists and not data tables. So are the periods, and the days that one would change. Substitutes are radio buttons and not a combobox, so that their order and their days show at once.
 
 ## Putting it online
-Stet's pages are experimental, and `stet doc KNOWN.pages` lists their known bugs.
+Stet's pages and `stet deploy` are experimental, so try a release in your people's browsers before you rely on it.
 
-For a hosting service, run `stet release --verify --target x86_64-linux-gnu` and then `stet deploy docker`, which adds a Dockerfile and out/backup. Ship everything in out/, and give it these settings. `stet doc DEPLOY BACKUPS` has the rest.
+For a hosting service, run `stet release --verify --target x86_64-linux-gnu` and then `stet deploy docker`, which adds a Dockerfile and out/backup. Ship everything in out/, and give it these settings. `stet help deploy` lists the other kinds of host, and `stet doc SERVER-DEFAULTS` has the server's limits.
 - HOST=0.0.0.0 serves other machines, and PORT is 8080 by default. HOSTS lists the names that people call it by, separated by commas, such as notes.example.com or a router's nas.lan or nas.fritz.box. The server refuses any other, apart from an address or a local name such as localhost.
 - STET_BEHIND_PROXY=https says that a proxy in front of it handles TLS. With no proxy, as on a local network, set it to `none`. Passwords and cookies then travel unencrypted.
 - DATA is the folder that it saves in, which has to be on a disk that lasts. After the first start, set DATA_THERE=1, so that it won't start empty if that disk is missing. Back it up with `out/backup --from FOLDER --to NEW_FOLDER`, and never with cp.
