@@ -77,6 +77,23 @@ All the proofs are about the server, and say what a change may do. They take the
 - **For requests,** tests cover working out which are impossible. They also check that no secret slips out through the inbox's lists, the reply to any other change, a manager's own screens, or the list of who can answer.
 - **The stable's time** is worked out from its zone by code that's only tested.
 
+## Known problems
+Reviews found these, and a user could still meet each one.
+- An owner can't rest the only companion of someone else's nervous horse, unless another horse of their own can stand in. The form says to ask a manager, but no manager is told, and the horse stays booked to go out.
+- A late yes to moving a ride can swap the whole ride for the few minutes that are left of the new one. The news still gives the times that were asked for.
+- If a repeat's first day has already begun, its substitute is offered only from now on. That's too late on the other days, so they're skipped.
+- Inviting someone at an address that's still invited replaces the first person, with no warning. The second gets the first one's horses.
+- Two people can have names that only look alike, as when one has two spaces in the middle. A manager whom ADMIN_EMAIL adds is called "Manager" even if someone has that name, and people who already share a name keep it.
+- An owner who sets and lifts a rest 50 times pushes out all of a manager's unread news.
+- The news of an edit can read as if a ride were canceled, when only the paddock time round it was. A rest's list gives two back-to-back rides as one.
+- A horse that leaves during a rest stays under "On stall rest" until the rest ends or is lifted.
+- On a slow line, a date that's typed quickly into the calendar's date field can be left with a year such as 0027, though the calendar goes to the right day.
+- A long link in a request's message or a horse's note makes that screen wider than a phone.
+- A very large stable may be unable to note a feud or a need for company. With 100 horses in two fields, booked three times a day for a year, the edit runs out of time and has no smaller steps. A year's closure for 80 horses is shown, and then refused as "too large".
+- If the data file has been cut short, the server starts with what's left, and says so only in its log.
+
+Setting the server's clock back has problems of its own, which are described below.
+
 ## How large it can get
 A manager's edit checks every day that's booked, and nobody can save meanwhile. With 100 horses in five fields, booked three times a day for 12 weeks, that takes two or three seconds. It grows with the days and the size of the herds, and the server refuses it after ten seconds. It also refuses an edit that would cancel more than about 90,000 separate stretches of time, which then has to be made in steps, as by shrinking a paddock before closing it.
 
