@@ -15,7 +15,7 @@ These hold whatever changes, whether it's a booking, a horse's temperament or a 
 7. Only its owner or a manager can change a horse's bookings. An owner who asks for a favor has signed their own half of it, which is saved just as they asked when the other owner agrees.
 8. Only a manager can change the horses, the paddocks or the time zone.
 9. A manager can set or lift any closure or rest. An owner can rest only a horse that's theirs, and can lift only a rest that an owner set, of a horse that's theirs now. A rest is a manager's or an owner's for good, by the role that whoever set it had then.
-10. No invitation or renaming gives someone another person's name, even that of someone who is invited or disabled. Nor do two paddocks share a name, or two horses that are still at the stable. Capitals, and spaces at either end, don't count.
+10. Only a manager can set someone else's name, and no invitation or renaming gives someone another person's name, even that of someone who is invited or disabled. Nor do two paddocks share a name, or two horses that are still at the stable. Capitals, and spaces at either end, don't count.
 
 ### What a change may do
 11. Nobody can change what has already happened, even by changing the time zone. That includes the note of a booking that's over, and the part of a closure or rest that has passed.
