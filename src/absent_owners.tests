@@ -1,7 +1,9 @@
 // Scenes in which a horse's owner is disabled, or hasn't accepted their invitation.
 import test_tabs
 import server/scenarios { TestClient, anonymous, becomes_true, checkpoint, wait }
-import ../share/examples { adding, canceling, juniper, maple, orchard, ride, ride_covered_by, turnout, willow }
+import ../share/examples {
+  adding, canceling, juniper, maple, orchard, ride, ride_covered_by, turnout, willow,
+}
 import ../share/plan { Plan }
 import ../share/yard { Horse }
 import ./account

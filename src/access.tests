@@ -2,7 +2,10 @@ import server/access_test { Customer }
 import server/request_search
 import server/scenarios { Reply, TestClient, anonymous }
 import server/two_worlds
-import ../share/examples { adding, biscuit, canceling, day, during, juniper, maple, replacing, ride, ride_covered_by, turnout, willow }
+import ../share/examples {
+  adding, biscuit, canceling, day, during, juniper, maple, replacing, ride, ride_covered_by,
+  turnout, willow,
+}
 import ../share/plan { Change, Favor, Plan }
 import ../share/yard { Horse, HorseId, Note, Paddock }
 import ./account

@@ -2,7 +2,10 @@
 import test_tabs { css }
 import server/scenarios { becomes_true, wait }
 import ../share/booking { Booking }
-import ../share/examples { biscuit, day, duke, juniper, maple, meadow, orchard, replacing, ride, today, tomorrow, turnout, willow }
+import ../share/examples {
+  biscuit, day, duke, juniper, maple, meadow, orchard, replacing, ride, today, tomorrow, turnout,
+  willow,
+}
 import ./bookings
 import ./main { play }
 import ./testing/booking_steps { book, diary, try_plan }

@@ -1,6 +1,9 @@
 import tasks
 import server/scenarios { anonymous, kill, start, wait }
-import ../share/examples { adding, biscuit, canceling, day, duke, during, juniper, maple, meadow, orchard, replacing, ride, today, tomorrow, turnout, willow }
+import ../share/examples {
+  adding, biscuit, canceling, day, duke, during, juniper, maple, meadow, orchard, replacing, ride,
+  today, tomorrow, turnout, willow,
+}
 import ../share/plan { Favor, Plan }
 import ../share/yard { PaddockId }
 import ./main { play }

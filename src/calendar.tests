@@ -2,7 +2,10 @@
 import test_tabs { BrowserTab, css }
 import server/scenarios { becomes_true, wait }
 import ../share/booking { Activity, Booking }
-import ../share/examples { Drawn, biscuit, canceling, drawn_day, duke, during, juniper, maple, meadow, orchard, ride, ride_covered_by, today, turnout, usual_yard, willow }
+import ../share/examples {
+  Drawn, biscuit, canceling, drawn_day, duke, during, juniper, maple, meadow, orchard, ride,
+  ride_covered_by, today, turnout, usual_yard, willow,
+}
 import ../share/wording
 import ./main { play }
 import ./testing/booking_steps { ask, book, diary, try_plan }

@@ -3,7 +3,10 @@
 import server/store
 import ../share/booking { Activity }
 import ../share/clock { StableTime }
-import ../share/examples { Drawn, at, biscuit, drawn_day, duke, juniper, meadow, orchard, pepper, period_on, ride, small_yard, today, tomorrow, turnout, willow }
+import ../share/examples {
+  Drawn, at, biscuit, drawn_day, duke, juniper, meadow, orchard, pepper, period_on, ride,
+  small_yard, today, tomorrow, turnout, willow,
+}
 import ./owner_rests
 import ./period_effects { Stretch }
 import ./settling

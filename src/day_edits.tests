@@ -1,5 +1,8 @@
 import ../share/booking { Activity }
-import ../share/examples { Drawn, adding, at, biscuit, drawn_day, during, juniper, meadow, orchard, period_on, ride, small_yard, today, turnout }
+import ../share/examples {
+  Drawn, adding, at, biscuit, drawn_day, during, juniper, meadow, orchard, period_on, ride,
+  small_yard, today, turnout,
+}
 import ../share/plan { Change }
 import ./rules/booking_rules
 

@@ -5,7 +5,10 @@ import server/backend
 import server/saved_state
 import server/scenarios { checkpoint, wait }
 import ../share/booking { Booking }
-import ../share/examples { Drawn, adding, biscuit, canceling, covered_by, day, juniper, maple, orchard, ride, ride_covered_by, today, tomorrow, turnout, willow }
+import ../share/examples {
+  Drawn, adding, biscuit, canceling, covered_by, day, juniper, maple, orchard, ride,
+  ride_covered_by, today, tomorrow, turnout, willow,
+}
 import ../share/plan { Change, Favor, Plan }
 import ./bookings
 import ./favor_effects { GivenUp }
@@ -14,7 +17,9 @@ import ./planning
 import ./previews
 import ./requests
 import ./testing/account_steps { mail_to, news_for }
-import ./testing/booking_steps { ask, book, diary, favor_not_shown, gone, seen_by, try_plan, try_to_agree }
+import ./testing/booking_steps {
+  ask, book, diary, favor_not_shown, gone, seen_by, try_plan, try_to_agree,
+}
 import ./testing/stables { Stable, month_with_pair }
 import ./testing/states { small_state }
 import ./testing/yard_steps { close_paddock, reopen_paddock, sell }

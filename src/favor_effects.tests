@@ -2,14 +2,19 @@
 import test_tabs { BrowserTab, css }
 import server/scenarios { TestClient, becomes_true, wait }
 import ../share/clock { Span, joined }
-import ../share/examples { adding, biscuit, day, during, farrier, juniper, maple, meadow, orchard, replacing, ride, ride_covered_by, today, turnout, usual_yard, willow }
+import ../share/examples {
+  adding, biscuit, day, during, farrier, juniper, maple, meadow, orchard, replacing, ride,
+  ride_covered_by, today, turnout, usual_yard, willow,
+}
 import ../share/plan { Favor }
 import ../share/wording
 import ./bookings { HorseDay }
 import ./main { play }
 import ./requests
 import ./testing/account_steps { news_for }
-import ./testing/booking_steps { ask, book, diary, favor_not_shown, given_up_by, seen_by, try_plan, try_to_save }
+import ./testing/booking_steps {
+  ask, book, diary, favor_not_shown, given_up_by, seen_by, try_plan, try_to_save,
+}
 import ./testing/page_steps { di_books_dukes_ride, open_tomorrow, verdict }
 import ./testing/stables { Stable, month_with_pair, open_stable, stable_with_pair }
 

@@ -2,7 +2,9 @@
 import test_tabs { BoundingBox, BrowserTab, css }
 import server/scenarios
 import ../share/booking { Booking }
-import ../share/examples { biscuit, duke, farrier, juniper, maple, meadow, orchard, ride, turnout, willow }
+import ../share/examples {
+  biscuit, duke, farrier, juniper, maple, meadow, orchard, ride, turnout, willow,
+}
 import ./main { play }
 import ./testing/booking_steps { book }
 import ./testing/page_steps { di_books_dukes_ride, open_tomorrow, style_of }

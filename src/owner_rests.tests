@@ -2,7 +2,10 @@
 import json
 import tasks
 import server/scenarios { TestClient, anonymous, checkpoint, kill, start, wait }
-import ../share/examples { adding, biscuit, canceling, covered_by, day, duke, juniper, maple, meadow, orchard, ride, turnout, willow }
+import ../share/examples {
+  adding, biscuit, canceling, covered_by, day, duke, juniper, maple, meadow, orchard, ride, turnout,
+  willow,
+}
 import ../share/period { Period }
 import ./bookings
 import ./clearing { Proposal }
@@ -13,7 +16,9 @@ import ./periods
 import ./reset
 import ./testing/account_steps { invited, mailed_code, news_for, signed_in }
 import ./testing/booking_steps { ask, book, diary, seen_by, try_plan }
-import ./testing/period_steps { forecast, lasting, period_not_shown, periods_on, put, rest, try_to_set }
+import ./testing/period_steps {
+  forecast, lasting, period_not_shown, periods_on, put, rest, try_to_set,
+}
 import ./testing/stables { Stable, month_with_pair, month_with_trio, usual }
 import ./testing/yard_steps { sell }
 

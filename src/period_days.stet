@@ -46,7 +46,7 @@ pub fn clear(
 }
 
 // The day is as the period may leave it, and is safe if it has changed.
-pub spec fn is_done(
+spec fn is_done(
   date: time.Date,
   before: DayTable,
   after: DayTable,

@@ -56,7 +56,15 @@ fn stretches(bookings: [Booking]) -> List<Stretch> {
     .map((((horse, activity), spans)) => Stretch { horse, activity, spans })
 }
 
-pub const not_shown = "This would change booked time in a way that you haven't been shown. Check the list, and save again."
+// `days` is all that changed between the two tables.
+pub fn check_all_days(days: [Effects], before: DayTable, after: DayTable, shown: [Effects]) {
+  proved require list_all_changes(days, before, after)
+  claim if succeeds { list_all_changes(shown, before, after) }
+
+  shown_lists.check(days, shown, not_shown)
+}
+
+const not_shown = "This would change booked time in a way that you haven't been shown. Check the list, and save again."
 
 pub Effects is Line {
   fn is_part_of(self, seen: Effects) -> Bool {

@@ -15,7 +15,6 @@ import ./period_days
 import ./period_effects { Effects }
 import ./period_news
 import ./rules/booking_rules
-import ./shown_lists
 import ./state { State }
 import ./substitutes { Need }
 
@@ -99,7 +98,7 @@ export mutation set(
     access.is_manager(user) or day.changes_only_horses_of(user.id, yard)
   }
 
-  shown_lists.check(changed, shown, period_effects.not_shown)
+  period_effects.check_all_days(changed, before, db.days, shown)
   endings.after_change(edit db, edit tx, before)
   period_news.tell(edit db, edit tx, user, yard, period, :set(changed), now.date)
   id

@@ -1,7 +1,10 @@
 // Scenes with closures and rests.
 import tasks
 import server/scenarios { Checkpoint, checkpoint, kill, start, wait }
-import ../share/examples { adding, biscuit, canceling, covered_by, day, duke, juniper, maple, meadow, orchard, ride, ride_covered_by, turnout, willow }
+import ../share/examples {
+  adding, biscuit, canceling, covered_by, day, duke, juniper, maple, meadow, orchard, ride,
+  ride_covered_by, turnout, willow,
+}
 import ../share/period { Subject }
 import ../share/plan { Plan }
 import ../share/yard { HorseId }

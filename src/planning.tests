@@ -4,7 +4,10 @@
 import server/store
 import ../share/booking { Activity }
 import ../share/clock { Span }
-import ../share/examples { biscuit, day, duke, juniper, meadow, orchard, pair, pepper, period_on, small_yard, today, turnout, willow }
+import ../share/examples {
+  biscuit, day, duke, juniper, meadow, orchard, pair, pepper, period_on, small_yard, today, turnout,
+  willow,
+}
 import ../share/period
 import ../share/plan { Change, Favor, Repeat }
 import ../share/yard { HorseId }

@@ -1,4 +1,7 @@
-import ../share/examples { Drawn, adding, at, biscuit, canceling, drawn_day, duke, juniper, meadow, orchard, pair, pepper, period_on, ride, small_yard, today, tomorrow, turnout, willow }
+import ../share/examples {
+  Drawn, adding, at, biscuit, canceling, drawn_day, duke, juniper, meadow, orchard, pair, pepper,
+  period_on, ride, small_yard, today, tomorrow, turnout, willow,
+}
 import ../share/wording
 import ../share/yard { Horse, Paddock, PaddockId }
 import ./planning

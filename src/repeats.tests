@@ -1,7 +1,9 @@
 // Scenes with plans that repeat.
 import test_tabs { css }
 import server/scenarios { TestClient }
-import ../share/examples { adding, biscuit, day, duke, juniper, orchard, ride, ride_covered_by, turnout, willow }
+import ../share/examples {
+  adding, biscuit, day, duke, juniper, orchard, ride, ride_covered_by, turnout, willow,
+}
 import ../share/plan { Plan }
 import ../share/yard { HorseId }
 import ./main { play }

@@ -1,6 +1,8 @@
 import tasks
 import server/scenarios { kill, start, wait }
-import ../share/examples { adding, biscuit, juniper, maple, meadow, ride, ride_covered_by, turnout, willow }
+import ../share/examples {
+  adding, biscuit, juniper, maple, meadow, ride, ride_covered_by, turnout, willow,
+}
 import ./horses
 import ./main { play }
 import ./people

@@ -1,4 +1,7 @@
-import ../share/examples { Drawn, at, biscuit, drawn_day, duke, juniper, meadow, orchard, pair, pepper, ride, small_yard, turnout, willow }
+import ../share/examples {
+  Drawn, at, biscuit, drawn_day, duke, juniper, meadow, orchard, pair, pepper, ride, small_yard,
+  turnout, willow,
+}
 import ./rules/booking_rules
 
 fn lost(yard: Yard, bookings: [Booking], edited: HorseId? = none, start: Int = 0) -> List<Text> {

@@ -1,13 +1,17 @@
 // Scenes in which the list that's sent back isn't just what the change would do.
 import server/scenarios
-import ../share/examples { biscuit, canceling, day, during, juniper, meadow, ride_covered_by, turnout }
+import ../share/examples {
+  biscuit, canceling, day, during, juniper, meadow, ride_covered_by, turnout,
+}
 import ./edit_effects { Recall }
 import ./favor_effects { GivenUp }
 import ./main { play }
 import ./period_effects { Effects, Stretch }
 import ./requests
 import ./testing/account_steps { news_for }
-import ./testing/booking_steps { ask, book, diary, favor_not_shown, given_up_by, try_plan, try_to_save }
+import ./testing/booking_steps {
+  ask, book, diary, favor_not_shown, given_up_by, try_plan, try_to_save,
+}
 import ./testing/period_steps { forecast, lasting, period_not_shown, try_to_set }
 import ./testing/stables { Stable, month_with_pair }
 import ./testing/yard_steps { edit_not_shown, foresee_closing, try_to_close }

@@ -1,6 +1,9 @@
 // These tests break each rule in `State.rules` on purpose. The mutations never do, so nothing else
 // would notice if a rule were weakened or removed.
-import ../share/examples { biscuit, duke, during, juniper, meadow, orchard, pair, period_on, ride, today, tomorrow, turnout, willow }
+import ../share/examples {
+  biscuit, duke, during, juniper, meadow, orchard, pair, period_on, ride, today, tomorrow, turnout,
+  willow,
+}
 import ../share/period { Setter }
 import ./testing/states { small_state }
 

@@ -1,6 +1,8 @@
 import test_tabs { css }
 import server/scenarios { TestClient, wait }
-import ../share/examples { adding, biscuit, canceling, day, duke, juniper, maple, meadow, orchard, ride, today, turnout }
+import ../share/examples {
+  adding, biscuit, canceling, day, duke, juniper, maple, meadow, orchard, ride, today, turnout,
+}
 import ../share/period { Subject }
 import ./main { play }
 import ./periods

@@ -3,7 +3,10 @@ import calls
 import tasks
 import test_tabs { BrowserTab, css, role }
 import server/scenarios { TestClient }
-import ../share/examples { adding, biscuit, canceling, day, duke, during, juniper, maple, meadow, orchard, replacing, ride, today, turnout, willow }
+import ../share/examples {
+  adding, biscuit, canceling, day, duke, during, juniper, maple, meadow, orchard, replacing, ride,
+  today, turnout, willow,
+}
 import ../share/yard { Horse }
 import ./bookings
 import ./horses
@@ -12,7 +15,9 @@ import ./recalls
 import ./testing/account_steps { mail_to, news_for }
 import ./testing/booking_steps { book, diary, try_plan }
 import ./testing/stables { Stable, month_with_pair, open_stable, stable_with_pair }
-import ./testing/yard_steps { close_paddock, edit_horse_as_shown, edit_not_shown, foresee_closing, try_to_close }
+import ./testing/yard_steps {
+  close_paddock, edit_horse_as_shown, edit_not_shown, foresee_closing, try_to_close,
+}
 
 with scenarios
 

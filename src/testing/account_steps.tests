@@ -1,5 +1,7 @@
 // Gets a scene its people, and reads their news and mail.
-import server/scenarios { Checkpoint, TestClient, anonymous, as_user, becomes_true, checkpoint, last_as_reply, wait }
+import server/scenarios {
+  Checkpoint, TestClient, anonymous, as_user, becomes_true, checkpoint, last_as_reply, wait,
+}
 import ../account
 import ../news
 import ../people
