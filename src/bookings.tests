@@ -79,10 +79,10 @@ test "a favor is saved with its change, but only by someone who may book both ho
 
 test "of two owners who take a horse's two companions at once, just one succeeds" {
   play(() => {
+    Stable { bo, cy, .. } = stable_with_pair()
+    book(cy, turnout(biscuit, orchard, 900, 1500))
+    rides = [(bo, ride(juniper, 1000, 1100)), (cy, ride(biscuit, 1030, 1130))]
     simulate(only: [], () => {
-      Stable { bo, cy, .. } = stable_with_pair()
-      book(cy, turnout(biscuit, orchard, 900, 1500))
-      rides = [(bo, ride(juniper, 1000, 1100)), (cy, ride(biscuit, 1030, 1130))]
       replies = tasks.map_index(2, i => try_plan(rides[i].0, adding(rides[i].1)))
       expect replies.sorted() == ["Willow would be alone in Orchard, 10:30am–11am.", "saved"]
     })
@@ -91,9 +91,9 @@ test "of two owners who take a horse's two companions at once, just one succeeds
 
 test "of two enemies that are booked into a paddock at once, just one gets in" {
   play(() => {
+    Stable { bo, di, .. } = open_stable()
+    tries = [(bo, juniper), (di, duke)]
     simulate(only: [], () => {
-      Stable { bo, di, .. } = open_stable()
-      tries = [(bo, juniper), (di, duke)]
       replies = tasks.map_index(
         2,
         i => try_plan(tries[i].0, adding(turnout(tries[i].1, meadow, 900, 1000))),

@@ -165,9 +165,9 @@ test "a request that an earlier release left impossible waits, and ends in place
 
 test "a yes that races a save and its cancellation never leaves the ride booked" {
   play(() => {
+    Stable { manager, bo, di, .. } = month_with_pair()
+    id = ask(bo, ride_covered_by(maple))
     simulate(only: [], () => {
-      Stable { manager, bo, di, .. } = month_with_pair()
-      id = ask(bo, ride_covered_by(maple))
       replies = tasks.map_index(2, i => {
         if i == 0 { return try_to_agree(di, id) }
         booked = try_plan(manager, ride_covered_by(biscuit))

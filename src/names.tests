@@ -81,8 +81,8 @@ test "inviting an address again under someone else's name leaves its first link 
 test "of two people who take one name at once, just one is refused" {
   is_invitation = each(false, true)
   play(() => {
+    Stable { manager, cy, di, .. } = month_with_pair()
     simulate(only: [], () => {
-      Stable { manager, cy, di, .. } = month_with_pair()
       replies = tasks.map_index(2, i => {
         if i == 0 { return try_to_rename(cy, "Sam") }
         if is_invitation {

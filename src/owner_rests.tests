@@ -161,10 +161,10 @@ test "an owner may lend a horse of their own, if it covers every day for another
 
 test "if two owners rest a horse's two companions at once, exactly one is refused" {
   play(() => {
+    Stable { bo, cy, .. } = month_with_trio()
+    (people, rests) = ([copy bo, copy cy], [rest(juniper, 1, 1), rest(biscuit, 1, 1)])
+    shown = [0, 1].map(i => forecast(people[i], rests[i]).days)
     simulate(only: [], () => {
-      Stable { bo, cy, .. } = month_with_trio()
-      (people, rests) = ([copy bo, copy cy], [rest(juniper, 1, 1), rest(biscuit, 1, 1)])
-      shown = [0, 1].map(i => forecast(people[i], rests[i]).days)
       replies = tasks.map_index(2, i => try_to_set(people[i], rests[i], shown: shown[i]))
       refusal = "Willow would be alone on Mar 2, 8am–4pm. {ask_a_manager("Willow")}"
       expect replies == ["saved", refusal] or replies == [refusal, "saved"]

@@ -135,10 +135,10 @@ test "a period has to end after it starts and after now, and within the 365 days
 
 test "if a paddock is booked just as it's closed, exactly one of the two is refused" {
   play(() => {
+    Stable { manager, cy, .. } = month_with_pair()
+    closure = lasting(:paddock(orchard), (2, 0), (2, 2400))
+    shown = forecast(manager, closure).days
     simulate(only: [], () => {
-      Stable { manager, cy, .. } = month_with_pair()
-      closure = lasting(:paddock(orchard), (2, 0), (2, 2400))
-      shown = forecast(manager, closure).days
       replies = tasks.map_index(2, i => if i == 0 {
         try_to_set(manager, closure, shown: shown)
       } else {

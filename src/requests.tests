@@ -124,9 +124,9 @@ test "a yes is refused if the request has gone stale" {
 
 test "if two owners who were both asked say yes at once, the ride is booked once" {
   play(() => {
+    Stable { bo, cy, di, .. } = stable_with_pair()
+    answers = [(cy, ask(bo, ride_covered_by(biscuit))), (di, ask(bo, ride_covered_by(maple)))]
     simulate(only: [], () => {
-      Stable { bo, cy, di, .. } = stable_with_pair()
-      answers = [(cy, ask(bo, ride_covered_by(biscuit))), (di, ask(bo, ride_covered_by(maple)))]
       replies = tasks.map_index(2, i => try_to_agree(answers[i].0, answers[i].1))
       expect replies.sorted() == [gone, "saved"]
       expect diary(bo, biscuit).size + diary(bo, maple).size == 1

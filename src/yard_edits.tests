@@ -173,15 +173,13 @@ test "an edit is refused if it would now cancel more of a horse's time than the 
 
 test "if a horse is booked alone just as it's marked nervous, just one of the two is saved" {
   play(() => {
-    simulate(only: [], () => {
-      Stable { manager, cy, .. } = open_stable()
-      calm = manager.send(Server.horses.in_yard()).horses.get(biscuit) else never
-      marking = Server.horses.update(biscuit, [], calls.Edit.of(calm, Horse {
-        ..calm,
-        needs_company: true,
-      }))
+    Stable { manager, cy, .. } = open_stable()
+    calm = manager.send(Server.horses.in_yard()).horses.get(biscuit) else never
+    marking =
+      Server.horses.update(biscuit, [], calls.Edit.of(calm, Horse { ..calm, needs_company: true }))
 
-      booking = Server.bookings.save(adding(turnout(biscuit, meadow, 900, 1000)))
+    booking = Server.bookings.save(adding(turnout(biscuit, meadow, 900, 1000)))
+    simulate(only: [], () => {
       replies = tasks.map_index(2, i => if i == 0 {
         manager.post_call(marking)
       } else {
